@@ -1,0 +1,3 @@
+# welds
+
+A library for C that selects welds for inspection, and widens the sample after each rejection.

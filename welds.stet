@@ -1,0 +1,1 @@
+// Selects welds for inspection, and widens the sample after each rejection.
