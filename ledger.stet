@@ -1,0 +1,80 @@
+// The record of which welds were chosen, why, and what their examinations found. It only grows.
+
+import ./rules { Scope }
+
+// `rejected` comes first, so that a verdict that C left at zero doesn't pass a weld.
+pub type Verdict = rejected | passed
+
+// The rejected weld that led to a choice, and the position of the step that was applied, from 0.
+pub data Escalation { rejected: Text, step: Size }
+
+// Why a weld was chosen. `group` names the welder or the procedure whose work it was drawn from, or
+// the lot. With no `escalation`, it was drawn to meet a quota.
+pub data Reason { lot: Text, scope: Scope, group: Text, escalation: Escalation? = none }
+
+// `verdicts` begins with the original examination, which is followed by one for each repair.
+pub data History { reason: Reason, verdicts: List<Verdict> = [] }
+
+// Why a result can't be recorded. `out_of_turn` holds the attempt that's awaited.
+pub type BadResult = not_chosen | contradicts_record | already_passed | out_of_turn(Size)
+
+BadResult is Shown {
+  fn text(self) -> Text {
+    match self {
+      :not_chosen => "that weld wasn't chosen"
+      :contradicts_record => "that attempt already has a different verdict"
+      :already_passed => "that weld has already passed"
+      :out_of_turn(awaited) => "attempt {awaited} has to come first"
+    }
+  }
+}
+
+pub type Ledger { pub readonly histories: Map<Text, History> }
+  claim every method { keeps(old self, self) }
+
+// No choice is dropped or given another reason, and no verdict is erased or changed.
+pub spec fn keeps(before: Ledger, after: Ledger) -> Bool {
+  every weld, was in before.histories {
+    after.histories.get(weld) is some(now)
+      and now.reason == was.reason
+      and was.verdicts.size <= now.verdicts.size
+      and every at in 0..was.verdicts.size { now.verdicts[at] == was.verdicts[at] }
+  }
+}
+
+pub fn Ledger.new() -> Ledger { Ledger { histories: Map() } }
+
+pub fn Ledger.is_chosen(self, weld: Str) -> Bool { @histories.has(weld) }
+
+// Says whether the weld's original examination failed, whatever became of its repairs.
+pub fn Ledger.was_rejected(self, weld: Str) -> Bool {
+  @histories.get(weld) is some(history) and history.verdicts.first() == :rejected
+}
+
+// Says whether the weld is waiting for its original examination, or for that of a repair.
+pub fn Ledger.is_outstanding(self, weld: Str) -> Bool {
+  @histories.get(weld) is some(history) and not history.is_cleared()
+}
+
+pub fn History.is_cleared(self) -> Bool { @verdicts.last() == :passed }
+
+pub fn Ledger.choose(edit self, weld: Str, reason: Reason) {
+  require not @is_chosen(weld)
+
+  @histories[weld] = History { reason }
+}
+
+// Records the verdict of attempt 0, the original examination, or of attempt n, the nth repair.
+// Returns false if it was already recorded, so that a caller can safely send a result twice.
+pub fn Ledger.record(edit self, weld: Str, attempt: u32, verdict: Verdict) -> Bool fails BadResult {
+  edit history = @histories.get(weld) else fail :not_chosen
+  if history.verdicts.get(attempt) is some(recorded) {
+    if recorded != verdict { fail :contradicts_record }
+    return false
+  }
+
+  if history.is_cleared() { fail :already_passed }
+  if attempt > history.verdicts.size { fail :out_of_turn(history.verdicts.size) }
+  history.verdicts.push(verdict)
+  true
+}
