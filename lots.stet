@@ -1,0 +1,109 @@
+// A lot as the caller lists it, and as the library keeps it once it's checked and put in the seed's
+// order.
+
+import sha256
+import ./rules { BadRules, Rules, Scope }
+
+// The welds in a lot that one welder worked on, or that were made to one procedure.
+pub data Work { name: Text, welds: List<Text> }
+
+// Welds that are accepted together. A weld may be in several lots, and in several lists of work.
+// `welders` or `procedures` may be empty if no rule has that scope.
+pub data Lot {
+  name: Text,
+  welds: List<Text>,
+  welders: List<Work> = [],
+  procedures: List<Work> = [],
+  rules: Rules,
+}
+
+// Why a lot can't be added. Each text is the name of the weld, welder or procedure at fault.
+pub type BadLot =
+  | no_welds
+  | bad_rules(BadRules)
+  | repeated_weld(Text)
+  | repeated_work(Text)
+  | weld_outside_lot(Text)
+  | no_welder(Text)
+  | no_procedure(Text)
+
+BadLot is Shown {
+  fn text(self) -> Text {
+    match self {
+      :no_welds => "the lot has no welds"
+      :bad_rules(fault) => "{fault}"
+      :repeated_weld(weld) => "weld {weld} is in the lot twice"
+      :repeated_work(name) => "the work of {name} is listed twice"
+      :weld_outside_lot(weld) => "weld {weld} is listed as related work, but isn't in the lot"
+      :no_welder(weld) => "weld {weld} isn't listed under any welder"
+      :no_procedure(weld) => "weld {weld} isn't listed under any procedure"
+    }
+  }
+}
+
+// Welds that a rule looks at together, in the order that they're drawn.
+pub data Group { scope: Scope, name: Text, welds: Set<Text> }
+
+// A lot that has been checked. One of its groups is the whole lot. The smallest come first, so that
+// what's drawn for them counts toward the larger ones and fewer welds are examined.
+pub data Roster { name: Text, welds: Set<Text>, groups: List<Group>, rules: Rules }
+
+// The result doesn't depend on the order in which the lot lists its welds or its work.
+pub fn Roster.new(lot: Lot, seed: u64) -> Roster fails BadLot {
+  if lot.rules.fault() is some(fault) { fail :bad_rules(fault) }
+  if lot.welds.is_empty() { fail :no_welds }
+
+  // Two welds with one name would share one examination.
+  if first_repeat(lot.welds) is some(weld) { fail :repeated_weld(weld) }
+
+  welds = in_draw_order(lot.welds, seed)
+  var groups: List<Group> = [Group { scope: :lot, name: lot.name, welds }]
+  groups.append(groups_of(lot.welders, :welder, welds, seed))
+  groups.append(groups_of(lot.procedures, :procedure, welds, seed))
+  groups.sort_by(group => (group.welds.size, Int(group.scope), group.name[..]))
+
+  // A weld in no list would escape that scope's quotas, and its rejection would widen nothing.
+  if lot.rules.has_scope(:welder) and first_unlisted(lot.welds, lot.welders) is some(weld) {
+    fail :no_welder(weld)
+  }
+
+  if lot.rules.has_scope(:procedure) and first_unlisted(lot.welds, lot.procedures) is some(weld) {
+    fail :no_procedure(weld)
+  }
+
+  Roster { name: lot.name, welds, groups, rules: lot.rules }
+}
+
+fn groups_of(lists: [Work], scope: Scope, lot_welds: Set<Text>, seed: u64) -> List<Group>
+    fails BadLot {
+  if first_repeat(lists.map(work => work.name)) is some(name) { fail :repeated_work(name) }
+  for work in lists {
+    if work.welds.first_where(weld => not lot_welds.has(weld)) is some(weld) {
+      fail :weld_outside_lot(weld)
+    }
+  }
+
+  lists.map(work => Group { scope, name: work.name, welds: in_draw_order(work.welds, seed) })
+}
+
+// A weld's place comes from a hash of the seed and its own name, so an auditor can repeat a draw
+// with any SHA-256 tool.
+fn in_draw_order(welds: [Text], seed: u64) -> Set<Text> {
+  var ranked = welds.map(weld => (sha256.sha256("{seed}:{weld}"), weld))
+  ranked.sort()
+  Set.of(ranked.map(((_, weld)) => weld))
+}
+
+fn first_repeat(names: [Text]) -> Text? {
+  var seen = Set<Text>()
+  for name in names {
+    if not seen.add(name) { return name }
+  }
+
+  none
+}
+
+fn first_unlisted(welds: [Text], lists: [Work]) -> Text? {
+  listed = Set.of(lists.flat_map(work => work.welds))
+  welds.first_where(weld => not listed.has(weld))
+}

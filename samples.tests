@@ -1,0 +1,32 @@
+// Lots for the other tests to start from.
+
+import ./lots { Lot, Work }
+import ./rules { Quota, Rules, Scope, Step }
+
+// Returns the names from W{first} to W{last}.
+pub fn numbered(first: u16, last: u16) -> List<Text> {
+  var names = List<Text>()
+  for number in first..=last { names.push("W{number}") }
+  names
+}
+
+pub fn percent(scope: Scope, examine: u32) -> Quota { Quota { scope, examine, out_of: 100 } }
+
+pub fn more(scope: Scope, count: u32) -> Step { Step { scope, extent: :more(count) } }
+
+// Ann made W1 to W20 and Bo made W21 to W40. W1 to W30 follow P1, and the rest follow P2.
+pub fn forty_welds(quotas: [Quota], steps: [Step]) -> Lot {
+  Lot {
+    name: "L",
+    welds: numbered(1, 40),
+    welders: [
+      Work { name: "Ann", welds: numbered(1, 20) },
+      Work { name: "Bo", welds: numbered(21, 40) },
+    ],
+    procedures: [
+      Work { name: "P1", welds: numbered(1, 30) },
+      Work { name: "P2", welds: numbered(31, 40) },
+    ],
+    rules: Rules { quotas, steps },
+  }
+}
