@@ -26,6 +26,7 @@ pub type BadLot =
   | weld_outside_lot(Text)
   | no_welder(Text)
   | no_procedure(Text)
+  | changed
 
 BadLot is Shown {
   fn text(self) -> Text {
@@ -37,6 +38,7 @@ BadLot is Shown {
       :weld_outside_lot(weld) => "weld {weld} is listed as related work, but isn't in the lot"
       :no_welder(weld) => "weld {weld} isn't listed under any welder"
       :no_procedure(weld) => "weld {weld} isn't listed under any procedure"
+      :changed => "a lot of that name was already added, with other welds or rules"
     }
   }
 }

@@ -1,1 +1,50 @@
 // Selects welds for inspection, and widens the sample after each rejection.
+
+import ./draws
+import ./ledger { Ledger, Reason, Verdict }
+import ./lots { BadLot, Lot, Roster }
+
+// The inspection of one project, by one method of examination.
+pub type Plan { seed: u64, rosters: Map<Text, Roster>, ledger: Ledger }
+
+// A weld that was chosen, and why. `verdicts` begins with the original examination, which is
+// followed by one for each repair.
+pub data Choice { weld: Text, reason: Reason, verdicts: List<Verdict> }
+
+// An examination that's still owed. Attempt 0 is the weld as it was made, and attempt n follows its
+// nth repair.
+pub data Examination { weld: Text, attempt: Size }
+
+// Anyone who knows the seed can tell which welds will be drawn, so keep it from the welders.
+export fn Plan.new(seed: u64) -> Plan { Plan { seed, rosters: Map(), ledger: Ledger.new() } }
+
+// Adds a lot and draws its sample. Adding the same lot again changes nothing.
+export fn Plan.add_lot(edit self, lot: Lot) fails BadLot {
+  roster = Roster.new(lot, @seed)
+  if @rosters.get(lot.name) is some(known) {
+    if known != roster { fail :changed }
+    return
+  }
+
+  draws.meet_quotas(edit @ledger, roster)
+  @rosters[lot.name] = roster
+}
+
+// Lists every chosen weld, in the order that they were chosen.
+export fn Plan.choices(self) -> List<Choice> {
+  @ledger.histories.map((weld, history) => {
+    Choice { weld, reason: history.reason, verdicts: history.verdicts }
+  })
+}
+
+// Lists the examinations that are owed, in the order that their welds were chosen.
+export fn Plan.outstanding(self) -> List<Examination> {
+  var owed = List<Examination>()
+  for weld, history in @ledger.histories {
+    if not history.is_cleared() {
+      owed.push(Examination { weld, attempt: history.verdicts.size })
+    }
+  }
+
+  owed
+}
