@@ -1,6 +1,6 @@
 // Decides which welds to choose.
 
-import ./ledger { Ledger, Reason }
+import ./ledger { Escalation, Ledger, Reason }
 import ./lots { Group, Roster }
 
 // Chooses what the lot's quotas still lack. A weld that's already chosen counts toward every quota
@@ -15,6 +15,41 @@ pub fn meet_quotas(edit ledger: Ledger, roster: Roster) {
       draw(edit ledger, group, quota.sample_size(group.welds.size) - counted, reason)
     }
   }
+}
+
+// Applies the lot's next step to each group that has the rejected weld. Only welds that were drawn
+// for this very rejection count toward it, which another group or lot may have done already.
+pub fn widen(edit ledger: Ledger, roster: Roster, rejected: Str) {
+  position = step_after(ledger, roster, rejected)
+  step = roster.rules.steps[position]
+  escalation = Escalation { rejected, step: position }
+
+  for group in roster.groups {
+    if group.scope != step.scope or not group.welds.has(rejected) { continue }
+
+    wanted = match step.extent {
+      :more(count) => count - group.welds.count(weld => ledger.drawn_after(weld) == rejected)
+      :all => group.welds.size
+    }
+
+    reason = Reason { lot: roster.name, scope: group.scope, group: group.name, escalation }
+    draw(edit ledger, group, wanted, reason)
+  }
+}
+
+// Returns the position of the step that follows a weld's rejection. It goes up by one for each
+// earlier rejection in this lot that led, one to the next, to the weld being drawn.
+fn step_after(ledger: Ledger, roster: Roster, rejected: Str) -> Size {
+  var position = 0, weld = rejected
+  while position < roster.rules.steps.size - 1 {
+    earlier = ledger.drawn_after(weld) else break
+    if not roster.welds.has(earlier) { break }
+
+    position += 1
+    weld = earlier
+  }
+
+  position
 }
 
 // Chooses the group's first `wanted` welds that aren't chosen yet, or as many as are left.

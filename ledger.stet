@@ -51,6 +51,13 @@ pub fn Ledger.was_rejected(self, weld: Str) -> Bool {
   @histories.get(weld) is some(history) and history.verdicts.first() == :rejected
 }
 
+// Returns the weld whose rejection led to this one being chosen, if there is one.
+pub fn Ledger.drawn_after(self, weld: Str) -> Str? {
+  history = try @histories.get(weld)
+  escalation = try history.reason.escalation
+  escalation.rejected
+}
+
 // Says whether the weld is waiting for its original examination, or for that of a repair.
 pub fn Ledger.is_outstanding(self, weld: Str) -> Bool {
   @histories.get(weld) is some(history) and not history.is_cleared()

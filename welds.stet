@@ -1,7 +1,7 @@
 // Selects welds for inspection, and widens the sample after each rejection.
 
 import ./draws
-import ./ledger { Ledger, Reason, Verdict }
+import ./ledger { BadResult, Ledger, Reason, Verdict }
 import ./lots { BadLot, Lot, Roster }
 
 // The inspection of one project, by one method of examination.
@@ -18,7 +18,8 @@ pub data Examination { weld: Text, attempt: Size }
 // Anyone who knows the seed can tell which welds will be drawn, so keep it from the welders.
 export fn Plan.new(seed: u64) -> Plan { Plan { seed, rosters: Map(), ledger: Ledger.new() } }
 
-// Adds a lot and draws its sample. Adding the same lot again changes nothing.
+// Adds a lot and draws its sample, which is widened at once for any of its welds that another lot
+// has had rejected. Adding the same lot again changes nothing.
 export fn Plan.add_lot(edit self, lot: Lot) fails BadLot {
   roster = Roster.new(lot, @seed)
   if @rosters.get(lot.name) is some(known) {
@@ -27,7 +28,22 @@ export fn Plan.add_lot(edit self, lot: Lot) fails BadLot {
   }
 
   draws.meet_quotas(edit @ledger, roster)
+  for weld in roster.welds {
+    if @ledger.was_rejected(weld) { draws.widen(edit @ledger, roster, weld) }
+  }
+
   @rosters[lot.name] = roster
+}
+
+// Records the verdict of an outstanding examination. If it rejects attempt 0, that widens the
+// sample of every lot that has the weld. Sending the same result again changes nothing.
+export fn Plan.record(edit self, weld: Str, attempt: u32, verdict: Verdict) fails BadResult {
+  is_new = @ledger.record(weld, attempt, verdict)
+  if not is_new or attempt > 0 or verdict is :passed { return }
+
+  for _, roster in @rosters {
+    if roster.welds.has(weld) { draws.widen(edit @ledger, roster, weld) }
+  }
 }
 
 // Lists every chosen weld, in the order that they were chosen.

@@ -1,4 +1,6 @@
+import ./ledger { Escalation }
 import ./lots { Work }
+import ./rules { Step }
 import ./samples { forty_welds, more, numbered, percent }
 
 // Seed 7 draws Ann's welds in the order 17 15 6 5 9 14 4 20, and Bo's in the order 26 33 34 22 23.
@@ -63,4 +65,91 @@ test "over many seeds, every weld is drawn about as often" {
 
   // 200 is expected, with a standard deviation of 13.
   expect times.size == 10 and times.all((_, count) => 160 <= count <= 240)
+}
+
+// Rejects a weld, and returns those that were chosen as a result.
+fn Plan.reject(edit self, weld: Str) -> List<Text> {
+  known = @chosen().size
+  @record(weld, 0, :rejected)
+  copy @chosen()[known..]
+}
+
+fn Plan.last_reason(self) -> Reason? { @choices().last()?.reason }
+
+test "a rejection draws more of that welder's work, and says why" {
+  var plan = plan_with(tenth_of_each_welder())
+  expect plan.reject("W26") == ["W34", "W22"]
+
+  escalation = Escalation { rejected: "W26", step: 0 }
+  expect plan.last_reason() == Reason { lot: "L", scope: :welder, group: "Bo", escalation }
+  expect plan.outstanding().has(Examination { weld: "W26", attempt: 1 })
+}
+
+test "two rejections don't share their extra welds" {
+  var plan = plan_with(tenth_of_each_welder())
+  expect plan.reject("W17") == ["W6", "W5"]
+  expect plan.reject("W15") == ["W9", "W14"]
+}
+
+test "each rejection among the extra welds takes the next step" {
+  steps = [more(:welder, 1), more(:procedure, 2), Step { scope: :welder, extent: :all }]
+  var plan = plan_with(forty_welds([percent(:welder, 10)], steps))
+  expect plan.reject("W17") == ["W6"]
+  expect plan.reject("W6") == ["W22", "W5"]
+
+  // A weld of the first sample still starts at the first step.
+  expect plan.reject("W15") == ["W9"]
+
+  expect plan.reject("W22").size == 17
+  expect numbered(21, 40).all(weld => plan.chosen().has(weld))
+  expect plan.last_reason()?.escalation == Escalation { rejected: "W22", step: 2 }
+}
+
+test "the last step repeats until the related work runs out" {
+  var plan = plan_with(forty_welds([percent(:welder, 5)], [more(:welder, 8)]))
+  expect ["W17", "W15", "W6", "W5"].map(weld => plan.reject(weld).size) == [8, 8, 3, 0]
+}
+
+test "a shared weld's rejection widens both welders' samples" {
+  var lot = forty_welds([percent(:lot, 1)], [more(:welder, 2)])
+  lot.welders.push(Work { name: "Cy", welds: ["W17", "W1", "W40"] })
+  var plan = plan_with(lot)
+
+  // W1 is Ann's too, so she needs only one more.
+  expect plan.reject("W17") == ["W40", "W1", "W15"]
+}
+
+test "a rejection widens every lot that has the weld, even one that's added later" {
+  crossing = section("crossing", numbered(17, 26), 10)
+
+  var early = plan_with(tenth_of_each_welder())
+  early.add_lot(crossing)
+  expect early.reject("W17") == ["W6", "W5", "W22", "W23"]
+
+  var late = plan_with(tenth_of_each_welder())
+  _ = late.reject("W17")
+  late.add_lot(crossing)
+  expect late.choices() == early.choices()
+}
+
+test "a rejection in another lot doesn't move this lot on a step" {
+  var plan = plan_with(tenth_of_each_welder())
+  expect plan.reject("W17") == ["W6", "W5"]
+
+  var lot = section("crossing", ["W6"] + numbered(35, 40), 10)
+  lot.rules.steps.push(Step { scope: :lot, extent: :all })
+  plan.add_lot(lot)
+  expect plan.reject("W6") == ["W9", "W14", "W40", "W36"]
+}
+
+test "repairs and repeated results draw nothing" {
+  var plan = plan_with(tenth_of_each_welder())
+  _ = plan.reject("W17")
+  chosen = plan.chosen()
+
+  plan.record("W17", 0, :rejected)
+  plan.record("W17", 1, :rejected)
+  plan.record("W17", 2, :passed)
+  expect plan.chosen() == chosen
+  expect plan.choices()[0].verdicts == [:rejected, :rejected, :passed]
 }
