@@ -64,3 +64,14 @@ export fn Plan.outstanding(self) -> List<Examination> {
 
   owed
 }
+
+// Lists the lots in which every chosen weld has passed, as made or after a repair, in the order
+// that the lots were added. A lot leaves the list if an overlapping one draws another of its welds.
+export fn Plan.accepted_lots(self) -> List<Text> {
+  var accepted = List<Text>()
+  for name, roster in @rosters {
+    if not roster.welds.any(weld => @ledger.is_outstanding(weld)) { accepted.push(name) }
+  }
+
+  accepted
+}

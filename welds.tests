@@ -153,3 +153,43 @@ test "repairs and repeated results draw nothing" {
   expect plan.chosen() == chosen
   expect plan.choices()[0].verdicts == [:rejected, :rejected, :passed]
 }
+
+fn Plan.pass(edit self, welds: [Text]) {
+  for weld in welds { @record(weld, 0, :passed) }
+}
+
+test "a lot is accepted when the last of its sample passes" {
+  var plan = plan_with(tenth_of_each_welder())
+  plan.pass(["W17", "W15", "W26"])
+  expect plan.accepted_lots().is_empty()
+
+  plan.pass(["W33"])
+  expect plan.accepted_lots() == ["L"] and plan.outstanding().is_empty()
+}
+
+test "a rejection holds a lot until both the repair and the extra welds pass" {
+  var plan = plan_with(tenth_of_each_welder())
+  plan.pass(["W15", "W26", "W33"])
+  extra = plan.reject("W17")
+  plan.record("W17", 1, :rejected)
+
+  is_repair_first = each(true, false)
+  if is_repair_first { plan.record("W17", 2, :passed) } else { plan.pass(extra) }
+  expect plan.accepted_lots().is_empty()
+
+  if is_repair_first { plan.pass(extra) } else { plan.record("W17", 2, :passed) }
+  expect plan.accepted_lots() == ["L"]
+}
+
+test "a lot is held only by its own welds, whichever lot chose them" {
+  var plan = plan_with(section("north", numbered(1, 20), 5))
+  plan.add_lot(section("south", numbered(21, 40), 5))
+  plan.pass(["W17"])
+  expect plan.accepted_lots() == ["north"]
+
+  plan.add_lot(section("tie-in", ["W20"], 100))
+  expect plan.accepted_lots().is_empty()
+
+  plan.pass(["W20"])
+  expect plan.accepted_lots() == ["north", "tie-in"]
+}
