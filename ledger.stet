@@ -1,5 +1,6 @@
 // The record of which welds were chosen, why, and what their examinations found. It only grows.
 
+import bytes { Bytes }
 import ./rules { Scope }
 
 // `rejected` comes first, so that a verdict that C left at zero doesn't pass a weld.
@@ -31,6 +32,8 @@ BadResult is Shown {
 
 pub type Ledger { pub readonly histories: Map<Text, History> }
   claim every method { keeps(old self, self) }
+
+pub Ledger is Bytes
 
 // No choice is dropped or given another reason, and no verdict is erased or changed.
 pub spec fn keeps(before: Ledger, after: Ledger) -> Bool {

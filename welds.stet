@@ -1,11 +1,14 @@
 // Selects welds for inspection, and widens the sample after each rejection.
 
+import bytes { Bytes }
+import sha256
 import ./draws
 import ./ledger { BadResult, Ledger, Reason, Verdict }
 import ./lots { BadLot, Lot, Roster }
 
 // The inspection of one project, by one method of examination.
 pub type Plan { seed: u64, rosters: Map<Text, Roster>, ledger: Ledger }
+Plan is Bytes { is_saved = true }
 
 // A weld that was chosen, and why. `verdicts` begins with the original examination, which is
 // followed by one for each repair.
@@ -74,4 +77,38 @@ export fn Plan.accepted_lots(self) -> List<Text> {
   }
 
   accepted
+}
+
+// Why saved bytes can't be resumed: they fail their checksum, or this version can't read them.
+pub type BadSave = damaged | unreadable
+
+BadSave is Shown {
+  fn text(self) -> Text {
+    match self {
+      :damaged => "the saved plan is damaged"
+      :unreadable => "the saved plan isn't one that this version can read"
+    }
+  }
+}
+
+const checksum_size = 32
+
+// Returns the whole plan as bytes, which hold the seed. Store them before you hand out newly chosen
+// welds, since a plan that's lost draws others if its results then come in another order.
+export fn Plan.save(self) -> List<u8> {
+  // The choices themselves are saved, and not just the calls that made them, so that no later
+  // change to the draw can move them.
+  var saved = bytes.encode(self)
+  checksum = sha256.sha256(saved)
+  saved.extend(checksum)
+  saved
+}
+
+// Returns the plan just as it was saved. It draws nothing.
+export fn Plan.resume(saved: [u8]) -> Plan fails BadSave {
+  if saved.size < checksum_size { fail :damaged }
+
+  body = saved[..saved.size - checksum_size]
+  if sha256.sha256(body)[..] != saved[body.size..] { fail :damaged }
+  bytes.try_decode<Plan>(body) else fail :unreadable
 }

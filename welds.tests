@@ -193,3 +193,37 @@ test "a lot is held only by its own welds, whichever lot chose them" {
   plan.pass(["W20"])
   expect plan.accepted_lots() == ["north", "tie-in"]
 }
+
+fn plan_in_repair() -> Plan {
+  var plan = plan_with(tenth_of_each_welder())
+  plan.pass(["W15"])
+  _ = plan.reject("W17")
+  plan.record("W17", 1, :rejected)
+  plan
+}
+
+test "a resumed plan keeps its choices, and goes on as the first would have" {
+  var plan = plan_in_repair()
+  var resumed = Plan.resume(plan.save())
+  expect resumed.choices() == plan.choices()
+
+  // A caller may well send its whole register and all of its results again.
+  resumed.add_lot(tenth_of_each_welder())
+  resumed.record("W17", 0, :rejected)
+  expect resumed.choices() == plan.choices()
+  expect resumed.reject("W6") == plan.reject("W6")
+}
+
+test "a save with any byte changed or cut off is refused" {
+  saved = plan_in_repair().save()
+  for at in 0..saved.size {
+    var changed = copy saved
+    changed[at] ^= 1
+    expect Plan.resume(changed) fails :damaged
+    expect Plan.resume(saved[..at]) fails :damaged
+  }
+}
+
+test "bytes that aren't a plan are refused, even with the right checksum" {
+  expect Plan.resume(concat(["welds", sha256.sha256("welds")])) fails :unreadable
+}
