@@ -1,0 +1,182 @@
+// Compares the library with a slow, plain model of README.md's rules, on small projects in which
+// lots, welders and procedures overlap. The model uses the library's types, but none of its code.
+
+import sha256
+import sim
+import ./ledger { Escalation, Reason, Verdict }
+import ./lots { Lot, Work }
+import ./rules { Extent, Quota, Rules, Scope, Step }
+import ./welds { Choice, Examination, Plan }
+
+type Model { seed: u64, lots: List<Lot> = [], choices: List<Choice> = [] }
+
+fn Model.find(self, weld: Str) -> Choice? { @choices.first_where(choice => choice.weld == weld) }
+
+fn Model.cause_of(self, weld: Str) -> Text? { @find(weld)?.reason.escalation?.rejected }
+
+fn Model.ranked(self, welds: [Text]) -> List<Text> {
+  welds.sorted_by(weld => sha256.sha256("{@seed}:{weld}"))
+}
+
+// Chooses one more of these welds, and returns false if there's none left.
+fn Model.choose_one(edit self, welds: [Text], reason: Reason) -> Bool {
+  left = @ranked(welds).filter(weld => @find(weld) is none)
+  weld = left.first() else return false
+  @choices.push(Choice { weld, reason, verdicts: [] })
+  true
+}
+
+fn all_work(lot: Lot) -> List<(Scope, Work)> {
+  var lists: List<(Scope, Work)> = [(:lot, Work { name: lot.name, welds: lot.welds })]
+  for work in lot.welders { lists.push((:welder, work)) }
+  for work in lot.procedures { lists.push((:procedure, work)) }
+  lists.sorted_by(((scope, work)) => (work.welds.size, Int(scope), work.name[..]))
+}
+
+fn Model.is_short(self, quota: Quota, welds: [Text]) -> Bool {
+  chosen = welds.count(weld => @find(weld) is not none)
+  chosen < quota.minimum or chosen * quota.out_of < welds.size * quota.examine
+}
+
+fn Model.add_lot(edit self, lot: Lot) {
+  @lots.push(lot)
+  for (scope, work) in all_work(lot) {
+    for quota in lot.rules.quotas.filter(quota => quota.scope == scope) {
+      reason = Reason { lot: lot.name, scope, group: work.name }
+      while @is_short(quota, work.welds) and @choose_one(work.welds, reason) {}
+    }
+  }
+
+  for weld in @ranked(lot.welds) {
+    if @find(weld) is some(choice) and choice.verdicts.first() == :rejected { @widen(lot, weld) }
+  }
+}
+
+fn Model.generation(self, lot: Lot, weld: Str) -> Size {
+  if @cause_of(weld) is some(cause) and lot.welds.has(cause) {
+    @generation(lot, cause) + 1
+  } else {
+    0
+  }
+}
+
+fn Model.needs_more(self, extent: Extent, welds: [Text], rejected: Str) -> Bool {
+  :more(count) = extent else return true
+  welds.count(weld => @cause_of(weld) == rejected) < count
+}
+
+fn Model.widen(edit self, lot: Lot, rejected: Text) {
+  position = min(@generation(lot, rejected), lot.rules.steps.size - 1)
+  step = lot.rules.steps[position]
+  for (scope, work) in all_work(lot) {
+    if scope != step.scope or not work.welds.has(rejected) { continue }
+
+    escalation = Escalation { rejected, step: position }
+    reason = Reason { lot: lot.name, scope, group: work.name, escalation }
+    while @needs_more(step.extent, work.welds, rejected) and @choose_one(work.welds, reason) {}
+  }
+}
+
+fn Model.outstanding(self) -> List<Examination> {
+  waiting = @choices.filter(choice => not choice.verdicts.has(:passed))
+  waiting.map(choice => Examination { weld: choice.weld, attempt: choice.verdicts.size })
+}
+
+// Returns false if the result is refused.
+fn Model.record(edit self, weld: Text, attempt: Size, verdict: Verdict) -> Bool {
+  if not @outstanding().has(Examination { weld, attempt }) {
+    return @find(weld) is some(choice) and choice.verdicts.get(attempt) == verdict
+  }
+
+  for edit choice in @choices {
+    if choice.weld == weld { choice.verdicts.push(verdict) }
+  }
+
+  if attempt == 0 and verdict == :rejected {
+    for lot in @lots.filter(lot => lot.welds.has(weld)) { @widen(lot, weld) }
+  }
+
+  true
+}
+
+fn Model.accepted_lots(self) -> List<Text> {
+  owed = @outstanding()
+  @lots.filter(lot => not owed.any(each => lot.welds.has(each.weld))).map(lot => lot.name)
+}
+
+const weld_count = 24
+
+// Each weld has one or two of three welders, and one of two procedures.
+fn random_lot(name: Str) -> Lot {
+  first = Sim.below(weld_count)
+  numbers = List.filled_by(1 + Sim.below(weld_count), at => (first + at) % weld_count)
+  Lot {
+    name,
+    welds: numbers.map(number => "W{number}"),
+    welders: [
+      work_of("Ann", numbers.filter(number => number % 3 == 0 or number % 4 == 0)),
+      work_of("Bo", numbers.filter(number => number % 3 == 1)),
+      work_of("Cy", numbers.filter(number => number % 3 == 2 or number % 9 == 0)),
+    ],
+    procedures: [
+      work_of("P1", numbers.filter(number => number % 2 == 0)),
+      work_of("P2", numbers.filter(number => number % 2 == 1)),
+    ],
+    rules: Rules {
+      quotas: List.filled_by(1 + Sim.below(2), _ => random_quota()),
+      steps: List.filled_by(1 + Sim.below(3), _ => random_step()),
+    },
+  }
+}
+
+fn work_of(name: Str, numbers: [Int]) -> Work {
+  Work { name, welds: numbers.map(number => "W{number}") }
+}
+
+fn random_quota() -> Quota {
+  examine = u32(Sim.below(3))
+  minimum = u32(Sim.below(2) + if examine == 0 { 1 } else { 0 })
+  Quota { scope: Scope.all[Sim.below(3)], examine, out_of: u32(2 + Sim.below(20)), minimum }
+}
+
+fn random_step() -> Step {
+  extent: Extent = if Sim.below(5) == 0 { :all } else { :more(u32(1 + Sim.below(3))) }
+  Step { scope: Scope.all[Sim.below(3)], extent }
+}
+
+// Mostly an examination that's owed, and sometimes any at all.
+fn random_examination(owed: [Examination]) -> Examination {
+  if not owed.is_empty() and Sim.below(5) > 0 { return owed[Sim.below(owed.size)] }
+  Examination { weld: "W{Sim.below(weld_count)}", attempt: Sim.below(3) }
+}
+
+fn is_recorded(edit plan: Plan, examination: Examination, verdict: Verdict) -> Bool {
+  plan.record(examination.weld, u32(examination.attempt), verdict) catch _ { return false }
+  true
+}
+
+test "a plan agrees with the model after every call" (seed: u64) {
+  var plan = Plan.new(seed), model = Model { seed }
+  for turn in 0..40 {
+    match Sim.below(12) {
+      0 => plan = Plan.resume(plan.save())
+      1 if turn > 0 => plan.add_lot(model.lots[Sim.below(model.lots.size)])
+      else => {}
+    }
+
+    if turn == 0 or Sim.below(10) == 0 {
+      lot = random_lot("L{turn}")
+      plan.add_lot(lot)
+      model.add_lot(lot)
+    } else {
+      examination = random_examination(model.outstanding())
+      verdict = Verdict.all[Sim.below(2)]
+      expect is_recorded(edit plan, examination, verdict)
+        == model.record(examination.weld, examination.attempt, verdict)
+    }
+
+    expect plan.choices() == model.choices
+    expect plan.outstanding() == model.outstanding()
+    expect plan.accepted_lots() == model.accepted_lots()
+  }
+}
