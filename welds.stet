@@ -112,3 +112,12 @@ export fn Plan.resume(saved: [u8]) -> Plan fails BadSave {
   if sha256.sha256(body)[..] != saved[body.size..] { fail :damaged }
   bytes.try_decode<Plan>(body) else fail :unreadable
 }
+
+// Says in English what's wrong.
+export fn lot_problem(problem: BadLot) -> Text { "{problem}" }
+
+// Says in English what's wrong.
+export fn result_problem(problem: BadResult) -> Text { "{problem}" }
+
+// Says in English what's wrong.
+export fn save_problem(problem: BadSave) -> Text { "{problem}" }
