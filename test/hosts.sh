@@ -14,3 +14,7 @@ compile() {
 
 compile test_api
 "$work/test_api"
+
+compile records
+script=$PWD/hosts/c/test_records.sh
+(cd "$work" && "$script" ./records)

@@ -1,0 +1,217 @@
+// A small records program. It owns the weld register and the plan's file, and asks the library
+// what to examine. Each command resumes the plan, saves what it changed, and prints a report.
+//
+// It makes one change and exits, so it leaves its memory to the system. test_api.c shows how to
+// free what the library returns.
+#include <errno.h>
+#include <fcntl.h>
+#include <libgen.h>
+#include <stdio.h>
+#include <stdlib.h>
+#include <string.h>
+#include <sys/file.h>
+#include <sys/stat.h>
+#include <unistd.h>
+#include "welds.h"
+
+// This project examines a tenth of each welder's work, and one weld of each procedure. A rejection
+// calls for two more by that welder, then two more again, and then all of that welder's work.
+static welds_Quota quotas[] = {
+  {.scope = welds_Scope_welder, .examine = 1, .out_of = 10},
+  {.scope = welds_Scope_procedure, .examine = 0, .out_of = 1, .minimum = 1},
+};
+static welds_Step steps[] = {
+  {.scope = welds_Scope_welder, .extent = {.kind = welds_Extent_more, .more = 2}},
+  {.scope = welds_Scope_welder, .extent = {.kind = welds_Extent_more, .more = 2}},
+  {.scope = welds_Scope_welder, .extent = {.kind = welds_Extent_all}},
+};
+
+static const char usage[] =
+  "usage: records start PLAN SEED\n"
+  "       records lots PLAN REGISTER\n"
+  "       records result PLAN WELD ATTEMPT passed|rejected\n"
+  "       records report PLAN\n";
+
+// The library's texts have no zero byte after them, so print them with "%.*s".
+#define SHOW(text) (int)(text).size, (text).data
+#define LIST(array) {array, sizeof array / sizeof *array, 0}
+#define FAIL(...) (fprintf(stderr, "records: " __VA_ARGS__), fputc('\n', stderr), exit(1))
+
+// A name that isn't UTF-8 stops a call, which outside welds_TRY would abort the process.
+#define CALL(call) \
+  (welds_TRY(NULL, call) == welds_RETURNED ? (void)0 : FAIL("is every name UTF-8? %s", welds_stopped()))
+
+// A list's `capacity` has to stay 0, which tells the library that the memory is ours.
+#define PUSH(list, item) \
+  ((list).data = resize((list).data, ((list).size + 1) * sizeof *(list).data), (list).data[(list).size++] = (item))
+
+static void *resize(void *block, size_t size) {
+  block = realloc(block, size);
+  if (!block) FAIL("out of memory");
+  return block;
+}
+
+static void check(bool succeeded, const char *path) {
+  if (!succeeded) FAIL("%s: %s", path, strerror(errno));
+}
+
+static char *joined(const char *first, const char *second) {
+  return strcat(strcpy(resize(NULL, strlen(first) + strlen(second) + 1), first), second);
+}
+
+static welds_Text text_of(const char *word) { return (welds_Text){joined(word, ""), strlen(word), 0}; }
+
+static uint64_t number_of(const char *word, uint64_t most) {
+  errno = 0;
+  uint64_t number = strtoull(word, NULL, 10);
+  if (!*word || word[strspn(word, "0123456789")] || errno || number > most) FAIL("bad number: %s", word);
+  return number;
+}
+
+// Two runs at once would each save over the other's result. The lock lasts until this one exits.
+static void lock(const char *path) {
+  int file = open(joined(path, ".lock"), O_CREAT | O_RDWR, 0600);
+  check(file >= 0 && flock(file, LOCK_EX) == 0, path);
+}
+
+static welds_Plan resume(const char *path) {
+  FILE *file = fopen(path, "rb");
+  struct stat facts;
+  check(file && fstat(fileno(file), &facts) == 0, path);
+  uint8_t *saved = resize(NULL, (size_t)facts.st_size + 1);
+  size_t size = fread(saved, 1, (size_t)facts.st_size, file);
+  check(!ferror(file) && fclose(file) == 0, path);
+
+  welds_PlanOrBadSave resumed = welds_Plan_resume((welds_Bytes){saved, size});
+  if (resumed.kind == welds_PlanOrBadSave_ok) return resumed.ok;
+  welds_Text problem = welds_save_problem(resumed.failed);
+  FAIL("%s: %.*s", path, SHOW(problem));
+}
+
+// Writes a new file and renames it, so that a crash leaves either the old plan or the new one.
+static void save(const welds_Plan *plan, const char *path) {
+  welds_U8List saved = welds_Plan_save(plan);
+  char *draft = joined(path, ".new");
+  FILE *file = fdopen(open(draft, O_CREAT | O_TRUNC | O_WRONLY, 0600), "wb");
+  check(file && fwrite(saved.data, 1, saved.size, file) == saved.size && fflush(file) == 0, draft);
+  check(fsync(fileno(file)) == 0 && fclose(file) == 0 && rename(draft, path) == 0, draft);
+  check(fsync(open(dirname(draft), O_RDONLY)) == 0, path);
+}
+
+static void list_work(welds_WorkList *lists, const char *name, welds_Text weld) {
+  size_t at = 0;
+  while (at < lists->size && strcmp(lists->data[at].name.data, name) != 0) at++;
+  if (at == lists->size) PUSH(*lists, (welds_Work){.name = text_of(name)});
+  PUSH(lists->data[at].welds, weld);
+}
+
+// Each line of the register has a lot, a weld, its procedure and its welders.
+static void add_lots(welds_Plan *plan, const char *path) {
+  static const char blanks[] = " \t\r\n";
+  struct { welds_Lot *data; size_t size; } lots = {0};
+  FILE *file = fopen(path, "r");
+  check(file, path);
+
+  char *line = NULL;
+  for (size_t room = 0, number = 1; getline(&line, &room, file) >= 0; number++) {
+    char *name = strtok(line, blanks);
+    if (!name || *name == '#') continue;
+    char *weld = strtok(NULL, blanks), *procedure = strtok(NULL, blanks), *welder = strtok(NULL, blanks);
+    if (!welder) FAIL("%s:%zu: expected a lot, a weld, a procedure and a welder", path, number);
+
+    // A lot's lines are usually together, so the search starts from the newest lot.
+    size_t after = lots.size;
+    while (after > 0 && strcmp(lots.data[after - 1].name.data, name) != 0) after--;
+    if (after == 0) {
+      PUSH(lots, ((welds_Lot){.name = text_of(name), .rules = {.quotas = LIST(quotas), .steps = LIST(steps)}}));
+      after = lots.size;
+    }
+
+    welds_Lot *lot = &lots.data[after - 1];
+    welds_Text id = text_of(weld);
+    PUSH(lot->welds, id);
+    list_work(&lot->procedures, procedure, id);
+    for (; welder; welder = strtok(NULL, blanks)) list_work(&lot->welders, welder, id);
+  }
+  check(!ferror(file) && fclose(file) == 0, path);
+
+  for (size_t at = 0; at < lots.size; at++) {
+    welds_NothingOrBadLot added;
+    CALL(added = welds_Plan_add_lot(plan, &lots.data[at]));
+    if (added.kind == welds_NothingOrBadLot_ok) continue;
+    welds_Text problem = welds_lot_problem(&added.failed);
+    FAIL("lot %.*s: %.*s", SHOW(lots.data[at].name), SHOW(problem));
+  }
+}
+
+static void record(welds_Plan *plan, const char *weld, const char *attempt, const char *word) {
+  bool has_passed = strcmp(word, "passed") == 0;
+  if (!has_passed && strcmp(word, "rejected") != 0) FAIL("bad verdict: %s", word);
+  welds_Verdict verdict = has_passed ? welds_Verdict_passed : welds_Verdict_rejected;
+  uint32_t number = (uint32_t)number_of(attempt, UINT32_MAX);
+
+  welds_NothingOrBadResult recorded;
+  CALL(recorded = welds_Plan_record(plan, (welds_Str){weld, strlen(weld)}, number, verdict));
+  if (recorded.kind == welds_NothingOrBadResult_ok) return;
+  welds_Text problem = welds_result_problem(&recorded.failed);
+  FAIL("%s: %.*s", weld, SHOW(problem));
+}
+
+static void print_choice(const welds_Choice *choice) {
+  const welds_Reason *reason = &choice->reason;
+  printf("chosen %.*s: lot %.*s", SHOW(choice->weld), SHOW(reason->lot));
+  if (reason->scope == welds_Scope_welder) printf(", welder %.*s", SHOW(reason->group));
+  if (reason->scope == welds_Scope_procedure) printf(", procedure %.*s", SHOW(reason->group));
+
+  const welds_Escalation *escalation = &reason->escalation.value;
+  if (!reason->escalation.is_some) printf(", quota");
+  else printf(", step %lld after %.*s", (long long)escalation->step + 1, SHOW(escalation->rejected));
+
+  for (size_t at = 0; at < choice->verdicts.size; at++) {
+    printf(at == 0 ? "; %s" : "; repair %s", choice->verdicts.data[at] == welds_Verdict_passed ? "passed" : "rejected");
+  }
+  putchar('\n');
+}
+
+static void report(const welds_Plan *plan) {
+  welds_ChoiceList choices = welds_Plan_choices(plan);
+  for (size_t at = 0; at < choices.size; at++) print_choice(&choices.data[at]);
+
+  welds_ExaminationList owed = welds_Plan_outstanding(plan);
+  for (size_t at = 0; at < owed.size; at++) {
+    printf("examine %.*s, attempt %lld\n", SHOW(owed.data[at].weld), (long long)owed.data[at].attempt);
+  }
+
+  welds_TextList accepted = welds_Plan_accepted_lots(plan);
+  for (size_t at = 0; at < accepted.size; at++) printf("accepted %.*s\n", SHOW(accepted.data[at]));
+  check(fflush(stdout) == 0 && !ferror(stdout), "the report");
+}
+
+int main(int count, char **args) {
+  bool is_start = count == 4 && strcmp(args[1], "start") == 0;
+  bool is_lots = count == 4 && strcmp(args[1], "lots") == 0;
+  bool is_result = count == 6 && strcmp(args[1], "result") == 0;
+  bool is_report = count == 3 && strcmp(args[1], "report") == 0;
+  if (!is_start && !is_lots && !is_result && !is_report) {
+    fputs(usage, stderr);
+    return 2;
+  }
+
+  const char *path = args[2];
+  if (!is_report) lock(path);
+
+  welds_Plan plan;
+  if (is_start) {
+    if (access(path, F_OK) == 0) FAIL("%s already exists, and starting again would redraw it", path);
+    welds_Plan_new(number_of(args[3], UINT64_MAX), &plan);
+  } else {
+    plan = resume(path);
+  }
+
+  if (is_lots) add_lots(&plan, args[3]);
+  if (is_result) record(&plan, args[3], args[4], args[5]);
+
+  // Nobody hears of a choice until it's safely stored.
+  if (!is_report) save(&plan, path);
+  report(&plan);
+}
