@@ -18,3 +18,7 @@ compile test_api
 compile records
 script=$PWD/hosts/c/test_records.sh
 (cd "$work" && "$script" ./records)
+
+compile test_scale
+"$work/test_scale" 100000 100
+"$work/test_scale" 100000 100000

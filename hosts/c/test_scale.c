@@ -1,0 +1,97 @@
+// Takes a long pipeline from its first sample to acceptance, with one weld in twenty rejected.
+// The arguments are the number of welds and the size of a lot.
+#include <stdio.h>
+#include <stdlib.h>
+#include <string.h>
+#include <time.h>
+#include "welds.h"
+
+enum { WELDERS = 40 };
+
+static void expect(bool is_true, const char *what) {
+  if (is_true) return;
+  printf("FAILED: %s\n", what);
+  exit(1);
+}
+
+static welds_Text name_of(char letter, size_t number) {
+  char name[32];
+  size_t size = (size_t)snprintf(name, sizeof name, "%c%zu", letter, number);
+  return (welds_Text){strdup(name), size, 0};
+}
+
+static void lap(const char *what) {
+  static clock_t last;
+  printf("%s: %.2f s\n", what, (double)(clock() - last) / CLOCKS_PER_SEC);
+  last = clock();
+}
+
+// Each weld is shared by two welders, one on each side of the pipe.
+static void add_lot(welds_Plan *plan, size_t number, size_t size) {
+  static welds_Quota quotas[] = {
+    {.scope = welds_Scope_welder, .examine = 1, .out_of = 20},
+    {.scope = welds_Scope_lot, .examine = 1, .out_of = 10},
+  };
+  static welds_Step steps[] = {
+    {.scope = welds_Scope_welder, .extent = {.kind = welds_Extent_more, .more = 2}},
+    {.scope = welds_Scope_lot, .extent = {.kind = welds_Extent_more, .more = 2}},
+  };
+
+  welds_Work welders[WELDERS];
+  for (size_t at = 0; at < WELDERS; at++) {
+    welders[at] = (welds_Work){name_of('S', at), {calloc(size, sizeof(welds_Text)), 0, 0}};
+  }
+
+  welds_Lot lot = {
+    .name = name_of('L', number),
+    .welds = {calloc(size, sizeof(welds_Text)), size, 0},
+    .welders = {welders, WELDERS, 0},
+    .rules = {.quotas = {quotas, 2, 0}, .steps = {steps, 2, 0}},
+  };
+  for (size_t at = 0; at < size; at++) {
+    lot.welds.data[at] = name_of('W', number * size + at);
+    for (size_t side = 0; side < 2; side++) {
+      welds_TextList *work = &welders[(at + side) % WELDERS].welds;
+      work->data[work->size++] = lot.welds.data[at];
+    }
+  }
+
+  expect(welds_Plan_add_lot(plan, &lot).kind == welds_NothingOrBadLot_ok, "a lot is added");
+  for (size_t at = 0; at < WELDERS; at++) free(welders[at].welds.data);
+}
+
+int main(int count, char **args) {
+  expect(count == 3, "there are two arguments");
+  size_t lot_size = strtoul(args[2], NULL, 10), lots = strtoul(args[1], NULL, 10) / lot_size;
+
+  welds_Plan plan;
+  welds_Plan_new(7, &plan);
+  for (size_t at = 0; at < lots; at++) add_lot(&plan, at, lot_size);
+  lap("adding the lots");
+
+  size_t results = 0;
+  for (bool is_done = false; !is_done;) {
+    welds_ExaminationList owed = welds_Plan_outstanding(&plan);
+    for (size_t at = 0; at < owed.size; at++) {
+      welds_Examination next = owed.data[at];
+      welds_Verdict verdict = ++results % 20 == 0 ? welds_Verdict_rejected : welds_Verdict_passed;
+      welds_Str weld = {next.weld.data, next.weld.size};
+      expect(welds_Plan_record(&plan, weld, (uint32_t)next.attempt, verdict).kind == welds_NothingOrBadResult_ok,
+        "a result is recorded");
+    }
+    is_done = owed.size == 0;
+    welds_drop_ExaminationList(&owed);
+  }
+  printf("%zu results, ", results);
+  lap("recording");
+
+  welds_U8List saved = welds_Plan_save(&plan);
+  welds_PlanOrBadSave resumed = welds_Plan_resume((welds_Bytes){saved.data, saved.size});
+  expect(resumed.kind == welds_PlanOrBadSave_ok, "the plan resumes");
+  printf("%zu bytes, ", saved.size);
+  lap("saving and resuming");
+
+  expect(welds_Plan_accepted_lots(&resumed.ok).size == lots, "every lot is accepted");
+  expect(welds_Plan_choices(&resumed.ok).size > lots * lot_size / 10, "the sample grew past its tenth");
+  lap("reporting");
+}
