@@ -1,13 +1,19 @@
 // Decides which welds to choose.
 
-import ./ledger { Escalation, Ledger, Reason }
+import ./ledger { Escalation, Ledger, Reason, only_chooses }
 import ./lots { Group, Roster }
 
 // Chooses what the lot's quotas still lack. A weld that's already chosen counts toward every quota
 // that covers it, whichever lot or group it was chosen for.
 pub fn meet_quotas(edit ledger: Ledger, roster: Roster) {
+  claim only_chooses(old ledger, ledger)
+
   for group in roster.groups {
+    invariant only_chooses(old ledger, ledger)
+
     for quota in roster.rules.quotas {
+      invariant only_chooses(old ledger, ledger)
+
       if quota.scope != group.scope { continue }
 
       counted = group.welds.count(weld => ledger.is_chosen(weld))
@@ -20,11 +26,15 @@ pub fn meet_quotas(edit ledger: Ledger, roster: Roster) {
 // Applies the lot's next step to each group that has the rejected weld. Only welds that were drawn
 // for this very rejection count toward it, which another group or lot may have done already.
 pub fn widen(edit ledger: Ledger, roster: Roster, rejected: Str) {
+  claim only_chooses(old ledger, ledger)
+
   position = step_after(ledger, roster, rejected)
   step = roster.rules.steps[position]
   escalation = Escalation { rejected, step: position }
 
   for group in roster.groups {
+    invariant only_chooses(old ledger, ledger)
+
     if group.scope != step.scope or not group.welds.has(rejected) { continue }
 
     wanted = match step.extent {
@@ -54,8 +64,12 @@ fn step_after(ledger: Ledger, roster: Roster, rejected: Str) -> Size {
 
 // Chooses the group's first `wanted` welds that aren't chosen yet, or as many as are left.
 fn draw(edit ledger: Ledger, group: Group, wanted: Int, reason: Reason) {
+  claim only_chooses(old ledger, ledger)
+
   var drawn = 0
   for weld in group.welds {
+    invariant only_chooses(old ledger, ledger)
+
     if drawn >= wanted { break }
     if ledger.is_chosen(weld) { continue }
 

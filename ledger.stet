@@ -45,6 +45,12 @@ pub spec fn keeps(before: Ledger, after: Ledger) -> Bool {
   }
 }
 
+// Every history is as it was, and any new one has no verdict yet.
+pub spec fn only_chooses(before: Ledger, after: Ledger) -> Bool {
+  (every weld, was in before.histories { after.histories.get(weld) == was })
+    and every weld, now in after.histories { before.histories.has(weld) or now.verdicts.size == 0 }
+}
+
 pub fn Ledger.new() -> Ledger { Ledger { histories: Map() } }
 
 pub fn Ledger.is_chosen(self, weld: Str) -> Bool { @histories.has(weld) }
@@ -77,6 +83,8 @@ pub fn Ledger.choose(edit self, weld: Str, reason: Reason) {
 // Records the verdict of attempt 0, the original examination, or of attempt n, the nth repair.
 // Returns false if it was already recorded, so that a caller can safely send a result twice.
 pub fn Ledger.record(edit self, weld: Str, attempt: u32, verdict: Verdict) -> Bool fails BadResult {
+  claim if fails or not result { identical(self, old self) }
+
   edit history = @histories.get(weld) else fail :not_chosen
   if history.verdicts.get(attempt) is some(recorded) {
     if recorded != verdict { fail :contradicts_record }

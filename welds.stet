@@ -8,6 +8,9 @@ import ./lots { BadLot, Lot, Roster }
 
 // The inspection of one project, by one method of examination.
 pub type Plan { seed: u64, rosters: Map<Text, Roster>, ledger: Ledger }
+  // No call drops a choice, changes its reason, or erases a verdict.
+  claim every method { ledger.keeps(old @ledger, @ledger) }
+
 Plan is Bytes { is_saved = true }
 
 // A weld that was chosen, and why. `verdicts` begins with the original examination, which is
@@ -24,6 +27,8 @@ export fn Plan.new(seed: u64) -> Plan { Plan { seed, rosters: Map(), ledger: Led
 // Adds a lot and draws its sample, which is widened at once for any of its welds that another lot
 // has had rejected. Adding the same lot again changes nothing.
 export fn Plan.add_lot(edit self, lot: Lot) fails BadLot {
+  claim if fails { identical(self, old self) }
+
   roster = Roster.new(lot, @seed)
   if @rosters.get(lot.name) is some(known) {
     if known != roster { fail :changed }
@@ -32,6 +37,8 @@ export fn Plan.add_lot(edit self, lot: Lot) fails BadLot {
 
   draws.meet_quotas(edit @ledger, roster)
   for weld in roster.welds {
+    invariant ledger.only_chooses(old @ledger, @ledger)
+
     if @ledger.was_rejected(weld) { draws.widen(edit @ledger, roster, weld) }
   }
 
@@ -41,6 +48,25 @@ export fn Plan.add_lot(edit self, lot: Lot) fails BadLot {
 // Records the verdict of an outstanding examination. If it rejects attempt 0, that widens the
 // sample of every lot that has the weld. Sending the same result again changes nothing.
 export fn Plan.record(edit self, weld: Str, attempt: u32, verdict: Verdict) fails BadResult {
+  claim if fails { identical(self, old self) }
+
+  // An examination that's owed can always be answered, and its verdict is kept as it was given.
+  claim if (old self).is_owed(weld, attempt) { succeeds }
+  claim if succeeds { @verdicts(weld).get(attempt) == verdict }
+
+  // It's the only verdict that's added, so nothing passes without being examined.
+  claim every other: Text {
+    other == weld or @verdicts(other) == (old self).verdicts(other)
+  }
+
+  claim (old self).is_owed(weld, attempt) or identical(self, old self)
+  claim @verdicts(weld).size <= (old self).verdicts(weld).size + 1
+
+  // A repair isn't a sample, so it neither chooses a weld nor counts as one.
+  claim if attempt > 0 or verdict is :passed {
+    every other: Text { @ledger.is_chosen(other) == (old @ledger).is_chosen(other) }
+  }
+
   is_new = @ledger.record(weld, attempt, verdict)
   if not is_new or attempt > 0 or verdict is :passed { return }
 
@@ -58,8 +84,14 @@ export fn Plan.choices(self) -> List<Choice> {
 
 // Lists the examinations that are owed, in the order that their welds were chosen.
 export fn Plan.outstanding(self) -> List<Examination> {
+  claim every each: Examination { result.has(each) == @is_owed(each.weld, each.attempt) }
+
   var owed = List<Examination>()
   for weld, history in @ledger.histories {
+    invariant every each: Examination {
+      owed.has(each) == (@is_owed(each.weld, each.attempt) and not _rest.has(each.weld))
+    }
+
     if not history.is_cleared() {
       owed.push(Examination { weld, attempt: history.verdicts.size })
     }
@@ -71,6 +103,10 @@ export fn Plan.outstanding(self) -> List<Examination> {
 // Lists the lots in which every chosen weld has passed, as made or after a repair, in the order
 // that the lots were added. A lot leaves the list if an overlapping one draws another of its welds.
 export fn Plan.accepted_lots(self) -> List<Text> {
+  claim every name: Text {
+    result.has(name) == (@rosters.get(name) is some(roster) and @has_cleared(roster))
+  }
+
   var accepted = List<Text>()
   for name, roster in @rosters {
     if not roster.welds.any(weld => @ledger.is_outstanding(weld)) { accepted.push(name) }
@@ -96,6 +132,8 @@ const checksum_size = 32
 // Returns the whole plan as bytes, which hold the seed. Store them before you hand out newly chosen
 // welds, since a plan that's lost draws others if its results then come in another order.
 export fn Plan.save(self) -> List<u8> {
+  claim is_save_of(result, self)
+
   // The choices themselves are saved, and not just the calls that made them, so that no later
   // change to the draw can move them.
   var saved = bytes.encode(self)
@@ -106,6 +144,10 @@ export fn Plan.save(self) -> List<u8> {
 
 // Returns the plan just as it was saved. It draws nothing.
 export fn Plan.resume(saved: [u8]) -> Plan fails BadSave {
+  claim every plan: Plan {
+    if is_save_of(saved, plan) { succeeds and bytes.is_copy(result, plan) }
+  }
+
   if saved.size < checksum_size { fail :damaged }
 
   body = saved[..saved.size - checksum_size]
@@ -121,3 +163,32 @@ export fn result_problem(problem: BadResult) -> Text { "{problem}" }
 
 // Says in English what's wrong.
 export fn save_problem(problem: BadSave) -> Text { "{problem}" }
+
+spec fn Plan.verdicts(self, weld: Str) -> [Verdict] {
+  if @ledger.histories.get(weld) is some(history) { history.verdicts } else { [] }
+}
+
+spec fn Plan.is_owed(self, weld: Str, attempt: Int) -> Bool {
+  @ledger.is_chosen(weld) and @verdicts(weld).last() != :passed and attempt == @verdicts(weld).size
+}
+
+spec fn Plan.has_cleared(self, roster: Roster) -> Bool {
+  every weld in roster.welds {
+    if @ledger.is_chosen(weld) { @verdicts(weld).last() == :passed }
+  }
+}
+
+spec fn is_save_of(saved: [u8], plan: Plan) -> Bool {
+  if saved.size < checksum_size { return false }
+
+  body = saved[..saved.size - checksum_size]
+  bytes.spells(body, plan) and saved[body.size..] == sha256.sha256_of(body)
+}
+
+// Resuming succeeds, and gives back all that was saved, in the same order.
+pub fn survives_saving(plan: Plan) -> ProofOnly<Bool> {
+  claim succeeds and result
+
+  resumed = Plan.resume(plan.save())
+  proof_only(bytes.is_copy(resumed, plan))
+}
