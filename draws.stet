@@ -1,25 +1,76 @@
 // Decides which welds to choose.
 
-import ./ledger { Escalation, Ledger, Reason, only_chooses }
+import ./ledger { Escalation, Ledger, Reason, keeps, only_chooses }
 import ./lots { Group, Roster }
+import ./rules { Quota }
 
 // Chooses what the lot's quotas still lack. A weld that's already chosen counts toward every quota
 // that covers it, whichever lot or group it was chosen for.
 pub fn meet_quotas(edit ledger: Ledger, roster: Roster) {
   claim only_chooses(old ledger, ledger)
+  claim is_sampled(ledger, roster)
 
-  for group in roster.groups {
+  for at, group in roster.groups {
     invariant only_chooses(old ledger, ledger)
+    invariant every done in roster.groups[..at] { meets_quotas(ledger, done, roster.rules.quotas) }
 
-    for quota in roster.rules.quotas {
-      invariant only_chooses(old ledger, ledger)
-
-      if quota.scope != group.scope { continue }
-
-      counted = group.welds.count(weld => ledger.is_chosen(weld))
-      reason = Reason { lot: roster.name, scope: group.scope, group: group.name }
-      draw(edit ledger, group, quota.sample_size(group.welds.size) - counted, reason)
+    spec before = ledger
+    reason = Reason { lot: roster.name, scope: group.scope, group: group.name }
+    sample_group(edit ledger, group, roster.rules.quotas, reason)
+    prove every done in roster.groups[..at] { meets_quotas(ledger, done, roster.rules.quotas) } by {
+      sample_stays(before, ledger, done, roster.rules.quotas)
     }
+  }
+}
+
+fn sample_group(edit ledger: Ledger, group: Group, quotas: [Quota], reason: Reason) {
+  claim only_chooses(old ledger, ledger)
+  claim meets_quotas(ledger, group, quotas)
+
+  var needed = 0
+  for at, quota in quotas {
+    invariant 0 <= needed <= group.welds.size
+    invariant meets_all(quotas[..at], group, needed)
+
+    if quota.scope == group.scope { needed = max(needed, quota.sample_size(group.welds.size)) }
+  }
+
+  counted = group.welds.count(weld => ledger.is_chosen(weld))
+  draw(edit ledger, group, needed - counted, reason)
+}
+
+// Each of the lot's groups has as many chosen welds as its quotas ask for.
+pub spec fn is_sampled(ledger: Ledger, roster: Roster) -> Bool {
+  every group in roster.groups { meets_quotas(ledger, group, roster.rules.quotas) }
+}
+
+spec fn meets_quotas(ledger: Ledger, group: Group, quotas: [Quota]) -> Bool {
+  meets_all(quotas, group, chosen_in(ledger, group))
+}
+
+spec fn meets_all(quotas: [Quota], group: Group, examined: Int) -> Bool {
+  every quota in quotas {
+    if quota.scope == group.scope { quota.is_met(examined, group.welds.size) }
+  }
+}
+
+spec fn chosen_in(ledger: Ledger, group: Group) -> Int {
+  group.welds.count(weld => ledger.is_chosen(weld))
+}
+
+proof fn sample_stays(before: Ledger, after: Ledger, group: Group, quotas: [Quota]) {
+  require keeps(before, after), meets_quotas(before, group, quotas)
+  claim meets_quotas(after, group, quotas)
+
+  prove chosen_in(before, group) <= chosen_in(after, group)
+}
+
+pub proof fn stays_sampled(before: Ledger, after: Ledger, roster: Roster) {
+  require keeps(before, after), is_sampled(before, roster)
+  claim is_sampled(after, roster)
+
+  prove every group in roster.groups { meets_quotas(after, group, roster.rules.quotas) } by {
+    sample_stays(before, after, group, roster.rules.quotas)
   }
 }
 
@@ -65,15 +116,35 @@ fn step_after(ledger: Ledger, roster: Roster, rejected: Str) -> Size {
 // Chooses the group's first `wanted` welds that aren't chosen yet, or as many as are left.
 fn draw(edit ledger: Ledger, group: Group, wanted: Int, reason: Reason) {
   claim only_chooses(old ledger, ledger)
+  claim every weld, history in ledger.histories {
+    (old ledger).is_chosen(weld) or (group.welds.has(weld) and history.reason == reason)
+  }
+
+  claim chosen_in(ledger, group)
+    == min(chosen_in(old ledger, group) + max(wanted, 0), group.welds.size)
 
   var drawn = 0
   for weld in group.welds {
     invariant only_chooses(old ledger, ledger)
+    invariant every each, history in ledger.histories {
+      (old ledger).is_chosen(each) or (group.welds.has(each) and history.reason == reason)
+    }
+
+    invariant every each in group.welds { _rest.has(each) or ledger.is_chosen(each) }
+    invariant 0 <= drawn <= max(wanted, 0)
+    invariant chosen_in(ledger, group) == chosen_in(old ledger, group) + drawn
 
     if drawn >= wanted { break }
     if ledger.is_chosen(weld) { continue }
 
+    spec before = ledger
     ledger.choose(weld, reason)
+    proof count_differs_at(
+      group.welds.keys(),
+      group.welds.position(weld) else 0,
+      each => before.is_chosen(each),
+      each => ledger.is_chosen(each),
+    )
     drawn += 1
   }
 }

@@ -52,6 +52,8 @@ pub data Roster { name: Text, welds: Set<Text>, groups: List<Group>, rules: Rule
 
 // The result doesn't depend on the order in which the lot lists its welds or its work.
 pub fn Roster.new(lot: Lot, seed: u64) -> Roster fails BadLot {
+  claim if succeeds { result.stands_for(lot) }
+
   if lot.rules.fault() is some(fault) { fail :bad_rules(fault) }
   if lot.welds.is_empty() { fail :no_welds }
 
@@ -76,8 +78,30 @@ pub fn Roster.new(lot: Lot, seed: u64) -> Roster fails BadLot {
   Roster { name: lot.name, welds, groups, rules: lot.rules }
 }
 
+// It has the lot's own rules and welds, and a group for the whole lot and for each list of work.
+pub spec fn Roster.stands_for(self, lot: Lot) -> Bool {
+  @name == lot.name
+    and @rules == lot.rules
+    and has_exactly(@welds, lot.welds)
+    and has_group(@groups, :lot, lot.welds)
+    and (every work in lot.welders { has_group(@groups, :welder, work.welds) })
+    and (every work in lot.procedures { has_group(@groups, :procedure, work.welds) })
+}
+
+spec fn has_group(groups: [Group], scope: Scope, welds: [Text]) -> Bool {
+  any group in groups { group.scope == scope and has_exactly(group.welds, welds) }
+}
+
+spec fn has_exactly(set: Set<Text>, welds: [Text]) -> Bool {
+  every weld: Text { set.has(weld) == welds.has(weld) }
+}
+
 fn groups_of(lists: [Work], scope: Scope, lot_welds: Set<Text>, seed: u64) -> List<Group>
     fails BadLot {
+  claim if succeeds {
+    every work in lists { has_group(result, scope, work.welds) }
+  }
+
   if first_repeat(lists.map(work => work.name)) is some(name) { fail :repeated_work(name) }
   for work in lists {
     if work.welds.first_where(weld => not lot_welds.has(weld)) is some(weld) {
@@ -91,6 +115,8 @@ fn groups_of(lists: [Work], scope: Scope, lot_welds: Set<Text>, seed: u64) -> Li
 // A weld's place comes from a hash of the seed and its own name, so an auditor can repeat a draw
 // with any SHA-256 tool.
 fn in_draw_order(welds: [Text], seed: u64) -> Set<Text> {
+  claim has_exactly(result, welds)
+
   var ranked = welds.map(weld => (sha256.sha256("{seed}:{weld}"), weld))
   ranked.sort()
   Set.of(ranked.map(((_, weld)) => weld))

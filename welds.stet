@@ -10,6 +10,10 @@ import ./lots { BadLot, Lot, Roster }
 pub type Plan { seed: u64, rosters: Map<Text, Roster>, ledger: Ledger }
   // No call drops a choice, changes its reason, or erases a verdict.
   claim every method { ledger.keeps(old @ledger, @ledger) }
+  // No call leaves a lot short of its sample.
+  claim every method {
+    if (old self).is_sampled() { @is_sampled() }
+  }
 
 Plan is Bytes { is_saved = true }
 
@@ -22,11 +26,20 @@ pub data Choice { weld: Text, reason: Reason, verdicts: List<Verdict> }
 pub data Examination { weld: Text, attempt: Size }
 
 // Anyone who knows the seed can tell which welds will be drawn, so keep it from the welders.
-export fn Plan.new(seed: u64) -> Plan { Plan { seed, rosters: Map(), ledger: Ledger.new() } }
+export fn Plan.new(seed: u64) -> Plan {
+  claim result.is_sampled()
+
+  Plan { seed, rosters: Map(), ledger: Ledger.new() }
+}
 
 // Adds a lot and draws its sample, which is widened at once for any of its welds that another lot
 // has had rejected. Adding the same lot again changes nothing.
 export fn Plan.add_lot(edit self, lot: Lot) fails BadLot {
+  claim if succeeds {
+    @rosters.get(lot.name) is some(kept) and kept.stands_for(lot)
+  }
+
+  claim every name, was in old @rosters { identical(@rosters.get(name), some(was)) }
   claim if fails { identical(self, old self) }
 
   roster = Roster.new(lot, @seed)
@@ -36,10 +49,20 @@ export fn Plan.add_lot(edit self, lot: Lot) fails BadLot {
   }
 
   draws.meet_quotas(edit @ledger, roster)
+  spec sampled = @ledger
   for weld in roster.welds {
-    invariant ledger.only_chooses(old @ledger, @ledger)
+    invariant ledger.only_chooses(old @ledger, @ledger) and ledger.only_chooses(sampled, @ledger)
 
     if @ledger.was_rejected(weld) { draws.widen(edit @ledger, roster, weld) }
+  }
+
+  proof draws.stays_sampled(sampled, @ledger, roster)
+  prove if (old self).is_sampled() {
+    every _, other in @rosters { draws.is_sampled(@ledger, other) }
+  } by {
+    prove every _, other in @rosters { draws.is_sampled(@ledger, other) } by {
+      draws.stays_sampled(old @ledger, @ledger, other)
+    }
   }
 
   @rosters[lot.name] = roster
@@ -48,6 +71,7 @@ export fn Plan.add_lot(edit self, lot: Lot) fails BadLot {
 // Records the verdict of an outstanding examination. If it rejects attempt 0, that widens the
 // sample of every lot that has the weld. Sending the same result again changes nothing.
 export fn Plan.record(edit self, weld: Str, attempt: u32, verdict: Verdict) fails BadResult {
+  claim identical(@rosters, old @rosters)
   claim if fails { identical(self, old self) }
 
   // An examination that's owed can always be answered, and its verdict is kept as it was given.
@@ -176,6 +200,10 @@ spec fn Plan.has_cleared(self, roster: Roster) -> Bool {
   every weld in roster.welds {
     if @ledger.is_chosen(weld) { @verdicts(weld).last() == :passed }
   }
+}
+
+spec fn Plan.is_sampled(self) -> Bool {
+  every _, roster in @rosters { draws.is_sampled(@ledger, roster) }
 }
 
 spec fn is_save_of(saved: [u8], plan: Plan) -> Bool {
