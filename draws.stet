@@ -1,8 +1,10 @@
 // Decides which welds to choose.
 
+part proofs/draws
+
 import ./ledger { Escalation, Ledger, Reason, keeps, only_chooses }
 import ./lots { Group, Roster }
-import ./rules { Quota }
+import ./rules { Extent, Quota, Step }
 
 // Chooses what the lot's quotas still lack. A weld that's already chosen counts toward every quota
 // that covers it, whichever lot or group it was chosen for.
@@ -24,6 +26,7 @@ pub fn meet_quotas(edit ledger: Ledger, roster: Roster) {
 }
 
 fn sample_group(edit ledger: Ledger, group: Group, quotas: [Quota], reason: Reason) {
+  proved require reason.escalation is none
   claim only_chooses(old ledger, ledger)
   claim meets_quotas(ledger, group, quotas)
 
@@ -58,51 +61,90 @@ spec fn chosen_in(ledger: Ledger, group: Group) -> Int {
   group.welds.count(weld => ledger.is_chosen(weld))
 }
 
-proof fn sample_stays(before: Ledger, after: Ledger, group: Group, quotas: [Quota]) {
-  require keeps(before, after), meets_quotas(before, group, quotas)
-  claim meets_quotas(after, group, quotas)
-
-  prove chosen_in(before, group) <= chosen_in(after, group)
-}
-
-pub proof fn stays_sampled(before: Ledger, after: Ledger, roster: Roster) {
-  require keeps(before, after), is_sampled(before, roster)
-  claim is_sampled(after, roster)
-
-  prove every group in roster.groups { meets_quotas(after, group, roster.rules.quotas) } by {
-    sample_stays(before, after, group, roster.rules.quotas)
-  }
-}
-
 // Applies the lot's next step to each group that has the rejected weld. Only welds that were drawn
 // for this very rejection count toward it, which another group or lot may have done already.
 pub fn widen(edit ledger: Ledger, roster: Roster, rejected: Str) {
+  proved require ledger.was_rejected(rejected)
   claim only_chooses(old ledger, ledger)
+  claim is_widened(ledger, roster, rejected)
 
   position = step_after(ledger, roster, rejected)
   step = roster.rules.steps[position]
   escalation = Escalation { rejected, step: position }
 
-  for group in roster.groups {
+  for at, group in roster.groups {
     invariant only_chooses(old ledger, ledger)
+    invariant every done in roster.groups[..at] { follows_step(ledger, done, step, rejected) }
 
     if group.scope != step.scope or not group.welds.has(rejected) { continue }
 
-    wanted = match step.extent {
-      :more(count) => count - group.welds.count(weld => ledger.drawn_after(weld) == rejected)
-      :all => group.welds.size
-    }
-
+    spec before = ledger
     reason = Reason { lot: roster.name, scope: group.scope, group: group.name, escalation }
-    draw(edit ledger, group, wanted, reason)
+    widen_group(edit ledger, group, step.extent, rejected, reason)
+    prove every done in roster.groups[..at] { follows_step(ledger, done, step, rejected) } by {
+      step_stays_followed(before, ledger, done, step, rejected)
+    }
+  }
+
+  proof chain_stays(old ledger, ledger, roster, rejected, roster.rules.steps.size - 1)
+}
+
+fn widen_group(edit ledger: Ledger, group: Group, extent: Extent, rejected: Str, reason: Reason) {
+  proved require ledger.was_rejected(rejected) and reason.escalation?.rejected == rejected
+  claim only_chooses(old ledger, ledger)
+  claim reaches(ledger, group, extent, rejected)
+
+  wanted = match extent {
+    :more(count) => count - group.welds.count(weld => ledger.drawn_after(weld) == rejected)
+    :all => group.welds.size
+  }
+
+  draw(edit ledger, group, wanted, reason)
+  proof counts_grow_alike(old ledger, ledger, group.welds.keys(), rejected)
+}
+
+// The step that follows this rejection has been taken in each related group.
+pub spec fn is_widened(ledger: Ledger, roster: Roster, rejected: Str) -> Bool {
+  steps = roster.rules.steps
+  steps.get(chain_length(ledger, roster, rejected, steps.size - 1)) is some(step)
+    and every group in roster.groups { follows_step(ledger, group, step, rejected) }
+}
+
+spec fn follows_step(ledger: Ledger, group: Group, step: Step, rejected: Str) -> Bool {
+  if group.scope == step.scope and group.welds.has(rejected) {
+    reaches(ledger, group, step.extent, rejected)
+  }
+}
+
+// Either the whole group is chosen, or enough of it was drawn for this very rejection.
+spec fn reaches(ledger: Ledger, group: Group, extent: Extent, rejected: Str) -> Bool {
+  (every weld in group.welds { ledger.is_chosen(weld) })
+    or (extent is :more(count)
+      and group.welds.count(weld => ledger.drawn_after(weld) == rejected) >= count)
+}
+
+// How many rejections in this lot led to the weld being drawn, up to `most`.
+spec fn chain_length(ledger: Ledger, roster: Roster, weld: Str, most: Int) -> Int {
+  decreases most
+
+  if most > 0 and ledger.drawn_after(weld) is some(earlier) and roster.welds.has(earlier) {
+    1 + chain_length(ledger, roster, earlier, most - 1)
+  } else {
+    0
   }
 }
 
 // Returns the position of the step that follows a weld's rejection. It goes up by one for each
 // earlier rejection in this lot that led, one to the next, to the weld being drawn.
 fn step_after(ledger: Ledger, roster: Roster, rejected: Str) -> Size {
+  spec last = roster.rules.steps.size - 1
+  claim result == chain_length(ledger, roster, rejected, last)
+
   var position = 0, weld = rejected
   while position < roster.rules.steps.size - 1 {
+    invariant position + chain_length(ledger, roster, weld, last - position)
+      == chain_length(ledger, roster, rejected, last)
+
     earlier = ledger.drawn_after(weld) else break
     if not roster.welds.has(earlier) { break }
 
@@ -115,6 +157,10 @@ fn step_after(ledger: Ledger, roster: Roster, rejected: Str) -> Size {
 
 // Chooses the group's first `wanted` welds that aren't chosen yet, or as many as are left.
 fn draw(edit ledger: Ledger, group: Group, wanted: Int, reason: Reason) {
+  proved require if reason.escalation is some(escalation) {
+    ledger.was_rejected(escalation.rejected)
+  }
+
   claim only_chooses(old ledger, ledger)
   claim every weld, history in ledger.histories {
     (old ledger).is_chosen(weld) or (group.welds.has(weld) and history.reason == reason)

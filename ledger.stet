@@ -31,6 +31,10 @@ BadResult is Shown {
 }
 
 pub type Ledger { pub readonly histories: Map<Text, History> }
+  // A weld that's given as a reason is in the ledger too.
+  claim every _, history in @histories {
+    if history.reason.escalation is some(escalation) { @histories.has(escalation.rejected) }
+  }
   claim every method { keeps(old self, self) }
 
 pub Ledger is Bytes
@@ -75,7 +79,8 @@ pub fn Ledger.is_outstanding(self, weld: Str) -> Bool {
 pub fn History.is_cleared(self) -> Bool { @verdicts.last() == :passed }
 
 pub fn Ledger.choose(edit self, weld: Str, reason: Reason) {
-  require not @is_chosen(weld)
+  proved require not @is_chosen(weld)
+  proved require if reason.escalation is some(escalation) { @was_rejected(escalation.rejected) }
 
   @histories[weld] = History { reason }
 }

@@ -15,6 +15,11 @@ pub type Plan { seed: u64, rosters: Map<Text, Roster>, ledger: Ledger }
     if (old self).is_sampled() { @is_sampled() }
   }
 
+  // No call leaves a rejection without the welds that its step asks for.
+  claim every method {
+    if (old self).is_widened() { @is_widened() }
+  }
+
 Plan is Bytes { is_saved = true }
 
 // A weld that was chosen, and why. `verdicts` begins with the original examination, which is
@@ -27,7 +32,7 @@ pub data Examination { weld: Text, attempt: Size }
 
 // Anyone who knows the seed can tell which welds will be drawn, so keep it from the welders.
 export fn Plan.new(seed: u64) -> Plan {
-  claim result.is_sampled()
+  claim result.is_sampled() and result.is_widened()
 
   Plan { seed, rosters: Map(), ledger: Ledger.new() }
 }
@@ -52,10 +57,18 @@ export fn Plan.add_lot(edit self, lot: Lot) fails BadLot {
   spec sampled = @ledger
   for weld in roster.welds {
     invariant ledger.only_chooses(old @ledger, @ledger) and ledger.only_chooses(sampled, @ledger)
+    invariant every done in roster.welds {
+      if not _rest.has(done) and @ledger.was_rejected(done) {
+        draws.is_widened(@ledger, roster, done)
+      }
+    }
 
+    spec before = @ledger
     if @ledger.was_rejected(weld) { draws.widen(edit @ledger, roster, weld) }
+    proof draws.all_stay_widened(before, @ledger)
   }
 
+  proof draws.all_stay_widened(old @ledger, @ledger)
   proof draws.stays_sampled(sampled, @ledger, roster)
   prove if (old self).is_sampled() {
     every _, other in @rosters { draws.is_sampled(@ledger, other) }
@@ -92,11 +105,22 @@ export fn Plan.record(edit self, weld: Str, attempt: u32, verdict: Verdict) fail
   }
 
   is_new = @ledger.record(weld, attempt, verdict)
+  proof draws.all_stay_widened(old @ledger, @ledger)
   if not is_new or attempt > 0 or verdict is :passed { return }
 
+  spec recorded = @ledger
   for _, roster in @rosters {
+    invariant ledger.only_chooses(recorded, @ledger)
+    invariant every name, done in @rosters {
+      if not _rest.has(name) and done.welds.has(weld) { draws.is_widened(@ledger, done, weld) }
+    }
+
+    spec before = @ledger
     if roster.welds.has(weld) { draws.widen(edit @ledger, roster, weld) }
+    proof draws.all_stay_widened(before, @ledger)
   }
+
+  proof draws.all_stay_widened(old @ledger, @ledger)
 }
 
 // Lists every chosen weld, in the order that they were chosen.
@@ -204,6 +228,14 @@ spec fn Plan.has_cleared(self, roster: Roster) -> Bool {
 
 spec fn Plan.is_sampled(self) -> Bool {
   every _, roster in @rosters { draws.is_sampled(@ledger, roster) }
+}
+
+spec fn Plan.is_widened(self) -> Bool {
+  every _, roster in @rosters {
+    every weld in roster.welds {
+      if @ledger.was_rejected(weld) { draws.is_widened(@ledger, roster, weld) }
+    }
+  }
 }
 
 spec fn is_save_of(saved: [u8], plan: Plan) -> Bool {

@@ -1,0 +1,85 @@
+// Lemmas that say that what a draw has achieved stays true as the ledger grows.
+
+part of draws
+
+proof fn sample_stays(before: Ledger, after: Ledger, group: Group, quotas: [Quota]) {
+  require keeps(before, after), meets_quotas(before, group, quotas)
+  claim meets_quotas(after, group, quotas)
+
+  prove chosen_in(before, group) <= chosen_in(after, group)
+}
+
+pub proof fn stays_sampled(before: Ledger, after: Ledger, roster: Roster) {
+  require keeps(before, after), is_sampled(before, roster)
+  claim is_sampled(after, roster)
+
+  prove every group in roster.groups { meets_quotas(after, group, roster.rules.quotas) } by {
+    sample_stays(before, after, group, roster.rules.quotas)
+  }
+}
+
+proof fn counts_grow_alike(before: Ledger, after: Ledger, welds: [Text], rejected: Str) {
+  require keeps(before, after)
+  require every weld in welds {
+    if after.is_chosen(weld) and not before.is_chosen(weld) { after.drawn_after(weld) == rejected }
+  }
+
+  claim welds.count(weld => after.drawn_after(weld) == rejected)
+      - welds.count(weld => before.drawn_after(weld) == rejected)
+    == welds.count(weld => after.is_chosen(weld)) - welds.count(weld => before.is_chosen(weld))
+
+  if welds.size > 0 {
+    counts_grow_alike(before, after, welds[..welds.size - 1], rejected)
+  }
+}
+
+proof fn chain_stays(before: Ledger, after: Ledger, roster: Roster, weld: Str, most: Int) {
+  require keeps(before, after), before.is_chosen(weld)
+  claim chain_length(after, roster, weld, most) == chain_length(before, roster, weld, most)
+  decreases most
+
+  if most > 0 and before.drawn_after(weld) is some(earlier) {
+    chain_stays(before, after, roster, earlier, most - 1)
+  }
+}
+
+proof fn step_stays_followed(
+  before: Ledger,
+  after: Ledger,
+  group: Group,
+  step: Step,
+  rejected: Str,
+) {
+  require keeps(before, after), follows_step(before, group, step, rejected)
+  claim follows_step(after, group, step, rejected)
+
+  prove group.welds.count(weld => before.drawn_after(weld) == rejected)
+    <= group.welds.count(weld => after.drawn_after(weld) == rejected)
+}
+
+pub proof fn stays_widened(before: Ledger, after: Ledger, roster: Roster, rejected: Str) {
+  require keeps(before, after)
+  claim if before.is_chosen(rejected) and is_widened(before, roster, rejected) {
+    is_widened(after, roster, rejected)
+  }
+
+  if before.is_chosen(rejected) and is_widened(before, roster, rejected) {
+    steps = roster.rules.steps
+    chain_stays(before, after, roster, rejected, steps.size - 1)
+    step = steps[chain_length(before, roster, rejected, steps.size - 1)]
+    prove every group in roster.groups { follows_step(after, group, step, rejected) } by {
+      step_stays_followed(before, after, group, step, rejected)
+    }
+  }
+}
+
+pub proof fn all_stay_widened(before: Ledger, after: Ledger) {
+  require keeps(before, after)
+  claim every roster: Roster, rejected: Text {
+    if before.is_chosen(rejected) and is_widened(before, roster, rejected) {
+      is_widened(after, roster, rejected)
+    }
+  } by {
+    stays_widened(before, after, roster, rejected)
+  }
+}
