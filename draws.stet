@@ -26,7 +26,7 @@ pub fn meet_quotas(edit ledger: Ledger, roster: Roster) {
 }
 
 fn sample_group(edit ledger: Ledger, group: Group, quotas: [Quota], reason: Reason) {
-  proved require reason.escalation is none
+  proved require reason.escalation is none, every quota in quotas { quota.is_valid() }
   claim only_chooses(old ledger, ledger)
   claim meets_quotas(ledger, group, quotas)
 

@@ -49,10 +49,12 @@ pub data Group { scope: Scope, name: Text, welds: Set<Text> }
 // A lot that has been checked. One of its groups is the whole lot. The smallest come first, so that
 // what's drawn for them counts toward the larger ones and fewer welds are examined.
 pub data Roster { name: Text, welds: Set<Text>, groups: List<Group>, rules: Rules }
+  where rules.fault() is none
 
 // The result doesn't depend on the order in which the lot lists its welds or its work.
 pub fn Roster.new(lot: Lot, seed: u64) -> Roster fails BadLot {
   claim if succeeds { result.stands_for(lot) }
+  claim if succeeds { result.is_covered() }
 
   if lot.rules.fault() is some(fault) { fail :bad_rules(fault) }
   if lot.welds.is_empty() { fail :no_welds }
@@ -88,6 +90,21 @@ pub spec fn Roster.stands_for(self, lot: Lot) -> Bool {
     and (every work in lot.procedures { has_group(@groups, :procedure, work.welds) })
 }
 
+// No group reaches outside the lot, and no weld is out of the reach of a rule.
+pub spec fn Roster.is_covered(self) -> Bool {
+  @welds.size > 0
+    and (every group in @groups {
+      every weld in group.welds { @welds.has(weld) }
+    })
+    and every scope: Scope {
+      if @rules.has_scope(scope) {
+        every weld in @welds {
+          any group in @groups { group.scope == scope and group.welds.has(weld) }
+        }
+      }
+    }
+}
+
 spec fn has_group(groups: [Group], scope: Scope, welds: [Text]) -> Bool {
   any group in groups { group.scope == scope and has_exactly(group.welds, welds) }
 }
@@ -98,6 +115,12 @@ spec fn has_exactly(set: Set<Text>, welds: [Text]) -> Bool {
 
 fn groups_of(lists: [Work], scope: Scope, lot_welds: Set<Text>, seed: u64) -> List<Group>
     fails BadLot {
+  claim if succeeds {
+    every group in result {
+      every weld in group.welds { lot_welds.has(weld) }
+    }
+  }
+
   claim if succeeds {
     every work in lists { has_group(result, scope, work.welds) }
   }
@@ -132,6 +155,12 @@ fn first_repeat(names: [Text]) -> Text? {
 }
 
 fn first_unlisted(welds: [Text], lists: [Work]) -> Text? {
+  claim if result is none {
+    every weld in welds {
+      any work in lists { work.welds.has(weld) }
+    }
+  }
+
   listed = Set.of(lists.flat_map(work => work.welds))
   welds.first_where(weld => not listed.has(weld))
 }

@@ -1,5 +1,7 @@
 // Selects welds for inspection, and widens the sample after each rejection.
 
+must only panic explicitly
+
 import bytes { Bytes }
 import sha256
 import ./draws
@@ -44,6 +46,7 @@ export fn Plan.add_lot(edit self, lot: Lot) fails BadLot {
     @rosters.get(lot.name) is some(kept) and kept.stands_for(lot)
   }
 
+  claim if succeeds { @rosters.get(lot.name) is some(kept) and kept.is_covered() }
   claim every name, was in old @rosters { identical(@rosters.get(name), some(was)) }
   claim if fails { identical(self, old self) }
 
@@ -243,6 +246,16 @@ spec fn is_save_of(saved: [u8], plan: Plan) -> Bool {
 
   body = saved[..saved.size - checksum_size]
   bytes.spells(body, plan) and saved[body.size..] == sha256.sha256_of(body)
+}
+
+// Whatever its rules, no lot is accepted unless one of its welds was examined and passed.
+pub proof fn no_lot_is_accepted_unseen(plan: Plan, name: Str) {
+  require plan.is_sampled(), plan.rosters.has(name), plan.rosters[name].is_covered()
+  claim if plan.accepted_lots().has(name) {
+    any weld in plan.rosters[name].welds { plan.verdicts(weld).last() == :passed }
+  }
+
+  draws.something_is_chosen(plan.ledger, plan.rosters[name])
 }
 
 // Resuming succeeds, and gives back all that was saved, in the same order.

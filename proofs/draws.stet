@@ -83,3 +83,16 @@ pub proof fn all_stay_widened(before: Ledger, after: Ledger) {
     stays_widened(before, after, roster, rejected)
   }
 }
+
+pub proof fn something_is_chosen(ledger: Ledger, roster: Roster) {
+  require is_sampled(ledger, roster), roster.is_covered()
+  claim any weld in roster.welds { ledger.is_chosen(weld) }
+
+  quota = roster.rules.quotas[0]
+  first = roster.welds.key_at(0)
+  prove quota.is_valid() and roster.rules.has_scope(quota.scope)
+  prove any group in roster.groups { group.scope == quota.scope and group.welds.has(first) }
+  prove every group in roster.groups {
+    if group.scope == quota.scope and group.welds.has(first) { chosen_in(ledger, group) > 0 }
+  }
+}
