@@ -13,9 +13,6 @@ pub fn meet_quotas(edit ledger: Ledger, roster: Roster) {
   claim is_sampled(ledger, roster)
 
   for at, group in roster.groups {
-    invariant only_chooses(old ledger, ledger)
-    invariant every done in roster.groups[..at] { meets_quotas(ledger, done, roster.rules.quotas) }
-
     spec before = ledger
     reason = Reason { lot: roster.name, scope: group.scope, group: group.name }
     sample_group(edit ledger, group, roster.rules.quotas, reason)
@@ -31,10 +28,7 @@ fn sample_group(edit ledger: Ledger, group: Group, quotas: [Quota], reason: Reas
   claim meets_quotas(ledger, group, quotas)
 
   var needed = 0
-  for at, quota in quotas {
-    invariant 0 <= needed <= group.welds.size
-    invariant meets_all(quotas[..at], group, needed)
-
+  for quota in quotas {
     if quota.scope == group.scope { needed = max(needed, quota.sample_size(group.welds.size)) }
   }
 

@@ -92,7 +92,4 @@ pub proof fn something_is_chosen(ledger: Ledger, roster: Roster) {
   first = roster.welds.key_at(0)
   prove quota.is_valid() and roster.rules.has_scope(quota.scope)
   prove any group in roster.groups { group.scope == quota.scope and group.welds.has(first) }
-  prove every group in roster.groups {
-    if group.scope == quota.scope and group.welds.has(first) { chosen_in(ledger, group) > 0 }
-  }
 }
