@@ -12,6 +12,7 @@ import ./lots { BadLot, Lot, Roster }
 pub type Plan { seed: u64, rosters: Map<Text, Roster>, ledger: Ledger }
   // No call drops a choice, changes its reason, or erases a verdict.
   claim every method { ledger.keeps(old @ledger, @ledger) }
+
   // No call leaves a lot short of its sample.
   claim every method {
     if (old self).is_sampled() { @is_sampled() }
@@ -43,10 +44,10 @@ export fn Plan.new(seed: u64) -> Plan {
 // has had rejected. Adding the same lot again changes nothing.
 export fn Plan.add_lot(edit self, lot: Lot) fails BadLot {
   claim if succeeds {
-    @rosters.get(lot.name) is some(kept) and kept.stands_for(lot)
+    @rosters.get(lot.name) is some(kept) and kept.stands_for(lot) and kept.is_covered()
   }
 
-  claim if succeeds { @rosters.get(lot.name) is some(kept) and kept.is_covered() }
+  claim every weld: Text { @verdicts(weld) == (old self).verdicts(weld) }
   claim every name, was in old @rosters { identical(@rosters.get(name), some(was)) }
   claim if fails { identical(self, old self) }
 
@@ -72,15 +73,8 @@ export fn Plan.add_lot(edit self, lot: Lot) fails BadLot {
   }
 
   proof draws.all_stay_widened(old @ledger, @ledger)
-  proof draws.stays_sampled(sampled, @ledger, roster)
-  prove if (old self).is_sampled() {
-    every _, other in @rosters { draws.is_sampled(@ledger, other) }
-  } by {
-    prove every _, other in @rosters { draws.is_sampled(@ledger, other) } by {
-      draws.stays_sampled(old @ledger, @ledger, other)
-    }
-  }
-
+  proof draws.all_stay_sampled(old @ledger, @ledger)
+  proof draws.all_stay_sampled(sampled, @ledger)
   @rosters[lot.name] = roster
 }
 
@@ -109,6 +103,7 @@ export fn Plan.record(edit self, weld: Str, attempt: u32, verdict: Verdict) fail
 
   is_new = @ledger.record(weld, attempt, verdict)
   proof draws.all_stay_widened(old @ledger, @ledger)
+  proof draws.all_stay_sampled(old @ledger, @ledger)
   if not is_new or attempt > 0 or verdict is :passed { return }
 
   spec recorded = @ledger
@@ -124,10 +119,16 @@ export fn Plan.record(edit self, weld: Str, attempt: u32, verdict: Verdict) fail
   }
 
   proof draws.all_stay_widened(old @ledger, @ledger)
+  proof draws.all_stay_sampled(old @ledger, @ledger)
 }
 
 // Lists every chosen weld, in the order that they were chosen.
 export fn Plan.choices(self) -> List<Choice> {
+  claim result.size == @ledger.histories.size
+  claim every weld, history in @ledger.histories {
+    result.has(Choice { weld, reason: history.reason, verdicts: history.verdicts })
+  }
+
   @ledger.histories.map((weld, history) => {
     Choice { weld, reason: history.reason, verdicts: history.verdicts }
   })

@@ -9,12 +9,21 @@ proof fn sample_stays(before: Ledger, after: Ledger, group: Group, quotas: [Quot
   prove chosen_in(before, group) <= chosen_in(after, group)
 }
 
-pub proof fn stays_sampled(before: Ledger, after: Ledger, roster: Roster) {
+proof fn stays_sampled(before: Ledger, after: Ledger, roster: Roster) {
   require keeps(before, after), is_sampled(before, roster)
   claim is_sampled(after, roster)
 
   prove every group in roster.groups { meets_quotas(after, group, roster.rules.quotas) } by {
     sample_stays(before, after, group, roster.rules.quotas)
+  }
+}
+
+pub proof fn all_stay_sampled(before: Ledger, after: Ledger) {
+  require keeps(before, after)
+  claim every roster: Roster {
+    if is_sampled(before, roster) { is_sampled(after, roster) }
+  } by {
+    if is_sampled(before, roster) { stays_sampled(before, after, roster) }
   }
 }
 
@@ -57,7 +66,7 @@ proof fn step_stays_followed(
     <= group.welds.count(weld => after.drawn_after(weld) == rejected)
 }
 
-pub proof fn stays_widened(before: Ledger, after: Ledger, roster: Roster, rejected: Str) {
+proof fn stays_widened(before: Ledger, after: Ledger, roster: Roster, rejected: Str) {
   require keeps(before, after)
   claim if before.is_chosen(rejected) and is_widened(before, roster, rejected) {
     is_widened(after, roster, rejected)
