@@ -18,3 +18,14 @@ The spec is a brief, so these were decided here. The project's welding engineer 
 5. A weld that was chosen stays chosen, for the same reason. Resuming never redraws it.
 6. The same seed, lots and results, given in the same order, choose the same welds.
 7. A call that's refused changes nothing.
+
+## Other rules that a user would notice
+- A plan covers one method of examination. A project that samples by radiography and by ultrasound keeps two plans.
+- A lot is closed once it's added. Later welds go in a new lot, and the same name with other welds, work or rules is refused.
+- A weld's name identifies it across the whole plan, and names are compared byte for byte. A weld that's cut out and made again is reported as a repair of the old one.
+- A verdict that was entered wrongly can't be corrected.
+- A lot needs at least one weld, one quota and one step, and each quota and step has to ask for something.
+- If a rule looks at welders or procedures, every weld in the lot has to be listed under one.
+- A weld that's twice in a lot is refused, as is a welder or a procedure with two lists. A weld that's twice in one list of work counts once.
+- A weld has one reason, which is the first that it was chosen for, however many quotas it then counts toward.
+- Which rejection gets which extra welds depends on the order in which results arrive.

@@ -1,3 +1,74 @@
 # welds
 
-A library for C that selects welds for inspection, and widens the sample after each rejection.
+A library for C that selects welds for inspection, and widens the sample after each rejection. Your records program keeps the weld register and the files. It gives the library lots, rules and results, and gets back the accepted lots, the outstanding examinations, and the reason that each weld was chosen.
+
+## Build it and try it
+```sh
+stet release welds.stet --lib c -o out
+cc -O2 -iquote out hosts/c/records.c out/welds_rt.c out/libwelds.a -pthread -o out/records
+
+out/records start out/plan 7
+out/records lots out/plan hosts/c/register.txt
+out/records result out/plan W15 0 passed
+out/records result out/plan W6 0 rejected
+```
+[records.c](hosts/c/records.c) is a small records program to start from. Ann and Bo share W6, so its rejection calls for two more welds from each of them:
+```text
+chosen W12: lot KP-01, procedure WPS-2, quota
+chosen W6: lot KP-01, welder Ann, quota; rejected
+chosen W15: lot KP-02, welder Cy, quota; passed
+chosen W5: lot KP-01, welder Ann, step 1 after W6
+chosen W4: lot KP-01, welder Ann, step 1 after W6
+chosen W9: lot KP-01, welder Bo, step 1 after W6
+chosen W10: lot KP-01, welder Bo, step 1 after W6
+examine W12, attempt 0
+examine W6, attempt 1
+examine W5, attempt 0
+examine W4, attempt 0
+examine W9, attempt 0
+examine W10, attempt 0
+accepted KP-02
+```
+
+## Calling it
+out/welds.h documents each call and type, and [test_api.c](hosts/c/test_api.c) uses them all.
+
+| Call | What it does |
+|-|-|
+| `welds_Plan_new` | Starts a plan from a seed |
+| `welds_Plan_add_lot` | Takes a lot's welds, its lists of work by welder and by procedure, and its rules, and draws its sample |
+| `welds_Plan_record` | Takes a verdict. Attempt 0 is the weld as it was made, and attempt n follows its nth repair |
+| `welds_Plan_outstanding` | Lists the examinations that are owed |
+| `welds_Plan_accepted_lots` | Lists the lots whose chosen welds have all passed |
+| `welds_Plan_choices` | Lists each chosen weld, with its reason and all of its verdicts |
+| `welds_Plan_save`, `welds_Plan_resume` | Turn a plan into bytes, and back |
+| `welds_lot_problem`, `welds_result_problem`, `welds_save_problem` | Put a refusal into words |
+
+- **Store the saved plan before you hand out newly chosen welds.** It's safe to send a lot or a result twice.
+- Keep the seed, and the saved plan that holds it, from the welders. It tells which welds come next.
+- Names have to be UTF-8. A name that isn't, or a bad enum value, aborts the process unless the call is inside `welds_TRY`.
+- Leave `capacity` 0 in your own lists and texts, and free each result with its `welds_drop_` function.
+- Nothing else may use a plan while a call changes it.
+
+## How welds are chosen
+- **The order.** Welds are drawn in the order of the SHA-256 hash of `SEED:NAME`, such as `7:W6`, lowest first. The order of the welds and the work in your lists doesn't matter.
+- **Quotas.** Each asks for a fraction, rounded up, and a minimum, of the whole lot, of each welder's work in it, or of each procedure's. A chosen weld counts toward every quota that covers it, in any lot. The smallest groups are sampled first, and only what's still lacking is drawn.
+- **Escalation.** Each step asks for so many more welds, or all of them, from the rejected weld's lot, welders or procedure. A rejection in the sample takes the first step, a rejection among the welds that it drew takes the second, and so on. The last step repeats. Each lot that has the weld follows its own steps, even if it's added later.
+- **Extra welds are new ones.** Two rejections never share them, but one that's drawn for a rejection counts for every welder and lot that the two welds share.
+
+[NOTES.md](NOTES.md) has the choices that the spec left open.
+
+## What's proved
+- A lot is listed as accepted exactly when each of its chosen welds has passed, as made or after a repair. The outstanding examinations are exactly those of the other chosen welds. No lot is accepted with nothing examined.
+- After every call, each lot has at least the sample that its quotas ask for.
+- After every call, each rejection has at least the extra welds that its step asks for, in every related group, or else that whole group is chosen.
+- A verdict is recorded only for an examination that's owed, and one that's owed is never refused. A verdict is never erased or changed, and a repair's result chooses no welds.
+- A chosen weld stays chosen, with the same reason. Resuming gives back all that was saved.
+- A refused call changes nothing.
+- With valid arguments and enough memory, no index or sum in the library's own code can fail.
+
+## What's only tested
+- Which welds are drawn, that no more are drawn than needed, and that a reason names the right lot, group and step. Plans are compared with a plain model on random overlapping projects, and the order with another SHA-256.
+- Which lots are refused, and that a damaged save is. The checksum finds damage, but not forgery or an out-of-date copy.
+- The C interface and the records program, including results that arrive at the same time. Its saves aren't tested against a power cut.
+- Size. A project of 100,000 welds runs from its first sample to acceptance in under a second, in about 100 MB. A million welds in lots of 100 took 14 s and 1 GB. A rejection costs time in proportion to the number of lots and the size of those that have the weld.
