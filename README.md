@@ -71,4 +71,4 @@ out/welds.h documents each call and type, and [test_api.c](hosts/c/test_api.c) u
 - Which welds are drawn, that no more are drawn than needed, and that a reason names the right lot, group and step. Plans are compared with a plain model on random overlapping projects, and the order with another SHA-256.
 - Which lots are refused, and that a damaged save is. The checksum finds damage, but not forgery or an out-of-date copy.
 - The C interface and the records program, including results that arrive at the same time. Its saves aren't tested against a power cut.
-- Size. A project of 100,000 welds runs from its first sample to acceptance in under a second, in about 100 MB. A million welds in lots of 100 took 14 s and 1 GB. A rejection costs time in proportion to the number of lots and the size of those that have the weld.
+- Size. A project of 100,000 welds runs from its first sample to acceptance in under a second, in about 100 MB. A million welds in lots of 100 took 14 to 18 s and 1 GB. A rejection costs time in proportion to the number of lots and the size of those that have the weld.
