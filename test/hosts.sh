@@ -12,12 +12,21 @@ compile() {
     "$work/lib/welds_rt.c" "$work/lib/libwelds.a" -pthread -o "$work/$1"
 }
 
+# Runs a script on a program that was compiled, in a folder of its own.
+drive() {
+  script=$PWD/hosts/c/$1.sh
+  mkdir "$work/$1"
+  (cd "$work/$1" && "$script" "$work/$2")
+}
+
 compile test_api
 "$work/test_api"
 
 compile records
-script=$PWD/hosts/c/test_records.sh
-(cd "$work" && "$script" ./records)
+drive test_records records
+
+compile faulty_records
+drive test_saving faulty_records
 
 compile test_scale
 "$work/test_scale" 100000 100

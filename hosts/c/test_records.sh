@@ -5,7 +5,7 @@ set -eu
 records=$1
 register=$(dirname "$0")/register.txt
 
-# Runs a command that has to fail with this message, and leave the plan as it was.
+# Runs a command that has to fail with this message, report nothing, and leave the plan as it was.
 refuses() {
   message=$1
   shift
@@ -14,6 +14,7 @@ refuses() {
   "$records" "$@" > report 2> error || status=$?
   test "$status" = 1
   grep -qF "$message" error
+  test ! -s report
   cmp plan before
 }
 
@@ -51,6 +52,11 @@ refuses "UTF-8" result plan "$(printf 'W\351')" 0 passed
 refuses "already exists" start plan 8
 grep -v W16 "$register" > shorter
 refuses "lot KP-02: a lot of that name was already added" lots plan shorter
+
+# A good lot isn't drawn if one that follows it in the register is refused.
+printf 'KP-03 W17 WPS-1 Cy\nKP-04 W18 WPS-1 Cy\nKP-04 W18 WPS-1 Cy\n' > longer
+refuses "lot KP-04: weld W18 is in the lot twice" lots plan longer
+
 head -c 100 plan > cut
 refuses "damaged" report cut
 

@@ -1,0 +1,31 @@
+// The records program on a disk that fails. A save takes three steps to become durable: it syncs
+// the draft, renames it, and syncs the folder. FAILING names the one that fails: draft, rename or
+// folder.
+#include <errno.h>
+#include <stdbool.h>
+#include <stdio.h>
+#include <stdlib.h>
+#include <string.h>
+#include <sys/stat.h>
+#include <unistd.h>
+
+static bool is_failing(const char *step) {
+  const char *failing = getenv("FAILING");
+  if (!failing || strcmp(failing, step) != 0) return false;
+  errno = EIO;
+  return true;
+}
+
+// The plan is the only file that's synced, and one that's still empty hasn't left stdio's buffer.
+static int faulty_fsync(int file) {
+  struct stat facts;
+  if (fstat(file, &facts) != 0) return -1;
+  if (S_ISREG(facts.st_mode) && facts.st_size == 0) abort();
+  return is_failing(S_ISDIR(facts.st_mode) ? "folder" : "draft") ? -1 : fsync(file);
+}
+
+static int faulty_rename(const char *from, const char *to) { return is_failing("rename") ? -1 : rename(from, to); }
+
+#define fsync faulty_fsync
+#define rename faulty_rename
+#include "records.c"

@@ -1,0 +1,69 @@
+#!/bin/sh
+# Nobody may hear of a choice that isn't stored. The argument is the path of faulty_records, which
+# is driven in the current folder.
+set -eu
+
+records=$1
+register=$(dirname "$0")/register.txt
+
+# Runs a command that has to fail with this message, and report nothing.
+is_silent() {
+  message=$1
+  shift
+  status=0
+  "$@" > report 2> error || status=$?
+  test "$status" = 1
+  grep -qF "$message" error
+  test ! -s report
+}
+
+# Runs a command that chooses welds, once for each way that its save can fail, and then for good.
+survives_each_failure() {
+  cp plan before
+  cp plan untroubled
+  command=$1
+  shift
+  "$records" "$command" untroubled "$@" > expected
+  grep -q chosen expected
+
+  mkdir plan.new
+  is_silent "plan.new" "$records" "$command" plan "$@"
+  rmdir plan.new
+  cmp plan before
+
+  ln -s /dev/full plan.new
+  is_silent "No space left" "$records" "$command" plan "$@"
+  rm plan.new
+  cmp plan before
+
+  for step in draft rename; do
+    is_silent "Input/output error" env FAILING=$step "$records" "$command" plan "$@"
+    cmp plan before
+  done
+
+  # By now the new plan is in place, but a power cut could still undo that.
+  is_silent "Input/output error" env FAILING=folder "$records" "$command" plan "$@"
+  cmp plan untroubled
+
+  "$records" "$command" plan "$@" > report
+  diff expected report
+  cmp plan untroubled
+}
+
+is_silent "Input/output error" env FAILING=draft "$records" start plan 7
+test ! -e plan
+"$records" start plan 7
+
+survives_each_failure lots "$register"
+survives_each_failure result W6 0 rejected
+
+# A report that's lost is an error, but the result has been stored.
+status=0
+"$records" result plan W15 0 passed > /dev/full 2> error || status=$?
+test "$status" = 1
+grep -qF "the report" error
+"$records" report plan | grep -qx "accepted KP-02"
+
+# The plan holds the seed, so only its owner may read it, whatever the umask.
+(umask 0 && "$records" start private 7)
+test "$(ls -l private | cut -c 1-10)" = "-rw-------"
