@@ -1,6 +1,6 @@
 // The records program on a disk that fails. A save takes three steps to become durable: it syncs
 // the draft, renames it, and syncs the folder. FAILING names the one that fails: draft, rename or
-// folder.
+// folder. If it's `unsupported`, the medium has no sync at all.
 #include <errno.h>
 #include <stdbool.h>
 #include <stdio.h>
@@ -9,10 +9,10 @@
 #include <sys/stat.h>
 #include <unistd.h>
 
-static bool is_failing(const char *step) {
+static bool is_failing(const char *step, int error) {
   const char *failing = getenv("FAILING");
   if (!failing || strcmp(failing, step) != 0) return false;
-  errno = EIO;
+  errno = error;
   return true;
 }
 
@@ -21,10 +21,11 @@ static int faulty_fsync(int file) {
   struct stat facts;
   if (fstat(file, &facts) != 0) return -1;
   if (S_ISREG(facts.st_mode) && facts.st_size == 0) abort();
-  return is_failing(S_ISDIR(facts.st_mode) ? "folder" : "draft") ? -1 : fsync(file);
+  if (is_failing("unsupported", EINVAL)) return -1;
+  return is_failing(S_ISDIR(facts.st_mode) ? "folder" : "draft", EIO) ? -1 : fsync(file);
 }
 
-static int faulty_rename(const char *from, const char *to) { return is_failing("rename") ? -1 : rename(from, to); }
+static int faulty_rename(const char *from, const char *to) { return is_failing("rename", EIO) ? -1 : rename(from, to); }
 
 #define fsync faulty_fsync
 #define rename faulty_rename

@@ -88,6 +88,11 @@ static welds_Plan resume(const char *path) {
   FAIL("%s: %.*s", path, SHOW(problem));
 }
 
+static bool sync_folder_of(const char *path) {
+  int folder = open(dirname(joined(path, "")), O_RDONLY);
+  return folder >= 0 && fsync(folder) == 0;
+}
+
 // Writes a new file and renames it, so that a crash leaves either the old plan or the new one.
 static void save(const welds_Plan *plan, const char *path) {
   welds_U8List saved = welds_Plan_save(plan);
@@ -95,7 +100,7 @@ static void save(const welds_Plan *plan, const char *path) {
   FILE *file = fdopen(open(draft, O_CREAT | O_TRUNC | O_WRONLY, 0600), "wb");
   check(file && fwrite(saved.data, 1, saved.size, file) == saved.size && fflush(file) == 0, draft);
   check(fsync(fileno(file)) == 0 && fclose(file) == 0 && rename(draft, path) == 0, draft);
-  check(fsync(open(dirname(draft), O_RDONLY)) == 0, path);
+  check(sync_folder_of(path), path);
 }
 
 static void list_work(welds_WorkList *lists, const char *name, welds_Text weld) {
@@ -211,7 +216,9 @@ int main(int count, char **args) {
   if (is_lots) add_lots(&plan, args[3]);
   if (is_result) record(&plan, args[3], args[4], args[5]);
 
-  // Nobody hears of a choice until it's safely stored.
-  if (!is_report) save(&plan, path);
+  // Nobody hears of a choice until it's safely stored. A report may have read a plan that another
+  // run renamed and didn't sync. A read-only medium, which has no sync, answers EINVAL.
+  if (is_report) check(sync_folder_of(path) || errno == EINVAL, path);
+  else save(&plan, path);
   report(&plan);
 }

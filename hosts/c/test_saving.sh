@@ -44,6 +44,7 @@ survives_each_failure() {
   # By now the new plan is in place, but a power cut could still undo that.
   is_silent "Input/output error" env FAILING=folder "$records" "$command" plan "$@"
   cmp plan untroubled
+  is_silent "Input/output error" env FAILING=folder "$records" report plan
 
   "$records" "$command" plan "$@" > report
   diff expected report
@@ -56,6 +57,10 @@ test ! -e plan
 
 survives_each_failure lots "$register"
 survives_each_failure result W6 0 rejected
+
+# A plan in an archive can be read, but not changed.
+FAILING=unsupported "$records" report plan | diff expected -
+is_silent "Invalid argument" env FAILING=unsupported "$records" result plan W15 0 passed
 
 # A report that's lost is an error, but the result has been stored.
 status=0
