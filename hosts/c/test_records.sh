@@ -4,6 +4,7 @@ set -eu
 
 records=$1
 register=$(dirname "$0")/register.txt
+golden=$(dirname "$0")/../../golden
 
 # Runs a command that has to fail with this message, report nothing, and leave the plan as it was.
 refuses() {
@@ -43,6 +44,12 @@ diff expected report
 # Sending the register or a result again draws nothing.
 "$records" lots plan "$register" | diff expected -
 "$records" result plan W6 0 rejected | diff expected -
+
+# Commit 945913d saved this plan after the same commands. It goes on as that build did.
+cp "$golden/records.plan" earlier
+"$records" lots earlier "$register" | diff expected -
+test "$("$records" result earlier W9 0 rejected | grep "after W9")" = "chosen W11: lot KP-01, welder Bo, step 2 after W9
+chosen W7: lot KP-01, welder Bo, step 2 after W9"
 
 refuses "different verdict" result plan W6 0 passed
 refuses "wasn't chosen" result plan W1 0 passed
