@@ -48,3 +48,35 @@ test "work needn't be listed if no rule looks at it" {
   lot = Lot { ..forty_welds([percent(:lot, 10)], [more(:lot, 2)]), welders: [], procedures: [] }
   expect Roster.new(lot, 7).groups.size == 1
 }
+
+// Returns the usual lot with other lists of work under one scope, and with rules that look at it.
+fn with_lists(scope: Scope, lists: [Work]) -> Lot {
+  lot = forty_welds([percent(:lot, 10)], [more(:lot, 2), more(scope, 2)])
+  if scope is :welder { Lot { ..lot, welders: lists } } else { Lot { ..lot, procedures: lists } }
+}
+
+test "welders' and procedures' lists are checked alike" {
+  scope = each(Scope.welder, Scope.procedure)
+  first = Work { name: "A", welds: numbered(1, 20) }
+  second = Work { name: "B", welds: numbered(21, 40) }
+  expect Roster.new(with_lists(scope, [first, second]), 7) succeeds
+
+  twice = with_lists(scope, [first, second, Work { name: "A", welds: ["W40"] }])
+  expect Roster.new(twice, 7) fails :repeated_work("A")
+
+  stray = with_lists(scope, [first, Work { ..second, welds: numbered(21, 41) }])
+  expect Roster.new(stray, 7) fails :weld_outside_lot("W41")
+
+  short = with_lists(scope, [first, Work { ..second, welds: numbered(21, 39) }])
+  if scope is :welder {
+    expect Roster.new(short, 7) fails :no_welder("W40")
+  } else {
+    expect Roster.new(short, 7) fails :no_procedure("W40")
+  }
+}
+
+test "a welder, a procedure and the lot may share a name" {
+  work = [Work { name: "L", welds: numbered(1, 40) }]
+  roster = Roster.new(Lot { ..usual_lot(), welders: work, procedures: work }, 7)
+  expect roster.groups.map(group => group.scope) == [:lot, :welder, :procedure]
+}

@@ -227,3 +227,29 @@ test "a save with any byte changed or cut off is refused" {
 test "bytes that aren't a plan are refused, even with the right checksum" {
   expect Plan.resume(concat(["welds", sha256.sha256("welds")])) fails :unreadable
 }
+
+test lot_problem {
+  :no_welds                  => "the lot has no welds"
+  :bad_rules(:no_quotas)     => "there are no quotas"
+  :bad_rules(:no_steps)      => "there are no escalation steps"
+  :bad_rules(:bad_quota(1))  => "quotas[1] has to ask for some welds, as a fraction from 0 to 1"
+  :bad_rules(:empty_step(2)) => "steps[2] has to ask for at least one more weld"
+  :repeated_weld("W3")       => "weld W3 is in the lot twice"
+  :repeated_work("Åsa")      => "the work of Åsa is listed twice"
+  :weld_outside_lot("W3")    => "weld W3 is listed as related work, but isn't in the lot"
+  :no_welder("W3")           => "weld W3 isn't listed under any welder"
+  :no_procedure("W3")        => "weld W3 isn't listed under any procedure"
+  :changed                   => "a lot of that name was already added, with other welds or rules"
+}
+
+test result_problem {
+  :not_chosen         => "that weld wasn't chosen"
+  :contradicts_record => "that attempt already has a different verdict"
+  :already_passed     => "that weld has already passed"
+  :out_of_turn(2)     => "attempt 2 has to come first"
+}
+
+test save_problem {
+  :damaged    => "the saved plan is damaged"
+  :unreadable => "the saved plan isn't one that this version can read"
+}
