@@ -55,17 +55,46 @@ pub spec fn only_chooses(before: Ledger, after: Ledger) -> Bool {
     and every weld, now in after.histories { before.histories.has(weld) or now.verdicts.size == 0 }
 }
 
+// The weld's verdicts so far. One that wasn't chosen has none.
+pub spec fn Ledger.verdicts(self, weld: Str) -> [Verdict] {
+  if @histories.get(weld) is some(history) { history.verdicts } else { [] }
+}
+
+// The weld was chosen and hasn't passed, and this attempt is the next.
+pub spec fn Ledger.is_owed(self, weld: Str, attempt: Int) -> Bool {
+  @histories.has(weld) and @verdicts(weld).last() != :passed and attempt == @verdicts(weld).size
+}
+
+// What the refusal says of the result is so.
+pub spec fn BadResult.is_true_of(self, ledger: Ledger, weld: Str, attempt: Int) -> Bool {
+  match self {
+    :not_chosen => not ledger.histories.has(weld)
+    :contradicts_record => attempt < ledger.verdicts(weld).size
+    :already_passed => ledger.verdicts(weld).last() == :passed
+    :out_of_turn(awaited) => awaited < attempt and ledger.is_owed(weld, awaited)
+  }
+}
+
 pub fn Ledger.new() -> Ledger { Ledger { histories: Map() } }
 
-pub fn Ledger.is_chosen(self, weld: Str) -> Bool { @histories.has(weld) }
+pub fn Ledger.is_chosen(self, weld: Str) -> Bool {
+  // The rules about quotas and steps are stated with this and the next two, so each has a claim.
+  claim result == any chosen, _ in @histories { chosen == weld }
+
+  @histories.has(weld)
+}
 
 // Says whether the weld's original examination failed, whatever became of its repairs.
 pub fn Ledger.was_rejected(self, weld: Str) -> Bool {
+  claim result == (@verdicts(weld).get(0) == :rejected)
+
   @histories.get(weld) is some(history) and history.verdicts.first() == :rejected
 }
 
 // Returns the weld whose rejection led to this one being chosen, if there is one.
 pub fn Ledger.drawn_after(self, weld: Str) -> Str? {
+  claim result == @histories.get(weld)?.reason.escalation?.rejected
+
   history = try @histories.get(weld)
   escalation = try history.reason.escalation
   escalation.rejected
@@ -88,7 +117,17 @@ pub fn Ledger.choose(edit self, weld: Str, reason: Reason) {
 // Records the verdict of attempt 0, the original examination, or of attempt n, the nth repair.
 // Returns false if it was already recorded, so that a caller can safely send a result twice.
 pub fn Ledger.record(edit self, weld: Str, attempt: u32, verdict: Verdict) -> Bool fails BadResult {
+  claim succeeds
+    == ((old self).is_owed(weld, attempt) or (old self).verdicts(weld).get(attempt) == verdict)
+  claim if fails problem { problem.is_true_of(old self, weld, attempt) }
   claim if fails or not result { identical(self, old self) }
+
+  // A verdict that's owed is added to its weld's, and nothing else changes.
+  claim if succeeds { result == (old self).is_owed(weld, attempt) }
+  claim if succeeds and result { @verdicts(weld) == (old self).verdicts(weld) + [verdict] }
+  claim every other: Text {
+    other == weld or @histories.get(other) == (old @histories).get(other)
+  }
 
   edit history = @histories.get(weld) else fail :not_chosen
   if history.verdicts.get(attempt) is some(recorded) {

@@ -88,6 +88,11 @@ export fn Plan.record(edit self, weld: Str, attempt: u32, verdict: Verdict) fail
   claim if (old self).is_owed(weld, attempt) { succeeds }
   claim if succeeds { @verdicts(weld).get(attempt) == verdict }
 
+  // A result that's already on record is taken again, and any other is refused for a true reason.
+  claim succeeds
+    == ((old self).is_owed(weld, attempt) or (old self).verdicts(weld).get(attempt) == verdict)
+  claim if fails problem { problem.is_true_of(old @ledger, weld, attempt) }
+
   // It's the only verdict that's added, so nothing passes without being examined.
   claim every other: Text {
     other == weld or @verdicts(other) == (old self).verdicts(other)
@@ -216,13 +221,9 @@ export fn result_problem(problem: BadResult) -> Text { "{problem}" }
 // Says in English what's wrong.
 export fn save_problem(problem: BadSave) -> Text { "{problem}" }
 
-spec fn Plan.verdicts(self, weld: Str) -> [Verdict] {
-  if @ledger.histories.get(weld) is some(history) { history.verdicts } else { [] }
-}
+spec fn Plan.verdicts(self, weld: Str) -> [Verdict] { @ledger.verdicts(weld) }
 
-spec fn Plan.is_owed(self, weld: Str, attempt: Int) -> Bool {
-  @ledger.is_chosen(weld) and @verdicts(weld).last() != :passed and attempt == @verdicts(weld).size
-}
+spec fn Plan.is_owed(self, weld: Str, attempt: Int) -> Bool { @ledger.is_owed(weld, attempt) }
 
 spec fn Plan.has_cleared(self, roster: Roster) -> Bool {
   every weld in roster.welds {
