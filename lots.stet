@@ -80,18 +80,28 @@ pub fn Roster.new(lot: Lot, seed: u64) -> Roster fails BadLot {
   Roster { name: lot.name, welds, groups, rules: lot.rules }
 }
 
-// It has the lot's own rules and welds, and a group for the whole lot and for each list of work.
+// It has the lot's own rules and welds. It has a group for the whole lot and for each list of work,
+// under the same name, and no other group.
 pub spec fn Roster.stands_for(self, lot: Lot) -> Bool {
+  opaque
+
   @name == lot.name
     and @rules == lot.rules
     and has_exactly(@welds, lot.welds)
-    and has_group(@groups, :lot, lot.welds)
-    and (every work in lot.welders { has_group(@groups, :welder, work.welds) })
-    and (every work in lot.procedures { has_group(@groups, :procedure, work.welds) })
+    and (any group in @groups { group.stands_for(:lot, lot.name, lot.welds) })
+    and has_groups(@groups, :welder, lot.welders)
+    and has_groups(@groups, :procedure, lot.procedures)
+    and every group in @groups {
+      group.stands_for(:lot, lot.name, lot.welds)
+        or group.is_among(:welder, lot.welders)
+        or group.is_among(:procedure, lot.procedures)
+    }
 }
 
 // No group reaches outside the lot, and no weld is out of the reach of a rule.
 pub spec fn Roster.is_covered(self) -> Bool {
+  opaque
+
   @welds.size > 0
     and (every group in @groups {
       every weld in group.welds { @welds.has(weld) }
@@ -105,12 +115,39 @@ pub spec fn Roster.is_covered(self) -> Bool {
     }
 }
 
-spec fn has_group(groups: [Group], scope: Scope, welds: [Text]) -> Bool {
-  any group in groups { group.scope == scope and has_exactly(group.welds, welds) }
+spec fn has_groups(groups: [Group], scope: Scope, lists: [Work]) -> Bool {
+  every work in lists {
+    any group in groups { group.stands_for(scope, work.name, work.welds) }
+  }
+}
+
+spec fn Group.is_among(self, scope: Scope, lists: [Work]) -> Bool {
+  any work in lists { @stands_for(scope, work.name, work.welds) }
+}
+
+spec fn Group.stands_for(self, scope: Scope, name: Str, welds: [Text]) -> Bool {
+  @scope == scope and @name == name and has_exactly(@welds, welds)
 }
 
 spec fn has_exactly(set: Set<Text>, welds: [Text]) -> Bool {
   every weld: Text { set.has(weld) == welds.has(weld) }
+}
+
+// Two lots that one roster stands for differ only in how they're listed.
+pub proof fn tells_lots_apart(roster: Roster, first: Lot, second: Lot) {
+  require roster.stands_for(first), roster.stands_for(second)
+  claim first.name == second.name and first.rules == second.rules
+  claim every weld in first.welds { second.welds.has(weld) }
+  claim is_listed_in(first.welders, second.welders)
+  claim is_listed_in(first.procedures, second.procedures)
+}
+
+spec fn is_listed_in(lists: [Work], others: [Work]) -> Bool {
+  every work in lists {
+    any other in others {
+      other.name == work.name and every weld: Text { other.welds.has(weld) == work.welds.has(weld) }
+    }
+  }
 }
 
 fn groups_of(lists: [Work], scope: Scope, lot_welds: Set<Text>, seed: u64) -> List<Group>
@@ -121,8 +158,9 @@ fn groups_of(lists: [Work], scope: Scope, lot_welds: Set<Text>, seed: u64) -> Li
     }
   }
 
+  claim if succeeds { has_groups(result, scope, lists) }
   claim if succeeds {
-    every work in lists { has_group(result, scope, work.welds) }
+    every group in result { group.is_among(scope, lists) }
   }
 
   if first_repeat(lists.map(work => work.name)) is some(name) { fail :repeated_work(name) }

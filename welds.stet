@@ -51,6 +51,9 @@ export fn Plan.add_lot(edit self, lot: Lot) fails BadLot {
   claim every name, was in old @rosters { identical(@rosters.get(name), some(was)) }
   claim if fails { identical(self, old self) }
 
+  // A lot that's sent again changes nothing, whether it's taken or refused.
+  claim if (old @rosters).has(lot.name) { identical(self, old self) }
+
   roster = Roster.new(lot, @seed)
   if @rosters.get(lot.name) is some(known) {
     if known != roster { fail :changed }
