@@ -53,6 +53,8 @@ pub data Roster { name: Text, welds: Set<Text>, groups: List<Group>, rules: Rule
 
 // The result doesn't depend on the order in which the lot lists its welds or its work.
 pub fn Roster.new(lot: Lot, seed: u64) -> Roster fails BadLot {
+  claim succeeds == lot.is_sound()
+  claim if fails problem { problem.is_true_of(lot) }
   claim if succeeds { result.stands_for(lot) }
   claim if succeeds { result.is_covered() }
 
@@ -78,6 +80,54 @@ pub fn Roster.new(lot: Lot, seed: u64) -> Roster fails BadLot {
   }
 
   Roster { name: lot.name, welds, groups, rules: lot.rules }
+}
+
+// The lot keeps the rules for lots in NOTES.md.
+pub spec fn Lot.is_sound(self) -> Bool {
+  opaque
+
+  @rules.are_usable()
+    and @welds.size > 0
+    and @welds.all_distinct(weld => weld)
+    and are_sound(@welders, @welds)
+    and are_sound(@procedures, @welds)
+    and (if @rules.has_scope(:welder) {
+      every weld in @welds { is_listed(weld, @welders) }
+    })
+    and if @rules.has_scope(:procedure) {
+      every weld in @welds { is_listed(weld, @procedures) }
+    }
+}
+
+// What the refusal says of the lot is so. Only a plan can tell that a lot has changed.
+pub spec fn BadLot.is_true_of(self, lot: Lot) -> Bool {
+  opaque
+
+  match self {
+    :no_welds => lot.welds.size == 0
+    :bad_rules(fault) => fault.is_true_of(lot.rules)
+    :repeated_weld(weld) => lot.welds.count_of(weld) > 1
+    :repeated_work(name) => has_two(lot.welders, name) or has_two(lot.procedures, name)
+    :weld_outside_lot(weld) =>
+      not lot.welds.has(weld) and (is_listed(weld, lot.welders) or is_listed(weld, lot.procedures))
+    :no_welder(weld) => lot.welds.has(weld) and not is_listed(weld, lot.welders)
+    :no_procedure(weld) => lot.welds.has(weld) and not is_listed(weld, lot.procedures)
+    :changed => false
+  }
+}
+
+spec fn are_sound(lists: [Work], lot_welds: [Text]) -> Bool {
+  lists.all_distinct(work => work.name) and every work in lists {
+    every weld in work.welds { lot_welds.has(weld) }
+  }
+}
+
+spec fn has_two(lists: [Work], name: Text) -> Bool {
+  lists.map(work => work.name).count_of(name) > 1
+}
+
+spec fn is_listed(weld: Text, lists: [Work]) -> Bool {
+  any work in lists { work.welds.has(weld) }
 }
 
 // It has the lot's own rules and welds. It has a group for the whole lot and for each list of work,
@@ -138,11 +188,11 @@ pub proof fn tells_lots_apart(roster: Roster, first: Lot, second: Lot) {
   require roster.stands_for(first), roster.stands_for(second)
   claim first.name == second.name and first.rules == second.rules
   claim every weld in first.welds { second.welds.has(weld) }
-  claim is_listed_in(first.welders, second.welders)
-  claim is_listed_in(first.procedures, second.procedures)
+  claim has_all_of(second.welders, first.welders)
+  claim has_all_of(second.procedures, first.procedures)
 }
 
-spec fn is_listed_in(lists: [Work], others: [Work]) -> Bool {
+spec fn has_all_of(others: [Work], lists: [Work]) -> Bool {
   every work in lists {
     any other in others {
       other.name == work.name and every weld: Text { other.welds.has(weld) == work.welds.has(weld) }
@@ -152,6 +202,12 @@ spec fn is_listed_in(lists: [Work], others: [Work]) -> Bool {
 
 fn groups_of(lists: [Work], scope: Scope, lot_welds: Set<Text>, seed: u64) -> List<Group>
     fails BadLot {
+  claim succeeds == are_sound(lists, lot_welds.keys())
+  claim if fails problem {
+    (problem is :repeated_work(name) and has_two(lists, name))
+      or (problem is :weld_outside_lot(weld) and is_listed(weld, lists) and not lot_welds.has(weld))
+  }
+
   claim if succeeds {
     every group in result {
       every weld in group.welds { lot_welds.has(weld) }
@@ -184,8 +240,13 @@ fn in_draw_order(welds: [Text], seed: u64) -> Set<Text> {
 }
 
 fn first_repeat(names: [Text]) -> Text? {
+  claim (result is none) == names.all_distinct(name => name)
+  claim if result is some(name) { names.count_of(name) > 1 }
+
   var seen = Set<Text>()
-  for name in names {
+  for at, name in names {
+    invariant has_exactly(seen, names[..at]) and names[..at].all_distinct(each => each)
+
     if not seen.add(name) { return name }
   }
 
@@ -194,10 +255,10 @@ fn first_repeat(names: [Text]) -> Text? {
 
 fn first_unlisted(welds: [Text], lists: [Work]) -> Text? {
   claim if result is none {
-    every weld in welds {
-      any work in lists { work.welds.has(weld) }
-    }
+    every weld in welds { is_listed(weld, lists) }
   }
+
+  claim if result is some(weld) { welds.has(weld) and not is_listed(weld, lists) }
 
   listed = Set.of(lists.flat_map(work => work.welds))
   welds.first_where(weld => not listed.has(weld))

@@ -35,6 +35,9 @@ BadRules is Shown {
 // Refuses rules that could accept a lot unseen or ignore a rejection, which is what a field that C
 // left at zero would otherwise do.
 pub fn Rules.fault(self) -> BadRules? {
+  claim (result is none) == @are_usable()
+  claim if result is some(fault) { fault.is_true_of(self) }
+
   if @quotas.is_empty() { return :no_quotas }
   if @steps.is_empty() { return :no_steps }
   if @quotas.find_where(quota => not quota.is_valid()) is some(at) { return :bad_quota(at) }
@@ -42,11 +45,39 @@ pub fn Rules.fault(self) -> BadRules? {
   none
 }
 
+pub spec fn Rules.are_usable(self) -> Bool {
+  @quotas.size > 0
+    and @steps.size > 0
+    and (every quota in @quotas { quota.asks_for_some() })
+    and every step in @steps { step.asks_for_some() }
+}
+
+// What the refusal says of the rules is so.
+pub spec fn BadRules.is_true_of(self, rules: Rules) -> Bool {
+  match self {
+    :no_quotas => rules.quotas.size == 0
+    :no_steps => rules.steps.size == 0
+    :bad_quota(at) => rules.quotas.get(at) is some(quota) and not quota.asks_for_some()
+    :empty_step(at) => rules.steps.get(at) is some(step) and not step.asks_for_some()
+  }
+}
+
+// Of one weld, examining it is enough, and examining nothing isn't.
+spec fn Quota.asks_for_some(self) -> Bool { @out_of > 0 and @is_met(1, 1) and not @is_met(0, 1) }
+
+spec fn Step.asks_for_some(self) -> Bool {
+  if @extent is :more(count) { count > 0 }
+}
+
 pub fn Rules.has_scope(self, scope: Scope) -> Bool {
+  claim result == (@quotas.map(quota => quota.scope) + @steps.map(step => step.scope)).has(scope)
+
   @quotas.any(quota => quota.scope == scope) or @steps.any(step => step.scope == scope)
 }
 
 pub fn Quota.is_valid(self) -> Bool {
+  claim result == @asks_for_some()
+
   @out_of > 0 and @examine <= @out_of and (@examine > 0 or @minimum > 0)
 }
 

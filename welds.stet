@@ -51,6 +51,12 @@ export fn Plan.add_lot(edit self, lot: Lot) fails BadLot {
   claim every name, was in old @rosters { identical(@rosters.get(name), some(was)) }
   claim if fails { identical(self, old self) }
 
+  // A new lot is taken exactly when it's sound, and a refusal says what's wrong with it.
+  claim if not (old @rosters).has(lot.name) { succeeds == lot.is_sound() }
+  claim if fails problem {
+    if problem is :changed { (old @rosters).has(lot.name) } else { problem.is_true_of(lot) }
+  }
+
   // A lot that's sent again changes nothing, whether it's taken or refused.
   claim if (old @rosters).has(lot.name) { identical(self, old self) }
 
