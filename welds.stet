@@ -2,6 +2,8 @@
 
 must only panic explicitly
 
+part laws
+
 import bytes { Bytes }
 import sha256
 import ./draws
@@ -47,6 +49,7 @@ export fn Plan.add_lot(edit self, lot: Lot) fails BadLot {
     @rosters.get(lot.name) is some(kept) and kept.stands_for(lot) and kept.is_covered()
   }
 
+  claim @seed == old @seed
   claim every weld: Text { @verdicts(weld) == (old self).verdicts(weld) }
   claim every name, was in old @rosters { identical(@rosters.get(name), some(was)) }
   claim if fails { identical(self, old self) }
@@ -59,6 +62,8 @@ export fn Plan.add_lot(edit self, lot: Lot) fails BadLot {
 
   // A lot that's sent again changes nothing, whether it's taken or refused.
   claim if (old @rosters).has(lot.name) { identical(self, old self) }
+  claim if succeeds { @has_taken(lot) }
+  claim if (old self).has_taken(lot) { succeeds }
 
   roster = Roster.new(lot, @seed)
   if @rosters.get(lot.name) is some(known) {
@@ -90,7 +95,7 @@ export fn Plan.add_lot(edit self, lot: Lot) fails BadLot {
 // Records the verdict of an outstanding examination. If it rejects attempt 0, that widens the
 // sample of every lot that has the weld. Sending the same result again changes nothing.
 export fn Plan.record(edit self, weld: Str, attempt: u32, verdict: Verdict) fails BadResult {
-  claim identical(@rosters, old @rosters)
+  claim @seed == old @seed and identical(@rosters, old @rosters)
   claim if fails { identical(self, old self) }
 
   // An examination that's owed can always be answered, and its verdict is kept as it was given.
@@ -234,6 +239,10 @@ spec fn Plan.verdicts(self, weld: Str) -> [Verdict] { @ledger.verdicts(weld) }
 
 spec fn Plan.is_owed(self, weld: Str, attempt: Int) -> Bool { @ledger.is_owed(weld, attempt) }
 
+spec fn Plan.has_taken(self, lot: Lot) -> Bool {
+  Roster.new(lot, @seed) returns roster and @rosters.get(lot.name) == roster
+}
+
 spec fn Plan.has_cleared(self, roster: Roster) -> Bool {
   every weld in roster.welds {
     if @ledger.is_chosen(weld) { @verdicts(weld).last() == :passed }
@@ -257,22 +266,4 @@ spec fn is_save_of(saved: [u8], plan: Plan) -> Bool {
 
   body = saved[..saved.size - checksum_size]
   bytes.spells(body, plan) and saved[body.size..] == sha256.sha256_of(body)
-}
-
-// Whatever its rules, no lot is accepted unless one of its welds was examined and passed.
-pub proof fn no_lot_is_accepted_unseen(plan: Plan, name: Str) {
-  require plan.is_sampled(), plan.rosters.has(name), plan.rosters[name].is_covered()
-  claim if plan.accepted_lots().has(name) {
-    any weld in plan.rosters[name].welds { plan.verdicts(weld).last() == :passed }
-  }
-
-  draws.something_is_chosen(plan.ledger, plan.rosters[name])
-}
-
-// Resuming succeeds, and gives back all that was saved, in the same order.
-pub fn survives_saving(plan: Plan) -> ProofOnly<Bool> {
-  claim succeeds and result
-
-  resumed = Plan.resume(plan.save())
-  proof_only(bytes.is_copy(resumed, plan))
 }
