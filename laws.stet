@@ -23,13 +23,17 @@ pub fn survives_saving(plan: Plan) -> ProofOnly<Bool> {
 // One of the calls that change a plan.
 pub type Call = add_lot(Lot) | record(Text, u32, Verdict)
 
-// Makes each call in turn, and carries on past any that's refused.
-fn after(take plan: Plan, calls: [Call]) -> Plan {
+// Makes each call in turn, and carries on past any that's refused. No call may read a clock, a
+// random number or anything else outside its arguments.
+fn after(take plan: Plan, calls: [Call]) -> Plan uses nothing {
+  claim if (old plan).is_sound() { result.is_sound() }
   claim result.seed == (old plan).seed
   claim every name, was in (old plan).rosters { identical(result.rosters.get(name), some(was)) }
   claim ledger.keeps((old plan).ledger, result.ledger)
 
   for call in calls {
+    invariant if (old plan).is_sound() { plan.is_sound() }
+
     match call {
       :add_lot(lot) => plan.add_lot(lot) catch _ {}
       :record(weld, attempt, verdict) => plan.record(weld, attempt, verdict) catch _ {}
@@ -37,6 +41,36 @@ fn after(take plan: Plan, calls: [Call]) -> Plan {
   }
 
   plan
+}
+
+// What holds of a new plan, and after each call.
+spec fn Plan.is_sound(self) -> Bool {
+  @is_sampled() and @is_widened() and every _, roster in @rosters { roster.is_covered() }
+}
+
+// Whatever calls were made, the quotas and the steps are met, and no lot is accepted unseen.
+pub proof fn every_project_is_sound(seed: u64, calls: [Call], name: Str) {
+  spec plan = after(Plan.new(seed), calls)
+  claim plan.is_sound()
+  claim if plan.accepted_lots().has(name) {
+    any weld in plan.rosters[name].welds { plan.verdicts(weld).last() == :passed }
+  }
+
+  if plan.rosters.has(name) { no_lot_is_accepted_unseen(plan, name) }
+}
+
+// The same seed and calls lead to the same plan, even if one run is saved and resumed on the way.
+pub fn same_calls_choose_same_welds(seed: u64, earlier: [Call], later: [Call]) -> ProofOnly<Bool>
+    uses nothing {
+  claim succeeds and result
+
+  unbroken = after(after(Plan.new(seed), earlier), later)
+  saved = after(Plan.new(seed), earlier)
+  read_back = Plan.resume(saved.save())
+  proof copy_is_identical(read_back, saved)
+  resumed = after(read_back, later)
+
+  proof_only(identical(resumed, unbroken) and resumed.choices() == unbroken.choices())
 }
 
 // A lot that was taken can be sent again at any later time. It's taken, and changes nothing.

@@ -2,7 +2,7 @@
 
 must only panic explicitly
 
-part laws
+part laws, proofs/welds
 
 import bytes { Bytes }
 import sha256
@@ -52,6 +52,7 @@ export fn Plan.add_lot(edit self, lot: Lot) fails BadLot {
   claim @seed == old @seed
   claim every weld: Text { @verdicts(weld) == (old self).verdicts(weld) }
   claim every name, was in old @rosters { identical(@rosters.get(name), some(was)) }
+  claim every name, _ in @rosters { name == lot.name or (old @rosters).has(name) }
   claim if fails { identical(self, old self) }
 
   // A new lot is taken exactly when it's sound, and a refusal says what's wrong with it.
