@@ -45,13 +45,15 @@ fn after(take plan: Plan, calls: [Call]) -> Plan uses nothing {
 
 // What holds of a new plan, and after each call.
 spec fn Plan.is_sound(self) -> Bool {
-  @is_sampled() and @is_widened() and every _, roster in @rosters { roster.is_covered() }
+  @is_sampled()
+    and @is_widened()
+    and every _, roster in @rosters { roster.is_covered() and roster.follows_seed(@seed) }
 }
 
 // Whatever calls were made, the quotas and the steps are met, and no lot is accepted unseen.
 pub proof fn every_project_is_sound(seed: u64, calls: [Call], name: Str) {
   spec plan = after(Plan.new(seed), calls)
-  claim plan.is_sound()
+  claim plan.seed == seed and plan.is_sound()
   claim if plan.accepted_lots().has(name) {
     any weld in plan.rosters[name].welds { plan.verdicts(weld).last() == :passed }
   }

@@ -1,6 +1,8 @@
 // A lot as the caller lists it, and as the library keeps it once it's checked and put in the seed's
 // order.
 
+part proofs/lots
+
 import sha256
 import ./rules { BadRules, Rules, Scope }
 
@@ -57,6 +59,7 @@ pub fn Roster.new(lot: Lot, seed: u64) -> Roster fails BadLot {
   claim if fails problem { problem.is_true_of(lot) }
   claim if succeeds { result.stands_for(lot) }
   claim if succeeds { result.is_covered() }
+  claim if succeeds { result.follows_seed(seed) }
 
   if lot.rules.fault() is some(fault) { fail :bad_rules(fault) }
   if lot.welds.is_empty() { fail :no_welds }
@@ -165,6 +168,23 @@ pub spec fn Roster.is_covered(self) -> Bool {
     }
 }
 
+// Each group's welds are in the order of the SHA-256 hashes of SEED:NAME, lowest first.
+pub spec fn Roster.follows_seed(self, seed: u64) -> Bool {
+  opaque
+
+  every group in @groups { is_in_draw_order(group.welds.keys(), seed) }
+}
+
+spec fn is_in_draw_order(welds: [Text], seed: u64) -> Bool {
+  every later in 0..welds.size {
+    every earlier in 0..later {
+      not rank(welds[later], seed).less(rank(welds[earlier], seed))
+    }
+  }
+}
+
+spec fn rank(weld: Text, seed: u64) -> [u8] { sha256.sha256_of(signed_decimal(seed) + ":" + weld) }
+
 spec fn has_groups(groups: [Group], scope: Scope, lists: [Work]) -> Bool {
   every work in lists {
     any group in groups { group.stands_for(scope, work.name, work.welds) }
@@ -219,6 +239,10 @@ fn groups_of(lists: [Work], scope: Scope, lot_welds: Set<Text>, seed: u64) -> Li
     every group in result { group.is_among(scope, lists) }
   }
 
+  claim if succeeds {
+    every group in result { is_in_draw_order(group.welds.keys(), seed) }
+  }
+
   if first_repeat(lists.map(work => work.name)) is some(name) { fail :repeated_work(name) }
   for work in lists {
     if work.welds.first_where(weld => not lot_welds.has(weld)) is some(weld) {
@@ -233,10 +257,23 @@ fn groups_of(lists: [Work], scope: Scope, lot_welds: Set<Text>, seed: u64) -> Li
 // with any SHA-256 tool.
 fn in_draw_order(welds: [Text], seed: u64) -> Set<Text> {
   claim has_exactly(result, welds)
+  claim is_in_draw_order(result.keys(), seed)
 
   var ranked = welds.map(weld => (sha256.sha256("{seed}:{weld}"), weld))
+  prove every each in ranked { each.0[..] == rank(each.1, seed) }
   ranked.sort()
-  Set.of(ranked.map(((_, weld)) => weld))
+  prove every each in ranked { each.0[..] == rank(each.1, seed) }
+  prove every later in 0..ranked.size {
+    every earlier in 0..later { not ranked[later].0[..].less(ranked[earlier].0[..]) }
+  }
+
+  names = ranked.map(((_, weld)) => weld)
+  prove is_in_draw_order(names, seed)
+  set = Set.of(names)
+  proof order_survives(names, set.keys(), seed)
+  prove every weld in welds { names.has(weld) }
+  prove every weld in names { welds.has(weld) }
+  set
 }
 
 fn first_repeat(names: [Text]) -> Text? {

@@ -37,7 +37,7 @@ pub data Examination { weld: Text, attempt: Size }
 
 // Anyone who knows the seed can tell which welds will be drawn, so keep it from the welders.
 export fn Plan.new(seed: u64) -> Plan {
-  claim result.is_sampled() and result.is_widened()
+  claim result.seed == seed and result.is_sampled() and result.is_widened()
 
   Plan { seed, rosters: Map(), ledger: Ledger.new() }
 }
@@ -48,6 +48,8 @@ export fn Plan.add_lot(edit self, lot: Lot) fails BadLot {
   claim if succeeds {
     @rosters.get(lot.name) is some(kept) and kept.stands_for(lot) and kept.is_covered()
   }
+
+  claim if succeeds and not (old @rosters).has(lot.name) { @rosters[lot.name].follows_seed(@seed) }
 
   claim @seed == old @seed
   claim every weld: Text { @verdicts(weld) == (old self).verdicts(weld) }

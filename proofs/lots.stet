@@ -1,0 +1,25 @@
+// A lemma about the order of the draw.
+
+part of lots
+
+// Dropping repeats leaves the welds in order.
+proof fn order_survives(names: [Text], kept: [Text], seed: u64) {
+  require is_in_draw_order(names, seed), every weld in kept { names.has(weld) }
+  require every later in 0..kept.size {
+    every earlier in 0..later {
+      every at in 0..names.size {
+        if names[at] == kept[later] { names[..at].has(kept[earlier]) }
+      }
+    }
+  }
+
+  claim is_in_draw_order(kept, seed)
+
+  prove every later in 0..kept.size {
+    every earlier in 0..later { not rank(kept[later], seed).less(rank(kept[earlier], seed)) }
+  } by {
+    at = names.find(kept[later]) else 0
+    prove names[at] == kept[later]
+    prove names[..at].has(kept[earlier])
+  }
+}
