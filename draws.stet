@@ -11,11 +11,15 @@ import ./rules { Extent, Quota, Step }
 pub fn meet_quotas(edit ledger: Ledger, roster: Roster) {
   claim only_chooses(old ledger, ledger)
   claim is_sampled(ledger, roster)
+  claim draws_in_turn(old ledger, ledger, roster)
 
   for at, group in roster.groups {
+    invariant draws_in_turn(old ledger, ledger, roster)
+
     spec before = ledger
     reason = Reason { lot: roster.name, scope: group.scope, group: group.name }
     sample_group(edit ledger, group, roster.rules.quotas, reason)
+    proof group_draws_in_turn(old ledger, before, ledger, roster, at, reason)
     prove every done in roster.groups[..at] { meets_quotas(ledger, done, roster.rules.quotas) } by {
       sample_stays(before, ledger, done, roster.rules.quotas)
     }
@@ -26,6 +30,7 @@ fn sample_group(edit ledger: Ledger, group: Group, quotas: [Quota], reason: Reas
   proved require reason.escalation is none, every quota in quotas { quota.is_valid() }
   claim only_chooses(old ledger, ledger)
   claim meets_quotas(ledger, group, quotas)
+  claim draws_from(old ledger, ledger, group, reason)
 
   var needed = 0
   for quota in quotas {
@@ -61,6 +66,7 @@ pub fn widen(edit ledger: Ledger, roster: Roster, rejected: Str) {
   proved require ledger.was_rejected(rejected)
   claim only_chooses(old ledger, ledger)
   claim is_widened(ledger, roster, rejected)
+  claim draws_in_turn(old ledger, ledger, roster)
 
   position = step_after(ledger, roster, rejected)
   step = roster.rules.steps[position]
@@ -68,6 +74,7 @@ pub fn widen(edit ledger: Ledger, roster: Roster, rejected: Str) {
 
   for at, group in roster.groups {
     invariant only_chooses(old ledger, ledger)
+    invariant draws_in_turn(old ledger, ledger, roster)
     invariant every done in roster.groups[..at] { follows_step(ledger, done, step, rejected) }
 
     if group.scope != step.scope or not group.welds.has(rejected) { continue }
@@ -75,6 +82,7 @@ pub fn widen(edit ledger: Ledger, roster: Roster, rejected: Str) {
     spec before = ledger
     reason = Reason { lot: roster.name, scope: group.scope, group: group.name, escalation }
     widen_group(edit ledger, group, step.extent, rejected, reason)
+    proof group_draws_in_turn(old ledger, before, ledger, roster, at, reason)
     prove every done in roster.groups[..at] { follows_step(ledger, done, step, rejected) } by {
       step_stays_followed(before, ledger, done, step, rejected)
     }
@@ -87,6 +95,7 @@ fn widen_group(edit ledger: Ledger, group: Group, extent: Extent, rejected: Str,
   proved require ledger.was_rejected(rejected) and reason.escalation?.rejected == rejected
   claim only_chooses(old ledger, ledger)
   claim reaches(ledger, group, extent, rejected)
+  claim draws_from(old ledger, ledger, group, reason)
 
   wanted = match extent {
     :more(count) => count - group.welds.count(weld => ledger.drawn_after(weld) == rejected)
@@ -149,6 +158,40 @@ fn step_after(ledger: Ledger, roster: Roster, rejected: Str) -> Size {
   position
 }
 
+// Each weld that's newly chosen was drawn in turn from one of this lot's groups.
+pub spec fn draws_in_turn(before: Ledger, after: Ledger, roster: Roster) -> Bool {
+  opaque
+
+  every weld, _ in after.histories { before.is_chosen(weld) or is_in_turn(after, roster, weld) }
+}
+
+// The weld's reason names this lot, and one of its groups in which the weld's turn has come.
+pub spec fn is_in_turn(ledger: Ledger, roster: Roster, weld: Str) -> Bool {
+  opaque
+
+  ledger.histories.get(weld) is some(history)
+    and history.reason.lot == roster.name
+    and any group in roster.groups {
+      group.scope == history.reason.scope
+        and group.name == history.reason.group
+        and has_turn(ledger, group, weld)
+    }
+}
+
+// The group has the weld, and every weld that's ahead of it there is chosen.
+spec fn has_turn(ledger: Ledger, group: Group, weld: Str) -> Bool {
+  group.welds.position(weld) is some(place)
+    and every ahead in group.welds.keys()[..place] { ledger.is_chosen(ahead) }
+}
+
+spec fn draws_from(before: Ledger, after: Ledger, group: Group, reason: Reason) -> Bool {
+  opaque
+
+  every weld, history in after.histories {
+    before.is_chosen(weld) or (history.reason == reason and has_turn(after, group, weld))
+  }
+}
+
 // Chooses the group's first `wanted` welds that aren't chosen yet, or as many as are left.
 fn draw(edit ledger: Ledger, group: Group, wanted: Int, reason: Reason) {
   proved require if reason.escalation is some(escalation) {
@@ -160,6 +203,7 @@ fn draw(edit ledger: Ledger, group: Group, wanted: Int, reason: Reason) {
     (old ledger).is_chosen(weld) or (group.welds.has(weld) and history.reason == reason)
   }
 
+  claim draws_from(old ledger, ledger, group, reason)
   claim chosen_in(ledger, group)
     == min(chosen_in(old ledger, group) + max(wanted, 0), group.welds.size)
 
@@ -171,6 +215,7 @@ fn draw(edit ledger: Ledger, group: Group, wanted: Int, reason: Reason) {
     }
 
     invariant every each in group.welds { _rest.has(each) or ledger.is_chosen(each) }
+    invariant draws_from(old ledger, ledger, group, reason)
     invariant 0 <= drawn <= max(wanted, 0)
     invariant chosen_in(ledger, group) == chosen_in(old ledger, group) + drawn
 
@@ -178,6 +223,7 @@ fn draw(edit ledger: Ledger, group: Group, wanted: Int, reason: Reason) {
     if ledger.is_chosen(weld) { continue }
 
     spec before = ledger
+    prove has_turn(ledger, group, weld)
     ledger.choose(weld, reason)
     proof count_differs_at(
       group.welds.keys(),

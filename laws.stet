@@ -47,6 +47,7 @@ fn after(take plan: Plan, calls: [Call]) -> Plan uses nothing {
 spec fn Plan.is_sound(self) -> Bool {
   @is_sampled()
     and @is_widened()
+    and @is_in_turn()
     and every _, roster in @rosters { roster.is_covered() and roster.follows_seed(@seed) }
 }
 

@@ -37,7 +37,7 @@ pub data Examination { weld: Text, attempt: Size }
 
 // Anyone who knows the seed can tell which welds will be drawn, so keep it from the welders.
 export fn Plan.new(seed: u64) -> Plan {
-  claim result.seed == seed and result.is_sampled() and result.is_widened()
+  claim result.seed == seed and result.is_sampled() and result.is_widened() and result.is_in_turn()
 
   Plan { seed, rosters: Map(), ledger: Ledger.new() }
 }
@@ -56,6 +56,8 @@ export fn Plan.add_lot(edit self, lot: Lot) fails BadLot {
   claim every name, was in old @rosters { identical(@rosters.get(name), some(was)) }
   claim every name, _ in @rosters { name == lot.name or (old @rosters).has(name) }
   claim if fails { identical(self, old self) }
+
+  claim if (old self).is_in_turn() { @is_in_turn() }
 
   // A new lot is taken exactly when it's sound, and a refusal says what's wrong with it.
   claim if not (old @rosters).has(lot.name) { succeeds == lot.is_sound() }
@@ -78,6 +80,7 @@ export fn Plan.add_lot(edit self, lot: Lot) fails BadLot {
   spec sampled = @ledger
   for weld in roster.welds {
     invariant ledger.only_chooses(old @ledger, @ledger) and ledger.only_chooses(sampled, @ledger)
+    invariant draws.draws_in_turn(old @ledger, @ledger, roster)
     invariant every done in roster.welds {
       if not _rest.has(done) and @ledger.was_rejected(done) {
         draws.is_widened(@ledger, roster, done)
@@ -86,12 +89,16 @@ export fn Plan.add_lot(edit self, lot: Lot) fails BadLot {
 
     spec before = @ledger
     if @ledger.was_rejected(weld) { draws.widen(edit @ledger, roster, weld) }
+    proof draws.choices_join(old @ledger, before, @ledger)
+    proof draws.choices_join(sampled, before, @ledger)
+    proof draws.turns_join(old @ledger, before, @ledger, roster)
     proof draws.all_stay_widened(before, @ledger)
   }
 
   proof draws.all_stay_widened(old @ledger, @ledger)
   proof draws.all_stay_sampled(old @ledger, @ledger)
   proof draws.all_stay_sampled(sampled, @ledger)
+  proof draws.all_stay_in_turn(old @ledger, @ledger)
   @rosters[lot.name] = roster
 }
 
@@ -123,7 +130,10 @@ export fn Plan.record(edit self, weld: Str, attempt: u32, verdict: Verdict) fail
     every other: Text { @ledger.is_chosen(other) == (old @ledger).is_chosen(other) }
   }
 
+  claim if (old self).is_in_turn() { @is_in_turn() }
+
   is_new = @ledger.record(weld, attempt, verdict)
+  proof draws.all_stay_in_turn(old @ledger, @ledger)
   proof draws.all_stay_widened(old @ledger, @ledger)
   proof draws.all_stay_sampled(old @ledger, @ledger)
   if not is_new or attempt > 0 or verdict is :passed { return }
@@ -131,12 +141,15 @@ export fn Plan.record(edit self, weld: Str, attempt: u32, verdict: Verdict) fail
   spec recorded = @ledger
   for _, roster in @rosters {
     invariant ledger.only_chooses(recorded, @ledger)
+    invariant if (old self).is_in_turn() { @is_in_turn() }
     invariant every name, done in @rosters {
       if not _rest.has(name) and done.welds.has(weld) { draws.is_widened(@ledger, done, weld) }
     }
 
     spec before = @ledger
     if roster.welds.has(weld) { draws.widen(edit @ledger, roster, weld) }
+    proof draws.choices_join(recorded, before, @ledger)
+    proof draws.all_stay_in_turn(before, @ledger)
     proof draws.all_stay_widened(before, @ledger)
   }
 
@@ -261,6 +274,13 @@ spec fn Plan.is_widened(self) -> Bool {
     every weld in roster.welds {
       if @ledger.was_rejected(weld) { draws.is_widened(@ledger, roster, weld) }
     }
+  }
+}
+
+// No weld was chosen out of its turn, and each reason names a lot and a group that have the weld.
+spec fn Plan.is_in_turn(self) -> Bool {
+  every weld, _ in @ledger.histories {
+    any _, roster in @rosters { draws.is_in_turn(@ledger, roster, weld) }
   }
 }
 

@@ -102,3 +102,49 @@ pub proof fn something_is_chosen(ledger: Ledger, roster: Roster) {
   prove quota.is_valid() and roster.rules.has_scope(quota.scope)
   prove any group in roster.groups { group.scope == quota.scope and group.welds.has(first) }
 }
+
+proof fn stays_in_turn(before: Ledger, after: Ledger, roster: Roster, weld: Str) {
+  require keeps(before, after)
+  claim if is_in_turn(before, roster, weld) { is_in_turn(after, roster, weld) }
+}
+
+pub proof fn all_stay_in_turn(before: Ledger, after: Ledger) {
+  require keeps(before, after)
+  claim every roster: Roster, weld: Text {
+    if is_in_turn(before, roster, weld) { is_in_turn(after, roster, weld) }
+  } by {
+    stays_in_turn(before, after, roster, weld)
+  }
+}
+
+proof fn group_draws_in_turn(
+  first: Ledger,
+  before: Ledger,
+  after: Ledger,
+  roster: Roster,
+  at: Int,
+  reason: Reason,
+) {
+  require keeps(before, after), draws_in_turn(first, before, roster)
+  require roster.groups.get(at) is some(group)
+    and draws_from(before, after, group, reason)
+    and reason.scope == group.scope
+    and reason.group == group.name
+    and reason.lot == roster.name
+  claim draws_in_turn(first, after, roster)
+
+  all_stay_in_turn(before, after)
+}
+
+pub proof fn turns_join(first: Ledger, before: Ledger, after: Ledger, roster: Roster) {
+  require keeps(before, after), draws_in_turn(first, before, roster)
+  require identical(before, after) or draws_in_turn(before, after, roster)
+  claim draws_in_turn(first, after, roster)
+
+  all_stay_in_turn(before, after)
+}
+
+pub proof fn choices_join(first: Ledger, before: Ledger, after: Ledger) {
+  require only_chooses(first, before), only_chooses(before, after)
+  claim only_chooses(first, after)
+}
