@@ -67,6 +67,8 @@ out/welds.h documents each call and type, and [test_api.c](hosts/c/test_api.c) u
 - A refused call changes nothing.
 - With valid arguments and enough memory, no index or sum in the library's own code can fail.
 
+welds.h lists the three `every method` claims of `welds_Plan` as "not proved". Stet's header says that of any claim of this form, even in a release that has proved it. They are proved, and the header lists the same three as proved under `welds_Plan_add_lot` and `welds_Plan_record`, the only calls that change a plan. They stay on the type so that a call that's added later has to prove them too.
+
 ## What's only tested
 - Which welds are drawn, that no more are drawn than needed, and that a reason names the right lot, group and step. Plans are compared with a plain model on random overlapping projects, and the order with another SHA-256.
 - Which lots are refused, and that a damaged save is. The checksum finds damage, but not forgery or an out-of-date copy.

@@ -11,6 +11,9 @@ import ./ledger { BadResult, Ledger, Reason, Verdict }
 import ./lots { BadLot, Lot, Roster }
 
 // The inspection of one project, by one method of examination.
+//
+// Its `every method` claims are proved of each call that changes a plan. A C header lists a claim
+// of that form as "not proved" even so, which is why `add_lot` and `record` repeat them.
 pub type Plan { seed: u64, rosters: Map<Text, Roster>, ledger: Ledger }
   // No call drops a choice, changes its reason, or erases a verdict.
   claim every method { ledger.keeps(old @ledger, @ledger) }
@@ -50,13 +53,18 @@ export fn Plan.add_lot(edit self, lot: Lot) fails BadLot {
   }
 
   claim if succeeds and not (old @rosters).has(lot.name) { @rosters[lot.name].follows_seed(@seed) }
-
   claim @seed == old @seed
   claim every weld: Text { @verdicts(weld) == (old self).verdicts(weld) }
   claim every name, was in old @rosters { identical(@rosters.get(name), some(was)) }
   claim every name, _ in @rosters { name == lot.name or (old @rosters).has(name) }
   claim if fails { identical(self, old self) }
 
+  // This and the next two are Plan's `every method` claims.
+  claim ledger.keeps(old @ledger, @ledger)
+  claim if (old self).is_sampled() { @is_sampled() }
+  claim if (old self).is_widened() { @is_widened() }
+
+  // No weld is drawn out of its turn.
   claim if (old self).is_in_turn() { @is_in_turn() }
 
   // A new lot is taken exactly when it's sound, and a refusal says what's wrong with it.
@@ -130,6 +138,12 @@ export fn Plan.record(edit self, weld: Str, attempt: u32, verdict: Verdict) fail
     every other: Text { @ledger.is_chosen(other) == (old @ledger).is_chosen(other) }
   }
 
+  // This and the next two are Plan's `every method` claims.
+  claim ledger.keeps(old @ledger, @ledger)
+  claim if (old self).is_sampled() { @is_sampled() }
+  claim if (old self).is_widened() { @is_widened() }
+
+  // No weld is drawn out of its turn.
   claim if (old self).is_in_turn() { @is_in_turn() }
 
   is_new = @ledger.record(weld, attempt, verdict)
@@ -255,6 +269,7 @@ spec fn Plan.verdicts(self, weld: Str) -> [Verdict] { @ledger.verdicts(weld) }
 
 spec fn Plan.is_owed(self, weld: Str, attempt: Int) -> Bool { @ledger.is_owed(weld, attempt) }
 
+// The plan holds the very roster that this lot makes.
 spec fn Plan.has_taken(self, lot: Lot) -> Bool {
   Roster.new(lot, @seed) returns roster and @rosters.get(lot.name) == roster
 }
