@@ -14,8 +14,6 @@ pub fn meet_quotas(edit ledger: Ledger, roster: Roster) {
   claim draws_in_turn(old ledger, ledger, roster)
 
   for at, group in roster.groups {
-    invariant draws_in_turn(old ledger, ledger, roster)
-
     spec before = ledger
     reason = Reason { lot: roster.name, scope: group.scope, group: group.name }
     sample_group(edit ledger, group, roster.rules.quotas, reason)

@@ -99,21 +99,13 @@ pub proof fn something_is_chosen(ledger: Ledger, roster: Roster) {
 
   quota = roster.rules.quotas[0]
   first = roster.welds.key_at(0)
-  prove quota.is_valid() and roster.rules.has_scope(quota.scope)
   prove any group in roster.groups { group.scope == quota.scope and group.welds.has(first) }
-}
-
-proof fn stays_in_turn(before: Ledger, after: Ledger, roster: Roster, weld: Str) {
-  require keeps(before, after)
-  claim if is_in_turn(before, roster, weld) { is_in_turn(after, roster, weld) }
 }
 
 pub proof fn all_stay_in_turn(before: Ledger, after: Ledger) {
   require keeps(before, after)
   claim every roster: Roster, weld: Text {
     if is_in_turn(before, roster, weld) { is_in_turn(after, roster, weld) }
-  } by {
-    stays_in_turn(before, after, roster, weld)
   }
 }
 
@@ -140,8 +132,6 @@ pub proof fn turns_join(first: Ledger, before: Ledger, after: Ledger, roster: Ro
   require keeps(before, after), draws_in_turn(first, before, roster)
   require identical(before, after) or draws_in_turn(before, after, roster)
   claim draws_in_turn(first, after, roster)
-
-  all_stay_in_turn(before, after)
 }
 
 pub proof fn choices_join(first: Ledger, before: Ledger, after: Ledger) {

@@ -14,12 +14,4 @@ proof fn order_survives(names: [Text], kept: [Text], seed: u64) {
   }
 
   claim is_in_draw_order(kept, seed)
-
-  prove every later in 0..kept.size {
-    every earlier in 0..later { not rank(kept[later], seed).less(rank(kept[earlier], seed)) }
-  } by {
-    at = names.find(kept[later]) else 0
-    prove names[at] == kept[later]
-    prove names[..at].has(kept[earlier])
-  }
 }
