@@ -37,6 +37,7 @@ type Change =
   | quota_out_of
   | quota_minimum
   | drop_quota
+  | swap_quotas
   | step_scope
   | step_count
   | step_extent
@@ -75,6 +76,7 @@ fn changed(change: Change) -> Lot {
     :quota_out_of => lot.rules.quotas[1].out_of = 101
     :quota_minimum => lot.rules.quotas[1].minimum = 1
     :drop_quota => lot.rules.quotas.truncate(1)
+    :swap_quotas => lot.rules.quotas.reverse()
     :step_scope => lot.rules.steps[1].scope = :welder
     :step_count => lot.rules.steps[1].extent = :more(4)
     :step_extent => lot.rules.steps[1].extent = :all
