@@ -18,10 +18,13 @@ The spec is a brief, so these were decided here. The project's welding engineer 
 5. A weld that was chosen stays chosen, for the same reason. Resuming never redraws it.
 6. The same seed, lots and results, given in the same order, choose the same welds.
 7. A call that's refused changes nothing.
+8. A lot or a result that's sent again changes nothing.
+9. Each build goes on from the plans that earlier builds saved.
+10. The records program tells nobody of a choice until it's stored.
 
 ## Other rules that a user would notice
 - A plan covers one method of examination. A project that samples by radiography and by ultrasound keeps two plans.
-- A lot is closed once it's added. Later welds go in a new lot, and the same name with other welds, work or rules is refused.
+- A lot is closed once it's added. Later welds go in a new lot, and the same name with other welds, work or rules is refused. Its welds and work may be sent again in any order, but its quotas and steps may not.
 - A weld's name identifies it across the whole plan, and names are compared byte for byte. A weld that's cut out and made again is reported as a repair of the old one.
 - A verdict that was entered wrongly can't be corrected.
 - A lot needs at least one weld, one quota and one step, and each quota and step has to ask for something.
@@ -29,3 +32,4 @@ The spec is a brief, so these were decided here. The project's welding engineer 
 - A weld that's twice in a lot is refused, as is a welder or a procedure with two lists. A weld that's twice in one list of work counts once.
 - A weld has one reason, which is the first that it was chosen for, however many quotas it then counts toward.
 - Which rejection gets which extra welds depends on the order in which results arrive.
+- If the records program fails as it saves, the change may or may not have been stored. Run the command again.

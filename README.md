@@ -62,15 +62,24 @@ out/welds.h documents each call and type, and [test_api.c](hosts/c/test_api.c) u
 - A lot is listed as accepted exactly when each of its chosen welds has passed, as made or after a repair. The outstanding examinations are exactly those of the other chosen welds. No lot is accepted with nothing examined.
 - After every call, each lot has at least the sample that its quotas ask for.
 - After every call, each rejection has at least the extra welds that its step asks for, in every related group, or else that whole group is chosen.
-- A verdict is recorded only for an examination that's owed, and one that's owed is never refused. A verdict is never erased or changed, and a repair's result chooses no welds.
+- After every call, each chosen weld's reason names a lot and a group that have the weld, and every weld that's ahead of it in that group, in the order of the hashes, is chosen too.
+- A result is taken exactly when its examination is owed or it's already on record, and only the first kind adds a verdict. A verdict is never erased or changed, and a repair's result chooses no welds.
+- A new lot is taken exactly when it keeps the rules for lots in NOTES.md. When a new lot or a result is refused, the fault that's named is really there.
+- A lot or a result that was taken can be sent again at any later time, and that changes nothing. A lot is refused if it has the name of an earlier one, but other rules, other welds, or other work under any welder's or procedure's name.
 - A chosen weld stays chosen, with the same reason. Resuming gives back all that was saved.
+- The same seed and calls choose the same welds, whether or not the plan is saved and resumed on the way. No call that draws reads a clock or a random number.
 - A refused call changes nothing.
 - With valid arguments and enough memory, no index or sum in the library's own code can fail.
+
+The proofs are about one build of the Stet source, and about plans that came from `welds_Plan_new` or from such a plan's save. They assume Stet's standard library, and that memory doesn't run out. The one about going on after resuming also assumes that a map's hash table can't be seen, but only its entries and their order. [laws.stet](laws.stet) has the rules that span several calls.
 
 welds.h lists the three `every method` claims of `welds_Plan` as "not proved". Stet's header says that of any claim of this form, even in a release that has proved it. They are proved, and the header lists the same three as proved under `welds_Plan_add_lot` and `welds_Plan_record`, the only calls that change a plan. They stay on the type so that a call that's added later has to prove them too.
 
 ## What's only tested
-- Which welds are drawn, that no more are drawn than needed, and that a reason names the right lot, group and step. Plans are compared with a plain model on random overlapping projects, and the order with another SHA-256.
-- Which lots are refused, and that a damaged save is. The checksum finds damage, but not forgery or an out-of-date copy.
-- The C interface and the records program, including results that arrive at the same time. Its saves aren't tested against a power cut.
+- That no more welds are drawn than needed, which group is drawn from first, that a reason names the right step, and the order of the lists that are returned. Plans are compared with a plain model on random overlapping projects, and the order of the hashes with another SHA-256.
+- That a lot is taken again when its welds or its work are only listed in another order.
+- The wording of each refusal.
+- That this build goes on from a plan that an earlier one saved. [golden/](golden) has two such plans.
+- That a damaged save is refused. The checksum finds damage, but not forgery or an out-of-date copy, and resuming doesn't check the quotas or the steps again.
+- The C interface and the records program, including each of its escalation steps, and results that arrive at the same time. It's tested to report nothing when a write, a sync or the rename fails, but not against a real power cut.
 - Size. A project of 100,000 welds runs from its first sample to acceptance in under a second, in about 100 MB. A million welds in lots of 100 took 14 to 18 s and 1 GB. A rejection costs time in proportion to the number of lots and the size of those that have the weld.
