@@ -132,6 +132,15 @@ test "a rejection widens every lot that has the weld, even one that's added late
   expect late.choices() == early.choices()
 }
 
+test "a lot that's added after a rejection owes both its sample and the extra welds" {
+  var plan = plan_with(section("Monday", numbered(1, 10), 10))
+  expect plan.reject("W6") == ["W5", "W9"]
+
+  // A tenth of thirty is three, of which W6 is one, and its rejection calls for two more.
+  plan.add_lot(section("week", numbered(1, 30), 10))
+  expect plan.chosen() == ["W6", "W5", "W9", "W17", "W26"]
+}
+
 test "a rejection in another lot doesn't move this lot on a step" {
   var plan = plan_with(tenth_of_each_welder())
   expect plan.reject("W17") == ["W6", "W5"]
