@@ -16,22 +16,22 @@ pub fn meet_quotas(edit ledger: Ledger, roster: Roster) {
   for at, group in roster.groups {
     spec before = ledger
     reason = Reason { lot: roster.name, scope: group.scope, group: group.name }
-    sample_group(edit ledger, group, roster.rules.quotas, reason)
+    sample_group(edit ledger, roster, group, reason)
     proof group_draws_in_turn(old ledger, before, ledger, roster, at, reason)
-    prove every done in roster.groups[..at] { meets_quotas(ledger, done, roster.rules.quotas) } by {
-      sample_stays(before, ledger, done, roster.rules.quotas)
+    prove every done in roster.groups[..at] { meets_quotas(ledger, roster, done) } by {
+      sample_stays(before, ledger, roster, done)
     }
   }
 }
 
-fn sample_group(edit ledger: Ledger, group: Group, quotas: [Quota], reason: Reason) {
-  proved require reason.escalation is none, every quota in quotas { quota.is_valid() }
+fn sample_group(edit ledger: Ledger, roster: Roster, group: Group, reason: Reason) {
+  proved require reason.escalation is none
   claim only_chooses(old ledger, ledger)
-  claim meets_quotas(ledger, group, quotas)
+  claim meets_quotas(ledger, roster, group)
   claim draws_from(old ledger, ledger, group, reason)
 
   var needed = 0
-  for quota in quotas {
+  for quota in roster.rules.quotas {
     if quota.scope == group.scope { needed = max(needed, quota.sample_size(group.welds.size)) }
   }
 
@@ -41,11 +41,14 @@ fn sample_group(edit ledger: Ledger, group: Group, quotas: [Quota], reason: Reas
 
 // Each of the lot's groups has as many chosen welds as its quotas ask for.
 pub spec fn is_sampled(ledger: Ledger, roster: Roster) -> Bool {
-  every group in roster.groups { meets_quotas(ledger, group, roster.rules.quotas) }
+  every group in roster.groups { meets_quotas(ledger, roster, group) }
 }
 
-spec fn meets_quotas(ledger: Ledger, group: Group, quotas: [Quota]) -> Bool {
-  meets_all(quotas, group, chosen_in(ledger, group))
+// It has them even without the extra welds of the lot's own rejections, unless no weld is left.
+spec fn meets_quotas(ledger: Ledger, roster: Roster, group: Group) -> Bool {
+  meets_all(roster.rules.quotas, group, chosen_in(ledger, group))
+    and (chosen_in(ledger, group) == group.welds.size
+      or meets_all(roster.rules.quotas, group, sampled_in(ledger, roster, group)))
 }
 
 spec fn meets_all(quotas: [Quota], group: Group, examined: Int) -> Bool {
@@ -56,6 +59,14 @@ spec fn meets_all(quotas: [Quota], group: Group, examined: Int) -> Bool {
 
 spec fn chosen_in(ledger: Ledger, group: Group) -> Int {
   group.welds.count(weld => ledger.is_chosen(weld))
+}
+
+spec fn sampled_in(ledger: Ledger, roster: Roster, group: Group) -> Int {
+  group.welds.count(weld => ledger.is_chosen(weld) and not is_extra(ledger, roster, weld))
+}
+
+spec fn is_extra(ledger: Ledger, roster: Roster, weld: Str) -> Bool {
+  ledger.drawn_after(weld) is some(rejected) and roster.welds.has(rejected)
 }
 
 // Applies the lot's next step to each group that has the rejected weld. Only welds that were drawn
@@ -109,6 +120,20 @@ pub spec fn is_widened(ledger: Ledger, roster: Roster, rejected: Str) -> Bool {
   steps = roster.rules.steps
   steps.get(chain_length(ledger, roster, rejected, steps.size - 1)) is some(step)
     and every group in roster.groups { follows_step(ledger, group, step, rejected) }
+}
+
+// Each related group has the welds that the step asks for on top of those that its quotas ask for,
+// or else the whole group is chosen.
+pub spec fn is_widened_past_quotas(ledger: Ledger, roster: Roster, rejected: Str) -> Bool {
+  steps = roster.rules.steps
+  steps.get(chain_length(ledger, roster, rejected, steps.size - 1)) is some(step)
+    and every group in roster.groups {
+      if group.scope == step.scope and group.welds.has(rejected) {
+        chosen_in(ledger, group) == group.welds.size
+          or (step.extent is :more(count)
+            and meets_all(roster.rules.quotas, group, chosen_in(ledger, group) - count))
+      }
+    }
 }
 
 spec fn follows_step(ledger: Ledger, group: Group, step: Step, rejected: Str) -> Bool {

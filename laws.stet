@@ -62,6 +62,17 @@ pub proof fn every_project_is_sound(seed: u64, calls: [Call], name: Str) {
   if plan.rosters.has(name) { no_lot_is_accepted_unseen(plan, name) }
 }
 
+// However late a lot was added, the extra welds of a rejection in it come on top of its quotas.
+pub proof fn no_rejection_is_free(seed: u64, calls: [Call], name: Str, weld: Str) {
+  spec plan = after(Plan.new(seed), calls)
+
+  require plan.rosters.has(name), plan.rosters[name].welds.has(weld), plan.ledger.was_rejected(weld)
+
+  claim draws.is_widened_past_quotas(plan.ledger, plan.rosters[name], weld)
+
+  draws.extras_add_to_quotas(plan.ledger, plan.rosters[name], weld)
+}
+
 // The same seed and calls lead to the same plan, even if one run is saved and resumed on the way.
 pub fn same_calls_choose_same_welds(seed: u64, earlier: [Call], later: [Call]) -> ProofOnly<Bool>
     uses nothing {

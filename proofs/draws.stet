@@ -2,19 +2,29 @@
 
 part of draws
 
-proof fn sample_stays(before: Ledger, after: Ledger, group: Group, quotas: [Quota]) {
-  require keeps(before, after), meets_quotas(before, group, quotas)
-  claim meets_quotas(after, group, quotas)
+proof fn sample_stays(before: Ledger, after: Ledger, roster: Roster, group: Group) {
+  require keeps(before, after), meets_quotas(before, roster, group)
+  claim meets_quotas(after, roster, group)
 
   prove chosen_in(before, group) <= chosen_in(after, group)
+
+  sample_grows(before, after, roster, group.welds.keys())
+}
+
+proof fn sample_grows(before: Ledger, after: Ledger, roster: Roster, welds: [Text]) {
+  require keeps(before, after)
+  claim welds.count(weld => before.is_chosen(weld) and not is_extra(before, roster, weld))
+    <= welds.count(weld => after.is_chosen(weld) and not is_extra(after, roster, weld))
+
+  if welds.size > 0 { sample_grows(before, after, roster, welds[..welds.size - 1]) }
 }
 
 proof fn stays_sampled(before: Ledger, after: Ledger, roster: Roster) {
   require keeps(before, after), is_sampled(before, roster)
   claim is_sampled(after, roster)
 
-  prove every group in roster.groups { meets_quotas(after, group, roster.rules.quotas) } by {
-    sample_stays(before, after, group, roster.rules.quotas)
+  prove every group in roster.groups { meets_quotas(after, roster, group) } by {
+    sample_stays(before, after, roster, group)
   }
 }
 
@@ -90,6 +100,32 @@ pub proof fn all_stay_widened(before: Ledger, after: Ledger) {
     }
   } by {
     stays_widened(before, after, roster, rejected)
+  }
+}
+
+// No weld is both in a lot's sample and drawn after one of its rejections.
+proof fn counts_are_apart(ledger: Ledger, roster: Roster, welds: [Text], rejected: Str) {
+  require roster.welds.has(rejected)
+  claim welds.count(weld => ledger.is_chosen(weld) and not is_extra(ledger, roster, weld))
+      + welds.count(weld => ledger.drawn_after(weld) == rejected)
+    <= welds.count(weld => ledger.is_chosen(weld))
+
+  if welds.size > 0 {
+    counts_are_apart(ledger, roster, welds[..welds.size - 1], rejected)
+  }
+}
+
+pub proof fn extras_add_to_quotas(ledger: Ledger, roster: Roster, rejected: Str) {
+  require is_sampled(ledger, roster), is_widened(ledger, roster, rejected)
+  require roster.welds.has(rejected)
+  claim is_widened_past_quotas(ledger, roster, rejected)
+
+  prove every group in roster.groups {
+    sampled_in(ledger, roster, group)
+        + group.welds.count(weld => ledger.drawn_after(weld) == rejected)
+      <= chosen_in(ledger, group)
+  } by {
+    counts_are_apart(ledger, roster, group.welds.keys(), rejected)
   }
 }
 
