@@ -7,13 +7,13 @@ The spec is a brief, so these were decided here. The project's welding engineer 
 - **Does a failed repair widen the sample?** Here it doesn't, since a repair isn't a sample. It calls for another repair, with no limit on their number.
 - **What follows the last escalation step?** Here it's applied again, so that every rejection widens the sample. If that step is "all of the welder's work", a rejected weld that two welders share brings in all of the second welder's work too.
 - **Is acceptance final?** Here it isn't. If an overlapping lot later chooses one of an accepted lot's welds, that lot is held again until the weld is cleared.
-- **Does a weld that was drawn after a rejection count toward the quota of a lot that's added later?** Here it does, like any weld that's already chosen.
+- **Does a weld that was drawn after a rejection count toward the quota of a lot that's added later?** Here it does, unless that lot has the rejected weld too. Then it counts toward the lot's step and not its quota, since counting it for both would leave the lot's sample no wider than if nothing had failed.
 - **What about a result for a weld that wasn't chosen?** Here it's refused, so that nobody can meet a quota with welds of their own choosing. A defect that's found outside the sample is the caller's to follow up. To bring that weld in, add a lot that has just that weld.
 
 ## Rules that must always hold
 1. A lot is never accepted while an examination of one of its welds is pending, or has failed without a passed repair.
 2. No lot gets by on a smaller sample than its quotas ask for, and a shared weld is examined once and counts toward each of them.
-3. Every rejection widens the sample as the project's steps say, until the related work runs out.
+3. Every rejection widens the sample as the project's steps say, on top of the quotas, until the related work runs out.
 4. A repair never erases the original rejection, and never counts as a new sample.
 5. A weld that was chosen stays chosen, for the same reason. Resuming never redraws it.
 6. The same seed, lots and results, given in the same order, choose the same welds.

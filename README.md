@@ -52,7 +52,7 @@ out/welds.h documents each call and type, and [test_api.c](hosts/c/test_api.c) u
 
 ## How welds are chosen
 - **The order.** Welds are drawn in the order of the SHA-256 hash of `SEED:NAME`, such as `7:W6`, lowest first. The order of the welds and the work in your lists doesn't matter.
-- **Quotas.** Each asks for a fraction, rounded up, and a minimum, of the whole lot, of each welder's work in it, or of each procedure's. A chosen weld counts toward every quota that covers it, in any lot. The smallest groups are sampled first, and only what's still lacking is drawn.
+- **Quotas.** Each asks for a fraction, rounded up, and a minimum, of the whole lot, of each welder's work in it, or of each procedure's. A chosen weld counts toward every quota that covers it, in any lot, unless it was drawn after a rejection in that lot. The smallest groups are sampled first, and only what's still lacking is drawn.
 - **Escalation.** Each step asks for so many more welds, or all of them, from the rejected weld's lot, welders or procedure. A rejection in the sample takes the first step, a rejection among the welds that it drew takes the second, and so on. The last step repeats. Each lot that has the weld follows its own steps, even if it's added later.
 - **Extra welds are new ones.** Two rejections never share them, but one that's drawn for a rejection counts for every welder and lot that the two welds share.
 
@@ -61,7 +61,7 @@ out/welds.h documents each call and type, and [test_api.c](hosts/c/test_api.c) u
 ## What's proved
 - A lot is listed as accepted exactly when each of its chosen welds has passed, as made or after a repair. The outstanding examinations are exactly those of the other chosen welds. No lot is accepted with nothing examined.
 - After every call, each lot has at least the sample that its quotas ask for.
-- After every call, each rejection has at least the extra welds that its step asks for, in every related group, or else that whole group is chosen.
+- After every call, each rejection has at least the extra welds that its step asks for, in every related group and on top of that group's quotas, or else that whole group is chosen.
 - After every call, each chosen weld's reason names a lot and a group that have the weld, and every weld that's ahead of it in that group, in the order of the hashes, is chosen too.
 - A result is taken exactly when its examination is owed or it's already on record, and only the first kind adds a verdict. A verdict is never erased or changed, and a repair's result chooses no welds.
 - A new lot is taken exactly when it keeps the rules for lots in NOTES.md. When a new lot or a result is refused, the fault that's named is really there.

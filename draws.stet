@@ -7,7 +7,8 @@ import ./lots { Group, Roster }
 import ./rules { Extent, Quota, Step }
 
 // Chooses what the lot's quotas still lack. A weld that's already chosen counts toward every quota
-// that covers it, whichever lot or group it was chosen for.
+// that covers it, whichever lot or group it was chosen for, unless it was drawn after a rejection
+// in this lot. Then it counts toward that rejection's step.
 pub fn meet_quotas(edit ledger: Ledger, roster: Roster) {
   claim only_chooses(old ledger, ledger)
   claim is_sampled(ledger, roster)
@@ -35,8 +36,24 @@ fn sample_group(edit ledger: Ledger, roster: Roster, group: Group, reason: Reaso
     if quota.scope == group.scope { needed = max(needed, quota.sample_size(group.welds.size)) }
   }
 
-  counted = group.welds.count(weld => ledger.is_chosen(weld))
+  prove meets_all(roster.rules.quotas, group, needed)
+
+  counted = group.welds.count(weld => {
+    ledger.is_chosen(weld) and cause_in(ledger, roster, weld) is none
+  })
+
   draw(edit ledger, group, needed - counted, reason)
+  proof sample_grows_alike(old ledger, ledger, roster, group.welds.keys())
+  prove chosen_in(ledger, group) == group.welds.size or sampled_in(ledger, roster, group) >= needed
+  prove sampled_in(ledger, roster, group) <= chosen_in(ledger, group)
+  prove chosen_in(ledger, group) >= needed
+  prove meets_all(roster.rules.quotas, group, chosen_in(ledger, group))
+}
+
+// Returns the weld of this lot whose rejection led to this one being chosen, if there is one.
+fn cause_in(ledger: Ledger, roster: Roster, weld: Str) -> Str? {
+  rejected = try ledger.drawn_after(weld)
+  if roster.welds.has(rejected) { rejected } else { none }
 }
 
 // Each of the lot's groups has as many chosen welds as its quotas ask for.
@@ -171,11 +188,8 @@ fn step_after(ledger: Ledger, roster: Roster, rejected: Str) -> Size {
     invariant position + chain_length(ledger, roster, weld, last - position)
       == chain_length(ledger, roster, rejected, last)
 
-    earlier = ledger.drawn_after(weld) else break
-    if not roster.welds.has(earlier) { break }
-
+    weld = cause_in(ledger, roster, weld) else break
     position += 1
-    weld = earlier
   }
 
   position

@@ -33,9 +33,10 @@ fn all_work(lot: Lot) -> List<(Scope, Work)> {
   lists.sorted_by(((scope, work)) => (work.welds.size, Int(scope), work.name[..]))
 }
 
-fn Model.is_short(self, quota: Quota, welds: [Text]) -> Bool {
-  chosen = welds.count(weld => @find(weld) is not none)
-  chosen < quota.minimum or chosen * quota.out_of < welds.size * quota.examine
+// A lot's sample is the chosen welds that none of its own rejections led to.
+fn Model.is_short(self, lot: Lot, quota: Quota, welds: [Text]) -> Bool {
+  sampled = welds.count(weld => @find(weld) is not none and @generation(lot, weld) == 0)
+  sampled < quota.minimum or sampled * quota.out_of < welds.size * quota.examine
 }
 
 fn Model.add_lot(edit self, lot: Lot) {
@@ -43,7 +44,7 @@ fn Model.add_lot(edit self, lot: Lot) {
   for (scope, work) in all_work(lot) {
     for quota in lot.rules.quotas.filter(quota => quota.scope == scope) {
       reason = Reason { lot: lot.name, scope, group: work.name }
-      while @is_short(quota, work.welds) and @choose_one(work.welds, reason) {}
+      while @is_short(lot, quota, work.welds) and @choose_one(work.welds, reason) {}
     }
   }
 

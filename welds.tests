@@ -141,6 +141,14 @@ test "a lot that's added after a rejection owes both its sample and the extra we
   expect plan.chosen() == ["W6", "W5", "W9", "W17", "W26"]
 }
 
+test "the extra welds of a rejection outside a later lot count toward its quota" {
+  var plan = plan_with(section("Monday", numbered(1, 10), 10))
+  expect plan.reject("W6") == ["W5", "W9"]
+
+  plan.add_lot(section("crossing", numbered(7, 16), 10))
+  expect plan.chosen() == ["W6", "W5", "W9"]
+}
+
 test "a rejection in another lot doesn't move this lot on a step" {
   var plan = plan_with(tenth_of_each_welder())
   expect plan.reject("W17") == ["W6", "W5"]

@@ -19,6 +19,18 @@ proof fn sample_grows(before: Ledger, after: Ledger, roster: Roster, welds: [Tex
   if welds.size > 0 { sample_grows(before, after, roster, welds[..welds.size - 1]) }
 }
 
+proof fn sample_grows_alike(before: Ledger, after: Ledger, roster: Roster, welds: [Text]) {
+  require keeps(before, after)
+  require every weld in welds { before.is_chosen(weld) or after.drawn_after(weld) is none }
+  claim welds.count(weld => after.is_chosen(weld) and not is_extra(after, roster, weld))
+      - welds.count(weld => before.is_chosen(weld) and cause_in(before, roster, weld) is none)
+    == welds.count(weld => after.is_chosen(weld)) - welds.count(weld => before.is_chosen(weld))
+
+  if welds.size > 0 {
+    sample_grows_alike(before, after, roster, welds[..welds.size - 1])
+  }
+}
+
 proof fn stays_sampled(before: Ledger, after: Ledger, roster: Roster) {
   require keeps(before, after), is_sampled(before, roster)
   claim is_sampled(after, roster)
