@@ -25,6 +25,7 @@ compile test_api
 compile records
 drive test_records records
 drive test_steps records
+drive test_links records
 
 compile faulty_records
 drive test_saving faulty_records
