@@ -32,4 +32,5 @@ The spec is a brief, so these were decided here. The project's welding engineer 
 - A weld that's twice in a lot is refused, as is a welder or a procedure with two lists. A weld that's twice in one list of work counts once.
 - A weld has one reason, which is the first that it was chosen for, however many quotas it then counts toward.
 - Which rejection gets which extra welds depends on the order in which results arrive.
+- The records program follows a symbolic link to a plan. A hard link is a copy, which the next save leaves behind.
 - If the records program fails as it saves, the change may or may not have been stored. Run the command again.

@@ -68,6 +68,13 @@ static uint64_t number_of(const char *word, uint64_t most) {
   return number;
 }
 
+// Follows any links, or a save would replace the link and leave two plans, each with its own lock.
+static const char *real_path_of(const char *path, bool may_be_missing) {
+  const char *real = realpath(path, NULL);
+  check(real || (may_be_missing && errno == ENOENT), path);
+  return real ? real : path;
+}
+
 // Two runs at once would each save over the other's result. The lock lasts until this one exits.
 static void lock(const char *path) {
   int file = open(joined(path, ".lock"), O_CREAT | O_RDWR, 0600);
@@ -202,12 +209,14 @@ int main(int count, char **args) {
     return 2;
   }
 
-  const char *path = args[2];
+  const char *path = real_path_of(args[2], is_start);
   if (!is_report) lock(path);
 
   welds_Plan plan;
   if (is_start) {
-    if (access(path, F_OK) == 0) FAIL("%s already exists, and starting again would redraw it", path);
+    struct stat facts;
+    if (lstat(path, &facts) == 0) FAIL("%s already exists, and starting again would redraw it", path);
+    check(errno == ENOENT, path);
     welds_Plan_new(number_of(args[3], UINT64_MAX), &plan);
   } else {
     plan = resume(path);
