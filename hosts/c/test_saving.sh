@@ -72,3 +72,11 @@ grep -qF "the report" error
 # The plan holds the seed, so only its owner may read it, whatever the umask.
 (umask 0 && "$records" start private 7)
 test "$(ls -l private | cut -c 1-10)" = "-rw-------"
+
+# A save leaves other files alone, and doesn't take its permissions from one.
+"$records" start private.new 8
+chmod 644 private.new
+cp private.new neighbor
+"$records" lots private "$register" > report
+cmp neighbor private.new
+test "$(ls -l private | cut -c 1-10)" = "-rw-------"
