@@ -33,4 +33,4 @@ The spec is a brief, so these were decided here. The project's welding engineer 
 - A weld has one reason, which is the first that it was chosen for, however many quotas it then counts toward.
 - Which rejection gets which extra welds depends on the order in which results arrive.
 - The records program follows a symbolic link to a plan. A hard link is a copy, which the next save leaves behind.
-- If the records program fails as it saves, the change may or may not have been stored. Run the command again.
+- If the records program fails as it saves, the change may or may not have been stored. Run the command again. If it's killed, it may leave a file PLAN.draft-…, which can be deleted.

@@ -103,10 +103,18 @@ static bool sync_folder_of(const char *path) {
 // Writes a new file and renames it, so that a crash leaves either the old plan or the new one.
 static void save(const welds_Plan *plan, const char *path) {
   welds_U8List saved = welds_Plan_save(plan);
-  char *draft = joined(path, ".new");
-  FILE *file = fdopen(open(draft, O_CREAT | O_TRUNC | O_WRONLY, 0600), "wb");
-  check(file && fwrite(saved.data, 1, saved.size, file) == saved.size && fflush(file) == 0, draft);
-  check(fsync(fileno(file)) == 0 && fclose(file) == 0 && rename(draft, path) == 0, draft);
+  char *draft = joined(path, ".draft-XXXXXX");
+  int descriptor = mkstemp(draft);
+  check(descriptor >= 0, draft);
+
+  FILE *file = fdopen(descriptor, "wb");
+  bool is_written = file && fwrite(saved.data, 1, saved.size, file) == saved.size && fflush(file) == 0;
+  if (!is_written || fsync(descriptor) != 0 || fclose(file) != 0 || rename(draft, path) != 0) {
+    int error = errno;
+    unlink(draft);
+    FAIL("%s: %s", draft, strerror(error));
+  }
+
   check(sync_folder_of(path), path);
 }
 

@@ -6,7 +6,7 @@ set -eu
 records=$1
 register=$(dirname "$0")/register.txt
 
-# Runs a command that has to fail with this message, and report nothing.
+# Runs a command that has to fail with this message, report nothing, and leave no draft.
 is_silent() {
   message=$1
   shift
@@ -15,6 +15,7 @@ is_silent() {
   test "$status" = 1
   grep -qF "$message" error
   test ! -s report
+  test ! -e plan.draft-*
 }
 
 # Runs a command that chooses welds, once for each way that its save can fail, and then for good.
@@ -26,14 +27,10 @@ survives_each_failure() {
   "$records" "$command" untroubled "$@" > expected
   grep -q chosen expected
 
-  mkdir plan.new
-  is_silent "plan.new" "$records" "$command" plan "$@"
-  rmdir plan.new
+  is_silent "Permission denied" env FAILING=create "$records" "$command" plan "$@"
   cmp plan before
 
-  ln -s /dev/full plan.new
-  is_silent "No space left" "$records" "$command" plan "$@"
-  rm plan.new
+  is_silent "No space left" env FAILING=write "$records" "$command" plan "$@"
   cmp plan before
 
   for step in draft rename; do
