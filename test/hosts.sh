@@ -26,6 +26,7 @@ compile records
 drive test_records records
 drive test_steps records
 drive test_links records
+drive test_pipes records
 
 compile faulty_records
 drive test_saving faulty_records
