@@ -24,3 +24,20 @@ passes_during() {
 }
 
 passes_during W1 lots plan register
+passes_during W2 result plan W3 0 passed
+passes_during W4 report plan
+
+# Opening the pipe waits until `lots` has opened it, and `lots` then waits for the register.
+mkfifo slow
+"$records" lots plan slow > later &
+exec 3> slow
+timeout 20 "$records" result plan W5 0 passed > report
+echo "tie-in T1 WPS-1 Ann" >&3
+exec 3>&-
+wait $!
+
+# No command saved over what another did while it waited.
+"$records" report plan > report
+diff later report
+test "$(grep -c "; passed" report)" = 5
+grep -qx "examine T1, attempt 0" report
