@@ -75,10 +75,11 @@ static const char *real_path_of(const char *path, bool may_be_missing) {
   return real ? real : path;
 }
 
-// Two runs at once would each save over the other's result. The lock lasts until this one exits.
-static void lock(const char *path) {
+// Two runs at once would each save over the other's result. Closing the file ends the lock.
+static int lock(const char *path) {
   int file = open(joined(path, ".lock"), O_CREAT | O_RDWR, 0600);
   check(file >= 0 && flock(file, LOCK_EX) == 0, path);
+  return file;
 }
 
 static welds_Plan resume(const char *path) {
@@ -125,10 +126,12 @@ static void list_work(welds_WorkList *lists, const char *name, welds_Text weld) 
   PUSH(lists->data[at].welds, weld);
 }
 
+typedef struct { welds_Lot *data; size_t size; } LotList;
+
 // Each line of the register has a lot, a weld, its procedure and its welders.
-static void add_lots(welds_Plan *plan, const char *path) {
+static LotList read_register(const char *path) {
   static const char blanks[] = " \t\r\n";
-  struct { welds_Lot *data; size_t size; } lots = {0};
+  LotList lots = {0};
   FILE *file = fopen(path, "r");
   check(file, path);
 
@@ -154,14 +157,15 @@ static void add_lots(welds_Plan *plan, const char *path) {
     for (; welder; welder = strtok(NULL, blanks)) list_work(&lot->welders, welder, id);
   }
   check(!ferror(file) && fclose(file) == 0, path);
+  return lots;
+}
 
-  for (size_t at = 0; at < lots.size; at++) {
-    welds_NothingOrBadLot added;
-    CALL(added = welds_Plan_add_lot(plan, &lots.data[at]));
-    if (added.kind == welds_NothingOrBadLot_ok) continue;
-    welds_Text problem = welds_lot_problem(&added.failed);
-    FAIL("lot %.*s: %.*s", SHOW(lots.data[at].name), SHOW(problem));
-  }
+static void add_lot(welds_Plan *plan, const welds_Lot *lot) {
+  welds_NothingOrBadLot added;
+  CALL(added = welds_Plan_add_lot(plan, lot));
+  if (added.kind == welds_NothingOrBadLot_ok) return;
+  welds_Text problem = welds_lot_problem(&added.failed);
+  FAIL("lot %.*s: %.*s", SHOW(lot->name), SHOW(problem));
 }
 
 static void record(welds_Plan *plan, const char *weld, const char *attempt, const char *word) {
@@ -217,8 +221,10 @@ int main(int count, char **args) {
     return 2;
   }
 
+  // The register and the report may be pipes that wait for another run, so neither is under the lock.
+  LotList lots = is_lots ? read_register(args[3]) : (LotList){0};
   const char *path = real_path_of(args[2], is_start);
-  if (!is_report) lock(path);
+  int held = is_report ? -1 : lock(path);
 
   welds_Plan plan;
   if (is_start) {
@@ -230,12 +236,17 @@ int main(int count, char **args) {
     plan = resume(path);
   }
 
-  if (is_lots) add_lots(&plan, args[3]);
+  for (size_t at = 0; at < lots.size; at++) add_lot(&plan, &lots.data[at]);
   if (is_result) record(&plan, args[3], args[4], args[5]);
 
   // Nobody hears of a choice until it's safely stored. A report may have read a plan that another
   // run renamed and didn't sync. A read-only medium, which has no sync, answers EINVAL.
-  if (is_report) check(sync_folder_of(path) || errno == EINVAL, path);
-  else save(&plan, path);
+  if (is_report) {
+    check(sync_folder_of(path) || errno == EINVAL, path);
+  } else {
+    save(&plan, path);
+    close(held);
+  }
+
   report(&plan);
 }
