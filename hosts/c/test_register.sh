@@ -21,3 +21,54 @@ is_read_as_plain() {
 
 # Spreadsheets and editors on Windows begin a UTF-8 file with a byte order mark.
 sed "1s/^/$mark/" plain | is_read_as_plain
+
+# Writes the plain register with other line ends, blanks, comments and marks. Files that were joined
+# have a mark in the middle.
+saved_as() {
+  awk -v end="$1" -v blank="$2" -v comments="$3" -v marks="$4" -v mark="$mark" '
+    BEGIN { OFS = blank; ORS = "" }
+    NR > 1 { print end }
+    marks == "first" && NR == 1 || marks == "joined" && NR % 6 == 1 { print mark }
+    comments == "above" { print "#lot weld procedure welder" end end }
+    { $1 = $1; print }
+    comments == "beside" { print blank "#" blank "checked by Di" }
+  ' plain
+}
+
+for end in '\n' '\r\n' '\r'; do
+  for blank in ' ' '\t'; do
+    for comments in none above beside; do
+      for marks in none first joined; do
+        saved_as "$end" "$blank" $comments $marks | is_read_as_plain
+      done
+    done
+  done
+done
+
+# The register on the standard input has to be refused at this line, and add no lot.
+is_refused_at() {
+  cat > register
+  cp empty plan
+  status=0
+  "$records" lots plan register > report 2> error || status=$?
+  test "$status" = 1
+  grep -qF "register:$1: " error
+  test ! -s report
+  cmp empty plan
+}
+
+# What can't be seen mustn't hide a weld, or make a second lot or welder of the same name. A crash
+# can leave zeros in a file.
+for unseen in $(printf '\\%03o ' $(seq 0 8) 11 12 $(seq 14 31) 127); do
+  printf "L W1 P Ann\r\n${unseen}L W2 P Ann\n" | is_refused_at 2
+  printf "L W1 P Ann\rL W2 P Ann\nL W3 P Ann${unseen} Bo\n" | is_refused_at 3
+done
+printf "L W1 P Ann${mark}L W2 P Ann\n" | is_refused_at 1
+printf 'L W1 P Ann\nL W2 P # Ann\n' | is_refused_at 2
+
+# A # is only special at the start of a line or by itself.
+cp empty plan
+echo "L#1 #2 #3 #4" > register
+"$records" lots plan register | grep -qx "chosen #2: lot L#1, welder #4, quota"
+: > register
+"$records" lots plan register | grep -qx "examine #2, attempt 0"
