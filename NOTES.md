@@ -32,5 +32,7 @@ The spec is a brief, so these were decided here. The project's welding engineer 
 - A weld that's twice in a lot is refused, as is a welder or a procedure with two lists. A weld that's twice in one list of work counts once.
 - A weld has one reason, which is the first that it was chosen for, however many quotas it then counts toward.
 - Which rejection gets which extra welds depends on the order in which results arrive.
+- Each line of the records program's register has a lot, a weld, a procedure and one or more welders, with blanks between them. A line that begins with # is a comment, so a lot's name can't begin with one. So is whatever follows a # that stands by itself.
+- A register's lines may end in LF, CR LF or CR, and begin with a byte order mark. One that has any other control character but a tab is refused.
 - The records program follows a symbolic link to a plan. A hard link is a copy, which the next save leaves behind.
 - If the records program fails as it saves, the change may or may not have been stored. Run the command again. If it's killed, it may leave a file PLAN.draft-…, which can be deleted.

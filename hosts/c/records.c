@@ -3,6 +3,7 @@
 //
 // It makes one change and exits, so it leaves its memory to the system. test_api.c shows how to
 // free what the library returns.
+#include <ctype.h>
 #include <errno.h>
 #include <fcntl.h>
 #include <libgen.h>
@@ -126,21 +127,59 @@ static void list_work(welds_WorkList *lists, const char *name, welds_Text weld) 
   PUSH(lists->data[at].welds, weld);
 }
 
+// What's left of a register, and the number of the last line that was taken from it.
+typedef struct { const char *path; char *rest, *end; size_t number; } Lines;
+
+static Lines lines_of(const char *path) {
+  FILE *file = fopen(path, "r");
+  check(file, path);
+
+  // This reads the whole file, or else up to a zero byte, which next_line then refuses.
+  char *text = NULL;
+  ssize_t size = getdelim(&text, &(size_t){0}, '\0', file);
+  check((size >= 0 || feof(file)) && !ferror(file) && fclose(file) == 0, path);
+  return (Lines){path, text, size > 0 ? text + size : text, 0};
+}
+
+// Takes a line that ends in LF, CR LF or CR, without the byte order mark that may begin a file. A
+// control character or another mark is refused, since it would make a second name that looks alike.
+static char *next_line(Lines *lines) {
+  static const char mark[] = "\xef\xbb\xbf";
+  if (lines->rest == lines->end) return NULL;
+  lines->number++;
+
+  char *line = lines->rest;
+  if (strncmp(line, mark, strlen(mark)) == 0) line += strlen(mark);
+  char *stop = line;
+  for (; stop < lines->end && *stop != '\n' && *stop != '\r'; stop++) {
+    bool is_unseen = (iscntrl((unsigned char)*stop) && *stop != '\t') || strncmp(stop, mark, strlen(mark)) == 0;
+    if (is_unseen) FAIL("%s:%zu: has a control character or a stray byte order mark", lines->path, lines->number);
+  }
+
+  lines->rest = stop == lines->end ? stop : stop + (strncmp(stop, "\r\n", 2) == 0 ? 2 : 1);
+  *stop = '\0';
+  return line;
+}
+
+// Returns a line's first word, or its next if `line` is NULL. A # by itself begins a comment.
+static char *word_of(char *line) {
+  char *word = strtok(line, " \t");
+  if (!word || strcmp(word, "#") != 0) return word;
+  strtok(NULL, "");
+  return NULL;
+}
+
 typedef struct { welds_Lot *data; size_t size; } LotList;
 
 // Each line of the register has a lot, a weld, its procedure and its welders.
 static LotList read_register(const char *path) {
-  static const char blanks[] = " \t\r\n";
   LotList lots = {0};
-  FILE *file = fopen(path, "r");
-  check(file, path);
-
-  char *line = NULL;
-  for (size_t room = 0, number = 1; getline(&line, &room, file) >= 0; number++) {
-    char *name = strtok(line, blanks);
+  Lines lines = lines_of(path);
+  for (char *line; (line = next_line(&lines));) {
+    char *name = word_of(line);
     if (!name || *name == '#') continue;
-    char *weld = strtok(NULL, blanks), *procedure = strtok(NULL, blanks), *welder = strtok(NULL, blanks);
-    if (!welder) FAIL("%s:%zu: expected a lot, a weld, a procedure and a welder", path, number);
+    char *weld = word_of(NULL), *procedure = word_of(NULL), *welder = word_of(NULL);
+    if (!welder) FAIL("%s:%zu: expected a lot, a weld, a procedure and a welder", path, lines.number);
 
     // A lot's lines are usually together, so the search starts from the newest lot.
     size_t after = lots.size;
@@ -154,9 +193,9 @@ static LotList read_register(const char *path) {
     welds_Text id = text_of(weld);
     PUSH(lot->welds, id);
     list_work(&lot->procedures, procedure, id);
-    for (; welder; welder = strtok(NULL, blanks)) list_work(&lot->welders, welder, id);
+    for (; welder; welder = word_of(NULL)) list_work(&lot->welders, welder, id);
   }
-  check(!ferror(file) && fclose(file) == 0, path);
+
   return lots;
 }
 
