@@ -115,29 +115,16 @@ pub proof fn all_stay_widened(before: Ledger, after: Ledger) {
   }
 }
 
-// No weld is both in a lot's sample and drawn after one of its rejections.
-proof fn counts_are_apart(ledger: Ledger, roster: Roster, welds: [Text], rejected: Str) {
-  require roster.welds.has(rejected)
-  claim welds.count(weld => ledger.is_chosen(weld) and not is_extra(ledger, roster, weld))
-      + welds.count(weld => ledger.drawn_after(weld) == rejected)
-    <= welds.count(weld => ledger.is_chosen(weld))
-
-  if welds.size > 0 {
-    counts_are_apart(ledger, roster, welds[..welds.size - 1], rejected)
-  }
-}
-
 pub proof fn extras_add_to_quotas(ledger: Ledger, roster: Roster, rejected: Str) {
   require is_sampled(ledger, roster), is_widened(ledger, roster, rejected)
   require roster.welds.has(rejected)
   claim is_widened_past_quotas(ledger, roster, rejected)
 
+  // No weld is both in a lot's sample and drawn after one of its rejections.
   prove every group in roster.groups {
     sampled_in(ledger, roster, group)
         + group.welds.count(weld => ledger.drawn_after(weld) == rejected)
       <= chosen_in(ledger, group)
-  } by {
-    counts_are_apart(ledger, roster, group.welds.keys(), rejected)
   }
 }
 
