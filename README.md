@@ -45,8 +45,9 @@ out/welds.h documents each call and type, and [test_api.c](hosts/c/test_api.c) u
 | `welds_lot_problem`, `welds_result_problem`, `welds_save_problem` | Put a refusal into words |
 
 - **Store the saved plan before you hand out newly chosen welds.** It's safe to send a lot or a result twice.
-- Keep the seed, and the saved plan that holds it, from the welders. It tells which welds come next.
-- Names have to be UTF-8. A name that isn't, or a bad enum value, aborts the process unless the call is inside `welds_TRY`.
+- Keep the seed, and the saved plan that holds it, from the welders. It tells which welds come next. Use 64 random bits, since a small seed like the example's can be worked out from the welds that were chosen.
+- Whoever may add lots can steer the sample, since a lot of hand-picked welds counts toward other lots' quotas.
+- Names have to be UTF-8. A name that isn't, or a bad enum value, aborts the process unless the call is inside `welds_TRY`. There it loses the plan that was being changed, so resume the last save.
 - Leave `capacity` 0 in your own lists and texts, and free each result with its `welds_drop_` function.
 - Nothing else may use a plan while a call changes it.
 
@@ -76,10 +77,10 @@ The proofs are about one build of the Stet source, and about plans that came fro
 welds.h lists the three `every method` claims of `welds_Plan` as "not proved". Stet's header says that of any claim of this form, even in a release that has proved it. They are proved, and the header lists the same three as proved under `welds_Plan_add_lot` and `welds_Plan_record`, the only calls that change a plan. They stay on the type so that a call that's added later has to prove them too.
 
 ## What's only tested
-- That no more welds are drawn than needed, which group is drawn from first, that a reason names the right step, and the order of the lists that are returned. Plans are compared with a plain model on random overlapping projects, and the order of the hashes with another SHA-256.
+- That a group draws no more welds than it lacks, which group is drawn from first, that a reason names the right step, and the order of the lists that are returned. Plans are compared with a plain model on random overlapping projects, and the order of the hashes with another SHA-256.
 - That a lot is taken again when its welds or its work are only listed in another order.
 - The wording of each refusal.
 - That this build goes on from a plan that an earlier one saved. [golden/](golden) has two such plans.
-- That a damaged save is refused. The checksum finds damage, but not forgery or an out-of-date copy, and resuming doesn't check the quotas or the steps again.
-- The C interface and the records program, including each of its escalation steps, and results that arrive at the same time. It's tested to report nothing when a write, a sync or the rename fails, but not against a real power cut.
-- Size. A project of 100,000 welds runs from its first sample to acceptance in under a second, in about 100 MB. A million welds in lots of 100 took 14 to 18 s and 1 GB. A rejection costs time in proportion to the number of lots and the size of those that have the weld.
+- That a damaged save is refused. The checksum finds damage, but not forgery or an out-of-date copy, which would take a pass for a weld that has since been rejected. Resuming doesn't check the quotas or the steps again.
+- The C interface and the records program, including each of its escalation steps, how it reads a register, links to a plan, slow pipes, and results that arrive at the same time. It's tested to report nothing when a write, a sync or the rename fails, but not against a real power cut.
+- Size. With steps that each ask for two more welds, a project of 100,000 welds runs from its first sample to acceptance in under a second, in about 100 MB. A million welds in lots of 100 took 14 to 18 s and 1 GB. A rejection costs time in proportion to the number of lots and the size of those that have the weld, so one lot of 100,000 that a step had examined in full took 11 s.
