@@ -6,6 +6,23 @@ import ./rules { Scope }
 // `rejected` comes first, so that a verdict that C left at zero doesn't pass a weld.
 pub type Verdict = rejected | passed
 
+// A verdict as it stands on record. An `overruled` one was a pass until a finding came, and counts
+// as a rejection. It's not a Verdict, since no result may give it.
+pub type Outcome = rejected | passed | overruled
+
+pub table Verdict.outcome(self) -> Outcome {
+  :rejected => :rejected
+  :passed   => :passed
+}
+
+// Says whether a result with this verdict is already on record. An overruled attempt has had both.
+pub table Outcome.agrees_with(self, verdict: Verdict) -> Bool {
+  :rejected  | :rejected => true
+  :passed    | :passed   => true
+  :overruled | _         => true
+  _          | _         => false
+}
+
 // The rejected weld that led to a choice, and the position of the step that was applied, from 0.
 pub data Escalation { rejected: Text, step: Size }
 
@@ -14,7 +31,7 @@ pub data Escalation { rejected: Text, step: Size }
 pub data Reason { lot: Text, scope: Scope, group: Text, escalation: Escalation? = none }
 
 // `verdicts` begins with the original examination, which is followed by one for each repair.
-pub data History { reason: Reason, verdicts: List<Verdict> = [] }
+pub data History { reason: Reason, verdicts: List<Outcome> = [] }
 
 // Why a result can't be recorded. `out_of_turn` holds the attempt that's awaited.
 pub type BadResult = not_chosen | contradicts_record | already_passed | out_of_turn(Size)
@@ -30,22 +47,43 @@ BadResult is Shown {
   }
 }
 
+// Why a finding can't be recorded.
+pub type BadFinding = in_no_lot | not_come_up
+
+BadFinding is Shown {
+  fn text(self) -> Text {
+    match self {
+      :in_no_lot => "that weld isn't in any lot"
+      :not_come_up => "that attempt hasn't come up"
+    }
+  }
+}
+
 pub type Ledger { pub readonly histories: Map<Text, History> }
   // A weld that's given as a reason is in the ledger too.
   claim every _, history in @histories {
     if history.reason.escalation is some(escalation) { @histories.has(escalation.rejected) }
   }
+
+  // No attempt follows a pass that stands, so overruling one always leaves a repair owed.
+  claim every _, history in @histories {
+    every at in 1..history.verdicts.size { history.verdicts[at - 1] != :passed }
+  }
   claim every method { keeps(old self, self) }
 
 pub Ledger is Bytes
 
-// No choice is dropped or given another reason, and no verdict is erased or changed.
+// No choice is dropped or given another reason, and no verdict is erased. The only change to one
+// is that a pass may be overruled.
 pub spec fn keeps(before: Ledger, after: Ledger) -> Bool {
   every weld, was in before.histories {
     after.histories.get(weld) is some(now)
       and now.reason == was.reason
       and was.verdicts.size <= now.verdicts.size
-      and every at in 0..was.verdicts.size { now.verdicts[at] == was.verdicts[at] }
+      and every at in 0..was.verdicts.size {
+        now.verdicts[at] == was.verdicts[at]
+          or (was.verdicts[at] == :passed and now.verdicts[at] == :overruled)
+      }
   }
 }
 
@@ -56,13 +94,21 @@ pub spec fn only_chooses(before: Ledger, after: Ledger) -> Bool {
 }
 
 // The weld's verdicts so far. One that wasn't chosen has none.
-pub spec fn Ledger.verdicts(self, weld: Str) -> [Verdict] {
+pub spec fn Ledger.verdicts(self, weld: Str) -> [Outcome] {
   if @histories.get(weld) is some(history) { history.verdicts } else { [] }
 }
 
 // The weld was chosen and hasn't passed, and this attempt is the next.
 pub spec fn Ledger.is_owed(self, weld: Str, attempt: Int) -> Bool {
   @histories.has(weld) and @verdicts(weld).last() != :passed and attempt == @verdicts(weld).size
+}
+
+// The attempt has had this verdict. One whose pass was overruled has had both.
+pub spec fn Ledger.has_verdict(self, weld: Str, attempt: Int, verdict: Verdict) -> Bool {
+  match verdict {
+    :passed => @verdicts(weld).get(attempt) is some(:passed | :overruled)
+    :rejected => @verdicts(weld).get(attempt) is some(:rejected | :overruled)
+  }
 }
 
 // What the refusal says of the result is so.
@@ -84,11 +130,11 @@ pub fn Ledger.is_chosen(self, weld: Str) -> Bool {
   @histories.has(weld)
 }
 
-// Says whether the weld's original examination failed, whatever became of its repairs.
+// Says whether the weld's original examination stands rejected, whatever became of its repairs.
 pub fn Ledger.was_rejected(self, weld: Str) -> Bool {
-  claim result == (@verdicts(weld).get(0) == :rejected)
+  claim result == @has_verdict(weld, 0, :rejected)
 
-  @histories.get(weld) is some(history) and history.verdicts.first() == :rejected
+  @histories.get(weld) is some(history) and history.verdicts.first() is some(:rejected | :overruled)
 }
 
 // Returns the weld whose rejection led to this one being chosen, if there is one.
@@ -118,25 +164,42 @@ pub fn Ledger.choose(edit self, weld: Str, reason: Reason) {
 // Returns false if it was already recorded, so that a caller can safely send a result twice.
 pub fn Ledger.record(edit self, weld: Str, attempt: u32, verdict: Verdict) -> Bool fails BadResult {
   claim succeeds
-    == ((old self).is_owed(weld, attempt) or (old self).verdicts(weld).get(attempt) == verdict)
+    == ((old self).is_owed(weld, attempt) or (old self).has_verdict(weld, attempt, verdict))
   claim if fails problem { problem.is_true_of(old self, weld, attempt) }
   claim if fails or not result { identical(self, old self) }
 
   // A verdict that's owed is added to its weld's, and nothing else changes.
   claim if succeeds { result == (old self).is_owed(weld, attempt) }
-  claim if succeeds and result { @verdicts(weld) == (old self).verdicts(weld) + [verdict] }
+  claim if succeeds and result {
+    @verdicts(weld) == (old self).verdicts(weld) + [verdict.outcome()]
+  }
+
   claim every other: Text {
     other == weld or @histories.get(other) == (old @histories).get(other)
   }
 
   edit history = @histories.get(weld) else fail :not_chosen
   if history.verdicts.get(attempt) is some(recorded) {
-    if recorded != verdict { fail :contradicts_record }
+    if not recorded.agrees_with(verdict) { fail :contradicts_record }
     return false
   }
 
   if history.is_cleared() { fail :already_passed }
   if attempt > history.verdicts.size { fail :out_of_turn(history.verdicts.size) }
-  history.verdicts.push(verdict)
+  history.verdicts.push(verdict.outcome())
+  true
+}
+
+// Makes the attempt stand rejected. Returns false if it already did.
+pub fn Ledger.record_finding(edit self, weld: Str, attempt: u32) -> Bool fails BadFinding {
+  edit history = @histories.get(weld) else fail :not_come_up
+  if edit history.verdicts.get(attempt) is some(recorded) {
+    if recorded != :passed { return false }
+    recorded = :overruled
+    return true
+  }
+
+  if history.is_cleared() or attempt > history.verdicts.size { fail :not_come_up }
+  history.verdicts.push(:rejected)
   true
 }

@@ -3,7 +3,7 @@
 
 import sha256
 import sim
-import ./ledger { Escalation, Reason, Verdict }
+import ./ledger { Escalation, Outcome, Reason, Verdict }
 import ./lots { Lot, Work }
 import ./rules { Extent, Quota, Rules, Scope, Step }
 import ./welds { Choice, Examination, Plan }
@@ -13,6 +13,11 @@ type Model { seed: u64, lots: List<Lot> = [], choices: List<Choice> = [] }
 fn Model.find(self, weld: Str) -> Choice? { @choices.first_where(choice => choice.weld == weld) }
 
 fn Model.cause_of(self, weld: Str) -> Text? { @find(weld)?.reason.escalation?.rejected }
+
+fn Model.outcome(self, weld: Str, attempt: Size) -> Outcome? {
+  choice = try @find(weld)
+  choice.verdicts.get(attempt)
+}
 
 fn Model.ranked(self, welds: [Text]) -> List<Text> {
   welds.sorted_by(weld => sha256.sha256("{@seed}:{weld}"))
@@ -49,7 +54,7 @@ fn Model.add_lot(edit self, lot: Lot) {
   }
 
   for weld in @ranked(lot.welds) {
-    if @find(weld) is some(choice) and choice.verdicts.first() == :rejected { @widen(lot, weld) }
+    if @outcome(weld, 0) is some(:rejected | :overruled) { @widen(lot, weld) }
   }
 }
 
@@ -85,18 +90,34 @@ fn Model.outstanding(self) -> List<Examination> {
 
 // Returns false if the result is refused.
 fn Model.record(edit self, weld: Text, attempt: Size, verdict: Verdict) -> Bool {
+  given: Outcome = if verdict == :passed { :passed } else { :rejected }
   if not @outstanding().has(Examination { weld, attempt }) {
-    return @find(weld) is some(choice) and choice.verdicts.get(attempt) == verdict
+    return @outcome(weld, attempt) == given or @outcome(weld, attempt) == :overruled
   }
 
   for edit choice in @choices {
-    if choice.weld == weld { choice.verdicts.push(verdict) }
+    if choice.weld == weld { choice.verdicts.push(given) }
   }
 
-  if attempt == 0 and verdict == :rejected {
-    for lot in @lots.filter(lot => lot.welds.has(weld)) { @widen(lot, weld) }
+  if attempt == 0 and verdict == :rejected { @widen_lots(weld) }
+  true
+}
+
+fn Model.widen_lots(edit self, weld: Text) {
+  for lot in @lots.filter(lot => lot.welds.has(weld)) { @widen(lot, weld) }
+}
+
+// Returns false if the finding is refused.
+fn Model.record_finding(edit self, weld: Text, attempt: Size) -> Bool {
+  if @outcome(weld, attempt) == :passed {
+    for edit choice in @choices {
+      if choice.weld == weld { choice.verdicts[attempt] = :overruled }
+    }
+  } else {
+    return @record(weld, attempt, :rejected)
   }
 
+  if attempt == 0 { @widen_lots(weld) }
   true
 }
 
@@ -156,7 +177,24 @@ fn is_recorded(edit plan: Plan, examination: Examination, verdict: Verdict) -> B
   true
 }
 
+// Often the last attempt of a weld that was examined, and otherwise any at all.
+fn random_finding(choices: [Choice]) -> Examination {
+  examined = choices.filter(choice => not choice.verdicts.is_empty())
+  if examined.is_empty() or Sim.below(2) == 0 {
+    return Examination { weld: "W{Sim.below(weld_count)}", attempt: max(Sim.below(5) - 2, 0) }
+  }
+
+  choice = examined[Sim.below(examined.size)]
+  Examination { weld: choice.weld, attempt: choice.verdicts.size - 1 }
+}
+
+fn is_finding_taken(edit plan: Plan, finding: Examination) -> Bool {
+  plan.record_finding(finding.weld, u32(finding.attempt)) catch _ { return false }
+  true
+}
+
 test "a plan agrees with the model after every call" (seed: u64) {
+  has_findings = each(false, true)
   var plan = Plan.new(seed), model = Model { seed }
   for turn in 0..40 {
     match Sim.below(12) {
@@ -169,6 +207,10 @@ test "a plan agrees with the model after every call" (seed: u64) {
       lot = random_lot("L{turn}")
       plan.add_lot(lot)
       model.add_lot(lot)
+    } else if has_findings and Sim.below(3) == 0 {
+      finding = random_finding(model.choices)
+      expect is_finding_taken(edit plan, finding)
+        == model.record_finding(finding.weld, finding.attempt)
     } else {
       examination = random_examination(model.outstanding())
       verdict = Verdict.all[Sim.below(2)]

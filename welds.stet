@@ -7,7 +7,7 @@ part laws, proofs/welds
 import bytes { Bytes }
 import sha256
 import ./draws
-import ./ledger { BadResult, Ledger, Reason, Verdict }
+import ./ledger { BadFinding, BadResult, Ledger, Outcome, Reason, Verdict }
 import ./lots { BadLot, Lot, Roster }
 
 // The inspection of one project, by one method of examination.
@@ -32,7 +32,7 @@ Plan is Bytes { is_saved = true }
 
 // A weld that was chosen, and why. `verdicts` begins with the original examination, which is
 // followed by one for each repair.
-pub data Choice { weld: Text, reason: Reason, verdicts: List<Verdict> }
+pub data Choice { weld: Text, reason: Reason, verdicts: List<Outcome> }
 
 // An examination that's still owed. Attempt 0 is the weld as it was made, and attempt n follows its
 // nth repair.
@@ -118,11 +118,11 @@ export fn Plan.record(edit self, weld: Str, attempt: u32, verdict: Verdict) fail
 
   // An examination that's owed can always be answered, and its verdict is kept as it was given.
   claim if (old self).is_owed(weld, attempt) { succeeds }
-  claim if succeeds { @verdicts(weld).get(attempt) == verdict }
+  claim if succeeds { @ledger.has_verdict(weld, attempt, verdict) }
 
   // A result that's already on record is taken again, and any other is refused for a true reason.
   claim succeeds
-    == ((old self).is_owed(weld, attempt) or (old self).verdicts(weld).get(attempt) == verdict)
+    == ((old self).is_owed(weld, attempt) or (old @ledger).has_verdict(weld, attempt, verdict))
   claim if fails problem { problem.is_true_of(old @ledger, weld, attempt) }
 
   // It's the only verdict that's added, so nothing passes without being examined.
@@ -131,7 +131,9 @@ export fn Plan.record(edit self, weld: Str, attempt: u32, verdict: Verdict) fail
   }
 
   claim (old self).is_owed(weld, attempt) or identical(self, old self)
-  claim @verdicts(weld).size <= (old self).verdicts(weld).size + 1
+  claim if (old self).is_owed(weld, attempt) {
+    @verdicts(weld) == (old self).verdicts(weld) + [verdict.outcome()]
+  }
 
   // A repair isn't a sample, so it neither chooses a weld nor counts as one.
   claim if attempt > 0 or verdict is :passed {
@@ -150,11 +152,25 @@ export fn Plan.record(edit self, weld: Str, attempt: u32, verdict: Verdict) fail
   proof draws.all_stay_in_turn(old @ledger, @ledger)
   proof draws.all_stay_widened(old @ledger, @ledger)
   proof draws.all_stay_sampled(old @ledger, @ledger)
-  if not is_new or attempt > 0 or verdict is :passed { return }
+  if is_new and attempt == 0 and verdict is :rejected { @widen_lots(weld) }
+}
 
-  spec recorded = @ledger
+// Records that an attempt is defective, however that was found. It overrules a pass, which stays on
+// record, and is an ordinary rejection of an attempt that's awaited. For attempt 0, it widens the
+// sample of every lot that has the weld. If the attempt already stands rejected, nothing changes.
+export fn Plan.record_finding(edit self, weld: Str, attempt: u32) fails BadFinding {
+  if not @rosters.any((_, roster) => roster.welds.has(weld)) { fail :in_no_lot }
+
+  is_new = @ledger.record_finding(weld, attempt)
+  if is_new and attempt == 0 { @widen_lots(weld) }
+}
+
+// Widens the sample of every lot that has the weld, after its original examination was rejected.
+fn Plan.widen_lots(edit self, weld: Str) {
+  proved require @ledger.was_rejected(weld)
+
   for _, roster in @rosters {
-    invariant ledger.only_chooses(recorded, @ledger)
+    invariant ledger.only_chooses(old @ledger, @ledger)
     invariant if (old self).is_in_turn() { @is_in_turn() }
     invariant every name, done in @rosters {
       if not _rest.has(name) and done.welds.has(weld) { draws.is_widened(@ledger, done, weld) }
@@ -162,7 +178,7 @@ export fn Plan.record(edit self, weld: Str, attempt: u32, verdict: Verdict) fail
 
     spec before = @ledger
     if roster.welds.has(weld) { draws.widen(edit @ledger, roster, weld) }
-    proof draws.choices_join(recorded, before, @ledger)
+    proof draws.choices_join(old @ledger, before, @ledger)
     proof draws.all_stay_in_turn(before, @ledger)
     proof draws.all_stay_widened(before, @ledger)
   }
@@ -263,9 +279,12 @@ export fn lot_problem(problem: BadLot) -> Text { "{problem}" }
 export fn result_problem(problem: BadResult) -> Text { "{problem}" }
 
 // Says in English what's wrong.
+export fn finding_problem(problem: BadFinding) -> Text { "{problem}" }
+
+// Says in English what's wrong.
 export fn save_problem(problem: BadSave) -> Text { "{problem}" }
 
-spec fn Plan.verdicts(self, weld: Str) -> [Verdict] { @ledger.verdicts(weld) }
+spec fn Plan.verdicts(self, weld: Str) -> [Outcome] { @ledger.verdicts(weld) }
 
 spec fn Plan.is_owed(self, weld: Str, attempt: Int) -> Bool { @ledger.is_owed(weld, attempt) }
 

@@ -266,6 +266,11 @@ test result_problem {
   :out_of_turn(2)     => "attempt 2 has to come first"
 }
 
+test finding_problem {
+  :in_no_lot   => "that weld isn't in any lot"
+  :not_come_up => "that attempt hasn't come up"
+}
+
 test save_problem {
   :damaged    => "the saved plan is damaged"
   :unreadable => "the saved plan isn't one that this version can read"

@@ -1,0 +1,137 @@
+// Defects that come to light after a pass, or outside the sample.
+
+import ./ledger { Escalation, Reason }
+import ./lots { Lot, Work }
+import ./rules { Quota, Rules, Step }
+import ./samples { more, numbered, percent }
+import ./welds { Choice, Examination, Plan }
+
+// These are the rules of hosts/c/records.c.
+fn lot_of(name: Str, welds: [Text], welders: [Work], procedures: [Work]) -> Lot {
+  rules = Rules {
+    quotas: [percent(:welder, 10), Quota { scope: :procedure, examine: 0, out_of: 1, minimum: 1 }],
+    steps: [more(:welder, 2), more(:welder, 2), Step { scope: :welder, extent: :all }],
+  }
+
+  Lot { name, welds, welders, procedures, rules }
+}
+
+fn lot_by(welder: Str, name: Str, welds: [Text]) -> Lot {
+  lot_of(name, welds, [Work { name: welder, welds }], [Work { name: "WPS-1", welds }])
+}
+
+// The lots of hosts/c/register.txt, for which seed 7 chooses W12, W6 and W15.
+fn sampled_plan() -> Plan {
+  var plan = Plan.new(7)
+  plan.add_lot(
+    lot_of(
+      "KP-01",
+      numbered(1, 12),
+      [Work { name: "Ann", welds: numbered(1, 6) }, Work { name: "Bo", welds: numbered(6, 12) }],
+      [
+        Work { name: "WPS-1", welds: numbered(1, 9) },
+        Work { name: "WPS-2", welds: numbered(10, 12) },
+      ],
+    )
+  )
+  plan.add_lot(lot_by("Cy", "KP-02", numbered(13, 16)))
+  plan
+}
+
+fn Plan.pass_all(edit self) {
+  for owed in @outstanding() { @record(owed.weld, u32(owed.attempt), :passed) }
+}
+
+fn accepted_plan() -> Plan {
+  var plan = sampled_plan()
+  plan.pass_all()
+  plan
+}
+
+fn Plan.owed(self) -> List<Text> { @outstanding().map(each => "{each.weld} {each.attempt}") }
+
+// A choice that awaits its examination. Steps are counted from 1, as in the report.
+fn extra(weld: Str, lot: Str, welder: Str, step: u8, rejected: Str) -> Choice {
+  escalation = Escalation { rejected, step: step - 1 }
+  Choice { weld, reason: Reason { lot, scope: :welder, group: welder, escalation }, verdicts: [] }
+}
+
+test "a finding overrules a pass, holds its lot and widens the sample" {
+  var plan = accepted_plan()
+  expect plan.accepted_lots() == ["KP-01", "KP-02"]
+  expect plan.record("W15", 0, :rejected) fails :contradicts_record
+
+  plan.record_finding("W15", 0)
+  expect plan.choices()[2..] == [
+    Choice { ..accepted_plan().choices()[2], verdicts: [:overruled] },
+    extra("W14", "KP-02", "Cy", 1, "W15"),
+    extra("W13", "KP-02", "Cy", 1, "W15"),
+  ]
+
+  expect plan.owed() == ["W15 1", "W14 0", "W13 0"]
+  expect plan.accepted_lots() == ["KP-01"]
+}
+
+fn repaired_plan() -> Plan {
+  var plan = accepted_plan()
+  plan.record_finding("W15", 0)
+  plan.pass_all()
+  plan
+}
+
+test "an overruled attempt takes its finding and either verdict again, unchanged" {
+  var plan = repaired_plan()
+  expect plan.accepted_lots() == ["KP-01", "KP-02"]
+  expect plan.choices()[2].verdicts == [:overruled, :passed]
+
+  plan.record_finding("W15", 0)
+  plan.record("W15", 0, :passed)
+  plan.record("W15", 0, :rejected)
+  expect plan.save() == repaired_plan().save()
+}
+
+test "an overruled repair holds its lot, and widens nothing" {
+  var plan = repaired_plan()
+  plan.record_finding("W15", 1)
+  expect plan.choices()[2].verdicts == [:overruled, :overruled]
+  expect plan.choices().size == repaired_plan().choices().size
+  expect plan.owed() == ["W15 2"]
+  expect plan.accepted_lots() == ["KP-01"]
+}
+
+test "an overruled pass takes the step that its rejection would have" {
+  var plan = accepted_plan()
+  plan.record_finding("W6", 0)
+  expect plan.choices()[3..] == [
+    extra("W5", "KP-01", "Ann", 1, "W6"),
+    extra("W4", "KP-01", "Ann", 1, "W6"),
+    extra("W9", "KP-01", "Bo", 1, "W6"),
+    extra("W10", "KP-01", "Bo", 1, "W6"),
+  ]
+
+  plan.record("W5", 0, :passed)
+  plan.record_finding("W5", 0)
+  expect plan.choices()[7..]
+    == [extra("W2", "KP-01", "Ann", 2, "W5"), extra("W3", "KP-01", "Ann", 2, "W5")]
+  expect plan.accepted_lots() == ["KP-02"]
+}
+
+test "a finding for an attempt that's awaited is an ordinary rejection" {
+  var found = sampled_plan(), rejected = sampled_plan()
+  for attempt in u32(0)..2 {
+    found.record_finding("W6", attempt)
+    rejected.record("W6", attempt, :rejected)
+    expect found.save() == rejected.save()
+  }
+}
+
+test "a finding for a weld in no lot, or an attempt that hasn't come up, is refused" {
+  var plan = accepted_plan()
+  expect plan.record_finding("W99", 0) fails :in_no_lot
+  expect plan.record_finding("W1", 1) fails :not_come_up
+  expect plan.record_finding("W15", each(1, 2, u32.max_value())) fails :not_come_up
+  expect plan.save() == accepted_plan().save()
+
+  var awaiting = sampled_plan()
+  expect awaiting.record_finding("W15", 1) fails :not_come_up
+}
