@@ -6,9 +6,9 @@ import ./ledger { Escalation, Ledger, Reason, keeps, only_chooses }
 import ./lots { Group, Roster }
 import ./rules { Extent, Quota, Step }
 
-// Chooses what the lot's quotas still lack. A weld that's already chosen counts toward every quota
-// that covers it, whichever lot or group it was chosen for, unless it was drawn after a rejection
-// in this lot. Then it counts toward that rejection's step.
+// Chooses what the lot's quotas still lack. A weld that's already drawn counts toward every quota
+// that covers it, whichever lot or group it was drawn for, unless it was drawn after a rejection in
+// this lot. Then it counts toward that rejection's step. One that was found counts toward neither.
 pub fn meet_quotas(edit ledger: Ledger, roster: Roster) {
   claim only_chooses(old ledger, ledger)
   claim is_sampled(ledger, roster)
@@ -39,7 +39,7 @@ fn sample_group(edit ledger: Ledger, roster: Roster, group: Group, reason: Reaso
   prove meets_all(roster.rules.quotas, group, needed)
 
   counted = group.welds.count(weld => {
-    ledger.is_chosen(weld) and cause_in(ledger, roster, weld) is none
+    ledger.was_drawn(weld) and cause_in(ledger, roster, weld) is none
   })
 
   draw(edit ledger, group, needed - counted, reason)
@@ -61,7 +61,8 @@ pub spec fn is_sampled(ledger: Ledger, roster: Roster) -> Bool {
   every group in roster.groups { meets_quotas(ledger, roster, group) }
 }
 
-// It has them even without the extra welds of the lot's own rejections, unless no weld is left.
+// It has them even without the extra welds of the lot's own rejections, and those that were found
+// outside the sample, unless no weld is left.
 spec fn meets_quotas(ledger: Ledger, roster: Roster, group: Group) -> Bool {
   meets_all(roster.rules.quotas, group, chosen_in(ledger, group))
     and (chosen_in(ledger, group) == group.welds.size
@@ -79,7 +80,7 @@ spec fn chosen_in(ledger: Ledger, group: Group) -> Int {
 }
 
 spec fn sampled_in(ledger: Ledger, roster: Roster, group: Group) -> Int {
-  group.welds.count(weld => ledger.is_chosen(weld) and not is_extra(ledger, roster, weld))
+  group.welds.count(weld => ledger.was_drawn(weld) and not is_extra(ledger, roster, weld))
 }
 
 spec fn is_extra(ledger: Ledger, roster: Roster, weld: Str) -> Bool {
@@ -206,12 +207,10 @@ pub spec fn draws_in_turn(before: Ledger, after: Ledger, roster: Roster) -> Bool
 pub spec fn is_in_turn(ledger: Ledger, roster: Roster, weld: Str) -> Bool {
   opaque
 
-  ledger.histories.get(weld) is some(history)
-    and history.reason.lot == roster.name
+  ledger.histories.get(weld)?.reason is some(reason)
+    and reason.lot == roster.name
     and any group in roster.groups {
-      group.scope == history.reason.scope
-        and group.name == history.reason.group
-        and has_turn(ledger, group, weld)
+      group.scope == reason.scope and group.name == reason.group and has_turn(ledger, group, weld)
     }
 }
 

@@ -116,6 +116,60 @@ test "an overruled pass takes the step that its rejection would have" {
   expect plan.accepted_lots() == ["KP-02"]
 }
 
+fn plan_with_found_weld() -> Plan {
+  var plan = accepted_plan()
+  plan.record_finding("W1", 0)
+  plan
+}
+
+test "a weld that's found outside the sample holds its lot, and takes the first step" {
+  plan = plan_with_found_weld()
+  found = plan.choices()[3]
+  expect found.weld == "W1" and found.verdicts == [:rejected]
+  expect plan.choices().filter(choice => choice.is_found) == [found]
+  expect plan.choices()[4..]
+    == [extra("W5", "KP-01", "Ann", 1, "W1"), extra("W4", "KP-01", "Ann", 1, "W1")]
+  expect plan.owed() == ["W1 1", "W5 0", "W4 0"]
+  expect plan.accepted_lots() == ["KP-02"]
+}
+
+test "a found weld doesn't meet a later lot's quota, and widens that lot too" {
+  var plan = Plan.resume(plan_with_found_weld().save())
+  plan.add_lot(lot_by("Ann", "X", ["W1"] + numbered(17, 25)))
+  expect plan.choices()[6..] == [
+    Choice { weld: "W17", reason: Reason { lot: "X", scope: :welder, group: "Ann" }, verdicts: [] },
+    extra("W22", "X", "Ann", 1, "W1"),
+    extra("W23", "X", "Ann", 1, "W1"),
+  ]
+}
+
+test "a finding holds every lot that has the weld until its repair passes" {
+  weld = each("W1", "W6")
+  var plan = accepted_plan()
+  plan.add_lot(lot_by("Ann", "earlier", ["W1", "W6"]))
+  plan.record_finding(weld, 0)
+  plan.add_lot(lot_by("Ann", "later", [weld]))
+  for owed in plan.outstanding() {
+    if owed.weld != weld { plan.record(owed.weld, 0, :passed) }
+  }
+
+  expect plan.accepted_lots() == ["KP-02"]
+  plan.record(weld, 1, :passed)
+  expect plan.accepted_lots() == ["KP-01", "KP-02", "earlier", "later"]
+}
+
+test "a result can't bring in a weld, or pass one that was found" {
+  var accepted = accepted_plan()
+  expect accepted.record("W1", 0, each(:passed, :rejected)) fails :not_chosen
+  expect accepted.save() == accepted_plan().save()
+
+  var plan = plan_with_found_weld()
+  expect plan.record("W1", 0, :passed) fails :contradicts_record
+  plan.record("W1", 0, :rejected)
+  plan.record_finding("W1", 0)
+  expect plan.save() == plan_with_found_weld().save()
+}
+
 test "a finding for an attempt that's awaited is an ordinary rejection" {
   var found = sampled_plan(), rejected = sampled_plan()
   for attempt in u32(0)..2 {

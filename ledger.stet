@@ -26,12 +26,13 @@ pub table Outcome.agrees_with(self, verdict: Verdict) -> Bool {
 // The rejected weld that led to a choice, and the position of the step that was applied, from 0.
 pub data Escalation { rejected: Text, step: Size }
 
-// Why a weld was chosen. `group` names the welder or the procedure whose work it was drawn from, or
+// Why a weld was drawn. `group` names the welder or the procedure whose work it was drawn from, or
 // the lot. With no `escalation`, it was drawn to meet a quota.
 pub data Reason { lot: Text, scope: Scope, group: Text, escalation: Escalation? = none }
 
-// `verdicts` begins with the original examination, which is followed by one for each repair.
-pub data History { reason: Reason, verdicts: List<Outcome> = [] }
+// `verdicts` begins with the original examination, which is followed by one for each repair. A weld
+// with no `reason` wasn't drawn, but was found outside the sample.
+pub data History { reason: Reason?, verdicts: List<Outcome> = [] }
 
 // Why a result can't be recorded. `out_of_turn` holds the attempt that's awaited.
 pub type BadResult = not_chosen | contradicts_record | already_passed | out_of_turn(Size)
@@ -62,7 +63,12 @@ BadFinding is Shown {
 pub type Ledger { pub readonly histories: Map<Text, History> }
   // A weld that's given as a reason is in the ledger too.
   claim every _, history in @histories {
-    if history.reason.escalation is some(escalation) { @histories.has(escalation.rejected) }
+    if history.reason?.escalation is some(escalation) { @histories.has(escalation.rejected) }
+  }
+
+  // Only a defect gets a weld into the ledger without a draw.
+  claim every _, history in @histories {
+    if history.reason is none { history.verdicts.first() == :rejected }
   }
 
   // No attempt follows a pass that stands, so overruling one always leaves a repair owed.
@@ -124,10 +130,18 @@ pub spec fn BadResult.is_true_of(self, ledger: Ledger, weld: Str, attempt: Int) 
 pub fn Ledger.new() -> Ledger { Ledger { histories: Map() } }
 
 pub fn Ledger.is_chosen(self, weld: Str) -> Bool {
-  // The rules about quotas and steps are stated with this and the next two, so each has a claim.
+  // The rules about quotas and steps are stated with this and the next three, so each has a claim.
   claim result == any chosen, _ in @histories { chosen == weld }
 
   @histories.has(weld)
+}
+
+// Says whether the weld was chosen by a draw, rather than found outside the sample.
+pub fn Ledger.was_drawn(self, weld: Str) -> Bool {
+  claim result
+    == any chosen, history in @histories { chosen == weld and history.reason is not none }
+
+  @histories.get(weld) is some(history) and history.reason is not none
 }
 
 // Says whether the weld's original examination stands rejected, whatever became of its repairs.
@@ -139,10 +153,10 @@ pub fn Ledger.was_rejected(self, weld: Str) -> Bool {
 
 // Returns the weld whose rejection led to this one being chosen, if there is one.
 pub fn Ledger.drawn_after(self, weld: Str) -> Str? {
-  claim result == @histories.get(weld)?.reason.escalation?.rejected
+  claim result == @histories.get(weld)?.reason?.escalation?.rejected
 
   history = try @histories.get(weld)
-  escalation = try history.reason.escalation
+  escalation = try history.reason?.escalation
   escalation.rejected
 }
 
@@ -190,8 +204,14 @@ pub fn Ledger.record(edit self, weld: Str, attempt: u32, verdict: Verdict) -> Bo
   true
 }
 
-// Makes the attempt stand rejected. Returns false if it already did.
+// Makes the attempt stand rejected. Returns false if it already did. A weld that wasn't chosen
+// joins the ledger as found outside the sample, so it has to be in a lot.
 pub fn Ledger.record_finding(edit self, weld: Str, attempt: u32) -> Bool fails BadFinding {
+  if attempt == 0 and not @is_chosen(weld) {
+    @histories[weld] = History { reason: none, verdicts: [:rejected] }
+    return true
+  }
+
   edit history = @histories.get(weld) else fail :not_come_up
   if edit history.verdicts.get(attempt) is some(recorded) {
     if recorded != :passed { return false }

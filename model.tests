@@ -38,9 +38,9 @@ fn all_work(lot: Lot) -> List<(Scope, Work)> {
   lists.sorted_by(((scope, work)) => (work.welds.size, Int(scope), work.name[..]))
 }
 
-// A lot's sample is the chosen welds that none of its own rejections led to.
+// A lot's sample is the drawn welds that none of its own rejections led to.
 fn Model.is_short(self, lot: Lot, quota: Quota, welds: [Text]) -> Bool {
-  sampled = welds.count(weld => @find(weld) is not none and @generation(lot, weld) == 0)
+  sampled = welds.count(weld => @find(weld)?.is_found == false and @generation(lot, weld) == 0)
   sampled < quota.minimum or sampled * quota.out_of < welds.size * quota.examine
 }
 
@@ -113,6 +113,9 @@ fn Model.record_finding(edit self, weld: Text, attempt: Size) -> Bool {
     for edit choice in @choices {
       if choice.weld == weld { choice.verdicts[attempt] = :overruled }
     }
+  } else if attempt == 0 and @find(weld) is none and @lots.any(lot => lot.welds.has(weld)) {
+    blank = Reason { lot: "", scope: :lot, group: "" }
+    @choices.push(Choice { weld, reason: blank, verdicts: [:rejected], is_found: true })
   } else {
     return @record(weld, attempt, :rejected)
   }

@@ -31,8 +31,11 @@ pub type Plan { seed: u64, rosters: Map<Text, Roster>, ledger: Ledger }
 Plan is Bytes { is_saved = true }
 
 // A weld that was chosen, and why. `verdicts` begins with the original examination, which is
-// followed by one for each repair.
-pub data Choice { weld: Text, reason: Reason, verdicts: List<Outcome> }
+// followed by one for each repair. A weld that `is_found` was found outside the sample. No lot drew
+// it, so its `reason` is blank.
+pub data Choice { weld: Text, reason: Reason, verdicts: List<Outcome>, is_found: Bool = false }
+
+const blank_reason = Reason { lot: "", scope: :lot, group: "" }
 
 // An examination that's still owed. Attempt 0 is the weld as it was made, and attempt n follows its
 // nth repair.
@@ -156,8 +159,9 @@ export fn Plan.record(edit self, weld: Str, attempt: u32, verdict: Verdict) fail
 }
 
 // Records that an attempt is defective, however that was found. It overrules a pass, which stays on
-// record, and is an ordinary rejection of an attempt that's awaited. For attempt 0, it widens the
-// sample of every lot that has the weld. If the attempt already stands rejected, nothing changes.
+// record, rejects an attempt that's awaited, or brings in a weld that wasn't chosen as found
+// outside the sample. For attempt 0, it widens the sample of every lot that has the weld. If the
+// attempt already stands rejected, nothing changes.
 export fn Plan.record_finding(edit self, weld: Str, attempt: u32) fails BadFinding {
   if not @rosters.any((_, roster) => roster.welds.has(weld)) { fail :in_no_lot }
 
@@ -191,11 +195,17 @@ fn Plan.widen_lots(edit self, weld: Str) {
 export fn Plan.choices(self) -> List<Choice> {
   claim result.size == @ledger.histories.size
   claim every weld, history in @ledger.histories {
-    result.has(Choice { weld, reason: history.reason, verdicts: history.verdicts })
+    result.has(Choice {
+      weld,
+      reason: history.reason else blank_reason,
+      verdicts: history.verdicts,
+      is_found: not @ledger.was_drawn(weld),
+    })
   }
 
   @ledger.histories.map((weld, history) => {
-    Choice { weld, reason: history.reason, verdicts: history.verdicts }
+    reason = history.reason else blank_reason
+    Choice { weld, reason, verdicts: history.verdicts, is_found: history.reason is none }
   })
 }
 
