@@ -31,6 +31,7 @@ static const char usage[] =
   "usage: records start PLAN SEED\n"
   "       records lots PLAN REGISTER\n"
   "       records result PLAN WELD ATTEMPT passed|rejected\n"
+  "       records finding PLAN WELD ATTEMPT\n"
   "       records report PLAN\n";
 
 // The library's texts have no zero byte after them, so print them with "%.*s".
@@ -220,18 +221,39 @@ static void record(welds_Plan *plan, const char *weld, const char *attempt, cons
   FAIL("%s: %.*s", weld, SHOW(problem));
 }
 
-static void print_choice(const welds_Choice *choice) {
-  const welds_Reason *reason = &choice->reason;
-  printf("chosen %.*s: lot %.*s", SHOW(choice->weld), SHOW(reason->lot));
+static void record_finding(welds_Plan *plan, const char *weld, const char *attempt) {
+  uint32_t number = (uint32_t)number_of(attempt, UINT32_MAX);
+
+  welds_NothingOrBadFinding recorded;
+  CALL(recorded = welds_Plan_record_finding(plan, (welds_Str){weld, strlen(weld)}, number));
+  if (recorded.kind == welds_NothingOrBadFinding_ok) return;
+  welds_Text problem = welds_finding_problem(recorded.failed);
+  FAIL("%s: %.*s", weld, SHOW(problem));
+}
+
+static void print_reason(const welds_Reason *reason) {
+  printf("lot %.*s", SHOW(reason->lot));
   if (reason->scope == welds_Scope_welder) printf(", welder %.*s", SHOW(reason->group));
   if (reason->scope == welds_Scope_procedure) printf(", procedure %.*s", SHOW(reason->group));
 
   const welds_Escalation *escalation = &reason->escalation.value;
   if (!reason->escalation.is_some) printf(", quota");
   else printf(", step %lld after %.*s", (long long)escalation->step + 1, SHOW(escalation->rejected));
+}
+
+static void print_choice(const welds_Choice *choice) {
+  static const char *const outcomes[] = {
+    [welds_Outcome_rejected] = "rejected",
+    [welds_Outcome_passed] = "passed",
+    [welds_Outcome_overruled] = "passed, overruled",
+  };
+
+  printf("chosen %.*s: ", SHOW(choice->weld));
+  if (choice->is_found) printf("found outside the sample");
+  else print_reason(&choice->reason);
 
   for (size_t at = 0; at < choice->verdicts.size; at++) {
-    printf(at == 0 ? "; %s" : "; repair %s", choice->verdicts.data[at] == welds_Verdict_passed ? "passed" : "rejected");
+    printf(at == 0 ? "; %s" : "; repair %s", outcomes[choice->verdicts.data[at]]);
   }
   putchar('\n');
 }
@@ -254,8 +276,9 @@ int main(int count, char **args) {
   bool is_start = count == 4 && strcmp(args[1], "start") == 0;
   bool is_lots = count == 4 && strcmp(args[1], "lots") == 0;
   bool is_result = count == 6 && strcmp(args[1], "result") == 0;
+  bool is_finding = count == 5 && strcmp(args[1], "finding") == 0;
   bool is_report = count == 3 && strcmp(args[1], "report") == 0;
-  if (!is_start && !is_lots && !is_result && !is_report) {
+  if (!is_start && !is_lots && !is_result && !is_finding && !is_report) {
     fputs(usage, stderr);
     return 2;
   }
@@ -277,6 +300,7 @@ int main(int count, char **args) {
 
   for (size_t at = 0; at < lots.size; at++) add_lot(&plan, &lots.data[at]);
   if (is_result) record(&plan, args[3], args[4], args[5]);
+  if (is_finding) record_finding(&plan, args[3], args[4]);
 
   // Nobody hears of a choice until it's safely stored. A report may have read a plan that another
   // run renamed and didn't sync. A read-only medium, which has no sync, answers EINVAL.

@@ -72,11 +72,31 @@ static void test_a_rejection_is_followed_up_after_a_restart(void) {
   EXPECT(choices.size == 2);
   welds_Choice rejected = choices.data[0], extra = choices.data[1];
   EXPECT(!rejected.reason.escalation.is_some && rejected.reason.scope == welds_Scope_lot);
-  EXPECT(rejected.verdicts.size == 2 && rejected.verdicts.data[0] == welds_Verdict_rejected);
+  EXPECT(rejected.verdicts.size == 2 && rejected.verdicts.data[0] == welds_Outcome_rejected);
   EXPECT(extra.reason.escalation.is_some && is(extra.reason.escalation.value.rejected, "W6"));
   EXPECT(extra.reason.scope == welds_Scope_welder && is(extra.reason.group, "Ann"));
   welds_drop_ChoiceList(&choices);
   welds_drop_Plan(plan);
+}
+
+static void test_the_choices_show_each_kind_of_finding(void) {
+  welds_Plan plan;
+  welds_Plan_new(7, &plan);
+  EXPECT(welds_Plan_add_lot(&plan, &lot).kind == welds_NothingOrBadLot_ok);
+  EXPECT(records(&plan, "W6", 0, welds_Verdict_passed) && is_accepted(&plan));
+  EXPECT(welds_Plan_record_finding(&plan, (welds_Str){"W6", 2}, 0).kind == welds_NothingOrBadFinding_ok);
+  EXPECT(!is_accepted(&plan));
+  EXPECT(welds_Plan_record_finding(&plan, (welds_Str){"W3", 2}, 0).kind == welds_NothingOrBadFinding_ok);
+
+  welds_ChoiceList choices = welds_Plan_choices(&plan);
+  EXPECT(choices.size == 4);
+  welds_Choice overruled = choices.data[0], found = choices.data[2];
+  EXPECT(!overruled.is_found && is(overruled.reason.lot, "L"));
+  EXPECT(overruled.verdicts.size == 1 && overruled.verdicts.data[0] == welds_Outcome_overruled);
+  EXPECT(found.is_found && is(found.weld, "W3") && found.reason.lot.size == 0);
+  EXPECT(found.verdicts.size == 1 && found.verdicts.data[0] == welds_Outcome_rejected);
+  welds_drop_ChoiceList(&choices);
+  welds_drop_Plan(&plan);
 }
 
 static void expect_message(welds_Text message, const char *expected) {
@@ -103,6 +123,10 @@ static void test_each_refusal_has_a_message(void) {
   EXPECT(recorded.kind == welds_NothingOrBadResult_failed);
   expect_message(welds_result_problem(&recorded.failed), "that weld wasn't chosen");
 
+  welds_NothingOrBadFinding found = welds_Plan_record_finding(&plan, (welds_Str){"W6", 2}, 0);
+  EXPECT(found.kind == welds_NothingOrBadFinding_failed);
+  expect_message(welds_finding_problem(found.failed), "that weld isn't in any lot");
+
   welds_PlanOrBadSave resumed = welds_Plan_resume((welds_Bytes){0});
   EXPECT(resumed.kind == welds_PlanOrBadSave_failed);
   expect_message(welds_save_problem(resumed.failed), "the saved plan is damaged");
@@ -123,6 +147,7 @@ static void test_an_argument_that_isnt_of_its_type_stops_the_call(void) {
 
 int main(void) {
   test_a_rejection_is_followed_up_after_a_restart();
+  test_the_choices_show_each_kind_of_finding();
   test_each_refusal_has_a_message();
   test_an_argument_that_isnt_of_its_type_stops_the_call();
 }

@@ -54,6 +54,7 @@ test ! -e plan
 
 survives_each_failure lots "$register"
 survives_each_failure result W6 0 rejected
+survives_each_failure finding W1 0
 
 # A plan in an archive can be read, but not changed.
 FAILING=unsupported "$records" report plan | diff expected -
