@@ -79,6 +79,10 @@ spec fn chosen_in(ledger: Ledger, group: Group) -> Int {
   group.welds.count(weld => ledger.is_chosen(weld))
 }
 
+spec fn drawn_in(ledger: Ledger, group: Group) -> Int {
+  group.welds.count(weld => ledger.was_drawn(weld))
+}
+
 spec fn sampled_in(ledger: Ledger, roster: Roster, group: Group) -> Int {
   group.welds.count(weld => ledger.was_drawn(weld) and not is_extra(ledger, roster, weld))
 }
@@ -141,7 +145,7 @@ pub spec fn is_widened(ledger: Ledger, roster: Roster, rejected: Str) -> Bool {
 }
 
 // Each related group has the welds that the step asks for on top of those that its quotas ask for,
-// or else the whole group is chosen.
+// not counting any that were found, or else the whole group is chosen.
 pub spec fn is_widened_past_quotas(ledger: Ledger, roster: Roster, rejected: Str) -> Bool {
   steps = roster.rules.steps
   steps.get(chain_length(ledger, roster, rejected, steps.size - 1)) is some(step)
@@ -149,7 +153,7 @@ pub spec fn is_widened_past_quotas(ledger: Ledger, roster: Roster, rejected: Str
       if group.scope == step.scope and group.welds.has(rejected) {
         chosen_in(ledger, group) == group.welds.size
           or (step.extent is :more(count)
-            and meets_all(roster.rules.quotas, group, chosen_in(ledger, group) - count))
+            and meets_all(roster.rules.quotas, group, drawn_in(ledger, group) - count))
       }
     }
 }

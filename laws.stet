@@ -21,7 +21,7 @@ pub fn survives_saving(plan: Plan) -> ProofOnly<Bool> {
 }
 
 // One of the calls that change a plan.
-pub type Call = add_lot(Lot) | record(Text, u32, Verdict)
+pub type Call = add_lot(Lot) | record(Text, u32, Verdict) | record_finding(Text, u32)
 
 // Makes each call in turn, and carries on past any that's refused. No call may read a clock, a
 // random number or anything else outside its arguments.
@@ -37,6 +37,7 @@ fn after(take plan: Plan, calls: [Call]) -> Plan uses nothing {
     match call {
       :add_lot(lot) => plan.add_lot(lot) catch _ {}
       :record(weld, attempt, verdict) => plan.record(weld, attempt, verdict) catch _ {}
+      :record_finding(weld, attempt) => plan.record_finding(weld, attempt) catch _ {}
     }
   }
 
@@ -71,6 +72,26 @@ pub proof fn no_rejection_is_free(seed: u64, calls: [Call], name: Str, weld: Str
   claim draws.is_widened_past_quotas(plan.ledger, plan.rosters[name], weld)
 
   draws.extras_add_to_quotas(plan.ledger, plan.rosters[name], weld)
+}
+
+// Whatever follows a finding, no lot that has the weld is accepted until a later attempt passes.
+pub fn finding_holds_its_lots(
+  take plan: Plan,
+  weld: Str,
+  attempt: u32,
+  calls: [Call],
+  name: Str,
+) -> ProofOnly<Bool> {
+  claim succeeds and result
+
+  plan.record_finding(weld, attempt) catch _ { return proof_only(true) }
+  later = after(plan, calls)
+  accepted = later.accepted_lots()
+  proof_only(
+    if accepted.has(name) and later.rosters[name].welds.has(weld) {
+      later.verdicts(weld).size > attempt + 1 and later.verdicts(weld).last() == :passed
+    }
+  )
 }
 
 // The same seed and calls lead to the same plan, even if one run is saved and resumed on the way.
@@ -112,5 +133,21 @@ pub fn resends_result(
   var later = after(plan, between)
   spec before = later
   later.record(weld, attempt, verdict)
+  proof_only(identical(later, before))
+}
+
+// And it holds for a finding.
+pub fn resends_finding(
+  take plan: Plan,
+  weld: Str,
+  attempt: u32,
+  between: [Call],
+) -> ProofOnly<Bool> {
+  claim succeeds and result
+
+  plan.record_finding(weld, attempt) catch _ { return proof_only(true) }
+  var later = after(plan, between)
+  spec before = later
+  later.record_finding(weld, attempt)
   proof_only(identical(later, before))
 }

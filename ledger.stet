@@ -117,6 +117,21 @@ pub spec fn Ledger.has_verdict(self, weld: Str, attempt: Int, verdict: Verdict) 
   }
 }
 
+// The attempt has a verdict or is awaited. Attempt 0 was made even if nobody chose it.
+pub spec fn Ledger.has_come_up(self, weld: Str, attempt: Int) -> Bool {
+  attempt == 0 or attempt < @verdicts(weld).size or @is_owed(weld, attempt)
+}
+
+// The attempt's pass is overruled, or else it's added as rejected. The weld's other verdicts stay,
+// and it owes the next attempt.
+pub spec fn adds_defect(before: Ledger, after: Ledger, weld: Str, attempt: Int) -> Bool {
+  was = before.verdicts(weld)
+  now = after.verdicts(weld)
+  after.is_owed(weld, attempt + 1)
+    and now.get(attempt) == if was.get(attempt) == :passed { :overruled } else { :rejected }
+    and every at in 0..attempt { now.get(at) == was.get(at) }
+}
+
 // What the refusal says of the result is so.
 pub spec fn BadResult.is_true_of(self, ledger: Ledger, weld: Str, attempt: Int) -> Bool {
   match self {
@@ -207,6 +222,19 @@ pub fn Ledger.record(edit self, weld: Str, attempt: u32, verdict: Verdict) -> Bo
 // Makes the attempt stand rejected. Returns false if it already did. A weld that wasn't chosen
 // joins the ledger as found outside the sample, so it has to be in a lot.
 pub fn Ledger.record_finding(edit self, weld: Str, attempt: u32) -> Bool fails BadFinding {
+  claim succeeds == (old self).has_come_up(weld, attempt)
+  claim if fails problem { problem is :not_come_up }
+  claim if fails or not result { identical(self, old self) }
+  claim if succeeds {
+    result == not (old self).has_verdict(weld, attempt, :rejected)
+  }
+
+  claim if succeeds and result { adds_defect(old self, self, weld, attempt) }
+  claim @was_drawn(weld) == (old self).was_drawn(weld)
+  claim every other: Text {
+    other == weld or @histories.get(other) == (old @histories).get(other)
+  }
+
   if attempt == 0 and not @is_chosen(weld) {
     @histories[weld] = History { reason: none, verdicts: [:rejected] }
     return true

@@ -13,7 +13,7 @@ import ./lots { BadLot, Lot, Roster }
 // The inspection of one project, by one method of examination.
 //
 // Its `every method` claims are proved of each call that changes a plan. A C header lists a claim
-// of that form as "not proved" even so, which is why `add_lot` and `record` repeat them.
+// of that form as "not proved" even so, which is why each of those calls repeats them.
 pub type Plan { seed: u64, rosters: Map<Text, Roster>, ledger: Ledger }
   // No call drops a choice, changes its reason, or erases a verdict.
   claim every method { ledger.keeps(old @ledger, @ledger) }
@@ -163,15 +163,64 @@ export fn Plan.record(edit self, weld: Str, attempt: u32, verdict: Verdict) fail
 // outside the sample. For attempt 0, it widens the sample of every lot that has the weld. If the
 // attempt already stands rejected, nothing changes.
 export fn Plan.record_finding(edit self, weld: Str, attempt: u32) fails BadFinding {
+  claim @seed == old @seed and identical(@rosters, old @rosters)
+  claim if fails { identical(self, old self) }
+
+  // It's taken for any attempt that has come up in any lot, and else refused for a true reason.
+  claim succeeds == (@has_weld(weld) and (old @ledger).has_come_up(weld, attempt))
+  claim if fails problem { (problem is :in_no_lot) == not @has_weld(weld) }
+
+  // The attempt stands rejected, and if that's news, the next one is owed.
+  claim if succeeds { @ledger.has_verdict(weld, attempt, :rejected) }
+  claim if (old @ledger).has_verdict(weld, attempt, :rejected) {
+    identical(self, old self)
+  } else {
+    fails or ledger.adds_defect(old @ledger, @ledger, weld, attempt)
+  }
+
+  claim every other: Text {
+    other == weld or @verdicts(other) == (old self).verdicts(other)
+  }
+
+  // A weld that a finding brings in isn't taken for a drawn one.
+  claim @ledger.was_drawn(weld) == (old @ledger).was_drawn(weld)
+
+  // A repair isn't a sample, so its defect chooses no weld.
+  claim if attempt > 0 {
+    every other: Text { @ledger.is_chosen(other) == (old @ledger).is_chosen(other) }
+  }
+
+  // This and the next two are Plan's `every method` claims.
+  claim ledger.keeps(old @ledger, @ledger)
+  claim if (old self).is_sampled() { @is_sampled() }
+  claim if (old self).is_widened() { @is_widened() }
+
+  // No weld is drawn out of its turn.
+  claim if (old self).is_in_turn() { @is_in_turn() }
+
   if not @rosters.any((_, roster) => roster.welds.has(weld)) { fail :in_no_lot }
 
   is_new = @ledger.record_finding(weld, attempt)
+  proof draws.all_stay_in_turn(old @ledger, @ledger)
+  proof draws.all_stay_widened(old @ledger, @ledger)
+  proof draws.all_stay_sampled(old @ledger, @ledger)
   if is_new and attempt == 0 { @widen_lots(weld) }
 }
 
 // Widens the sample of every lot that has the weld, after its original examination was rejected.
 fn Plan.widen_lots(edit self, weld: Str) {
   proved require @ledger.was_rejected(weld)
+  claim @seed == old @seed and identical(@rosters, old @rosters)
+  claim ledger.only_chooses(old @ledger, @ledger)
+  claim if (old self).is_in_turn() { @is_in_turn() }
+  claim every _, roster in @rosters {
+    every each in roster.welds {
+      if each == weld
+          or (old @ledger).was_rejected(each) and draws.is_widened(old @ledger, roster, each) {
+        draws.is_widened(@ledger, roster, each)
+      }
+    }
+  }
 
   for _, roster in @rosters {
     invariant ledger.only_chooses(old @ledger, @ledger)
@@ -298,6 +347,10 @@ spec fn Plan.verdicts(self, weld: Str) -> [Outcome] { @ledger.verdicts(weld) }
 
 spec fn Plan.is_owed(self, weld: Str, attempt: Int) -> Bool { @ledger.is_owed(weld, attempt) }
 
+spec fn Plan.has_weld(self, weld: Str) -> Bool {
+  any _, roster in @rosters { roster.welds.has(weld) }
+}
+
 // The plan holds the very roster that this lot makes.
 spec fn Plan.has_taken(self, lot: Lot) -> Bool {
   Roster.new(lot, @seed) returns roster and @rosters.get(lot.name) == roster
@@ -321,10 +374,15 @@ spec fn Plan.is_widened(self) -> Bool {
   }
 }
 
-// No weld was chosen out of its turn, and each reason names a lot and a group that have the weld.
+// No weld was drawn out of its turn, and each reason names a lot and a group that have the weld. A
+// weld that was found has no turn, but is in a lot.
 spec fn Plan.is_in_turn(self) -> Bool {
   every weld, _ in @ledger.histories {
-    any _, roster in @rosters { draws.is_in_turn(@ledger, roster, weld) }
+    if @ledger.was_drawn(weld) {
+      any _, roster in @rosters { draws.is_in_turn(@ledger, roster, weld) }
+    } else {
+      @has_weld(weld)
+    }
   }
 }
 

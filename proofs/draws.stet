@@ -13,17 +13,22 @@ proof fn sample_stays(before: Ledger, after: Ledger, roster: Roster, group: Grou
 
 proof fn sample_grows(before: Ledger, after: Ledger, roster: Roster, welds: [Text]) {
   require keeps(before, after)
-  claim welds.count(weld => before.is_chosen(weld) and not is_extra(before, roster, weld))
-    <= welds.count(weld => after.is_chosen(weld) and not is_extra(after, roster, weld))
+  claim welds.count(weld => before.was_drawn(weld) and not is_extra(before, roster, weld))
+    <= welds.count(weld => after.was_drawn(weld) and not is_extra(after, roster, weld))
 
   if welds.size > 0 { sample_grows(before, after, roster, welds[..welds.size - 1]) }
 }
 
 proof fn sample_grows_alike(before: Ledger, after: Ledger, roster: Roster, welds: [Text]) {
   require keeps(before, after)
-  require every weld in welds { before.is_chosen(weld) or after.drawn_after(weld) is none }
-  claim welds.count(weld => after.is_chosen(weld) and not is_extra(after, roster, weld))
-      - welds.count(weld => before.is_chosen(weld) and cause_in(before, roster, weld) is none)
+  require every weld in welds {
+    if after.is_chosen(weld) and not before.is_chosen(weld) {
+      after.was_drawn(weld) and after.drawn_after(weld) is none
+    }
+  }
+
+  claim welds.count(weld => after.was_drawn(weld) and not is_extra(after, roster, weld))
+      - welds.count(weld => before.was_drawn(weld) and cause_in(before, roster, weld) is none)
     == welds.count(weld => after.is_chosen(weld)) - welds.count(weld => before.is_chosen(weld))
 
   if welds.size > 0 {
@@ -124,7 +129,7 @@ pub proof fn extras_add_to_quotas(ledger: Ledger, roster: Roster, rejected: Str)
   prove every group in roster.groups {
     sampled_in(ledger, roster, group)
         + group.welds.count(weld => ledger.drawn_after(weld) == rejected)
-      <= chosen_in(ledger, group)
+      <= drawn_in(ledger, group)
   }
 }
 
