@@ -1,4 +1,5 @@
 // Takes a long pipeline from its first sample to acceptance, with one weld in twenty rejected.
+// An audit then finds a defect in one weld in a thousand, and the pipeline is accepted again.
 // The arguments are the number of welds and the size of a lot.
 #include <stdio.h>
 #include <stdlib.h>
@@ -60,6 +61,23 @@ static void add_lot(welds_Plan *plan, size_t number, size_t size) {
   for (size_t at = 0; at < WELDERS; at++) free(welders[at].welds.data);
 }
 
+static void examine_all(welds_Plan *plan) {
+  size_t results = 0;
+  for (bool is_done = false; !is_done;) {
+    welds_ExaminationList owed = welds_Plan_outstanding(plan);
+    for (size_t at = 0; at < owed.size; at++) {
+      welds_Examination next = owed.data[at];
+      welds_Verdict verdict = ++results % 20 == 0 ? welds_Verdict_rejected : welds_Verdict_passed;
+      welds_Str weld = {next.weld.data, next.weld.size};
+      expect(welds_Plan_record(plan, weld, (uint32_t)next.attempt, verdict).kind == welds_NothingOrBadResult_ok,
+        "a result is recorded");
+    }
+    is_done = owed.size == 0;
+    welds_drop_ExaminationList(&owed);
+  }
+  printf("%zu results, ", results);
+}
+
 int main(int count, char **args) {
   expect(count == 3, "there are two arguments");
   size_t lot_size = strtoul(args[2], NULL, 10), lots = strtoul(args[1], NULL, 10) / lot_size;
@@ -69,20 +87,7 @@ int main(int count, char **args) {
   for (size_t at = 0; at < lots; at++) add_lot(&plan, at, lot_size);
   lap("adding the lots");
 
-  size_t results = 0;
-  for (bool is_done = false; !is_done;) {
-    welds_ExaminationList owed = welds_Plan_outstanding(&plan);
-    for (size_t at = 0; at < owed.size; at++) {
-      welds_Examination next = owed.data[at];
-      welds_Verdict verdict = ++results % 20 == 0 ? welds_Verdict_rejected : welds_Verdict_passed;
-      welds_Str weld = {next.weld.data, next.weld.size};
-      expect(welds_Plan_record(&plan, weld, (uint32_t)next.attempt, verdict).kind == welds_NothingOrBadResult_ok,
-        "a result is recorded");
-    }
-    is_done = owed.size == 0;
-    welds_drop_ExaminationList(&owed);
-  }
-  printf("%zu results, ", results);
+  examine_all(&plan);
   lap("recording");
 
   welds_U8List saved = welds_Plan_save(&plan);
@@ -94,4 +99,17 @@ int main(int count, char **args) {
   expect(welds_Plan_accepted_lots(&resumed.ok).size == lots, "every lot is accepted");
   expect(welds_Plan_choices(&resumed.ok).size > lots * lot_size / 10, "the sample grew past its tenth");
   lap("reporting");
+
+  // Some of these have passed, and most were never chosen.
+  for (size_t at = 0; at < lots * lot_size; at += 1000) {
+    welds_Text weld = name_of('W', at);
+    welds_NothingOrBadFinding found = welds_Plan_record_finding(&plan, (welds_Str){weld.data, weld.size}, 0);
+    expect(found.kind == welds_NothingOrBadFinding_ok, "a finding is taken");
+  }
+  expect(welds_Plan_accepted_lots(&plan).size < lots, "the findings hold their lots");
+  lap("findings");
+
+  examine_all(&plan);
+  expect(welds_Plan_accepted_lots(&plan).size == lots, "every lot is accepted again");
+  lap("recording after the findings");
 }
