@@ -10,9 +10,14 @@ pub type Verdict = rejected | passed
 // as a rejection. It's not a Verdict, since no result may give it.
 pub type Outcome = rejected | passed | overruled
 
-pub table Verdict.outcome(self) -> Outcome {
-  :rejected => :rejected
-  :passed   => :passed
+pub fn Verdict.outcome(self) -> Outcome {
+  // The claims about results are stated with this, so it has its own.
+  claim (result is :passed) == (self is :passed) and result != :overruled
+
+  match self {
+    :rejected => :rejected
+    :passed => :passed
+  }
 }
 
 // Says whether a result with this verdict is already on record. An overruled attempt has had both.
