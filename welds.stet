@@ -111,6 +111,19 @@ export fn Plan.add_lot(edit self, lot: Lot) fails BadLot {
   proof draws.all_stay_sampled(sampled, @ledger)
   proof draws.all_stay_in_turn(old @ledger, @ledger)
   @rosters[lot.name] = roster
+
+  // These keep the proof about turns quick: the lot has only drawn, and drew in turn.
+  prove every weld, _ in @ledger.histories {
+    if (old @ledger).is_chosen(weld) {
+      @ledger.was_drawn(weld) == (old @ledger).was_drawn(weld)
+    } else {
+      @ledger.was_drawn(weld) and draws.is_in_turn(@ledger, @rosters[lot.name], weld)
+    }
+  }
+
+  prove every weld: Text {
+    if (old self).has_weld(weld) { @has_weld(weld) }
+  }
 }
 
 // Records the verdict of an outstanding examination. If it rejects attempt 0, that widens the
