@@ -1,21 +1,23 @@
 # Notes
 
 ## Open questions about the spec
-- **Does "sending any earlier lot, result or finding again changes nothing" cover one that was refused?** Here it doesn't, since a refusal leaves no trace. A finding that was refused because its attempt hadn't come up is taken if it's sent again once it has, just as a result is. So a caller that replays its log should leave out what was refused.
+- **Should a debt be paid by a weld that a later lot takes for its own quota?** Here it isn't, since only welds that were drawn for the rejection count. So if each of a welder's lots has just one of their welds, the quotas take them all, and the debt stays listed although all of their work is examined.
 
 ## Rules that must always hold
 1. A lot is never accepted while an examination of one of its welds is pending, or has failed without a passed repair.
-2. No lot gets by on a smaller sample than its quotas ask for, and a shared weld in its sample is examined once and counts toward each of them. A weld that was found outside the sample counts toward no quota, even in a later lot.
+2. No lot gets by on a smaller sample than its quotas ask for, and a shared weld in its sample is examined once and counts toward each of them. A weld that was found outside the sample, or carried, counts toward no quota, even in a later lot, so it never makes a lot's own sample smaller.
 3. Every defect in a weld as made widens the sample as the project's steps say, however it was found, on top of the quotas, until the related work runs out.
 4. A repair never erases the original rejection, and never counts as a new sample.
 5. A weld that was chosen stays chosen, for the same reason. Resuming never redraws it.
-6. The same seed, lots, results and findings, given in the same order, choose the same welds.
+6. The same seed, lots, results, findings and look backs, given in the same order, choose the same welds.
 7. A call that's refused changes nothing.
-8. A lot, a result or a finding that's sent again changes nothing.
+8. A lot, a result or a finding that was taken changes nothing if it's sent again.
 9. Each build goes on from the plans that earlier builds saved.
 10. The records program tells nobody of a choice until it's stored.
 11. After a finding, no lot that has the weld is accepted until that attempt's defect has a passed repair.
 12. A finding erases no verdict and no choice. Only a finding overrules a pass, and nothing overrules a rejection.
+13. Every weld that a marked step asks for has been drawn or is listed as a debt, and no debt stays open while a later lot has an unchosen weld that would pay it.
+14. A project with no marked step has no debt and no carried weld, and gets the answers that it did before steps could carry. A plan that was saved before then can pay a look back.
 
 ## Other rules that a user would notice
 - A plan covers one method of examination. A project that samples by radiography and by ultrasound keeps two plans.
@@ -31,7 +33,17 @@
 - A rejection or a finding that was entered wrongly can't be taken back.
 - A repair that fails or is overruled doesn't widen the sample. It calls for another repair, with no limit on their number.
 - The last escalation step repeats. If it's "all of the welder's work", a rejected weld that two welders share brings in all of the second welder's work too.
-- Related work stays inside the lot. So if a welder has only the rejected weld in a lot, a step for welders examines nothing more there, however much of their work is in other lots.
+- Unless a step is marked to carry, related work stays inside the lot. So if a welder has only the rejected weld in a lot, an unmarked step for welders examines nothing more, however much of their work is in other lots.
+- Only a step that asks for so many more, by welder or by procedure, may be marked. The mark is part of a lot's rules, so it can't be put on or taken off a lot that was added. The lines below say "welder", and hold for a procedure too.
+- When a marked step runs out of a welder's work in its lot, that lot has a debt for that welder and rejection. Its size is the step's number, less that welder's welds, in any lots, that were drawn for this rejection. A weld is a welder's if any lot lists it under them.
+- A shared weld pays each of its welders' debts for one rejection, but never two rejections'. If two lots owe for one welder and rejection, both debts are listed, and a weld pays both.
+- A debt is paid from the welder's unchosen welds in the lots that were added after the owing lot, whatever their rules, lot by lot, and in the usual order within each. A lot pays only from its own list of that welder's work, so one that lists no work pays nothing.
+- A call makes its other draws first, and then pays debts, oldest first. Debts that arise in one call are in the order in which their steps were taken.
+- A debt holds no lot. A weld that's drawn for one is carried, and holds every lot that has it.
+- If a carried weld is rejected as made, each lot that has it takes the step after the one that drew it, or else its own last step. Further rejections count on from there, in the lots that have the carried weld.
+- A look back pays one rejected weld's open debts, oldest first, from the lots that were added before the owing lot, newest lot first. What's still lacking stays a debt. It's refused unless the weld's attempt 0 stands rejected, and with nothing to draw, it's taken and changes nothing.
+- A look back pays only the debts that are open when it's made. If a later lot has the same rejected weld and runs up a debt of its own, another look back may draw more.
+- A refusal leaves no trace, so what was refused may be taken if it's sent again later. A caller that replays its log should leave it out.
 - A rejection's extra welds come on top of the quotas of any lot that has the rejected weld, and count toward other lots' quotas.
 - A hand-picked lot's welds count toward overlapping quotas. Add two good welds as lots of one weld each and pass them, and the example's KP-01 is accepted as soon as it's added, with nothing drawn at random.
 - An accepted lot is held again if one of its welds gets a finding or is chosen later, until that weld is cleared.
