@@ -41,6 +41,7 @@ type Change =
   | step_scope
   | step_count
   | step_extent
+  | step_mark
   | drop_step
   | swap_steps
 
@@ -80,6 +81,7 @@ fn changed(change: Change) -> Lot {
     :step_scope => lot.rules.steps[1].scope = :welder
     :step_count => lot.rules.steps[1].extent = :more(4)
     :step_extent => lot.rules.steps[1].extent = :all
+    :step_mark => lot.rules.steps[0].carries = true
     :drop_step => lot.rules.steps.truncate(1)
     :swap_steps => lot.rules.steps.reverse()
   }

@@ -11,15 +11,17 @@ pub data Quota { scope: Scope, examine: u32, out_of: u32, minimum: u32 = 0 }
 // How far a step widens the sample: by so many more welds, or to all of the related work.
 pub type Extent = more(u32) | all
 
-// What to examine after a rejection, among the welds that share `scope` with the rejected one.
-pub data Step { scope: Scope, extent: Extent }
+// What to examine after a rejection, among the welds that share `scope` with the rejected one. If
+// it `carries`, what its lot can't supply is owed by other lots. Only a step that asks for so many
+// more, by welder or by procedure, may carry.
+pub data Step { scope: Scope, extent: Extent, carries: Bool = false }
 
 // The first step follows a rejection in the sample, the second follows a rejection among the welds
 // that the first drew, and so on. The last step repeats.
 pub data Rules { quotas: List<Quota>, steps: List<Step> }
 
 // Why rules can't be used. A number is a position in their list, from 0.
-pub type BadRules = no_quotas | no_steps | bad_quota(Size) | empty_step(Size)
+pub type BadRules = no_quotas | no_steps | bad_quota(Size) | empty_step(Size) | cannot_carry(Size)
 
 BadRules is Shown {
   fn text(self) -> Text {
@@ -28,6 +30,8 @@ BadRules is Shown {
       :no_steps => "there are no escalation steps"
       :bad_quota(at) => "quotas[{at}] has to ask for some welds, as a fraction from 0 to 1"
       :empty_step(at) => "steps[{at}] has to ask for at least one more weld"
+      :cannot_carry(at) =>
+        "steps[{at}] can't carry unless it asks for so many more by welder or by procedure"
     }
   }
 }
@@ -42,6 +46,11 @@ pub fn Rules.fault(self) -> BadRules? {
   if @steps.is_empty() { return :no_steps }
   if @quotas.find_where(quota => not quota.is_valid()) is some(at) { return :bad_quota(at) }
   if @steps.find_where(step => step.extent == :more(0)) is some(at) { return :empty_step(at) }
+  if @steps.find_where(step => step.carries and (step.scope is :lot or step.extent is :all))
+      is some(at) {
+    return :cannot_carry(at)
+  }
+
   none
 }
 
@@ -49,7 +58,7 @@ pub spec fn Rules.are_usable(self) -> Bool {
   @quotas.size > 0
     and @steps.size > 0
     and (every quota in @quotas { quota.asks_for_some() })
-    and every step in @steps { step.asks_for_some() }
+    and every step in @steps { step.asks_for_some() and step.is_marked_rightly() }
 }
 
 // What the refusal says of the rules is so.
@@ -59,6 +68,7 @@ pub spec fn BadRules.is_true_of(self, rules: Rules) -> Bool {
     :no_steps => rules.steps.size == 0
     :bad_quota(at) => rules.quotas.get(at) is some(quota) and not quota.asks_for_some()
     :empty_step(at) => rules.steps.get(at) is some(step) and not step.asks_for_some()
+    :cannot_carry(at) => rules.steps.get(at) is some(step) and not step.is_marked_rightly()
   }
 }
 
@@ -67,6 +77,10 @@ spec fn Quota.asks_for_some(self) -> Bool { @out_of > 0 and @is_met(1, 1) and no
 
 spec fn Step.asks_for_some(self) -> Bool {
   if @extent is :more(count) { count > 0 }
+}
+
+spec fn Step.is_marked_rightly(self) -> Bool {
+  if @carries { @extent is :more(_) and @scope is :welder | :procedure }
 }
 
 pub fn Rules.has_scope(self, scope: Scope) -> Bool {

@@ -35,3 +35,11 @@ test "a quota has to be a fraction that asks for something" {
   expect Rules { quotas: [tenth, bad], steps: [two_more] }.fault() == :bad_quota(1)
   expect Quota { ..tenth, examine: 0, minimum: 1 }.is_valid()
 }
+
+test "only a step that asks for so many more by welder or by procedure may carry" {
+  marked = Step { ..two_more, scope: each(:welder, :procedure), carries: true }
+  expect Rules { quotas: [tenth], steps: [marked] }.fault() is none
+
+  bad = each(Step { ..marked, extent: :all }, Step { ..marked, scope: :lot })
+  expect Rules { quotas: [tenth], steps: [marked, bad] }.fault() == :cannot_carry(1)
+}

@@ -275,3 +275,8 @@ test save_problem {
   :damaged    => "the saved plan is damaged"
   :unreadable => "the saved plan isn't one that this version can read"
 }
+
+test "a step that can't carry is refused in words" {
+  expect lot_problem(:bad_rules(:cannot_carry(2)))
+    == "steps[2] can't carry unless it asks for so many more by welder or by procedure"
+}
