@@ -184,7 +184,7 @@ spec fn chain_length(ledger: Ledger, roster: Roster, weld: Str, most: Int) -> In
 
 // Returns the position of the step that follows a weld's rejection. It goes up by one for each
 // earlier rejection in this lot that led, one to the next, to the weld being drawn.
-fn step_after(ledger: Ledger, roster: Roster, rejected: Str) -> Size {
+pub fn step_after(ledger: Ledger, roster: Roster, rejected: Str) -> Size {
   spec last = roster.rules.steps.size - 1
   claim result == chain_length(ledger, roster, rejected, last)
 

@@ -1,24 +1,9 @@
 // Defects that come to light after a pass, or outside the sample.
 
 import ./ledger { Escalation, Reason }
-import ./lots { Lot, Work }
-import ./rules { Quota, Rules, Step }
-import ./samples { more, numbered, percent }
+import ./lots { Work }
+import ./samples { lot_by, lot_of, numbered }
 import ./welds { Choice, Examination, Plan }
-
-// These are the rules of hosts/c/records.c.
-fn lot_of(name: Str, welds: [Text], welders: [Work], procedures: [Work]) -> Lot {
-  rules = Rules {
-    quotas: [percent(:welder, 10), Quota { scope: :procedure, examine: 0, out_of: 1, minimum: 1 }],
-    steps: [more(:welder, 2), more(:welder, 2), Step { scope: :welder, extent: :all }],
-  }
-
-  Lot { name, welds, welders, procedures, rules }
-}
-
-fn lot_by(welder: Str, name: Str, welds: [Text]) -> Lot {
-  lot_of(name, welds, [Work { name: welder, welds }], [Work { name: "WPS-1", welds }])
-}
 
 // The lots of hosts/c/register.txt, for which seed 7 chooses W12, W6 and W15.
 fn sampled_plan() -> Plan {

@@ -30,3 +30,17 @@ pub fn forty_welds(quotas: [Quota], steps: [Step]) -> Lot {
     rules: Rules { quotas, steps },
   }
 }
+
+// These are the rules of hosts/c/records.c.
+pub fn lot_of(name: Str, welds: [Text], welders: [Work], procedures: [Work]) -> Lot {
+  rules = Rules {
+    quotas: [percent(:welder, 10), Quota { scope: :procedure, examine: 0, out_of: 1, minimum: 1 }],
+    steps: [more(:welder, 2), more(:welder, 2), Step { scope: :welder, extent: :all }],
+  }
+
+  Lot { name, welds, welders, procedures, rules }
+}
+
+pub fn lot_by(welder: Str, name: Str, welds: [Text]) -> Lot {
+  lot_of(name, welds, [Work { name: welder, welds }], [Work { name: "WPS-1", welds }])
+}

@@ -6,6 +6,7 @@ part laws, proofs/welds
 
 import bytes { Bytes }
 import sha256
+import ./debts { Debt }
 import ./draws
 import ./ledger { BadFinding, BadResult, Ledger, Outcome, Reason, Verdict }
 import ./lots { BadLot, Lot, Roster }
@@ -14,7 +15,12 @@ import ./lots { BadLot, Lot, Roster }
 //
 // Its `every method` claims are proved of each call that changes a plan. A C header lists a claim
 // of that form as "not proved" even so, which is why each of those calls repeats them.
-pub type Plan { seed: u64, rosters: Map<Text, Roster>, ledger: Ledger }
+pub type Plan { seed: u64, rosters: Map<Text, Roster>, ledger: Ledger, open_debts: List<Debt> = [] }
+  // A debt belongs to one of the lots, and follows a rejection.
+  claim every debt in @open_debts {
+    @rosters.has(debt.lot) and @ledger.was_rejected(debt.rejected)
+  }
+
   // No call drops a choice, changes its reason, or erases a verdict.
   claim every method { ledger.keeps(old @ledger, @ledger) }
 
@@ -89,6 +95,7 @@ export fn Plan.add_lot(edit self, lot: Lot) fails BadLot {
 
   draws.meet_quotas(edit @ledger, roster)
   spec sampled = @ledger
+  var new_debts = List<Debt>()
   for weld in roster.welds {
     invariant ledger.only_chooses(old @ledger, @ledger) and ledger.only_chooses(sampled, @ledger)
     invariant draws.draws_in_turn(old @ledger, @ledger, roster)
@@ -99,7 +106,11 @@ export fn Plan.add_lot(edit self, lot: Lot) fails BadLot {
     }
 
     spec before = @ledger
-    if @ledger.was_rejected(weld) { draws.widen(edit @ledger, roster, weld) }
+    if @ledger.was_rejected(weld) {
+      draws.widen(edit @ledger, roster, weld)
+      new_debts.append(debts.run_up(@ledger, lot.name, roster, weld))
+    }
+
     proof draws.choices_join(old @ledger, before, @ledger)
     proof draws.choices_join(sampled, before, @ledger)
     proof draws.turns_join(old @ledger, before, @ledger, roster)
@@ -124,6 +135,12 @@ export fn Plan.add_lot(edit self, lot: Lot) fails BadLot {
   prove every weld: Text {
     if (old self).has_weld(weld) { @has_weld(weld) }
   }
+
+  @open_debts.append(new_debts)
+  if @open_debts.is_empty() { return }
+
+  rejected = debts.rejections_in(@ledger, @rosters[lot.name])
+  debts.recount(edit @open_debts, @ledger, @rosters, rejected)
 }
 
 // Records the verdict of an outstanding examination. If it rejects attempt 0, that widens the
@@ -235,7 +252,7 @@ fn Plan.widen_lots(edit self, weld: Str) {
     }
   }
 
-  for _, roster in @rosters {
+  for lot, roster in @rosters {
     invariant ledger.only_chooses(old @ledger, @ledger)
     invariant if (old self).is_in_turn() { @is_in_turn() }
     invariant every name, done in @rosters {
@@ -243,7 +260,11 @@ fn Plan.widen_lots(edit self, weld: Str) {
     }
 
     spec before = @ledger
-    if roster.welds.has(weld) { draws.widen(edit @ledger, roster, weld) }
+    if roster.welds.has(weld) {
+      draws.widen(edit @ledger, roster, weld)
+      @open_debts.append(debts.run_up(@ledger, lot, roster, weld))
+    }
+
     proof draws.choices_join(old @ledger, before, @ledger)
     proof draws.all_stay_in_turn(before, @ledger)
     proof draws.all_stay_widened(before, @ledger)
@@ -251,6 +272,7 @@ fn Plan.widen_lots(edit self, weld: Str) {
 
   proof draws.all_stay_widened(old @ledger, @ledger)
   proof draws.all_stay_sampled(old @ledger, @ledger)
+  debts.recount(edit @open_debts, @ledger, @rosters, Set<Text>.of([weld]))
 }
 
 // Lists every chosen weld, in the order that they were chosen.
@@ -288,6 +310,9 @@ export fn Plan.outstanding(self) -> List<Examination> {
 
   owed
 }
+
+// Lists the open debts, oldest first. A debt holds no lot.
+export fn Plan.debts(self) -> List<Debt> { @open_debts }
 
 // Lists the lots in which every chosen weld has passed, as made or after a repair, in the order
 // that the lots were added. A lot leaves the list if an overlapping one draws another of its welds.
