@@ -1,7 +1,8 @@
 // The extra welds that a lot can't supply.
 
 import ./lots { Lot, Work }
-import ./samples { lot_by, lot_of, numbered }
+import ./rules { Step }
+import ./samples { lot_by, lot_of, more, numbered }
 import ./welds { Plan }
 
 // Marks the first two steps, as `records lots PLAN REGISTER carry` does.
@@ -28,7 +29,17 @@ fn plan_of(lots: [Lot]) -> Plan {
 
 fn Plan.chosen(self) -> List<Text> { @choices().map(choice => choice.weld) }
 
-// Steps are counted from 1, as in the report.
+// Says why each weld after the first `known` was chosen. Steps are counted from 1, as in the
+// report.
+fn Plan.reasons(self, known: Size) -> List<Text> {
+  @choices()[known..].map(choice => {
+    drawn = "{choice.weld}: {choice.reason.lot}, {choice.reason.group}"
+    escalation = choice.reason.escalation else return "{drawn}, quota"
+    from = escalation.carried_from.map(lot => ", from {lot}") else ""
+    "{drawn}, step {escalation.step + 1} after {escalation.rejected}{from}"
+  })
+}
+
 fn Plan.owing(self) -> List<Text> {
   @debts().map(debt => {
     "{debt.size}: {debt.lot}, {debt.group}, step {debt.step + 1} after {debt.rejected}"
@@ -87,4 +98,122 @@ test "a lot that's added after a rejection runs up its own debt" {
   var plan = plan_in_debt()
   plan.add_lot(marked(anns("again", 5, 5)))
   expect plan.owing() == ["2: D2, Ann, step 1 after W5", "2: again, Ann, step 1 after W5"]
+}
+
+fn plan_paid_up() -> Plan {
+  var plan = plan_in_debt()
+  for lot in days()[2..] { plan.add_lot(marked(lot)) }
+  plan
+}
+
+test "each later lot draws its own sample, and then pays what it can" {
+  var plan = plan_in_debt()
+  plan.add_lot(marked(days()[2]))
+  expect plan.reasons(2) == ["W6: D3, Ann, quota", "W7: D3, Ann, step 1 after W5, from D2"]
+  expect plan.owing() == ["1: D2, Ann, step 1 after W5"]
+
+  plan.add_lot(marked(days()[3]))
+  expect plan.reasons(4) == ["W9: D4, Ann, quota", "W13: D4, Ann, step 1 after W5, from D2"]
+  expect plan.debts().is_empty() and plan.accepted_lots() == ["D1", "D2"]
+
+  for lot in days() { plan.add_lot(marked(lot)) }
+  plan.repair_day_two()
+  expect plan.save() == plan_paid_up().save()
+}
+
+test "a carried weld's rejection takes the next step, and further ones count on from there" {
+  var plan = plan_paid_up()
+  plan.record("W13", 0, :rejected)
+  expect plan.reasons(6) == ["W12: D4, Ann, step 2 after W13", "W10: D4, Ann, step 2 after W13"]
+
+  plan.record("W7", 0, :rejected)
+  expect plan.reasons(8)
+    == ["W11: D4, Ann, step 2 after W7, from D3", "W8: D4, Ann, step 2 after W7, from D3"]
+
+  plan.record("W12", 0, :rejected)
+  expect plan.choices().size == 10 and plan.debts().is_empty()
+}
+
+test "a lot with no step after the one that drew a carried weld takes its last" {
+  var lot = anns("D4", 8, 13)
+  lot.rules.steps = [more(:welder, 1)]
+  var plan = plan_in_debt()
+  plan.add_lot(lot)
+  plan.record_finding("W13", 0)
+  expect plan.reasons(5) == ["W10: D4, Ann, step 1 after W13"]
+}
+
+test "lots that are already there pay at once, and a carried weld meets no later quota" {
+  var plan = plan_of(days().map(marked))
+  for weld in ["W4", "W5", "W6", "W9"] { plan.record(weld, 0, :passed) }
+  expect plan.accepted_lots() == ["D1", "D2", "D3", "D4"]
+
+  plan.record_finding("W5", 0)
+  expect plan.reasons(4)
+    == ["W7: D3, Ann, step 1 after W5, from D2", "W13: D4, Ann, step 1 after W5, from D2"]
+  expect plan.debts().is_empty() and plan.accepted_lots() == ["D1"]
+
+  plan.add_lot(marked(lot_by("Ann", "X", ["W13", "W17", "W18"])))
+  expect plan.reasons(6) == ["W17: X, Ann, quota"]
+}
+
+test "a shared weld pays each of its welders' debts for one rejection" {
+  welders = [
+    Work { name: "Ann", welds: numbered(2, 4) },
+    Work { name: "Bo", welds: numbered(2, 4) + ["W16"] },
+    Work { name: "Cy", welds: ["W17", "W18"] },
+  ]
+
+  var plan = plan_with_two_debtors()
+  plan.add_lot(marked(shared("T2", numbered(2, 4) + numbered(16, 18), welders)))
+  expect plan.chosen()[1..3] == ["W17", "W4"]
+  expect plan.reasons(3)
+    == ["W2: T2, Ann, step 1 after W1, from T1", "W3: T2, Ann, step 1 after W1, from T1"]
+  expect plan.debts().is_empty()
+}
+
+test "the oldest debt is paid first, even by a lot whose own steps don't carry" {
+  var plan = plan_of([marked(anns("T1", 1, 1)), marked(anns("T2", 2, 2))])
+  for weld in ["W2", "W1"] { plan.record(weld, 0, :rejected) }
+  plan.add_lot(anns("T3", 3, 6))
+  expect plan.reasons(2) == [
+    "W6: T3, Ann, quota",
+    "W5: T3, Ann, step 1 after W2, from T2",
+    "W4: T3, Ann, step 1 after W2, from T2",
+    "W3: T3, Ann, step 1 after W1, from T1",
+  ]
+
+  expect plan.owing() == ["1: T1, Ann, step 1 after W1"]
+}
+
+fn with_step(take lot: Lot, step: Step) -> Lot {
+  lot.rules.steps = [Step { ..step, carries: true }]
+  lot
+}
+
+test "a procedure's debt is paid by another welder's work" {
+  lots = [anns("T1", 1, 1), lot_by("Bo", "T2", numbered(2, 4))]
+  var plan = plan_of(lots.map(lot => with_step(lot, more(:procedure, 2))))
+  plan.record("W1", 0, :rejected)
+  expect plan.reasons(1) == [
+    "W4: T2, Bo, quota",
+    "W2: T2, WPS-1, step 1 after W1, from T1",
+    "W3: T2, WPS-1, step 1 after W1, from T1",
+  ]
+
+  expect plan.debts().is_empty()
+}
+
+test "a lot that marks an all step or a whole-lot step is refused" {
+  step = each(Step { scope: :welder, extent: :all }, more(:lot, 2))
+  var plan = Plan.new(7)
+  expect plan.add_lot(with_step(days()[0], step)) fails :bad_rules(:cannot_carry(0))
+}
+
+test "the largest step takes all of the welder's later work, and stays a debt" {
+  var plan = plan_of([with_step(days()[1], more(:welder, u32.max_value())), days()[2]])
+  plan.record("W5", 0, :rejected)
+  plan.add_lot(days()[3])
+  expect plan.choices().size == 9
+  expect plan.owing() == ["{u32.max_value() - 6}: D2, Ann, step 1 after W5"]
 }

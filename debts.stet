@@ -1,7 +1,7 @@
-// Keeps track of the extra welds that a lot couldn't supply.
+// Keeps track of the extra welds that a lot couldn't supply, and draws them from other lots.
 
 import ./draws
-import ./ledger { Ledger }
+import ./ledger { Escalation, Ledger, Reason }
 import ./lots { Group, Roster }
 import ./rules { Scope }
 
@@ -44,6 +44,42 @@ pub fn run_up(ledger: Ledger, lot: Str, roster: Roster, rejected: Str) -> List<D
   }
 
   debts
+}
+
+// Says whether the lot has an unchosen weld that would pay the debt.
+pub fn can_pay(ledger: Ledger, roster: Roster, debt: Debt) -> Bool {
+  roster.groups.any(
+    group => debt.is_for(group) and group.welds.any(weld => not ledger.is_chosen(weld))
+  )
+}
+
+// Draws what the debt lacks from the lots at these positions, one after another. It doesn't go by
+// the debt's `size`, since a weld that has just paid another debt may have paid this one too.
+pub fn pay(edit ledger: Ledger, rosters: Map<Text, Roster>, debt: Debt, places: [Size]) {
+  proved require ledger.was_rejected(debt.rejected)
+  proved require every place in places { place < rosters.size }
+
+  escalation = Escalation { rejected: debt.rejected, step: debt.step, carried_from: debt.lot }
+  var lacking = debt.lacking(ledger, rosters)
+  for place in places {
+    if lacking == 0 { break }
+
+    roster = rosters.value_at(place)
+    for group in roster.groups {
+      if not debt.is_for(group) { continue }
+
+      reason = Reason { lot: roster.name, scope: group.scope, group: group.name, escalation }
+      lacking -= draws.draw(edit ledger, group, lacking, reason)
+    }
+  }
+}
+
+// Returns the positions of the lots that were added after this one, in that order.
+pub fn lots_after(rosters: Map<Text, Roster>, lot: Str) -> List<Size> {
+  proved require rosters.has(lot)
+
+  owing = rosters.position(lot) else panic("the lot is there")
+  List<Size>.filled_by(rosters.size - owing - 1, at => owing + 1 + at)
 }
 
 // Brings the debts of these rejected welds up to date, and drops those that are paid.

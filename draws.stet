@@ -8,7 +8,8 @@ import ./rules { Extent, Quota, Step }
 
 // Chooses what the lot's quotas still lack. A weld that's already drawn counts toward every quota
 // that covers it, whichever lot or group it was drawn for, unless it was drawn after a rejection in
-// this lot. Then it counts toward that rejection's step. One that was found counts toward neither.
+// this lot. Then it counts toward that rejection's step. One that was found or carried
+// counts toward no quota.
 pub fn meet_quotas(edit ledger: Ledger, roster: Roster) {
   claim only_chooses(old ledger, ledger)
   claim is_sampled(ledger, roster)
@@ -39,7 +40,9 @@ fn sample_group(edit ledger: Ledger, roster: Roster, group: Group, reason: Reaso
   prove meets_all(roster.rules.quotas, group, needed)
 
   counted = group.welds.count(weld => {
-    ledger.was_drawn(weld) and cause_in(ledger, roster, weld) is none
+    ledger.was_drawn(weld)
+      and cause_in(ledger, roster, weld) is none
+      and ledger.carried_at(weld) is none
   })
 
   draw(edit ledger, group, needed - counted, reason)
@@ -61,8 +64,8 @@ pub spec fn is_sampled(ledger: Ledger, roster: Roster) -> Bool {
   every group in roster.groups { meets_quotas(ledger, roster, group) }
 }
 
-// It has them even without the extra welds of the lot's own rejections, and those that were found
-// outside the sample, unless no weld is left.
+// It has them even without the extra welds of the lot's own rejections, those that were carried
+// and those that were found outside the sample, unless no weld is left.
 spec fn meets_quotas(ledger: Ledger, roster: Roster, group: Group) -> Bool {
   meets_all(roster.rules.quotas, group, chosen_in(ledger, group))
     and (chosen_in(ledger, group) == group.welds.size
@@ -88,7 +91,8 @@ spec fn sampled_in(ledger: Ledger, roster: Roster, group: Group) -> Int {
 }
 
 spec fn is_extra(ledger: Ledger, roster: Roster, weld: Str) -> Bool {
-  ledger.drawn_after(weld) is some(rejected) and roster.welds.has(rejected)
+  ledger.carried_at(weld) is not none
+    or (ledger.drawn_after(weld) is some(rejected) and roster.welds.has(rejected))
 }
 
 // Applies the lot's next step to each group that has the rejected weld. Only welds that were drawn
@@ -171,11 +175,14 @@ spec fn reaches(ledger: Ledger, group: Group, extent: Extent, rejected: Str) -> 
       and group.welds.count(weld => ledger.drawn_after(weld) == rejected) >= count)
 }
 
-// How many rejections in this lot led to the weld being drawn, up to `most`.
+// How many rejections in this lot led to the weld being drawn, up to `most`. A carried weld brings
+// its count with it.
 spec fn chain_length(ledger: Ledger, roster: Roster, weld: Str, most: Int) -> Int {
   decreases most
 
-  if most > 0 and ledger.drawn_after(weld) is some(earlier) and roster.welds.has(earlier) {
+  if most > 0 and ledger.carried_at(weld) is some(step) {
+    min(step + 1, most)
+  } else if most > 0 and ledger.drawn_after(weld) is some(earlier) and roster.welds.has(earlier) {
     1 + chain_length(ledger, roster, earlier, most - 1)
   } else {
     0
@@ -183,7 +190,8 @@ spec fn chain_length(ledger: Ledger, roster: Roster, weld: Str, most: Int) -> In
 }
 
 // Returns the position of the step that follows a weld's rejection. It goes up by one for each
-// earlier rejection in this lot that led, one to the next, to the weld being drawn.
+// earlier rejection in this lot that led, one to the next, to the weld being drawn. If one of
+// those welds was carried, it goes on from the step that drew it.
 pub fn step_after(ledger: Ledger, roster: Roster, rejected: Str) -> Size {
   spec last = roster.rules.steps.size - 1
   claim result == chain_length(ledger, roster, rejected, last)
@@ -192,6 +200,10 @@ pub fn step_after(ledger: Ledger, roster: Roster, rejected: Str) -> Size {
   while position < roster.rules.steps.size - 1 {
     invariant position + chain_length(ledger, roster, weld, last - position)
       == chain_length(ledger, roster, rejected, last)
+
+    if ledger.carried_at(weld) is some(step) {
+      return min(position + step + 1, roster.rules.steps.size - 1)
+    }
 
     weld = cause_in(ledger, roster, weld) else break
     position += 1
@@ -232,8 +244,9 @@ spec fn draws_from(before: Ledger, after: Ledger, group: Group, reason: Reason) 
   }
 }
 
-// Chooses the group's first `wanted` welds that aren't chosen yet, or as many as are left.
-fn draw(edit ledger: Ledger, group: Group, wanted: Int, reason: Reason) {
+// Chooses the group's first `wanted` welds that aren't chosen yet, or as many as are left. Returns
+// how many it chose.
+pub fn draw(edit ledger: Ledger, group: Group, wanted: Int, reason: Reason) -> ignorable Size {
   proved require if reason.escalation is some(escalation) {
     ledger.was_rejected(escalation.rejected)
   }
@@ -273,4 +286,6 @@ fn draw(edit ledger: Ledger, group: Group, wanted: Int, reason: Reason) {
     )
     drawn += 1
   }
+
+  drawn
 }

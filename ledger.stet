@@ -29,7 +29,8 @@ pub table Outcome.agrees_with(self, verdict: Verdict) -> Bool {
 }
 
 // The rejected weld that led to a choice, and the position of the step that was applied, from 0.
-pub data Escalation { rejected: Text, step: Size }
+// A weld that was drawn to pay a debt is `carried_from` the lot that owed it, whose step that is.
+pub data Escalation { rejected: Text, step: Size, carried_from: Text? = none }
 
 // Why a weld was drawn. `group` names the welder or the procedure whose work it was drawn from, or
 // the lot. With no `escalation`, it was drawn to meet a quota.
@@ -150,7 +151,7 @@ pub spec fn BadResult.is_true_of(self, ledger: Ledger, weld: Str, attempt: Int) 
 pub fn Ledger.new() -> Ledger { Ledger { histories: Map() } }
 
 pub fn Ledger.is_chosen(self, weld: Str) -> Bool {
-  // The rules about quotas and steps are stated with this and the next three, so each has a claim.
+  // The rules about quotas and steps are stated with this and the next four, so each has a claim.
   claim result == any chosen, _ in @histories { chosen == weld }
 
   @histories.has(weld)
@@ -178,6 +179,16 @@ pub fn Ledger.drawn_after(self, weld: Str) -> Str? {
   history = try @histories.get(weld)
   escalation = try history.reason?.escalation
   escalation.rejected
+}
+
+// Returns the position of the step that drew the weld, if it was drawn to pay a debt.
+pub fn Ledger.carried_at(self, weld: Str) -> Size? {
+  spec drawn_for = @histories.get(weld)?.reason?.escalation
+  claim result == if drawn_for?.carried_from is none { none } else { drawn_for?.step }
+
+  history = try @histories.get(weld)
+  escalation = try history.reason?.escalation
+  if escalation.carried_from is none { none } else { escalation.step }
 }
 
 // Says whether the weld is waiting for its original examination, or for that of a repair.

@@ -55,7 +55,8 @@ export fn Plan.new(seed: u64) -> Plan {
 }
 
 // Adds a lot and draws its sample, which is widened at once for any of its welds that another lot
-// has had rejected. Adding the same lot again changes nothing.
+// has had rejected. Then it pays what it can of the open debts. Adding the same lot again changes
+// nothing.
 export fn Plan.add_lot(edit self, lot: Lot) fails BadLot {
   claim if succeeds {
     @rosters.get(lot.name) is some(kept) and kept.stands_for(lot) and kept.is_covered()
@@ -138,6 +139,14 @@ export fn Plan.add_lot(edit self, lot: Lot) fails BadLot {
 
   @open_debts.append(new_debts)
   if @open_debts.is_empty() { return }
+
+  // The other lots have already paid all that they can.
+  newest = @rosters.size - 1
+  for debt in @open_debts {
+    if debts.can_pay(@ledger, @rosters.value_at(newest), debt) {
+      debts.pay(edit @ledger, @rosters, debt, [newest])
+    }
+  }
 
   rejected = debts.rejections_in(@ledger, @rosters[lot.name])
   debts.recount(edit @open_debts, @ledger, @rosters, rejected)
@@ -238,6 +247,7 @@ export fn Plan.record_finding(edit self, weld: Str, attempt: u32) fails BadFindi
 }
 
 // Widens the sample of every lot that has the weld, after its original examination was rejected.
+// Then later lots pay what they can of the debts that this leaves.
 fn Plan.widen_lots(edit self, weld: Str) {
   proved require @ledger.was_rejected(weld)
   claim @seed == old @seed and identical(@rosters, old @rosters)
@@ -272,6 +282,12 @@ fn Plan.widen_lots(edit self, weld: Str) {
 
   proof draws.all_stay_widened(old @ledger, @ledger)
   proof draws.all_stay_sampled(old @ledger, @ledger)
+  for debt in @open_debts {
+    if debt.rejected == weld {
+      debts.pay(edit @ledger, @rosters, debt, debts.lots_after(@rosters, debt.lot))
+    }
+  }
+
   debts.recount(edit @open_debts, @ledger, @rosters, Set<Text>.of([weld]))
 }
 
