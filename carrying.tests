@@ -217,3 +217,49 @@ test "the largest step takes all of the welder's later work, and stays a debt" {
   expect plan.choices().size == 9
   expect plan.owing() == ["{u32.max_value() - 6}: D2, Ann, step 1 after W5"]
 }
+
+test "a look back pays from earlier lots, and holds them" {
+  var plan = plan_in_debt()
+  plan.look_back("W5")
+  expect plan.reasons(2)
+    == ["W2: D1, Ann, step 1 after W5, from D2", "W3: D1, Ann, step 1 after W5, from D2"]
+  expect plan.debts().is_empty() and plan.accepted_lots() == ["D2"]
+
+  saved = plan.save()
+  plan.look_back("W5")
+  expect plan.look_back(each("W4", "W2", "W1", "W99")) fails :not_rejected
+  expect plan.save() == saved
+}
+
+test "a look back takes the newest lot first, and leaves what's lacking and other welds' debts" {
+  tie_in = with_step(anns("T", 20, 21), more(:welder, 9))
+  var plan = plan_of([anns("D1", 1, 4), anns("D3", 6, 7), tie_in])
+  for weld in ["W20", "W21"] { plan.record_finding(weld, 0) }
+  expect plan.owing() == ["8: T, Ann, step 1 after W20", "9: T, Ann, step 1 after W21"]
+
+  plan.look_back("W21")
+  expect plan.chosen()[4..] == ["W7", "W2", "W3", "W1"]
+  expect plan.owing() == ["8: T, Ann, step 1 after W20", "5: T, Ann, step 1 after W21"]
+
+  saved = plan.save()
+  plan.look_back(each("W20", "W21"))
+  expect plan.save() == saved
+}
+
+// The example's register, with W12, W6 and W15 passed. The last build before debts saves the same.
+const earlier_plan: [u8] = embed "golden/accepted.plan"
+
+test "a plan that was saved before there were debts can pay a look back" {
+  var plan = Plan.resume(earlier_plan)
+  plan.add_lot(marked(lot_by("Cy", "KP-03", ["W17"])))
+  plan.record("W17", 0, :rejected)
+  expect plan.owing() == ["2: KP-03, Cy, step 1 after W17"]
+
+  plan.look_back("W17")
+  expect plan.reasons(4) == [
+    "W14: KP-02, Cy, step 1 after W17, from KP-03",
+    "W13: KP-02, Cy, step 1 after W17, from KP-03",
+  ]
+
+  expect plan.debts().is_empty() and plan.accepted_lots() == ["KP-01"]
+}

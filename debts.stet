@@ -17,6 +17,16 @@ pub data Debt {
   asked: u32,
 }
 
+// The lots that were added before the owing lot, or those that were added after it.
+pub type Side = earlier | later
+
+// Why a look back is refused.
+pub type BadLookBack = | not_rejected
+
+BadLookBack is Shown {
+  fn text(self) -> Text { "that weld's attempt 0 doesn't stand rejected" }
+}
+
 // Returns a debt for each group that fell short when the lot was widened, if its step carries.
 // Other lots may have supplied the rest, so these have yet to be recounted.
 pub fn run_up(ledger: Ledger, lot: Str, roster: Roster, rejected: Str) -> List<Debt> {
@@ -55,13 +65,13 @@ pub fn can_pay(ledger: Ledger, roster: Roster, debt: Debt) -> Bool {
 
 // Draws what the debt lacks from the lots at these positions, one after another. It doesn't go by
 // the debt's `size`, since a weld that has just paid another debt may have paid this one too.
-pub fn pay(edit ledger: Ledger, rosters: Map<Text, Roster>, debt: Debt, places: [Size]) {
+pub fn pay(edit ledger: Ledger, rosters: Map<Text, Roster>, debt: Debt, from: [Size]) {
   proved require ledger.was_rejected(debt.rejected)
-  proved require every place in places { place < rosters.size }
+  proved require every place in from { place < rosters.size }
 
   escalation = Escalation { rejected: debt.rejected, step: debt.step, carried_from: debt.lot }
   var lacking = debt.lacking(ledger, rosters)
-  for place in places {
+  for place in from {
     if lacking == 0 { break }
 
     roster = rosters.value_at(place)
@@ -74,12 +84,15 @@ pub fn pay(edit ledger: Ledger, rosters: Map<Text, Roster>, debt: Debt, places: 
   }
 }
 
-// Returns the positions of the lots that were added after this one, in that order.
-pub fn lots_after(rosters: Map<Text, Roster>, lot: Str) -> List<Size> {
-  proved require rosters.has(lot)
+// Returns the positions of the lots on that side of the owing one, nearest first.
+pub fn places(rosters: Map<Text, Roster>, debt: Debt, side: Side) -> List<Size> {
+  proved require rosters.has(debt.lot)
 
-  owing = rosters.position(lot) else panic("the lot is there")
-  List<Size>.filled_by(rosters.size - owing - 1, at => owing + 1 + at)
+  owing = rosters.position(debt.lot) else panic("the owing lot is in the plan")
+  match side {
+    :earlier => List<Size>.filled_by(owing, at => owing - 1 - at)
+    :later => List<Size>.filled_by(rosters.size - owing - 1, at => owing + 1 + at)
+  }
 }
 
 // Brings the debts of these rejected welds up to date, and drops those that are paid.

@@ -6,7 +6,7 @@ part laws, proofs/welds
 
 import bytes { Bytes }
 import sha256
-import ./debts { Debt }
+import ./debts { BadLookBack, Debt, Side }
 import ./draws
 import ./ledger { BadFinding, BadResult, Ledger, Outcome, Reason, Verdict }
 import ./lots { BadLot, Lot, Roster }
@@ -282,9 +282,21 @@ fn Plan.widen_lots(edit self, weld: Str) {
 
   proof draws.all_stay_widened(old @ledger, @ledger)
   proof draws.all_stay_sampled(old @ledger, @ledger)
+  @pay_debts(weld, :later)
+}
+
+// Pays a rejected weld's open debts, oldest first, from the lots that were added before the owing
+// lot, newest lot first. What's still lacking stays a debt. With nothing to draw, nothing changes.
+export fn Plan.look_back(edit self, weld: Str) fails BadLookBack {
+  if not @ledger.was_rejected(weld) { fail :not_rejected }
+  @pay_debts(weld, :earlier)
+}
+
+// Pays a rejected weld's debts, oldest first, from the lots on one side of the lot that owes each.
+fn Plan.pay_debts(edit self, weld: Str, side: Side) {
   for debt in @open_debts {
     if debt.rejected == weld {
-      debts.pay(edit @ledger, @rosters, debt, debts.lots_after(@rosters, debt.lot))
+      debts.pay(edit @ledger, @rosters, debt, debts.places(@rosters, debt, side))
     }
   }
 
@@ -393,6 +405,9 @@ export fn result_problem(problem: BadResult) -> Text { "{problem}" }
 
 // Says in English what's wrong.
 export fn finding_problem(problem: BadFinding) -> Text { "{problem}" }
+
+// Says in English what's wrong.
+export fn look_back_problem(problem: BadLookBack) -> Text { "{problem}" }
 
 // Says in English what's wrong.
 export fn save_problem(problem: BadSave) -> Text { "{problem}" }

@@ -271,6 +271,10 @@ test finding_problem {
   :not_come_up => "that attempt hasn't come up"
 }
 
+test look_back_problem {
+  :not_rejected => "that weld's attempt 0 doesn't stand rejected"
+}
+
 test save_problem {
   :damaged    => "the saved plan is damaged"
   :unreadable => "the saved plan isn't one that this version can read"
