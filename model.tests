@@ -3,12 +3,14 @@
 
 import sha256
 import sim
+import ./debts { Debt }
 import ./ledger { Escalation, Outcome, Reason, Verdict }
 import ./lots { Lot, Work }
 import ./rules { Extent, Quota, Rules, Scope, Step }
 import ./welds { Choice, Examination, Plan }
 
-type Model { seed: u64, lots: List<Lot> = [], choices: List<Choice> = [] }
+// `debts` keeps even those that are paid, and their sizes are worked out whenever they're needed.
+type Model { seed: u64, lots: List<Lot> = [], choices: List<Choice> = [], debts: List<Debt> = [] }
 
 fn Model.find(self, weld: Str) -> Choice? { @choices.first_where(choice => choice.weld == weld) }
 
@@ -38,7 +40,8 @@ fn all_work(lot: Lot) -> List<(Scope, Work)> {
   lists.sorted_by(((scope, work)) => (work.welds.size, Int(scope), work.name[..]))
 }
 
-// A lot's sample is the drawn welds that none of its own rejections led to.
+// A lot's sample is the drawn welds that weren't carried, and that none of its own rejections led
+// to.
 fn Model.is_short(self, lot: Lot, quota: Quota, welds: [Text]) -> Bool {
   sampled = welds.count(weld => @find(weld)?.is_found == false and @generation(lot, weld) == 0)
   sampled < quota.minimum or sampled * quota.out_of < welds.size * quota.examine
@@ -56,10 +59,14 @@ fn Model.add_lot(edit self, lot: Lot) {
   for weld in @ranked(lot.welds) {
     if @outcome(weld, 0) is some(:rejected | :overruled) { @widen(lot, weld) }
   }
+
+  @pay_debts()
 }
 
 fn Model.generation(self, lot: Lot, weld: Str) -> Size {
-  if @cause_of(weld) is some(cause) and lot.welds.has(cause) {
+  if @find(weld)?.reason.escalation is some(escalation) and escalation.carried_from is not none {
+    escalation.step + 1
+  } else if @cause_of(weld) is some(cause) and lot.welds.has(cause) {
     @generation(lot, cause) + 1
   } else {
     0
@@ -80,7 +87,63 @@ fn Model.widen(edit self, lot: Lot, rejected: Text) {
     escalation = Escalation { rejected, step: position }
     reason = Reason { lot: lot.name, scope, group: work.name, escalation }
     while @needs_more(step.extent, work.welds, rejected) and @choose_one(work.welds, reason) {}
+
+    if step.carries
+        and step.extent is :more(asked)
+        and @needs_more(step.extent, work.welds, rejected) {
+      @debts.push(Debt {
+        size: 0,
+        lot: lot.name,
+        scope,
+        group: work.name,
+        step: position,
+        rejected,
+        asked,
+      })
+    }
   }
+}
+
+// The lot's work by the debt's welder or procedure.
+fn work_for(debt: Debt, lot: Lot) -> List<Text> {
+  lists = if debt.scope == :welder { lot.welders } else { lot.procedures }
+  lists.filter(work => work.name == debt.group).flat_map(work => work.welds)
+}
+
+fn Model.size_of(self, debt: Debt) -> Size {
+  drawn = @choices.filter(choice => choice.reason.escalation?.rejected == debt.rejected)
+  max(debt.asked - drawn.count(choice => @lots.any(lot => work_for(debt, lot).has(choice.weld))), 0)
+}
+
+fn Model.open_debts(self) -> List<Debt> {
+  @debts.map(debt => Debt { ..debt, size: @size_of(debt) }).filter(debt => debt.size > 0)
+}
+
+fn Model.place_of(self, lot: Str) -> Size {
+  @lots.find_where(each => each.name == lot) else panic("no such lot")
+}
+
+fn Model.pay(edit self, debt: Debt, lots: [Lot]) {
+  escalation = Escalation { rejected: debt.rejected, step: debt.step, carried_from: debt.lot }
+  for lot in lots {
+    reason = Reason { lot: lot.name, scope: debt.scope, group: debt.group, escalation }
+    while @size_of(debt) > 0 and @choose_one(work_for(debt, lot), reason) {}
+  }
+}
+
+fn Model.pay_debts(edit self) {
+  for debt in @open_debts() { @pay(debt, copy @lots[@place_of(debt.lot) + 1..]) }
+}
+
+// Returns false if the look back is refused.
+fn Model.look_back(edit self, weld: Text) -> Bool {
+  if @outcome(weld, 0) is not some(:rejected | :overruled) { return false }
+
+  for debt in @open_debts().filter(debt => debt.rejected == weld) {
+    @pay(debt, @lots[..@place_of(debt.lot)].reversed())
+  }
+
+  true
 }
 
 fn Model.outstanding(self) -> List<Examination> {
@@ -105,6 +168,7 @@ fn Model.record(edit self, weld: Text, attempt: Size, verdict: Verdict) -> Bool 
 
 fn Model.widen_lots(edit self, weld: Text) {
   for lot in @lots.filter(lot => lot.welds.has(weld)) { @widen(lot, weld) }
+  @pay_debts()
 }
 
 // Returns false if the finding is refused.
@@ -132,9 +196,9 @@ fn Model.accepted_lots(self) -> List<Text> {
 const weld_count = 24
 
 // Each weld has one or two of three welders, and one of two procedures.
-fn random_lot(name: Str) -> Lot {
+fn random_lot(name: Str, most_welds: Int = weld_count) -> Lot {
   first = Sim.below(weld_count)
-  numbers = List.filled_by(1 + Sim.below(weld_count), at => (first + at) % weld_count)
+  numbers = List.filled_by(1 + Sim.below(most_welds), at => (first + at) % weld_count)
   Lot {
     name,
     welds: numbers.map(number => "W{number}"),
@@ -152,6 +216,23 @@ fn random_lot(name: Str) -> Lot {
       steps: List.filled_by(1 + Sim.below(3), _ => random_step()),
     },
   }
+}
+
+// A small lot, most of whose steps carry. Some lots name other welders, and some list no work.
+fn random_tie_in(name: Str) -> Lot {
+  var lot = random_lot(name, 5)
+  for edit step in lot.rules.steps {
+    step.carries = step.scope != :lot and step.extent != :all and Sim.below(5) > 0
+  }
+
+  match Sim.below(8) {
+    0 => swap(edit lot.welders[0].name, edit lot.welders[1].name)
+    1 => swap(edit lot.welders, edit lot.procedures)
+    2 if not lot.rules.has_scope(:welder) => lot.welders.clear()
+    else => {}
+  }
+
+  lot
 }
 
 fn work_of(name: Str, numbers: [Int]) -> Work {
@@ -196,18 +277,28 @@ fn is_finding_taken(edit plan: Plan, finding: Examination) -> Bool {
   true
 }
 
+fn is_look_back_taken(edit plan: Plan, weld: Str) -> Bool {
+  plan.look_back(weld) catch _ { return false }
+  true
+}
+
 test "a plan agrees with the model after every call" (seed: u64) {
   has_findings = each(false, true)
+  has_tie_ins = each(false, true)
   var plan = Plan.new(seed), model = Model { seed }
   for turn in 0..40 {
     match Sim.below(12) {
       0 => plan = Plan.resume(plan.save())
       1 if turn > 0 => plan.add_lot(model.lots[Sim.below(model.lots.size)])
+      2 => {
+        weld = random_finding(model.choices).weld
+        expect is_look_back_taken(edit plan, weld) == model.look_back(weld)
+      }
       else => {}
     }
 
-    if turn == 0 or Sim.below(10) == 0 {
-      lot = random_lot("L{turn}")
+    if turn == 0 or Sim.below(if has_tie_ins { 3 } else { 10 }) == 0 {
+      lot = if has_tie_ins { random_tie_in("L{turn}") } else { random_lot("L{turn}") }
       plan.add_lot(lot)
       model.add_lot(lot)
     } else if has_findings and Sim.below(3) == 0 {
@@ -223,6 +314,7 @@ test "a plan agrees with the model after every call" (seed: u64) {
 
     expect plan.choices() == model.choices
     expect plan.outstanding() == model.outstanding()
+    expect plan.debts() == model.open_debts()
     expect plan.accepted_lots() == model.accepted_lots()
   }
 }
