@@ -25,6 +25,7 @@ compile test_api
 compile records
 drive test_records records
 drive test_findings records
+drive test_carrying records
 drive test_steps records
 drive test_register records
 drive test_links records

@@ -16,7 +16,8 @@
 #include "welds.h"
 
 // This project examines a tenth of each welder's work, and one weld of each procedure. A rejection
-// calls for two more by that welder, then two more again, and then all of that welder's work.
+// calls for two more by that welder, then two more again, and then all of that welder's work. The
+// first two steps carry in the lots that are added with `carry`.
 static welds_Quota quotas[] = {
   {.scope = welds_Scope_welder, .examine = 1, .out_of = 10},
   {.scope = welds_Scope_procedure, .examine = 0, .out_of = 1, .minimum = 1},
@@ -29,9 +30,10 @@ static welds_Step steps[] = {
 
 static const char usage[] =
   "usage: records start PLAN SEED\n"
-  "       records lots PLAN REGISTER\n"
+  "       records lots PLAN REGISTER [carry]\n"
   "       records result PLAN WELD ATTEMPT passed|rejected\n"
   "       records finding PLAN WELD ATTEMPT\n"
+  "       records lookback PLAN WELD\n"
   "       records report PLAN\n";
 
 // The library's texts have no zero byte after them, so print them with "%.*s".
@@ -231,14 +233,40 @@ static void record_finding(welds_Plan *plan, const char *weld, const char *attem
   FAIL("%s: %.*s", weld, SHOW(problem));
 }
 
-static void print_reason(const welds_Reason *reason) {
-  printf("lot %.*s", SHOW(reason->lot));
-  if (reason->scope == welds_Scope_welder) printf(", welder %.*s", SHOW(reason->group));
-  if (reason->scope == welds_Scope_procedure) printf(", procedure %.*s", SHOW(reason->group));
+static void look_back(welds_Plan *plan, const char *weld) {
+  welds_NothingOrBadLookBack looked;
+  CALL(looked = welds_Plan_look_back(plan, (welds_Str){weld, strlen(weld)}));
+  if (looked.kind == welds_NothingOrBadLookBack_ok) return;
+  welds_Text problem = welds_look_back_problem(looked.failed);
+  FAIL("%s: %.*s", weld, SHOW(problem));
+}
 
-  const welds_Escalation *escalation = &reason->escalation.value;
+static void print_group(welds_Text lot, welds_Scope scope, welds_Text group) {
+  printf("lot %.*s", SHOW(lot));
+  if (scope == welds_Scope_welder) printf(", welder %.*s", SHOW(group));
+  if (scope == welds_Scope_procedure) printf(", procedure %.*s", SHOW(group));
+}
+
+static void print_step(int64_t step, welds_Text rejected) {
+  printf(", step %lld after %.*s", (long long)step + 1, SHOW(rejected));
+}
+
+static void print_escalation(const welds_Escalation *escalation) {
+  print_step(escalation->step, escalation->rejected);
+  if (escalation->carried_from.is_some) printf(", carried from %.*s", SHOW(escalation->carried_from.value));
+}
+
+static void print_reason(const welds_Reason *reason) {
+  print_group(reason->lot, reason->scope, reason->group);
   if (!reason->escalation.is_some) printf(", quota");
-  else printf(", step %lld after %.*s", (long long)escalation->step + 1, SHOW(escalation->rejected));
+  else print_escalation(&reason->escalation.value);
+}
+
+static void print_debt(const welds_Debt *debt) {
+  printf("debt %lld: ", (long long)debt->size);
+  print_group(debt->lot, debt->scope, debt->group);
+  print_step(debt->step, debt->rejected);
+  putchar('\n');
 }
 
 static void print_choice(const welds_Choice *choice) {
@@ -267,6 +295,9 @@ static void report(const welds_Plan *plan) {
     printf("examine %.*s, attempt %lld\n", SHOW(owed.data[at].weld), (long long)owed.data[at].attempt);
   }
 
+  welds_DebtList debts = welds_Plan_debts(plan);
+  for (size_t at = 0; at < debts.size; at++) print_debt(&debts.data[at]);
+
   welds_TextList accepted = welds_Plan_accepted_lots(plan);
   for (size_t at = 0; at < accepted.size; at++) printf("accepted %.*s\n", SHOW(accepted.data[at]));
   check(fflush(stdout) == 0 && !ferror(stdout), "the report");
@@ -274,14 +305,18 @@ static void report(const welds_Plan *plan) {
 
 int main(int count, char **args) {
   bool is_start = count == 4 && strcmp(args[1], "start") == 0;
-  bool is_lots = count == 4 && strcmp(args[1], "lots") == 0;
+  bool has_carry = count == 5 && strcmp(args[4], "carry") == 0;
+  bool is_lots = (count == 4 || has_carry) && strcmp(args[1], "lots") == 0;
   bool is_result = count == 6 && strcmp(args[1], "result") == 0;
   bool is_finding = count == 5 && strcmp(args[1], "finding") == 0;
+  bool is_look_back = count == 4 && strcmp(args[1], "lookback") == 0;
   bool is_report = count == 3 && strcmp(args[1], "report") == 0;
-  if (!is_start && !is_lots && !is_result && !is_finding && !is_report) {
+  if (!is_start && !is_lots && !is_result && !is_finding && !is_look_back && !is_report) {
     fputs(usage, stderr);
     return 2;
   }
+
+  steps[0].carries = steps[1].carries = has_carry;
 
   // The register and the report may be pipes that wait for another run, so neither is under the lock.
   LotList lots = is_lots ? read_register(args[3]) : (LotList){0};
@@ -301,6 +336,7 @@ int main(int count, char **args) {
   for (size_t at = 0; at < lots.size; at++) add_lot(&plan, &lots.data[at]);
   if (is_result) record(&plan, args[3], args[4], args[5]);
   if (is_finding) record_finding(&plan, args[3], args[4]);
+  if (is_look_back) look_back(&plan, args[3]);
 
   // Nobody hears of a choice until it's safely stored. A report may have read a plan that another
   // run renamed and didn't sync. A read-only medium, which has no sync, answers EINVAL.

@@ -99,6 +99,43 @@ static void test_the_choices_show_each_kind_of_finding(void) {
   welds_drop_Plan(&plan);
 }
 
+static void test_a_debt_is_listed_until_a_look_back_pays_it(void) {
+  welds_Text one_weld[] = {TEXT("W7")};
+  welds_Work ann[] = {{.name = TEXT("Ann"), .welds = LIST(one_weld)}};
+  welds_Step marked[] = {{.scope = welds_Scope_welder, .extent = steps[0].extent, .carries = true}};
+  welds_Lot tie_in = {
+    .name = TEXT("T"),
+    .welds = LIST(one_weld),
+    .welders = LIST(ann),
+    .rules = {.quotas = LIST(quotas), .steps = LIST(marked)},
+  };
+
+  welds_Plan plan;
+  welds_Plan_new(7, &plan);
+  EXPECT(welds_Plan_add_lot(&plan, &lot).kind == welds_NothingOrBadLot_ok);
+  EXPECT(welds_Plan_add_lot(&plan, &tie_in).kind == welds_NothingOrBadLot_ok);
+  EXPECT(records(&plan, "W7", 0, welds_Verdict_rejected));
+
+  welds_DebtList debts = welds_Plan_debts(&plan);
+  EXPECT(debts.size == 1);
+  welds_Debt debt = debts.data[0];
+  EXPECT(debt.size == 1 && is(debt.lot, "T") && debt.scope == welds_Scope_welder && is(debt.group, "Ann"));
+  EXPECT(debt.step == 0 && is(debt.rejected, "W7") && debt.asked == 1);
+  welds_drop_DebtList(&debts);
+
+  EXPECT(welds_Plan_look_back(&plan, (welds_Str){"W7", 2}).kind == welds_NothingOrBadLookBack_ok);
+  debts = welds_Plan_debts(&plan);
+  EXPECT(debts.size == 0);
+  welds_drop_DebtList(&debts);
+
+  welds_ChoiceList choices = welds_Plan_choices(&plan);
+  EXPECT(choices.size == 3 && is(choices.data[2].weld, "W2") && is(choices.data[2].reason.lot, "L"));
+  welds_TextOrNone owing = choices.data[2].reason.escalation.value.carried_from;
+  EXPECT(owing.is_some && is(owing.value, "T"));
+  welds_drop_ChoiceList(&choices);
+  welds_drop_Plan(&plan);
+}
+
 static void expect_message(welds_Text message, const char *expected) {
   EXPECT(is(message, expected));
   welds_drop_Text(&message);
@@ -127,6 +164,10 @@ static void test_each_refusal_has_a_message(void) {
   EXPECT(found.kind == welds_NothingOrBadFinding_failed);
   expect_message(welds_finding_problem(found.failed), "that weld isn't in any lot");
 
+  welds_NothingOrBadLookBack looked = welds_Plan_look_back(&plan, (welds_Str){"W6", 2});
+  EXPECT(looked.kind == welds_NothingOrBadLookBack_failed);
+  expect_message(welds_look_back_problem(looked.failed), "that weld's attempt 0 doesn't stand rejected");
+
   welds_PlanOrBadSave resumed = welds_Plan_resume((welds_Bytes){0});
   EXPECT(resumed.kind == welds_PlanOrBadSave_failed);
   expect_message(welds_save_problem(resumed.failed), "the saved plan is damaged");
@@ -148,6 +189,7 @@ static void test_an_argument_that_isnt_of_its_type_stops_the_call(void) {
 int main(void) {
   test_a_rejection_is_followed_up_after_a_restart();
   test_the_choices_show_each_kind_of_finding();
+  test_a_debt_is_listed_until_a_look_back_pays_it();
   test_each_refusal_has_a_message();
   test_an_argument_that_isnt_of_its_type_stops_the_call();
 }

@@ -51,7 +51,10 @@ accepted KP-01
 END
 for start in accepted "$golden/accepted.plan"; do
   cp "$start" plan
-  changes_nothing result plan W15 0 passed
+
+  # Sending a result again changes nothing but the layout, which becomes this build's.
+  "$records" result plan W15 0 passed > report
+  cmp plan accepted
   refuses "different verdict" result plan W15 0 rejected
   "$records" finding plan W15 0 | diff expected -
 done
