@@ -37,3 +37,4 @@ drive test_saving faulty_records
 compile test_scale
 "$work/test_scale" 100000 100
 "$work/test_scale" 100000 100000
+"$work/test_scale" 50000 2 carry

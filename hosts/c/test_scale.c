@@ -1,6 +1,7 @@
 // Takes a long pipeline from its first sample to acceptance, with one weld in twenty rejected.
 // An audit then finds a defect in one weld in a thousand, and the pipeline is accepted again.
-// The arguments are the number of welds and the size of a lot.
+// The arguments are the number of welds and the size of a lot. With a third, `carry`, it runs a
+// season of tie-ins instead.
 #include <stdio.h>
 #include <stdlib.h>
 #include <string.h>
@@ -61,7 +62,8 @@ static void add_lot(welds_Plan *plan, size_t number, size_t size) {
   for (size_t at = 0; at < WELDERS; at++) free(welders[at].welds.data);
 }
 
-static void examine_all(welds_Plan *plan) {
+// Returns the number of results.
+static size_t examine_all(welds_Plan *plan) {
   size_t results = 0;
   for (bool is_done = false; !is_done;) {
     welds_ExaminationList owed = welds_Plan_outstanding(plan);
@@ -75,19 +77,64 @@ static void examine_all(welds_Plan *plan) {
     is_done = owed.size == 0;
     welds_drop_ExaminationList(&owed);
   }
-  printf("%zu results, ", results);
+  return results;
+}
+
+// A day's work by one welder, who stays for a hundredth of the season and so leaves debts behind.
+static void add_tie_in(welds_Plan *plan, size_t number, size_t size, size_t stint) {
+  static welds_Quota quota = {.scope = welds_Scope_welder, .examine = 1, .out_of = 10};
+  static welds_Step step = {.scope = welds_Scope_welder, .extent = {.kind = welds_Extent_more, .more = 2}, .carries = true};
+
+  welds_TextList welds = {calloc(size, sizeof(welds_Text)), size, 0};
+  for (size_t at = 0; at < size; at++) welds.data[at] = name_of('W', number * size + at);
+  welds_Work work = {name_of('S', stint * WELDERS + number % WELDERS), welds};
+  welds_Lot lot = {
+    .name = name_of('L', number),
+    .welds = welds,
+    .welders = {&work, 1, 0},
+    .rules = {.quotas = {&quota, 1, 0}, .steps = {&step, 1, 0}},
+  };
+  expect(welds_Plan_add_lot(plan, &lot).kind == welds_NothingOrBadLot_ok, "a lot is added");
+  free(welds.data);
+}
+
+static void run_tie_ins(size_t lots, size_t lot_size) {
+  welds_Plan plan;
+  welds_Plan_new(7, &plan);
+  for (size_t at = 0; at < lots; at++) {
+    add_tie_in(&plan, at, lot_size, at * 100 / lots);
+    if ((at + 1) % (lots / 250) == 0) examine_all(&plan);
+  }
+
+  welds_DebtList debts = welds_Plan_debts(&plan);
+  expect(debts.size > 0, "some debts are left");
+  expect(welds_Plan_accepted_lots(&plan).size == lots, "they hold no lot");
+  printf("%zu debts, ", debts.size);
+  lap("the season");
+
+  for (size_t at = 0; at < debts.size; at++) {
+    welds_Str weld = {debts.data[at].rejected.data, debts.data[at].rejected.size};
+    expect(welds_Plan_look_back(&plan, weld).kind == welds_NothingOrBadLookBack_ok, "a look back is taken");
+  }
+  expect(welds_Plan_debts(&plan).size < debts.size, "the look backs pay debts");
+  expect(welds_Plan_accepted_lots(&plan).size < lots, "their welds hold earlier lots");
+  lap("looking back");
 }
 
 int main(int count, char **args) {
-  expect(count == 3, "there are two arguments");
+  expect(count == 3 || (count == 4 && strcmp(args[3], "carry") == 0), "the arguments are right");
   size_t lot_size = strtoul(args[2], NULL, 10), lots = strtoul(args[1], NULL, 10) / lot_size;
+  if (count == 4) {
+    run_tie_ins(lots, lot_size);
+    return 0;
+  }
 
   welds_Plan plan;
   welds_Plan_new(7, &plan);
   for (size_t at = 0; at < lots; at++) add_lot(&plan, at, lot_size);
   lap("adding the lots");
 
-  examine_all(&plan);
+  printf("%zu results, ", examine_all(&plan));
   lap("recording");
 
   welds_U8List saved = welds_Plan_save(&plan);
@@ -109,7 +156,7 @@ int main(int count, char **args) {
   expect(welds_Plan_accepted_lots(&plan).size < lots, "the findings hold their lots");
   lap("findings");
 
-  examine_all(&plan);
+  printf("%zu results, ", examine_all(&plan));
   expect(welds_Plan_accepted_lots(&plan).size == lots, "every lot is accepted again");
   lap("recording after the findings");
 }
