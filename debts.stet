@@ -1,7 +1,7 @@
 // Keeps track of the extra welds that a lot couldn't supply, and draws them from other lots.
 
 import ./draws
-import ./ledger { Escalation, Ledger, Reason }
+import ./ledger { Escalation, Ledger }
 import ./lots { Group, Roster }
 import ./rules { Scope }
 
@@ -27,9 +27,74 @@ BadLookBack is Shown {
   fn text(self) -> Text { "that weld's attempt 0 doesn't stand rejected" }
 }
 
+// Lists the debts of the lot that was just added and widened, and pays what that lot can. The other
+// lots have already paid all that they can.
+pub fn settle_lot(edit debts: List<Debt>, edit ledger: Ledger, rosters: Map<Text, Roster>) {
+  proved require rosters.size > 0 and are_known(ledger, rosters, debts)
+
+  newest = rosters.size - 1
+  roster = rosters.value_at(newest)
+  for weld in roster.welds {
+    if ledger.was_rejected(weld) {
+      debts.append(run_up(ledger, rosters, rosters.key_at(newest), weld))
+    }
+  }
+
+  if debts.is_empty() { return }
+
+  for debt in debts {
+    if can_pay(ledger, roster, debt) { pay(edit ledger, rosters, debt, [newest]) }
+  }
+
+  recount(edit debts, ledger, rosters, rejections_in(ledger, roster))
+}
+
+// Lists the debts of the lots that a rejection has just widened, and pays them from later lots.
+pub fn settle_rejection(
+  edit debts: List<Debt>,
+  edit ledger: Ledger,
+  rosters: Map<Text, Roster>,
+  rejected: Str,
+  widened: [Text],
+) {
+  proved require ledger.was_rejected(rejected) and are_known(ledger, rosters, debts)
+  proved require every lot in widened {
+    rosters.get(lot) is some(roster) and roster.welds.has(rejected)
+  }
+
+  for lot in widened { debts.append(run_up(ledger, rosters, lot, rejected)) }
+  pay_all(edit debts, edit ledger, rosters, rejected, :later)
+}
+
+// Pays a rejected weld's debts, oldest first, from the lots on one side of the lot that owes each.
+pub fn pay_all(
+  edit debts: List<Debt>,
+  edit ledger: Ledger,
+  rosters: Map<Text, Roster>,
+  rejected: Str,
+  side: Side,
+) {
+  proved require are_known(ledger, rosters, debts)
+
+  for debt in debts {
+    if debt.rejected == rejected { pay(edit ledger, rosters, debt, places(rosters, debt, side)) }
+  }
+
+  recount(edit debts, ledger, rosters, Set<Text>.of([rejected]))
+}
+
+// Each debt belongs to one of the lots, and follows a rejection.
+pub spec fn are_known(ledger: Ledger, rosters: Map<Text, Roster>, debts: [Debt]) -> Bool {
+  every debt in debts { rosters.has(debt.lot) and ledger.was_rejected(debt.rejected) }
+}
+
 // Returns a debt for each group that fell short when the lot was widened, if its step carries.
 // Other lots may have supplied the rest, so these have yet to be recounted.
-pub fn run_up(ledger: Ledger, lot: Str, roster: Roster, rejected: Str) -> List<Debt> {
+fn run_up(ledger: Ledger, rosters: Map<Text, Roster>, lot: Str, rejected: Str) -> List<Debt> {
+  proved require ledger.was_rejected(rejected)
+  proved require rosters.has(lot) and rosters[lot].welds.has(rejected)
+
+  roster = rosters[lot]
   position = draws.step_after(ledger, roster, rejected)
   step = roster.rules.steps[position]
   if not step.carries { return [] }
@@ -57,7 +122,7 @@ pub fn run_up(ledger: Ledger, lot: Str, roster: Roster, rejected: Str) -> List<D
 }
 
 // Says whether the lot has an unchosen weld that would pay the debt.
-pub fn can_pay(ledger: Ledger, roster: Roster, debt: Debt) -> Bool {
+fn can_pay(ledger: Ledger, roster: Roster, debt: Debt) -> Bool {
   roster.groups.any(
     group => debt.is_for(group) and group.welds.any(weld => not ledger.is_chosen(weld))
   )
@@ -65,7 +130,7 @@ pub fn can_pay(ledger: Ledger, roster: Roster, debt: Debt) -> Bool {
 
 // Draws what the debt lacks from the lots at these positions, one after another. It doesn't go by
 // the debt's `size`, since a weld that has just paid another debt may have paid this one too.
-pub fn pay(edit ledger: Ledger, rosters: Map<Text, Roster>, debt: Debt, from: [Size]) {
+fn pay(edit ledger: Ledger, rosters: Map<Text, Roster>, debt: Debt, from: [Size]) {
   proved require ledger.was_rejected(debt.rejected)
   proved require every place in from { place < rosters.size }
 
@@ -75,17 +140,12 @@ pub fn pay(edit ledger: Ledger, rosters: Map<Text, Roster>, debt: Debt, from: [S
     if lacking == 0 { break }
 
     roster = rosters.value_at(place)
-    for group in roster.groups {
-      if not debt.is_for(group) { continue }
-
-      reason = Reason { lot: roster.name, scope: group.scope, group: group.name, escalation }
-      lacking -= draws.draw(edit ledger, group, lacking, reason)
-    }
+    lacking -= draws.carry(edit ledger, roster, debt.scope, debt.group, lacking, escalation)
   }
 }
 
 // Returns the positions of the lots on that side of the owing one, nearest first.
-pub fn places(rosters: Map<Text, Roster>, debt: Debt, side: Side) -> List<Size> {
+fn places(rosters: Map<Text, Roster>, debt: Debt, side: Side) -> List<Size> {
   proved require rosters.has(debt.lot)
 
   owing = rosters.position(debt.lot) else panic("the owing lot is in the plan")
@@ -96,7 +156,7 @@ pub fn places(rosters: Map<Text, Roster>, debt: Debt, side: Side) -> List<Size> 
 }
 
 // Brings the debts of these rejected welds up to date, and drops those that are paid.
-pub fn recount(
+fn recount(
   edit debts: List<Debt>,
   ledger: Ledger,
   rosters: Map<Text, Roster>,
@@ -111,7 +171,7 @@ pub fn recount(
 
 // Returns the rejected welds whose debts a new lot may change: those that it has, and those that
 // its welds were drawn for.
-pub fn rejections_in(ledger: Ledger, roster: Roster) -> Set<Text> {
+fn rejections_in(ledger: Ledger, roster: Roster) -> Set<Text> {
   var rejected = Set<Text>()
   for weld in roster.welds {
     if ledger.was_rejected(weld) { rejected.add(weld) }

@@ -4,7 +4,7 @@ part proofs/draws
 
 import ./ledger { Escalation, Ledger, Reason, keeps, only_chooses }
 import ./lots { Group, Roster }
-import ./rules { Extent, Quota, Step }
+import ./rules { Extent, Quota, Scope, Step }
 
 // Chooses what the lot's quotas still lack. A weld that's already drawn counts toward every quota
 // that covers it, whichever lot or group it was drawn for, unless it was drawn after a rejection in
@@ -212,6 +212,29 @@ pub fn step_after(ledger: Ledger, roster: Roster, rejected: Str) -> Size {
   position
 }
 
+// Draws up to `wanted` of the lot's welds by one welder or procedure, to pay another lot's debt.
+// Returns how many it drew.
+pub fn carry(
+  edit ledger: Ledger,
+  roster: Roster,
+  scope: Scope,
+  name: Str,
+  wanted: Size,
+  escalation: Escalation,
+) -> Size {
+  proved require ledger.was_rejected(escalation.rejected)
+
+  var drawn = 0
+  for group in roster.groups {
+    if group.scope != scope or group.name != name { continue }
+
+    reason = Reason { lot: roster.name, scope, group: name, escalation }
+    drawn += draw(edit ledger, group, wanted - drawn, reason)
+  }
+
+  drawn
+}
+
 // Each weld that's newly chosen was drawn in turn from one of this lot's groups.
 pub spec fn draws_in_turn(before: Ledger, after: Ledger, roster: Roster) -> Bool {
   opaque
@@ -246,7 +269,7 @@ spec fn draws_from(before: Ledger, after: Ledger, group: Group, reason: Reason) 
 
 // Chooses the group's first `wanted` welds that aren't chosen yet, or as many as are left. Returns
 // how many it chose.
-pub fn draw(edit ledger: Ledger, group: Group, wanted: Int, reason: Reason) -> ignorable Size {
+fn draw(edit ledger: Ledger, group: Group, wanted: Int, reason: Reason) -> ignorable Size {
   proved require if reason.escalation is some(escalation) {
     ledger.was_rejected(escalation.rejected)
   }

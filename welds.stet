@@ -6,7 +6,7 @@ part laws, proofs/welds
 
 import bytes { Bytes }
 import sha256
-import ./debts { BadLookBack, Debt, Side }
+import ./debts { BadLookBack, Debt }
 import ./draws
 import ./ledger { BadFinding, BadResult, Ledger, Outcome, Reason, Verdict }
 import ./lots { BadLot, Lot, Roster }
@@ -96,7 +96,6 @@ export fn Plan.add_lot(edit self, lot: Lot) fails BadLot {
 
   draws.meet_quotas(edit @ledger, roster)
   spec sampled = @ledger
-  var new_debts = List<Debt>()
   for weld in roster.welds {
     invariant ledger.only_chooses(old @ledger, @ledger) and ledger.only_chooses(sampled, @ledger)
     invariant draws.draws_in_turn(old @ledger, @ledger, roster)
@@ -107,11 +106,7 @@ export fn Plan.add_lot(edit self, lot: Lot) fails BadLot {
     }
 
     spec before = @ledger
-    if @ledger.was_rejected(weld) {
-      draws.widen(edit @ledger, roster, weld)
-      new_debts.append(debts.run_up(@ledger, lot.name, roster, weld))
-    }
-
+    if @ledger.was_rejected(weld) { draws.widen(edit @ledger, roster, weld) }
     proof draws.choices_join(old @ledger, before, @ledger)
     proof draws.choices_join(sampled, before, @ledger)
     proof draws.turns_join(old @ledger, before, @ledger, roster)
@@ -137,19 +132,7 @@ export fn Plan.add_lot(edit self, lot: Lot) fails BadLot {
     if (old self).has_weld(weld) { @has_weld(weld) }
   }
 
-  @open_debts.append(new_debts)
-  if @open_debts.is_empty() { return }
-
-  // The other lots have already paid all that they can.
-  newest = @rosters.size - 1
-  for debt in @open_debts {
-    if debts.can_pay(@ledger, @rosters.value_at(newest), debt) {
-      debts.pay(edit @ledger, @rosters, debt, [newest])
-    }
-  }
-
-  rejected = debts.rejections_in(@ledger, @rosters[lot.name])
-  debts.recount(edit @open_debts, @ledger, @rosters, rejected)
+  debts.settle_lot(edit @open_debts, edit @ledger, @rosters)
 }
 
 // Records the verdict of an outstanding examination. If it rejects attempt 0, that widens the
@@ -262,6 +245,7 @@ fn Plan.widen_lots(edit self, weld: Str) {
     }
   }
 
+  var widened = List<Text>()
   for lot, roster in @rosters {
     invariant ledger.only_chooses(old @ledger, @ledger)
     invariant if (old self).is_in_turn() { @is_in_turn() }
@@ -272,7 +256,7 @@ fn Plan.widen_lots(edit self, weld: Str) {
     spec before = @ledger
     if roster.welds.has(weld) {
       draws.widen(edit @ledger, roster, weld)
-      @open_debts.append(debts.run_up(@ledger, lot, roster, weld))
+      widened.push(lot)
     }
 
     proof draws.choices_join(old @ledger, before, @ledger)
@@ -282,25 +266,14 @@ fn Plan.widen_lots(edit self, weld: Str) {
 
   proof draws.all_stay_widened(old @ledger, @ledger)
   proof draws.all_stay_sampled(old @ledger, @ledger)
-  @pay_debts(weld, :later)
+  debts.settle_rejection(edit @open_debts, edit @ledger, @rosters, weld, widened)
 }
 
 // Pays a rejected weld's open debts, oldest first, from the lots that were added before the owing
 // lot, newest lot first. What's still lacking stays a debt. With nothing to draw, nothing changes.
 export fn Plan.look_back(edit self, weld: Str) fails BadLookBack {
   if not @ledger.was_rejected(weld) { fail :not_rejected }
-  @pay_debts(weld, :earlier)
-}
-
-// Pays a rejected weld's debts, oldest first, from the lots on one side of the lot that owes each.
-fn Plan.pay_debts(edit self, weld: Str, side: Side) {
-  for debt in @open_debts {
-    if debt.rejected == weld {
-      debts.pay(edit @ledger, @rosters, debt, debts.places(@rosters, debt, side))
-    }
-  }
-
-  debts.recount(edit @open_debts, @ledger, @rosters, Set<Text>.of([weld]))
+  debts.pay_all(edit @open_debts, edit @ledger, @rosters, weld, :earlier)
 }
 
 // Lists every chosen weld, in the order that they were chosen.
