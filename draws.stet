@@ -39,18 +39,19 @@ fn sample_group(edit ledger: Ledger, roster: Roster, group: Group, reason: Reaso
 
   prove meets_all(roster.rules.quotas, group, needed)
 
-  counted = group.welds.count(weld => {
-    ledger.was_drawn(weld)
-      and cause_in(ledger, roster, weld) is none
-      and ledger.carried_at(weld) is none
-  })
-
+  counted = group.welds.count(weld => is_in_sample(ledger, roster, weld))
   draw(edit ledger, group, needed - counted, reason)
   proof sample_grows_alike(old ledger, ledger, roster, group.welds.keys())
   prove chosen_in(ledger, group) == group.welds.size or sampled_in(ledger, roster, group) >= needed
   prove sampled_in(ledger, roster, group) <= chosen_in(ledger, group)
   prove chosen_in(ledger, group) >= needed
   prove meets_all(roster.rules.quotas, group, chosen_in(ledger, group))
+}
+
+fn is_in_sample(ledger: Ledger, roster: Roster, weld: Str) -> Bool {
+  ledger.was_drawn(weld)
+    and cause_in(ledger, roster, weld) is none
+    and ledger.carried_at(weld) is none
 }
 
 // Returns the weld of this lot whose rejection led to this one being chosen, if there is one.
@@ -102,6 +103,7 @@ pub fn widen(edit ledger: Ledger, roster: Roster, rejected: Str) {
   claim only_chooses(old ledger, ledger)
   claim is_widened(ledger, roster, rejected)
   claim draws_in_turn(old ledger, ledger, roster)
+  claim draws_after(old ledger, ledger, rejected)
 
   position = step_after(ledger, roster, rejected)
   step = roster.rules.steps[position]
@@ -110,6 +112,7 @@ pub fn widen(edit ledger: Ledger, roster: Roster, rejected: Str) {
   for at, group in roster.groups {
     invariant only_chooses(old ledger, ledger)
     invariant draws_in_turn(old ledger, ledger, roster)
+    invariant draws_after(old ledger, ledger, rejected)
     invariant every done in roster.groups[..at] { follows_step(ledger, done, step, rejected) }
 
     if group.scope != step.scope or not group.welds.has(rejected) { continue }
@@ -117,6 +120,7 @@ pub fn widen(edit ledger: Ledger, roster: Roster, rejected: Str) {
     spec before = ledger
     reason = Reason { lot: roster.name, scope: group.scope, group: group.name, escalation }
     widen_group(edit ledger, group, step.extent, rejected, reason)
+    proof causes_join(old ledger, before, ledger, rejected)
     proof group_draws_in_turn(old ledger, before, ledger, roster, at, reason)
     prove every done in roster.groups[..at] { follows_step(ledger, done, step, rejected) } by {
       step_stays_followed(before, ledger, done, step, rejected)
@@ -130,6 +134,7 @@ fn widen_group(edit ledger: Ledger, group: Group, extent: Extent, rejected: Str,
   proved require ledger.was_rejected(rejected) and reason.escalation?.rejected == rejected
   claim only_chooses(old ledger, ledger)
   claim reaches(ledger, group, extent, rejected)
+  claim draws_after(old ledger, ledger, rejected)
   claim draws_from(old ledger, ledger, group, reason)
 
   wanted = match extent {
@@ -177,7 +182,7 @@ spec fn reaches(ledger: Ledger, group: Group, extent: Extent, rejected: Str) -> 
 
 // How many rejections in this lot led to the weld being drawn, up to `most`. A carried weld brings
 // its count with it.
-spec fn chain_length(ledger: Ledger, roster: Roster, weld: Str, most: Int) -> Int {
+pub spec fn chain_length(ledger: Ledger, roster: Roster, weld: Str, most: Int) -> Int {
   decreases most
 
   if most > 0 and ledger.carried_at(weld) is some(step) {
@@ -223,16 +228,79 @@ pub fn carry(
   escalation: Escalation,
 ) -> Size {
   proved require ledger.was_rejected(escalation.rejected)
+  claim only_chooses(old ledger, ledger)
+  claim draws_in_turn(old ledger, ledger, roster)
+  claim result <= wanted and ledger.histories.size == (old ledger).histories.size + result
+  claim if result == 0 { identical(ledger, old ledger) }
+  claim result == wanted or not has_unchosen(ledger, roster, scope, name)
+  claim draws_after(old ledger, ledger, escalation.rejected)
+  claim every weld, history in ledger.histories {
+    (old ledger).is_chosen(weld) or history.reason?.escalation == escalation
+  }
+
+  claim every weld, _ in ledger.histories {
+    (old ledger).is_chosen(weld) or lists(roster, scope, name, weld)
+  }
 
   var drawn = 0
-  for group in roster.groups {
+  for at, group in roster.groups {
+    invariant only_chooses(old ledger, ledger)
+    invariant draws_in_turn(old ledger, ledger, roster)
+    invariant 0 <= drawn <= wanted and ledger.histories.size == (old ledger).histories.size + drawn
+    invariant if drawn == 0 { identical(ledger, old ledger) }
+    invariant draws_after(old ledger, ledger, escalation.rejected)
+    invariant every weld, history in ledger.histories {
+      (old ledger).is_chosen(weld) or history.reason?.escalation == escalation
+    }
+
+    invariant every weld, _ in ledger.histories {
+      (old ledger).is_chosen(weld) or lists(roster, scope, name, weld)
+    }
+
+    invariant drawn == wanted or every done in roster.groups[..at] {
+      if done.scope == scope and done.name == name {
+        every weld in done.welds { ledger.is_chosen(weld) }
+      }
+    }
+
     if group.scope != scope or group.name != name { continue }
 
+    spec before = ledger
     reason = Reason { lot: roster.name, scope, group: name, escalation }
     drawn += draw(edit ledger, group, wanted - drawn, reason)
+    prove drawn == wanted or every weld in group.welds { ledger.is_chosen(weld) }
+    proof causes_join(old ledger, before, ledger, escalation.rejected)
+    proof group_draws_in_turn(old ledger, before, ledger, roster, at, reason)
   }
 
   drawn
+}
+
+// The lot lists the weld under this welder or procedure.
+pub spec fn lists(roster: Roster, scope: Scope, name: Str, weld: Str) -> Bool {
+  any group in roster.groups {
+    group.scope == scope and group.name == name and group.welds.has(weld)
+  }
+}
+
+// The lot lists a weld that isn't chosen under this welder or procedure.
+pub spec fn has_unchosen(ledger: Ledger, roster: Roster, scope: Scope, name: Str) -> Bool {
+  opaque
+
+  any group in roster.groups {
+    group.scope == scope
+      and group.name == name
+      and any weld in group.welds { not ledger.is_chosen(weld) }
+  }
+}
+
+// Each weld that's newly chosen was drawn for this rejection.
+pub spec fn draws_after(before: Ledger, after: Ledger, rejected: Str) -> Bool {
+  opaque
+
+  every weld, _ in after.histories {
+    before.is_chosen(weld) or after.drawn_after(weld) == rejected
+  }
 }
 
 // Each weld that's newly chosen was drawn in turn from one of this lot's groups.
@@ -280,6 +348,9 @@ fn draw(edit ledger: Ledger, group: Group, wanted: Int, reason: Reason) -> ignor
   }
 
   claim draws_from(old ledger, ledger, group, reason)
+  claim result == chosen_in(ledger, group) - chosen_in(old ledger, group)
+  claim ledger.histories.size == (old ledger).histories.size + result
+  claim if result == 0 { identical(ledger, old ledger) }
   claim chosen_in(ledger, group)
     == min(chosen_in(old ledger, group) + max(wanted, 0), group.welds.size)
 
@@ -293,6 +364,8 @@ fn draw(edit ledger: Ledger, group: Group, wanted: Int, reason: Reason) -> ignor
     invariant every each in group.welds { _rest.has(each) or ledger.is_chosen(each) }
     invariant draws_from(old ledger, ledger, group, reason)
     invariant 0 <= drawn <= max(wanted, 0)
+    invariant ledger.histories.size == (old ledger).histories.size + drawn
+    invariant if drawn == 0 { identical(ledger, old ledger) }
     invariant chosen_in(ledger, group) == chosen_in(old ledger, group) + drawn
 
     if drawn >= wanted { break }

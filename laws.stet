@@ -21,7 +21,11 @@ pub fn survives_saving(plan: Plan) -> ProofOnly<Bool> {
 }
 
 // One of the calls that change a plan.
-pub type Call = add_lot(Lot) | record(Text, u32, Verdict) | record_finding(Text, u32)
+pub type Call =
+  | add_lot(Lot)
+  | record(Text, u32, Verdict)
+  | record_finding(Text, u32)
+  | look_back(Text)
 
 // Makes each call in turn, and carries on past any that's refused. No call may read a clock, a
 // random number or anything else outside its arguments.
@@ -38,6 +42,7 @@ fn after(take plan: Plan, calls: [Call]) -> Plan uses nothing {
       :add_lot(lot) => plan.add_lot(lot) catch _ {}
       :record(weld, attempt, verdict) => plan.record(weld, attempt, verdict) catch _ {}
       :record_finding(weld, attempt) => plan.record_finding(weld, attempt) catch _ {}
+      :look_back(weld) => plan.look_back(weld) catch _ {}
     }
   }
 
@@ -48,6 +53,7 @@ fn after(take plan: Plan, calls: [Call]) -> Plan uses nothing {
 spec fn Plan.is_sound(self) -> Bool {
   @is_sampled()
     and @is_widened()
+    and @is_settled()
     and @is_in_turn()
     and every _, roster in @rosters { roster.is_covered() and roster.follows_seed(@seed) }
 }
@@ -72,6 +78,16 @@ pub proof fn no_rejection_is_free(seed: u64, calls: [Call], name: Str, weld: Str
   claim draws.is_widened_past_quotas(plan.ledger, plan.rosters[name], weld)
 
   draws.extras_add_to_quotas(plan.ledger, plan.rosters[name], weld)
+}
+
+// Whatever calls were made, a debt is listed exactly when a marked step still lacks that many
+// welds, and no later lot has an unchosen weld that would pay it.
+pub proof fn no_extra_weld_is_dropped(seed: u64, calls: [Call], debt: Debt) {
+  spec plan = after(Plan.new(seed), calls)
+  claim plan.debts().has(debt)
+    == (debts.is_called_for(plan.ledger, plan.rosters, debt)
+      and debts.is_current(plan.ledger, plan.rosters, debt))
+  claim if plan.debts().has(debt) { debts.is_spent(plan.ledger, plan.rosters, debt, :later) }
 }
 
 // Whatever follows a finding, no lot that has the weld is accepted until a later attempt passes.

@@ -34,6 +34,11 @@ pub type Plan { seed: u64, rosters: Map<Text, Roster>, ledger: Ledger, open_debt
     if (old self).is_widened() { @is_widened() }
   }
 
+  // No call leaves a debt unlisted, or open while a later lot could pay it.
+  claim every method {
+    if (old self).is_settled() { @is_settled() }
+  }
+
 Plan is Bytes { is_saved = true }
 
 // A weld that was chosen, and why. `verdicts` begins with the original examination, which is
@@ -50,6 +55,7 @@ pub data Examination { weld: Text, attempt: Size }
 // Anyone who knows the seed can tell which welds will be drawn, so keep it from the welders.
 export fn Plan.new(seed: u64) -> Plan {
   claim result.seed == seed and result.is_sampled() and result.is_widened() and result.is_in_turn()
+  claim result.is_settled()
 
   Plan { seed, rosters: Map(), ledger: Ledger.new() }
 }
@@ -69,10 +75,11 @@ export fn Plan.add_lot(edit self, lot: Lot) fails BadLot {
   claim every name, _ in @rosters { name == lot.name or (old @rosters).has(name) }
   claim if fails { identical(self, old self) }
 
-  // This and the next two are Plan's `every method` claims.
+  // This and the next three are Plan's `every method` claims.
   claim ledger.keeps(old @ledger, @ledger)
   claim if (old self).is_sampled() { @is_sampled() }
   claim if (old self).is_widened() { @is_widened() }
+  claim if (old self).is_settled() { @is_settled() }
 
   // No weld is drawn out of its turn.
   claim if (old self).is_in_turn() { @is_in_turn() }
@@ -132,7 +139,15 @@ export fn Plan.add_lot(edit self, lot: Lot) fails BadLot {
     if (old self).has_weld(weld) { @has_weld(weld) }
   }
 
+  spec unpaid = self
+  prove ledger.only_chooses(old @ledger, @ledger)
+  prove if (old self).is_sampled() { @is_sampled() }
+  prove if (old self).is_widened() { @is_widened() }
+  prove if (old self).is_in_turn() { @is_in_turn() }
+  proof debts.lot_is_added(old @ledger, old @rosters, @ledger, @rosters, @open_debts)
   debts.settle_lot(edit @open_debts, edit @ledger, @rosters)
+  proof paying_keeps_rules(unpaid, self)
+  proof draws.choices_join(old @ledger, unpaid.ledger, @ledger)
 }
 
 // Records the verdict of an outstanding examination. If it rejects attempt 0, that widens the
@@ -165,15 +180,17 @@ export fn Plan.record(edit self, weld: Str, attempt: u32, verdict: Verdict) fail
     every other: Text { @ledger.is_chosen(other) == (old @ledger).is_chosen(other) }
   }
 
-  // This and the next two are Plan's `every method` claims.
+  // This and the next three are Plan's `every method` claims.
   claim ledger.keeps(old @ledger, @ledger)
   claim if (old self).is_sampled() { @is_sampled() }
   claim if (old self).is_widened() { @is_widened() }
+  claim if (old self).is_settled() { @is_settled() }
 
   // No weld is drawn out of its turn.
   claim if (old self).is_in_turn() { @is_in_turn() }
 
   is_new = @ledger.record(weld, attempt, verdict)
+  proof debts.verdict_is_recorded(old @ledger, @ledger, @rosters, @open_debts, weld)
   proof draws.all_stay_in_turn(old @ledger, @ledger)
   proof draws.all_stay_widened(old @ledger, @ledger)
   proof draws.all_stay_sampled(old @ledger, @ledger)
@@ -212,10 +229,11 @@ export fn Plan.record_finding(edit self, weld: Str, attempt: u32) fails BadFindi
     every other: Text { @ledger.is_chosen(other) == (old @ledger).is_chosen(other) }
   }
 
-  // This and the next two are Plan's `every method` claims.
+  // This and the next three are Plan's `every method` claims.
   claim ledger.keeps(old @ledger, @ledger)
   claim if (old self).is_sampled() { @is_sampled() }
   claim if (old self).is_widened() { @is_widened() }
+  claim if (old self).is_settled() { @is_settled() }
 
   // No weld is drawn out of its turn.
   claim if (old self).is_in_turn() { @is_in_turn() }
@@ -223,6 +241,7 @@ export fn Plan.record_finding(edit self, weld: Str, attempt: u32) fails BadFindi
   if not @rosters.any((_, roster) => roster.welds.has(weld)) { fail :in_no_lot }
 
   is_new = @ledger.record_finding(weld, attempt)
+  proof debts.verdict_is_recorded(old @ledger, @ledger, @rosters, @open_debts, weld)
   proof draws.all_stay_in_turn(old @ledger, @ledger)
   proof draws.all_stay_widened(old @ledger, @ledger)
   proof draws.all_stay_sampled(old @ledger, @ledger)
@@ -236,6 +255,7 @@ fn Plan.widen_lots(edit self, weld: Str) {
   claim @seed == old @seed and identical(@rosters, old @rosters)
   claim ledger.only_chooses(old @ledger, @ledger)
   claim if (old self).is_in_turn() { @is_in_turn() }
+  claim if debts.await_rejection(old @ledger, @rosters, old @open_debts, weld) { @is_settled() }
   claim every _, roster in @rosters {
     every each in roster.welds {
       if each == weld
@@ -249,6 +269,12 @@ fn Plan.widen_lots(edit self, weld: Str) {
   for lot, roster in @rosters {
     invariant ledger.only_chooses(old @ledger, @ledger)
     invariant if (old self).is_in_turn() { @is_in_turn() }
+    invariant draws.draws_after(old @ledger, @ledger, weld)
+    invariant every name, done in @rosters {
+      _rest.has(name) or widened.has(name) or not done.welds.has(weld)
+    }
+
+    invariant every name in widened { @rosters.get(name) is some(done) and done.welds.has(weld) }
     invariant every name, done in @rosters {
       if not _rest.has(name) and done.welds.has(weld) { draws.is_widened(@ledger, done, weld) }
     }
@@ -260,20 +286,56 @@ fn Plan.widen_lots(edit self, weld: Str) {
     }
 
     proof draws.choices_join(old @ledger, before, @ledger)
+    proof draws.causes_join(old @ledger, before, @ledger, weld)
     proof draws.all_stay_in_turn(before, @ledger)
     proof draws.all_stay_widened(before, @ledger)
   }
 
+  spec unpaid = self
+  proof debts.rejection_is_widened(old @ledger, @ledger, @rosters, @open_debts, weld)
+  debts.settle_rejection(edit @open_debts, edit @ledger, @rosters, weld, widened)
+  proof paying_keeps_rules(unpaid, self)
+  proof draws.choices_join(old @ledger, unpaid.ledger, @ledger)
+  proof draws.all_stay_widened(unpaid.ledger, @ledger)
   proof draws.all_stay_widened(old @ledger, @ledger)
   proof draws.all_stay_sampled(old @ledger, @ledger)
-  debts.settle_rejection(edit @open_debts, edit @ledger, @rosters, weld, widened)
+  prove every other: Text {
+    @ledger.was_rejected(other) == (old @ledger).was_rejected(other)
+  }
 }
 
 // Pays a rejected weld's open debts, oldest first, from the lots that were added before the owing
 // lot, newest lot first. What's still lacking stays a debt. With nothing to draw, nothing changes.
 export fn Plan.look_back(edit self, weld: Str) fails BadLookBack {
+  claim @seed == old @seed and identical(@rosters, old @rosters)
+  claim succeeds == (old @ledger).has_verdict(weld, 0, :rejected)
+  claim if fails { identical(self, old self) }
+  claim every other: Text { @verdicts(other) == (old self).verdicts(other) }
+
+  // This and the next three are Plan's `every method` claims.
+  claim ledger.keeps(old @ledger, @ledger)
+  claim if (old self).is_sampled() { @is_sampled() }
+  claim if (old self).is_widened() { @is_widened() }
+  claim if (old self).is_settled() { @is_settled() }
+
+  // No weld is drawn out of its turn.
+  claim if (old self).is_in_turn() { @is_in_turn() }
+
+  // If it draws nothing, it changes nothing.
+  claim if (old self).is_settled() and @ledger.histories.size == (old @ledger).histories.size {
+    identical(self, old self)
+  }
+
+  // It draws only carried welds for this one, and leaves it no debt that an earlier lot could pay.
+  claim debts.only_draws(old @ledger, @ledger, @rosters)
+  claim draws.draws_after(old @ledger, @ledger, weld)
+  claim every debt in @open_debts {
+    if debt.rejected == weld { debts.is_spent(@ledger, @rosters, debt, :earlier) }
+  }
+
   if not @ledger.was_rejected(weld) { fail :not_rejected }
   debts.pay_all(edit @open_debts, edit @ledger, @rosters, weld, :earlier)
+  proof paying_keeps_rules(old self, self)
 }
 
 // Lists every chosen weld, in the order that they were chosen.
@@ -415,6 +477,8 @@ spec fn Plan.is_widened(self) -> Bool {
     }
   }
 }
+
+spec fn Plan.is_settled(self) -> Bool { debts.are_settled(@ledger, @rosters, @open_debts) }
 
 // No weld was drawn out of its turn, and each reason names a lot and a group that have the weld. A
 // weld that was found has no turn, but is in a lot.

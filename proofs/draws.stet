@@ -28,7 +28,7 @@ proof fn sample_grows_alike(before: Ledger, after: Ledger, roster: Roster, welds
   }
 
   claim welds.count(weld => after.was_drawn(weld) and not is_extra(after, roster, weld))
-      - welds.count(weld => before.was_drawn(weld) and cause_in(before, roster, weld) is none)
+      - welds.count(weld => is_in_sample(before, roster, weld))
     == welds.count(weld => after.is_chosen(weld)) - welds.count(weld => before.is_chosen(weld))
 
   if welds.size > 0 {
@@ -69,7 +69,7 @@ proof fn counts_grow_alike(before: Ledger, after: Ledger, welds: [Text], rejecte
   }
 }
 
-proof fn chain_stays(before: Ledger, after: Ledger, roster: Roster, weld: Str, most: Int) {
+pub proof fn chain_stays(before: Ledger, after: Ledger, roster: Roster, weld: Str, most: Int) {
   require keeps(before, after), before.is_chosen(weld)
   claim chain_length(after, roster, weld, most) == chain_length(before, roster, weld, most)
   decreases most
@@ -177,4 +177,10 @@ pub proof fn turns_join(first: Ledger, before: Ledger, after: Ledger, roster: Ro
 pub proof fn choices_join(first: Ledger, before: Ledger, after: Ledger) {
   require only_chooses(first, before), only_chooses(before, after)
   claim only_chooses(first, after)
+}
+
+pub proof fn causes_join(first: Ledger, before: Ledger, after: Ledger, rejected: Str) {
+  require keeps(before, after), draws_after(first, before, rejected)
+  require identical(before, after) or draws_after(before, after, rejected)
+  claim draws_after(first, after, rejected)
 }

@@ -1,4 +1,5 @@
-// Lemmas that say that a plan that's read back can stand in for the one that was saved.
+// Lemmas that say that a plan that's read back can stand in for the one that was saved, and that
+// paying debts keeps a plan's other rules.
 
 part of welds
 
@@ -30,4 +31,17 @@ proof fn roster_copy_is_identical(got: Roster, roster: Roster) {
   }
 
   prove every at in 0..roster.groups.size { identical(got.groups[at], roster.groups[at]) }
+}
+
+// Paying debts undoes nothing that the other draws achieved.
+proof fn paying_keeps_rules(before: Plan, after: Plan) {
+  require identical(after.rosters, before.rosters)
+  require debts.only_draws(before.ledger, after.ledger, after.rosters)
+  claim if before.is_sampled() { after.is_sampled() }
+  claim if before.is_widened() { after.is_widened() }
+  claim if before.is_in_turn() { after.is_in_turn() }
+
+  draws.all_stay_sampled(before.ledger, after.ledger)
+  draws.all_stay_widened(before.ledger, after.ledger)
+  draws.all_stay_in_turn(before.ledger, after.ledger)
 }
