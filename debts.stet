@@ -95,12 +95,6 @@ pub fn settle_rejection(
   }
 
   for at, lot in widened {
-    invariant are_known(ledger, rosters, debts)
-    invariant every debt in old debts { debts.has(debt) }
-    invariant every debt in debts {
-      (old debts).has(debt) or (is_called_for(ledger, rosters, debt) and debt.rejected == rejected)
-    }
-
     invariant every debt: Debt {
       if is_short(ledger, rosters, debt)
           and debt.rejected == rejected
@@ -415,9 +409,7 @@ fn recount(
     }
   }
 
-  for at, edit debt in debts {
-    invariant are_recounted(ledger, rosters, old debts, debts, rejected, at)
-
+  for edit debt in debts {
     if rejected.has(debt.rejected) { debt.size = debt.lacking(ledger, rosters) }
   }
 

@@ -6,7 +6,6 @@ proof fn draws_join(first: Ledger, before: Ledger, after: Ledger, rosters: Map<T
   require only_draws(first, before, rosters), only_draws(before, after, rosters)
   claim only_draws(first, after, rosters)
 
-  draws.choices_join(first, before, after)
   draws.all_stay_in_turn(before, after)
 }
 
@@ -110,8 +109,6 @@ proof fn paid_grows(
 
   claim paid(before, earlier, debt) <= paid(after, rosters, debt)
 
-  paid_is_a_count(before, earlier, debt)
-  paid_is_a_count(after, rosters, debt)
   count_within(
     before.histories.keys(),
     weld => pays(before, earlier, debt, weld),
@@ -137,7 +134,6 @@ proof fn each_draw_pays(
   claim paid(after, rosters, debt) - paid(before, rosters, debt)
     == after.histories.size - before.histories.size
 
-  paid_is_a_count(before, rosters, debt)
   paid_is_a_count(after, rosters, debt)
 
   // The welds that don't pay it are the same.
@@ -230,7 +226,6 @@ proof fn all_stay_paid_from(
     if is_paid_from(before, rosters, debt, from) { is_paid_from(after, rosters, debt, from) }
   } by {
     debt_stays(before, after, rosters, debt)
-    none_becomes_unchosen(before, after)
   }
 }
 
@@ -293,8 +288,6 @@ proof fn recount_settles(
     prove every at in 0..was.size {
       if paid(ledger, rosters, was[at]) < was[at].asked { kept.has(recounted[at]) }
     }
-
-    prove are_tracked(ledger, rosters, kept)
   }
 }
 
@@ -354,11 +347,6 @@ pub proof fn verdict_is_recorded(
     are_settled(after, rosters, debts)
   }
 
-  prove every rejected: Text { not is_drawn_for(before, after, rejected) }
-  prove every other: Text {
-    other == weld or after.was_rejected(other) == before.was_rejected(other)
-  }
-
   all_stay(before, after, rosters)
 }
 
@@ -374,7 +362,6 @@ pub proof fn rejection_is_widened(
     await_rejection(after, rosters, debts, rejected)
   }
 
-  prove every other: Text { other == rejected or not is_drawn_for(before, after, other) }
   prove every weld: Text { after.was_rejected(weld) == before.was_rejected(weld) }
 
   all_stay(before, after, rosters)
@@ -418,8 +405,6 @@ proof fn rejection_is_paid(
         and is_paid_out(after, rosters, debt, :later)
     }
   }
-
-  prove every other: Text { other == rejected or not is_drawn_for(before, after, other) }
 
   if await_payment(before, rosters, debts, rejected, side) {
     stay_tracked(before, after, rosters, debts)
@@ -549,11 +534,6 @@ pub proof fn lot_is_added(
 
   claim if are_settled(before, earlier, debts) { await_lot(after, rosters, debts) }
 
-  prove every weld, _ in after.histories {
-    before.is_chosen(weld) or draws.is_in_turn(after, roster, weld)
-  }
-
-  prove draws_within(before, after, roster)
   if are_settled(before, earlier, debts) {
     prove every debt in debts {
       is_called_for(after, rosters, debt) and awaits_newest(after, rosters, debt)
