@@ -124,6 +124,15 @@ export fn Plan.add_lot(edit self, lot: Lot) fails BadLot {
   proof draws.all_stay_sampled(old @ledger, @ledger)
   proof draws.all_stay_sampled(sampled, @ledger)
   proof draws.all_stay_in_turn(old @ledger, @ledger)
+
+  // These keep the proof about steps quick: no weld is newly rejected, so the other lots owe no
+  // more.
+  prove every weld: Text {
+    @ledger.was_rejected(weld) == (old @ledger).was_rejected(weld)
+  }
+
+  prove if (old self).is_widened() { @is_widened() }
+
   @rosters[lot.name] = roster
 
   // These keep the proof about turns quick: the lot has only drawn, and drew in turn.
@@ -139,6 +148,7 @@ export fn Plan.add_lot(edit self, lot: Lot) fails BadLot {
     if (old self).has_weld(weld) { @has_weld(weld) }
   }
 
+  // The rules hold before any debt is paid, and paying keeps them.
   spec unpaid = self
   prove ledger.only_chooses(old @ledger, @ledger)
   prove if (old self).is_sampled() { @is_sampled() }
