@@ -263,3 +263,14 @@ test "a plan that was saved before there were debts can pay a look back" {
 
   expect plan.debts().is_empty() and plan.accepted_lots() == ["KP-01"]
 }
+
+// The first build with debts saved this, when D3 had paid half of D2's. Never save it again.
+const half_paid_plan: [u8] = embed "golden/carried.plan"
+
+test "a saved debt and a saved carried weld go on as they would have" {
+  var plan = Plan.resume(half_paid_plan)
+  expect plan.owing() == ["1: D2, Ann, step 1 after W5"]
+
+  for lot in days() { plan.add_lot(marked(lot)) }
+  expect plan.save() == plan_paid_up().save()
+}
