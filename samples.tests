@@ -34,7 +34,10 @@ pub fn forty_welds(quotas: [Quota], steps: [Step]) -> Lot {
 // These are the rules of hosts/c/records.c.
 pub fn lot_of(name: Str, welds: [Text], welders: [Work], procedures: [Work]) -> Lot {
   rules = Rules {
-    quotas: [percent(:welder, 10), Quota { scope: :procedure, examine: 0, out_of: 1, minimum: 1 }],
+    quotas: [
+      Quota { scope: :welder, examine: 1, out_of: 10 },
+      Quota { scope: :procedure, examine: 0, out_of: 1, minimum: 1 },
+    ],
     steps: [more(:welder, 2), more(:welder, 2), Step { scope: :welder, extent: :all }],
   }
 
