@@ -1,23 +1,27 @@
 # Notes
 
 ## Open questions about the spec
-- **Should a debt be paid by a weld that a later lot takes for its own quota?** Here it isn't, since only welds that were drawn for the rejection count. So if each of a welder's lots has just one of their welds, the quotas take them all, and the debt stays listed although all of their work is examined.
+- **What if an unreachable weld also counted for another welder, procedure or lot?** Its stand-in comes from one group only, so the others would get by on less than rules 2, 3 and 13 ask. Here the same call draws what they lack, so a replacement may choose more than one weld. If a lot's quota can't be met at all without the weld, the replacement is refused, even though its own group has a stand-in.
+- **What if a new lot can't meet a quota without a weld that's already unreachable?** Here the lot is refused, and the weld is named. If it were taken, it would either break rule 2 or be held for good, since that weld's result is refused.
 
 ## Rules that must always hold
 1. A lot is never accepted while an examination of one of its welds is pending, or has failed without a passed repair.
-2. No lot gets by on a smaller sample than its quotas ask for, and a shared weld in its sample is examined once and counts toward each of them. A weld that was found outside the sample, or carried, counts toward no quota, even in a later lot, so it never makes a lot's own sample smaller.
+2. No lot gets by on a smaller sample than its quotas ask for, and a shared weld in its sample is examined once and counts toward each of them. A weld that was found outside the sample, carried or unreachable counts toward no quota, even in a later lot, so it never makes a lot's own sample smaller.
 3. Every defect in a weld as made widens the sample as the project's steps say, however it was found, on top of the quotas, until the related work runs out.
 4. A repair never erases the original rejection, and never counts as a new sample.
 5. A weld that was chosen stays chosen, for the same reason. Resuming never redraws it.
-6. The same seed, lots, results, findings and look backs, given in the same order, choose the same welds.
+6. The same seed, lots, results, findings, look backs and replacements, given in the same order, choose the same welds.
 7. A call that's refused changes nothing.
-8. A lot, a result or a finding that was taken changes nothing if it's sent again.
+8. A lot, a result, a finding or a replacement that was taken changes nothing if it's sent again.
 9. Each build goes on from the plans that earlier builds saved.
 10. The records program tells nobody of a choice until it's stored.
 11. After a finding, no lot that has the weld is accepted until that attempt's defect has a passed repair.
 12. A finding erases no verdict and no choice. Only a finding overrules a pass, and nothing overrules a rejection.
 13. Every weld that a marked step asks for has been drawn or is listed as a debt, and no debt stays open while a later lot has an unchosen weld that would pay it.
 14. A project with no marked step has no debt and no carried weld, and gets the answers that it did before steps could carry. A plan that was saved before then can pay a look back.
+15. An unreachable weld stays on record, and is never shown as passed as made.
+16. Every unreachable weld has a stand-in, which the seed picks, never the caller.
+17. A project that replaces nothing gets the answers that it did before welds could be replaced. A weld can be replaced in a plan that was saved before then.
 
 ## Other rules that a user would notice
 - A plan covers one method of examination. A project that samples by radiography and by ultrasound keeps two plans.
@@ -35,21 +39,28 @@
 - The last escalation step repeats. If it's "all of the welder's work", a rejected weld that two welders share brings in all of the second welder's work too.
 - Unless a step is marked to carry, related work stays inside the lot. So if a welder has only the rejected weld in a lot, an unmarked step for welders examines nothing more, however much of their work is in other lots.
 - Only a step that asks for so many more, by welder or by procedure, may be marked. The mark is part of a lot's rules, so it can't be put on or taken off a lot that was added. The lines below say "welder", and hold for a procedure too.
-- When a marked step runs out of a welder's work in its lot, that lot has a debt for that welder and rejection. Its size is the step's number, less that welder's welds, in any lots, that were drawn for this rejection. A weld is a welder's if any lot lists it under them.
+- When a marked step runs out of a welder's work in its lot, that lot has a debt for that welder and rejection. Its size is the step's number, less that welder's welds, in any lots, that were drawn for this rejection and aren't unreachable. A weld is a welder's if any lot lists it under them.
 - A shared weld pays each of its welders' debts for one rejection, but never two rejections'. If two lots owe for one welder and rejection, both debts are listed, and a weld pays both.
 - A debt is paid from the welder's unchosen welds in the lots that were added after the owing lot, whatever their rules, lot by lot, and in the usual order within each. A lot pays only from its own list of that welder's work, so one that lists no work pays nothing.
 - A call makes its other draws first, and then pays debts, oldest first. Debts that arise in one call are in the order in which their steps were taken.
+- A weld that a later lot takes for itself pays no debt. So a debt can stay listed although all of that welder's work is examined.
 - A debt holds no lot. A weld that's drawn for one is carried, and holds every lot that has it.
 - If a carried weld is rejected as made, each lot that has it takes the step after the one that drew it, or else its own last step. Further rejections count on from there, in the lots that have the carried weld.
 - A look back pays one rejected weld's open debts, oldest first, from the lots that were added before the owing lot, newest lot first. What's still lacking stays a debt. It's refused unless the weld's attempt 0 stands rejected, and with nothing to draw, it's taken and changes nothing.
 - A look back pays only the debts that are open when it's made. If a later lot has the same rejected weld and runs up a debt of its own, another look back may draw more.
+- A chosen weld that has no verdict may be replaced. It's marked unreachable and keeps its reason, but its examination is no longer owed, and a result for it is refused. The mark can't be taken off.
+- Its stand-in is the first unchosen weld, in the usual order, of the lot and group that its reason names. The stand-in has the same reason, names the weld that it replaces, and is treated like any weld that was chosen for that reason. It may be replaced in its turn.
+- A replacement is refused if the weld isn't chosen, if it has a verdict, if that group has no unchosen weld, or if some lot would have too few welds left for a quota.
+- An unreachable weld counts toward no quota, step or debt. After its stand-in, each lot that has it draws what its quotas now lack, oldest lot first. If it was drawn for a rejection, that rejection's steps and debts are then made up. These further welds have ordinary reasons, and name no weld that they replace.
+- A replacement can make a debt larger, and it keeps its place. If it opens a debt, even one that had been paid, that's the newest, and earlier lots pay it only by another look back.
+- A finding for an unreachable weld is taken as for any chosen weld. It keeps its mark and its stand-in, and its repair is examined as usual. From then on it counts as a weld that was found outside the sample does, and the result that rejects its attempt 0 is on record, so it's taken and changes nothing.
 - A refusal leaves no trace, so what was refused may be taken if it's sent again later. A caller that replays its log should leave it out.
 - A rejection's extra welds come on top of the quotas of any lot that has the rejected weld, and count toward other lots' quotas.
 - A hand-picked lot's welds count toward overlapping quotas. Add two good welds as lots of one weld each and pass them, and the example's KP-01 is accepted as soon as it's added, with nothing drawn at random.
 - An accepted lot is held again if one of its welds gets a finding or is chosen later, until that weld is cleared.
 - An out-of-date or forged plan is the caller's to prevent.
 - Each lot's lists of work stand alone, so two lots that name different welders for one weld are both taken.
-- A lot that's already in a plan keeps the sample that it was given, even if an earlier build counted its extra welds toward its quotas. To draw what it lacks, add it again under another name.
+- A lot that's already in a plan keeps the sample that it was given, even if an earlier build counted its extra welds toward its quotas. It draws what it lacks if one of its welds is replaced, or if you add it again under another name.
 - A lot needs at least one weld, one quota and one step, and each quota and step has to ask for something.
 - If a rule looks at welders or procedures, every weld in the lot has to be listed under one.
 - A weld that's twice in a lot is refused, as is a welder or a procedure with two lists. A weld that's twice in one list of work counts once.
