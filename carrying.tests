@@ -2,30 +2,8 @@
 
 import ./lots { Lot, Work }
 import ./rules { Step }
-import ./samples { lot_by, lot_of, more, numbered }
+import ./samples { anns, days, lot_by, marked, more, numbered, plan_of, shared }
 import ./welds { Plan }
-
-// Marks the first two steps, as `records lots PLAN REGISTER carry` does.
-fn marked(take lot: Lot) -> Lot {
-  for edit step in lot.rules.steps[..2] { step.carries = true }
-  lot
-}
-
-fn anns(name: Str, first: u16, last: u16) -> Lot { lot_by("Ann", name, numbered(first, last)) }
-
-fn shared(name: Str, welds: [Text], welders: [Work]) -> Lot {
-  lot_of(name, welds, welders, [Work { name: "WPS-1", welds }])
-}
-
-fn days() -> List<Lot> {
-  [anns("D1", 1, 4), anns("D2", 5, 5), anns("D3", 6, 7), anns("D4", 8, 13)]
-}
-
-fn plan_of(lots: [Lot]) -> Plan {
-  var plan = Plan.new(7)
-  for lot in lots { plan.add_lot(lot) }
-  plan
-}
 
 fn Plan.chosen(self) -> List<Text> { @choices().map(choice => choice.weld) }
 

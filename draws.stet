@@ -276,6 +276,19 @@ pub fn carry(
   drawn
 }
 
+// Returns the first unchosen weld of the lot's group that a reason names.
+pub fn next_for(ledger: Ledger, roster: Roster, reason: Reason) -> Text? {
+  for group in roster.groups {
+    if group.scope != reason.scope or group.name != reason.group { continue }
+
+    for weld in group.welds {
+      if not ledger.is_chosen(weld) { return weld }
+    }
+  }
+
+  none
+}
+
 // The lot lists the weld under this welder or procedure.
 pub spec fn lists(roster: Roster, scope: Scope, name: Str, weld: Str) -> Bool {
   any group in roster.groups {

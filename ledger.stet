@@ -37,11 +37,22 @@ pub data Escalation { rejected: Text, step: Size, carried_from: Text? = none }
 pub data Reason { lot: Text, scope: Scope, group: Text, escalation: Escalation? = none }
 
 // `verdicts` begins with the original examination, which is followed by one for each repair. A weld
-// with no `reason` wasn't drawn, but was found outside the sample.
-pub data History { reason: Reason?, verdicts: List<Outcome> = [] }
+// with no `reason` wasn't drawn, but was found outside the sample. One that has a `stand_in` is
+// unreachable, and that stand-in was chosen `in_place_of` it.
+pub data History {
+  reason: Reason?,
+  verdicts: List<Outcome> = [],
+  stand_in: Text? = none,
+  in_place_of: Text? = none,
+}
 
 // Why a result can't be recorded. `out_of_turn` holds the attempt that's awaited.
-pub type BadResult = not_chosen | contradicts_record | already_passed | out_of_turn(Size)
+pub type BadResult =
+  | not_chosen
+  | contradicts_record
+  | already_passed
+  | out_of_turn(Size)
+  | unreachable
 
 BadResult is Shown {
   fn text(self) -> Text {
@@ -50,6 +61,7 @@ BadResult is Shown {
       :contradicts_record => "that attempt already has a different verdict"
       :already_passed => "that weld has already passed"
       :out_of_turn(awaited) => "attempt {awaited} has to come first"
+      :unreachable => "that weld is unreachable, and has been replaced"
     }
   }
 }
@@ -62,6 +74,19 @@ BadFinding is Shown {
     match self {
       :in_no_lot => "that weld isn't in any lot"
       :not_come_up => "that attempt hasn't come up"
+    }
+  }
+}
+
+// Why a weld can't be replaced.
+pub type BadReplacement = not_chosen | has_verdict | no_stand_in
+
+BadReplacement is Shown {
+  fn text(self) -> Text {
+    match self {
+      :not_chosen => "that weld wasn't chosen"
+      :has_verdict => "that weld already has a verdict"
+      :no_stand_in => "the group that it was drawn from has no unchosen weld"
     }
   }
 }
@@ -81,16 +106,33 @@ pub type Ledger { pub readonly histories: Map<Text, History> }
   claim every _, history in @histories {
     every at in 1..history.verdicts.size { history.verdicts[at - 1] != :passed }
   }
+
+  // An unreachable weld's stand-in is another chosen weld, which names it and has its reason.
+  claim every weld, history in @histories {
+    if history.stand_in is some(stand_in) {
+      stand_in != weld
+        and @histories.get(stand_in) is some(other)
+        and other.in_place_of == weld
+        and other.reason == history.reason
+    }
+  }
+
+  // An unreachable weld has never passed as made.
+  claim every _, history in @histories {
+    if history.stand_in is not none { history.verdicts.first() is none | some(:rejected) }
+  }
   claim every method { keeps(old self, self) }
 
 pub Ledger is Bytes
 
-// No choice is dropped or given another reason, and no verdict is erased. The only change to one
-// is that a pass may be overruled.
+// No choice is dropped or given another reason or stand-in, and no verdict is erased. The only
+// change to one is that a pass may be overruled.
 pub spec fn keeps(before: Ledger, after: Ledger) -> Bool {
   every weld, was in before.histories {
     after.histories.get(weld) is some(now)
       and now.reason == was.reason
+      and now.in_place_of == was.in_place_of
+      and (was.stand_in is none or now.stand_in == was.stand_in)
       and was.verdicts.size <= now.verdicts.size
       and every at in 0..was.verdicts.size {
         now.verdicts[at] == was.verdicts[at]
@@ -110,9 +152,13 @@ pub spec fn Ledger.verdicts(self, weld: Str) -> [Outcome] {
   if @histories.get(weld) is some(history) { history.verdicts } else { [] }
 }
 
-// The weld was chosen and hasn't passed, and this attempt is the next.
+// The weld was chosen and hasn't passed, and this attempt is the next. An unreachable weld owes
+// only its repairs.
 pub spec fn Ledger.is_owed(self, weld: Str, attempt: Int) -> Bool {
-  @histories.has(weld) and @verdicts(weld).last() != :passed and attempt == @verdicts(weld).size
+  @histories.has(weld)
+    and @verdicts(weld).last() != :passed
+    and attempt == @verdicts(weld).size
+    and (attempt > 0 or not @is_unreachable(weld))
 }
 
 // The attempt has had this verdict. One whose pass was overruled has had both.
@@ -145,13 +191,14 @@ pub spec fn BadResult.is_true_of(self, ledger: Ledger, weld: Str, attempt: Int) 
     :contradicts_record => attempt < ledger.verdicts(weld).size
     :already_passed => ledger.verdicts(weld).last() == :passed
     :out_of_turn(awaited) => awaited < attempt and ledger.is_owed(weld, awaited)
+    :unreachable => ledger.is_unreachable(weld)
   }
 }
 
 pub fn Ledger.new() -> Ledger { Ledger { histories: Map() } }
 
 pub fn Ledger.is_chosen(self, weld: Str) -> Bool {
-  // The rules about quotas and steps are stated with this and the next four, so each has a claim.
+  // The rules about quotas and steps are stated with this and the next five, so each has a claim.
   claim result == any chosen, _ in @histories { chosen == weld }
 
   @histories.has(weld)
@@ -191,18 +238,40 @@ pub fn Ledger.carried_at(self, weld: Str) -> Size? {
   if escalation.carried_from is none { none } else { escalation.step }
 }
 
-// Says whether the weld is waiting for its original examination, or for that of a repair.
-pub fn Ledger.is_outstanding(self, weld: Str) -> Bool {
-  @histories.get(weld) is some(history) and not history.is_cleared()
+// Says whether the weld was replaced, even if it has been uncovered since.
+pub fn Ledger.is_unreachable(self, weld: Str) -> Bool {
+  claim result == (@histories.get(weld)?.stand_in is not none)
+
+  @histories.get(weld) is some(history) and history.stand_in is not none
 }
 
-pub fn History.is_cleared(self) -> Bool { @verdicts.last() == :passed }
+// Says whether the weld is waiting for its original examination, or for that of a repair.
+pub fn Ledger.is_outstanding(self, weld: Str) -> Bool {
+  @histories.get(weld) is some(history) and history.is_outstanding()
+}
+
+pub fn History.is_outstanding(self) -> Bool { not @is_cleared() and not @is_waived() }
+
+fn History.is_cleared(self) -> Bool { @verdicts.last() == :passed }
+
+// An unreachable weld goes unexamined, unless a finding comes for it.
+fn History.is_waived(self) -> Bool { @stand_in is not none and @verdicts.is_empty() }
 
 pub fn Ledger.choose(edit self, weld: Str, reason: Reason) {
   proved require not @is_chosen(weld)
   proved require if reason.escalation is some(escalation) { @was_rejected(escalation.rejected) }
 
   @histories[weld] = History { reason }
+}
+
+// Marks a weld as unreachable, and chooses its stand-in for the same reason.
+pub fn Ledger.replace(edit self, weld: Str, stand_in: Str) {
+  proved require @is_owed(weld, 0) and not @is_chosen(stand_in)
+
+  edit history = @histories[weld]
+  history.stand_in = stand_in
+  reason = history.reason
+  @histories[stand_in] = History { reason, in_place_of: weld }
 }
 
 // Records the verdict of attempt 0, the original examination, or of attempt n, the nth repair.
@@ -230,6 +299,7 @@ pub fn Ledger.record(edit self, weld: Str, attempt: u32, verdict: Verdict) -> Bo
   }
 
   if history.is_cleared() { fail :already_passed }
+  if history.is_waived() { fail :unreachable }
   if attempt > history.verdicts.size { fail :out_of_turn(history.verdicts.size) }
   history.verdicts.push(verdict.outcome())
   true

@@ -2,6 +2,7 @@
 
 import ./lots { Lot, Work }
 import ./rules { Quota, Rules, Scope, Step }
+import ./welds { Plan }
 
 // Returns the names from W{first} to W{last}.
 pub fn numbered(first: u16, last: u16) -> List<Text> {
@@ -46,4 +47,26 @@ pub fn lot_of(name: Str, welds: [Text], welders: [Work], procedures: [Work]) -> 
 
 pub fn lot_by(welder: Str, name: Str, welds: [Text]) -> Lot {
   lot_of(name, welds, [Work { name: welder, welds }], [Work { name: "WPS-1", welds }])
+}
+
+// Marks the first two steps, as `records lots PLAN REGISTER carry` does.
+pub fn marked(take lot: Lot) -> Lot {
+  for edit step in lot.rules.steps[..2] { step.carries = true }
+  lot
+}
+
+pub fn anns(name: Str, first: u16, last: u16) -> Lot { lot_by("Ann", name, numbered(first, last)) }
+
+pub fn shared(name: Str, welds: [Text], welders: [Work]) -> Lot {
+  lot_of(name, welds, welders, [Work { name: "WPS-1", welds }])
+}
+
+pub fn days() -> List<Lot> {
+  [anns("D1", 1, 4), anns("D2", 5, 5), anns("D3", 6, 7), anns("D4", 8, 13)]
+}
+
+pub fn plan_of(lots: [Lot]) -> Plan {
+  var plan = Plan.new(7)
+  for lot in lots { plan.add_lot(lot) }
+  plan
 }

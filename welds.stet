@@ -8,7 +8,7 @@ import bytes { Bytes }
 import sha256
 import ./debts { BadLookBack, Debt }
 import ./draws
-import ./ledger { BadFinding, BadResult, Ledger, Outcome, Reason, Verdict }
+import ./ledger { BadFinding, BadReplacement, BadResult, Ledger, Outcome, Reason, Verdict }
 import ./lots { BadLot, Lot, Roster }
 
 // The inspection of one project, by one method of examination.
@@ -43,8 +43,16 @@ Plan is Bytes { is_saved = true }
 
 // A weld that was chosen, and why. `verdicts` begins with the original examination, which is
 // followed by one for each repair. A weld that `is_found` was found outside the sample. No lot drew
-// it, so its `reason` is blank.
-pub data Choice { weld: Text, reason: Reason, verdicts: List<Outcome>, is_found: Bool = false }
+// it, so its `reason` is blank. One that `is_unreachable` was replaced. Its stand-in has the same
+// `reason`, and was chosen `in_place_of` it.
+pub data Choice {
+  weld: Text,
+  reason: Reason,
+  verdicts: List<Outcome>,
+  is_found: Bool = false,
+  is_unreachable: Bool = false,
+  in_place_of: Text? = none,
+}
 
 const blank_reason = Reason { lot: "", scope: :lot, group: "" }
 
@@ -348,6 +356,20 @@ export fn Plan.look_back(edit self, weld: Str) fails BadLookBack {
   proof paying_keeps_rules(old self, self)
 }
 
+// Marks a chosen weld that has no verdict as unreachable, so that its examination is no longer
+// owed. Its stand-in is the first unchosen weld of the lot and group that its reason names.
+// Replacing the same weld again changes nothing.
+export fn Plan.replace(edit self, weld: Str) fails BadReplacement {
+  history = @ledger.histories.get(weld) else fail :not_chosen
+  if history.stand_in is not none { return }
+  if not history.verdicts.is_empty() { fail :has_verdict }
+
+  reason = history.reason else panic("a weld that has no verdict was drawn")
+  named = @rosters.get(reason.lot) else panic("a reason's lot is in the plan")
+  stand_in = draws.next_for(@ledger, named, reason) else fail :no_stand_in
+  @ledger.replace(weld, stand_in)
+}
+
 // Lists every chosen weld, in the order that they were chosen.
 export fn Plan.choices(self) -> List<Choice> {
   claim result.size == @ledger.histories.size
@@ -357,12 +379,18 @@ export fn Plan.choices(self) -> List<Choice> {
       reason: history.reason else blank_reason,
       verdicts: history.verdicts,
       is_found: not @ledger.was_drawn(weld),
+      is_unreachable: @ledger.is_unreachable(weld),
+      in_place_of: history.in_place_of,
     })
   }
 
-  @ledger.histories.map((weld, history) => {
-    reason = history.reason else blank_reason
-    Choice { weld, reason, verdicts: history.verdicts, is_found: history.reason is none }
+  @ledger.histories.map((weld, history) => Choice {
+    weld,
+    reason: history.reason else blank_reason,
+    verdicts: history.verdicts,
+    is_found: history.reason is none,
+    is_unreachable: history.stand_in is not none,
+    in_place_of: history.in_place_of,
   })
 }
 
@@ -376,7 +404,7 @@ export fn Plan.outstanding(self) -> List<Examination> {
       owed.has(each) == (@is_owed(each.weld, each.attempt) and not _rest.has(each.weld))
     }
 
-    if not history.is_cleared() {
+    if history.is_outstanding() {
       owed.push(Examination { weld, attempt: history.verdicts.size })
     }
   }
@@ -387,8 +415,9 @@ export fn Plan.outstanding(self) -> List<Examination> {
 // Lists the open debts, oldest first. A debt holds no lot.
 export fn Plan.debts(self) -> List<Debt> { @open_debts }
 
-// Lists the lots in which every chosen weld has passed, as made or after a repair, in the order
-// that the lots were added. A lot leaves the list if an overlapping one draws another of its welds.
+// Lists the lots in which every chosen weld has passed, as made or after a repair, or else is
+// unreachable and has no finding. They're in the order that they were added. A lot leaves the list
+// if an overlapping one draws another of its welds.
 export fn Plan.accepted_lots(self) -> List<Text> {
   claim every name: Text {
     result.has(name) == (@rosters.get(name) is some(roster) and @has_cleared(roster))
@@ -455,6 +484,9 @@ export fn finding_problem(problem: BadFinding) -> Text { "{problem}" }
 export fn look_back_problem(problem: BadLookBack) -> Text { "{problem}" }
 
 // Says in English what's wrong.
+export fn replacement_problem(problem: BadReplacement) -> Text { "{problem}" }
+
+// Says in English what's wrong.
 export fn save_problem(problem: BadSave) -> Text { "{problem}" }
 
 spec fn Plan.verdicts(self, weld: Str) -> [Outcome] { @ledger.verdicts(weld) }
@@ -472,7 +504,10 @@ spec fn Plan.has_taken(self, lot: Lot) -> Bool {
 
 spec fn Plan.has_cleared(self, roster: Roster) -> Bool {
   every weld in roster.welds {
-    if @ledger.is_chosen(weld) { @verdicts(weld).last() == :passed }
+    if @ledger.is_chosen(weld) {
+      @verdicts(weld).last() == :passed
+        or (@ledger.is_unreachable(weld) and @verdicts(weld).size == 0)
+    }
   }
 }
 

@@ -1,0 +1,126 @@
+// A chosen weld that can't be reached.
+
+import ./samples { days, marked, plan_of }
+import ./welds { Plan }
+
+// Says why each weld after the first `known` was chosen. Steps are counted from 1, as in the
+// report.
+fn Plan.reasons(self, known: Size = 0) -> List<Text> {
+  @choices()[known..].map(choice => {
+    var line = "{choice.weld}: {choice.reason.lot}, {choice.reason.group}"
+    if choice.reason.escalation is some(escalation) {
+      line.add(", step {escalation.step + 1} after {escalation.rejected}")
+      if escalation.carried_from is some(lot) { line.add(", from {lot}") }
+    } else {
+      line.add(", quota")
+    }
+
+    if choice.in_place_of is some(weld) { line.add(", for {weld}") }
+    if choice.is_unreachable { line.add("; unreachable") }
+    line
+  })
+}
+
+fn Plan.owed(self) -> List<Text> { @outstanding().map(owed => "{owed.weld} {owed.attempt}") }
+
+fn plan_with_w4_buried() -> Plan {
+  var plan = plan_of(days()[..1])
+  plan.replace("W4")
+  plan
+}
+
+test "a stand-in is examined in place of an unreachable weld" {
+  var plan = Plan.resume(plan_with_w4_buried().save())
+  expect plan.reasons() == ["W4: D1, Ann, quota; unreachable", "W2: D1, Ann, quota, for W4"]
+  expect plan.owed() == ["W2 0"] and plan.accepted_lots().is_empty()
+
+  plan.record("W2", 0, :passed)
+  expect plan.owed().is_empty() and plan.accepted_lots() == ["D1"]
+  expect plan.choices()[0].verdicts.is_empty()
+}
+
+test "a stand-in may be replaced in its turn, until the group runs out" {
+  var plan = plan_with_w4_buried()
+  for weld in ["W2", "W3"] { plan.replace(weld) }
+  expect plan.reasons(1) == [
+    "W2: D1, Ann, quota, for W4; unreachable",
+    "W3: D1, Ann, quota, for W2; unreachable",
+    "W1: D1, Ann, quota, for W3",
+  ]
+
+  saved = plan.save()
+  expect plan.replace("W1") fails :no_stand_in
+  plan.replace("W4")
+  expect plan.owed() == ["W1 0"] and plan.save() == saved
+}
+
+test "only a chosen weld with no verdict is replaced, and then it takes no result" {
+  var plan = plan_with_w4_buried()
+  plan.record("W2", 0, :passed)
+
+  saved = plan.save()
+  expect plan.replace("W2") fails :has_verdict
+  expect plan.replace(each("W1", "W99")) fails :not_chosen
+  expect plan.record("W4", each(0, 1), each(:passed, :rejected)) fails :unreachable
+  expect plan.record_finding("W4", 1) fails :not_come_up
+  expect plan.save() == saved
+}
+
+test "an extra weld's stand-in takes the step that the weld would have" {
+  var plan = plan_of(days()[3..])
+  plan.record("W9", 0, :rejected)
+  expect plan.owed() == ["W9 1", "W13 0", "W12 0"]
+  expect plan.replace("W9") fails :has_verdict
+
+  plan.replace("W13")
+  expect plan.reasons(3) == ["W10: D4, Ann, step 1 after W9, for W13"]
+
+  plan.record("W10", 0, :rejected)
+  expect plan.reasons(4) == ["W11: D4, Ann, step 2 after W10", "W8: D4, Ann, step 2 after W10"]
+}
+
+test "a carried weld's stand-in is carried too" {
+  var plan = plan_of([days()[1], days()[3]].map(marked))
+  plan.record("W5", 0, :rejected)
+  plan.replace("W13")
+  expect plan.reasons(4) == ["W10: D4, Ann, step 1 after W5, from D2, for W13"]
+  expect plan.debts().is_empty() and plan.owed() == ["W5 1", "W9 0", "W12 0", "W10 0"]
+}
+
+test "a finding for an unreachable weld is followed up as usual, and it keeps its mark" {
+  var plan = plan_with_w4_buried()
+  plan.record("W2", 0, :passed)
+  plan.record_finding("W4", 0)
+  expect plan.reasons() == [
+    "W4: D1, Ann, quota; unreachable",
+    "W2: D1, Ann, quota, for W4",
+    "W3: D1, Ann, step 1 after W4",
+    "W1: D1, Ann, step 1 after W4",
+  ]
+
+  expect plan.choices()[0].verdicts == [:rejected] and plan.owed() == ["W4 1", "W3 0", "W1 0"]
+
+  saved = plan.save()
+  plan.replace("W4")
+  plan.record("W4", 0, :rejected)
+  expect plan.record("W4", 0, :passed) fails :contradicts_record
+  expect plan.save() == saved
+
+  for weld in ["W3", "W1"] { plan.record(weld, 0, :passed) }
+  expect plan.accepted_lots().is_empty()
+  plan.record("W4", 1, :passed)
+  expect plan.accepted_lots() == ["D1"]
+}
+
+// The last build before replacements saved this, with the example's register and no results. Never
+// save it again.
+const earlier_plan: [u8] = embed "golden/sampled.plan"
+
+test "a weld can be replaced in a plan that was saved before there were stand-ins" {
+  var plan = Plan.resume(earlier_plan)
+  plan.replace("W15")
+  expect plan.reasons(3) == ["W14: KP-02, Cy, quota, for W15"]
+
+  plan.record("W14", 0, :passed)
+  expect plan.accepted_lots() == ["KP-02"]
+}
