@@ -2,7 +2,7 @@
 
 ## Open questions about the spec
 - **What if an unreachable weld also counted for another welder, procedure or lot?** Its stand-in comes from one group only, so the others would get by on less than rules 2, 3 and 13 ask. Here the same call draws what they lack, so a replacement may choose more than one weld. If a lot's quota can't be met at all without the weld, the replacement is refused, even though its own group has a stand-in.
-- **What if a new lot can't meet a quota without a weld that's already unreachable?** Here the lot is refused, and the weld is named. If it were taken, it would either break rule 2 or be held for good, since that weld's result is refused.
+- **What if a new lot can't meet a quota without a weld that's already unreachable?** Here the lot is refused. If it were taken, it would either break rule 2 or be held for good, since that weld's result is refused.
 
 ## Rules that must always hold
 1. A lot is never accepted while an examination of one of its welds is pending, or has failed without a passed repair.
@@ -63,6 +63,7 @@
 - A lot that's already in a plan keeps the sample that it was given, even if an earlier build counted its extra welds toward its quotas. It draws what it lacks if one of its welds is replaced, or if you add it again under another name.
 - A lot needs at least one weld, one quota and one step, and each quota and step has to ask for something.
 - If a rule looks at welders or procedures, every weld in the lot has to be listed under one.
+- A new lot is refused if its quotas can't be met without unreachable welds that have no finding.
 - A weld that's twice in a lot is refused, as is a welder or a procedure with two lists. A weld that's twice in one list of work counts once.
 - A weld has one reason, which is the first that it was chosen for, however many quotas it then counts toward.
 - Which rejection gets which extra welds depends on the order in which results arrive.

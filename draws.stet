@@ -8,8 +8,8 @@ import ./rules { Extent, Quota, Scope, Step }
 
 // Chooses what the lot's quotas still lack. A weld that's already drawn counts toward every quota
 // that covers it, whichever lot or group it was drawn for, unless it was drawn after a rejection in
-// this lot. Then it counts toward that rejection's step. One that was found or carried
-// counts toward no quota.
+// this lot. Then it counts toward that rejection's step. One that was found or carried, or is
+// unreachable, counts toward no quota.
 pub fn meet_quotas(edit ledger: Ledger, roster: Roster) {
   claim only_chooses(old ledger, ledger)
   claim is_sampled(ledger, roster)
@@ -32,13 +32,7 @@ fn sample_group(edit ledger: Ledger, roster: Roster, group: Group, reason: Reaso
   claim meets_quotas(ledger, roster, group)
   claim draws_from(old ledger, ledger, group, reason)
 
-  var needed = 0
-  for quota in roster.rules.quotas {
-    if quota.scope == group.scope { needed = max(needed, quota.sample_size(group.welds.size)) }
-  }
-
-  prove meets_all(roster.rules.quotas, group, needed)
-
+  needed = needed_in(roster, group)
   counted = group.welds.count(weld => is_in_sample(ledger, roster, weld))
   draw(edit ledger, group, needed - counted, reason)
   proof sample_grows_alike(old ledger, ledger, roster, group.welds.keys())
@@ -48,8 +42,28 @@ fn sample_group(edit ledger: Ledger, roster: Roster, group: Group, reason: Reaso
   prove meets_all(roster.rules.quotas, group, chosen_in(ledger, group))
 }
 
+// Returns how many of the group's welds the lot's quotas ask for.
+fn needed_in(roster: Roster, group: Group) -> Size {
+  var needed = 0
+  for quota in roster.rules.quotas {
+    if quota.scope == group.scope { needed = max(needed, quota.sample_size(group.welds.size)) }
+  }
+
+  needed
+}
+
+// Says whether each group has enough welds for its quotas, apart from those that go unexamined and
+// one that's about to be `buried`.
+pub fn can_meet_quotas(ledger: Ledger, roster: Roster, buried: Str? = none) -> Bool {
+  roster.groups.all(group => {
+    left = group.welds.count(weld => not ledger.is_waived(weld) and buried != weld)
+    left >= needed_in(roster, group)
+  })
+}
+
 fn is_in_sample(ledger: Ledger, roster: Roster, weld: Str) -> Bool {
   ledger.was_drawn(weld)
+    and not ledger.is_unreachable(weld)
     and cause_in(ledger, roster, weld) is none
     and ledger.carried_at(weld) is none
 }

@@ -78,8 +78,8 @@ BadFinding is Shown {
   }
 }
 
-// Why a weld can't be replaced.
-pub type BadReplacement = not_chosen | has_verdict | no_stand_in
+// Why a weld can't be replaced. `needed_by` names a lot that has too few other welds for a quota.
+pub type BadReplacement = not_chosen | has_verdict | no_stand_in | needed_by(Text)
 
 BadReplacement is Shown {
   fn text(self) -> Text {
@@ -87,6 +87,7 @@ BadReplacement is Shown {
       :not_chosen => "that weld wasn't chosen"
       :has_verdict => "that weld already has a verdict"
       :no_stand_in => "the group that it was drawn from has no unchosen weld"
+      :needed_by(lot) => "lot {lot} can't meet its quotas without that weld"
     }
   }
 }
@@ -198,7 +199,7 @@ pub spec fn BadResult.is_true_of(self, ledger: Ledger, weld: Str, attempt: Int) 
 pub fn Ledger.new() -> Ledger { Ledger { histories: Map() } }
 
 pub fn Ledger.is_chosen(self, weld: Str) -> Bool {
-  // The rules about quotas and steps are stated with this and the next five, so each has a claim.
+  // The rules about quotas and steps are stated with this and the next six, so each has a claim.
   claim result == any chosen, _ in @histories { chosen == weld }
 
   @histories.has(weld)
@@ -245,6 +246,13 @@ pub fn Ledger.is_unreachable(self, weld: Str) -> Bool {
   @histories.get(weld) is some(history) and history.stand_in is not none
 }
 
+// Says whether the weld goes unexamined, as an unreachable one does unless a finding comes for it.
+pub fn Ledger.is_waived(self, weld: Str) -> Bool {
+  claim result == (@is_unreachable(weld) and @verdicts(weld).size == 0)
+
+  @histories.get(weld) is some(history) and history.is_waived()
+}
+
 // Says whether the weld is waiting for its original examination, or for that of a repair.
 pub fn Ledger.is_outstanding(self, weld: Str) -> Bool {
   @histories.get(weld) is some(history) and history.is_outstanding()
@@ -254,7 +262,6 @@ pub fn History.is_outstanding(self) -> Bool { not @is_cleared() and not @is_waiv
 
 fn History.is_cleared(self) -> Bool { @verdicts.last() == :passed }
 
-// An unreachable weld goes unexamined, unless a finding comes for it.
 fn History.is_waived(self) -> Bool { @stand_in is not none and @verdicts.is_empty() }
 
 pub fn Ledger.choose(edit self, weld: Str, reason: Reason) {

@@ -29,6 +29,7 @@ pub type BadLot =
   | no_welder(Text)
   | no_procedure(Text)
   | changed
+  | out_of_reach
 
 BadLot is Shown {
   fn text(self) -> Text {
@@ -41,6 +42,7 @@ BadLot is Shown {
       :no_welder(weld) => "weld {weld} isn't listed under any welder"
       :no_procedure(weld) => "weld {weld} isn't listed under any procedure"
       :changed => "a lot of that name was already added, with other welds or rules"
+      :out_of_reach => "too many of the lot's welds are unreachable for it to meet its quotas"
     }
   }
 }
@@ -102,7 +104,8 @@ pub spec fn Lot.is_sound(self) -> Bool {
     }
 }
 
-// What the refusal says of the lot is so. Only a plan can tell that a lot has changed.
+// What the refusal says of the lot is so. Only a plan can tell that a lot has changed, or is out
+// of reach.
 pub spec fn BadLot.is_true_of(self, lot: Lot) -> Bool {
   opaque
 
@@ -115,7 +118,7 @@ pub spec fn BadLot.is_true_of(self, lot: Lot) -> Bool {
       not lot.welds.has(weld) and (is_listed(weld, lot.welders) or is_listed(weld, lot.procedures))
     :no_welder(weld) => lot.welds.has(weld) and not is_listed(weld, lot.welders)
     :no_procedure(weld) => lot.welds.has(weld) and not is_listed(weld, lot.procedures)
-    :changed => false
+    :changed | :out_of_reach => false
   }
 }
 

@@ -1,6 +1,7 @@
 // A chosen weld that can't be reached.
 
-import ./samples { days, marked, plan_of }
+import ./lots { Work }
+import ./samples { anns, days, lot_by, marked, numbered, plan_of, shared }
 import ./welds { Plan }
 
 // Says why each weld after the first `known` was chosen. Steps are counted from 1, as in the
@@ -110,6 +111,57 @@ test "a finding for an unreachable weld is followed up as usual, and it keeps it
   expect plan.accepted_lots().is_empty()
   plan.record("W4", 1, :passed)
   expect plan.accepted_lots() == ["D1"]
+}
+
+// Seed 7 draws these in the order W6, W5, W9, W4, W2, W3, W13, W12, W10, W11, W7, W8, W1.
+
+test "another welder's quota that the weld counted toward is made up" {
+  welders = [
+    Work { name: "Ann", welds: ["W4", "W2"] },
+    Work { name: "Bo", welds: ["W4", "W3", "W1"] },
+  ]
+
+  var plan = plan_of([shared("T", numbered(1, 4), welders)])
+  plan.replace("W4")
+  expect plan.reasons(1) == ["W2: T, Ann, quota, for W4", "W3: T, Bo, quota"]
+}
+
+test "an unreachable weld meets no other lot's quota, whenever that lot is added" {
+  other = lot_by("Ann", "X", ["W4", "W1"])
+  var plan = plan_of(days()[..1])
+  if each(false, true) { plan.add_lot(other) }
+  plan.replace("W4")
+  plan.add_lot(other)
+  expect plan.reasons(1) == ["W2: D1, Ann, quota, for W4", "W1: X, Ann, quota"]
+
+  plan.record("W2", 0, :passed)
+  expect plan.accepted_lots().is_empty()
+}
+
+test "a stand-in meets another lot's quota" {
+  var plan = plan_of([days()[0], anns("X", 2, 4)])
+  plan.replace("W4")
+  expect plan.owed() == ["W2 0"]
+}
+
+test "a weld that another lot's quota can't do without isn't replaced" {
+  var plan = plan_of([days()[0], anns("X", 4, 4)])
+  saved = plan.save()
+  expect plan.replace("W4") fails :needed_by("X")
+  expect plan.save() == saved
+}
+
+test "a lot whose quota needs an unreachable weld is refused, until that weld has a finding" {
+  var plan = plan_with_w4_buried()
+  expect plan.add_lot(anns("X", 4, 4)) fails :out_of_reach
+  plan.add_lot(days()[0])
+  expect plan.save() == plan_with_w4_buried().save()
+
+  plan.record_finding("W4", 0)
+  plan.add_lot(anns("X", 4, 4))
+  expect plan.accepted_lots().is_empty()
+  plan.record("W4", 1, :passed)
+  expect plan.accepted_lots() == ["X"]
 }
 
 // The last build before replacements saved this, with the example's register and no results. Never

@@ -109,6 +109,8 @@ export fn Plan.add_lot(edit self, lot: Lot) fails BadLot {
     return
   }
 
+  if not draws.can_meet_quotas(@ledger, roster) { fail :out_of_reach }
+
   draws.meet_quotas(edit @ledger, roster)
   spec sampled = @ledger
   for weld in roster.welds {
@@ -357,8 +359,9 @@ export fn Plan.look_back(edit self, weld: Str) fails BadLookBack {
 }
 
 // Marks a chosen weld that has no verdict as unreachable, so that its examination is no longer
-// owed. Its stand-in is the first unchosen weld of the lot and group that its reason names.
-// Replacing the same weld again changes nothing.
+// owed. Its stand-in is the first unchosen weld of the lot and group that its reason names. Any
+// other quota that it counted toward draws what it then lacks. Replacing the same weld again
+// changes nothing.
 export fn Plan.replace(edit self, weld: Str) fails BadReplacement {
   history = @ledger.histories.get(weld) else fail :not_chosen
   if history.stand_in is not none { return }
@@ -367,7 +370,24 @@ export fn Plan.replace(edit self, weld: Str) fails BadReplacement {
   reason = history.reason else panic("a weld that has no verdict was drawn")
   named = @rosters.get(reason.lot) else panic("a reason's lot is in the plan")
   stand_in = draws.next_for(@ledger, named, reason) else fail :no_stand_in
+  holders = @lots_with(weld)
+  if holders.first_where(lot => not draws.can_meet_quotas(@ledger, @rosters[lot], weld))
+      is some(lot) {
+    fail :needed_by(lot)
+  }
+
   @ledger.replace(weld, stand_in)
+  for lot in holders { draws.meet_quotas(edit @ledger, @rosters[lot]) }
+}
+
+// Returns the names of the lots that have the weld, oldest first.
+fn Plan.lots_with(self, weld: Str) -> List<Text> {
+  var found = List<Text>()
+  for lot, roster in @rosters {
+    if roster.welds.has(weld) { found.push(lot) }
+  }
+
+  found
 }
 
 // Lists every chosen weld, in the order that they were chosen.
