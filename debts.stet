@@ -75,7 +75,8 @@ pub fn settle_lot(edit debts: List<Debt>, edit ledger: Ledger, rosters: Map<Text
   recount(edit debts, ledger, rosters, rejections_in(ledger, roster))
 }
 
-// Lists the debts of the lots that a rejection has just widened, and pays them from later lots.
+// Lists the debts of the lots that a rejection has just widened, and pays them from later lots. A
+// replacement widens them again, and then a debt that's still open keeps its place.
 pub fn settle_rejection(
   edit debts: List<Debt>,
   edit ledger: Ledger,
@@ -103,7 +104,9 @@ pub fn settle_rejection(
       }
     }
 
-    debts.append(run_up(ledger, rosters, lot, rejected))
+    for debt in run_up(ledger, rosters, lot, rejected) {
+      if not debts.any(listed => listed.matches(debt)) { debts.push(debt) }
+    }
   }
 
   proof rejection_is_listed(ledger, rosters, old debts, debts, rejected)
@@ -297,7 +300,7 @@ fn run_up(ledger: Ledger, rosters: Map<Text, Roster>, lot: Str, rejected: Str) -
 
     if group.scope != step.scope or not group.welds.has(rejected) { continue }
 
-    size = asked - group.welds.count(weld => ledger.drawn_after(weld) == rejected)
+    size = asked - group.welds.count(weld => ledger.counts_toward(weld, rejected))
     if size > 0 {
       debts.push(Debt {
         size,
@@ -467,7 +470,7 @@ fn Debt.lacking(self, ledger: Ledger, rosters: Map<Text, Roster>) -> Size {
           _rest.has(each) or drawn.has(each) or ledger.drawn_after(each) != @rejected
         }
 
-        if ledger.drawn_after(weld) == @rejected { drawn.add(weld) }
+        if ledger.counts_toward(weld, @rejected) { drawn.add(weld) }
       }
     }
   }
@@ -477,3 +480,9 @@ fn Debt.lacking(self, ledger: Ledger, rosters: Map<Text, Roster>) -> Size {
 }
 
 fn Debt.is_for(self, group: Group) -> Bool { group.scope == @scope and group.name == @group }
+
+// Says whether it's the other debt, though perhaps with another size.
+fn Debt.matches(self, other: Debt) -> Bool {
+  (@rejected[..], @lot[..], @scope, @group[..], @step, @asked)
+    == (other.rejected[..], other.lot[..], other.scope, other.group[..], other.step, other.asked)
+}

@@ -152,7 +152,7 @@ fn widen_group(edit ledger: Ledger, group: Group, extent: Extent, rejected: Str,
   claim draws_from(old ledger, ledger, group, reason)
 
   wanted = match extent {
-    :more(count) => count - group.welds.count(weld => ledger.drawn_after(weld) == rejected)
+    :more(count) => count - group.welds.count(weld => ledger.counts_toward(weld, rejected))
     :all => group.welds.size
   }
 

@@ -199,7 +199,7 @@ pub spec fn BadResult.is_true_of(self, ledger: Ledger, weld: Str, attempt: Int) 
 pub fn Ledger.new() -> Ledger { Ledger { histories: Map() } }
 
 pub fn Ledger.is_chosen(self, weld: Str) -> Bool {
-  // The rules about quotas and steps are stated with this and the next six, so each has a claim.
+  // The rules about quotas and steps are stated with this and the next seven, so each has a claim.
   claim result == any chosen, _ in @histories { chosen == weld }
 
   @histories.has(weld)
@@ -244,6 +244,13 @@ pub fn Ledger.is_unreachable(self, weld: Str) -> Bool {
   claim result == (@histories.get(weld)?.stand_in is not none)
 
   @histories.get(weld) is some(history) and history.stand_in is not none
+}
+
+// Says whether the weld is one of a rejection's extra welds. One that's unreachable no longer is.
+pub fn Ledger.counts_toward(self, weld: Str, rejected: Str) -> Bool {
+  claim result == (@drawn_after(weld) == rejected and not @is_unreachable(weld))
+
+  @drawn_after(weld) == rejected and not @is_unreachable(weld)
 }
 
 // Says whether the weld goes unexamined, as an unreachable one does unless a finding comes for it.

@@ -1,7 +1,8 @@
 // A chosen weld that can't be reached.
 
-import ./lots { Work }
-import ./samples { anns, days, lot_by, marked, numbered, plan_of, shared }
+import ./lots { Lot, Work }
+import ./rules { Step }
+import ./samples { anns, days, lot_by, marked, more, numbered, plan_of, shared }
 import ./welds { Plan }
 
 // Says why each weld after the first `known` was chosen. Steps are counted from 1, as in the
@@ -162,6 +163,67 @@ test "a lot whose quota needs an unreachable weld is refused, until that weld ha
   expect plan.accepted_lots().is_empty()
   plan.record("W4", 1, :passed)
   expect plan.accepted_lots() == ["X"]
+}
+
+fn by_ann_and_bo(name: Str, by_ann: [Text], by_bo: [Text]) -> Lot {
+  welders = [Work { name: "Ann", welds: by_ann }, Work { name: "Bo", welds: by_bo }]
+  shared(name, Set.of(by_ann + by_bo).keys(), welders)
+}
+
+test "another welder's step that the weld counted toward is made up" {
+  var plan =
+    plan_of([by_ann_and_bo("T", ["W6", "W5", "W4", "W2"], ["W6", "W5", "W3", "W13", "W1"])])
+  plan.record("W6", 0, :rejected)
+  expect plan.owed() == ["W6 1", "W5 0", "W4 0", "W3 0"]
+
+  plan.replace("W5")
+  expect plan.reasons(4) == ["W2: T, Ann, step 1 after W6, for W5", "W13: T, Bo, step 1 after W6"]
+}
+
+fn Plan.owing(self) -> List<Text> {
+  @debts().map(debt => "{debt.size}: {debt.lot}, {debt.group}, after {debt.rejected}")
+}
+
+test "an unreachable weld counts toward no step or debt of a lot that's added later" {
+  var plan = plan_of(days()[3..])
+  plan.record("W9", 0, :rejected)
+  plan.replace("W13")
+
+  var tie_in = anns("T", 9, 9)
+  tie_in.rules.steps = [Step { ..more(:welder, 3), carries: true }]
+  plan.add_lot(tie_in)
+  expect plan.owing() == ["1: T, Ann, after W9"]
+
+  plan.add_lot(lot_by("Ann", "X", ["W9", "W13", "W12", "W8"]))
+  expect plan.reasons(4) == ["W8: X, Ann, step 1 after W9"] and plan.debts().is_empty()
+}
+
+// Ann and Bo each owe two welds after W1, and then Cy owes two after W7. W5 and W4 pay Ann's.
+fn plan_paid_by(by_bo: [Text]) -> Plan {
+  var plan = plan_of([by_ann_and_bo("T1", ["W1"], ["W1"]), lot_by("Cy", "C", ["W7"])].map(marked))
+  for weld in ["W1", "W7"] { plan.record(weld, 0, :rejected) }
+  plan.add_lot(by_ann_and_bo("T2", ["W6", "W5", "W4", "W2"], by_bo))
+  plan
+}
+
+test "an open debt that the weld helped to pay grows, and keeps its place" {
+  var plan = plan_paid_by(["W6", "W5"])
+  expect plan.owing() == ["1: T1, Bo, after W1", "2: C, Cy, after W7"]
+  plan.replace("W5")
+  expect plan.owing() == ["2: T1, Bo, after W1", "2: C, Cy, after W7"]
+}
+
+test "a paid debt that loses a weld opens again as the newest, unless a later lot can pay it" {
+  later = lot_by("Bo", "T3", ["W13", "W12"])
+  var plan = plan_paid_by(["W6", "W5", "W4"]), with_later = copy plan
+  plan.replace("W5")
+  expect plan.owing() == ["2: C, Cy, after W7", "1: T1, Bo, after W1"]
+
+  with_later.add_lot(later)
+  with_later.replace("W5")
+  expect with_later.reasons(6)
+    == ["W2: T2, Ann, step 1 after W1, from T1, for W5", "W12: T3, Bo, step 1 after W1, from T1"]
+  expect with_later.owing() == ["2: C, Cy, after W7"]
 }
 
 // The last build before replacements saved this, with the example's register and no results. Never

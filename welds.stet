@@ -268,8 +268,9 @@ export fn Plan.record_finding(edit self, weld: Str, attempt: u32) fails BadFindi
   if is_new and attempt == 0 { @widen_lots(weld) }
 }
 
-// Widens the sample of every lot that has the weld, after its original examination was rejected.
-// Then later lots pay what they can of the debts that this leaves.
+// Widens the sample of every lot that has the weld, after its original examination was rejected
+// or one of its extra welds was replaced. Then later lots pay what they can of the debts that this
+// leaves.
 fn Plan.widen_lots(edit self, weld: Str) {
   proved require @ledger.was_rejected(weld)
   claim @seed == old @seed and identical(@rosters, old @rosters)
@@ -360,8 +361,8 @@ export fn Plan.look_back(edit self, weld: Str) fails BadLookBack {
 
 // Marks a chosen weld that has no verdict as unreachable, so that its examination is no longer
 // owed. Its stand-in is the first unchosen weld of the lot and group that its reason names. Any
-// other quota that it counted toward draws what it then lacks. Replacing the same weld again
-// changes nothing.
+// other quota, step or debt that it counted toward draws what it then lacks. Replacing the same
+// weld again changes nothing.
 export fn Plan.replace(edit self, weld: Str) fails BadReplacement {
   history = @ledger.histories.get(weld) else fail :not_chosen
   if history.stand_in is not none { return }
@@ -378,6 +379,9 @@ export fn Plan.replace(edit self, weld: Str) fails BadReplacement {
 
   @ledger.replace(weld, stand_in)
   for lot in holders { draws.meet_quotas(edit @ledger, @rosters[lot]) }
+  if reason.escalation is some(escalation) and @ledger.was_rejected(escalation.rejected) {
+    @widen_lots(escalation.rejected)
+  }
 }
 
 // Returns the names of the lots that have the weld, oldest first.
