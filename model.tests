@@ -9,12 +9,15 @@ import ./lots { Lot, Work }
 import ./rules { Extent, Quota, Rules, Scope, Step }
 import ./welds { Choice, Examination, Plan }
 
-// `debts` keeps even those that are paid, and their sizes are worked out whenever they're needed.
+// `debts` keeps even those that are paid, until the next replacement. Their sizes are worked out
+// whenever they're needed.
 type Model { seed: u64, lots: List<Lot> = [], choices: List<Choice> = [], debts: List<Debt> = [] }
 
 fn Model.find(self, weld: Str) -> Choice? { @choices.first_where(choice => choice.weld == weld) }
 
 fn Model.cause_of(self, weld: Str) -> Text? { @find(weld)?.reason.escalation?.rejected }
+
+fn Model.is_reachable(self, weld: Str) -> Bool { @find(weld)?.is_unreachable != true }
 
 fn Model.outcome(self, weld: Str, attempt: Size) -> Outcome? {
   choice = try @find(weld)
@@ -40,27 +43,49 @@ fn all_work(lot: Lot) -> List<(Scope, Work)> {
   lists.sorted_by(((scope, work)) => (work.welds.size, Int(scope), work.name[..]))
 }
 
-// A lot's sample is the drawn welds that weren't carried, and that none of its own rejections led
-// to.
+// A lot's sample is the drawn welds that weren't carried or replaced, and that none of its own
+// rejections led to.
 fn Model.is_short(self, lot: Lot, quota: Quota, welds: [Text]) -> Bool {
-  sampled = welds.count(weld => @find(weld)?.is_found == false and @generation(lot, weld) == 0)
+  sampled = welds.count(weld => {
+    @find(weld)?.is_found == false and @is_reachable(weld) and @generation(lot, weld) == 0
+  })
+
   sampled < quota.minimum or sampled * quota.out_of < welds.size * quota.examine
 }
 
-fn Model.add_lot(edit self, lot: Lot) {
-  @lots.push(lot)
+// Some quota would be short even if every weld that can be examined were.
+fn Model.is_out_of_reach(self, lot: Lot) -> Bool {
+  all_work(lot).any(((scope, work)) => {
+    size = work.welds.size
+    left = work.welds.count(weld => @is_reachable(weld) or @outcome(weld, 0) is not none)
+    lot.rules.quotas.any(quota => {
+      quota.scope == scope
+        and (left < min(Int(quota.minimum), size) or left * quota.out_of < size * quota.examine)
+    })
+  })
+}
+
+fn Model.sample(edit self, lot: Lot) {
   for (scope, work) in all_work(lot) {
     for quota in lot.rules.quotas.filter(quota => quota.scope == scope) {
       reason = Reason { lot: lot.name, scope, group: work.name }
       while @is_short(lot, quota, work.welds) and @choose_one(work.welds, reason) {}
     }
   }
+}
 
+// Returns false if the lot is refused.
+fn Model.add_lot(edit self, lot: Lot) -> Bool {
+  if @is_out_of_reach(lot) { return false }
+
+  @lots.push(lot)
+  @sample(lot)
   for weld in @ranked(lot.welds) {
     if @outcome(weld, 0) is some(:rejected | :overruled) { @widen(lot, weld) }
   }
 
   @pay_debts()
+  true
 }
 
 fn Model.generation(self, lot: Lot, weld: Str) -> Size {
@@ -75,7 +100,7 @@ fn Model.generation(self, lot: Lot, weld: Str) -> Size {
 
 fn Model.needs_more(self, extent: Extent, welds: [Text], rejected: Str) -> Bool {
   :more(count) = extent else return true
-  welds.count(weld => @cause_of(weld) == rejected) < count
+  welds.count(weld => @cause_of(weld) == rejected and @is_reachable(weld)) < count
 }
 
 fn Model.widen(edit self, lot: Lot, rejected: Text) {
@@ -91,7 +116,7 @@ fn Model.widen(edit self, lot: Lot, rejected: Text) {
     if step.carries
         and step.extent is :more(asked)
         and @needs_more(step.extent, work.welds, rejected) {
-      @debts.push(Debt {
+      @debts.push_unique(Debt {
         size: 0,
         lot: lot.name,
         scope,
@@ -111,7 +136,10 @@ fn work_for(debt: Debt, lot: Lot) -> List<Text> {
 }
 
 fn Model.size_of(self, debt: Debt) -> Size {
-  drawn = @choices.filter(choice => choice.reason.escalation?.rejected == debt.rejected)
+  drawn = @choices.filter(choice => {
+    choice.reason.escalation?.rejected == debt.rejected and not choice.is_unreachable
+  })
+
   max(debt.asked - drawn.count(choice => @lots.any(lot => work_for(debt, lot).has(choice.weld))), 0)
 }
 
@@ -146,8 +174,39 @@ fn Model.look_back(edit self, weld: Text) -> Bool {
   true
 }
 
+// Returns false if the replacement is refused.
+fn Model.replace(edit self, weld: Text) -> Bool {
+  at = @choices.find_where(choice => choice.weld == weld) else return false
+  choice = @choices[at]
+  if choice.is_unreachable { return true }
+  if not choice.verdicts.is_empty() { return false }
+
+  reason = choice.reason
+  named = all_work(@lots[@place_of(reason.lot)])
+    .filter(((scope, work)) => scope == reason.scope and work.name == reason.group)
+
+  var next = Model { ..self, debts: @debts.filter(debt => @size_of(debt) > 0) }
+  next.choices[at].is_unreachable = true
+  if not next.choose_one(named[0].1.welds, reason) { return false }
+  if @lots.any(lot => next.is_out_of_reach(lot)) { return false }
+
+  next.choices[@choices.size].in_place_of = weld
+  for lot in @lots { next.sample(lot) }
+  if reason.escalation is some(escalation) { next.widen_lots(escalation.rejected) }
+  next.pay_debts()
+  self = next
+  true
+}
+
 fn Model.outstanding(self) -> List<Examination> {
-  waiting = @choices.filter(choice => not choice.verdicts.has(:passed))
+  waiting = @choices.filter(choice => {
+    if choice.verdicts.is_empty() {
+      not choice.is_unreachable
+    } else {
+      not choice.verdicts.has(:passed)
+    }
+  })
+
   waiting.map(choice => Examination { weld: choice.weld, attempt: choice.verdicts.size })
 }
 
@@ -180,6 +239,10 @@ fn Model.record_finding(edit self, weld: Text, attempt: Size) -> Bool {
   } else if attempt == 0 and @find(weld) is none and @lots.any(lot => lot.welds.has(weld)) {
     blank = Reason { lot: "", scope: :lot, group: "" }
     @choices.push(Choice { weld, reason: blank, verdicts: [:rejected], is_found: true })
+  } else if attempt == 0 and not @is_reachable(weld) and @outcome(weld, 0) is none {
+    for edit choice in @choices {
+      if choice.weld == weld { choice.verdicts.push(:rejected) }
+    }
   } else {
     return @record(weld, attempt, :rejected)
   }
@@ -282,9 +345,20 @@ fn is_look_back_taken(edit plan: Plan, weld: Str) -> Bool {
   true
 }
 
+fn is_replaced(edit plan: Plan, weld: Str) -> Bool {
+  plan.replace(weld) catch _ { return false }
+  true
+}
+
+fn is_added(edit plan: Plan, lot: Lot) -> Bool {
+  plan.add_lot(lot) catch :out_of_reach { return false }
+  true
+}
+
 test "a plan agrees with the model after every call" (seed: u64) {
   has_findings = each(false, true)
   has_tie_ins = each(false, true)
+  has_replacements = each(false, true)
   var plan = Plan.new(seed), model = Model { seed }
   for turn in 0..40 {
     match Sim.below(12) {
@@ -299,8 +373,13 @@ test "a plan agrees with the model after every call" (seed: u64) {
 
     if turn == 0 or Sim.below(if has_tie_ins { 3 } else { 10 }) == 0 {
       lot = if has_tie_ins { random_tie_in("L{turn}") } else { random_lot("L{turn}") }
-      plan.add_lot(lot)
-      model.add_lot(lot)
+      expect is_added(edit plan, lot) == model.add_lot(lot)
+    } else if has_replacements and Sim.below(3) == 0 {
+      weld = random_examination(model.outstanding()).weld
+      saved = plan.save()
+      is_taken = is_replaced(edit plan, weld)
+      expect is_taken == model.replace(weld)
+      expect is_taken or plan.save() == saved
     } else if has_findings and Sim.below(3) == 0 {
       finding = random_finding(model.choices)
       expect is_finding_taken(edit plan, finding)
