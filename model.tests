@@ -355,6 +355,13 @@ fn is_added(edit plan: Plan, lot: Lot) -> Bool {
   true
 }
 
+fn expect_agreement(plan: Plan, model: Model) {
+  expect plan.choices() == model.choices
+  expect plan.outstanding() == model.outstanding()
+  expect plan.debts() == model.open_debts()
+  expect plan.accepted_lots() == model.accepted_lots()
+}
+
 test "a plan agrees with the model after every call" (seed: u64) {
   has_findings = each(false, true)
   has_tie_ins = each(false, true)
@@ -391,9 +398,51 @@ test "a plan agrees with the model after every call" (seed: u64) {
         == model.record(examination.weld, examination.attempt, verdict)
     }
 
-    expect plan.choices() == model.choices
-    expect plan.outstanding() == model.outstanding()
-    expect plan.debts() == model.open_debts()
-    expect plan.accepted_lots() == model.accepted_lots()
+    expect_agreement(plan, model)
+  }
+}
+
+// A lot with a small sample and long marked steps. Ann has most of its welds, and shares some of
+// them with Bo, so that a stand-in often isn't the work of all of the weld's welders.
+fn random_crew_lot(name: Str) -> Lot {
+  first = Sim.below(60)
+  numbers = List.filled_by(1 + Sim.below(12), at => first + at)
+  Lot {
+    name,
+    welds: numbers.map(number => "W{number}"),
+    welders: [
+      work_of("Ann", numbers.filter(number => number % 7 != 0)),
+      work_of("Bo", numbers.filter(number => number % 7 == 0 or number % 3 == 0)),
+    ],
+    rules: Rules {
+      quotas: [Quota { scope: Scope.all[Sim.below(2)], examine: 1, out_of: 12 }],
+      steps: [Step { scope: :welder, extent: :more(u32(2 + Sim.below(2))), carries: true }],
+    },
+  }
+}
+
+test "a plan agrees with the model when the welds that pay debts are replaced" (seed: u64) {
+  var plan = Plan.new(seed), model = Model { seed }
+  for turn in 0..40 {
+    weld = random_finding(model.choices).weld
+    extras = model.choices.filter(choice => choice.reason.escalation is not none)
+    match Sim.below(8) {
+      0 | 1 => {
+        lot = random_crew_lot("L{turn}")
+        expect is_added(edit plan, lot) == model.add_lot(lot)
+      }
+      2 => {
+        shared = "W{3 * Sim.below(24)}"
+        expect is_finding_taken(edit plan, Examination { weld: shared, attempt: 0 })
+          == model.record_finding(shared, 0)
+      }
+      3 => expect is_look_back_taken(edit plan, weld) == model.look_back(weld)
+      else => {
+        extra = extras.get(extras.size - 1 - Sim.below(4))?.weld else weld
+        expect is_replaced(edit plan, extra) == model.replace(extra)
+      }
+    }
+
+    expect_agreement(plan, model)
   }
 }
