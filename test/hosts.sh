@@ -26,6 +26,7 @@ compile records
 drive test_records records
 drive test_findings records
 drive test_carrying records
+drive test_replacing records
 drive test_steps records
 drive test_register records
 drive test_links records

@@ -34,6 +34,7 @@ static const char usage[] =
   "       records result PLAN WELD ATTEMPT passed|rejected\n"
   "       records finding PLAN WELD ATTEMPT\n"
   "       records lookback PLAN WELD\n"
+  "       records replace PLAN WELD\n"
   "       records report PLAN\n";
 
 // The library's texts have no zero byte after them, so print them with "%.*s".
@@ -241,6 +242,14 @@ static void look_back(welds_Plan *plan, const char *weld) {
   FAIL("%s: %.*s", weld, SHOW(problem));
 }
 
+static void replace(welds_Plan *plan, const char *weld) {
+  welds_NothingOrBadReplacement replaced;
+  CALL(replaced = welds_Plan_replace(plan, (welds_Str){weld, strlen(weld)}));
+  if (replaced.kind == welds_NothingOrBadReplacement_ok) return;
+  welds_Text problem = welds_replacement_problem(&replaced.failed);
+  FAIL("%s: %.*s", weld, SHOW(problem));
+}
+
 static void print_group(welds_Text lot, welds_Scope scope, welds_Text group) {
   printf("lot %.*s", SHOW(lot));
   if (scope == welds_Scope_welder) printf(", welder %.*s", SHOW(group));
@@ -279,6 +288,8 @@ static void print_choice(const welds_Choice *choice) {
   printf("chosen %.*s: ", SHOW(choice->weld));
   if (choice->is_found) printf("found outside the sample");
   else print_reason(&choice->reason);
+  if (choice->in_place_of.is_some) printf(", in place of %.*s", SHOW(choice->in_place_of.value));
+  if (choice->is_unreachable) printf("; unreachable");
 
   for (size_t at = 0; at < choice->verdicts.size; at++) {
     printf(at == 0 ? "; %s" : "; repair %s", outcomes[choice->verdicts.data[at]]);
@@ -310,8 +321,9 @@ int main(int count, char **args) {
   bool is_result = count == 6 && strcmp(args[1], "result") == 0;
   bool is_finding = count == 5 && strcmp(args[1], "finding") == 0;
   bool is_look_back = count == 4 && strcmp(args[1], "lookback") == 0;
+  bool is_replace = count == 4 && strcmp(args[1], "replace") == 0;
   bool is_report = count == 3 && strcmp(args[1], "report") == 0;
-  if (!is_start && !is_lots && !is_result && !is_finding && !is_look_back && !is_report) {
+  if (!is_start && !is_lots && !is_result && !is_finding && !is_look_back && !is_replace && !is_report) {
     fputs(usage, stderr);
     return 2;
   }
@@ -337,6 +349,7 @@ int main(int count, char **args) {
   if (is_result) record(&plan, args[3], args[4], args[5]);
   if (is_finding) record_finding(&plan, args[3], args[4]);
   if (is_look_back) look_back(&plan, args[3]);
+  if (is_replace) replace(&plan, args[3]);
 
   // Nobody hears of a choice until it's safely stored. A report may have read a plan that another
   // run renamed and didn't sync. A read-only medium, which has no sync, answers EINVAL.

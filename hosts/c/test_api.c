@@ -136,6 +136,23 @@ static void test_a_debt_is_listed_until_a_look_back_pays_it(void) {
   welds_drop_Plan(&plan);
 }
 
+static void test_the_choices_show_an_unreachable_weld_and_its_stand_in(void) {
+  welds_Plan plan;
+  welds_Plan_new(7, &plan);
+  EXPECT(welds_Plan_add_lot(&plan, &lot).kind == welds_NothingOrBadLot_ok);
+  EXPECT(welds_Plan_replace(&plan, (welds_Str){"W6", 2}).kind == welds_NothingOrBadReplacement_ok);
+  EXPECT(!records(&plan, "W6", 0, welds_Verdict_passed) && !is_accepted(&plan));
+  EXPECT(records(&plan, "W5", 0, welds_Verdict_passed) && is_accepted(&plan));
+
+  welds_ChoiceList choices = welds_Plan_choices(&plan);
+  EXPECT(choices.size == 2);
+  welds_Choice buried = choices.data[0], stand_in = choices.data[1];
+  EXPECT(buried.is_unreachable && !buried.in_place_of.is_some && buried.verdicts.size == 0);
+  EXPECT(!stand_in.is_unreachable && stand_in.in_place_of.is_some && is(stand_in.in_place_of.value, "W6"));
+  welds_drop_ChoiceList(&choices);
+  welds_drop_Plan(&plan);
+}
+
 static void expect_message(welds_Text message, const char *expected) {
   EXPECT(is(message, expected));
   welds_drop_Text(&message);
@@ -168,6 +185,11 @@ static void test_each_refusal_has_a_message(void) {
   EXPECT(looked.kind == welds_NothingOrBadLookBack_failed);
   expect_message(welds_look_back_problem(looked.failed), "that weld's attempt 0 doesn't stand rejected");
 
+  welds_NothingOrBadReplacement replaced = welds_Plan_replace(&plan, (welds_Str){"W6", 2});
+  EXPECT(replaced.kind == welds_NothingOrBadReplacement_failed);
+  expect_message(welds_replacement_problem(&replaced.failed), "that weld wasn't chosen");
+  welds_drop_BadReplacement(&replaced.failed);
+
   welds_PlanOrBadSave resumed = welds_Plan_resume((welds_Bytes){0});
   EXPECT(resumed.kind == welds_PlanOrBadSave_failed);
   expect_message(welds_save_problem(resumed.failed), "the saved plan is damaged");
@@ -190,6 +212,7 @@ int main(void) {
   test_a_rejection_is_followed_up_after_a_restart();
   test_the_choices_show_each_kind_of_finding();
   test_a_debt_is_listed_until_a_look_back_pays_it();
+  test_the_choices_show_an_unreachable_weld_and_its_stand_in();
   test_each_refusal_has_a_message();
   test_an_argument_that_isnt_of_its_type_stops_the_call();
 }
