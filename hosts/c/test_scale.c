@@ -1,5 +1,6 @@
 // Takes a long pipeline from its first sample to acceptance, with one weld in twenty rejected.
 // An audit then finds a defect in one weld in a thousand, and the pipeline is accepted again.
+// Some of the welds that the audit calls for are buried by then, and are replaced.
 // The arguments are the number of welds and the size of a lot. With a third, `carry`, it runs a
 // season of tie-ins instead.
 #include <stdio.h>
@@ -80,6 +81,21 @@ static size_t examine_all(welds_Plan *plan) {
   return results;
 }
 
+// Replaces one in twenty of the welds that await their original examination. Returns how many.
+static size_t replace_some(welds_Plan *plan) {
+  size_t replaced = 0, seen = 0;
+  welds_ExaminationList owed = welds_Plan_outstanding(plan);
+  for (size_t at = 0; at < owed.size; at++) {
+    if (owed.data[at].attempt > 0 || ++seen % 20 != 0) continue;
+    welds_Str weld = {owed.data[at].weld.data, owed.data[at].weld.size};
+    welds_NothingOrBadReplacement answer = welds_Plan_replace(plan, weld);
+    if (answer.kind == welds_NothingOrBadReplacement_ok) replaced++;
+    else expect(answer.failed.kind == welds_BadReplacement_no_stand_in, "only a spent group has no stand-in");
+  }
+  welds_drop_ExaminationList(&owed);
+  return replaced;
+}
+
 // A day's work by one welder, who stays for a hundredth of the season and so leaves debts behind.
 static void add_tie_in(welds_Plan *plan, size_t number, size_t size, size_t stint) {
   static welds_Quota quota = {.scope = welds_Scope_welder, .examine = 1, .out_of = 10};
@@ -155,6 +171,11 @@ int main(int count, char **args) {
   }
   expect(welds_Plan_accepted_lots(&plan).size < lots, "the findings hold their lots");
   lap("findings");
+
+  size_t replaced = replace_some(&plan);
+  expect(replaced > 0, "some welds are replaced");
+  printf("%zu welds, ", replaced);
+  lap("replacing");
 
   printf("%zu results, ", examine_all(&plan));
   expect(welds_Plan_accepted_lots(&plan).size == lots, "every lot is accepted again");
