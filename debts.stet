@@ -3,7 +3,7 @@
 part proofs/debts
 
 import ./draws
-import ./ledger { Escalation, Ledger, keeps, only_chooses }
+import ./ledger { Escalation, Ledger, keeps, only_chooses, replaces, replaces_nothing }
 import ./lots { Group, Roster }
 import ./rules { Scope }
 
@@ -104,13 +104,24 @@ pub fn settle_rejection(
       }
     }
 
-    for debt in run_up(ledger, rosters, lot, rejected) {
-      if not debts.any(listed => listed.matches(debt)) { debts.push(debt) }
-    }
+    list_new(edit debts, run_up(ledger, rosters, lot, rejected))
   }
 
   proof rejection_is_listed(ledger, rosters, old debts, debts, rejected)
   pay_all(edit debts, edit ledger, rosters, rejected, :later)
+}
+
+// Adds each of these debts that isn't listed yet.
+fn list_new(edit debts: List<Debt>, owed: [Debt]) {
+  claim every debt in old debts { debts.has(debt) }
+  claim every debt in debts { (old debts).has(debt) or owed.has(debt) }
+  claim every debt in owed { is_listed(debts, debt) }
+
+  for at, debt in owed {
+    invariant every done in owed[..at] { is_listed(debts, done) }
+
+    if not debts.any(listed => listed.matches(debt)) { debts.push(debt) }
+  }
 }
 
 // Pays a rejected weld's debts, oldest first, from the lots on one side of the lot that owes each.
@@ -187,7 +198,8 @@ pub spec fn is_called_for(ledger: Ledger, rosters: Map<Text, Roster>, debt: Debt
     and step.extent == :more(debt.asked)
 }
 
-// How many of the welder's or the procedure's welds, in any lots, were drawn for the rejection.
+// How many of the welder's or the procedure's welds, in any lots, were drawn for the rejection and
+// aren't unreachable.
 pub spec fn paid(ledger: Ledger, rosters: Map<Text, Roster>, debt: Debt) -> Int {
   drawn_for(ledger, rosters, debt.scope, debt.group, debt.rejected)
 }
@@ -202,7 +214,7 @@ spec fn drawn_for(
   opaque
 
   ledger.histories.keys()
-    .count(weld => ledger.drawn_after(weld) == rejected and is_work_of(rosters, scope, name, weld))
+    .count(weld => ledger.counts_toward(weld, rejected) and is_work_of(rosters, scope, name, weld))
 }
 
 spec fn is_work_of(rosters: Map<Text, Roster>, scope: Scope, name: Str, weld: Str) -> Bool {
@@ -467,7 +479,7 @@ fn Debt.lacking(self, ledger: Ledger, rosters: Map<Text, Roster>) -> Size {
         invariant every each in drawn { pays(ledger, rosters, self, each) }
         invariant every each in before { drawn.has(each) }
         invariant every each in group.welds {
-          _rest.has(each) or drawn.has(each) or ledger.drawn_after(each) != @rejected
+          _rest.has(each) or drawn.has(each) or not ledger.counts_toward(each, @rejected)
         }
 
         if ledger.counts_toward(weld, @rejected) { drawn.add(weld) }
@@ -483,6 +495,8 @@ fn Debt.is_for(self, group: Group) -> Bool { group.scope == @scope and group.nam
 
 // Says whether it's the other debt, though perhaps with another size.
 fn Debt.matches(self, other: Debt) -> Bool {
+  claim result == is_same(self, other)
+
   (@rejected[..], @lot[..], @scope, @group[..], @step, @asked)
     == (other.rejected[..], other.lot[..], other.scope, other.group[..], other.step, other.asked)
 }

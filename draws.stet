@@ -2,7 +2,7 @@
 
 part proofs/draws
 
-import ./ledger { Escalation, Ledger, Reason, keeps, only_chooses }
+import ./ledger { Escalation, Ledger, Reason, keeps, only_chooses, replaces, replaces_nothing }
 import ./lots { Group, Roster }
 import ./rules { Extent, Quota, Scope, Step }
 
@@ -11,12 +11,15 @@ import ./rules { Extent, Quota, Scope, Step }
 // this lot. Then it counts toward that rejection's step. One that was found or carried, or is
 // unreachable, counts toward no quota.
 pub fn meet_quotas(edit ledger: Ledger, roster: Roster) {
+  proved require has_enough(ledger, roster, none)
   claim only_chooses(old ledger, ledger)
   claim is_sampled(ledger, roster)
+  claim draws_samples(old ledger, ledger)
   claim draws_in_turn(old ledger, ledger, roster)
 
   for at, group in roster.groups {
     spec before = ledger
+    proof enough_stays(old ledger, ledger, roster)
     reason = Reason { lot: roster.name, scope: group.scope, group: group.name }
     sample_group(edit ledger, roster, group, reason)
     proof group_draws_in_turn(old ledger, before, ledger, roster, at, reason)
@@ -28,6 +31,7 @@ pub fn meet_quotas(edit ledger: Ledger, roster: Roster) {
 
 fn sample_group(edit ledger: Ledger, roster: Roster, group: Group, reason: Reason) {
   proved require reason.escalation is none
+  proved require meets_all(roster.rules.quotas, group, left_in(ledger, group, none))
   claim only_chooses(old ledger, ledger)
   claim meets_quotas(ledger, roster, group)
   claim draws_from(old ledger, ledger, group, reason)
@@ -37,13 +41,23 @@ fn sample_group(edit ledger: Ledger, roster: Roster, group: Group, reason: Reaso
   draw(edit ledger, group, needed - counted, reason)
   proof sample_grows_alike(old ledger, ledger, roster, group.welds.keys())
   prove chosen_in(ledger, group) == group.welds.size or sampled_in(ledger, roster, group) >= needed
-  prove sampled_in(ledger, roster, group) <= chosen_in(ledger, group)
-  prove chosen_in(ledger, group) >= needed
-  prove meets_all(roster.rules.quotas, group, chosen_in(ledger, group))
+  prove sampled_in(ledger, roster, group) <= examined_in(ledger, group)
+  prove left_in(ledger, group, none) == left_in(old ledger, group, none)
+  prove if chosen_in(ledger, group) == group.welds.size {
+    examined_in(ledger, group) == left_in(ledger, group, none)
+  }
+
+  prove examined_in(ledger, group) >= needed
 }
 
 // Returns how many of the group's welds the lot's quotas ask for.
 fn needed_in(roster: Roster, group: Group) -> Size {
+  claim every examined: Int {
+    if examined >= 0 {
+      (examined >= result) == meets_all(roster.rules.quotas, group, examined)
+    }
+  }
+
   var needed = 0
   for quota in roster.rules.quotas {
     if quota.scope == group.scope { needed = max(needed, quota.sample_size(group.welds.size)) }
@@ -55,6 +69,8 @@ fn needed_in(roster: Roster, group: Group) -> Size {
 // Says whether each group has enough welds for its quotas, apart from those that go unexamined and
 // one that's about to be `buried`.
 pub fn can_meet_quotas(ledger: Ledger, roster: Roster, buried: Str? = none) -> Bool {
+  claim result == has_enough(ledger, roster, buried)
+
   roster.groups.all(group => {
     left = group.welds.count(weld => not ledger.is_waived(weld) and buried != weld)
     left >= needed_in(roster, group)
@@ -74,15 +90,29 @@ fn cause_in(ledger: Ledger, roster: Roster, weld: Str) -> Str? {
   if roster.welds.has(rejected) { rejected } else { none }
 }
 
-// Each of the lot's groups has as many chosen welds as its quotas ask for.
+// Each of the lot's groups could meet its quotas without `buried`, or any weld that goes
+// unexamined.
+pub spec fn has_enough(ledger: Ledger, roster: Roster, buried: Str?) -> Bool {
+  opaque
+
+  every group in roster.groups {
+    meets_all(roster.rules.quotas, group, left_in(ledger, group, buried))
+  }
+}
+
+spec fn left_in(ledger: Ledger, group: Group, buried: Str?) -> Int {
+  group.welds.count(weld => not ledger.is_waived(weld) and buried != weld)
+}
+
+// Each of the lot's groups has as many welds that are examined, or will be, as its quotas ask for.
 pub spec fn is_sampled(ledger: Ledger, roster: Roster) -> Bool {
   every group in roster.groups { meets_quotas(ledger, roster, group) }
 }
 
-// It has them even without the extra welds of the lot's own rejections, those that were carried
-// and those that were found outside the sample, unless no weld is left.
+// It has them even without the extra welds of the lot's own rejections, those that were carried,
+// and those that were found outside the sample or uncovered, unless no weld is left.
 spec fn meets_quotas(ledger: Ledger, roster: Roster, group: Group) -> Bool {
-  meets_all(roster.rules.quotas, group, chosen_in(ledger, group))
+  meets_all(roster.rules.quotas, group, examined_in(ledger, group))
     and (chosen_in(ledger, group) == group.welds.size
       or meets_all(roster.rules.quotas, group, sampled_in(ledger, roster, group)))
 }
@@ -97,12 +127,31 @@ spec fn chosen_in(ledger: Ledger, group: Group) -> Int {
   group.welds.count(weld => ledger.is_chosen(weld))
 }
 
+spec fn examined_in(ledger: Ledger, group: Group) -> Int {
+  group.welds.count(weld => ledger.is_chosen(weld) and not ledger.is_waived(weld))
+}
+
+// Each of the lot's groups has as many passed welds as its quotas ask for.
+pub spec fn has_passed_quotas(ledger: Ledger, roster: Roster) -> Bool {
+  every group in roster.groups {
+    meets_all(
+      roster.rules.quotas,
+      group,
+      group.welds.count(weld => ledger.verdicts(weld).last() == :passed),
+    )
+  }
+}
+
 spec fn drawn_in(ledger: Ledger, group: Group) -> Int {
-  group.welds.count(weld => ledger.was_drawn(weld))
+  group.welds.count(weld => ledger.was_drawn(weld) and not ledger.is_unreachable(weld))
 }
 
 spec fn sampled_in(ledger: Ledger, roster: Roster, group: Group) -> Int {
-  group.welds.count(weld => ledger.was_drawn(weld) and not is_extra(ledger, roster, weld))
+  group.welds.count(weld => is_sample(ledger, roster, weld))
+}
+
+spec fn is_sample(ledger: Ledger, roster: Roster, weld: Str) -> Bool {
+  ledger.was_drawn(weld) and not ledger.is_unreachable(weld) and not is_extra(ledger, roster, weld)
 }
 
 spec fn is_extra(ledger: Ledger, roster: Roster, weld: Str) -> Bool {
@@ -168,7 +217,7 @@ pub spec fn is_widened(ledger: Ledger, roster: Roster, rejected: Str) -> Bool {
 }
 
 // Each related group has the welds that the step asks for on top of those that its quotas ask for,
-// not counting any that were found, or else the whole group is chosen.
+// not counting any that were found or are unreachable, or else the whole group is chosen.
 pub spec fn is_widened_past_quotas(ledger: Ledger, roster: Roster, rejected: Str) -> Bool {
   steps = roster.rules.steps
   steps.get(chain_length(ledger, roster, rejected, steps.size - 1)) is some(step)
@@ -187,11 +236,12 @@ spec fn follows_step(ledger: Ledger, group: Group, step: Step, rejected: Str) ->
   }
 }
 
-// Either the whole group is chosen, or enough of it was drawn for this very rejection.
+// Either the whole group is chosen, or enough of it was drawn for this very rejection and isn't
+// unreachable.
 spec fn reaches(ledger: Ledger, group: Group, extent: Extent, rejected: Str) -> Bool {
   (every weld in group.welds { ledger.is_chosen(weld) })
     or (extent is :more(count)
-      and group.welds.count(weld => ledger.drawn_after(weld) == rejected) >= count)
+      and group.welds.count(weld => ledger.counts_toward(weld, rejected)) >= count)
 }
 
 // How many rejections in this lot led to the weld being drawn, up to `most`. A carried weld brings
@@ -290,17 +340,110 @@ pub fn carry(
   drawn
 }
 
-// Returns the first unchosen weld of the lot's group that a reason names.
-pub fn next_for(ledger: Ledger, roster: Roster, reason: Reason) -> Text? {
-  for group in roster.groups {
-    if group.scope != reason.scope or group.name != reason.group { continue }
+// Returns the first unchosen weld of the lot and group that a reason names.
+pub fn next_for(ledger: Ledger, rosters: Map<Text, Roster>, reason: Reason) -> Text? {
+  claim (result is not none) == any _, roster in rosters {
+    roster.name == reason.lot and has_unchosen(ledger, roster, reason.scope, reason.group)
+  }
 
-    for weld in group.welds {
-      if not ledger.is_chosen(weld) { return weld }
+  claim if result is some(weld) {
+    not ledger.is_chosen(weld) and is_next(ledger, rosters, reason, weld)
+  }
+
+  for _, roster in rosters {
+    invariant every name, done in rosters {
+      _rest.has(name)
+        or done.name != reason.lot
+        or not has_unchosen(ledger, done, reason.scope, reason.group)
+    }
+
+    if roster.name != reason.lot { continue }
+
+    for at, group in roster.groups {
+      invariant every done in roster.groups[..at] {
+        if done.scope == reason.scope and done.name == reason.group {
+          every weld in done.welds { ledger.is_chosen(weld) }
+        }
+      }
+
+      if group.scope != reason.scope or group.name != reason.group { continue }
+
+      for weld in group.welds {
+        invariant every each in group.welds { _rest.has(each) or ledger.is_chosen(each) }
+
+        if not ledger.is_chosen(weld) { return weld }
+      }
     }
   }
 
   none
+}
+
+// The weld is the first that isn't chosen, in the lot and group that the reason names.
+pub spec fn is_next(ledger: Ledger, rosters: Map<Text, Roster>, reason: Reason, weld: Str) -> Bool {
+  opaque
+
+  not ledger.is_chosen(weld) and any _, roster in rosters {
+    roster.name == reason.lot and any group in roster.groups {
+      group.scope == reason.scope and group.name == reason.group and has_turn(ledger, group, weld)
+    }
+  }
+}
+
+// Returns the oldest lot that has the weld, and can't meet its quotas without it.
+pub fn first_in_need(ledger: Ledger, rosters: Map<Text, Roster>, weld: Str) -> Text? {
+  claim (result is none) == can_spare(ledger, rosters, weld)
+  claim if result is some(lot) {
+    rosters.get(lot) is some(roster) and not has_enough(ledger, roster, weld)
+  }
+
+  for lot, roster in rosters {
+    if roster.welds.has(weld) and not can_meet_quotas(ledger, roster, weld) { return lot }
+  }
+
+  none
+}
+
+pub spec fn can_spare(ledger: Ledger, rosters: Map<Text, Roster>, weld: Str) -> Bool {
+  every _, roster in rosters {
+    if roster.welds.has(weld) { has_enough(ledger, roster, weld) }
+  }
+}
+
+// Chooses what the quotas lack in each lot that has the weld, now that it's unreachable.
+pub fn make_up_quotas(edit ledger: Ledger, rosters: Map<Text, Roster>, weld: Str) {
+  proved require every _, roster in rosters {
+    if roster.welds.has(weld) { has_enough(ledger, roster, none) }
+  }
+
+  claim only_chooses(old ledger, ledger) and draws_samples(old ledger, ledger)
+  claim every _, roster in rosters {
+    if roster.welds.has(weld) { is_sampled(ledger, roster) }
+  }
+
+  claim every each, _ in ledger.histories {
+    (old ledger).is_chosen(each) or any _, roster in rosters { is_in_turn(ledger, roster, each) }
+  }
+
+  for _, roster in rosters {
+    invariant only_chooses(old ledger, ledger) and draws_samples(old ledger, ledger)
+    invariant every name, done in rosters {
+      if not _rest.has(name) and done.welds.has(weld) { is_sampled(ledger, done) }
+    }
+
+    invariant every each, _ in ledger.histories {
+      (old ledger).is_chosen(each) or any _, done in rosters { is_in_turn(ledger, done, each) }
+    }
+
+    if not roster.welds.has(weld) { continue }
+
+    spec before = ledger
+    proof enough_stays(old ledger, ledger, roster)
+    meet_quotas(edit ledger, roster)
+    proof choices_join(old ledger, before, ledger)
+    proof all_stay_sampled(before, ledger)
+    proof all_stay_in_turn(before, ledger)
+  }
 }
 
 // The lot lists the weld under this welder or procedure.
@@ -328,6 +471,11 @@ pub spec fn draws_after(before: Ledger, after: Ledger, rejected: Str) -> Bool {
   every weld, _ in after.histories {
     before.is_chosen(weld) or after.drawn_after(weld) == rejected
   }
+}
+
+// Each weld that's newly chosen was drawn for a quota.
+pub spec fn draws_samples(before: Ledger, after: Ledger) -> Bool {
+  every weld, _ in after.histories { before.is_chosen(weld) or after.drawn_after(weld) is none }
 }
 
 // Each weld that's newly chosen was drawn in turn from one of this lot's groups.

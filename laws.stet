@@ -26,23 +26,39 @@ pub type Call =
   | record(Text, u32, Verdict)
   | record_finding(Text, u32)
   | look_back(Text)
+  | replace(Text)
 
 // Makes each call in turn, and carries on past any that's refused. No call may read a clock, a
 // random number or anything else outside its arguments.
 fn after(take plan: Plan, calls: [Call]) -> Plan uses nothing {
+  claim terminates
+  claim never panics
   claim if (old plan).is_sound() { result.is_sound() }
   claim result.seed == (old plan).seed
   claim every name, was in (old plan).rosters { identical(result.rosters.get(name), some(was)) }
   claim ledger.keeps((old plan).ledger, result.ledger)
 
+  // A weld becomes unreachable only by a call that names it.
+  claim every weld: Text {
+    if result.ledger.is_unreachable(weld) {
+      (old plan).ledger.is_unreachable(weld) or calls.has(:replace(weld))
+    }
+  }
+
   for call in calls {
     invariant if (old plan).is_sound() { plan.is_sound() }
+    invariant every weld: Text {
+      if plan.ledger.is_unreachable(weld) {
+        (old plan).ledger.is_unreachable(weld) or calls.has(:replace(weld))
+      }
+    }
 
     match call {
       :add_lot(lot) => plan.add_lot(lot) catch _ {}
       :record(weld, attempt, verdict) => plan.record(weld, attempt, verdict) catch _ {}
       :record_finding(weld, attempt) => plan.record_finding(weld, attempt) catch _ {}
       :look_back(weld) => plan.look_back(weld) catch _ {}
+      :replace(weld) => plan.replace(weld) catch _ {}
     }
   }
 
@@ -67,6 +83,18 @@ pub proof fn every_project_is_sound(seed: u64, calls: [Call], name: Str) {
   }
 
   if plan.rosters.has(name) { no_lot_is_accepted_unseen(plan, name) }
+}
+
+// Whatever was replaced, in this lot or in another, an accepted lot has as many passed welds in
+// each group as its quotas ask for.
+pub proof fn no_lot_is_accepted_short(seed: u64, calls: [Call], name: Str) {
+  spec plan = after(Plan.new(seed), calls)
+
+  require plan.accepted_lots().has(name)
+
+  claim draws.has_passed_quotas(plan.ledger, plan.rosters[name])
+
+  draws.sample_has_passed(plan.ledger, plan.rosters[name])
 }
 
 // However late a lot was added, the extra welds of a rejection in it come on top of its quotas.
@@ -165,5 +193,16 @@ pub fn resends_finding(
   var later = after(plan, between)
   spec before = later
   later.record_finding(weld, attempt)
+  proof_only(identical(later, before))
+}
+
+// And for a replacement.
+pub fn resends_replacement(take plan: Plan, weld: Str, between: [Call]) -> ProofOnly<Bool> {
+  claim succeeds and result
+
+  plan.replace(weld) catch _ { return proof_only(true) }
+  var later = after(plan, between)
+  spec before = later
+  later.replace(weld)
   proof_only(identical(later, before))
 }

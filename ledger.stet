@@ -142,10 +142,26 @@ pub spec fn keeps(before: Ledger, after: Ledger) -> Bool {
   }
 }
 
-// Every history is as it was, and any new one has no verdict yet.
+// It's kept, and no weld has become unreachable.
+pub spec fn replaces_nothing(before: Ledger, after: Ledger) -> Bool {
+  keeps(before, after)
+    and every weld: Text { after.is_unreachable(weld) == before.is_unreachable(weld) }
+}
+
+// This weld is now unreachable, and no other has become so. No verdict has changed.
+pub spec fn replaces(before: Ledger, after: Ledger, weld: Str) -> Bool {
+  keeps(before, after) and every each: Text {
+    after.is_unreachable(each) == (each == weld or before.is_unreachable(each))
+      and after.verdicts(each) == before.verdicts(each)
+  }
+}
+
+// Every history is as it was, and any new one has no verdict or stand-in yet.
 pub spec fn only_chooses(before: Ledger, after: Ledger) -> Bool {
   (every weld, was in before.histories { after.histories.get(weld) == was })
-    and every weld, now in after.histories { before.histories.has(weld) or now.verdicts.size == 0 }
+    and every weld, now in after.histories {
+      before.histories.has(weld) or (now.verdicts.size == 0 and now.stand_in is none)
+    }
 }
 
 // The weld's verdicts so far. One that wasn't chosen has none.
@@ -250,7 +266,9 @@ pub fn Ledger.is_unreachable(self, weld: Str) -> Bool {
 pub fn Ledger.counts_toward(self, weld: Str, rejected: Str) -> Bool {
   claim result == (@drawn_after(weld) == rejected and not @is_unreachable(weld))
 
-  @drawn_after(weld) == rejected and not @is_unreachable(weld)
+  history = @histories.get(weld) else return false
+  escalation = history.reason?.escalation else return false
+  escalation.rejected == rejected and history.stand_in is none
 }
 
 // Says whether the weld goes unexamined, as an unreachable one does unless a finding comes for it.
@@ -281,6 +299,11 @@ pub fn Ledger.choose(edit self, weld: Str, reason: Reason) {
 // Marks a weld as unreachable, and chooses its stand-in for the same reason.
 pub fn Ledger.replace(edit self, weld: Str, stand_in: Str) {
   proved require @is_owed(weld, 0) and not @is_chosen(stand_in)
+  claim replaces(old self, self, weld)
+  claim @histories[weld].stand_in == stand_in
+  claim every other: Text {
+    @is_chosen(other) == (other == stand_in or (old self).is_chosen(other))
+  }
 
   edit history = @histories[weld]
   history.stand_in = stand_in
@@ -295,6 +318,7 @@ pub fn Ledger.record(edit self, weld: Str, attempt: u32, verdict: Verdict) -> Bo
     == ((old self).is_owed(weld, attempt) or (old self).has_verdict(weld, attempt, verdict))
   claim if fails problem { problem.is_true_of(old self, weld, attempt) }
   claim if fails or not result { identical(self, old self) }
+  claim replaces_nothing(old self, self)
 
   // A verdict that's owed is added to its weld's, and nothing else changes.
   claim if succeeds { result == (old self).is_owed(weld, attempt) }
@@ -331,6 +355,7 @@ pub fn Ledger.record_finding(edit self, weld: Str, attempt: u32) -> Bool fails B
 
   claim if succeeds and result { adds_defect(old self, self, weld, attempt) }
   claim @was_drawn(weld) == (old self).was_drawn(weld)
+  claim replaces_nothing(old self, self)
   claim every other: Text {
     other == weld or @histories.get(other) == (old @histories).get(other)
   }

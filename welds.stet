@@ -83,6 +83,8 @@ export fn Plan.add_lot(edit self, lot: Lot) fails BadLot {
   claim every name, _ in @rosters { name == lot.name or (old @rosters).has(name) }
   claim if fails { identical(self, old self) }
 
+  claim ledger.replaces_nothing(old @ledger, @ledger)
+
   // This and the next three are Plan's `every method` claims.
   claim ledger.keeps(old @ledger, @ledger)
   claim if (old self).is_sampled() { @is_sampled() }
@@ -92,10 +94,18 @@ export fn Plan.add_lot(edit self, lot: Lot) fails BadLot {
   // No weld is drawn out of its turn.
   claim if (old self).is_in_turn() { @is_in_turn() }
 
-  // A new lot is taken exactly when it's sound, and a refusal says what's wrong with it.
-  claim if not (old @rosters).has(lot.name) { succeeds == lot.is_sound() }
+  // A new lot is taken exactly when it's sound and its quotas need no unreachable weld, and a
+  // refusal says what's wrong with it.
+  claim if not (old @rosters).has(lot.name) {
+    succeeds == (lot.is_sound() and not (old self).is_out_of_reach(lot))
+  }
+
   claim if fails problem {
-    if problem is :changed { (old @rosters).has(lot.name) } else { problem.is_true_of(lot) }
+    match problem {
+      :changed => (old @rosters).has(lot.name)
+      :out_of_reach => @is_out_of_reach(lot) and any weld in lot.welds { @ledger.is_waived(weld) }
+      else => problem.is_true_of(lot)
+    }
   }
 
   // A lot that's sent again changes nothing, whether it's taken or refused.
@@ -109,6 +119,7 @@ export fn Plan.add_lot(edit self, lot: Lot) fails BadLot {
     return
   }
 
+  proof draws.whole_lot_is_enough(@ledger, roster)
   if not draws.can_meet_quotas(@ledger, roster) { fail :out_of_reach }
 
   draws.meet_quotas(edit @ledger, roster)
@@ -200,6 +211,8 @@ export fn Plan.record(edit self, weld: Str, attempt: u32, verdict: Verdict) fail
     every other: Text { @ledger.is_chosen(other) == (old @ledger).is_chosen(other) }
   }
 
+  claim ledger.replaces_nothing(old @ledger, @ledger)
+
   // This and the next three are Plan's `every method` claims.
   claim ledger.keeps(old @ledger, @ledger)
   claim if (old self).is_sampled() { @is_sampled() }
@@ -248,6 +261,8 @@ export fn Plan.record_finding(edit self, weld: Str, attempt: u32) fails BadFindi
   claim if attempt > 0 {
     every other: Text { @ledger.is_chosen(other) == (old @ledger).is_chosen(other) }
   }
+
+  claim ledger.replaces_nothing(old @ledger, @ledger)
 
   // This and the next three are Plan's `every method` claims.
   claim ledger.keeps(old @ledger, @ledger)
@@ -333,6 +348,8 @@ export fn Plan.look_back(edit self, weld: Str) fails BadLookBack {
   claim if fails { identical(self, old self) }
   claim every other: Text { @verdicts(other) == (old self).verdicts(other) }
 
+  claim ledger.replaces_nothing(old @ledger, @ledger)
+
   // This and the next three are Plan's `every method` claims.
   claim ledger.keeps(old @ledger, @ledger)
   claim if (old self).is_sampled() { @is_sampled() }
@@ -364,34 +381,58 @@ export fn Plan.look_back(edit self, weld: Str) fails BadLookBack {
 // other quota, step or debt that it counted toward draws what it then lacks. Replacing the same
 // weld again changes nothing.
 export fn Plan.replace(edit self, weld: Str) fails BadReplacement {
+  claim @seed == old @seed and identical(@rosters, old @rosters)
+  claim if fails { identical(self, old self) }
+
+  // It's taken whenever it can be, and else refused for a true reason.
+  claim succeeds == ((old @ledger).is_unreachable(weld) or (old self).can_replace(weld))
+  claim if fails problem { @bears_out(problem, weld) }
+  claim if (old @ledger).is_unreachable(weld) { identical(self, old self) }
+
+  // It marks this weld alone, gives no verdict, and takes the stand-in that's next in the order.
+  claim if succeeds { ledger.replaces(old @ledger, @ledger, weld) }
+  claim if succeeds and not (old @ledger).is_unreachable(weld) {
+    @ledger.histories[weld].stand_in is some(stand_in)
+      and @ledger.histories[weld].reason is some(reason)
+      and draws.is_next(old @ledger, @rosters, reason, stand_in)
+  }
+
+  // This and the next three are Plan's `every method` claims.
+  claim ledger.keeps(old @ledger, @ledger)
+  claim if (old self).is_sampled() { @is_sampled() }
+  claim if (old self).is_widened() { @is_widened() }
+  claim if (old self).is_settled() { @is_settled() }
+
+  // No weld is drawn out of its turn.
+  claim if (old self).is_in_turn() { @is_in_turn() }
+
   history = @ledger.histories.get(weld) else fail :not_chosen
   if history.stand_in is not none { return }
   if not history.verdicts.is_empty() { fail :has_verdict }
 
-  reason = history.reason else panic("a weld that has no verdict was drawn")
-  named = @rosters.get(reason.lot) else panic("a reason's lot is in the plan")
-  stand_in = draws.next_for(@ledger, named, reason) else fail :no_stand_in
-  holders = @lots_with(weld)
-  if holders.first_where(lot => not draws.can_meet_quotas(@ledger, @rosters[lot], weld))
-      is some(lot) {
-    fail :needed_by(lot)
-  }
+  // A weld with no reason was found outside the sample, and so was rejected.
+  reason = history.reason else fail :has_verdict
+  stand_in = draws.next_for(@ledger, @rosters, reason) else fail :no_stand_in
+  if draws.first_in_need(@ledger, @rosters, weld) is some(lot) { fail :needed_by(lot) }
 
   @ledger.replace(weld, stand_in)
-  for lot in holders { draws.meet_quotas(edit @ledger, @rosters[lot]) }
-  if reason.escalation is some(escalation) and @ledger.was_rejected(escalation.rejected) {
-    @widen_lots(escalation.rejected)
-  }
-}
+  spec marked = self
+  proof stand_in_is_in_turn(old self, self, stand_in)
+  proof draws.enough_is_left(old @ledger, @ledger, @rosters, weld)
+  draws.make_up_quotas(edit @ledger, @rosters, weld)
 
-// Returns the names of the lots that have the weld, oldest first.
-fn Plan.lots_with(self, weld: Str) -> List<Text> {
-  var found = List<Text>()
-  for lot, roster in @rosters {
-    if roster.welds.has(weld) { found.push(lot) }
+  spec sampled = self
+  proof quotas_are_made_up(old self, marked, self, weld)
+  proof draws.replacement_joins(old @ledger, marked.ledger, @ledger, weld)
+  proof draws.others_stay_widened(old @ledger, @ledger, weld)
+  prove debts.draws_alike(old @ledger, marked.ledger, weld)
+  proof debts.samples_are_alike(old @ledger, marked.ledger, @ledger, weld)
+  proof debts.weld_is_replaced(old @ledger, @ledger, @rosters, @open_debts, weld)
+  if reason.escalation?.rejected is some(rejected) and @ledger.was_rejected(rejected) {
+    @widen_lots(rejected)
+    proof draws.replacement_joins(old @ledger, sampled.ledger, @ledger, weld)
+    proof draws.all_stay_sampled(sampled.ledger, @ledger)
   }
-
-  found
 }
 
 // Lists every chosen weld, in the order that they were chosen.
@@ -526,6 +567,32 @@ spec fn Plan.has_taken(self, lot: Lot) -> Bool {
   Roster.new(lot, @seed) returns roster and @rosters.get(lot.name) == roster
 }
 
+spec fn Plan.is_out_of_reach(self, lot: Lot) -> Bool {
+  Roster.new(lot, @seed) returns roster and not draws.has_enough(@ledger, roster, none)
+}
+
+// The weld awaits its original examination, its group has a stand-in, and no quota needs it.
+spec fn Plan.can_replace(self, weld: Str) -> Bool {
+  @is_owed(weld, 0) and @has_stand_in(weld) and draws.can_spare(@ledger, @rosters, weld)
+}
+
+spec fn Plan.has_stand_in(self, weld: Str) -> Bool {
+  @ledger.histories.get(weld)?.reason is some(reason) and any _, roster in @rosters {
+    roster.name == reason.lot and draws.has_unchosen(@ledger, roster, reason.scope, reason.group)
+  }
+}
+
+// What the refusal says of the weld is so.
+spec fn Plan.bears_out(self, problem: BadReplacement, weld: Str) -> Bool {
+  match problem {
+    :not_chosen => not @ledger.is_chosen(weld)
+    :has_verdict => @verdicts(weld).size > 0
+    :no_stand_in => not @has_stand_in(weld)
+    :needed_by(lot) =>
+      @rosters.get(lot) is some(roster) and not draws.has_enough(@ledger, roster, weld)
+  }
+}
+
 spec fn Plan.has_cleared(self, roster: Roster) -> Bool {
   every weld in roster.welds {
     if @ledger.is_chosen(weld) {
@@ -536,7 +603,7 @@ spec fn Plan.has_cleared(self, roster: Roster) -> Bool {
 }
 
 spec fn Plan.is_sampled(self) -> Bool {
-  every _, roster in @rosters { draws.is_sampled(@ledger, roster) }
+  every _, roster in @rosters { roster.is_covered() and draws.is_sampled(@ledger, roster) }
 }
 
 spec fn Plan.is_widened(self) -> Bool {

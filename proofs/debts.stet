@@ -12,12 +12,14 @@ proof fn draws_join(first: Ledger, before: Ledger, after: Ledger, rosters: Map<T
 // Counting the welds that pay a debt.
 
 spec fn pays(ledger: Ledger, rosters: Map<Text, Roster>, debt: Debt, weld: Str) -> Bool {
-  ledger.drawn_after(weld) == debt.rejected and is_work_of(rosters, debt.scope, debt.group, weld)
+  ledger.counts_toward(weld, debt.rejected) and is_work_of(rosters, debt.scope, debt.group, weld)
 }
 
 spec fn has_payers(drawn: Set<Text>, ledger: Ledger, group: Group, debt: Debt) -> Bool {
   if debt.is_for(group) {
-    every weld in group.welds { drawn.has(weld) or ledger.drawn_after(weld) != debt.rejected }
+    every weld in group.welds {
+      drawn.has(weld) or not ledger.counts_toward(weld, debt.rejected)
+    }
   }
 }
 
@@ -69,14 +71,14 @@ proof fn group_counts_toward_debt(
   debt: Debt,
 ) {
   require rosters.has(lot), rosters[lot].groups.has(group), debt.is_for(group)
-  claim group.welds.count(weld => ledger.drawn_after(weld) == debt.rejected)
+  claim group.welds.count(weld => ledger.counts_toward(weld, debt.rejected))
     <= paid(ledger, rosters, debt)
 
   paid_is_a_count(ledger, rosters, debt)
   prove every weld in group.welds { draws.lists(rosters[lot], debt.scope, debt.group, weld) }
   count_within(
     group.welds.keys(),
-    weld => ledger.drawn_after(weld) == debt.rejected,
+    weld => ledger.counts_toward(weld, debt.rejected),
     ledger.histories.keys(),
     weld => pays(ledger, rosters, debt, weld),
   )
@@ -86,7 +88,7 @@ proof fn groups_count_toward_debts(ledger: Ledger, rosters: Map<Text, Roster>, l
   require rosters.has(lot)
   claim every debt: Debt, group: Group {
     if rosters[lot].groups.has(group) and debt.is_for(group) {
-      group.welds.count(weld => ledger.drawn_after(weld) == debt.rejected)
+      group.welds.count(weld => ledger.counts_toward(weld, debt.rejected))
         <= paid(ledger, rosters, debt)
     }
   } by {
@@ -124,7 +126,7 @@ proof fn each_draw_pays(
   debt: Debt,
   place: Int,
 ) {
-  require keeps(before, after),
+  require replaces_nothing(before, after),
     draws.draws_after(before, after, debt.rejected),
     0 <= place < rosters.size
   require every weld, _ in after.histories {
@@ -194,7 +196,7 @@ spec fn stays(before: Ledger, after: Ledger, rosters: Map<Text, Roster>, debt: D
 }
 
 proof fn debt_stays(before: Ledger, after: Ledger, rosters: Map<Text, Roster>, debt: Debt) {
-  require keeps(before, after)
+  require draws.keeps_extras(before, after, debt.rejected)
   claim stays(before, after, rosters, debt)
 
   none_becomes_unchosen(before, after)
@@ -209,7 +211,7 @@ proof fn debt_stays(before: Ledger, after: Ledger, rosters: Map<Text, Roster>, d
 }
 
 proof fn all_stay(before: Ledger, after: Ledger, rosters: Map<Text, Roster>) {
-  require keeps(before, after)
+  require replaces_nothing(before, after)
   claim every debt: Debt { stays(before, after, rosters, debt) } by {
     debt_stays(before, after, rosters, debt)
   }
@@ -221,7 +223,7 @@ proof fn all_stay_paid_from(
   rosters: Map<Text, Roster>,
   from: [Size],
 ) {
-  require keeps(before, after)
+  require replaces_nothing(before, after)
   claim every debt: Debt {
     if is_paid_from(before, rosters, debt, from) { is_paid_from(after, rosters, debt, from) }
   } by {
@@ -336,7 +338,7 @@ pub proof fn verdict_is_recorded(
   debts: [Debt],
   weld: Str,
 ) {
-  require keeps(before, after), before.drawn_after(weld) == after.drawn_after(weld)
+  require replaces_nothing(before, after), before.drawn_after(weld) == after.drawn_after(weld)
   require every other: Text {
     other == weld or after.histories.get(other) == before.histories.get(other)
   }
@@ -600,5 +602,70 @@ proof fn lot_has_paid(before: Ledger, after: Ledger, rosters: Map<Text, Roster>,
     } by {
       debt_stays(before, after, rosters, debt)
     }
+  }
+}
+
+// A replacement unsettles only the debts of the rejection that the weld was drawn for.
+
+proof fn debt_meets_replacement(
+  before: Ledger,
+  after: Ledger,
+  rosters: Map<Text, Roster>,
+  debt: Debt,
+  weld: Str,
+) {
+  require replaces(before, after, weld), draws_alike(before, after, weld)
+  claim is_called_for(before, rosters, debt) == is_called_for(after, rosters, debt)
+  claim if is_spent(before, rosters, debt, :later) { is_spent(after, rosters, debt, :later) }
+  claim if before.drawn_after(weld) != debt.rejected {
+    paid(before, rosters, debt) == paid(after, rosters, debt)
+  }
+
+  none_becomes_unchosen(before, after)
+  prove after.was_rejected(debt.rejected) == before.was_rejected(debt.rejected)
+  if before.drawn_after(weld) != debt.rejected { debt_stays(before, after, rosters, debt) }
+  if before.was_rejected(debt.rejected) and rosters.get(debt.lot) is some(roster) {
+    draws.chain_stays(before, after, roster, debt.rejected, roster.rules.steps.size - 1)
+  }
+}
+
+// Each weld that's newly chosen was drawn for a quota, or for the same rejection as this one.
+pub spec fn draws_alike(before: Ledger, after: Ledger, weld: Str) -> Bool {
+  every each, _ in after.histories {
+    before.is_chosen(each)
+      or after.drawn_after(each) is none
+      or after.drawn_after(each) == before.drawn_after(weld)
+  }
+}
+
+pub proof fn samples_are_alike(first: Ledger, before: Ledger, after: Ledger, weld: Str) {
+  require draws_alike(first, before, weld), keeps(before, after), draws.draws_samples(before, after)
+  claim draws_alike(first, after, weld)
+}
+
+pub proof fn weld_is_replaced(
+  before: Ledger,
+  after: Ledger,
+  rosters: Map<Text, Roster>,
+  debts: [Debt],
+  weld: Str,
+) {
+  require replaces(before, after, weld), draws_alike(before, after, weld)
+  claim if are_settled(before, rosters, debts) {
+    if before.drawn_after(weld) is some(rejected) and after.was_rejected(rejected) {
+      await_rejection(after, rosters, debts, rejected)
+    } else {
+      are_settled(after, rosters, debts)
+    }
+  }
+
+  prove every debt: Debt {
+    is_called_for(before, rosters, debt) == is_called_for(after, rosters, debt)
+      and (if is_spent(before, rosters, debt, :later) { is_spent(after, rosters, debt, :later) })
+      and if before.drawn_after(weld) != debt.rejected {
+        paid(before, rosters, debt) == paid(after, rosters, debt)
+      }
+  } by {
+    debt_meets_replacement(before, after, rosters, debt, weld)
   }
 }

@@ -4,30 +4,33 @@ part of draws
 
 proof fn sample_stays(before: Ledger, after: Ledger, roster: Roster, group: Group) {
   require keeps(before, after), meets_quotas(before, roster, group)
+  require every weld in group.welds { after.is_unreachable(weld) == before.is_unreachable(weld) }
   claim meets_quotas(after, roster, group)
 
   prove chosen_in(before, group) <= chosen_in(after, group)
+  prove examined_in(before, group) <= examined_in(after, group)
 
   sample_grows(before, after, roster, group.welds.keys())
 }
 
 proof fn sample_grows(before: Ledger, after: Ledger, roster: Roster, welds: [Text]) {
   require keeps(before, after)
-  claim welds.count(weld => before.was_drawn(weld) and not is_extra(before, roster, weld))
-    <= welds.count(weld => after.was_drawn(weld) and not is_extra(after, roster, weld))
+  require every weld in welds { after.is_unreachable(weld) == before.is_unreachable(weld) }
+  claim welds.count(weld => is_sample(before, roster, weld))
+    <= welds.count(weld => is_sample(after, roster, weld))
 
   if welds.size > 0 { sample_grows(before, after, roster, welds[..welds.size - 1]) }
 }
 
 proof fn sample_grows_alike(before: Ledger, after: Ledger, roster: Roster, welds: [Text]) {
-  require keeps(before, after)
+  require replaces_nothing(before, after)
   require every weld in welds {
     if after.is_chosen(weld) and not before.is_chosen(weld) {
       after.was_drawn(weld) and after.drawn_after(weld) is none
     }
   }
 
-  claim welds.count(weld => after.was_drawn(weld) and not is_extra(after, roster, weld))
+  claim welds.count(weld => is_sample(after, roster, weld))
       - welds.count(weld => is_in_sample(before, roster, weld))
     == welds.count(weld => after.is_chosen(weld)) - welds.count(weld => before.is_chosen(weld))
 
@@ -38,6 +41,10 @@ proof fn sample_grows_alike(before: Ledger, after: Ledger, roster: Roster, welds
 
 proof fn stays_sampled(before: Ledger, after: Ledger, roster: Roster) {
   require keeps(before, after), is_sampled(before, roster)
+  require every group in roster.groups {
+    every weld in group.welds { after.is_unreachable(weld) == before.is_unreachable(weld) }
+  }
+
   claim is_sampled(after, roster)
 
   prove every group in roster.groups { meets_quotas(after, roster, group) } by {
@@ -46,7 +53,7 @@ proof fn stays_sampled(before: Ledger, after: Ledger, roster: Roster) {
 }
 
 pub proof fn all_stay_sampled(before: Ledger, after: Ledger) {
-  require keeps(before, after)
+  require replaces_nothing(before, after)
   claim every roster: Roster {
     if is_sampled(before, roster) { is_sampled(after, roster) }
   } by {
@@ -55,13 +62,13 @@ pub proof fn all_stay_sampled(before: Ledger, after: Ledger) {
 }
 
 proof fn counts_grow_alike(before: Ledger, after: Ledger, welds: [Text], rejected: Str) {
-  require keeps(before, after)
+  require replaces_nothing(before, after)
   require every weld in welds {
     if after.is_chosen(weld) and not before.is_chosen(weld) { after.drawn_after(weld) == rejected }
   }
 
-  claim welds.count(weld => after.drawn_after(weld) == rejected)
-      - welds.count(weld => before.drawn_after(weld) == rejected)
+  claim welds.count(weld => after.counts_toward(weld, rejected))
+      - welds.count(weld => before.counts_toward(weld, rejected))
     == welds.count(weld => after.is_chosen(weld)) - welds.count(weld => before.is_chosen(weld))
 
   if welds.size > 0 {
@@ -79,6 +86,13 @@ pub proof fn chain_stays(before: Ledger, after: Ledger, roster: Roster, weld: St
   }
 }
 
+// The rejection has lost none of its extra welds.
+pub spec fn keeps_extras(before: Ledger, after: Ledger, rejected: Str) -> Bool {
+  keeps(before, after) and every weld: Text {
+    if before.counts_toward(weld, rejected) { after.counts_toward(weld, rejected) }
+  }
+}
+
 proof fn step_stays_followed(
   before: Ledger,
   after: Ledger,
@@ -86,15 +100,15 @@ proof fn step_stays_followed(
   step: Step,
   rejected: Str,
 ) {
-  require keeps(before, after), follows_step(before, group, step, rejected)
+  require keeps_extras(before, after, rejected), follows_step(before, group, step, rejected)
   claim follows_step(after, group, step, rejected)
 
-  prove group.welds.count(weld => before.drawn_after(weld) == rejected)
-    <= group.welds.count(weld => after.drawn_after(weld) == rejected)
+  prove group.welds.count(weld => before.counts_toward(weld, rejected))
+    <= group.welds.count(weld => after.counts_toward(weld, rejected))
 }
 
 proof fn stays_widened(before: Ledger, after: Ledger, roster: Roster, rejected: Str) {
-  require keeps(before, after)
+  require keeps_extras(before, after, rejected)
   claim if before.is_chosen(rejected) and is_widened(before, roster, rejected) {
     is_widened(after, roster, rejected)
   }
@@ -110,7 +124,7 @@ proof fn stays_widened(before: Ledger, after: Ledger, roster: Roster, rejected: 
 }
 
 pub proof fn all_stay_widened(before: Ledger, after: Ledger) {
-  require keeps(before, after)
+  require replaces_nothing(before, after)
   claim every roster: Roster, rejected: Text {
     if before.is_chosen(rejected) and is_widened(before, roster, rejected) {
       is_widened(after, roster, rejected)
@@ -128,14 +142,14 @@ pub proof fn extras_add_to_quotas(ledger: Ledger, roster: Roster, rejected: Str)
   // No weld is both in a lot's sample and drawn after one of its rejections.
   prove every group in roster.groups {
     sampled_in(ledger, roster, group)
-        + group.welds.count(weld => ledger.drawn_after(weld) == rejected)
+        + group.welds.count(weld => ledger.counts_toward(weld, rejected))
       <= drawn_in(ledger, group)
   }
 }
 
 pub proof fn something_is_chosen(ledger: Ledger, roster: Roster) {
   require is_sampled(ledger, roster), roster.is_covered()
-  claim any weld in roster.welds { ledger.is_chosen(weld) }
+  claim any weld in roster.welds { ledger.is_chosen(weld) and not ledger.is_waived(weld) }
 
   quota = roster.rules.quotas[0]
   first = roster.welds.key_at(0)
@@ -183,4 +197,84 @@ pub proof fn causes_join(first: Ledger, before: Ledger, after: Ledger, rejected:
   require keeps(before, after), draws_after(first, before, rejected)
   require identical(before, after) or draws_after(before, after, rejected)
   claim draws_after(first, after, rejected)
+}
+
+// What a replacement leaves true.
+
+proof fn enough_stays(before: Ledger, after: Ledger, roster: Roster) {
+  require only_chooses(before, after), has_enough(before, roster, none)
+  claim has_enough(after, roster, none)
+
+  prove every group in roster.groups { left_in(after, group, none) == left_in(before, group, none) }
+}
+
+proof fn lot_has_enough_left(before: Ledger, after: Ledger, roster: Roster, weld: Str) {
+  require replaces(before, after, weld), has_enough(before, roster, weld)
+  claim has_enough(after, roster, none)
+
+  prove every group in roster.groups { left_in(after, group, none) >= left_in(before, group, weld) }
+}
+
+pub proof fn enough_is_left(before: Ledger, after: Ledger, rosters: Map<Text, Roster>, weld: Str) {
+  require replaces(before, after, weld), can_spare(before, rosters, weld)
+  claim every _, roster in rosters {
+    if roster.welds.has(weld) { has_enough(after, roster, none) }
+  } by {
+    if roster.welds.has(weld) { lot_has_enough_left(before, after, roster, weld) }
+  }
+}
+
+pub proof fn others_stay_sampled(before: Ledger, after: Ledger, weld: Str) {
+  require replaces(before, after, weld)
+  claim every roster: Roster {
+    if roster.is_covered() and not roster.welds.has(weld) and is_sampled(before, roster) {
+      is_sampled(after, roster)
+    }
+  } by {
+    if roster.is_covered() and not roster.welds.has(weld) and is_sampled(before, roster) {
+      stays_sampled(before, after, roster)
+    }
+  }
+}
+
+pub proof fn others_stay_widened(before: Ledger, after: Ledger, weld: Str) {
+  require replaces(before, after, weld)
+  claim every roster: Roster, rejected: Text {
+    if before.drawn_after(weld) != rejected
+        and before.is_chosen(rejected)
+        and is_widened(before, roster, rejected) {
+      is_widened(after, roster, rejected)
+    }
+  } by {
+    if before.drawn_after(weld) != rejected { stays_widened(before, after, roster, rejected) }
+  }
+}
+
+pub proof fn sample_has_passed(ledger: Ledger, roster: Roster) {
+  require is_sampled(ledger, roster), roster.is_covered()
+  require every weld in roster.welds {
+    if ledger.is_chosen(weld) and not ledger.is_waived(weld) {
+      ledger.verdicts(weld).last() == :passed
+    }
+  }
+
+  claim has_passed_quotas(ledger, roster)
+
+  prove every group in roster.groups {
+    examined_in(ledger, group) <= group.welds.count(weld => ledger.verdicts(weld).last() == :passed)
+  }
+}
+
+pub proof fn replacement_joins(first: Ledger, before: Ledger, after: Ledger, weld: Str) {
+  require replaces(first, before, weld), only_chooses(before, after)
+  claim replaces(first, after, weld)
+}
+
+pub proof fn whole_lot_is_enough(ledger: Ledger, roster: Roster) {
+  require roster.is_covered()
+  claim has_enough(ledger, roster, none) or any weld in roster.welds { ledger.is_waived(weld) }
+
+  if every weld in roster.welds { not ledger.is_waived(weld) } {
+    prove every group in roster.groups { left_in(ledger, group, none) == group.welds.size }
+  }
 }

@@ -45,3 +45,39 @@ proof fn paying_keeps_rules(before: Plan, after: Plan) {
   draws.all_stay_widened(before.ledger, after.ledger)
   draws.all_stay_in_turn(before.ledger, after.ledger)
 }
+
+// A stand-in that was next in its group was drawn in turn.
+proof fn stand_in_is_in_turn(before: Plan, after: Plan, stand_in: Str) {
+  require identical(after.rosters, before.rosters), ledger.keeps(before.ledger, after.ledger)
+  require every other: Text {
+    after.ledger.is_chosen(other) == (other == stand_in or before.ledger.is_chosen(other))
+  }
+
+  require after.ledger.histories.get(stand_in)?.reason is some(reason)
+    and draws.is_next(before.ledger, before.rosters, reason, stand_in)
+  claim if before.is_in_turn() { after.is_in_turn() }
+
+  draws.all_stay_in_turn(before.ledger, after.ledger)
+}
+
+// Only the lots that have a replaced weld lose any of their sample, and they make it up in turn.
+proof fn quotas_are_made_up(first: Plan, marked: Plan, after: Plan, weld: Str) {
+  require identical(marked.rosters, first.rosters), identical(after.rosters, first.rosters)
+  require ledger.replaces(first.ledger, marked.ledger, weld)
+  require ledger.only_chooses(marked.ledger, after.ledger)
+  require every _, roster in after.rosters {
+    if roster.welds.has(weld) { draws.is_sampled(after.ledger, roster) }
+  }
+
+  require every each, _ in after.ledger.histories {
+    marked.ledger.is_chosen(each)
+      or any _, roster in after.rosters { draws.is_in_turn(after.ledger, roster, each) }
+  }
+
+  claim if first.is_sampled() { after.is_sampled() }
+  claim if marked.is_in_turn() { after.is_in_turn() }
+
+  draws.others_stay_sampled(first.ledger, marked.ledger, weld)
+  draws.all_stay_sampled(marked.ledger, after.ledger)
+  draws.all_stay_in_turn(marked.ledger, after.ledger)
+}
