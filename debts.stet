@@ -117,9 +117,7 @@ fn list_new(edit debts: List<Debt>, owed: [Debt]) {
   claim every debt in debts { (old debts).has(debt) or owed.has(debt) }
   claim every debt in owed { is_listed(debts, debt) }
 
-  for at, debt in owed {
-    invariant every done in owed[..at] { is_listed(debts, done) }
-
+  for debt in owed {
     if not debts.any(listed => listed.matches(debt)) { debts.push(debt) }
   }
 }

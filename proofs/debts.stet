@@ -364,8 +364,6 @@ pub proof fn rejection_is_widened(
     await_rejection(after, rosters, debts, rejected)
   }
 
-  prove every weld: Text { after.was_rejected(weld) == before.was_rejected(weld) }
-
   all_stay(before, after, rosters)
 }
 
@@ -408,10 +406,7 @@ proof fn rejection_is_paid(
     }
   }
 
-  if await_payment(before, rosters, debts, rejected, side) {
-    stay_tracked(before, after, rosters, debts)
-    all_stay(before, after, rosters)
-  }
+  if await_payment(before, rosters, debts, rejected, side) { all_stay(before, after, rosters) }
 }
 
 // From a new lot's sample to its payments.
@@ -487,13 +482,8 @@ proof fn debt_meets_lot(
   }
 
   debt_stays(before, after, earlier, debt)
-  prove after.was_rejected(debt.rejected) == before.was_rejected(debt.rejected)
   prove if earlier.position(debt.lot) is some(owing) {
     rosters.key_at(owing) == debt.lot and rosters.position(debt.lot) == owing
-  }
-
-  prove if debt.lot != rosters.key_at(earlier.size) {
-    identical(rosters.get(debt.lot), earlier.get(debt.lot))
   }
 
   work_grows(earlier, rosters, debt.scope, debt.group)
@@ -622,7 +612,6 @@ proof fn debt_meets_replacement(
   }
 
   none_becomes_unchosen(before, after)
-  prove after.was_rejected(debt.rejected) == before.was_rejected(debt.rejected)
   if before.drawn_after(weld) != debt.rejected { debt_stays(before, after, rosters, debt) }
   if before.was_rejected(debt.rejected) and rosters.get(debt.lot) is some(roster) {
     draws.chain_stays(before, after, roster, debt.rejected, roster.rules.steps.size - 1)

@@ -102,9 +102,6 @@ proof fn step_stays_followed(
 ) {
   require keeps_extras(before, after, rejected), follows_step(before, group, step, rejected)
   claim follows_step(after, group, step, rejected)
-
-  prove group.welds.count(weld => before.counts_toward(weld, rejected))
-    <= group.welds.count(weld => after.counts_toward(weld, rejected))
 }
 
 proof fn stays_widened(before: Ledger, after: Ledger, roster: Roster, rejected: Str) {
@@ -116,10 +113,6 @@ proof fn stays_widened(before: Ledger, after: Ledger, roster: Roster, rejected: 
   if before.is_chosen(rejected) and is_widened(before, roster, rejected) {
     steps = roster.rules.steps
     chain_stays(before, after, roster, rejected, steps.size - 1)
-    step = steps[chain_length(before, roster, rejected, steps.size - 1)]
-    prove every group in roster.groups { follows_step(after, group, step, rejected) } by {
-      step_stays_followed(before, after, group, step, rejected)
-    }
   }
 }
 
@@ -273,8 +266,4 @@ pub proof fn replacement_joins(first: Ledger, before: Ledger, after: Ledger, wel
 pub proof fn whole_lot_is_enough(ledger: Ledger, roster: Roster) {
   require roster.is_covered()
   claim has_enough(ledger, roster, none) or any weld in roster.welds { ledger.is_waived(weld) }
-
-  if every weld in roster.welds { not ledger.is_waived(weld) } {
-    prove every group in roster.groups { left_in(ledger, group, none) == group.welds.size }
-  }
 }
