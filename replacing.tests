@@ -238,3 +238,10 @@ test "a weld can be replaced in a plan that was saved before there were stand-in
   plan.record("W14", 0, :passed)
   expect plan.accepted_lots() == ["KP-02"]
 }
+
+// The first build with replacements saved this, when W2 had taken W4's place. Never save it again.
+const replaced_plan: [u8] = embed "golden/replaced.plan"
+
+test "a saved unreachable weld and its stand-in go on as they would have" {
+  expect Plan.resume(replaced_plan).save() == plan_with_w4_buried().save()
+}
