@@ -52,6 +52,7 @@
 - Its stand-in is the first unchosen weld, in the usual order, of the lot and group that its reason names. The stand-in has the same reason, names the weld that it replaces, and is treated like any weld that was chosen for that reason. It may be replaced in its turn.
 - A replacement is refused if the weld isn't chosen, if it has a verdict, if that group has no unchosen weld, or if some lot would have too few welds left for a quota.
 - An unreachable weld counts toward no quota, step or debt. After its stand-in, each lot that has it draws what its quotas now lack, oldest lot first. If it was drawn for a rejection, that rejection's steps and debts are then made up. These further welds have ordinary reasons, and name no weld that they replace.
+- A step whose group has no unchosen weld left does without an unreachable one, even if it asks for all of the work. If it's marked, it runs up a debt.
 - A replacement can make a debt larger, and it keeps its place. If it opens a debt, even one that had been paid, that's the newest, and earlier lots pay it only by another look back.
 - A finding for an unreachable weld is taken as for any chosen weld. It keeps its mark and its stand-in, and its repair is examined as usual. From then on it counts as a weld that was found outside the sample does, and the result that rejects its attempt 0 is on record, so it's taken and changes nothing.
 - A refusal leaves no trace, so what was refused may be taken if it's sent again later. A caller that replays its log should leave it out.

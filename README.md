@@ -53,6 +53,16 @@ chosen W16: lot KP-02, welder Cy, step 1 after W17, carried from KP-03
 debt 1: lot KP-03, welder Cy, step 1 after W17
 ```
 
+A chosen weld that can't be reached is **replaced** by the next of its group. It stays on record, but its examination is no longer owed:
+```sh
+out/records replace out/plan W12
+```
+```text
+chosen W12: lot KP-01, procedure WPS-2, quota; unreachable
+…
+chosen W11: lot KP-01, procedure WPS-2, quota, in place of W12
+```
+
 ## Calling it
 out/welds.h documents each call and type, and [test_api.c](hosts/c/test_api.c) uses them all.
 
@@ -63,17 +73,20 @@ out/welds.h documents each call and type, and [test_api.c](hosts/c/test_api.c) u
 | `welds_Plan_record` | Takes a verdict. Attempt 0 is the weld as it was made, and attempt n follows its nth repair |
 | `welds_Plan_record_finding` | Takes a finding that an attempt is defective, even if it passed or its weld wasn't chosen |
 | `welds_Plan_look_back` | Pays a rejected weld's open debts from the lots that were added before the owing lot, newest first |
+| `welds_Plan_replace` | Marks a chosen weld that has no verdict as unreachable, and chooses its stand-in |
 | `welds_Plan_debts` | Lists the open debts, oldest first, each with its size, lot, welder or procedure, step and rejected weld |
 | `welds_Plan_outstanding` | Lists the examinations that are owed |
-| `welds_Plan_accepted_lots` | Lists the lots whose chosen welds have all passed |
-| `welds_Plan_choices` | Lists each chosen weld, with its reason and all of its verdicts. A verdict is a `welds_Outcome`: passed, rejected or overruled. A weld that was found outside the sample has `is_found` set, and a blank reason. A carried weld's escalation has the owing lot in `carried_from` |
+| `welds_Plan_accepted_lots` | Lists the lots whose chosen welds have all passed, apart from unreachable ones that have no finding |
+| `welds_Plan_choices` | Lists each chosen weld, with its reason and all of its verdicts. A verdict is a `welds_Outcome`: passed, rejected or overruled. A weld that was found outside the sample has `is_found` set, and a blank reason. A carried weld's escalation has the owing lot in `carried_from`. A replaced weld has `is_unreachable` set, and its stand-in names it in `in_place_of` |
 | `welds_Plan_save`, `welds_Plan_resume` | Turn a plan into bytes, and back |
-| `welds_lot_problem`, `welds_result_problem`, `welds_finding_problem`, `welds_look_back_problem`, `welds_save_problem` | Put a refusal into words |
+| `welds_lot_problem`, `welds_result_problem`, `welds_finding_problem`, `welds_look_back_problem`, `welds_replacement_problem`, `welds_save_problem` | Put a refusal into words |
 
-- **Store the saved plan before you hand out newly chosen welds.** It's safe to send a lot, a result or a finding twice.
+- **Store the saved plan before you hand out newly chosen welds.** It's safe to send a lot, a result, a finding or a replacement twice.
 - A finding names the attempt that's defective. For a defect in a repair, give that repair's number, since a finding for an attempt that's already rejected changes nothing.
-- Once this build has saved a plan, builds from before debts refuse it, even if no step is marked.
+- Once this build has saved a plan, builds from before replacements refuse it, even if nothing was replaced.
 - A debt holds no lot, so look at the debts as well as the accepted lots before you close a project.
+- A weld that a later lot takes for itself pays no debt. So a debt can stay listed although all of that welder's work is examined, as when each of their lots has just one of their welds.
+- A replacement can't be taken back, and may choose more welds than the stand-in, so hand out all that's outstanding after it. The library can't tell whether a weld is really out of reach, so whoever may replace welds can pass over one that they doubt.
 - Keep the seed, and the saved plan that holds it, from the welders. It tells which welds come next. Use 64 random bits, since a small seed like the example's can be worked out from the welds that were chosen.
 - Whoever may add lots can steer the sample, since a lot of hand-picked welds counts toward other lots' quotas.
 - Names have to be UTF-8. A name that isn't, or a bad enum value, aborts the process unless the call is inside `welds_TRY`. There it loses the plan that was being changed, so resume the last save.
@@ -82,26 +95,29 @@ out/welds.h documents each call and type, and [test_api.c](hosts/c/test_api.c) u
 
 ## How welds are chosen
 - **The order.** Welds are drawn in the order of the SHA-256 hash of `SEED:NAME`, such as `7:W6`, lowest first. The order of the welds and the work in your lists doesn't matter.
-- **Quotas.** Each asks for a fraction, rounded up, and a minimum, of the whole lot, of each welder's work in it, or of each procedure's. A drawn weld counts toward every quota that covers it, in any lot, unless it was drawn after a rejection in that lot. A weld that was found outside the sample, or carried, counts toward none. The smallest groups are sampled first, and only what's still lacking is drawn.
+- **Quotas.** Each asks for a fraction, rounded up, and a minimum, of the whole lot, of each welder's work in it, or of each procedure's. A drawn weld counts toward every quota that covers it, in any lot, unless it was drawn after a rejection in that lot. A weld that was found outside the sample, carried or replaced counts toward none. The smallest groups are sampled first, and only what's still lacking is drawn.
 - **Escalation.** Each step asks for so many more welds, or all of them, from the rejected weld's lot, welders or procedure. A rejection in the sample takes the first step, a rejection among the welds that it drew takes the second, and so on. The last step repeats. Each lot that has the weld follows its own steps, even if it's added later. An overruled pass takes the step that its rejection would have, a found weld takes the first, and a carried weld takes the step after the one that drew it.
 - **Extra welds are new ones.** Two rejections never share them, but one that's drawn for a rejection counts for every welder and lot that the two welds share.
 - **Debts.** What a marked step can't get in its lot is drawn from the same welder's or procedure's work in the lots that were added later, lot by lot. A call makes its other draws first, and then pays debts, oldest first.
+- **Stand-ins.** A stand-in is the first unchosen weld of the lot and group that the unreachable weld's reason names, and has the same reason. If the weld also counted for another welder, procedure or lot, that quota, step or debt draws what it then lacks. If some quota can't be met without the weld, the replacement is refused, and so is a later lot that would need it.
 
-[NOTES.md](NOTES.md) has the rules for findings and debts, and the others that the spec left open.
+[NOTES.md](NOTES.md) has the rules for findings, debts and replacements, and the others that the spec left open.
 
 ## What's proved
-- A lot is listed as accepted exactly when each of its chosen welds has passed, as made or after a repair. The outstanding examinations are exactly those of the other chosen welds. No lot is accepted with nothing examined.
+- A lot is listed as accepted exactly when each of its chosen welds has passed, as made or after a repair, or else is unreachable and has no finding. The outstanding examinations are exactly those of the other chosen welds. An accepted lot has at least as many passed welds in each group as its quotas ask for, whatever was replaced, so none is accepted with nothing examined.
 - After a finding, and whatever calls follow it, no lot that has the weld is accepted until a later attempt has a pass that stands.
-- After every call, each lot has at least the sample that its quotas ask for. Found and carried welds don't count toward it, so a group that has them gets its full sample from the rest, or else is chosen whole.
-- After every call, each weld that was rejected as made, by a result or by a finding, has at least the extra welds that its step asks for, in every related group and on top of that group's quotas, or else that whole group is chosen.
-- After every call, a debt is listed exactly when a marked step still lacks welds, counting those that were drawn for its rejection in any lots, and its size is the number that it lacks. So a project with no marked step has none. No debt is open while a later lot has an unchosen weld that would pay it. Each weld that's drawn to pay one is recorded as carried.
+- After every call, each lot has at least the sample that its quotas ask for. Found, carried and unreachable welds don't count toward it, so a group that has them gets its full sample from the rest, or else is chosen whole.
+- After every call, each weld that was rejected as made, by a result or by a finding, has at least the extra welds that its step asks for, in every related group and on top of that group's quotas, or else that whole group is chosen. Unreachable welds aren't counted among them.
+- After every call, a debt is listed exactly when a marked step still lacks welds, counting those that were drawn for its rejection in any lots and aren't unreachable, and its size is the number that it lacks. So a project with no marked step has none. No debt is open while a later lot has an unchosen weld that would pay it. Each weld that's drawn to pay one is recorded as carried.
 - A look back is taken exactly when the weld's attempt 0 stands rejected. It draws only for that weld, and leaves it no debt that an earlier lot could pay. If it draws nothing, it changes nothing.
+- A replacement is taken exactly when the weld is already unreachable, or else it's chosen and has no verdict, its group has an unchosen weld, and every lot that has it can meet its quotas without it. It marks that weld alone and changes no verdict, and no other call marks one.
+- An unreachable weld keeps its mark and its stand-in, and has never passed as made. The stand-in was the first unchosen weld of the lot and group that the reason names, has the same reason, and names the weld that it replaces.
 - After every call, each drawn weld's reason names a lot and a group that have the weld, and every weld that's ahead of it in that group, in the order of the hashes, is chosen too. Any other chosen weld is in a lot, and was rejected as made.
 - A result is taken exactly when its examination is owed or it's already on record, and only the first kind adds a verdict. An overruled attempt has both verdicts on record.
 - A finding is taken exactly when its weld is in a lot, and its attempt is 0, is awaited or has a verdict. It changes nothing if that attempt already stands rejected. Otherwise it overrules the pass or adds a rejection, and the next attempt is owed.
 - A verdict is never erased, and it changes only when a finding overrules a pass. A repair's result or finding chooses no welds.
-- A new lot is taken exactly when it keeps the rules for lots in NOTES.md. When a new lot, a result or a finding is refused, the fault that's named is really there.
-- A lot, a result or a finding that was taken can be sent again at any later time, and that changes nothing. A lot is refused if it has the name of an earlier one, but other rules, other welds, or other work under any welder's or procedure's name.
+- A new lot is taken exactly when it keeps the rules for lots in NOTES.md, and can meet its quotas without the unreachable welds that have no finding. When a new lot, a result, a finding or a replacement is refused, the fault that's named is really there.
+- A lot, a result, a finding or a replacement that was taken can be sent again at any later time, and that changes nothing. A lot is refused if it has the name of an earlier one, but other rules, other welds, or other work under any welder's or procedure's name.
 - A chosen weld stays chosen, with the same reason. Resuming gives back all that was saved.
 - The same seed and calls choose the same welds, whether or not the plan is saved and resumed on the way. No call that draws reads a clock or a random number.
 - A refused call changes nothing.
@@ -109,15 +125,17 @@ out/welds.h documents each call and type, and [test_api.c](hosts/c/test_api.c) u
 
 The proofs are about one build of the Stet source, and about plans that came from `welds_Plan_new` or from such a plan's save. They assume Stet's standard library, and that memory doesn't run out. The one about going on after resuming also assumes that a map's hash table can't be seen, but only its entries and their order. [laws.stet](laws.stet) has the rules that span several calls.
 
-welds.h lists the four `every method` claims of `welds_Plan` as "not proved". Stet's header says that of any claim of this form, even in a release that has proved it. They are proved, and the header lists the same four as proved under `welds_Plan_add_lot`, `welds_Plan_record`, `welds_Plan_record_finding` and `welds_Plan_look_back`, the only calls that change a plan. They stay on the type so that a call that's added later has to prove them too.
+welds.h lists the four `every method` claims of `welds_Plan` as "not proved". Stet's header says that of any claim of this form, even in a release that has proved it. They are proved, and the header lists the same four as proved under `welds_Plan_add_lot`, `welds_Plan_record`, `welds_Plan_record_finding`, `welds_Plan_look_back` and `welds_Plan_replace`, the only calls that change a plan. They stay on the type so that a call that's added later has to prove them too.
 
 ## What's only tested
-- That a group draws no more welds than it lacks, which group is drawn from first, that a reason names the right step, and the order of the lists that are returned. Plans are compared with a plain model on random overlapping projects, with and without findings, marked steps and look backs, and the order of the hashes with another SHA-256.
+- That a group draws no more welds than it lacks, which group is drawn from first, that a reason names the right step, and the order of the lists that are returned. Plans are compared with a plain model on random overlapping projects, with and without findings, marked steps, look backs and replacements, and the order of the hashes with another SHA-256.
 - That a debt draws no more welds than it lacks, which debt is paid first and from which lot, that none is listed twice, and that a carried weld names the right owing lot. The same model checks these, and that a project with no marked step carries no weld.
+- That a replacement draws no more than the stand-in and what the other quotas, steps and debts lack, and in which order. The same model checks this.
+- That a project that replaces nothing gets the answers that it did before. The model and the examples check this.
 - That a finding for an attempt that's awaited chooses the very welds that a rejection would.
 - That a lot is taken again when its welds or its work are only listed in another order.
 - The wording of each refusal.
-- That this build goes on from a plan that an earlier one saved. [golden/](golden) has four such plans.
+- That this build goes on from a plan that an earlier one saved. [golden/](golden) has six such plans.
 - That a damaged save is refused. The checksum finds damage, but not forgery or an out-of-date copy, which would take a pass for a weld that has since been rejected. Resuming doesn't check the quotas or the steps again.
-- The C interface and the records program, including each of its escalation steps, how it reads a register, links to a plan, slow pipes, and results, findings, lots and look backs that arrive at the same time. It's tested to report nothing when a write, a sync or the rename fails, but not against a real power cut.
-- Size. With steps that each ask for two more welds, a project of 100,000 welds runs from its first sample to acceptance in under a second, in about 100 MB. A million welds in lots of 100 took 14 to 18 s and 1 GB. A rejection or a finding costs time in proportion to the number of lots and the size of those that have the weld, so one lot of 100,000 that a step had examined in full took 11 s. Paying a debt costs time in proportion to the number of lots and that welder's work, and adding a lot to the number of open debts. With steps that carry, 100,000 welds in lots of two took 4 s, and 200,000 took 16 s.
+- The C interface and the records program, including each of its escalation steps, how it reads a register, links to a plan, slow pipes, and results, findings, lots, look backs and replacements that arrive at the same time. It's tested to report nothing when a write, a sync or the rename fails, but not against a real power cut.
+- Size. With steps that each ask for two more welds, a project of 100,000 welds runs from its first sample to acceptance in under a second, in about 100 MB. A million welds in lots of 100 took 14 to 18 s and 1 GB. A rejection, a finding or a replacement costs time in proportion to the number of lots and the size of those that have the weld, so one lot of 100,000 that a step had examined in full took 11 s. A replacement took 1 ms among a million welds in lots of 100, and 0.3 s in one lot of a million. Paying a debt costs time in proportion to the number of lots and that welder's work, and adding a lot to the number of open debts. With steps that carry, 100,000 welds in lots of two took 4 s, and 200,000 took 16 s.

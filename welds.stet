@@ -477,7 +477,8 @@ export fn Plan.outstanding(self) -> List<Examination> {
   owed
 }
 
-// Lists the open debts, oldest first. A debt holds no lot.
+// Lists the open debts, oldest first. A debt holds no lot. A weld that a later lot takes for itself
+// pays no debt, so one can stay listed although all of that welder's work is examined.
 export fn Plan.debts(self) -> List<Debt> { @open_debts }
 
 // Lists the lots in which every chosen weld has passed, as made or after a repair, or else is
