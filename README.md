@@ -104,26 +104,45 @@ out/welds.h documents each call and type, and [test_api.c](hosts/c/test_api.c) u
 [NOTES.md](NOTES.md) has the rules for findings, debts and replacements, and the others that the spec left open.
 
 ## What's proved
-- A lot is listed as accepted exactly when each of its chosen welds has passed, as made or after a repair, or else is unreachable and has no finding. The outstanding examinations are exactly those of the other chosen welds. An accepted lot has at least as many passed welds in each group as its quotas ask for, whatever was replaced, so none is accepted with nothing examined.
-- After a finding, and whatever calls follow it, no lot that has the weld is accepted until a later attempt has a pass that stands.
-- After every call, each lot has at least the sample that its quotas ask for. Found, carried and unreachable welds don't count toward it, so a group that has them gets its full sample from the rest, or else is chosen whole.
-- After every call, each weld that was rejected as made, by a result or by a finding, has at least the extra welds that its step asks for, in every related group and on top of that group's quotas, or else that whole group is chosen. Unreachable welds aren't counted among them.
-- After every call, a debt is listed exactly when a marked step still lacks welds, counting those that were drawn for its rejection in any lots and aren't unreachable, and its size is the number that it lacks. So a project with no marked step has none. No debt is open while a later lot has an unchosen weld that would pay it. Each weld that's drawn to pay one is recorded as carried.
+A *group* is a whole lot, or one welder's or one procedure's work in it.
+
+**Acceptance**
+- A lot is accepted exactly when each of its chosen welds has passed, as made or after a repair, or is unreachable and has no finding. The outstanding examinations are exactly those of the other chosen welds.
+- In an accepted lot, each group has at least as many passed welds as its quotas ask for, so no lot is accepted with nothing examined. That counts any weld that passed, even after a repair or outside the sample.
+- After a finding, no lot that has the weld is accepted until a later attempt has a pass that stands.
+
+**Samples and steps**
+- Each group has at least the sample that its quotas ask for, unless it runs out of welds. Found, carried and unreachable welds aren't part of that sample.
+- After a weld is rejected as made, by a result or a finding, each related group has at least the extra welds that the step asks for, unless it runs out of welds. They come on top of its quotas, and unreachable ones don't count. That a carried weld's rejection takes the right step is only tested.
+- Welds are drawn in turn. A drawn weld is in the lot and group that its reason names, and every weld that's ahead of it there, in the order of the hashes, is chosen too. Any other chosen weld is in a lot, and was rejected as made.
+
+A group runs out when all of its welds are chosen, and that includes unreachable ones. So a lot can be accepted with a weld unexamined although a step asked for all of that welder's work, or with no sample left but a found weld that was repaired.
+
+**Debts**
+- A debt is listed exactly when a marked step still lacks welds, and its size is the number that it lacks. Welds that were drawn for its rejection count in any lot, unless they're unreachable. A project with no marked step has no debt.
+- No debt is open while a later lot has an unchosen weld that would pay it. A weld that's drawn to pay one is recorded as carried.
 - A look back is taken exactly when the weld's attempt 0 stands rejected. It draws only for that weld, and leaves it no debt that an earlier lot could pay. If it draws nothing, it changes nothing.
-- A replacement is taken exactly when the weld is already unreachable, or else it's chosen and has no verdict, its group has an unchosen weld, and every lot that has it can meet its quotas without it. It marks that weld alone and changes no verdict, and no other call marks one.
-- An unreachable weld keeps its mark and its stand-in, and has never passed as made. The stand-in was the first unchosen weld of the lot and group that the reason names, has the same reason, and names the weld that it replaces.
-- After every call, each drawn weld's reason names a lot and a group that have the weld, and every weld that's ahead of it in that group, in the order of the hashes, is chosen too. Any other chosen weld is in a lot, and was rejected as made.
-- A result is taken exactly when its examination is owed or it's already on record, and only the first kind adds a verdict. An overruled attempt has both verdicts on record.
+
+**Replacements**
+- A weld can be replaced exactly when it's chosen and has no verdict, the group that its reason names has an unchosen weld, and every lot that has it would have enough welds left for its quotas. Every other weld counts as left, even a found or a carried one, unless it's unreachable and has no finding.
+- A replacement marks that weld alone as unreachable, and changes no verdict. No other call marks one.
+- The stand-in is the first unchosen weld of that group. It has the same reason, and names the weld that it replaces.
+- An unreachable weld keeps its mark and its stand-in, and has never passed as made.
+
+**Lots, results and findings**
+- A new lot is taken exactly when it keeps the rules for lots in NOTES.md, and has enough welds left for its quotas, counted as for a replacement. A lot is refused if it has an earlier one's name, but other rules, welds or work.
+- A result is taken exactly when its examination is owed or it's already on record, and only an owed one adds a verdict. An overruled attempt has both verdicts on record.
 - A finding is taken exactly when its weld is in a lot, and its attempt is 0, is awaited or has a verdict. It changes nothing if that attempt already stands rejected. Otherwise it overrules the pass or adds a rejection, and the next attempt is owed.
-- A verdict is never erased, and it changes only when a finding overrules a pass. A repair's result or finding chooses no welds.
-- A new lot is taken exactly when it keeps the rules for lots in NOTES.md, and can meet its quotas without the unreachable welds that have no finding. When a new lot, a result, a finding or a replacement is refused, the fault that's named is really there.
-- A lot, a result, a finding or a replacement that was taken can be sent again at any later time, and that changes nothing. A lot is refused if it has the name of an earlier one, but other rules, other welds, or other work under any welder's or procedure's name.
-- A chosen weld stays chosen, with the same reason. Resuming gives back all that was saved.
-- The same seed and calls choose the same welds, whether or not the plan is saved and resumed on the way. No call that draws reads a clock or a random number.
-- A refused call changes nothing.
+- A repair's result or finding chooses no welds.
+
+**The record**
+- A chosen weld stays chosen, with the same reason. A verdict is never erased, and it changes only when a finding overrules a pass.
+- A lot, a result, a finding or a replacement that was taken is taken again at any later time, and that changes nothing.
+- A refused call changes nothing. When a new lot, a result, a finding or a replacement is refused, the fault that's named is really there.
+- Resuming gives back all that was saved. The same seed and calls choose the same welds, whether or not the plan is saved and resumed on the way. No draw reads a clock or a random number.
 - With valid arguments and enough memory, no index or sum in the library's own code can fail.
 
-The proofs are about one build of the Stet source, and about plans that came from `welds_Plan_new` or from such a plan's save. They assume Stet's standard library, and that memory doesn't run out. The one about going on after resuming also assumes that a map's hash table can't be seen, but only its entries and their order. [laws.stet](laws.stet) has the rules that span several calls.
+The proofs are about the Stet source, and about plans that this build started. They don't cover a plan that an earlier build started, whose lots keep the samples that they were given, even if those are smaller than this build would draw. They assume that Stet's standard library is right, that memory doesn't run out, and that each call returns. The one about going on after resuming also assumes that code can see only a map's entries and their order, and not its hash table. [laws.stet](laws.stet) has the rules that span several calls.
 
 welds.h lists the four `every method` claims of `welds_Plan` as "not proved". Stet's header says that of any claim of this form, even in a release that has proved it. They are proved, and the header lists the same four as proved under `welds_Plan_add_lot`, `welds_Plan_record`, `welds_Plan_record_finding`, `welds_Plan_look_back` and `welds_Plan_replace`, the only calls that change a plan. They stay on the type so that a call that's added later has to prove them too.
 
