@@ -165,6 +165,53 @@ test "a lot whose quota needs an unreachable weld is refused, until that weld ha
   expect plan.accepted_lots() == ["X"]
 }
 
+test "a found weld doesn't let a lot's only sample be replaced" {
+  var plan = plan_of([days()[0], anns("T", 4, 5)])
+  plan.record_finding("W5", 0)
+  saved = plan.save()
+  expect plan.replace("W4") fails :needed_by("T")
+  expect plan.save() == saved
+
+  plan.record("W5", 1, :passed)
+  expect plan.accepted_lots().is_empty()
+  plan.record("W4", 0, :passed)
+  expect plan.accepted_lots() == ["D1", "T"]
+}
+
+test "an unchosen weld does let a lot's only sample be replaced" {
+  var plan = plan_of([days()[0], anns("T", 4, 5)])
+  plan.replace("W4")
+  expect plan.reasons(1) == ["W2: D1, Ann, quota, for W4", "W5: T, Ann, quota"]
+}
+
+test "a new lot can't do without an unreachable weld by counting a found one" {
+  var plan = plan_of(days()[3..])
+  plan.replace("W9")
+  plan.record_finding("W8", 0)
+  expect plan.owed() == ["W13 0", "W8 1", "W12 0", "W10 0"]
+
+  saved = plan.save()
+  expect plan.add_lot(anns("X", 8, 9)) fails :out_of_reach
+  expect plan.save() == saved
+
+  // Y just runs out, and Z has one of W8's extra welds left.
+  plan.add_lot(anns("Y", 8, 8))
+  plan.add_lot(lot_by("Ann", "Z", ["W8", "W9", "W12"]))
+  expect plan.choices() == Plan.resume(saved).choices()
+}
+
+test "a carried weld doesn't let a lot's only sample be replaced" {
+  var plan = plan_of([days()[1], days()[3]].map(marked))
+  plan.record("W5", 0, :rejected)
+  plan.add_lot(lot_by("Ann", "X", ["W9", "W13"]))
+  saved = plan.save()
+  expect plan.replace("W9") fails :needed_by("X")
+  expect plan.save() == saved
+
+  plan.replace("W13")
+  expect plan.reasons(4) == ["W10: D4, Ann, step 1 after W5, from D2, for W13"]
+}
+
 fn by_ann_and_bo(name: Str, by_ann: [Text], by_bo: [Text]) -> Lot {
   welders = [Work { name: "Ann", welds: by_ann }, Work { name: "Bo", welds: by_bo }]
   shared(name, Set.of(by_ann + by_bo).keys(), welders)
