@@ -110,11 +110,29 @@ pub spec fn is_sampled(ledger: Ledger, roster: Roster) -> Bool {
 }
 
 // It has them even without the extra welds of the lot's own rejections, those that were carried,
-// and those that were found outside the sample or uncovered, unless no weld is left.
+// and those that were found outside the sample or uncovered, unless it has run out. If it does
+// without a weld, then even running out lets none but those extra welds count.
 spec fn meets_quotas(ledger: Ledger, roster: Roster, group: Group) -> Bool {
   meets_all(roster.rules.quotas, group, examined_in(ledger, group))
     and (chosen_in(ledger, group) == group.welds.size
       or meets_all(roster.rules.quotas, group, sampled_in(ledger, roster, group)))
+    and if has_waived(ledger, group) {
+      meets_all(roster.rules.quotas, group, countable_in(ledger, group))
+    }
+}
+
+// The group has an unreachable weld with no finding.
+spec fn has_waived(ledger: Ledger, group: Group) -> Bool {
+  any weld in group.welds { ledger.is_waived(weld) }
+}
+
+// The weld is chosen, and isn't found, carried or unreachable.
+spec fn is_countable(ledger: Ledger, weld: Str) -> Bool {
+  ledger.was_drawn(weld) and ledger.carried_at(weld) is none and not ledger.is_unreachable(weld)
+}
+
+spec fn countable_in(ledger: Ledger, group: Group) -> Int {
+  group.welds.count(weld => is_countable(ledger, weld))
 }
 
 spec fn meets_all(quotas: [Quota], group: Group, examined: Int) -> Bool {
@@ -140,6 +158,19 @@ pub spec fn has_passed_quotas(ledger: Ledger, roster: Roster) -> Bool {
       group.welds.count(weld => ledger.verdicts(weld).last() == :passed),
     )
   }
+}
+
+// In each of the lot's groups, either every weld has passed, or as many as its quotas ask for have
+// passed that aren't found, carried or unreachable.
+pub spec fn has_passed_own_quotas(ledger: Ledger, roster: Roster) -> Bool {
+  every group in roster.groups {
+    (every weld in group.welds { ledger.verdicts(weld).last() == :passed })
+      or meets_all(roster.rules.quotas, group, countable_passes_in(ledger, group))
+  }
+}
+
+spec fn countable_passes_in(ledger: Ledger, group: Group) -> Int {
+  group.welds.count(weld => is_countable(ledger, weld) and ledger.verdicts(weld).last() == :passed)
 }
 
 spec fn drawn_in(ledger: Ledger, group: Group) -> Int {

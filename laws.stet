@@ -86,13 +86,15 @@ pub proof fn every_project_is_sound(seed: u64, calls: [Call], name: Str) {
 }
 
 // Whatever was replaced, in this lot or in another, an accepted lot has as many passed welds in
-// each group as its quotas ask for.
+// each group as its quotas ask for. No found or carried weld is counted among them in place of one
+// that goes unexamined.
 pub proof fn no_lot_is_accepted_short(seed: u64, calls: [Call], name: Str) {
   spec plan = after(Plan.new(seed), calls)
 
   require plan.accepted_lots().has(name)
 
   claim draws.has_passed_quotas(plan.ledger, plan.rosters[name])
+  claim draws.has_passed_own_quotas(plan.ledger, plan.rosters[name])
 
   draws.sample_has_passed(plan.ledger, plan.rosters[name])
 }

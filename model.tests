@@ -53,16 +53,29 @@ fn Model.is_short(self, lot: Lot, quota: Quota, welds: [Text]) -> Bool {
   sampled < quota.minimum or sampled * quota.out_of < welds.size * quota.examine
 }
 
-// Some quota would be short even if every weld that can be examined were.
-fn Model.is_out_of_reach(self, lot: Lot) -> Bool {
-  all_work(lot).any(((scope, work)) => {
+fn Model.is_left(self, weld: Str) -> Bool {
+  choice = @find(weld) else return true
+  not choice.is_found
+    and not choice.is_unreachable
+    and choice.reason.escalation?.carried_from is none
+}
+
+// The welds of each group that has fewer left than a quota asks for.
+fn Model.short_work(self, lot: Lot) -> List<Text> {
+  short = all_work(lot).filter(((scope, work)) => {
     size = work.welds.size
-    left = work.welds.count(weld => @is_reachable(weld) or @outcome(weld, 0) is not none)
+    left = work.welds.count(weld => @is_left(weld))
     lot.rules.quotas.any(quota => {
       quota.scope == scope
         and (left < min(Int(quota.minimum), size) or left * quota.out_of < size * quota.examine)
     })
   })
+
+  short.flat_map(((_, work)) => work.welds)
+}
+
+fn Model.is_out_of_reach(self, lot: Lot) -> Bool {
+  @short_work(lot).any(weld => not @is_reachable(weld) and @outcome(weld, 0) is none)
 }
 
 fn Model.sample(edit self, lot: Lot) {
@@ -188,7 +201,7 @@ fn Model.replace(edit self, weld: Text) -> Bool {
   var next = Model { ..self, debts: @debts.filter(debt => @size_of(debt) > 0) }
   next.choices[at].is_unreachable = true
   if not next.choose_one(named[0].1.welds, reason) { return false }
-  if @lots.any(lot => next.is_out_of_reach(lot)) { return false }
+  if @lots.any(lot => next.short_work(lot).has(weld)) { return false }
 
   next.choices[@choices.size].in_place_of = weld
   for lot in @lots { next.sample(lot) }

@@ -251,7 +251,15 @@ pub proof fn sample_has_passed(ledger: Ledger, roster: Roster) {
     }
   }
 
-  claim has_passed_quotas(ledger, roster)
+  claim has_passed_quotas(ledger, roster) and has_passed_own_quotas(ledger, roster)
+
+  prove every group in roster.groups {
+    sampled_in(ledger, roster, group) <= countable_in(ledger, group)
+  }
+
+  prove every group in roster.groups {
+    countable_in(ledger, group) <= countable_passes_in(ledger, group)
+  }
 
   prove every group in roster.groups {
     examined_in(ledger, group) <= group.welds.count(weld => ledger.verdicts(weld).last() == :passed)
