@@ -1,8 +1,7 @@
 # Notes
 
 ## Open questions about the spec
-- **What if an unreachable weld also counted for another welder, procedure or lot?** Its stand-in comes from one group only, so the others would get by on less than rules 2, 3 and 13 ask. Here the same call draws what they lack, so a replacement may choose more than one weld. If a lot's quota can't be met at all without the weld, the replacement is refused, even though its own group has a stand-in.
-- **What if a new lot can't meet a quota without a weld that's already unreachable?** Here the lot is refused. If it were taken, it would either break rule 2 or be held for good, since that weld's result is refused.
+None.
 
 ## Rules that must always hold
 1. A lot is never accepted while an examination of one of its welds is pending, or has failed without a passed repair.
@@ -13,7 +12,7 @@
 6. The same seed, lots, results, findings, look backs and replacements, given in the same order, choose the same welds.
 7. A call that's refused changes nothing.
 8. A lot, a result, a finding or a replacement that was taken changes nothing if it's sent again.
-9. Each build goes on from the plans that earlier builds saved.
+9. Each build goes on from the plans that earlier builds saved, and the library takes again any lot or replacement that they took.
 10. The records program tells nobody of a choice until it's stored.
 11. After a finding, no lot that has the weld is accepted until that attempt's defect has a passed repair.
 12. A finding erases no verdict and no choice. Only a finding overrules a pass, and nothing overrules a rejection.
@@ -22,6 +21,7 @@
 15. An unreachable weld stays on record, and is never shown as passed as made.
 16. Every unreachable weld has a stand-in, which the seed picks, never the caller.
 17. A project that replaces nothing gets the answers that it did before welds could be replaced. A weld can be replaced in a plan that was saved before then.
+18. No lot does without an unreachable weld by counting a found or a carried one toward a quota.
 
 ## Other rules that a user would notice
 - A plan covers one method of examination. A project that samples by radiography and by ultrasound keeps two plans.
@@ -50,7 +50,8 @@
 - A look back pays only the debts that are open when it's made. If a later lot has the same rejected weld and runs up a debt of its own, another look back may draw more.
 - A chosen weld that has no verdict may be replaced. It's marked unreachable and keeps its reason, but its examination is no longer owed, and a result for it is refused. The mark can't be taken off.
 - Its stand-in is the first unchosen weld, in the usual order, of the lot and group that its reason names. The stand-in has the same reason, names the weld that it replaces, and is treated like any weld that was chosen for that reason. It may be replaced in its turn.
-- A replacement is refused if the weld isn't chosen, if it has a verdict, if that group has no unchosen weld, or if some lot would have too few welds left for a quota.
+- A replacement is refused if the weld isn't chosen, if it has a verdict, if that group has no unchosen weld, or if any group that has it, in any lot, would have fewer welds left than its quotas ask for.
+- Found, carried and unreachable welds aren't left, even an unreachable one with a finding. All others are, including a rejection's extra welds.
 - An unreachable weld counts toward no quota, step or debt. After its stand-in, each lot that has it draws what its quotas now lack, oldest lot first. If it was drawn for a rejection, that rejection's steps and debts are then made up. These further welds have ordinary reasons, and name no weld that they replace.
 - A step whose group has no unchosen weld left does without an unreachable one, even if it asks for all of the work. If it's marked, it runs up a debt.
 - A replacement can make a debt larger, and it keeps its place. If it opens a debt, even one that had been paid, that's the newest, and earlier lots pay it only by another look back.
@@ -64,7 +65,7 @@
 - A lot that's already in a plan keeps the sample that it was given, even if an earlier build counted its extra welds toward its quotas. It draws what it lacks if one of its welds is replaced, or if you add it again under another name.
 - A lot needs at least one weld, one quota and one step, and each quota and step has to ask for something.
 - If a rule looks at welders or procedures, every weld in the lot has to be listed under one.
-- A new lot is refused if its quotas can't be met without unreachable welds that have no finding.
+- A new lot is refused if one of its groups has too few welds left for its quotas, and has an unreachable weld with no finding. A group whose welds can all be examined just runs out.
 - A weld that's twice in a lot is refused, as is a welder or a procedure with two lists. A weld that's twice in one list of work counts once.
 - A weld has one reason, which is the first that it was chosen for, however many quotas it then counts toward.
 - Which rejection gets which extra welds depends on the order in which results arrive.

@@ -99,7 +99,7 @@ out/welds.h documents each call and type, and [test_api.c](hosts/c/test_api.c) u
 - **Escalation.** Each step asks for so many more welds, or all of them, from the rejected weld's lot, welders or procedure. A rejection in the sample takes the first step, a rejection among the welds that it drew takes the second, and so on. The last step repeats. Each lot that has the weld follows its own steps, even if it's added later. An overruled pass takes the step that its rejection would have, a found weld takes the first, and a carried weld takes the step after the one that drew it.
 - **Extra welds are new ones.** Two rejections never share them, but one that's drawn for a rejection counts for every welder and lot that the two welds share.
 - **Debts.** What a marked step can't get in its lot is drawn from the same welder's or procedure's work in the lots that were added later, lot by lot. A call makes its other draws first, and then pays debts, oldest first.
-- **Stand-ins.** A stand-in is the first unchosen weld of the lot and group that the unreachable weld's reason names, and has the same reason. If the weld also counted for another welder, procedure or lot, that quota, step or debt draws what it then lacks. If some quota can't be met without the weld, the replacement is refused, and so is a later lot that would need it.
+- **Stand-ins.** A stand-in is the first unchosen weld of the lot and group that the unreachable weld's reason names, and has the same reason. If the weld also counted for another welder, procedure or lot, that quota, step or debt draws what it then lacks. If some quota can't be met without the weld, or only by counting found or carried ones, the replacement is refused, and so is a later lot that would need it.
 
 [NOTES.md](NOTES.md) has the rules for findings, debts and replacements, and the others that the spec left open.
 
@@ -108,7 +108,7 @@ A *group* is a whole lot, or one welder's or one procedure's work in it.
 
 **Acceptance**
 - A lot is accepted exactly when each of its chosen welds has passed, as made or after a repair, or is unreachable and has no finding. The outstanding examinations are exactly those of the other chosen welds.
-- In an accepted lot, each group has at least as many passed welds as its quotas ask for, so no lot is accepted with nothing examined. That counts any weld that passed, even after a repair or outside the sample.
+- In an accepted lot, each group has at least as many passed welds as its quotas ask for, so no lot is accepted with nothing examined. That counts any weld that passed, even after a repair or outside the sample. But unless all of the group's welds have passed, it has that many without any that are found, carried or unreachable.
 - After a finding, no lot that has the weld is accepted until a later attempt has a pass that stands.
 
 **Samples and steps**
@@ -116,7 +116,7 @@ A *group* is a whole lot, or one welder's or one procedure's work in it.
 - After a weld is rejected as made, by a result or a finding, each related group has at least the extra welds that the step asks for, unless it runs out of welds. They come on top of its quotas, and unreachable ones don't count. That a carried weld's rejection takes the right step is only tested.
 - Welds are drawn in turn. A drawn weld is in the lot and group that its reason names, and every weld that's ahead of it there, in the order of the hashes, is chosen too. Any other chosen weld is in a lot, and was rejected as made.
 
-A group runs out when all of its welds are chosen, and that includes unreachable ones. So a lot can be accepted with a weld unexamined although a step asked for all of that welder's work, or with no sample left but a found weld that was repaired.
+A group runs out when all of its welds are chosen, and that includes unreachable ones. So a lot can be accepted with a weld unexamined although a step asked for all of that welder's work. And a group whose welds can all be examined may have no sample, as when its only weld was found and repaired.
 
 **Debts**
 - A debt is listed exactly when a marked step still lacks welds, and its size is the number that it lacks. Welds that were drawn for its rejection count in any lot, unless they're unreachable. A project with no marked step has no debt.
@@ -124,13 +124,13 @@ A group runs out when all of its welds are chosen, and that includes unreachable
 - A look back is taken exactly when the weld's attempt 0 stands rejected. It draws only for that weld, and leaves it no debt that an earlier lot could pay. If it draws nothing, it changes nothing.
 
 **Replacements**
-- A weld can be replaced exactly when it's chosen and has no verdict, the group that its reason names has an unchosen weld, and every lot that has it would have enough welds left for its quotas. Every other weld counts as left, even a found or a carried one, unless it's unreachable and has no finding.
+- A weld can be replaced exactly when it's chosen and has no verdict, the group that its reason names has an unchosen weld, and every group that has it, in any lot, has enough other welds left for its quotas. Found, carried and unreachable welds aren't left, and all others are.
 - A replacement marks that weld alone as unreachable, and changes no verdict. No other call marks one.
 - The stand-in is the first unchosen weld of that group. It has the same reason, and names the weld that it replaces.
 - An unreachable weld keeps its mark and its stand-in, and has never passed as made.
 
 **Lots, results and findings**
-- A new lot is taken exactly when it keeps the rules for lots in NOTES.md, and has enough welds left for its quotas, counted as for a replacement. A lot is refused if it has an earlier one's name, but other rules, welds or work.
+- A new lot is taken exactly when it keeps the rules for lots in NOTES.md, and each of its groups that has an unreachable weld with no finding has enough welds left for its quotas, counted as for a replacement. A lot is refused if it has an earlier one's name, but other rules, welds or work.
 - A result is taken exactly when its examination is owed or it's already on record, and only an owed one adds a verdict. An overruled attempt has both verdicts on record.
 - A finding is taken exactly when its weld is in a lot, and its attempt is 0, is awaited or has a verdict. It changes nothing if that attempt already stands rejected. Otherwise it overrules the pass or adds a rejection, and the next attempt is owed.
 - A repair's result or finding chooses no welds.

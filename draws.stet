@@ -11,29 +11,33 @@ import ./rules { Extent, Quota, Scope, Step }
 // this lot. Then it counts toward that rejection's step. One that was found or carried, or is
 // unreachable, counts toward no quota.
 pub fn meet_quotas(edit ledger: Ledger, roster: Roster) {
-  proved require has_enough(ledger, roster, none)
   claim only_chooses(old ledger, ledger)
-  claim is_sampled(ledger, roster)
+  claim if is_within_reach(old ledger, roster) { is_sampled(ledger, roster) }
   claim draws_samples(old ledger, ledger)
   claim draws_in_turn(old ledger, ledger, roster)
 
   for at, group in roster.groups {
+    invariant if is_within_reach(old ledger, roster) {
+      every done in roster.groups[..at] { meets_quotas(ledger, roster, done) }
+    }
+
     spec before = ledger
     proof enough_stays(old ledger, ledger, roster)
     reason = Reason { lot: roster.name, scope: group.scope, group: group.name }
     sample_group(edit ledger, roster, group, reason)
     proof group_draws_in_turn(old ledger, before, ledger, roster, at, reason)
-    prove every done in roster.groups[..at] { meets_quotas(ledger, roster, done) } by {
-      sample_stays(before, ledger, roster, done)
+    prove every done in roster.groups[..at] {
+      if meets_quotas(before, roster, done) { meets_quotas(ledger, roster, done) }
+    } by {
+      if meets_quotas(before, roster, done) { sample_stays(before, ledger, roster, done) }
     }
   }
 }
 
 fn sample_group(edit ledger: Ledger, roster: Roster, group: Group, reason: Reason) {
   proved require reason.escalation is none
-  proved require meets_all(roster.rules.quotas, group, left_in(ledger, group, none))
   claim only_chooses(old ledger, ledger)
-  claim meets_quotas(ledger, roster, group)
+  claim if can_be_sampled(old ledger, roster, group) { meets_quotas(ledger, roster, group) }
   claim draws_from(old ledger, ledger, group, reason)
 
   needed = needed_in(roster, group)
@@ -41,13 +45,8 @@ fn sample_group(edit ledger: Ledger, roster: Roster, group: Group, reason: Reaso
   draw(edit ledger, group, needed - counted, reason)
   proof sample_grows_alike(old ledger, ledger, roster, group.welds.keys())
   prove chosen_in(ledger, group) == group.welds.size or sampled_in(ledger, roster, group) >= needed
-  prove sampled_in(ledger, roster, group) <= examined_in(ledger, group)
-  prove left_in(ledger, group, none) == left_in(old ledger, group, none)
-  prove if chosen_in(ledger, group) == group.welds.size {
-    examined_in(ledger, group) == left_in(ledger, group, none)
-  }
-
-  prove examined_in(ledger, group) >= needed
+  proof same_are_left(old ledger, ledger, group)
+  proof drawing_meets_quotas(ledger, roster, group)
 }
 
 // Returns how many of the group's welds the lot's quotas ask for.
@@ -66,15 +65,22 @@ fn needed_in(roster: Roster, group: Group) -> Size {
   needed
 }
 
-// Says whether each group has enough welds for its quotas, apart from those that go unexamined and
-// one that's about to be `buried`.
-pub fn can_meet_quotas(ledger: Ledger, roster: Roster, buried: Str? = none) -> Bool {
-  claim result == has_enough(ledger, roster, buried)
+// Says whether each group that has an unreachable weld with no finding has enough welds left for
+// its quotas. Any other group may just run out.
+pub fn can_meet_quotas(ledger: Ledger, roster: Roster) -> Bool {
+  claim result == is_within_reach(ledger, roster)
 
   roster.groups.all(group => {
-    left = group.welds.count(weld => not ledger.is_waived(weld) and buried != weld)
-    left >= needed_in(roster, group)
+    not group.welds.any(weld => ledger.is_waived(weld)) or leaves_enough(ledger, roster, group)
   })
+}
+
+// Says whether the group has enough welds left for its quotas, apart from one that's about to be
+// `buried`.
+fn leaves_enough(ledger: Ledger, roster: Roster, group: Group, buried: Str? = none) -> Bool {
+  claim result == has_enough(ledger, roster, group, buried)
+
+  group.welds.count(weld => ledger.is_left(weld) and buried != weld) >= needed_in(roster, group)
 }
 
 fn is_in_sample(ledger: Ledger, roster: Roster, weld: Str) -> Bool {
@@ -90,18 +96,32 @@ fn cause_in(ledger: Ledger, roster: Roster, weld: Str) -> Str? {
   if roster.welds.has(rejected) { rejected } else { none }
 }
 
-// Each of the lot's groups could meet its quotas without `buried`, or any weld that goes
-// unexamined.
-pub spec fn has_enough(ledger: Ledger, roster: Roster, buried: Str?) -> Bool {
+pub spec fn is_within_reach(ledger: Ledger, roster: Roster) -> Bool {
+  opaque
+
+  every group in roster.groups { can_be_sampled(ledger, roster, group) }
+}
+
+// All of the group's welds can be examined, or else it has enough left for its quotas.
+spec fn can_be_sampled(ledger: Ledger, roster: Roster, group: Group) -> Bool {
+  if has_waived(ledger, group) { has_enough(ledger, roster, group, none) }
+}
+
+// Each of the lot's groups that has the weld would have enough left without it.
+pub spec fn can_do_without(ledger: Ledger, roster: Roster, weld: Str) -> Bool {
   opaque
 
   every group in roster.groups {
-    meets_all(roster.rules.quotas, group, left_in(ledger, group, buried))
+    if group.welds.has(weld) { has_enough(ledger, roster, group, weld) }
   }
 }
 
+spec fn has_enough(ledger: Ledger, roster: Roster, group: Group, buried: Str?) -> Bool {
+  meets_all(roster.rules.quotas, group, left_in(ledger, group, buried))
+}
+
 spec fn left_in(ledger: Ledger, group: Group, buried: Str?) -> Int {
-  group.welds.count(weld => not ledger.is_waived(weld) and buried != weld)
+  group.welds.count(weld => ledger.is_left(weld) and buried != weld)
 }
 
 // Each of the lot's groups has as many welds that are examined, or will be, as its quotas ask for.
@@ -425,31 +445,35 @@ pub spec fn is_next(ledger: Ledger, rosters: Map<Text, Roster>, reason: Reason, 
 pub fn first_in_need(ledger: Ledger, rosters: Map<Text, Roster>, weld: Str) -> Text? {
   claim (result is none) == can_spare(ledger, rosters, weld)
   claim if result is some(lot) {
-    rosters.get(lot) is some(roster) and not has_enough(ledger, roster, weld)
+    rosters.get(lot) is some(roster) and not can_do_without(ledger, roster, weld)
   }
 
   for lot, roster in rosters {
-    if roster.welds.has(weld) and not can_meet_quotas(ledger, roster, weld) { return lot }
+    if roster.welds.has(weld) and is_needed(ledger, roster, weld) { return lot }
   }
 
   none
 }
 
+fn is_needed(ledger: Ledger, roster: Roster, weld: Str) -> Bool {
+  claim result == not can_do_without(ledger, roster, weld)
+
+  roster.groups.any(
+    group => group.welds.has(weld) and not leaves_enough(ledger, roster, group, weld)
+  )
+}
+
 pub spec fn can_spare(ledger: Ledger, rosters: Map<Text, Roster>, weld: Str) -> Bool {
   every _, roster in rosters {
-    if roster.welds.has(weld) { has_enough(ledger, roster, weld) }
+    if roster.welds.has(weld) { can_do_without(ledger, roster, weld) }
   }
 }
 
 // Chooses what the quotas lack in each lot that has the weld, now that it's unreachable.
 pub fn make_up_quotas(edit ledger: Ledger, rosters: Map<Text, Roster>, weld: Str) {
-  proved require every _, roster in rosters {
-    if roster.welds.has(weld) { has_enough(ledger, roster, none) }
-  }
-
   claim only_chooses(old ledger, ledger) and draws_samples(old ledger, ledger)
   claim every _, roster in rosters {
-    if roster.welds.has(weld) { is_sampled(ledger, roster) }
+    if roster.welds.has(weld) and is_within_reach(old ledger, roster) { is_sampled(ledger, roster) }
   }
 
   claim every each, _ in ledger.histories {
@@ -459,7 +483,9 @@ pub fn make_up_quotas(edit ledger: Ledger, rosters: Map<Text, Roster>, weld: Str
   for _, roster in rosters {
     invariant only_chooses(old ledger, ledger) and draws_samples(old ledger, ledger)
     invariant every name, done in rosters {
-      if not _rest.has(name) and done.welds.has(weld) { is_sampled(ledger, done) }
+      if not _rest.has(name) and done.welds.has(weld) and is_within_reach(old ledger, done) {
+        is_sampled(ledger, done)
+      }
     }
 
     invariant every each, _ in ledger.histories {

@@ -215,7 +215,7 @@ pub spec fn BadResult.is_true_of(self, ledger: Ledger, weld: Str, attempt: Int) 
 pub fn Ledger.new() -> Ledger { Ledger { histories: Map() } }
 
 pub fn Ledger.is_chosen(self, weld: Str) -> Bool {
-  // The rules about quotas and steps are stated with this and the next seven, so each has a claim.
+  // The rules about quotas and steps are stated with this and the next eight, so each has a claim.
   claim result == any chosen, _ in @histories { chosen == weld }
 
   @histories.has(weld)
@@ -276,6 +276,16 @@ pub fn Ledger.is_waived(self, weld: Str) -> Bool {
   claim result == (@is_unreachable(weld) and @verdicts(weld).size == 0)
 
   @histories.get(weld) is some(history) and history.is_waived()
+}
+
+// Says whether the weld is left for quotas to count on. Found, carried and unreachable ones aren't.
+pub fn Ledger.is_left(self, weld: Str) -> Bool {
+  spec is_found = @is_chosen(weld) and not @was_drawn(weld)
+  claim result == not (is_found or @carried_at(weld) is not none or @is_unreachable(weld))
+
+  history = @histories.get(weld) else return true
+  reason = history.reason else return false
+  reason.escalation?.carried_from is none and history.stand_in is none
 }
 
 // Says whether the weld is waiting for its original examination, or for that of a repair.

@@ -212,6 +212,13 @@ test "a carried weld doesn't let a lot's only sample be replaced" {
   expect plan.reasons(4) == ["W10: D4, Ann, step 1 after W5, from D2, for W13"]
 }
 
+test "an unreachable weld isn't left, even once it has a finding" {
+  var plan = plan_of([anns("L", 1, 8), anns("T", 5, 6)])
+  plan.replace("W6")
+  plan.record_finding("W6", 0)
+  expect plan.replace("W5") fails :needed_by("T")
+}
+
 fn by_ann_and_bo(name: Str, by_ann: [Text], by_bo: [Text]) -> Lot {
   welders = [Work { name: "Ann", welds: by_ann }, Work { name: "Bo", welds: by_bo }]
   shared(name, Set.of(by_ann + by_bo).keys(), welders)
@@ -291,4 +298,20 @@ const replaced_plan: [u8] = embed "golden/replaced.plan"
 
 test "a saved unreachable weld and its stand-in go on as they would have" {
   expect Plan.resume(replaced_plan).save() == plan_with_w4_buried().save()
+}
+
+// The last build that counted a found weld as left saved this. It took D1 and T, the finding W5 0,
+// the replacement of W4, and then X. Never save it again.
+const unsampled_plan: [u8] = embed "golden/unsampled.plan"
+
+test "a saved plan that counted a found weld takes its calls again, and goes on" {
+  var plan = Plan.resume(unsampled_plan)
+  plan.add_lot(by_ann_and_bo("T", numbered(4, 5), numbered(20, 23)))
+  plan.replace("W4")
+  plan.add_lot(anns("X", 4, 5))
+  expect plan.save() == Plan.resume(unsampled_plan).save()
+
+  // Ann has too few left in T, but this weld isn't hers.
+  plan.replace("W22")
+  expect plan.owed() == ["W5 1", "W2 0", "W23 0"]
 }

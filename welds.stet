@@ -418,7 +418,7 @@ export fn Plan.replace(edit self, weld: Str) fails BadReplacement {
   @ledger.replace(weld, stand_in)
   spec marked = self
   proof stand_in_is_in_turn(old self, self, stand_in)
-  proof draws.enough_is_left(old @ledger, @ledger, @rosters, weld)
+  proof draws.enough_is_left(old @ledger, @ledger, weld)
   draws.make_up_quotas(edit @ledger, @rosters, weld)
 
   spec sampled = self
@@ -569,7 +569,7 @@ spec fn Plan.has_taken(self, lot: Lot) -> Bool {
 }
 
 spec fn Plan.is_out_of_reach(self, lot: Lot) -> Bool {
-  Roster.new(lot, @seed) returns roster and not draws.has_enough(@ledger, roster, none)
+  Roster.new(lot, @seed) returns roster and not draws.is_within_reach(@ledger, roster)
 }
 
 // The weld awaits its original examination, its group has a stand-in, and no quota needs it.
@@ -590,7 +590,7 @@ spec fn Plan.bears_out(self, problem: BadReplacement, weld: Str) -> Bool {
     :has_verdict => @verdicts(weld).size > 0
     :no_stand_in => not @has_stand_in(weld)
     :needed_by(lot) =>
-      @rosters.get(lot) is some(roster) and not draws.has_enough(@ledger, roster, weld)
+      @rosters.get(lot) is some(roster) and not draws.can_do_without(@ledger, roster, weld)
   }
 }
 

@@ -194,26 +194,81 @@ pub proof fn causes_join(first: Ledger, before: Ledger, after: Ledger, rejected:
 
 // What a replacement leaves true.
 
+proof fn drawing_meets_quotas(ledger: Ledger, roster: Roster, group: Group) {
+  require chosen_in(ledger, group) == group.welds.size
+    or meets_all(roster.rules.quotas, group, sampled_in(ledger, roster, group))
+  claim if can_be_sampled(ledger, roster, group) { meets_quotas(ledger, roster, group) }
+
+  prove meets_all(roster.rules.quotas, group, group.welds.size)
+  prove sampled_in(ledger, roster, group) <= countable_in(ledger, group)
+  prove countable_in(ledger, group) <= examined_in(ledger, group)
+  prove has_waived(ledger, group) or examined_in(ledger, group) == chosen_in(ledger, group)
+  prove if chosen_in(ledger, group) == group.welds.size {
+    countable_in(ledger, group) == left_in(ledger, group, none)
+  }
+}
+
+proof fn same_are_left(before: Ledger, after: Ledger, group: Group) {
+  require only_chooses(before, after), draws_samples(before, after)
+  claim left_in(after, group, none) == left_in(before, group, none)
+  claim has_waived(after, group) == has_waived(before, group)
+
+  prove every weld: Text { after.is_left(weld) == before.is_left(weld) }
+}
+
 proof fn enough_stays(before: Ledger, after: Ledger, roster: Roster) {
-  require only_chooses(before, after), has_enough(before, roster, none)
-  claim has_enough(after, roster, none)
+  require only_chooses(before, after), draws_samples(before, after)
+  claim if is_within_reach(before, roster) { is_within_reach(after, roster) }
 
-  prove every group in roster.groups { left_in(after, group, none) == left_in(before, group, none) }
-}
-
-proof fn lot_has_enough_left(before: Ledger, after: Ledger, roster: Roster, weld: Str) {
-  require replaces(before, after, weld), has_enough(before, roster, weld)
-  claim has_enough(after, roster, none)
-
-  prove every group in roster.groups { left_in(after, group, none) >= left_in(before, group, weld) }
-}
-
-pub proof fn enough_is_left(before: Ledger, after: Ledger, rosters: Map<Text, Roster>, weld: Str) {
-  require replaces(before, after, weld), can_spare(before, rosters, weld)
-  claim every _, roster in rosters {
-    if roster.welds.has(weld) { has_enough(after, roster, none) }
+  prove every group in roster.groups {
+    can_be_sampled(after, roster, group) == can_be_sampled(before, roster, group)
   } by {
-    if roster.welds.has(weld) { lot_has_enough_left(before, after, roster, weld) }
+    same_are_left(before, after, group)
+  }
+}
+
+// The groups that have the weld were checked, and the others have lost nothing.
+proof fn group_has_enough_left(
+  before: Ledger,
+  after: Ledger,
+  roster: Roster,
+  group: Group,
+  weld: Str,
+) {
+  require replaces(before, after, weld), meets_quotas(before, roster, group)
+  require if group.welds.has(weld) { has_enough(before, roster, group, weld) }
+  require before.carried_at(weld) is not none
+    or every each: Text { before.is_chosen(each) or after.is_left(each) }
+  claim can_be_sampled(after, roster, group)
+
+  prove every each: Text {
+    if each != weld and is_countable(before, each) { after.is_left(each) }
+  }
+
+  if not group.welds.has(weld) {
+    prove countable_in(before, group) <= left_in(after, group, none)
+  } else if before.carried_at(weld) is none or chosen_in(before, group) == group.welds.size {
+    prove left_in(before, group, weld) <= left_in(after, group, none)
+  } else {
+    // The stand-in is carried too, so it's no longer left. But the sample is whole without either.
+    prove sampled_in(before, roster, group) <= left_in(after, group, none)
+  }
+}
+
+pub proof fn enough_is_left(before: Ledger, after: Ledger, weld: Str) {
+  require replaces(before, after, weld)
+  require before.carried_at(weld) is not none
+    or every each: Text { before.is_chosen(each) or after.is_left(each) }
+  claim every roster: Roster {
+    if is_sampled(before, roster) and can_do_without(before, roster, weld) {
+      is_within_reach(after, roster)
+    }
+  } by {
+    if is_sampled(before, roster) and can_do_without(before, roster, weld) {
+      prove every group in roster.groups { can_be_sampled(after, roster, group) } by {
+        group_has_enough_left(before, after, roster, group, weld)
+      }
+    }
   }
 }
 
@@ -273,5 +328,5 @@ pub proof fn replacement_joins(first: Ledger, before: Ledger, after: Ledger, wel
 
 pub proof fn whole_lot_is_enough(ledger: Ledger, roster: Roster) {
   require roster.is_covered()
-  claim has_enough(ledger, roster, none) or any weld in roster.welds { ledger.is_waived(weld) }
+  claim is_within_reach(ledger, roster) or any weld in roster.welds { ledger.is_waived(weld) }
 }

@@ -66,7 +66,9 @@ proof fn quotas_are_made_up(first: Plan, marked: Plan, after: Plan, weld: Str) {
   require ledger.replaces(first.ledger, marked.ledger, weld)
   require ledger.only_chooses(marked.ledger, after.ledger)
   require every _, roster in after.rosters {
-    if roster.welds.has(weld) { draws.is_sampled(after.ledger, roster) }
+    if roster.welds.has(weld) and draws.is_sampled(first.ledger, roster) {
+      draws.is_sampled(after.ledger, roster)
+    }
   }
 
   require every each, _ in after.ledger.histories {
