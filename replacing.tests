@@ -2,7 +2,7 @@
 
 import ./lots { Lot, Work }
 import ./rules { Step }
-import ./samples { anns, days, lot_by, marked, more, numbered, plan_of, shared }
+import ./samples { anns, days, lot_by, lot_of, marked, more, numbered, plan_of, shared }
 import ./welds { Plan }
 
 // Says why each weld after the first `known` was chosen. Steps are counted from 1, as in the
@@ -278,6 +278,47 @@ test "a paid debt that loses a weld opens again as the newest, unless a later lo
   expect with_later.reasons(6)
     == ["W2: T2, Ann, step 1 after W1, from T1, for W5", "W12: T3, Bo, step 1 after W1, from T1"]
   expect with_later.owing() == ["2: C, Cy, after W7"]
+}
+
+// Ann's W4 is drawn for WPS-2, whose other welds are Bo's.
+fn lot_k(name: Str = "K") -> Lot {
+  by_ann = ["W4"] + numbered(8, 17)
+  by_bo = ["W1", "W2"] + numbered(20, 23)
+  welders = [Work { name: "Ann", welds: by_ann }, Work { name: "Bo", welds: by_bo }]
+  procedures = [
+    Work { name: "WPS-2", welds: ["W4", "W1", "W2"] },
+    Work { name: "WPS-1", welds: numbered(8, 17) + numbered(20, 23) },
+  ]
+
+  lot_of(name, by_ann + by_bo, welders, procedures)
+}
+
+test "none of a welder's welds is replaced once a step has asked for them all" {
+  var plan = plan_of([lot_k()])
+  for weld in ["W17", "W15", "W14"] { plan.record(weld, 0, :rejected) }
+  saved = plan.save()
+  expect plan.replace("W4") fails _
+  expect plan.save() == saved and plan.owed().has("W4 0")
+
+  known = plan.choices().size
+  plan.replace("W22")
+  expect plan.reasons(known) == ["W23: K, Bo, quota, for W22"]
+}
+
+test "a weld that was replaced before a step asked for them all stays replaced, and holds no lot" {
+  var plan = plan_of([lot_k()])
+  for weld in ["W17", "W15"] { plan.record(weld, 0, :rejected) }
+  known = plan.choices().size
+  plan.replace("W4")
+  expect plan.reasons(known) == ["W2: K, WPS-2, quota, for W4", "W12: K, Ann, quota"]
+
+  plan.record("W14", 0, :rejected)
+  saved = plan.save()
+  plan.replace("W4")
+  expect plan.save() == saved
+
+  for owed in plan.outstanding() { plan.record(owed.weld, u32(owed.attempt), :passed) }
+  expect plan.accepted_lots() == ["K"]
 }
 
 // The last build before replacements saved this, with the example's register and no results. Never
