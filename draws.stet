@@ -281,6 +281,26 @@ pub spec fn is_widened_past_quotas(ledger: Ledger, roster: Roster, rejected: Str
     }
 }
 
+// One of the group's welds stands rejected, and the lot's step for it asks for the whole group.
+pub spec fn asks_for_all(ledger: Ledger, roster: Roster, group: Group) -> Bool {
+  steps = roster.rules.steps
+  any rejected in group.welds {
+    ledger.was_rejected(rejected)
+      and steps.get(chain_length(ledger, roster, rejected, steps.size - 1)) is some(step)
+      and step.scope == group.scope
+      and step.extent is :all
+  }
+}
+
+// A step of the lot has asked for all of a group that has the weld.
+pub spec fn demands(ledger: Ledger, roster: Roster, weld: Str) -> Bool {
+  opaque
+
+  roster.welds.has(weld) and any group in roster.groups {
+    group.welds.has(weld) and asks_for_all(ledger, roster, group)
+  }
+}
+
 spec fn follows_step(ledger: Ledger, group: Group, step: Step, rejected: Str) -> Bool {
   if group.scope == step.scope and group.welds.has(rejected) {
     reaches(ledger, group, step.extent, rejected)

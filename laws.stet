@@ -45,6 +45,13 @@ fn after(take plan: Plan, calls: [Call]) -> Plan uses nothing {
     }
   }
 
+  // And it never does once a step has asked for all of a group that has it.
+  claim every weld: Text {
+    if (old plan).is_demanded(weld) {
+      result.ledger.is_unreachable(weld) == (old plan).ledger.is_unreachable(weld)
+    }
+  }
+
   for call in calls {
     invariant if (old plan).is_sound() { plan.is_sound() }
     invariant every weld: Text {
@@ -53,6 +60,13 @@ fn after(take plan: Plan, calls: [Call]) -> Plan uses nothing {
       }
     }
 
+    invariant every weld: Text {
+      if (old plan).is_demanded(weld) {
+        plan.ledger.is_unreachable(weld) == (old plan).ledger.is_unreachable(weld)
+      }
+    }
+
+    proof draws.demands_stay((old plan).ledger, plan.ledger)
     match call {
       :add_lot(lot) => plan.add_lot(lot) catch _ {}
       :record(weld, attempt, verdict) => plan.record(weld, attempt, verdict) catch _ {}
@@ -108,6 +122,20 @@ pub proof fn no_rejection_is_free(seed: u64, calls: [Call], name: Str, weld: Str
   claim draws.is_widened_past_quotas(plan.ledger, plan.rosters[name], weld)
 
   draws.extras_add_to_quotas(plan.ledger, plan.rosters[name], weld)
+}
+
+// Once a step has asked for all of a group, its lot isn't accepted until each of those welds has
+// passed, whatever calls follow. Only one that was already unreachable is let off.
+pub proof fn no_weld_escapes_all(plan: Plan, name: Str, at: Size, weld: Str, calls: [Call]) {
+  spec later = after(plan, calls)
+
+  require plan.is_sound(), plan.rosters.has(name), at < plan.rosters[name].groups.size
+  require draws.asks_for_all(plan.ledger, plan.rosters[name], plan.rosters[name].groups[at])
+  require plan.rosters[name].groups[at].welds.has(weld), not plan.ledger.is_unreachable(weld)
+
+  claim if later.accepted_lots().has(name) { later.verdicts(weld).last() == :passed }
+
+  draws.all_are_chosen(plan.ledger, plan.rosters[name], at, weld)
 }
 
 // Whatever calls were made, a debt is listed exactly when a marked step still lacks that many

@@ -10,8 +10,15 @@ import ./rules { Extent, Quota, Rules, Scope, Step }
 import ./welds { Choice, Examination, Plan }
 
 // `debts` keeps even those that are paid, until the next replacement. Their sizes are worked out
-// whenever they're needed.
-type Model { seed: u64, lots: List<Lot> = [], choices: List<Choice> = [], debts: List<Debt> = [] }
+// whenever they're needed. `demands` has a lot's name and a weld, for each weld of a group that a
+// step of that lot asked for in full.
+type Model {
+  seed: u64,
+  lots: List<Lot> = [],
+  choices: List<Choice> = [],
+  debts: List<Debt> = [],
+  demands: List<(Text, Text)> = [],
+}
 
 fn Model.find(self, weld: Str) -> Choice? { @choices.first_where(choice => choice.weld == weld) }
 
@@ -126,6 +133,10 @@ fn Model.widen(edit self, lot: Lot, rejected: Text) {
     reason = Reason { lot: lot.name, scope, group: work.name, escalation }
     while @needs_more(step.extent, work.welds, rejected) and @choose_one(work.welds, reason) {}
 
+    if step.extent is :all {
+      for weld in work.welds { @demands.push_unique((lot.name, weld)) }
+    }
+
     if step.carries
         and step.extent is :more(asked)
         and @needs_more(step.extent, work.welds, rejected) {
@@ -202,6 +213,7 @@ fn Model.replace(edit self, weld: Text) -> Bool {
   next.choices[at].is_unreachable = true
   if not next.choose_one(named[0].1.welds, reason) { return false }
   if @lots.any(lot => next.short_work(lot).has(weld)) { return false }
+  if @lots.any(lot => @demands.has((lot.name, weld))) { return false }
 
   next.choices[@choices.size].in_place_of = weld
   for lot in @lots { next.sample(lot) }

@@ -389,6 +389,9 @@ export fn Plan.replace(edit self, weld: Str) fails BadReplacement {
   claim if fails problem { @bears_out(problem, weld) }
   claim if (old @ledger).is_unreachable(weld) { identical(self, old self) }
 
+  // No weld escapes a step that has asked for all of its group.
+  claim if (old self).is_demanded(weld) { identical(self, old self) }
+
   // It marks this weld alone, gives no verdict, and takes the stand-in that's next in the order.
   claim if succeeds { ledger.replaces(old @ledger, @ledger, weld) }
   claim if succeeds and not (old @ledger).is_unreachable(weld) {
@@ -575,6 +578,10 @@ spec fn Plan.is_out_of_reach(self, lot: Lot) -> Bool {
 // The weld awaits its original examination, its group has a stand-in, and no quota needs it.
 spec fn Plan.can_replace(self, weld: Str) -> Bool {
   @is_owed(weld, 0) and @has_stand_in(weld) and draws.can_spare(@ledger, @rosters, weld)
+}
+
+spec fn Plan.is_demanded(self, weld: Str) -> Bool {
+  any _, roster in @rosters { draws.demands(@ledger, roster, weld) }
 }
 
 spec fn Plan.has_stand_in(self, weld: Str) -> Bool {

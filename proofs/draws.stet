@@ -330,3 +330,36 @@ pub proof fn whole_lot_is_enough(ledger: Ledger, roster: Roster) {
   require roster.is_covered()
   claim is_within_reach(ledger, roster) or any weld in roster.welds { ledger.is_waived(weld) }
 }
+
+// A step that was taken stays the step of its rejection.
+pub proof fn demands_stay(before: Ledger, after: Ledger) {
+  require keeps(before, after)
+  claim every roster: Roster, weld: Text {
+    if demands(before, roster, weld) { demands(after, roster, weld) }
+  }
+
+  prove every roster: Roster, rejected: Text, most: Int {
+    if before.was_rejected(rejected) {
+      after.was_rejected(rejected)
+        and chain_length(after, roster, rejected, most)
+          == chain_length(before, roster, rejected, most)
+    }
+  } by {
+    if before.was_rejected(rejected) { chain_stays(before, after, roster, rejected, most) }
+  }
+}
+
+pub proof fn all_are_chosen(ledger: Ledger, roster: Roster, at: Size, weld: Str) {
+  require roster.is_covered(), at < roster.groups.size, roster.groups[at].welds.has(weld)
+  require asks_for_all(ledger, roster, roster.groups[at])
+  require every rejected in roster.welds {
+    if ledger.was_rejected(rejected) { is_widened(ledger, roster, rejected) }
+  }
+
+  claim ledger.is_chosen(weld) and demands(ledger, roster, weld)
+
+  prove every each in roster.groups[at].welds { roster.welds.has(each) }
+  prove every rejected in roster.groups[at].welds {
+    if ledger.was_rejected(rejected) { is_widened(ledger, roster, rejected) }
+  }
+}
