@@ -22,6 +22,7 @@ None.
 16. Every unreachable weld has a stand-in, which the seed picks, never the caller.
 17. A project that replaces nothing gets the answers that it did before welds could be replaced. A weld can be replaced in a plan that was saved before then.
 18. No lot does without an unreachable weld by counting a found or a carried one toward a quota.
+19. No weld is replaced after a step has asked for all of a group that has it.
 
 ## Other rules that a user would notice
 - A plan covers one method of examination. A project that samples by radiography and by ultrasound keeps two plans.
@@ -52,8 +53,9 @@ None.
 - Its stand-in is the first unchosen weld, in the usual order, of the lot and group that its reason names. The stand-in has the same reason, names the weld that it replaces, and is treated like any weld that was chosen for that reason. It may be replaced in its turn.
 - A replacement is refused if the weld isn't chosen, if it has a verdict, if that group has no unchosen weld, or if any group that has it, in any lot, would have fewer welds left than its quotas ask for.
 - Found, carried and unreachable welds aren't left, even an unreachable one with a finding. All others are, including a rejection's extra welds.
+- If no other refusal applies, a replacement is refused once a rejection has taken a step that asks for all of a group that has the weld, in any lot, whatever the weld was chosen for, and even if the step drew nothing. The refusal names the oldest such lot.
 - An unreachable weld counts toward no quota, step or debt. After its stand-in, each lot that has it draws what its quotas now lack, oldest lot first. If it was drawn for a rejection, that rejection's steps and debts are then made up. These further welds have ordinary reasons, and name no weld that they replace.
-- A step whose group has no unchosen weld left does without an unreachable one, even if it asks for all of the work. If it's marked, it runs up a debt.
+- A step whose group has no unchosen weld left does without an unreachable one. If it's marked, it runs up a debt. If it asks for all of the work, a weld that was replaced before it stays replaced, and holds no lot.
 - A replacement can make a debt larger, and it keeps its place. If it opens a debt, even one that had been paid, that's the newest, and earlier lots pay it only by another look back.
 - A finding for an unreachable weld is taken as for any chosen weld. It keeps its mark and its stand-in, and its repair is examined as usual. From then on it counts as a weld that was found outside the sample does, and the result that rejects its attempt 0 is on record, so it's taken and changes nothing.
 - A refusal leaves no trace, so what was refused may be taken if it's sent again later. A caller that replays its log should leave it out.

@@ -100,6 +100,7 @@ out/welds.h documents each call and type, and [test_api.c](hosts/c/test_api.c) u
 - **Extra welds are new ones.** Two rejections never share them, but one that's drawn for a rejection counts for every welder and lot that the two welds share.
 - **Debts.** What a marked step can't get in its lot is drawn from the same welder's or procedure's work in the lots that were added later, lot by lot. A call makes its other draws first, and then pays debts, oldest first.
 - **Stand-ins.** A stand-in is the first unchosen weld of the lot and group that the unreachable weld's reason names, and has the same reason. If the weld also counted for another welder, procedure or lot, that quota, step or debt draws what it then lacks. If some quota can't be met without the weld, or only by counting found or carried ones, the replacement is refused, and so is a later lot that would need it.
+- **All of a group.** Once a rejection has taken a step that asks for all of a group, in any lot, none of that group's welds can be replaced, whatever it was chosen for. But a weld that was replaced before that step stays replaced and holds no lot, so the lot can be accepted without it.
 
 [NOTES.md](NOTES.md) has the rules for findings, debts and replacements, and the others that the spec left open.
 
@@ -116,7 +117,7 @@ A *group* is a whole lot, or one welder's or one procedure's work in it.
 - After a weld is rejected as made, by a result or a finding, each related group has at least the extra welds that the step asks for, unless it runs out of welds. They come on top of its quotas, and unreachable ones don't count. That a carried weld's rejection takes the right step is only tested.
 - Welds are drawn in turn. A drawn weld is in the lot and group that its reason names, and every weld that's ahead of it there, in the order of the hashes, is chosen too. Any other chosen weld is in a lot, and was rejected as made.
 
-A group runs out when all of its welds are chosen, and that includes unreachable ones. So a lot can be accepted with a weld unexamined although a step asked for all of that welder's work. And a group whose welds can all be examined may have no sample, as when its only weld was found and repaired.
+A group runs out when all of its welds are chosen, and that includes unreachable ones. So a step can get fewer welds than it asks for, although its group has one that goes unexamined. And a group whose welds can all be examined may have no sample, as when its only weld was found and repaired.
 
 **Debts**
 - A debt is listed exactly when a marked step still lacks welds, and its size is the number that it lacks. Welds that were drawn for its rejection count in any lot, unless they're unreachable. A project with no marked step has no debt.
@@ -124,7 +125,8 @@ A group runs out when all of its welds are chosen, and that includes unreachable
 - A look back is taken exactly when the weld's attempt 0 stands rejected. It draws only for that weld, and leaves it no debt that an earlier lot could pay. If it draws nothing, it changes nothing.
 
 **Replacements**
-- A weld can be replaced exactly when it's chosen and has no verdict, the group that its reason names has an unchosen weld, and every group that has it, in any lot, has enough other welds left for its quotas. Found, carried and unreachable welds aren't left, and all others are.
+- A weld can be replaced exactly when it's chosen and has no verdict, the group that its reason names has an unchosen weld, and every group that has it, in any lot, has enough other welds left for its quotas and hasn't been asked for in full by a step. Found, carried and unreachable welds aren't left, and all others are.
+- Once a step has asked for all of a group, its lot isn't accepted until each of the group's welds has passed, apart from any that were already unreachable.
 - A replacement marks that weld alone as unreachable, and changes no verdict. No other call marks one.
 - The stand-in is the first unchosen weld of that group. It has the same reason, and names the weld that it replaces.
 - An unreachable weld keeps its mark and its stand-in, and has never passed as made.
@@ -153,7 +155,7 @@ welds.h lists the four `every method` claims of `welds_Plan` as "not proved". St
 - That a project that replaces nothing gets the answers that it did before. The model and the examples check this.
 - That a finding for an attempt that's awaited chooses the very welds that a rejection would.
 - That a lot is taken again when its welds or its work are only listed in another order.
-- The wording of each refusal.
+- The wording of each refusal, which one is given when several apply, and that the lot it names is the oldest.
 - That this build goes on from a plan that an earlier one saved. [golden/](golden) has six such plans.
 - That a damaged save is refused. The checksum finds damage, but not forgery or an out-of-date copy, which would take a pass for a weld that has since been rejected. Resuming doesn't check the quotas or the steps again.
 - The C interface and the records program, including each of its escalation steps, how it reads a register, links to a plan, slow pipes, and results, findings, lots, look backs and replacements that arrive at the same time. It's tested to report nothing when a write, a sync or the rename fails, but not against a real power cut.

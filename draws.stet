@@ -489,6 +489,39 @@ pub spec fn can_spare(ledger: Ledger, rosters: Map<Text, Roster>, weld: Str) -> 
   }
 }
 
+// Returns the oldest lot in which a step has asked for all of a group that has the weld.
+pub fn first_to_demand(ledger: Ledger, rosters: Map<Text, Roster>, weld: Str) -> Text? {
+  claim (result is not none) == any _, roster in rosters { demands(ledger, roster, weld) }
+  claim if result is some(lot) {
+    rosters.get(lot) is some(roster) and demands(ledger, roster, weld)
+  }
+
+  for lot, roster in rosters {
+    if is_demanded(ledger, roster, weld) { return lot }
+  }
+
+  none
+}
+
+// It goes by the rejections and not by what they drew, since a step may have found its whole group
+// chosen already.
+fn is_demanded(ledger: Ledger, roster: Roster, weld: Str) -> Bool {
+  claim result == demands(ledger, roster, weld)
+
+  roster.welds.has(weld) and roster.groups.any(group => {
+    group.welds.has(weld)
+      and group.welds.any(each => calls_for_all(ledger, roster, each, group.scope))
+  })
+}
+
+// Says whether the weld stands rejected, and the lot's step for it asks for all of this scope.
+fn calls_for_all(ledger: Ledger, roster: Roster, weld: Str, scope: Scope) -> Bool {
+  if not ledger.was_rejected(weld) { return false }
+
+  step = roster.rules.steps[step_after(ledger, roster, weld)]
+  step.scope == scope and step.extent is :all
+}
+
 // Chooses what the quotas lack in each lot that has the weld, now that it's unreachable.
 pub fn make_up_quotas(edit ledger: Ledger, rosters: Map<Text, Roster>, weld: Str) {
   claim only_chooses(old ledger, ledger) and draws_samples(old ledger, ledger)

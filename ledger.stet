@@ -79,7 +79,13 @@ BadFinding is Shown {
 }
 
 // Why a weld can't be replaced. `needed_by` names a lot that has too few other welds for a quota.
-pub type BadReplacement = not_chosen | has_verdict | no_stand_in | needed_by(Text)
+// `all_asked_by` names the oldest lot in which a step has asked for all of a group that has it.
+pub type BadReplacement =
+  | not_chosen
+  | has_verdict
+  | no_stand_in
+  | needed_by(Text)
+  | all_asked_by(Text)
 
 BadReplacement is Shown {
   fn text(self) -> Text {
@@ -88,6 +94,7 @@ BadReplacement is Shown {
       :has_verdict => "that weld already has a verdict"
       :no_stand_in => "the group that it was drawn from has no unchosen weld"
       :needed_by(lot) => "lot {lot} can't meet its quotas without that weld"
+      :all_asked_by(lot) => "a step in lot {lot} has asked for all of a group that has that weld"
     }
   }
 }

@@ -1,7 +1,7 @@
 // A chosen weld that can't be reached.
 
 import ./lots { Lot, Work }
-import ./rules { Step }
+import ./rules { Scope, Step }
 import ./samples { anns, days, lot_by, lot_of, marked, more, numbered, plan_of, shared }
 import ./welds { Plan }
 
@@ -281,7 +281,7 @@ test "a paid debt that loses a weld opens again as the newest, unless a later lo
 }
 
 // Ann's W4 is drawn for WPS-2, whose other welds are Bo's.
-fn lot_k(name: Str = "K") -> Lot {
+fn lot_k() -> Lot {
   by_ann = ["W4"] + numbered(8, 17)
   by_bo = ["W1", "W2"] + numbered(20, 23)
   welders = [Work { name: "Ann", welds: by_ann }, Work { name: "Bo", welds: by_bo }]
@@ -290,19 +290,39 @@ fn lot_k(name: Str = "K") -> Lot {
     Work { name: "WPS-1", welds: numbered(8, 17) + numbered(20, 23) },
   ]
 
-  lot_of(name, by_ann + by_bo, welders, procedures)
+  lot_of("K", by_ann + by_bo, welders, procedures)
 }
 
 test "none of a welder's welds is replaced once a step has asked for them all" {
   var plan = plan_of([lot_k()])
   for weld in ["W17", "W15", "W14"] { plan.record(weld, 0, :rejected) }
   saved = plan.save()
-  expect plan.replace("W4") fails _
+  expect plan.replace("W4") fails :all_asked_by("K")
+  expect plan.replace("W12") fails :no_stand_in
+  expect plan.replace("W17") fails :has_verdict
   expect plan.save() == saved and plan.owed().has("W4 0")
 
   known = plan.choices().size
   plan.replace("W22")
   expect plan.reasons(known) == ["W23: K, Bo, quota, for W22"]
+}
+
+test "a step for all of a group holds in any lot, even one that's added later and draws nothing" {
+  var plan = plan_of(days()[3..])
+  plan.record("W9", 0, :rejected)
+  scope = each(Scope.all)
+  for name in ["Y", "X"] {
+    var lot = lot_by("Ann", name, ["W9", "W13"])
+    lot.rules.steps = [Step { scope, extent: :all }]
+    plan.add_lot(lot)
+  }
+
+  expect plan.owed() == ["W9 1", "W13 0", "W12 0"]
+  expect plan.replace("W13") fails :all_asked_by("Y")
+
+  // Any other refusal comes first.
+  plan.add_lot(anns("Z", 13, 13))
+  expect plan.replace("W13") fails :needed_by("Z")
 }
 
 test "a weld that was replaced before a step asked for them all stays replaced, and holds no lot" {
@@ -355,4 +375,17 @@ test "a saved plan that counted a found weld takes its calls again, and goes on"
   // Ann has too few left in T, but this weld isn't hers.
   plan.replace("W22")
   expect plan.owed() == ["W5 1", "W2 0", "W23 0"]
+}
+
+// The last build that let a weld escape a step for all of its group saved these: lot K after its
+// three rejections, and then with W4 replaced. Never save them again.
+const escalated_plan: [u8] = embed "golden/escalated.plan"
+const escaped_plan: [u8] = embed "golden/escaped.plan"
+
+test "a saved step for all of a group holds, but a replacement that was taken is taken again" {
+  var escalated = Plan.resume(escalated_plan), escaped = Plan.resume(escaped_plan)
+  expect escalated.replace("W4") fails :all_asked_by("K")
+
+  escaped.replace("W4")
+  expect escaped.save() == Plan.resume(escaped_plan).save()
 }

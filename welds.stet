@@ -378,8 +378,9 @@ export fn Plan.look_back(edit self, weld: Str) fails BadLookBack {
 
 // Marks a chosen weld that has no verdict as unreachable, so that its examination is no longer
 // owed. Its stand-in is the first unchosen weld of the lot and group that its reason names. Any
-// other quota, step or debt that it counted toward draws what it then lacks. Replacing the same
-// weld again changes nothing.
+// other quota, step or debt that it counted toward draws what it then lacks. It's refused if a
+// group that has the weld would have too few left for its quotas, or a step has asked for all of
+// that group. Replacing the same weld again changes nothing.
 export fn Plan.replace(edit self, weld: Str) fails BadReplacement {
   claim @seed == old @seed and identical(@rosters, old @rosters)
   claim if fails { identical(self, old self) }
@@ -417,6 +418,7 @@ export fn Plan.replace(edit self, weld: Str) fails BadReplacement {
   reason = history.reason else fail :has_verdict
   stand_in = draws.next_for(@ledger, @rosters, reason) else fail :no_stand_in
   if draws.first_in_need(@ledger, @rosters, weld) is some(lot) { fail :needed_by(lot) }
+  if draws.first_to_demand(@ledger, @rosters, weld) is some(lot) { fail :all_asked_by(lot) }
 
   @ledger.replace(weld, stand_in)
   spec marked = self
@@ -575,9 +577,13 @@ spec fn Plan.is_out_of_reach(self, lot: Lot) -> Bool {
   Roster.new(lot, @seed) returns roster and not draws.is_within_reach(@ledger, roster)
 }
 
-// The weld awaits its original examination, its group has a stand-in, and no quota needs it.
+// The weld awaits its original examination, its group has a stand-in, and no quota or step needs
+// it.
 spec fn Plan.can_replace(self, weld: Str) -> Bool {
-  @is_owed(weld, 0) and @has_stand_in(weld) and draws.can_spare(@ledger, @rosters, weld)
+  @is_owed(weld, 0)
+    and @has_stand_in(weld)
+    and draws.can_spare(@ledger, @rosters, weld)
+    and not @is_demanded(weld)
 }
 
 spec fn Plan.is_demanded(self, weld: Str) -> Bool {
@@ -598,6 +604,7 @@ spec fn Plan.bears_out(self, problem: BadReplacement, weld: Str) -> Bool {
     :no_stand_in => not @has_stand_in(weld)
     :needed_by(lot) =>
       @rosters.get(lot) is some(roster) and not draws.can_do_without(@ledger, roster, weld)
+    :all_asked_by(lot) => @rosters.get(lot) is some(roster) and draws.demands(@ledger, roster, weld)
   }
 }
 

@@ -85,6 +85,21 @@ cat D1 X > both
 start both
 refuses "W4: lot X can't meet its quotas without that weld" replace plan W4
 
+# A found weld is no sample.
+anns T 4 5
+cat D1 T > both
+start both
+"$records" finding plan W5 0 > report
+refuses "W4: lot T can't meet its quotas without that weld" replace plan W4
+
+# A step has asked for all of Ann's work, and her W4 was drawn for a procedure.
+anns K $(seq 8 17)
+printf 'K W%s\n' '4 WPS-2 Ann' '1 WPS-2 Bo' '2 WPS-2 Bo' >> K
+printf 'K W%s WPS-1 Bo\n' 20 21 22 23 >> K
+start K
+for weld in W17 W15 W14; do "$records" result plan $weld 0 rejected > report; done
+refuses "W4: a step in lot K has asked for all of a group that has that weld" replace plan W4
+
 # An extra weld.
 start D4
 "$records" result plan W9 0 rejected > report
