@@ -4,7 +4,7 @@
 import sha256
 import sim
 import ./debts { Debt }
-import ./ledger { Escalation, Outcome, Reason, Verdict }
+import ./ledger { BadReplacement, Escalation, Outcome, Reason, Verdict }
 import ./lots { Lot, Work }
 import ./rules { Extent, Quota, Rules, Scope, Step }
 import ./welds { Choice, Examination, Plan }
@@ -198,12 +198,12 @@ fn Model.look_back(edit self, weld: Text) -> Bool {
   true
 }
 
-// Returns false if the replacement is refused.
-fn Model.replace(edit self, weld: Text) -> Bool {
-  at = @choices.find_where(choice => choice.weld == weld) else return false
+// Returns the refusal, if there is one.
+fn Model.replace(edit self, weld: Text) -> BadReplacement? {
+  at = @choices.find_where(choice => choice.weld == weld) else return :not_chosen
   choice = @choices[at]
-  if choice.is_unreachable { return true }
-  if not choice.verdicts.is_empty() { return false }
+  if choice.is_unreachable { return none }
+  if not choice.verdicts.is_empty() { return :has_verdict }
 
   reason = choice.reason
   named = all_work(@lots[@place_of(reason.lot)])
@@ -211,16 +211,21 @@ fn Model.replace(edit self, weld: Text) -> Bool {
 
   var next = Model { ..self, debts: @debts.filter(debt => @size_of(debt) > 0) }
   next.choices[at].is_unreachable = true
-  if not next.choose_one(named[0].1.welds, reason) { return false }
-  if @lots.any(lot => next.short_work(lot).has(weld)) { return false }
-  if @lots.any(lot => @demands.has((lot.name, weld))) { return false }
+  if not next.choose_one(named[0].1.welds, reason) { return :no_stand_in }
+  for lot in @lots {
+    if next.short_work(lot).has(weld) { return :needed_by(lot.name) }
+  }
+
+  for lot in @lots {
+    if @demands.has((lot.name, weld)) { return :all_asked_by(lot.name) }
+  }
 
   next.choices[@choices.size].in_place_of = weld
   for lot in @lots { next.sample(lot) }
   if reason.escalation is some(escalation) { next.widen_lots(escalation.rejected) }
   next.pay_debts()
   self = next
-  true
+  none
 }
 
 fn Model.outstanding(self) -> List<Examination> {
@@ -370,9 +375,9 @@ fn is_look_back_taken(edit plan: Plan, weld: Str) -> Bool {
   true
 }
 
-fn is_replaced(edit plan: Plan, weld: Str) -> Bool {
-  plan.replace(weld) catch _ { return false }
-  true
+fn refusal_to_replace(edit plan: Plan, weld: Str) -> BadReplacement? {
+  plan.replace(weld) catch problem { return problem }
+  none
 }
 
 fn is_added(edit plan: Plan, lot: Lot) -> Bool {
@@ -409,9 +414,9 @@ test "a plan agrees with the model after every call" (seed: u64) {
     } else if has_replacements and Sim.below(3) == 0 {
       weld = random_examination(model.outstanding()).weld
       saved = plan.save()
-      is_taken = is_replaced(edit plan, weld)
-      expect is_taken == model.replace(weld)
-      expect is_taken or plan.save() == saved
+      refusal = refusal_to_replace(edit plan, weld)
+      expect refusal == model.replace(weld)
+      expect refusal is none or plan.save() == saved
     } else if has_findings and Sim.below(3) == 0 {
       finding = random_finding(model.choices)
       expect is_finding_taken(edit plan, finding)
@@ -464,7 +469,7 @@ test "a plan agrees with the model when the welds that pay debts are replaced" (
       3 => expect is_look_back_taken(edit plan, weld) == model.look_back(weld)
       else => {
         extra = extras.get(extras.size - 1 - Sim.below(4))?.weld else weld
-        expect is_replaced(edit plan, extra) == model.replace(extra)
+        expect refusal_to_replace(edit plan, extra) == model.replace(extra)
       }
     }
 
