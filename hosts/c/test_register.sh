@@ -66,6 +66,20 @@ done
 printf "L W1 P Ann${mark}L W2 P Ann\n" | is_refused_at 1
 printf 'L W1 P Ann\nL W2 P # Ann\n' | is_refused_at 2
 
+# Lines run together if they end in U+0085 or U+2028, or if files are joined with no line end.
+for end in '\302\205' '\342\200\250'; do
+  printf "D1 W1 WPS-1 Ann${end}D1 W2 WPS-1 Bo${end}" | is_refused_at 1
+done
+printf 'D1 W1 WPS-1 AnnD1 W2 WPS-1 Bo\n' | is_refused_at 1
+
+# With its procedure left out, a line's first welder is taken for one.
+printf 'D1 W1 WPS-1 Ann\nD1 W2 Ann Bo\n' | is_refused_at 1
+
+cp empty plan
+printf 'D1 W1 WPS-1 Åsa\nD1 W2 WPS-1 Łukasz\n' > register
+test "$("$records" lots plan register | grep chosen)" = "chosen W1: lot D1, welder Åsa, quota
+chosen W2: lot D1, welder Łukasz, quota"
+
 # A # is only special at the start of a line or by itself.
 cp empty plan
 echo "L#1 #2 #3 #4" > register
