@@ -58,13 +58,44 @@ is_refused_at() {
 }
 
 # What can't be seen mustn't hide a weld, or make a second lot or welder of the same name. A crash
-# can leave zeros in a file.
-for unseen in $(printf '\\%03o ' $(seq 0 8) 11 12 $(seq 14 31) 127); do
+# can leave zeros in a file. Beyond ASCII, these are U+0080 to U+009F, U+2028 and U+2029.
+in_ascii=$(printf '\\%03o ' $(seq 0 8) 11 12 $(seq 14 31) 127)
+beyond_ascii="$(printf '\\302\\%03o ' $(seq 128 159)) \342\200\250 \342\200\251"
+for unseen in $in_ascii $beyond_ascii; do
+  printf "# a comment${unseen}L W1 P Ann\n" | is_refused_at 1
   printf "L W1 P Ann\r\n${unseen}L W2 P Ann\n" | is_refused_at 2
   printf "L W1 P Ann\rL W2 P Ann\nL W3 P Ann${unseen} Bo\n" | is_refused_at 3
 done
 printf "L W1 P Ann${mark}L W2 P Ann\n" | is_refused_at 1
 printf 'L W1 P Ann\nL W2 P # Ann\n' | is_refused_at 2
+
+# The characters beside those, and others that end in the same bytes, are taken.
+for seen in '\302\240' '\303\200' '\303\237' '\342\200\247' '\342\200\252' '\342\202\250' '\343\200\251'; do
+  cp empty plan
+  printf "L W1 P Ann${seen}" > register
+  "$records" lots plan register > report
+done
+
+# Wherever a line end is lost, the line that it joins is refused.
+for line in $(seq 15); do
+  for gap in '' ' '; do
+    awk -v line=$line -v gap="$gap" '{ printf "%s%s", $0, NR == line ? gap : "\n" }' plain | is_refused_at $line
+  done
+done
+
+# The procedure may be on any line of any lot. The first line that has such a welder is named.
+for line in 1 2 3 4 5; do
+  for welders in 'Q' 'Q Ann' 'Ann Bo Q'; do
+    printf '%s\n' 'A W1 P Ann' 'B W2 P Ann' "C W3 P $welders" 'A W4 P P Q' 'D W5 P Ann' \
+      | sed "${line}s/ P / Q /" | is_refused_at 3
+    grep -qF "welder Q has the name of a procedure" error
+  done
+done
+
+# A welder may have the name of a lot or a weld, or of another register's procedure.
+cp expected plan
+echo "L W20 P L W20 p P1 WPS-1" > register
+"$records" lots plan register > report
 
 # Lines run together if they end in U+0085 or U+2028, or if files are joined with no line end.
 for end in '\302\205' '\342\200\250'; do
