@@ -73,6 +73,7 @@ None.
 - Which rejection gets which extra welds depends on the order in which results arrive.
 - Each line of the records program's register has a lot, a weld, a procedure and one or more welders, with blanks between them. A line that begins with # is a comment, so a lot's name can't begin with one. So is whatever follows a # that stands by itself.
 - The records program can't tell that a register was cut short, and closes its lots as they stand. That's the caller's to prevent.
-- A register's lines may end in LF, CR LF or CR, and begin with a byte order mark. One that has any other control character but a tab is refused.
+- A register's lines may end in LF, CR LF or CR, and begin with a byte order mark. One that has any other control character but a tab is refused, even in a comment. That includes U+0080 to U+009F, U+2028 and U+2029.
+- A register is refused if a welder has the name of any of its procedures, even if the plan has its lots already. The refusal names the first line with such a welder. A line that can't be read is refused first.
 - The records program follows a symbolic link to a plan. A hard link is a copy, which the next save leaves behind.
 - If the records program fails as it saves, the change may or may not have been stored. Run the command again. If it's killed, it may leave a file PLAN.draft-…, which can be deleted.

@@ -63,6 +63,14 @@ chosen W12: lot KP-01, procedure WPS-2, quota; unreachable
 chosen W11: lot KP-01, procedure WPS-2, quota, in place of W12
 ```
 
+**Check a register before you add it, since a lot can't be corrected.** To catch lines that have run together, the program refuses a register that has a control character other than a tab, CR or LF, or has U+2028 or U+2029, or in which a welder has the name of any of its procedures. These still get through, and a lot can then be accepted with work unexamined:
+- A register that's cut short, at the end of a line or among its welders.
+- A misspelt welder, who counts as another welder. The same goes for a lot, a weld or a procedure.
+- Two lines that have run together, if no other line has the second's procedure, or the first ends in a comment.
+- A line with two welders and no procedure, if the first of them is a welder on no other line.
+
+Only its owner can read a plan that the program has saved, since it holds the seed. Each save sets that again, whatever the file's permissions were.
+
 ## Calling it
 out/welds.h documents each call and type, and [test_api.c](hosts/c/test_api.c) uses them all.
 

@@ -7,6 +7,7 @@
 #include <errno.h>
 #include <fcntl.h>
 #include <libgen.h>
+#include <search.h>
 #include <stdio.h>
 #include <stdlib.h>
 #include <string.h>
@@ -145,8 +146,18 @@ static Lines lines_of(const char *path) {
   return (Lines){path, text, size > 0 ? text + size : text, 0};
 }
 
+// Says whether the text begins with a control character other than a tab, or with U+2028 or U+2029.
+// In UTF-8, those from U+0080 to U+009F take two bytes.
+static bool begins_with_control(const char *text) {
+  const unsigned char *bytes = (const unsigned char *)text;
+  if (bytes[0] == 0xc2) return bytes[1] >= 0x80 && bytes[1] <= 0x9f;
+  if (bytes[0] == 0xe2) return bytes[1] == 0x80 && (bytes[2] == 0xa8 || bytes[2] == 0xa9);
+  return iscntrl(bytes[0]) && bytes[0] != '\t';
+}
+
 // Takes a line that ends in LF, CR LF or CR, without the byte order mark that may begin a file. A
-// control character or another mark is refused, since it would make a second name that looks alike.
+// control character or another mark is refused, since it would run lines together, or make a second
+// name that looks alike.
 static char *next_line(Lines *lines) {
   static const char mark[] = "\xef\xbb\xbf";
   if (lines->rest == lines->end) return NULL;
@@ -156,7 +167,7 @@ static char *next_line(Lines *lines) {
   if (strncmp(line, mark, strlen(mark)) == 0) line += strlen(mark);
   char *stop = line;
   for (; stop < lines->end && *stop != '\n' && *stop != '\r'; stop++) {
-    bool is_unseen = (iscntrl((unsigned char)*stop) && *stop != '\t') || strncmp(stop, mark, strlen(mark)) == 0;
+    bool is_unseen = begins_with_control(stop) || strncmp(stop, mark, strlen(mark)) == 0;
     if (is_unseen) FAIL("%s:%zu: has a control character or a stray byte order mark", lines->path, lines->number);
   }
 
@@ -173,11 +184,42 @@ static char *word_of(char *line) {
   return NULL;
 }
 
+// An index is a tree of these, by name, which tsearch keeps. An empty one is NULL.
+typedef struct { const char *name; size_t number; } Entry;
+typedef struct { Entry *data; size_t size; } EntryList;
+
+static int by_name(const void *first, const void *second) {
+  return strcmp(((const Entry *)first)->name, ((const Entry *)second)->name);
+}
+
+// Returns the name's number in the index. A new name is entered with this number, and isn't copied.
+static size_t enter(void **index, const char *name, size_t number) {
+  Entry wanted = {name, number};
+  Entry **found = tfind(&wanted, index, by_name);
+  if (!found) found = tsearch(memcpy(resize(NULL, sizeof wanted), &wanted, sizeof wanted), index, by_name);
+  if (!found) FAIL("out of memory");
+  return (*found)->number;
+}
+
+// If two lines run together, the second's procedure is read as a welder of the first. Each name
+// here has the number of its line.
+static void check_welders(const char *path, EntryList welders, void *procedures) {
+  for (size_t at = 0; at < welders.size; at++) {
+    Entry welder = welders.data[at];
+    Entry **procedure = tfind(&welder, &procedures, by_name);
+    if (!procedure) continue;
+    FAIL("%s:%zu: welder %s has the name of a procedure, on line %zu. Is a line end or a procedure missing?",
+      path, welder.number, welder.name, (*procedure)->number);
+  }
+}
+
 typedef struct { welds_Lot *data; size_t size; } LotList;
 
 // Each line of the register has a lot, a weld, its procedure and its welders.
 static LotList read_register(const char *path) {
   LotList lots = {0};
+  EntryList welders = {0};
+  void *procedures = NULL;
   Lines lines = lines_of(path);
   for (char *line; (line = next_line(&lines));) {
     char *name = word_of(line);
@@ -197,9 +239,14 @@ static LotList read_register(const char *path) {
     welds_Text id = text_of(weld);
     PUSH(lot->welds, id);
     list_work(&lot->procedures, procedure, id);
-    for (; welder; welder = word_of(NULL)) list_work(&lot->welders, welder, id);
+    enter(&procedures, procedure, lines.number);
+    for (; welder; welder = word_of(NULL)) {
+      list_work(&lot->welders, welder, id);
+      PUSH(welders, ((Entry){welder, lines.number}));
+    }
   }
 
+  check_welders(path, welders, procedures);
   return lots;
 }
 
