@@ -85,7 +85,9 @@ spec fn Plan.is_sound(self) -> Bool {
     and @is_widened()
     and @is_settled()
     and @is_in_turn()
-    and every _, roster in @rosters { roster.is_covered() and roster.follows_seed(@seed) }
+    and every _, roster in @rosters {
+      roster.is_covered() and roster.is_named() and roster.follows_seed(@seed)
+    }
 }
 
 // Whatever calls were made, the quotas and the steps are met, and no lot is accepted unseen.
@@ -111,6 +113,11 @@ pub proof fn no_lot_is_accepted_short(seed: u64, calls: [Call], name: Str) {
   claim draws.has_passed_own_quotas(plan.ledger, plan.rosters[name])
 
   draws.sample_has_passed(plan.ledger, plan.rosters[name])
+}
+
+// No weld without a name is ever chosen, so none has a pass for two lots to share.
+pub proof fn no_blank_weld_is_chosen(seed: u64, calls: [Call]) {
+  claim not after(Plan.new(seed), calls).ledger.is_chosen("")
 }
 
 // However late a lot was added, the extra welds of a rejection in it come on top of its quotas.

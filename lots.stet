@@ -171,6 +171,13 @@ pub spec fn Roster.is_covered(self) -> Bool {
     }
 }
 
+// The lot has a name, and so has each of its welds and groups.
+pub spec fn Roster.is_named(self) -> Bool {
+  opaque
+
+  @name != "" and not @welds.has("") and every group in @groups { group.name != "" }
+}
+
 // Each group's welds are in the order of the SHA-256 hashes of SEED:NAME, lowest first.
 pub spec fn Roster.follows_seed(self, seed: u64) -> Bool {
   opaque

@@ -108,6 +108,9 @@ export fn Plan.add_lot(edit self, lot: Lot) fails BadLot {
     }
   }
 
+  // No lot joins the plan with a blank name, which would make two things one.
+  claim if succeeds and not (old @rosters).has(lot.name) { @rosters[lot.name].is_named() }
+
   // A lot that's sent again changes nothing, whether it's taken or refused.
   claim if (old @rosters).has(lot.name) { identical(self, old self) }
   claim if succeeds { @has_taken(lot) }
