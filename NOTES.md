@@ -66,6 +66,7 @@ None.
 - Each lot's lists of work stand alone, so two lots that name different welders for one weld are both taken.
 - A lot that's already in a plan keeps the sample that it was given, even if an earlier build counted its extra welds toward its quotas. It draws what it lacks if one of its welds is replaced, or if you add it again under another name.
 - A lot needs at least one weld, one quota and one step, and each quota and step has to ask for something.
+- A new lot is refused if its own name is empty, or that of one of its welds, welders or procedures. The refusal says which kind, the first in that order. Only a fault in the lot's rules is named before it.
 - If a rule looks at welders or procedures, every weld in the lot has to be listed under one.
 - A new lot is refused if one of its groups has too few welds left for its quotas, and has an unreachable weld with no finding. A group whose welds can all be examined just runs out.
 - A weld that's twice in a lot is refused, as is a welder or a procedure with two lists. A weld that's twice in one list of work counts once.

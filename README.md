@@ -97,6 +97,7 @@ out/welds.h documents each call and type, and [test_api.c](hosts/c/test_api.c) u
 - A replacement can't be taken back, and may choose more welds than the stand-in, so hand out all that's outstanding after it. The library can't tell whether a weld is really out of reach, so whoever may replace welds can pass over one that they doubt.
 - Keep the seed, and the saved plan that holds it, from the welders. It tells which welds come next. Use 64 random bits, since a small seed like the example's can be worked out from the welds that were chosen.
 - Whoever may add lots can steer the sample, since a lot of hand-picked welds counts toward other lots' quotas.
+- A new lot is refused if its name is empty, or that of one of its welds, welders or procedures.
 - Names have to be UTF-8. A name that isn't, or a bad enum value, aborts the process unless the call is inside `welds_TRY`. There it loses the plan that was being changed, so resume the last save.
 - Leave `capacity` 0 in your own lists and texts, and free each result with its `welds_drop_` function.
 - Nothing else may use a plan while a call changes it.
@@ -141,6 +142,7 @@ A group runs out when all of its welds are chosen, and that includes unreachable
 
 **Lots, results and findings**
 - A new lot is taken exactly when it keeps the rules for lots in NOTES.md, and each of its groups that has an unreachable weld with no finding has enough welds left for its quotas, counted as for a replacement. A lot is refused if it has an earlier one's name, but other rules, welds or work.
+- No lot, weld, welder or procedure joins a plan with an empty name.
 - A result is taken exactly when its examination is owed or it's already on record, and only an owed one adds a verdict. An overruled attempt has both verdicts on record.
 - A finding is taken exactly when its weld is in a lot, and its attempt is 0, is awaited or has a verdict. It changes nothing if that attempt already stands rejected. Otherwise it overrules the pass or adds a rejection, and the next attempt is owed.
 - A repair's result or finding chooses no welds.
@@ -164,7 +166,7 @@ welds.h lists the four `every method` claims of `welds_Plan` as "not proved". St
 - That a finding for an attempt that's awaited chooses the very welds that a rejection would.
 - That a lot is taken again when its welds or its work are only listed in another order.
 - The wording of each refusal, which one is given when several apply, and that the lot it names is the oldest.
-- That this build goes on from a plan that an earlier one saved. [golden/](golden) has six such plans.
+- That this build goes on from a plan that an earlier one saved. [golden/](golden) has ten such plans, some with lots and replacements that this build would refuse.
 - That a damaged save is refused. The checksum finds damage, but not forgery or an out-of-date copy, which would take a pass for a weld that has since been rejected. Resuming doesn't check the quotas or the steps again.
 - The C interface and the records program, including each of its escalation steps, how it reads a register, links to a plan, slow pipes, and results, findings, lots, look backs and replacements that arrive at the same time. It's tested to report nothing when a write, a sync or the rename fails, but not against a real power cut.
 - Size. With steps that each ask for two more welds, a project of 100,000 welds runs from its first sample to acceptance in under a second, in about 100 MB. A million welds in lots of 100 took 14 to 18 s and 1 GB. A rejection, a finding or a replacement costs time in proportion to the number of lots and the size of those that have the weld, so one lot of 100,000 that a step had examined in full took 11 s. A replacement took 1 ms among a million welds in lots of 100, and 0.3 s in one lot of a million. Paying a debt costs time in proportion to the number of lots and that welder's work, and adding a lot to the number of open debts. With steps that carry, 100,000 welds in lots of two took 4 s, and 200,000 took 16 s.

@@ -66,7 +66,7 @@ fn after(take plan: Plan, calls: [Call]) -> Plan uses nothing {
       }
     }
 
-    proof draws.demands_stay((old plan).ledger, plan.ledger)
+    proof stays_demanded(old plan, plan)
     match call {
       :add_lot(lot) => plan.add_lot(lot) catch _ {}
       :record(weld, attempt, verdict) => plan.record(weld, attempt, verdict) catch _ {}

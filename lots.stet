@@ -19,6 +19,9 @@ pub data Lot {
   rules: Rules,
 }
 
+// What a name in a lot belongs to.
+pub type NameKind = lot | weld | welder | procedure
+
 // Why a lot can't be added. Each text is the name of the weld, welder or procedure at fault.
 pub type BadLot =
   | no_welds
@@ -30,6 +33,7 @@ pub type BadLot =
   | no_procedure(Text)
   | changed
   | out_of_reach
+  | empty_name(NameKind)
 
 BadLot is Shown {
   fn text(self) -> Text {
@@ -43,6 +47,8 @@ BadLot is Shown {
       :no_procedure(weld) => "weld {weld} isn't listed under any procedure"
       :changed => "a lot of that name was already added, with other welds or rules"
       :out_of_reach => "too many of the lot's welds are unreachable for it to meet its quotas"
+      :empty_name(:lot) => "the name of the lot is empty"
+      :empty_name(kind) => "the name of a {kind.name} is empty"
     }
   }
 }
@@ -61,6 +67,7 @@ pub fn Roster.new(lot: Lot, seed: u64) -> Roster fails BadLot {
   claim if fails problem { problem.is_true_of(lot) }
   claim if succeeds { result.stands_for(lot) }
   claim if succeeds { result.is_covered() }
+  claim if succeeds and lot.is_named() { result.is_named() }
   claim if succeeds { result.follows_seed(seed) }
 
   if lot.rules.fault() is some(fault) { fail :bad_rules(fault) }
@@ -87,7 +94,34 @@ pub fn Roster.new(lot: Lot, seed: u64) -> Roster fails BadLot {
   Roster { name: lot.name, welds, groups, rules: lot.rules }
 }
 
-// The lot keeps the rules for lots in NOTES.md.
+// Returns the first kind of name that the lot has left empty.
+pub fn Lot.empty_name(self) -> NameKind? {
+  claim (result is none) == @is_named()
+  claim if result is some(kind) { @has_empty_name(kind) }
+
+  if @name.is_empty() { return :lot }
+  if @welds.any(weld => weld.is_empty()) { return :weld }
+  if @welders.any(work => work.name.is_empty()) { return :welder }
+  if @procedures.any(work => work.name.is_empty()) { return :procedure }
+  none
+}
+
+pub spec fn Lot.is_named(self) -> Bool {
+  opaque
+
+  every kind: NameKind { not @has_empty_name(kind) }
+}
+
+spec fn Lot.has_empty_name(self, kind: NameKind) -> Bool {
+  match kind {
+    :lot => @name == ""
+    :weld => @welds.has("")
+    :welder => any work in @welders { work.name == "" }
+    :procedure => any work in @procedures { work.name == "" }
+  }
+}
+
+// The lot keeps the rules for lots in NOTES.md, apart from those that only a new lot has to keep.
 pub spec fn Lot.is_sound(self) -> Bool {
   opaque
 
@@ -118,6 +152,7 @@ pub spec fn BadLot.is_true_of(self, lot: Lot) -> Bool {
       not lot.welds.has(weld) and (is_listed(weld, lot.welders) or is_listed(weld, lot.procedures))
     :no_welder(weld) => lot.welds.has(weld) and not is_listed(weld, lot.welders)
     :no_procedure(weld) => lot.welds.has(weld) and not is_listed(weld, lot.procedures)
+    :empty_name(kind) => lot.has_empty_name(kind)
     :changed | :out_of_reach => false
   }
 }

@@ -1,15 +1,62 @@
 // A name that the caller left blank.
 
-import ./lots { Lot }
+import ./lots { Lot, NameKind, Work }
 import ./rules { Rules }
-import ./samples { more, percent }
+import ./samples { anns, lot_by, more, percent }
 import ./welds { Plan }
 
 test "two lots can't share a pass through welds that have no name" {
   rules = Rules { quotas: [percent(:lot, 10)], steps: [more(:lot, 2)] }
   var plan = Plan.new(7)
-  expect plan.add_lot(Lot { name: "A", welds: ["", "W1"], rules }) fails _
+  expect plan.add_lot(Lot { name: "A", welds: ["", "W1"], rules }) fails :empty_name(:weld)
   expect plan.record("", 0, :passed) fails :not_chosen
-  expect plan.add_lot(Lot { name: "B", welds: ["", "W3"], rules }) fails _
+  expect plan.add_lot(Lot { name: "B", welds: ["", "W3"], rules }) fails :empty_name(:weld)
   expect plan.accepted_lots().is_empty()
+}
+
+fn d1_with_empty(kind: NameKind) -> Lot {
+  var lot = anns("D1", 1, 4)
+  match kind {
+    :lot => lot.name = ""
+    :weld => lot = lot_by("Ann", "D1", ["W1", "", "W3", "W4"])
+    :welder => lot.welders[0].name = ""
+    :procedure => lot.procedures[0].name = ""
+  }
+
+  lot
+}
+
+test "a new lot with an empty name is refused, and the refusal says which kind" {
+  var plan = Plan.new(7)
+  for kind in NameKind.all {
+    plan.add_lot(d1_with_empty(kind)) catch problem { expect problem == :empty_name(kind) }
+    expect plan.save() == Plan.new(7).save()
+  }
+
+  plan.add_lot(anns("D1", 1, 4))
+  expect plan.choices().map(choice => choice.weld) == ["W4"]
+}
+
+test "an empty name is refused as such if it's there twice, or has no welds" {
+  var plan = Plan.new(7), lot = anns("D1", 1, 4)
+  lot.welders.push(Work { name: "", welds: [] })
+  expect plan.add_lot(lot) fails :empty_name(:welder)
+  expect plan.add_lot(lot_by("Ann", "D1", ["", ""])) fails :empty_name(:weld)
+}
+
+// The last build that took empty names saved this, with the lot below. Never save it again.
+const blank_plan: [u8] = embed "golden/blank.plan"
+
+test "a saved lot with empty names is taken again, and goes on" {
+  var lot = lot_by("", "", ["", "W1"])
+  lot.procedures[0].name = ""
+
+  var plan = Plan.resume(blank_plan)
+  plan.add_lot(lot)
+  expect plan.add_lot(d1_with_empty(:lot)) fails :changed
+  expect plan.add_lot(d1_with_empty(:weld)) fails :empty_name(:weld)
+  expect plan.save() == Plan.resume(blank_plan).save()
+
+  plan.record("", 0, :passed)
+  expect plan.accepted_lots() == [""]
 }

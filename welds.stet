@@ -94,10 +94,10 @@ export fn Plan.add_lot(edit self, lot: Lot) fails BadLot {
   // No weld is drawn out of its turn.
   claim if (old self).is_in_turn() { @is_in_turn() }
 
-  // A new lot is taken exactly when it's sound and its quotas need no unreachable weld, and a
-  // refusal says what's wrong with it.
+  // A new lot is taken exactly when it's sound, no name is empty and its quotas need no
+  // unreachable weld. A refusal says what's wrong with it.
   claim if not (old @rosters).has(lot.name) {
-    succeeds == (lot.is_sound() and not (old self).is_out_of_reach(lot))
+    succeeds == (lot.is_sound() and lot.is_named() and not (old self).is_out_of_reach(lot))
   }
 
   claim if fails problem {
@@ -115,6 +115,12 @@ export fn Plan.add_lot(edit self, lot: Lot) fails BadLot {
   claim if (old @rosters).has(lot.name) { identical(self, old self) }
   claim if succeeds { @has_taken(lot) }
   claim if (old self).has_taken(lot) { succeeds }
+
+  // An earlier build may have taken a lot with an empty name, so only a new lot is refused for one.
+  // That comes after a fault in the rules, but before the faults that would quote the name.
+  if not @rosters.has(lot.name) and lot.rules.fault() is none and lot.empty_name() is some(kind) {
+    fail :empty_name(kind)
+  }
 
   roster = Roster.new(lot, @seed)
   if @rosters.get(lot.name) is some(known) {
@@ -590,6 +596,8 @@ spec fn Plan.can_replace(self, weld: Str) -> Bool {
 }
 
 spec fn Plan.is_demanded(self, weld: Str) -> Bool {
+  opaque
+
   any _, roster in @rosters { draws.demands(@ledger, roster, weld) }
 }
 

@@ -257,6 +257,10 @@ test lot_problem {
   :no_welder("W3")           => "weld W3 isn't listed under any welder"
   :no_procedure("W3")        => "weld W3 isn't listed under any procedure"
   :changed                   => "a lot of that name was already added, with other welds or rules"
+  :empty_name(:lot)          => "the name of the lot is empty"
+  :empty_name(:weld)         => "the name of a weld is empty"
+  :empty_name(:welder)       => "the name of a welder is empty"
+  :empty_name(:procedure)    => "the name of a procedure is empty"
 }
 
 test result_problem {

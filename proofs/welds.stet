@@ -83,3 +83,14 @@ proof fn quotas_are_made_up(first: Plan, marked: Plan, after: Plan, weld: Str) {
   draws.all_stay_sampled(marked.ledger, after.ledger)
   draws.all_stay_in_turn(marked.ledger, after.ledger)
 }
+
+// No later call undoes a step that asked for all of a group.
+proof fn stays_demanded(before: Plan, after: Plan) {
+  require ledger.keeps(before.ledger, after.ledger)
+  require every name, was in before.rosters { identical(after.rosters.get(name), some(was)) }
+  claim every weld: Text {
+    if before.is_demanded(weld) { after.is_demanded(weld) }
+  }
+
+  draws.demands_stay(before.ledger, after.ledger)
+}

@@ -173,6 +173,14 @@ static void test_each_refusal_has_a_message(void) {
   EXPECT(added.kind == welds_NothingOrBadLot_failed);
   expect_message(welds_lot_problem(&added.failed), "there are no quotas");
 
+  welds_Work unnamed[] = {{.welds = LIST(all_welds)}};
+  welds_Lot with_blank = lot;
+  with_blank.procedures = (welds_WorkList)LIST(unnamed);
+  added = welds_Plan_add_lot(&plan, &with_blank);
+  EXPECT(added.kind == welds_NothingOrBadLot_failed && added.failed.kind == welds_BadLot_empty_name);
+  EXPECT(added.failed.empty_name == welds_NameKind_procedure);
+  expect_message(welds_lot_problem(&added.failed), "the name of a procedure is empty");
+
   welds_NothingOrBadResult recorded = welds_Plan_record(&plan, (welds_Str){"W6", 2}, 0, welds_Verdict_passed);
   EXPECT(recorded.kind == welds_NothingOrBadResult_failed);
   expect_message(welds_result_problem(&recorded.failed), "that weld wasn't chosen");
