@@ -29,6 +29,7 @@ drive test_carrying records
 drive test_replacing records
 drive test_steps records
 drive test_register records
+drive test_long_register records
 drive test_links records
 drive test_pipes records
 
