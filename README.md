@@ -169,4 +169,4 @@ welds.h lists the four `every method` claims of `welds_Plan` as "not proved". St
 - That this build goes on from a plan that an earlier one saved. [golden/](golden) has ten such plans, some with lots and replacements that this build would refuse.
 - That a damaged save is refused. The checksum finds damage, but not forgery or an out-of-date copy, which would take a pass for a weld that has since been rejected. Resuming doesn't check the quotas or the steps again.
 - The C interface and the records program, including each of its escalation steps, how it reads a register, links to a plan, slow pipes, and results, findings, lots, look backs and replacements that arrive at the same time. It's tested to report nothing when a write, a sync or the rename fails, but not against a real power cut.
-- Size. With steps that each ask for two more welds, a project of 100,000 welds runs from its first sample to acceptance in under a second, in about 100 MB. A million welds in lots of 100 took 14 to 18 s and 1 GB. A rejection, a finding or a replacement costs time in proportion to the number of lots and the size of those that have the weld, so one lot of 100,000 that a step had examined in full took 11 s. A replacement took 1 ms among a million welds in lots of 100, and 0.3 s in one lot of a million. Paying a debt costs time in proportion to the number of lots and that welder's work, and adding a lot to the number of open debts. With steps that carry, 100,000 welds in lots of two took 4 s, and 200,000 took 16 s.
+- Size. With steps that each ask for two more welds, a project of 100,000 welds runs from its first sample to acceptance in under a second, in about 100 MB. A million welds in lots of 100 took 14 to 18 s and 1 GB. A rejection, a finding or a replacement costs time in proportion to the number of lots and the size of those that have the weld, so one lot of 100,000 that a step had examined in full took 11 s. A replacement took 1 ms among a million welds in lots of 100, and 0.3 s in one lot of a million. Paying a debt costs time in proportion to the number of lots and that welder's work, and adding a lot to the number of open debts. With steps that carry, 100,000 welds in lots of two took 4 s, and 200,000 took 16 s. `records lots` adds 200,000 welds in lots of two in about a second and 330 MB, in whatever order the lines come, and a million took 5 s.

@@ -125,13 +125,6 @@ static void save(const welds_Plan *plan, const char *path) {
   check(sync_folder_of(path), path);
 }
 
-static void list_work(welds_WorkList *lists, const char *name, welds_Text weld) {
-  size_t at = 0;
-  while (at < lists->size && strcmp(lists->data[at].name.data, name) != 0) at++;
-  if (at == lists->size) PUSH(*lists, (welds_Work){.name = text_of(name)});
-  PUSH(lists->data[at].welds, weld);
-}
-
 // What's left of a register, and the number of the last line that was taken from it.
 typedef struct { const char *path; char *rest, *end; size_t number; } Lines;
 
@@ -213,13 +206,21 @@ static void check_welders(const char *path, EntryList welders, void *procedures)
   }
 }
 
-typedef struct { welds_Lot *data; size_t size; } LotList;
+static void list_work(welds_WorkList *lists, void **places, const char *name, welds_Text weld) {
+  size_t at = enter(places, name, lists->size);
+  if (at == lists->size) PUSH(*lists, (welds_Work){.name = text_of(name)});
+  PUSH(lists->data[at].welds, weld);
+}
+
+// A lot, with an index of the places in each of its lists of work.
+typedef struct { welds_Lot lot; void *welder_places, *procedure_places; } IndexedLot;
+typedef struct { IndexedLot *data; size_t size; } LotList;
 
 // Each line of the register has a lot, a weld, its procedure and its welders.
 static LotList read_register(const char *path) {
   LotList lots = {0};
   EntryList welders = {0};
-  void *procedures = NULL;
+  void *lot_places = NULL, *procedures = NULL;
   Lines lines = lines_of(path);
   for (char *line; (line = next_line(&lines));) {
     char *name = word_of(line);
@@ -227,21 +228,19 @@ static LotList read_register(const char *path) {
     char *weld = word_of(NULL), *procedure = word_of(NULL), *welder = word_of(NULL);
     if (!welder) FAIL("%s:%zu: expected a lot, a weld, a procedure and a welder", path, lines.number);
 
-    // A lot's lines are usually together, so the search starts from the newest lot.
-    size_t after = lots.size;
-    while (after > 0 && strcmp(lots.data[after - 1].name.data, name) != 0) after--;
-    if (after == 0) {
-      PUSH(lots, ((welds_Lot){.name = text_of(name), .rules = {.quotas = LIST(quotas), .steps = LIST(steps)}}));
-      after = lots.size;
+    size_t at = enter(&lot_places, name, lots.size);
+    if (at == lots.size) {
+      welds_Lot lot = {.name = text_of(name), .rules = {.quotas = LIST(quotas), .steps = LIST(steps)}};
+      PUSH(lots, (IndexedLot){.lot = lot});
     }
 
-    welds_Lot *lot = &lots.data[after - 1];
+    IndexedLot *indexed = &lots.data[at];
     welds_Text id = text_of(weld);
-    PUSH(lot->welds, id);
-    list_work(&lot->procedures, procedure, id);
+    PUSH(indexed->lot.welds, id);
+    list_work(&indexed->lot.procedures, &indexed->procedure_places, procedure, id);
     enter(&procedures, procedure, lines.number);
     for (; welder; welder = word_of(NULL)) {
-      list_work(&lot->welders, welder, id);
+      list_work(&indexed->lot.welders, &indexed->welder_places, welder, id);
       PUSH(welders, ((Entry){welder, lines.number}));
     }
   }
@@ -392,7 +391,7 @@ int main(int count, char **args) {
     plan = resume(path);
   }
 
-  for (size_t at = 0; at < lots.size; at++) add_lot(&plan, &lots.data[at]);
+  for (size_t at = 0; at < lots.size; at++) add_lot(&plan, &lots.data[at].lot);
   if (is_result) record(&plan, args[3], args[4], args[5]);
   if (is_finding) record_finding(&plan, args[3], args[4]);
   if (is_look_back) look_back(&plan, args[3]);
