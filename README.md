@@ -62,6 +62,7 @@ chosen W12: lot KP-01, procedure WPS-2, quota; unreachable
 …
 chosen W11: lot KP-01, procedure WPS-2, quota, in place of W12
 ```
+Enter a defect in a replaced weld as a finding, as in `records finding out/plan W12 0`. A result for it is refused, even a rejection, and until the finding is entered its lot can be accepted.
 
 **Check a register before you add it, since a lot can't be corrected.** To catch lines that have run together, the program refuses a register that has a control character other than a tab, CR or LF, or has U+2028 or U+2029, or in which a welder has the name of any of its procedures. These still get through, and a lot can then be accepted with work unexamined:
 - A register that's cut short, at the end of a line or among its welders.
