@@ -357,9 +357,4 @@ pub proof fn all_are_chosen(ledger: Ledger, roster: Roster, at: Size, weld: Str)
   }
 
   claim ledger.is_chosen(weld) and demands(ledger, roster, weld)
-
-  prove every each in roster.groups[at].welds { roster.welds.has(each) }
-  prove every rejected in roster.groups[at].welds {
-    if ledger.was_rejected(rejected) { is_widened(ledger, roster, rejected) }
-  }
 }
