@@ -65,7 +65,7 @@ chosen W11: lot KP-01, procedure WPS-2, quota, in place of W12
 Enter a defect in a replaced weld as a finding, as in `records finding out/plan W12 0`. A result for it is refused, even a rejection, and until the finding is entered its lot can be accepted.
 
 **Check a register before you add it, since a lot can't be corrected.** To catch lines that have run together, the program refuses a register that has a control character other than a tab, CR or LF, or has U+2028 or U+2029, or in which a welder has the name of any of its procedures. These still get through, and a lot can then be accepted with work unexamined:
-- A register that's cut short, at the end of a line or among its welders.
+- A register that's cut short, at the end of a line or among that line's welders.
 - A misspelt welder, who counts as another welder. The same goes for a lot, a weld or a procedure.
 - Two lines that have run together, if no other line has the second's procedure, or the first ends in a comment.
 - A line with two welders and no procedure, if the first of them is a welder on no other line.
@@ -166,7 +166,7 @@ welds.h lists the four `every method` claims of `welds_Plan` as "not proved". St
 - That a project that replaces nothing gets the answers that it did before. The model and the examples check this.
 - That a finding for an attempt that's awaited chooses the very welds that a rejection would.
 - That a lot is taken again when its welds or its work are only listed in another order.
-- The wording of each refusal, which one is given when several apply, and that the lot it names is the oldest.
+- The wording of each refusal, which one is given when several apply, and that a refused replacement names the oldest lot that stands in its way.
 - That this build goes on from a plan that an earlier one saved. [golden/](golden) has ten such plans, some with lots and replacements that this build would refuse.
 - That a damaged save is refused. The checksum finds damage, but not forgery or an out-of-date copy, which would take a pass for a weld that has since been rejected. Resuming doesn't check the quotas or the steps again.
 - The C interface and the records program, including each of its escalation steps, how it reads a register, links to a plan, slow pipes, and results, findings, lots, look backs and replacements that arrive at the same time. It's tested to report nothing when a write, a sync or the rename fails, but not against a real power cut.
