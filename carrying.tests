@@ -99,6 +99,19 @@ test "each later lot draws its own sample, and then pays what it can" {
   expect plan.save() == plan_paid_up().save()
 }
 
+test "a lot that's added after a finding owes what other lots didn't draw for it" {
+  var plan = plan_of(days()[..1])
+  plan.record_finding("W1", 0)
+  expect plan.chosen() == ["W4", "W1", "W2", "W3"]
+
+  plan.add_lot(with_step(anns("T", 1, 1), more(:welder, 3)))
+  expect plan.choices().size == 4 and plan.owing() == ["1: T, Ann, step 1 after W1"]
+
+  plan.add_lot(days()[3])
+  expect plan.reasons(4) == ["W9: D4, Ann, quota", "W13: D4, Ann, step 1 after W1, from T"]
+  expect plan.debts().is_empty()
+}
+
 test "a carried weld's rejection takes the next step, and further ones count on from there" {
   var plan = plan_paid_up()
   plan.record("W13", 0, :rejected)
@@ -222,6 +235,19 @@ test "a look back takes the newest lot first, and leaves what's lacking and othe
   saved = plan.save()
   plan.look_back(each("W20", "W21"))
   expect plan.save() == saved
+}
+
+test "a second look back pays a debt that arose after the first" {
+  var plan = plan_of([days()[3], marked(days()[1])])
+  plan.record("W5", 0, :rejected)
+  plan.look_back("W5")
+  expect plan.chosen() == ["W9", "W5", "W13", "W12"] and plan.debts().is_empty()
+
+  plan.add_lot(with_step(anns("T", 5, 5), more(:welder, 3)))
+  expect plan.choices().size == 4 and plan.owing() == ["1: T, Ann, step 1 after W5"]
+
+  plan.look_back("W5")
+  expect plan.reasons(4) == ["W10: D4, Ann, step 1 after W5, from T"] and plan.debts().is_empty()
 }
 
 // The example's register, with W12, W6 and W15 passed. The last build before debts saves the same.

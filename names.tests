@@ -44,6 +44,29 @@ test "an empty name is refused as such if it's there twice, or has no welds" {
   expect plan.add_lot(lot_by("Ann", "D1", ["", ""])) fails :empty_name(:weld)
 }
 
+test "an empty name is refused after a fault in the rules, and before any other fault" {
+  var plan = Plan.new(7), no_quotas = d1_with_empty(:lot), w1_twice = d1_with_empty(:procedure)
+  no_quotas.rules.quotas.clear()
+  w1_twice.welds.push("W1")
+
+  expect plan.add_lot(no_quotas) fails :bad_rules(:no_quotas)
+  expect plan.add_lot(lot_by("Ann", "", [])) fails :empty_name(:lot)
+  expect plan.add_lot(w1_twice) fails :empty_name(:procedure)
+  expect plan.save() == Plan.new(7).save()
+}
+
+test "an empty welder is named before an empty procedure, and neither once the lot is added" {
+  var plan = Plan.new(7), lot = d1_with_empty(:welder)
+  lot.procedures[0].name = ""
+  expect plan.add_lot(lot) fails :empty_name(:welder)
+  expect plan.save() == Plan.new(7).save()
+
+  plan.add_lot(anns("D1", 1, 4))
+  saved = plan.save()
+  expect plan.add_lot(lot) fails :changed
+  expect plan.save() == saved
+}
+
 // The last build that took empty names saved this, with the lot below. Never save it again.
 const blank_plan: [u8] = embed "golden/blank.plan"
 

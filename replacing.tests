@@ -68,6 +68,18 @@ test "only a chosen weld with no verdict is replaced, and then it takes no resul
   expect plan.save() == saved
 }
 
+test "a result that was refused is taken once its weld is a stand-in" {
+  var plan = plan_of(days()[..1])
+  saved = plan.save()
+  expect plan.record("W2", 0, :passed) fails :not_chosen
+  expect plan.replace("W2") fails :not_chosen
+  expect plan.save() == saved
+
+  plan.replace("W4")
+  plan.record("W2", 0, :passed)
+  expect plan.accepted_lots() == ["D1"]
+}
+
 test "an extra weld's stand-in takes the step that the weld would have" {
   var plan = plan_of(days()[3..])
   plan.record("W9", 0, :rejected)
@@ -149,6 +161,13 @@ test "a weld that another lot's quota can't do without isn't replaced" {
   var plan = plan_of([days()[0], anns("X", 4, 4)])
   saved = plan.save()
   expect plan.replace("W4") fails :needed_by("X")
+  expect plan.save() == saved
+}
+
+test "of two lots that can't do without a weld, the refusal names the older" {
+  var plan = plan_of([days()[0], anns("Y", 4, 4), anns("X", 4, 4)])
+  saved = plan.save()
+  expect plan.replace("W4") fails :needed_by("Y")
   expect plan.save() == saved
 }
 

@@ -1,7 +1,7 @@
 import ./ledger { Escalation }
 import ./lots { Work }
-import ./rules { Step }
-import ./samples { forty_welds, more, numbered, percent }
+import ./rules { Quota, Step }
+import ./samples { anns, forty_welds, more, numbered, percent }
 
 // Seed 7 draws Ann's welds in the order 17 15 6 5 9 14 4 20, and Bo's in the order 26 33 34 22 23.
 fn plan_with(lot: Lot) -> Plan {
@@ -31,6 +31,18 @@ test "the welders' samples count toward the lot's" {
   plan = plan_with(forty_welds([percent(:lot, 10), percent(:welder, 5)], [more(:lot, 2)]))
   expect plan.chosen() == ["W17", "W26", "W33", "W34"]
   expect plan.choices().map(choice => choice.reason.group) == ["Ann", "Bo", "L", "L"]
+}
+
+test "of two quotas for one group, the one that asks for more is met, whichever comes first" {
+  half = Quota { scope: :welder, examine: 1, out_of: 2 }
+  tenth = Quota { scope: :welder, examine: 1, out_of: 10 }
+
+  var lot = anns("D4", 8, 13)
+  lot.rules.quotas = [half, Quota { ..tenth, minimum: 2 }]
+  expect plan_with(lot).chosen() == ["W9", "W13", "W12"]
+
+  lot.rules.quotas = [Quota { ..tenth, minimum: 4 }, half]
+  expect plan_with(lot).chosen() == ["W9", "W13", "W12", "W10"]
 }
 
 test "a weld that two welders share counts for both" {

@@ -24,6 +24,7 @@ compile test_api
 
 compile records
 drive test_records records
+drive test_arguments records
 drive test_findings records
 drive test_carrying records
 drive test_replacing records

@@ -92,6 +92,14 @@ for line in 1 2 3 4 5; do
   done
 done
 
+# A line that can't be read is refused before such a welder, and before the plan is looked for.
+printf 'D1 W1 WPS-1 WPS-1\nD1 W2 WPS-1\n' | is_refused_at 2
+grep -qF "expected a lot, a weld, a procedure and a welder" error
+status=0
+"$records" lots missing register 2> without_plan || status=$?
+test "$status" = 1
+cmp error without_plan
+
 # A welder may have the name of a lot or a weld, or of another register's procedure.
 cp expected plan
 echo "L W20 P L W20 p P1 WPS-1" > register
