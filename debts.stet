@@ -6,6 +6,7 @@ import ./draws
 import ./ledger { Escalation, Ledger, keeps, only_chooses, replaces, replaces_nothing }
 import ./lots { Group, Roster }
 import ./rules { Scope }
+import ./steps
 
 // After the weld `rejected`, a step of `lot` that carries `asked` for more welds of the welder or
 // the procedure that `group` names. `size` of them are still lacking. `step` is a position, from 0.
@@ -189,7 +190,7 @@ pub spec fn is_called_for(ledger: Ledger, rosters: Map<Text, Roster>, debt: Debt
     and rosters.get(debt.lot) is some(roster)
     and roster.welds.has(debt.rejected)
     and draws.lists(roster, debt.scope, debt.group, debt.rejected)
-    and debt.step == draws.chain_length(ledger, roster, debt.rejected, roster.rules.steps.size - 1)
+    and debt.step == steps.chain_length(ledger, roster, debt.rejected, roster.rules.steps.size - 1)
     and roster.rules.steps.get(debt.step) is some(step)
     and step.carries
     and step.scope == debt.scope
@@ -287,7 +288,7 @@ fn run_up(ledger: Ledger, rosters: Map<Text, Roster>, lot: Str, rejected: Str) -
   }
 
   roster = rosters[lot]
-  position = draws.step_after(ledger, roster, rejected)
+  position = steps.step_after(ledger, roster, rejected)
   step = roster.rules.steps[position]
   if not step.carries { return [] }
   :more(asked) = step.extent else return []

@@ -4,7 +4,8 @@ part proofs/draws
 
 import ./ledger { Escalation, Ledger, Reason, keeps, only_chooses, replaces, replaces_nothing }
 import ./lots { Group, Roster }
-import ./rules { Extent, Quota, Scope, Step }
+import ./rules { Quota, Scope }
+import ./steps
 
 // Chooses what the lot's quotas still lack. A weld that's already drawn counts toward every quota
 // that covers it, whichever lot or group it was drawn for, unless it was drawn after a rejection in
@@ -91,7 +92,7 @@ fn is_in_sample(ledger: Ledger, roster: Roster, weld: Str) -> Bool {
 }
 
 // Returns the weld of this lot whose rejection led to this one being chosen, if there is one.
-fn cause_in(ledger: Ledger, roster: Roster, weld: Str) -> Str? {
+pub fn cause_in(ledger: Ledger, roster: Roster, weld: Str) -> Str? {
   rejected = try ledger.drawn_after(weld)
   if roster.welds.has(rejected) { rejected } else { none }
 }
@@ -155,13 +156,13 @@ spec fn countable_in(ledger: Ledger, group: Group) -> Int {
   group.welds.count(weld => is_countable(ledger, weld))
 }
 
-spec fn meets_all(quotas: [Quota], group: Group, examined: Int) -> Bool {
+pub spec fn meets_all(quotas: [Quota], group: Group, examined: Int) -> Bool {
   every quota in quotas {
     if quota.scope == group.scope { quota.is_met(examined, group.welds.size) }
   }
 }
 
-spec fn chosen_in(ledger: Ledger, group: Group) -> Int {
+pub spec fn chosen_in(ledger: Ledger, group: Group) -> Int {
   group.welds.count(weld => ledger.is_chosen(weld))
 }
 
@@ -193,11 +194,7 @@ spec fn countable_passes_in(ledger: Ledger, group: Group) -> Int {
   group.welds.count(weld => is_countable(ledger, weld) and ledger.verdicts(weld).last() == :passed)
 }
 
-spec fn drawn_in(ledger: Ledger, group: Group) -> Int {
-  group.welds.count(weld => ledger.was_drawn(weld) and not ledger.is_unreachable(weld))
-}
-
-spec fn sampled_in(ledger: Ledger, roster: Roster, group: Group) -> Int {
+pub spec fn sampled_in(ledger: Ledger, roster: Roster, group: Group) -> Int {
   group.welds.count(weld => is_sample(ledger, roster, weld))
 }
 
@@ -208,148 +205,6 @@ spec fn is_sample(ledger: Ledger, roster: Roster, weld: Str) -> Bool {
 spec fn is_extra(ledger: Ledger, roster: Roster, weld: Str) -> Bool {
   ledger.carried_at(weld) is not none
     or (ledger.drawn_after(weld) is some(rejected) and roster.welds.has(rejected))
-}
-
-// Applies the lot's next step to each group that has the rejected weld. Only welds that were drawn
-// for this very rejection count toward it, which another group or lot may have done already.
-pub fn widen(edit ledger: Ledger, roster: Roster, rejected: Str) {
-  proved require ledger.was_rejected(rejected)
-  claim only_chooses(old ledger, ledger)
-  claim is_widened(ledger, roster, rejected)
-  claim draws_in_turn(old ledger, ledger, roster)
-  claim draws_after(old ledger, ledger, rejected)
-
-  position = step_after(ledger, roster, rejected)
-  step = roster.rules.steps[position]
-  escalation = Escalation { rejected, step: position }
-
-  for at, group in roster.groups {
-    invariant only_chooses(old ledger, ledger)
-    invariant draws_in_turn(old ledger, ledger, roster)
-    invariant draws_after(old ledger, ledger, rejected)
-    invariant every done in roster.groups[..at] { follows_step(ledger, done, step, rejected) }
-
-    if group.scope != step.scope or not group.welds.has(rejected) { continue }
-
-    spec before = ledger
-    reason = Reason { lot: roster.name, scope: group.scope, group: group.name, escalation }
-    widen_group(edit ledger, group, step.extent, rejected, reason)
-    proof causes_join(old ledger, before, ledger, rejected)
-    proof group_draws_in_turn(old ledger, before, ledger, roster, at, reason)
-    prove every done in roster.groups[..at] { follows_step(ledger, done, step, rejected) } by {
-      step_stays_followed(before, ledger, done, step, rejected)
-    }
-  }
-
-  proof chain_stays(old ledger, ledger, roster, rejected, roster.rules.steps.size - 1)
-}
-
-fn widen_group(edit ledger: Ledger, group: Group, extent: Extent, rejected: Str, reason: Reason) {
-  proved require ledger.was_rejected(rejected) and reason.escalation?.rejected == rejected
-  claim only_chooses(old ledger, ledger)
-  claim reaches(ledger, group, extent, rejected)
-  claim draws_after(old ledger, ledger, rejected)
-  claim draws_from(old ledger, ledger, group, reason)
-
-  wanted = match extent {
-    :more(count) => count - group.welds.count(weld => ledger.counts_toward(weld, rejected))
-    :all => group.welds.size
-  }
-
-  draw(edit ledger, group, wanted, reason)
-  proof counts_grow_alike(old ledger, ledger, group.welds.keys(), rejected)
-}
-
-// The step that follows this rejection has been taken in each related group.
-pub spec fn is_widened(ledger: Ledger, roster: Roster, rejected: Str) -> Bool {
-  steps = roster.rules.steps
-  steps.get(chain_length(ledger, roster, rejected, steps.size - 1)) is some(step)
-    and every group in roster.groups { follows_step(ledger, group, step, rejected) }
-}
-
-// Each related group has the welds that the step asks for on top of those that its quotas ask for,
-// not counting any that were found or are unreachable, or else the whole group is chosen.
-pub spec fn is_widened_past_quotas(ledger: Ledger, roster: Roster, rejected: Str) -> Bool {
-  steps = roster.rules.steps
-  steps.get(chain_length(ledger, roster, rejected, steps.size - 1)) is some(step)
-    and every group in roster.groups {
-      if group.scope == step.scope and group.welds.has(rejected) {
-        chosen_in(ledger, group) == group.welds.size
-          or (step.extent is :more(count)
-            and meets_all(roster.rules.quotas, group, drawn_in(ledger, group) - count))
-      }
-    }
-}
-
-// One of the group's welds stands rejected, and the lot's step for it asks for the whole group.
-pub spec fn asks_for_all(ledger: Ledger, roster: Roster, group: Group) -> Bool {
-  steps = roster.rules.steps
-  any rejected in group.welds {
-    ledger.was_rejected(rejected)
-      and steps.get(chain_length(ledger, roster, rejected, steps.size - 1)) is some(step)
-      and step.scope == group.scope
-      and step.extent is :all
-  }
-}
-
-// A step of the lot has asked for all of a group that has the weld.
-pub spec fn demands(ledger: Ledger, roster: Roster, weld: Str) -> Bool {
-  opaque
-
-  roster.welds.has(weld) and any group in roster.groups {
-    group.welds.has(weld) and asks_for_all(ledger, roster, group)
-  }
-}
-
-spec fn follows_step(ledger: Ledger, group: Group, step: Step, rejected: Str) -> Bool {
-  if group.scope == step.scope and group.welds.has(rejected) {
-    reaches(ledger, group, step.extent, rejected)
-  }
-}
-
-// Either the whole group is chosen, or enough of it was drawn for this very rejection and isn't
-// unreachable.
-spec fn reaches(ledger: Ledger, group: Group, extent: Extent, rejected: Str) -> Bool {
-  (every weld in group.welds { ledger.is_chosen(weld) })
-    or (extent is :more(count)
-      and group.welds.count(weld => ledger.counts_toward(weld, rejected)) >= count)
-}
-
-// How many rejections in this lot led to the weld being drawn, up to `most`. A carried weld brings
-// its count with it.
-pub spec fn chain_length(ledger: Ledger, roster: Roster, weld: Str, most: Int) -> Int {
-  decreases most
-
-  if most > 0 and ledger.carried_at(weld) is some(step) {
-    min(step + 1, most)
-  } else if most > 0 and ledger.drawn_after(weld) is some(earlier) and roster.welds.has(earlier) {
-    1 + chain_length(ledger, roster, earlier, most - 1)
-  } else {
-    0
-  }
-}
-
-// Returns the position of the step that follows a weld's rejection. It goes up by one for each
-// earlier rejection in this lot that led, one to the next, to the weld being drawn. If one of
-// those welds was carried, it goes on from the step that drew it.
-pub fn step_after(ledger: Ledger, roster: Roster, rejected: Str) -> Size {
-  spec last = roster.rules.steps.size - 1
-  claim result == chain_length(ledger, roster, rejected, last)
-
-  var position = 0, weld = rejected
-  while position < roster.rules.steps.size - 1 {
-    invariant position + chain_length(ledger, roster, weld, last - position)
-      == chain_length(ledger, roster, rejected, last)
-
-    if ledger.carried_at(weld) is some(step) {
-      return min(position + step + 1, roster.rules.steps.size - 1)
-    }
-
-    weld = cause_in(ledger, roster, weld) else break
-    position += 1
-  }
-
-  position
 }
 
 // Draws up to `wanted` of the lot's welds by one welder or procedure, to pay another lot's debt.
@@ -491,35 +346,16 @@ pub spec fn can_spare(ledger: Ledger, rosters: Map<Text, Roster>, weld: Str) -> 
 
 // Returns the oldest lot in which a step has asked for all of a group that has the weld.
 pub fn first_to_demand(ledger: Ledger, rosters: Map<Text, Roster>, weld: Str) -> Text? {
-  claim (result is not none) == any _, roster in rosters { demands(ledger, roster, weld) }
+  claim (result is not none) == any _, roster in rosters { steps.demands(ledger, roster, weld) }
   claim if result is some(lot) {
-    rosters.get(lot) is some(roster) and demands(ledger, roster, weld)
+    rosters.get(lot) is some(roster) and steps.demands(ledger, roster, weld)
   }
 
   for lot, roster in rosters {
-    if is_demanded(ledger, roster, weld) { return lot }
+    if steps.is_demanded(ledger, roster, weld) { return lot }
   }
 
   none
-}
-
-// It goes by the rejections and not by what they drew, since a step may have found its whole group
-// chosen already.
-fn is_demanded(ledger: Ledger, roster: Roster, weld: Str) -> Bool {
-  claim result == demands(ledger, roster, weld)
-
-  roster.welds.has(weld) and roster.groups.any(group => {
-    group.welds.has(weld)
-      and group.welds.any(each => calls_for_all(ledger, roster, each, group.scope))
-  })
-}
-
-// Says whether the weld stands rejected, and the lot's step for it asks for all of this scope.
-fn calls_for_all(ledger: Ledger, roster: Roster, weld: Str, scope: Scope) -> Bool {
-  if not ledger.was_rejected(weld) { return false }
-
-  step = roster.rules.steps[step_after(ledger, roster, weld)]
-  step.scope == scope and step.extent is :all
 }
 
 // Chooses what the quotas lack in each lot that has the weld, now that it's unreachable.
@@ -612,7 +448,7 @@ spec fn has_turn(ledger: Ledger, group: Group, weld: Str) -> Bool {
     and every ahead in group.welds.keys()[..place] { ledger.is_chosen(ahead) }
 }
 
-spec fn draws_from(before: Ledger, after: Ledger, group: Group, reason: Reason) -> Bool {
+pub spec fn draws_from(before: Ledger, after: Ledger, group: Group, reason: Reason) -> Bool {
   opaque
 
   every weld, history in after.histories {
@@ -622,7 +458,7 @@ spec fn draws_from(before: Ledger, after: Ledger, group: Group, reason: Reason) 
 
 // Chooses the group's first `wanted` welds that aren't chosen yet, or as many as are left. Returns
 // how many it chose.
-fn draw(edit ledger: Ledger, group: Group, wanted: Int, reason: Reason) -> ignorable Size {
+pub fn draw(edit ledger: Ledger, group: Group, wanted: Int, reason: Reason) -> ignorable Size {
   proved require if reason.escalation is some(escalation) {
     ledger.was_rejected(escalation.rejected)
   }

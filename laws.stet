@@ -126,9 +126,9 @@ pub proof fn no_rejection_is_free(seed: u64, calls: [Call], name: Str, weld: Str
 
   require plan.rosters.has(name), plan.rosters[name].welds.has(weld), plan.ledger.was_rejected(weld)
 
-  claim draws.is_widened_past_quotas(plan.ledger, plan.rosters[name], weld)
+  claim steps.is_widened_past_quotas(plan.ledger, plan.rosters[name], weld)
 
-  draws.extras_add_to_quotas(plan.ledger, plan.rosters[name], weld)
+  steps.extras_add_to_quotas(plan.ledger, plan.rosters[name], weld)
 }
 
 // Once a step has asked for all of a group, its lot isn't accepted until each of those welds has
@@ -137,12 +137,12 @@ pub proof fn no_weld_escapes_all(plan: Plan, name: Str, at: Size, weld: Str, cal
   spec later = after(plan, calls)
 
   require plan.is_sound(), plan.rosters.has(name), at < plan.rosters[name].groups.size
-  require draws.asks_for_all(plan.ledger, plan.rosters[name], plan.rosters[name].groups[at])
+  require steps.asks_for_all(plan.ledger, plan.rosters[name], plan.rosters[name].groups[at])
   require plan.rosters[name].groups[at].welds.has(weld), not plan.ledger.is_unreachable(weld)
 
   claim if later.accepted_lots().has(name) { later.verdicts(weld).last() == :passed }
 
-  draws.all_are_chosen(plan.ledger, plan.rosters[name], at, weld)
+  steps.all_are_chosen(plan.ledger, plan.rosters[name], at, weld)
 }
 
 // Whatever calls were made, a debt is listed exactly when a marked step still lacks that many

@@ -10,6 +10,7 @@ import ./debts { BadLookBack, Debt }
 import ./draws
 import ./ledger { BadFinding, BadReplacement, BadResult, Ledger, Outcome, Reason, Verdict }
 import ./lots { BadLot, Lot, Roster }
+import ./steps
 
 // The inspection of one project, by one method of examination.
 //
@@ -138,19 +139,19 @@ export fn Plan.add_lot(edit self, lot: Lot) fails BadLot {
     invariant draws.draws_in_turn(old @ledger, @ledger, roster)
     invariant every done in roster.welds {
       if not _rest.has(done) and @ledger.was_rejected(done) {
-        draws.is_widened(@ledger, roster, done)
+        steps.is_widened(@ledger, roster, done)
       }
     }
 
     spec before = @ledger
-    if @ledger.was_rejected(weld) { draws.widen(edit @ledger, roster, weld) }
+    if @ledger.was_rejected(weld) { steps.widen(edit @ledger, roster, weld) }
     proof draws.choices_join(old @ledger, before, @ledger)
     proof draws.choices_join(sampled, before, @ledger)
     proof draws.turns_join(old @ledger, before, @ledger, roster)
-    proof draws.all_stay_widened(before, @ledger)
+    proof steps.all_stay_widened(before, @ledger)
   }
 
-  proof draws.all_stay_widened(old @ledger, @ledger)
+  proof steps.all_stay_widened(old @ledger, @ledger)
   proof draws.all_stay_sampled(old @ledger, @ledger)
   proof draws.all_stay_sampled(sampled, @ledger)
   proof draws.all_stay_in_turn(old @ledger, @ledger)
@@ -234,7 +235,7 @@ export fn Plan.record(edit self, weld: Str, attempt: u32, verdict: Verdict) fail
   is_new = @ledger.record(weld, attempt, verdict)
   proof debts.verdict_is_recorded(old @ledger, @ledger, @rosters, @open_debts, weld)
   proof draws.all_stay_in_turn(old @ledger, @ledger)
-  proof draws.all_stay_widened(old @ledger, @ledger)
+  proof steps.all_stay_widened(old @ledger, @ledger)
   proof draws.all_stay_sampled(old @ledger, @ledger)
   if is_new and attempt == 0 and verdict is :rejected { @widen_lots(weld) }
 }
@@ -287,7 +288,7 @@ export fn Plan.record_finding(edit self, weld: Str, attempt: u32) fails BadFindi
   is_new = @ledger.record_finding(weld, attempt)
   proof debts.verdict_is_recorded(old @ledger, @ledger, @rosters, @open_debts, weld)
   proof draws.all_stay_in_turn(old @ledger, @ledger)
-  proof draws.all_stay_widened(old @ledger, @ledger)
+  proof steps.all_stay_widened(old @ledger, @ledger)
   proof draws.all_stay_sampled(old @ledger, @ledger)
   if is_new and attempt == 0 { @widen_lots(weld) }
 }
@@ -304,8 +305,8 @@ fn Plan.widen_lots(edit self, weld: Str) {
   claim every _, roster in @rosters {
     every each in roster.welds {
       if each == weld
-          or (old @ledger).was_rejected(each) and draws.is_widened(old @ledger, roster, each) {
-        draws.is_widened(@ledger, roster, each)
+          or (old @ledger).was_rejected(each) and steps.is_widened(old @ledger, roster, each) {
+        steps.is_widened(@ledger, roster, each)
       }
     }
   }
@@ -321,19 +322,19 @@ fn Plan.widen_lots(edit self, weld: Str) {
 
     invariant every name in widened { @rosters.get(name) is some(done) and done.welds.has(weld) }
     invariant every name, done in @rosters {
-      if not _rest.has(name) and done.welds.has(weld) { draws.is_widened(@ledger, done, weld) }
+      if not _rest.has(name) and done.welds.has(weld) { steps.is_widened(@ledger, done, weld) }
     }
 
     spec before = @ledger
     if roster.welds.has(weld) {
-      draws.widen(edit @ledger, roster, weld)
+      steps.widen(edit @ledger, roster, weld)
       widened.push(lot)
     }
 
     proof draws.choices_join(old @ledger, before, @ledger)
     proof draws.causes_join(old @ledger, before, @ledger, weld)
     proof draws.all_stay_in_turn(before, @ledger)
-    proof draws.all_stay_widened(before, @ledger)
+    proof steps.all_stay_widened(before, @ledger)
   }
 
   spec unpaid = self
@@ -341,8 +342,8 @@ fn Plan.widen_lots(edit self, weld: Str) {
   debts.settle_rejection(edit @open_debts, edit @ledger, @rosters, weld, widened)
   proof paying_keeps_rules(unpaid, self)
   proof draws.choices_join(old @ledger, unpaid.ledger, @ledger)
-  proof draws.all_stay_widened(unpaid.ledger, @ledger)
-  proof draws.all_stay_widened(old @ledger, @ledger)
+  proof steps.all_stay_widened(unpaid.ledger, @ledger)
+  proof steps.all_stay_widened(old @ledger, @ledger)
   proof draws.all_stay_sampled(old @ledger, @ledger)
   prove every other: Text {
     @ledger.was_rejected(other) == (old @ledger).was_rejected(other)
@@ -438,7 +439,7 @@ export fn Plan.replace(edit self, weld: Str) fails BadReplacement {
   spec sampled = self
   proof quotas_are_made_up(old self, marked, self, weld)
   proof draws.replacement_joins(old @ledger, marked.ledger, @ledger, weld)
-  proof draws.others_stay_widened(old @ledger, @ledger, weld)
+  proof steps.others_stay_widened(old @ledger, @ledger, weld)
   prove debts.draws_alike(old @ledger, marked.ledger, weld)
   proof debts.samples_are_alike(old @ledger, marked.ledger, @ledger, weld)
   proof debts.weld_is_replaced(old @ledger, @ledger, @rosters, @open_debts, weld)
@@ -598,7 +599,7 @@ spec fn Plan.can_replace(self, weld: Str) -> Bool {
 spec fn Plan.is_demanded(self, weld: Str) -> Bool {
   opaque
 
-  any _, roster in @rosters { draws.demands(@ledger, roster, weld) }
+  any _, roster in @rosters { steps.demands(@ledger, roster, weld) }
 }
 
 spec fn Plan.has_stand_in(self, weld: Str) -> Bool {
@@ -615,7 +616,7 @@ spec fn Plan.bears_out(self, problem: BadReplacement, weld: Str) -> Bool {
     :no_stand_in => not @has_stand_in(weld)
     :needed_by(lot) =>
       @rosters.get(lot) is some(roster) and not draws.can_do_without(@ledger, roster, weld)
-    :all_asked_by(lot) => @rosters.get(lot) is some(roster) and draws.demands(@ledger, roster, weld)
+    :all_asked_by(lot) => @rosters.get(lot) is some(roster) and steps.demands(@ledger, roster, weld)
   }
 }
 
@@ -635,7 +636,7 @@ spec fn Plan.is_sampled(self) -> Bool {
 spec fn Plan.is_widened(self) -> Bool {
   every _, roster in @rosters {
     every weld in roster.welds {
-      if @ledger.was_rejected(weld) { draws.is_widened(@ledger, roster, weld) }
+      if @ledger.was_rejected(weld) { steps.is_widened(@ledger, roster, weld) }
     }
   }
 }

@@ -196,7 +196,7 @@ spec fn stays(before: Ledger, after: Ledger, rosters: Map<Text, Roster>, debt: D
 }
 
 proof fn debt_stays(before: Ledger, after: Ledger, rosters: Map<Text, Roster>, debt: Debt) {
-  require draws.keeps_extras(before, after, debt.rejected)
+  require steps.keeps_extras(before, after, debt.rejected)
   claim stays(before, after, rosters, debt)
 
   none_becomes_unchosen(before, after)
@@ -206,7 +206,7 @@ proof fn debt_stays(before: Ledger, after: Ledger, rosters: Map<Text, Roster>, d
   }
 
   if before.was_rejected(debt.rejected) and rosters.get(debt.lot) is some(roster) {
-    draws.chain_stays(before, after, roster, debt.rejected, roster.rules.steps.size - 1)
+    steps.chain_stays(before, after, roster, debt.rejected, roster.rules.steps.size - 1)
   }
 }
 
@@ -614,7 +614,7 @@ proof fn debt_meets_replacement(
   none_becomes_unchosen(before, after)
   if before.drawn_after(weld) != debt.rejected { debt_stays(before, after, rosters, debt) }
   if before.was_rejected(debt.rejected) and rosters.get(debt.lot) is some(roster) {
-    draws.chain_stays(before, after, roster, debt.rejected, roster.rules.steps.size - 1)
+    steps.chain_stays(before, after, roster, debt.rejected, roster.rules.steps.size - 1)
   }
 }
 

@@ -42,7 +42,7 @@ proof fn paying_keeps_rules(before: Plan, after: Plan) {
   claim if before.is_in_turn() { after.is_in_turn() }
 
   draws.all_stay_sampled(before.ledger, after.ledger)
-  draws.all_stay_widened(before.ledger, after.ledger)
+  steps.all_stay_widened(before.ledger, after.ledger)
   draws.all_stay_in_turn(before.ledger, after.ledger)
 }
 
@@ -92,5 +92,5 @@ proof fn stays_demanded(before: Plan, after: Plan) {
     if before.is_demanded(weld) { after.is_demanded(weld) }
   }
 
-  draws.demands_stay(before.ledger, after.ledger)
+  steps.demands_stay(before.ledger, after.ledger)
 }
