@@ -5,7 +5,6 @@ part proofs/draws
 import ./ledger { Escalation, Ledger, Reason, keeps, only_chooses, replaces, replaces_nothing }
 import ./lots { Group, Roster }
 import ./rules { Quota, Scope }
-import ./steps
 
 // Chooses what the lot's quotas still lack. A weld that's already drawn counts toward every quota
 // that covers it, whichever lot or group it was drawn for, unless it was drawn after a rejection in
@@ -78,7 +77,7 @@ pub fn can_meet_quotas(ledger: Ledger, roster: Roster) -> Bool {
 
 // Says whether the group has enough welds left for its quotas, apart from one that's about to be
 // `buried`.
-fn leaves_enough(ledger: Ledger, roster: Roster, group: Group, buried: Str? = none) -> Bool {
+pub fn leaves_enough(ledger: Ledger, roster: Roster, group: Group, buried: Str? = none) -> Bool {
   claim result == has_enough(ledger, roster, group, buried)
 
   group.welds.count(weld => ledger.is_left(weld) and buried != weld) >= needed_in(roster, group)
@@ -104,24 +103,15 @@ pub spec fn is_within_reach(ledger: Ledger, roster: Roster) -> Bool {
 }
 
 // All of the group's welds can be examined, or else it has enough left for its quotas.
-spec fn can_be_sampled(ledger: Ledger, roster: Roster, group: Group) -> Bool {
+pub spec fn can_be_sampled(ledger: Ledger, roster: Roster, group: Group) -> Bool {
   if has_waived(ledger, group) { has_enough(ledger, roster, group, none) }
 }
 
-// Each of the lot's groups that has the weld would have enough left without it.
-pub spec fn can_do_without(ledger: Ledger, roster: Roster, weld: Str) -> Bool {
-  opaque
-
-  every group in roster.groups {
-    if group.welds.has(weld) { has_enough(ledger, roster, group, weld) }
-  }
-}
-
-spec fn has_enough(ledger: Ledger, roster: Roster, group: Group, buried: Str?) -> Bool {
+pub spec fn has_enough(ledger: Ledger, roster: Roster, group: Group, buried: Str?) -> Bool {
   meets_all(roster.rules.quotas, group, left_in(ledger, group, buried))
 }
 
-spec fn left_in(ledger: Ledger, group: Group, buried: Str?) -> Int {
+pub spec fn left_in(ledger: Ledger, group: Group, buried: Str?) -> Int {
   group.welds.count(weld => ledger.is_left(weld) and buried != weld)
 }
 
@@ -133,7 +123,7 @@ pub spec fn is_sampled(ledger: Ledger, roster: Roster) -> Bool {
 // It has them even without the extra welds of the lot's own rejections, those that were carried,
 // and those that were found outside the sample or uncovered, unless it has run out. If it does
 // without a weld, then even running out lets none but those extra welds count.
-spec fn meets_quotas(ledger: Ledger, roster: Roster, group: Group) -> Bool {
+pub spec fn meets_quotas(ledger: Ledger, roster: Roster, group: Group) -> Bool {
   meets_all(roster.rules.quotas, group, examined_in(ledger, group))
     and (chosen_in(ledger, group) == group.welds.size
       or meets_all(roster.rules.quotas, group, sampled_in(ledger, roster, group)))
@@ -148,11 +138,11 @@ spec fn has_waived(ledger: Ledger, group: Group) -> Bool {
 }
 
 // The weld is chosen, and isn't found, carried or unreachable.
-spec fn is_countable(ledger: Ledger, weld: Str) -> Bool {
+pub spec fn is_countable(ledger: Ledger, weld: Str) -> Bool {
   ledger.was_drawn(weld) and ledger.carried_at(weld) is none and not ledger.is_unreachable(weld)
 }
 
-spec fn countable_in(ledger: Ledger, group: Group) -> Int {
+pub spec fn countable_in(ledger: Ledger, group: Group) -> Int {
   group.welds.count(weld => is_countable(ledger, weld))
 }
 
@@ -266,132 +256,6 @@ pub fn carry(
   drawn
 }
 
-// Returns the first unchosen weld of the lot and group that a reason names.
-pub fn next_for(ledger: Ledger, rosters: Map<Text, Roster>, reason: Reason) -> Text? {
-  claim (result is not none) == any _, roster in rosters {
-    roster.name == reason.lot and has_unchosen(ledger, roster, reason.scope, reason.group)
-  }
-
-  claim if result is some(weld) {
-    not ledger.is_chosen(weld) and is_next(ledger, rosters, reason, weld)
-  }
-
-  for _, roster in rosters {
-    invariant every name, done in rosters {
-      _rest.has(name)
-        or done.name != reason.lot
-        or not has_unchosen(ledger, done, reason.scope, reason.group)
-    }
-
-    if roster.name != reason.lot { continue }
-
-    for at, group in roster.groups {
-      invariant every done in roster.groups[..at] {
-        if done.scope == reason.scope and done.name == reason.group {
-          every weld in done.welds { ledger.is_chosen(weld) }
-        }
-      }
-
-      if group.scope != reason.scope or group.name != reason.group { continue }
-
-      for weld in group.welds {
-        invariant every each in group.welds { _rest.has(each) or ledger.is_chosen(each) }
-
-        if not ledger.is_chosen(weld) { return weld }
-      }
-    }
-  }
-
-  none
-}
-
-// The weld is the first that isn't chosen, in the lot and group that the reason names.
-pub spec fn is_next(ledger: Ledger, rosters: Map<Text, Roster>, reason: Reason, weld: Str) -> Bool {
-  opaque
-
-  not ledger.is_chosen(weld) and any _, roster in rosters {
-    roster.name == reason.lot and any group in roster.groups {
-      group.scope == reason.scope and group.name == reason.group and has_turn(ledger, group, weld)
-    }
-  }
-}
-
-// Returns the oldest lot that has the weld, and can't meet its quotas without it.
-pub fn first_in_need(ledger: Ledger, rosters: Map<Text, Roster>, weld: Str) -> Text? {
-  claim (result is none) == can_spare(ledger, rosters, weld)
-  claim if result is some(lot) {
-    rosters.get(lot) is some(roster) and not can_do_without(ledger, roster, weld)
-  }
-
-  for lot, roster in rosters {
-    if roster.welds.has(weld) and is_needed(ledger, roster, weld) { return lot }
-  }
-
-  none
-}
-
-fn is_needed(ledger: Ledger, roster: Roster, weld: Str) -> Bool {
-  claim result == not can_do_without(ledger, roster, weld)
-
-  roster.groups.any(
-    group => group.welds.has(weld) and not leaves_enough(ledger, roster, group, weld)
-  )
-}
-
-pub spec fn can_spare(ledger: Ledger, rosters: Map<Text, Roster>, weld: Str) -> Bool {
-  every _, roster in rosters {
-    if roster.welds.has(weld) { can_do_without(ledger, roster, weld) }
-  }
-}
-
-// Returns the oldest lot in which a step has asked for all of a group that has the weld.
-pub fn first_to_demand(ledger: Ledger, rosters: Map<Text, Roster>, weld: Str) -> Text? {
-  claim (result is not none) == any _, roster in rosters { steps.demands(ledger, roster, weld) }
-  claim if result is some(lot) {
-    rosters.get(lot) is some(roster) and steps.demands(ledger, roster, weld)
-  }
-
-  for lot, roster in rosters {
-    if steps.is_demanded(ledger, roster, weld) { return lot }
-  }
-
-  none
-}
-
-// Chooses what the quotas lack in each lot that has the weld, now that it's unreachable.
-pub fn make_up_quotas(edit ledger: Ledger, rosters: Map<Text, Roster>, weld: Str) {
-  claim only_chooses(old ledger, ledger) and draws_samples(old ledger, ledger)
-  claim every _, roster in rosters {
-    if roster.welds.has(weld) and is_within_reach(old ledger, roster) { is_sampled(ledger, roster) }
-  }
-
-  claim every each, _ in ledger.histories {
-    (old ledger).is_chosen(each) or any _, roster in rosters { is_in_turn(ledger, roster, each) }
-  }
-
-  for _, roster in rosters {
-    invariant only_chooses(old ledger, ledger) and draws_samples(old ledger, ledger)
-    invariant every name, done in rosters {
-      if not _rest.has(name) and done.welds.has(weld) and is_within_reach(old ledger, done) {
-        is_sampled(ledger, done)
-      }
-    }
-
-    invariant every each, _ in ledger.histories {
-      (old ledger).is_chosen(each) or any _, done in rosters { is_in_turn(ledger, done, each) }
-    }
-
-    if not roster.welds.has(weld) { continue }
-
-    spec before = ledger
-    proof enough_stays(old ledger, ledger, roster)
-    meet_quotas(edit ledger, roster)
-    proof choices_join(old ledger, before, ledger)
-    proof all_stay_sampled(before, ledger)
-    proof all_stay_in_turn(before, ledger)
-  }
-}
-
 // The lot lists the weld under this welder or procedure.
 pub spec fn lists(roster: Roster, scope: Scope, name: Str, weld: Str) -> Bool {
   any group in roster.groups {
@@ -443,7 +307,7 @@ pub spec fn is_in_turn(ledger: Ledger, roster: Roster, weld: Str) -> Bool {
 }
 
 // The group has the weld, and every weld that's ahead of it there is chosen.
-spec fn has_turn(ledger: Ledger, group: Group, weld: Str) -> Bool {
+pub spec fn has_turn(ledger: Ledger, group: Group, weld: Str) -> Bool {
   group.welds.position(weld) is some(place)
     and every ahead in group.welds.keys()[..place] { ledger.is_chosen(ahead) }
 }

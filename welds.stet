@@ -10,6 +10,7 @@ import ./debts { BadLookBack, Debt }
 import ./draws
 import ./ledger { BadFinding, BadReplacement, BadResult, Ledger, Outcome, Reason, Verdict }
 import ./lots { BadLot, Lot, Roster }
+import ./replacements
 import ./steps
 
 // The inspection of one project, by one method of examination.
@@ -408,7 +409,7 @@ export fn Plan.replace(edit self, weld: Str) fails BadReplacement {
   claim if succeeds and not (old @ledger).is_unreachable(weld) {
     @ledger.histories[weld].stand_in is some(stand_in)
       and @ledger.histories[weld].reason is some(reason)
-      and draws.is_next(old @ledger, @rosters, reason, stand_in)
+      and replacements.is_next(old @ledger, @rosters, reason, stand_in)
   }
 
   // This and the next three are Plan's `every method` claims.
@@ -426,26 +427,26 @@ export fn Plan.replace(edit self, weld: Str) fails BadReplacement {
 
   // A weld with no reason was found outside the sample, and so was rejected.
   reason = history.reason else fail :has_verdict
-  stand_in = draws.next_for(@ledger, @rosters, reason) else fail :no_stand_in
-  if draws.first_in_need(@ledger, @rosters, weld) is some(lot) { fail :needed_by(lot) }
-  if draws.first_to_demand(@ledger, @rosters, weld) is some(lot) { fail :all_asked_by(lot) }
+  stand_in = replacements.next_for(@ledger, @rosters, reason) else fail :no_stand_in
+  if replacements.first_in_need(@ledger, @rosters, weld) is some(lot) { fail :needed_by(lot) }
+  if replacements.first_to_demand(@ledger, @rosters, weld) is some(lot) { fail :all_asked_by(lot) }
 
   @ledger.replace(weld, stand_in)
   spec marked = self
   proof stand_in_is_in_turn(old self, self, stand_in)
-  proof draws.enough_is_left(old @ledger, @ledger, weld)
-  draws.make_up_quotas(edit @ledger, @rosters, weld)
+  proof replacements.enough_is_left(old @ledger, @ledger, weld)
+  replacements.make_up_quotas(edit @ledger, @rosters, weld)
 
   spec sampled = self
   proof quotas_are_made_up(old self, marked, self, weld)
-  proof draws.replacement_joins(old @ledger, marked.ledger, @ledger, weld)
-  proof steps.others_stay_widened(old @ledger, @ledger, weld)
+  proof replacements.replacement_joins(old @ledger, marked.ledger, @ledger, weld)
+  proof replacements.others_stay_widened(old @ledger, @ledger, weld)
   prove debts.draws_alike(old @ledger, marked.ledger, weld)
   proof debts.samples_are_alike(old @ledger, marked.ledger, @ledger, weld)
   proof debts.weld_is_replaced(old @ledger, @ledger, @rosters, @open_debts, weld)
   if reason.escalation?.rejected is some(rejected) and @ledger.was_rejected(rejected) {
     @widen_lots(rejected)
-    proof draws.replacement_joins(old @ledger, sampled.ledger, @ledger, weld)
+    proof replacements.replacement_joins(old @ledger, sampled.ledger, @ledger, weld)
     proof draws.all_stay_sampled(sampled.ledger, @ledger)
   }
 }
@@ -592,7 +593,7 @@ spec fn Plan.is_out_of_reach(self, lot: Lot) -> Bool {
 spec fn Plan.can_replace(self, weld: Str) -> Bool {
   @is_owed(weld, 0)
     and @has_stand_in(weld)
-    and draws.can_spare(@ledger, @rosters, weld)
+    and replacements.can_spare(@ledger, @rosters, weld)
     and not @is_demanded(weld)
 }
 
@@ -615,7 +616,7 @@ spec fn Plan.bears_out(self, problem: BadReplacement, weld: Str) -> Bool {
     :has_verdict => @verdicts(weld).size > 0
     :no_stand_in => not @has_stand_in(weld)
     :needed_by(lot) =>
-      @rosters.get(lot) is some(roster) and not draws.can_do_without(@ledger, roster, weld)
+      @rosters.get(lot) is some(roster) and not replacements.can_do_without(@ledger, roster, weld)
     :all_asked_by(lot) => @rosters.get(lot) is some(roster) and steps.demands(@ledger, roster, weld)
   }
 }

@@ -39,7 +39,7 @@ proof fn sample_grows_alike(before: Ledger, after: Ledger, roster: Roster, welds
   }
 }
 
-proof fn stays_sampled(before: Ledger, after: Ledger, roster: Roster) {
+pub proof fn stays_sampled(before: Ledger, after: Ledger, roster: Roster) {
   require keeps(before, after), is_sampled(before, roster)
   require every group in roster.groups {
     every weld in group.welds { after.is_unreachable(weld) == before.is_unreachable(weld) }
@@ -113,8 +113,6 @@ pub proof fn causes_join(first: Ledger, before: Ledger, after: Ledger, rejected:
   claim draws_after(first, after, rejected)
 }
 
-// What a replacement leaves true.
-
 proof fn drawing_meets_quotas(ledger: Ledger, roster: Roster, group: Group) {
   require chosen_in(ledger, group) == group.welds.size
     or meets_all(roster.rules.quotas, group, sampled_in(ledger, roster, group))
@@ -137,7 +135,7 @@ proof fn same_are_left(before: Ledger, after: Ledger, group: Group) {
   prove every weld: Text { after.is_left(weld) == before.is_left(weld) }
 }
 
-proof fn enough_stays(before: Ledger, after: Ledger, roster: Roster) {
+pub proof fn enough_stays(before: Ledger, after: Ledger, roster: Roster) {
   require only_chooses(before, after), draws_samples(before, after)
   claim if is_within_reach(before, roster) { is_within_reach(after, roster) }
 
@@ -145,64 +143,6 @@ proof fn enough_stays(before: Ledger, after: Ledger, roster: Roster) {
     can_be_sampled(after, roster, group) == can_be_sampled(before, roster, group)
   } by {
     same_are_left(before, after, group)
-  }
-}
-
-// The groups that have the weld were checked, and the others have lost nothing.
-proof fn group_has_enough_left(
-  before: Ledger,
-  after: Ledger,
-  roster: Roster,
-  group: Group,
-  weld: Str,
-) {
-  require replaces(before, after, weld), meets_quotas(before, roster, group)
-  require if group.welds.has(weld) { has_enough(before, roster, group, weld) }
-  require before.carried_at(weld) is not none
-    or every each: Text { before.is_chosen(each) or after.is_left(each) }
-  claim can_be_sampled(after, roster, group)
-
-  prove every each: Text {
-    if each != weld and is_countable(before, each) { after.is_left(each) }
-  }
-
-  if not group.welds.has(weld) {
-    prove countable_in(before, group) <= left_in(after, group, none)
-  } else if before.carried_at(weld) is none or chosen_in(before, group) == group.welds.size {
-    prove left_in(before, group, weld) <= left_in(after, group, none)
-  } else {
-    // The stand-in is carried too, so it's no longer left. But the sample is whole without either.
-    prove sampled_in(before, roster, group) <= left_in(after, group, none)
-  }
-}
-
-pub proof fn enough_is_left(before: Ledger, after: Ledger, weld: Str) {
-  require replaces(before, after, weld)
-  require before.carried_at(weld) is not none
-    or every each: Text { before.is_chosen(each) or after.is_left(each) }
-  claim every roster: Roster {
-    if is_sampled(before, roster) and can_do_without(before, roster, weld) {
-      is_within_reach(after, roster)
-    }
-  } by {
-    if is_sampled(before, roster) and can_do_without(before, roster, weld) {
-      prove every group in roster.groups { can_be_sampled(after, roster, group) } by {
-        group_has_enough_left(before, after, roster, group, weld)
-      }
-    }
-  }
-}
-
-pub proof fn others_stay_sampled(before: Ledger, after: Ledger, weld: Str) {
-  require replaces(before, after, weld)
-  claim every roster: Roster {
-    if roster.is_covered() and not roster.welds.has(weld) and is_sampled(before, roster) {
-      is_sampled(after, roster)
-    }
-  } by {
-    if roster.is_covered() and not roster.welds.has(weld) and is_sampled(before, roster) {
-      stays_sampled(before, after, roster)
-    }
   }
 }
 
@@ -227,11 +167,6 @@ pub proof fn sample_has_passed(ledger: Ledger, roster: Roster) {
   prove every group in roster.groups {
     examined_in(ledger, group) <= group.welds.count(weld => ledger.verdicts(weld).last() == :passed)
   }
-}
-
-pub proof fn replacement_joins(first: Ledger, before: Ledger, after: Ledger, weld: Str) {
-  require replaces(first, before, weld), only_chooses(before, after)
-  claim replaces(first, after, weld)
 }
 
 pub proof fn whole_lot_is_enough(ledger: Ledger, roster: Roster) {

@@ -72,7 +72,7 @@ proof fn step_stays_followed(
   claim follows_step(after, group, step, rejected)
 }
 
-proof fn stays_widened(before: Ledger, after: Ledger, roster: Roster, rejected: Str) {
+pub proof fn stays_widened(before: Ledger, after: Ledger, roster: Roster, rejected: Str) {
   require keeps_extras(before, after, rejected)
   claim if before.is_chosen(rejected) and is_widened(before, roster, rejected) {
     is_widened(after, roster, rejected)
@@ -110,20 +110,5 @@ pub proof fn demands_stay(before: Ledger, after: Ledger) {
     }
   } by {
     if before.was_rejected(rejected) { chain_stays(before, after, roster, rejected, most) }
-  }
-}
-
-// What a replacement leaves true.
-
-pub proof fn others_stay_widened(before: Ledger, after: Ledger, weld: Str) {
-  require replaces(before, after, weld)
-  claim every roster: Roster, rejected: Text {
-    if before.drawn_after(weld) != rejected
-        and before.is_chosen(rejected)
-        and is_widened(before, roster, rejected) {
-      is_widened(after, roster, rejected)
-    }
-  } by {
-    if before.drawn_after(weld) != rejected { stays_widened(before, after, roster, rejected) }
   }
 }

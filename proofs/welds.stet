@@ -54,7 +54,7 @@ proof fn stand_in_is_in_turn(before: Plan, after: Plan, stand_in: Str) {
   }
 
   require after.ledger.histories.get(stand_in)?.reason is some(reason)
-    and draws.is_next(before.ledger, before.rosters, reason, stand_in)
+    and replacements.is_next(before.ledger, before.rosters, reason, stand_in)
   claim if before.is_in_turn() { after.is_in_turn() }
 
   draws.all_stay_in_turn(before.ledger, after.ledger)
@@ -79,7 +79,7 @@ proof fn quotas_are_made_up(first: Plan, marked: Plan, after: Plan, weld: Str) {
   claim if first.is_sampled() { after.is_sampled() }
   claim if marked.is_in_turn() { after.is_in_turn() }
 
-  draws.others_stay_sampled(first.ledger, marked.ledger, weld)
+  replacements.others_stay_sampled(first.ledger, marked.ledger, weld)
   draws.all_stay_sampled(marked.ledger, after.ledger)
   draws.all_stay_in_turn(marked.ledger, after.ledger)
 }
