@@ -9,7 +9,7 @@ pub proof fn no_lot_is_accepted_unseen(plan: Plan, name: Str) {
     any weld in plan.rosters[name].welds { plan.verdicts(weld).last() == :passed }
   }
 
-  draws.something_is_chosen(plan.ledger, plan.rosters[name])
+  quotas.something_is_chosen(plan.ledger, plan.rosters[name])
 }
 
 // Resuming succeeds, and gives back all that was saved, in the same order.
@@ -109,10 +109,10 @@ pub proof fn no_lot_is_accepted_short(seed: u64, calls: [Call], name: Str) {
 
   require plan.accepted_lots().has(name)
 
-  claim draws.has_passed_quotas(plan.ledger, plan.rosters[name])
-  claim draws.has_passed_own_quotas(plan.ledger, plan.rosters[name])
+  claim quotas.has_passed_quotas(plan.ledger, plan.rosters[name])
+  claim quotas.has_passed_own_quotas(plan.ledger, plan.rosters[name])
 
-  draws.sample_has_passed(plan.ledger, plan.rosters[name])
+  quotas.sample_has_passed(plan.ledger, plan.rosters[name])
 }
 
 // No weld without a name is ever chosen, so none has a pass for two lots to share.

@@ -6,6 +6,7 @@ part proofs/replacements
 import ./draws
 import ./ledger { Ledger, Reason, only_chooses, replaces }
 import ./lots { Group, Roster }
+import ./quotas
 import ./steps
 
 // Returns the first unchosen weld of the lot and group that a reason names.
@@ -78,7 +79,7 @@ fn is_needed(ledger: Ledger, roster: Roster, weld: Str) -> Bool {
   claim result == not can_do_without(ledger, roster, weld)
 
   roster.groups.any(
-    group => group.welds.has(weld) and not draws.leaves_enough(ledger, roster, group, weld)
+    group => group.welds.has(weld) and not quotas.leaves_enough(ledger, roster, group, weld)
   )
 }
 
@@ -87,7 +88,7 @@ pub spec fn can_do_without(ledger: Ledger, roster: Roster, weld: Str) -> Bool {
   opaque
 
   every group in roster.groups {
-    if group.welds.has(weld) { draws.has_enough(ledger, roster, group, weld) }
+    if group.welds.has(weld) { quotas.has_enough(ledger, roster, group, weld) }
   }
 }
 
@@ -115,8 +116,8 @@ pub fn first_to_demand(ledger: Ledger, rosters: Map<Text, Roster>, weld: Str) ->
 pub fn make_up_quotas(edit ledger: Ledger, rosters: Map<Text, Roster>, weld: Str) {
   claim only_chooses(old ledger, ledger) and draws.draws_samples(old ledger, ledger)
   claim every _, roster in rosters {
-    if roster.welds.has(weld) and draws.is_within_reach(old ledger, roster) {
-      draws.is_sampled(ledger, roster)
+    if roster.welds.has(weld) and quotas.is_within_reach(old ledger, roster) {
+      quotas.is_sampled(ledger, roster)
     }
   }
 
@@ -128,8 +129,8 @@ pub fn make_up_quotas(edit ledger: Ledger, rosters: Map<Text, Roster>, weld: Str
   for _, roster in rosters {
     invariant only_chooses(old ledger, ledger) and draws.draws_samples(old ledger, ledger)
     invariant every name, done in rosters {
-      if not _rest.has(name) and done.welds.has(weld) and draws.is_within_reach(old ledger, done) {
-        draws.is_sampled(ledger, done)
+      if not _rest.has(name) and done.welds.has(weld) and quotas.is_within_reach(old ledger, done) {
+        quotas.is_sampled(ledger, done)
       }
     }
 
@@ -141,10 +142,10 @@ pub fn make_up_quotas(edit ledger: Ledger, rosters: Map<Text, Roster>, weld: Str
     if not roster.welds.has(weld) { continue }
 
     spec before = ledger
-    proof draws.enough_stays(old ledger, ledger, roster)
-    draws.meet_quotas(edit ledger, roster)
+    proof quotas.enough_stays(old ledger, ledger, roster)
+    quotas.meet_quotas(edit ledger, roster)
     proof draws.choices_join(old ledger, before, ledger)
-    proof draws.all_stay_sampled(before, ledger)
+    proof quotas.all_stay_sampled(before, ledger)
     proof draws.all_stay_in_turn(before, ledger)
   }
 }

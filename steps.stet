@@ -5,6 +5,7 @@ part proofs/steps
 import ./draws
 import ./ledger { Escalation, Ledger, Reason, keeps, only_chooses, replaces, replaces_nothing }
 import ./lots { Group, Roster }
+import ./quotas
 import ./rules { Extent, Scope, Step }
 
 // Applies the lot's next step to each group that has the rejected weld. Only welds that were drawn
@@ -124,7 +125,7 @@ pub spec fn is_widened_past_quotas(ledger: Ledger, roster: Roster, rejected: Str
       if group.scope == step.scope and group.welds.has(rejected) {
         draws.chosen_in(ledger, group) == group.welds.size
           or (step.extent is :more(count)
-            and draws.meets_all(roster.rules.quotas, group, drawn_in(ledger, group) - count))
+            and quotas.meets_all(roster.rules.quotas, group, drawn_in(ledger, group) - count))
       }
     }
 }

@@ -10,6 +10,7 @@ import ./debts { BadLookBack, Debt }
 import ./draws
 import ./ledger { BadFinding, BadReplacement, BadResult, Ledger, Outcome, Reason, Verdict }
 import ./lots { BadLot, Lot, Roster }
+import ./quotas
 import ./replacements
 import ./steps
 
@@ -130,10 +131,10 @@ export fn Plan.add_lot(edit self, lot: Lot) fails BadLot {
     return
   }
 
-  proof draws.whole_lot_is_enough(@ledger, roster)
-  if not draws.can_meet_quotas(@ledger, roster) { fail :out_of_reach }
+  proof quotas.whole_lot_is_enough(@ledger, roster)
+  if not quotas.can_meet_quotas(@ledger, roster) { fail :out_of_reach }
 
-  draws.meet_quotas(edit @ledger, roster)
+  quotas.meet_quotas(edit @ledger, roster)
   spec sampled = @ledger
   for weld in roster.welds {
     invariant ledger.only_chooses(old @ledger, @ledger) and ledger.only_chooses(sampled, @ledger)
@@ -153,8 +154,8 @@ export fn Plan.add_lot(edit self, lot: Lot) fails BadLot {
   }
 
   proof steps.all_stay_widened(old @ledger, @ledger)
-  proof draws.all_stay_sampled(old @ledger, @ledger)
-  proof draws.all_stay_sampled(sampled, @ledger)
+  proof quotas.all_stay_sampled(old @ledger, @ledger)
+  proof quotas.all_stay_sampled(sampled, @ledger)
   proof draws.all_stay_in_turn(old @ledger, @ledger)
 
   // These keep the proof about steps quick: no weld is newly rejected, so the other lots owe no
@@ -237,7 +238,7 @@ export fn Plan.record(edit self, weld: Str, attempt: u32, verdict: Verdict) fail
   proof debts.verdict_is_recorded(old @ledger, @ledger, @rosters, @open_debts, weld)
   proof draws.all_stay_in_turn(old @ledger, @ledger)
   proof steps.all_stay_widened(old @ledger, @ledger)
-  proof draws.all_stay_sampled(old @ledger, @ledger)
+  proof quotas.all_stay_sampled(old @ledger, @ledger)
   if is_new and attempt == 0 and verdict is :rejected { @widen_lots(weld) }
 }
 
@@ -290,7 +291,7 @@ export fn Plan.record_finding(edit self, weld: Str, attempt: u32) fails BadFindi
   proof debts.verdict_is_recorded(old @ledger, @ledger, @rosters, @open_debts, weld)
   proof draws.all_stay_in_turn(old @ledger, @ledger)
   proof steps.all_stay_widened(old @ledger, @ledger)
-  proof draws.all_stay_sampled(old @ledger, @ledger)
+  proof quotas.all_stay_sampled(old @ledger, @ledger)
   if is_new and attempt == 0 { @widen_lots(weld) }
 }
 
@@ -345,7 +346,7 @@ fn Plan.widen_lots(edit self, weld: Str) {
   proof draws.choices_join(old @ledger, unpaid.ledger, @ledger)
   proof steps.all_stay_widened(unpaid.ledger, @ledger)
   proof steps.all_stay_widened(old @ledger, @ledger)
-  proof draws.all_stay_sampled(old @ledger, @ledger)
+  proof quotas.all_stay_sampled(old @ledger, @ledger)
   prove every other: Text {
     @ledger.was_rejected(other) == (old @ledger).was_rejected(other)
   }
@@ -447,7 +448,7 @@ export fn Plan.replace(edit self, weld: Str) fails BadReplacement {
   if reason.escalation?.rejected is some(rejected) and @ledger.was_rejected(rejected) {
     @widen_lots(rejected)
     proof replacements.replacement_joins(old @ledger, sampled.ledger, @ledger, weld)
-    proof draws.all_stay_sampled(sampled.ledger, @ledger)
+    proof quotas.all_stay_sampled(sampled.ledger, @ledger)
   }
 }
 
@@ -585,7 +586,7 @@ spec fn Plan.has_taken(self, lot: Lot) -> Bool {
 }
 
 spec fn Plan.is_out_of_reach(self, lot: Lot) -> Bool {
-  Roster.new(lot, @seed) returns roster and not draws.is_within_reach(@ledger, roster)
+  Roster.new(lot, @seed) returns roster and not quotas.is_within_reach(@ledger, roster)
 }
 
 // The weld awaits its original examination, its group has a stand-in, and no quota or step needs
@@ -631,7 +632,7 @@ spec fn Plan.has_cleared(self, roster: Roster) -> Bool {
 }
 
 spec fn Plan.is_sampled(self) -> Bool {
-  every _, roster in @rosters { roster.is_covered() and draws.is_sampled(@ledger, roster) }
+  every _, roster in @rosters { roster.is_covered() and quotas.is_sampled(@ledger, roster) }
 }
 
 spec fn Plan.is_widened(self) -> Bool {

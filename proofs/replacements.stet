@@ -15,23 +15,23 @@ proof fn group_has_enough_left(
   group: Group,
   weld: Str,
 ) {
-  require replaces(before, after, weld), draws.meets_quotas(before, roster, group)
-  require if group.welds.has(weld) { draws.has_enough(before, roster, group, weld) }
+  require replaces(before, after, weld), quotas.meets_quotas(before, roster, group)
+  require if group.welds.has(weld) { quotas.has_enough(before, roster, group, weld) }
   require before.carried_at(weld) is not none
     or every each: Text { before.is_chosen(each) or after.is_left(each) }
-  claim draws.can_be_sampled(after, roster, group)
+  claim quotas.can_be_sampled(after, roster, group)
 
   prove every each: Text {
-    if each != weld and draws.is_countable(before, each) { after.is_left(each) }
+    if each != weld and quotas.is_countable(before, each) { after.is_left(each) }
   }
 
   if not group.welds.has(weld) {
-    prove draws.countable_in(before, group) <= draws.left_in(after, group, none)
+    prove quotas.countable_in(before, group) <= quotas.left_in(after, group, none)
   } else if before.carried_at(weld) is none or draws.chosen_in(before, group) == group.welds.size {
-    prove draws.left_in(before, group, weld) <= draws.left_in(after, group, none)
+    prove quotas.left_in(before, group, weld) <= quotas.left_in(after, group, none)
   } else {
     // The stand-in is carried too, so it's no longer left. But the sample is whole without either.
-    prove draws.sampled_in(before, roster, group) <= draws.left_in(after, group, none)
+    prove quotas.sampled_in(before, roster, group) <= quotas.left_in(after, group, none)
   }
 }
 
@@ -40,12 +40,12 @@ pub proof fn enough_is_left(before: Ledger, after: Ledger, weld: Str) {
   require before.carried_at(weld) is not none
     or every each: Text { before.is_chosen(each) or after.is_left(each) }
   claim every roster: Roster {
-    if draws.is_sampled(before, roster) and can_do_without(before, roster, weld) {
-      draws.is_within_reach(after, roster)
+    if quotas.is_sampled(before, roster) and can_do_without(before, roster, weld) {
+      quotas.is_within_reach(after, roster)
     }
   } by {
-    if draws.is_sampled(before, roster) and can_do_without(before, roster, weld) {
-      prove every group in roster.groups { draws.can_be_sampled(after, roster, group) } by {
+    if quotas.is_sampled(before, roster) and can_do_without(before, roster, weld) {
+      prove every group in roster.groups { quotas.can_be_sampled(after, roster, group) } by {
         group_has_enough_left(before, after, roster, group, weld)
       }
     }
@@ -55,12 +55,12 @@ pub proof fn enough_is_left(before: Ledger, after: Ledger, weld: Str) {
 pub proof fn others_stay_sampled(before: Ledger, after: Ledger, weld: Str) {
   require replaces(before, after, weld)
   claim every roster: Roster {
-    if roster.is_covered() and not roster.welds.has(weld) and draws.is_sampled(before, roster) {
-      draws.is_sampled(after, roster)
+    if roster.is_covered() and not roster.welds.has(weld) and quotas.is_sampled(before, roster) {
+      quotas.is_sampled(after, roster)
     }
   } by {
-    if roster.is_covered() and not roster.welds.has(weld) and draws.is_sampled(before, roster) {
-      draws.stays_sampled(before, after, roster)
+    if roster.is_covered() and not roster.welds.has(weld) and quotas.is_sampled(before, roster) {
+      quotas.stays_sampled(before, after, roster)
     }
   }
 }

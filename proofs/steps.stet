@@ -20,13 +20,13 @@ proof fn counts_grow_alike(before: Ledger, after: Ledger, welds: [Text], rejecte
 }
 
 pub proof fn extras_add_to_quotas(ledger: Ledger, roster: Roster, rejected: Str) {
-  require draws.is_sampled(ledger, roster), is_widened(ledger, roster, rejected)
+  require quotas.is_sampled(ledger, roster), is_widened(ledger, roster, rejected)
   require roster.welds.has(rejected)
   claim is_widened_past_quotas(ledger, roster, rejected)
 
   // No weld is both in a lot's sample and drawn after one of its rejections.
   prove every group in roster.groups {
-    draws.sampled_in(ledger, roster, group)
+    quotas.sampled_in(ledger, roster, group)
         + group.welds.count(weld => ledger.counts_toward(weld, rejected))
       <= drawn_in(ledger, group)
   }

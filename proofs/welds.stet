@@ -41,7 +41,7 @@ proof fn paying_keeps_rules(before: Plan, after: Plan) {
   claim if before.is_widened() { after.is_widened() }
   claim if before.is_in_turn() { after.is_in_turn() }
 
-  draws.all_stay_sampled(before.ledger, after.ledger)
+  quotas.all_stay_sampled(before.ledger, after.ledger)
   steps.all_stay_widened(before.ledger, after.ledger)
   draws.all_stay_in_turn(before.ledger, after.ledger)
 }
@@ -66,8 +66,8 @@ proof fn quotas_are_made_up(first: Plan, marked: Plan, after: Plan, weld: Str) {
   require ledger.replaces(first.ledger, marked.ledger, weld)
   require ledger.only_chooses(marked.ledger, after.ledger)
   require every _, roster in after.rosters {
-    if roster.welds.has(weld) and draws.is_sampled(first.ledger, roster) {
-      draws.is_sampled(after.ledger, roster)
+    if roster.welds.has(weld) and quotas.is_sampled(first.ledger, roster) {
+      quotas.is_sampled(after.ledger, roster)
     }
   }
 
@@ -80,7 +80,7 @@ proof fn quotas_are_made_up(first: Plan, marked: Plan, after: Plan, weld: Str) {
   claim if marked.is_in_turn() { after.is_in_turn() }
 
   replacements.others_stay_sampled(first.ledger, marked.ledger, weld)
-  draws.all_stay_sampled(marked.ledger, after.ledger)
+  quotas.all_stay_sampled(marked.ledger, after.ledger)
   draws.all_stay_in_turn(marked.ledger, after.ledger)
 }
 
