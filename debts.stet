@@ -3,7 +3,7 @@
 part proofs/debts
 
 import ./draws
-import ./ledger { Escalation, Ledger, keeps, only_chooses, replaces, replaces_nothing }
+import ./ledger { Escalation, Ledger, Reason, keeps, only_chooses, replaces, replaces_nothing }
 import ./lots { Group, Roster }
 import ./rules { Scope }
 import ./steps
@@ -370,12 +370,71 @@ fn pay(edit ledger: Ledger, rosters: Map<Text, Roster>, debt: Debt, from: [Size]
 
     spec before = ledger
     roster = rosters.value_at(place)
-    lacking -= draws.carry(edit ledger, roster, debt.scope, debt.group, lacking, escalation)
+    lacking -= carry(edit ledger, roster, debt.scope, debt.group, lacking, escalation)
     proof each_draw_pays(before, ledger, rosters, debt, place)
     proof all_stay_paid_from(before, ledger, rosters, from[..at])
     proof draws.causes_join(old ledger, before, ledger, debt.rejected)
     proof draws_join(old ledger, before, ledger, rosters)
   }
+}
+
+// Draws up to `wanted` of the lot's welds by one welder or procedure, to pay another lot's debt.
+// Returns how many it drew.
+pub fn carry(
+  edit ledger: Ledger,
+  roster: Roster,
+  scope: Scope,
+  name: Str,
+  wanted: Size,
+  escalation: Escalation,
+) -> Size {
+  proved require ledger.was_rejected(escalation.rejected)
+  claim only_chooses(old ledger, ledger)
+  claim draws.draws_in_turn(old ledger, ledger, roster)
+  claim result <= wanted and ledger.histories.size == (old ledger).histories.size + result
+  claim if result == 0 { identical(ledger, old ledger) }
+  claim result == wanted or not draws.has_unchosen(ledger, roster, scope, name)
+  claim draws.draws_after(old ledger, ledger, escalation.rejected)
+  claim every weld, history in ledger.histories {
+    (old ledger).is_chosen(weld) or history.reason?.escalation == escalation
+  }
+
+  claim every weld, _ in ledger.histories {
+    (old ledger).is_chosen(weld) or draws.lists(roster, scope, name, weld)
+  }
+
+  var drawn = 0
+  for at, group in roster.groups {
+    invariant only_chooses(old ledger, ledger)
+    invariant draws.draws_in_turn(old ledger, ledger, roster)
+    invariant 0 <= drawn <= wanted and ledger.histories.size == (old ledger).histories.size + drawn
+    invariant if drawn == 0 { identical(ledger, old ledger) }
+    invariant draws.draws_after(old ledger, ledger, escalation.rejected)
+    invariant every weld, history in ledger.histories {
+      (old ledger).is_chosen(weld) or history.reason?.escalation == escalation
+    }
+
+    invariant every weld, _ in ledger.histories {
+      (old ledger).is_chosen(weld) or draws.lists(roster, scope, name, weld)
+    }
+
+    invariant drawn == wanted or every done in roster.groups[..at] {
+      if done.scope == scope and done.name == name {
+        every weld in done.welds { ledger.is_chosen(weld) }
+      }
+    }
+
+    if group.scope != scope or group.name != name { continue }
+
+    spec before = ledger
+    reason = Reason { lot: roster.name, scope, group: name, escalation }
+    drawn += draws.draw(edit ledger, group, wanted - drawn, reason)
+    prove drawn == wanted or every weld in group.welds { ledger.is_chosen(weld) }
+    proof draws.causes_join(old ledger, before, ledger, escalation.rejected)
+    proof draws.group_draws_in_turn(old ledger, before, ledger, roster, at, reason)
+  }
+
+  drawn
 }
 
 // Returns the positions of the lots on that side of the owing one, nearest first.

@@ -1,143 +1,11 @@
-// Decides which welds to choose.
+// The draw itself, which takes a group's welds in turn. How many to take is for quotas.stet,
+// steps.stet and debts.stet to say.
 
 part proofs/draws
 
-import ./ledger { Escalation, Ledger, Reason, keeps, only_chooses, replaces, replaces_nothing }
+import ./ledger { Ledger, Reason, keeps, only_chooses }
 import ./lots { Group, Roster }
 import ./rules { Scope }
-
-// Returns the weld of this lot whose rejection led to this one being chosen, if there is one.
-pub fn cause_in(ledger: Ledger, roster: Roster, weld: Str) -> Str? {
-  rejected = try ledger.drawn_after(weld)
-  if roster.welds.has(rejected) { rejected } else { none }
-}
-
-pub spec fn chosen_in(ledger: Ledger, group: Group) -> Int {
-  group.welds.count(weld => ledger.is_chosen(weld))
-}
-
-// Draws up to `wanted` of the lot's welds by one welder or procedure, to pay another lot's debt.
-// Returns how many it drew.
-pub fn carry(
-  edit ledger: Ledger,
-  roster: Roster,
-  scope: Scope,
-  name: Str,
-  wanted: Size,
-  escalation: Escalation,
-) -> Size {
-  proved require ledger.was_rejected(escalation.rejected)
-  claim only_chooses(old ledger, ledger)
-  claim draws_in_turn(old ledger, ledger, roster)
-  claim result <= wanted and ledger.histories.size == (old ledger).histories.size + result
-  claim if result == 0 { identical(ledger, old ledger) }
-  claim result == wanted or not has_unchosen(ledger, roster, scope, name)
-  claim draws_after(old ledger, ledger, escalation.rejected)
-  claim every weld, history in ledger.histories {
-    (old ledger).is_chosen(weld) or history.reason?.escalation == escalation
-  }
-
-  claim every weld, _ in ledger.histories {
-    (old ledger).is_chosen(weld) or lists(roster, scope, name, weld)
-  }
-
-  var drawn = 0
-  for at, group in roster.groups {
-    invariant only_chooses(old ledger, ledger)
-    invariant draws_in_turn(old ledger, ledger, roster)
-    invariant 0 <= drawn <= wanted and ledger.histories.size == (old ledger).histories.size + drawn
-    invariant if drawn == 0 { identical(ledger, old ledger) }
-    invariant draws_after(old ledger, ledger, escalation.rejected)
-    invariant every weld, history in ledger.histories {
-      (old ledger).is_chosen(weld) or history.reason?.escalation == escalation
-    }
-
-    invariant every weld, _ in ledger.histories {
-      (old ledger).is_chosen(weld) or lists(roster, scope, name, weld)
-    }
-
-    invariant drawn == wanted or every done in roster.groups[..at] {
-      if done.scope == scope and done.name == name {
-        every weld in done.welds { ledger.is_chosen(weld) }
-      }
-    }
-
-    if group.scope != scope or group.name != name { continue }
-
-    spec before = ledger
-    reason = Reason { lot: roster.name, scope, group: name, escalation }
-    drawn += draw(edit ledger, group, wanted - drawn, reason)
-    prove drawn == wanted or every weld in group.welds { ledger.is_chosen(weld) }
-    proof causes_join(old ledger, before, ledger, escalation.rejected)
-    proof group_draws_in_turn(old ledger, before, ledger, roster, at, reason)
-  }
-
-  drawn
-}
-
-// The lot lists the weld under this welder or procedure.
-pub spec fn lists(roster: Roster, scope: Scope, name: Str, weld: Str) -> Bool {
-  any group in roster.groups {
-    group.scope == scope and group.name == name and group.welds.has(weld)
-  }
-}
-
-// The lot lists a weld that isn't chosen under this welder or procedure.
-pub spec fn has_unchosen(ledger: Ledger, roster: Roster, scope: Scope, name: Str) -> Bool {
-  opaque
-
-  any group in roster.groups {
-    group.scope == scope
-      and group.name == name
-      and any weld in group.welds { not ledger.is_chosen(weld) }
-  }
-}
-
-// Each weld that's newly chosen was drawn for this rejection.
-pub spec fn draws_after(before: Ledger, after: Ledger, rejected: Str) -> Bool {
-  opaque
-
-  every weld, _ in after.histories {
-    before.is_chosen(weld) or after.drawn_after(weld) == rejected
-  }
-}
-
-// Each weld that's newly chosen was drawn for a quota.
-pub spec fn draws_samples(before: Ledger, after: Ledger) -> Bool {
-  every weld, _ in after.histories { before.is_chosen(weld) or after.drawn_after(weld) is none }
-}
-
-// Each weld that's newly chosen was drawn in turn from one of this lot's groups.
-pub spec fn draws_in_turn(before: Ledger, after: Ledger, roster: Roster) -> Bool {
-  opaque
-
-  every weld, _ in after.histories { before.is_chosen(weld) or is_in_turn(after, roster, weld) }
-}
-
-// The weld's reason names this lot, and one of its groups in which the weld's turn has come.
-pub spec fn is_in_turn(ledger: Ledger, roster: Roster, weld: Str) -> Bool {
-  opaque
-
-  ledger.histories.get(weld)?.reason is some(reason)
-    and reason.lot == roster.name
-    and any group in roster.groups {
-      group.scope == reason.scope and group.name == reason.group and has_turn(ledger, group, weld)
-    }
-}
-
-// The group has the weld, and every weld that's ahead of it there is chosen.
-pub spec fn has_turn(ledger: Ledger, group: Group, weld: Str) -> Bool {
-  group.welds.position(weld) is some(place)
-    and every ahead in group.welds.keys()[..place] { ledger.is_chosen(ahead) }
-}
-
-pub spec fn draws_from(before: Ledger, after: Ledger, group: Group, reason: Reason) -> Bool {
-  opaque
-
-  every weld, history in after.histories {
-    before.is_chosen(weld) or (history.reason == reason and has_turn(after, group, weld))
-  }
-}
 
 // Chooses the group's first `wanted` welds that aren't chosen yet, or as many as are left. Returns
 // how many it chose.
@@ -188,4 +56,85 @@ pub fn draw(edit ledger: Ledger, group: Group, wanted: Int, reason: Reason) -> i
   }
 
   drawn
+}
+
+// Returns the weld of this lot whose rejection led to this one being chosen, if there is one.
+pub fn cause_in(ledger: Ledger, roster: Roster, weld: Str) -> Str? {
+  rejected = try ledger.drawn_after(weld)
+  if roster.welds.has(rejected) { rejected } else { none }
+}
+
+// What a group or a lot has.
+
+pub spec fn chosen_in(ledger: Ledger, group: Group) -> Int {
+  group.welds.count(weld => ledger.is_chosen(weld))
+}
+
+// The lot lists the weld under this welder or procedure.
+pub spec fn lists(roster: Roster, scope: Scope, name: Str, weld: Str) -> Bool {
+  any group in roster.groups {
+    group.scope == scope and group.name == name and group.welds.has(weld)
+  }
+}
+
+// The lot lists a weld that isn't chosen under this welder or procedure.
+pub spec fn has_unchosen(ledger: Ledger, roster: Roster, scope: Scope, name: Str) -> Bool {
+  opaque
+
+  any group in roster.groups {
+    group.scope == scope
+      and group.name == name
+      and any weld in group.welds { not ledger.is_chosen(weld) }
+  }
+}
+
+// What the newly chosen welds were drawn for.
+
+// Each weld that's newly chosen was drawn for this rejection.
+pub spec fn draws_after(before: Ledger, after: Ledger, rejected: Str) -> Bool {
+  opaque
+
+  every weld, _ in after.histories {
+    before.is_chosen(weld) or after.drawn_after(weld) == rejected
+  }
+}
+
+// Each weld that's newly chosen was drawn for a quota.
+pub spec fn draws_samples(before: Ledger, after: Ledger) -> Bool {
+  every weld, _ in after.histories { before.is_chosen(weld) or after.drawn_after(weld) is none }
+}
+
+// Whether they were drawn in turn.
+
+// Each weld that's newly chosen was drawn in turn from one of this lot's groups.
+pub spec fn draws_in_turn(before: Ledger, after: Ledger, roster: Roster) -> Bool {
+  opaque
+
+  every weld, _ in after.histories { before.is_chosen(weld) or is_in_turn(after, roster, weld) }
+}
+
+// The weld's reason names this lot, and one of its groups in which the weld's turn has come.
+pub spec fn is_in_turn(ledger: Ledger, roster: Roster, weld: Str) -> Bool {
+  opaque
+
+  ledger.histories.get(weld)?.reason is some(reason)
+    and reason.lot == roster.name
+    and any group in roster.groups {
+      group.scope == reason.scope and group.name == reason.group and has_turn(ledger, group, weld)
+    }
+}
+
+// Each weld that's newly chosen was drawn in turn from this group, for this reason.
+pub spec fn draws_from(before: Ledger, after: Ledger, group: Group, reason: Reason) -> Bool {
+  opaque
+
+  every weld, history in after.histories {
+    before.is_chosen(weld) or (history.reason == reason and has_turn(after, group, weld))
+  }
+}
+
+// The group has the weld, and every weld that's ahead of it there is chosen.
+pub spec fn has_turn(ledger: Ledger, group: Group, weld: Str) -> Bool {
+  group.welds.position(weld) is some(place)
+    and every ahead in group.welds.keys()[..place] { ledger.is_chosen(ahead) }
 }

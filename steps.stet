@@ -3,7 +3,7 @@
 part proofs/steps
 
 import ./draws
-import ./ledger { Escalation, Ledger, Reason, keeps, only_chooses, replaces, replaces_nothing }
+import ./ledger { Escalation, Ledger, Reason, keeps, only_chooses, replaces_nothing }
 import ./lots { Group, Roster }
 import ./quotas
 import ./rules { Extent, Scope, Step }
