@@ -7,7 +7,7 @@ import ./ledger { Ledger, Reason, keeps, only_chooses }
 import ./lots { Group, Roster }
 import ./rules { Scope }
 
-// Chooses the group's first `wanted` welds that aren't chosen yet, or as many as are left. Returns
+// Chooses the group's first `wanted` welds that aren't chosen yet, or as many as there are. Returns
 // how many it chose.
 pub fn draw(edit ledger: Ledger, group: Group, wanted: Int, reason: Reason) -> ignorable Size {
   proved require if reason.escalation is some(escalation) {

@@ -4,7 +4,7 @@ part of welds
 
 // Whatever its rules, no lot is accepted unless one of its welds was examined and passed.
 pub proof fn no_lot_is_accepted_unseen(plan: Plan, name: Str) {
-  require plan.is_sampled(), plan.rosters.has(name), plan.rosters[name].is_covered()
+  require plan.meets_quotas(), plan.rosters.has(name), plan.rosters[name].is_covered()
   claim if plan.accepted_lots().has(name) {
     any weld in plan.rosters[name].welds { plan.verdicts(weld).last() == :passed }
   }
@@ -81,7 +81,7 @@ fn after(take plan: Plan, calls: [Call]) -> Plan uses nothing {
 
 // What holds of a new plan, and after each call.
 spec fn Plan.is_sound(self) -> Bool {
-  @is_sampled()
+  @meets_quotas()
     and @is_widened()
     and @is_settled()
     and @is_in_turn()
@@ -137,7 +137,7 @@ pub proof fn no_weld_escapes_all(plan: Plan, name: Str, at: Size, weld: Str, cal
   spec later = after(plan, calls)
 
   require plan.is_sound(), plan.rosters.has(name), at < plan.rosters[name].groups.size
-  require steps.asks_for_all(plan.ledger, plan.rosters[name], plan.rosters[name].groups[at])
+  require steps.is_group_demanded(plan.ledger, plan.rosters[name], plan.rosters[name].groups[at])
   require plan.rosters[name].groups[at].welds.has(weld), not plan.ledger.is_unreachable(weld)
 
   claim if later.accepted_lots().has(name) { later.verdicts(weld).last() == :passed }

@@ -262,7 +262,7 @@ pub fn Ledger.carried_at(self, weld: Str) -> Size? {
   if escalation.carried_from is none { none } else { escalation.step }
 }
 
-// Says whether the weld was replaced, even if it has been uncovered since.
+// Says whether the weld was replaced, even if it has had a finding since.
 pub fn Ledger.is_unreachable(self, weld: Str) -> Bool {
   claim result == (@histories.get(weld)?.stand_in is not none)
 
@@ -285,8 +285,8 @@ pub fn Ledger.is_waived(self, weld: Str) -> Bool {
   @histories.get(weld) is some(history) and history.is_waived()
 }
 
-// Says whether the weld is left for quotas to count on. Found, carried and unreachable ones aren't.
-pub fn Ledger.is_left(self, weld: Str) -> Bool {
+// Says whether quotas may count on the weld. They can't if it's found, carried or unreachable.
+pub fn Ledger.is_eligible(self, weld: Str) -> Bool {
   spec is_found = @is_chosen(weld) and not @was_drawn(weld)
   claim result == not (is_found or @carried_at(weld) is not none or @is_unreachable(weld))
 

@@ -60,21 +60,22 @@ fn Model.is_short(self, lot: Lot, quota: Quota, welds: [Text]) -> Bool {
   sampled < quota.minimum or sampled * quota.out_of < welds.size * quota.examine
 }
 
-fn Model.is_left(self, weld: Str) -> Bool {
+fn Model.is_eligible(self, weld: Str) -> Bool {
   choice = @find(weld) else return true
   not choice.is_found
     and not choice.is_unreachable
     and choice.reason.escalation?.carried_from is none
 }
 
-// The welds of each group that has fewer left than a quota asks for.
+// The welds of each group that has fewer eligible welds than a quota asks for.
 fn Model.short_work(self, lot: Lot) -> List<Text> {
   short = all_work(lot).filter(((scope, work)) => {
     size = work.welds.size
-    left = work.welds.count(weld => @is_left(weld))
+    eligible = work.welds.count(weld => @is_eligible(weld))
     lot.rules.quotas.any(quota => {
       quota.scope == scope
-        and (left < min(Int(quota.minimum), size) or left * quota.out_of < size * quota.examine)
+        and (eligible < min(Int(quota.minimum), size)
+          or eligible * quota.out_of < size * quota.examine)
     })
   })
 

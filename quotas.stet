@@ -1,4 +1,12 @@
 // Draws the sample that a lot's quotas ask for.
+//
+// Each of these kinds of weld is part of the one before:
+// - An eligible weld isn't found, carried or unreachable, so a quota may count on it. It needn't be
+//   chosen yet.
+// - A weld that's chosen and eligible was drawn for a quota, or by a step within its own lot.
+// - A lot's sample is its chosen and eligible welds, apart from its own rejections' extra welds.
+//
+// A waived weld is an unreachable one with no finding, which therefore goes unexamined.
 
 part proofs/quotas
 
@@ -7,30 +15,30 @@ import ./ledger { Ledger, Reason, keeps, only_chooses, replaces_nothing }
 import ./lots { Group, Roster }
 import ./rules { Quota }
 
-// Chooses what the lot's quotas still lack. A weld that's already drawn counts toward every quota
-// that covers it, whichever lot or group it was drawn for, unless it was drawn after a rejection in
-// this lot. Then it counts toward that rejection's step. One that was found or carried, or is
-// unreachable, counts toward no quota.
-pub fn meet_quotas(edit ledger: Ledger, roster: Roster) {
+// Chooses what the lot's quotas still lack. A weld in its sample counts toward every quota that
+// covers it, whichever lot or group it was drawn for.
+pub fn sample_lot(edit ledger: Ledger, roster: Roster) {
   claim only_chooses(old ledger, ledger)
-  claim if is_within_reach(old ledger, roster) { is_sampled(ledger, roster) }
+  claim if lot_can_meet_quotas(old ledger, roster) { lot_meets_quotas(ledger, roster) }
   claim draws.draws_samples(old ledger, ledger)
   claim draws.draws_in_turn(old ledger, ledger, roster)
 
   for at, group in roster.groups {
-    invariant if is_within_reach(old ledger, roster) {
-      every done in roster.groups[..at] { meets_quotas(ledger, roster, done) }
+    invariant if lot_can_meet_quotas(old ledger, roster) {
+      every done in roster.groups[..at] { group_meets_quotas(ledger, roster, done) }
     }
 
     spec before = ledger
-    proof enough_stays(old ledger, ledger, roster)
+    proof lot_can_still_meet_quotas(old ledger, ledger, roster)
     reason = Reason { lot: roster.name, scope: group.scope, group: group.name }
     sample_group(edit ledger, roster, group, reason)
     proof draws.group_draws_in_turn(old ledger, before, ledger, roster, at, reason)
     prove every done in roster.groups[..at] {
-      if meets_quotas(before, roster, done) { meets_quotas(ledger, roster, done) }
+      if group_meets_quotas(before, roster, done) { group_meets_quotas(ledger, roster, done) }
     } by {
-      if meets_quotas(before, roster, done) { sample_stays(before, ledger, roster, done) }
+      if group_meets_quotas(before, roster, done) {
+        group_keeps_quotas(before, ledger, roster, done)
+      }
     }
   }
 }
@@ -38,16 +46,19 @@ pub fn meet_quotas(edit ledger: Ledger, roster: Roster) {
 fn sample_group(edit ledger: Ledger, roster: Roster, group: Group, reason: Reason) {
   proved require reason.escalation is none
   claim only_chooses(old ledger, ledger)
-  claim if can_be_sampled(old ledger, roster, group) { meets_quotas(ledger, roster, group) }
+  claim if group_can_meet_quotas(old ledger, roster, group) {
+    group_meets_quotas(ledger, roster, group)
+  }
+
   claim draws.draws_from(old ledger, ledger, group, reason)
 
   needed = needed_in(roster, group)
-  counted = group.welds.count(weld => is_in_sample(ledger, roster, weld))
+  counted = group.welds.count(weld => counts_toward_quotas(ledger, roster, weld))
   draws.draw(edit ledger, group, needed - counted, reason)
   proof sample_grows_alike(old ledger, ledger, roster, group.welds.keys())
   prove draws.chosen_in(ledger, group) == group.welds.size
-    or sampled_in(ledger, roster, group) >= needed
-  proof same_are_left(old ledger, ledger, group)
+    or lot_sample_in(ledger, roster, group) >= needed
+  proof same_are_eligible(old ledger, ledger, group)
   proof drawing_meets_quotas(ledger, roster, group)
 }
 
@@ -55,7 +66,7 @@ fn sample_group(edit ledger: Ledger, roster: Roster, group: Group, reason: Reaso
 fn needed_in(roster: Roster, group: Group) -> Size {
   claim every examined: Int {
     if examined >= 0 {
-      (examined >= result) == meets_all(roster.rules.quotas, group, examined)
+      (examined >= result) == count_meets_quotas(roster.rules.quotas, group, examined)
     }
   }
 
@@ -67,76 +78,92 @@ fn needed_in(roster: Roster, group: Group) -> Size {
   needed
 }
 
-fn is_in_sample(ledger: Ledger, roster: Roster, weld: Str) -> Bool {
+// Says whether the weld is in the lot's sample. Claims say that by `is_in_lot_sample`.
+fn counts_toward_quotas(ledger: Ledger, roster: Roster, weld: Str) -> Bool {
   ledger.was_drawn(weld)
     and not ledger.is_unreachable(weld)
     and draws.cause_in(ledger, roster, weld) is none
     and ledger.carried_at(weld) is none
 }
 
-// Says whether each group that has an unreachable weld with no finding has enough welds left for
-// its quotas. Any other group may just run out.
-pub fn can_meet_quotas(ledger: Ledger, roster: Roster) -> Bool {
-  claim result == is_within_reach(ledger, roster)
+// Says whether one of the lot's groups has a waived weld, and too few eligible ones for its quotas.
+// Any other group may just run out.
+pub fn is_lot_out_of_reach(ledger: Ledger, roster: Roster) -> Bool {
+  claim result == not lot_can_meet_quotas(ledger, roster)
 
-  roster.groups.all(group => {
-    not group.welds.any(weld => ledger.is_waived(weld)) or leaves_enough(ledger, roster, group)
+  roster.groups.any(group => {
+    group.welds.any(weld => ledger.is_waived(weld)) and is_group_short(ledger, roster, group)
   })
 }
 
-// Says whether the group has enough welds left for its quotas, apart from one that's about to be
-// `buried`.
-pub fn leaves_enough(ledger: Ledger, roster: Roster, group: Group, buried: Str? = none) -> Bool {
-  claim result == has_enough(ledger, roster, group, buried)
+// Says whether the group has too few eligible welds for its quotas. `without` is a weld that's
+// about to be replaced, and isn't counted.
+pub fn is_group_short(ledger: Ledger, roster: Roster, group: Group, without: Str? = none) -> Bool {
+  claim result == not group_has_enough_eligible(ledger, roster, group, without)
 
-  group.welds.count(weld => ledger.is_left(weld) and buried != weld) >= needed_in(roster, group)
+  group.welds.count(weld => ledger.is_eligible(weld) and without != weld) < needed_in(roster, group)
 }
 
 // Whether there are enough welds for the quotas.
 
-pub spec fn is_within_reach(ledger: Ledger, roster: Roster) -> Bool {
+pub spec fn lot_can_meet_quotas(ledger: Ledger, roster: Roster) -> Bool {
   opaque
 
-  every group in roster.groups { can_be_sampled(ledger, roster, group) }
+  every group in roster.groups { group_can_meet_quotas(ledger, roster, group) }
 }
 
-// All of the group's welds can be examined, or else it has enough left for its quotas.
-pub spec fn can_be_sampled(ledger: Ledger, roster: Roster, group: Group) -> Bool {
-  if has_waived(ledger, group) { has_enough(ledger, roster, group, none) }
+// All of the group's welds can be examined, or else enough of them are eligible.
+pub spec fn group_can_meet_quotas(ledger: Ledger, roster: Roster, group: Group) -> Bool {
+  if group_has_waived_weld(ledger, group) { group_has_enough_eligible(ledger, roster, group, none) }
 }
 
-pub spec fn has_enough(ledger: Ledger, roster: Roster, group: Group, buried: Str?) -> Bool {
-  meets_all(roster.rules.quotas, group, left_in(ledger, group, buried))
+pub spec fn group_has_enough_eligible(
+  ledger: Ledger,
+  roster: Roster,
+  group: Group,
+  without: Str?,
+) -> Bool {
+  count_meets_quotas(roster.rules.quotas, group, eligible_in(ledger, group, without))
 }
 
-// The group has an unreachable weld with no finding.
-spec fn has_waived(ledger: Ledger, group: Group) -> Bool {
+spec fn group_has_waived_weld(ledger: Ledger, group: Group) -> Bool {
   any weld in group.welds { ledger.is_waived(weld) }
 }
 
 // Whether the quotas are met.
 
-// Each of the lot's groups has as many welds that are examined, or will be, as its quotas ask for.
-pub spec fn is_sampled(ledger: Ledger, roster: Roster) -> Bool {
-  every group in roster.groups { meets_quotas(ledger, roster, group) }
+pub spec fn lot_meets_quotas(ledger: Ledger, roster: Roster) -> Bool {
+  every group in roster.groups { group_meets_quotas(ledger, roster, group) }
 }
 
-// It has them even without the extra welds of the lot's own rejections, those that were carried,
-// and those that were found outside the sample or uncovered, unless it has run out. If it does
-// without a weld, then even running out lets none but those extra welds count.
-pub spec fn meets_quotas(ledger: Ledger, roster: Roster, group: Group) -> Bool {
-  meets_all(roster.rules.quotas, group, examined_in(ledger, group))
-    and (draws.chosen_in(ledger, group) == group.welds.size
-      or meets_all(roster.rules.quotas, group, sampled_in(ledger, roster, group)))
-    and if has_waived(ledger, group) {
-      meets_all(roster.rules.quotas, group, countable_in(ledger, group))
-    }
+pub spec fn group_meets_quotas(ledger: Ledger, roster: Roster, group: Group) -> Bool {
+  group_examines_enough(ledger, roster, group)
+    and group_has_own_sample(ledger, roster, group)
+    and group_makes_up_for_waived(ledger, roster, group)
+}
+
+// No group gets by on fewer examinations than its quotas ask for, whatever they were chosen for.
+spec fn group_examines_enough(ledger: Ledger, roster: Roster, group: Group) -> Bool {
+  count_meets_quotas(roster.rules.quotas, group, examined_in(ledger, group))
+}
+
+// Found, carried and extra welds come on top of the quotas, until the group runs out.
+spec fn group_has_own_sample(ledger: Ledger, roster: Roster, group: Group) -> Bool {
+  draws.chosen_in(ledger, group) == group.welds.size
+    or count_meets_quotas(roster.rules.quotas, group, lot_sample_in(ledger, roster, group))
+}
+
+// Even a group that has run out doesn't count a found or a carried weld in place of a waived one.
+spec fn group_makes_up_for_waived(ledger: Ledger, roster: Roster, group: Group) -> Bool {
+  if group_has_waived_weld(ledger, group) {
+    count_meets_quotas(roster.rules.quotas, group, chosen_eligible_in(ledger, group))
+  }
 }
 
 // Each of the lot's groups has as many passed welds as its quotas ask for.
 pub spec fn has_passed_quotas(ledger: Ledger, roster: Roster) -> Bool {
   every group in roster.groups {
-    meets_all(
+    count_meets_quotas(
       roster.rules.quotas,
       group,
       group.welds.count(weld => ledger.verdicts(weld).last() == :passed),
@@ -149,11 +176,12 @@ pub spec fn has_passed_quotas(ledger: Ledger, roster: Roster) -> Bool {
 pub spec fn has_passed_own_quotas(ledger: Ledger, roster: Roster) -> Bool {
   every group in roster.groups {
     (every weld in group.welds { ledger.verdicts(weld).last() == :passed })
-      or meets_all(roster.rules.quotas, group, countable_passes_in(ledger, group))
+      or count_meets_quotas(roster.rules.quotas, group, eligible_passes_in(ledger, group))
   }
 }
 
-pub spec fn meets_all(quotas: [Quota], group: Group, examined: Int) -> Bool {
+// This many of the group's welds are enough for each quota of its scope.
+pub spec fn count_meets_quotas(quotas: [Quota], group: Group, examined: Int) -> Bool {
   every quota in quotas {
     if quota.scope == group.scope { quota.is_met(examined, group.welds.size) }
   }
@@ -161,36 +189,40 @@ pub spec fn meets_all(quotas: [Quota], group: Group, examined: Int) -> Bool {
 
 // The ways to count a group's welds.
 
-pub spec fn left_in(ledger: Ledger, group: Group, buried: Str?) -> Int {
-  group.welds.count(weld => ledger.is_left(weld) and buried != weld)
+pub spec fn eligible_in(ledger: Ledger, group: Group, without: Str?) -> Int {
+  group.welds.count(weld => ledger.is_eligible(weld) and without != weld)
 }
 
-pub spec fn countable_in(ledger: Ledger, group: Group) -> Int {
-  group.welds.count(weld => is_countable(ledger, weld))
+pub spec fn chosen_eligible_in(ledger: Ledger, group: Group) -> Int {
+  group.welds.count(weld => is_chosen_and_eligible(ledger, weld))
 }
 
-// The weld is chosen, and isn't found, carried or unreachable.
-pub spec fn is_countable(ledger: Ledger, weld: Str) -> Bool {
+pub spec fn is_chosen_and_eligible(ledger: Ledger, weld: Str) -> Bool {
   ledger.was_drawn(weld) and ledger.carried_at(weld) is none and not ledger.is_unreachable(weld)
 }
 
-spec fn countable_passes_in(ledger: Ledger, group: Group) -> Int {
-  group.welds.count(weld => is_countable(ledger, weld) and ledger.verdicts(weld).last() == :passed)
+spec fn eligible_passes_in(ledger: Ledger, group: Group) -> Int {
+  group.welds.count(
+    weld => is_chosen_and_eligible(ledger, weld) and ledger.verdicts(weld).last() == :passed
+  )
 }
 
-pub spec fn sampled_in(ledger: Ledger, roster: Roster, group: Group) -> Int {
-  group.welds.count(weld => is_sample(ledger, roster, weld))
+pub spec fn lot_sample_in(ledger: Ledger, roster: Roster, group: Group) -> Int {
+  group.welds.count(weld => is_in_lot_sample(ledger, roster, weld))
 }
 
-spec fn is_sample(ledger: Ledger, roster: Roster, weld: Str) -> Bool {
-  ledger.was_drawn(weld) and not ledger.is_unreachable(weld) and not is_extra(ledger, roster, weld)
+spec fn is_in_lot_sample(ledger: Ledger, roster: Roster, weld: Str) -> Bool {
+  ledger.was_drawn(weld)
+    and not ledger.is_unreachable(weld)
+    and not is_carried_or_extra(ledger, roster, weld)
 }
 
-spec fn is_extra(ledger: Ledger, roster: Roster, weld: Str) -> Bool {
+spec fn is_carried_or_extra(ledger: Ledger, roster: Roster, weld: Str) -> Bool {
   ledger.carried_at(weld) is not none
     or (ledger.drawn_after(weld) is some(rejected) and roster.welds.has(rejected))
 }
 
+// These have been examined, or will be.
 spec fn examined_in(ledger: Ledger, group: Group) -> Int {
   group.welds.count(weld => ledger.is_chosen(weld) and not ledger.is_waived(weld))
 }

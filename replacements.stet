@@ -62,51 +62,53 @@ pub spec fn is_next(ledger: Ledger, rosters: Map<Text, Roster>, reason: Reason, 
 }
 
 // Returns the oldest lot that has the weld, and can't meet its quotas without it.
-pub fn first_in_need(ledger: Ledger, rosters: Map<Text, Roster>, weld: Str) -> Text? {
-  claim (result is none) == can_spare(ledger, rosters, weld)
+pub fn first_lot_to_need(ledger: Ledger, rosters: Map<Text, Roster>, weld: Str) -> Text? {
+  claim (result is none) == every_lot_can_spare(ledger, rosters, weld)
   claim if result is some(lot) {
-    rosters.get(lot) is some(roster) and not can_do_without(ledger, roster, weld)
+    rosters.get(lot) is some(roster) and not lot_can_spare(ledger, roster, weld)
   }
 
   for lot, roster in rosters {
-    if roster.welds.has(weld) and is_needed(ledger, roster, weld) { return lot }
+    if roster.welds.has(weld) and lot_needs(ledger, roster, weld) { return lot }
   }
 
   none
 }
 
-fn is_needed(ledger: Ledger, roster: Roster, weld: Str) -> Bool {
-  claim result == not can_do_without(ledger, roster, weld)
+fn lot_needs(ledger: Ledger, roster: Roster, weld: Str) -> Bool {
+  claim result == not lot_can_spare(ledger, roster, weld)
 
   roster.groups.any(
-    group => group.welds.has(weld) and not quotas.leaves_enough(ledger, roster, group, weld)
+    group => group.welds.has(weld) and quotas.is_group_short(ledger, roster, group, weld)
   )
 }
 
-// Each of the lot's groups that has the weld would have enough left without it.
-pub spec fn can_do_without(ledger: Ledger, roster: Roster, weld: Str) -> Bool {
+// Each of the lot's groups that has the weld would have enough eligible welds without it.
+pub spec fn lot_can_spare(ledger: Ledger, roster: Roster, weld: Str) -> Bool {
   opaque
 
   every group in roster.groups {
-    if group.welds.has(weld) { quotas.has_enough(ledger, roster, group, weld) }
+    if group.welds.has(weld) {
+      quotas.group_has_enough_eligible(ledger, roster, group, weld)
+    }
   }
 }
 
-pub spec fn can_spare(ledger: Ledger, rosters: Map<Text, Roster>, weld: Str) -> Bool {
+pub spec fn every_lot_can_spare(ledger: Ledger, rosters: Map<Text, Roster>, weld: Str) -> Bool {
   every _, roster in rosters {
-    if roster.welds.has(weld) { can_do_without(ledger, roster, weld) }
+    if roster.welds.has(weld) { lot_can_spare(ledger, roster, weld) }
   }
 }
 
 // Returns the oldest lot in which a step has asked for all of a group that has the weld.
-pub fn first_to_demand(ledger: Ledger, rosters: Map<Text, Roster>, weld: Str) -> Text? {
-  claim (result is not none) == any _, roster in rosters { steps.demands(ledger, roster, weld) }
+pub fn first_lot_to_demand(ledger: Ledger, rosters: Map<Text, Roster>, weld: Str) -> Text? {
+  claim (result is not none) == any _, roster in rosters { steps.lot_demands(ledger, roster, weld) }
   claim if result is some(lot) {
-    rosters.get(lot) is some(roster) and steps.demands(ledger, roster, weld)
+    rosters.get(lot) is some(roster) and steps.lot_demands(ledger, roster, weld)
   }
 
   for lot, roster in rosters {
-    if steps.is_demanded(ledger, roster, weld) { return lot }
+    if steps.is_demanded_by_lot(ledger, roster, weld) { return lot }
   }
 
   none
@@ -116,8 +118,8 @@ pub fn first_to_demand(ledger: Ledger, rosters: Map<Text, Roster>, weld: Str) ->
 pub fn make_up_quotas(edit ledger: Ledger, rosters: Map<Text, Roster>, weld: Str) {
   claim only_chooses(old ledger, ledger) and draws.draws_samples(old ledger, ledger)
   claim every _, roster in rosters {
-    if roster.welds.has(weld) and quotas.is_within_reach(old ledger, roster) {
-      quotas.is_sampled(ledger, roster)
+    if roster.welds.has(weld) and quotas.lot_can_meet_quotas(old ledger, roster) {
+      quotas.lot_meets_quotas(ledger, roster)
     }
   }
 
@@ -129,8 +131,10 @@ pub fn make_up_quotas(edit ledger: Ledger, rosters: Map<Text, Roster>, weld: Str
   for _, roster in rosters {
     invariant only_chooses(old ledger, ledger) and draws.draws_samples(old ledger, ledger)
     invariant every name, done in rosters {
-      if not _rest.has(name) and done.welds.has(weld) and quotas.is_within_reach(old ledger, done) {
-        quotas.is_sampled(ledger, done)
+      if not _rest.has(name)
+          and done.welds.has(weld)
+          and quotas.lot_can_meet_quotas(old ledger, done) {
+        quotas.lot_meets_quotas(ledger, done)
       }
     }
 
@@ -142,10 +146,10 @@ pub fn make_up_quotas(edit ledger: Ledger, rosters: Map<Text, Roster>, weld: Str
     if not roster.welds.has(weld) { continue }
 
     spec before = ledger
-    proof quotas.enough_stays(old ledger, ledger, roster)
-    quotas.meet_quotas(edit ledger, roster)
+    proof quotas.lot_can_still_meet_quotas(old ledger, ledger, roster)
+    quotas.sample_lot(edit ledger, roster)
     proof draws.choices_join(old ledger, before, ledger)
-    proof quotas.all_stay_sampled(before, ledger)
+    proof quotas.all_lots_keep_quotas(before, ledger)
     proof draws.all_stay_in_turn(before, ledger)
   }
 }

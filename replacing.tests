@@ -25,14 +25,14 @@ fn Plan.reasons(self, known: Size = 0) -> List<Text> {
 
 fn Plan.owed(self) -> List<Text> { @outstanding().map(owed => "{owed.weld} {owed.attempt}") }
 
-fn plan_with_w4_buried() -> Plan {
+fn plan_with_w4_replaced() -> Plan {
   var plan = plan_of(days()[..1])
   plan.replace("W4")
   plan
 }
 
 test "a stand-in is examined in place of an unreachable weld" {
-  var plan = Plan.resume(plan_with_w4_buried().save())
+  var plan = Plan.resume(plan_with_w4_replaced().save())
   expect plan.reasons() == ["W4: D1, Ann, quota; unreachable", "W2: D1, Ann, quota, for W4"]
   expect plan.owed() == ["W2 0"] and plan.accepted_lots().is_empty()
 
@@ -42,7 +42,7 @@ test "a stand-in is examined in place of an unreachable weld" {
 }
 
 test "a stand-in may be replaced in its turn, until the group runs out" {
-  var plan = plan_with_w4_buried()
+  var plan = plan_with_w4_replaced()
   for weld in ["W2", "W3"] { plan.replace(weld) }
   expect plan.reasons(1) == [
     "W2: D1, Ann, quota, for W4; unreachable",
@@ -57,7 +57,7 @@ test "a stand-in may be replaced in its turn, until the group runs out" {
 }
 
 test "only a chosen weld with no verdict is replaced, and then it takes no result" {
-  var plan = plan_with_w4_buried()
+  var plan = plan_with_w4_replaced()
   plan.record("W2", 0, :passed)
 
   saved = plan.save()
@@ -102,7 +102,7 @@ test "a carried weld's stand-in is carried too" {
 }
 
 test "a finding for an unreachable weld is followed up as usual, and it keeps its mark" {
-  var plan = plan_with_w4_buried()
+  var plan = plan_with_w4_replaced()
   plan.record("W2", 0, :passed)
   plan.record_finding("W4", 0)
   expect plan.reasons() == [
@@ -172,10 +172,10 @@ test "of two lots that can't do without a weld, the refusal names the older" {
 }
 
 test "a lot whose quota needs an unreachable weld is refused, until that weld has a finding" {
-  var plan = plan_with_w4_buried()
+  var plan = plan_with_w4_replaced()
   expect plan.add_lot(anns("X", 4, 4)) fails :out_of_reach
   plan.add_lot(days()[0])
-  expect plan.save() == plan_with_w4_buried().save()
+  expect plan.save() == plan_with_w4_replaced().save()
 
   plan.record_finding("W4", 0)
   plan.add_lot(anns("X", 4, 4))
@@ -213,7 +213,7 @@ test "a new lot can't do without an unreachable weld by counting a found one" {
   expect plan.add_lot(anns("X", 8, 9)) fails :out_of_reach
   expect plan.save() == saved
 
-  // Y just runs out, and Z has one of W8's extra welds left.
+  // Y just runs out, and Z can count on one of W8's extra welds.
   plan.add_lot(anns("Y", 8, 8))
   plan.add_lot(lot_by("Ann", "Z", ["W8", "W9", "W12"]))
   expect plan.choices() == Plan.resume(saved).choices()
@@ -231,7 +231,7 @@ test "a carried weld doesn't let a lot's only sample be replaced" {
   expect plan.reasons(4) == ["W10: D4, Ann, step 1 after W5, from D2, for W13"]
 }
 
-test "an unreachable weld isn't left, even once it has a finding" {
+test "an unreachable weld isn't eligible, even once it has a finding" {
   var plan = plan_of([anns("L", 1, 8), anns("T", 5, 6)])
   plan.replace("W6")
   plan.record_finding("W6", 0)
@@ -377,7 +377,7 @@ test "a weld can be replaced in a plan that was saved before there were stand-in
 const replaced_plan: [u8] = embed "golden/replaced.plan"
 
 test "a saved unreachable weld and its stand-in go on as they would have" {
-  expect Plan.resume(replaced_plan).save() == plan_with_w4_buried().save()
+  expect Plan.resume(replaced_plan).save() == plan_with_w4_replaced().save()
 }
 
 // The last build that counted a found weld as left saved this. It took D1 and T, the finding W5 0,
@@ -391,7 +391,7 @@ test "a saved plan that counted a found weld takes its calls again, and goes on"
   plan.add_lot(anns("X", 4, 5))
   expect plan.save() == Plan.resume(unsampled_plan).save()
 
-  // Ann has too few left in T, but this weld isn't hers.
+  // Ann has too few eligible welds in T, but this weld isn't hers.
   plan.replace("W22")
   expect plan.owed() == ["W5 1", "W2 0", "W23 0"]
 }

@@ -125,7 +125,11 @@ pub spec fn is_widened_past_quotas(ledger: Ledger, roster: Roster, rejected: Str
       if group.scope == step.scope and group.welds.has(rejected) {
         draws.chosen_in(ledger, group) == group.welds.size
           or (step.extent is :more(count)
-            and quotas.meets_all(roster.rules.quotas, group, drawn_in(ledger, group) - count))
+            and quotas.count_meets_quotas(
+              roster.rules.quotas,
+              group,
+              drawn_in(ledger, group) - count,
+            ))
       }
     }
 }
@@ -136,17 +140,17 @@ spec fn drawn_in(ledger: Ledger, group: Group) -> Int {
 
 // It goes by the rejections and not by what they drew, since a step may have found its whole group
 // chosen already.
-pub fn is_demanded(ledger: Ledger, roster: Roster, weld: Str) -> Bool {
-  claim result == demands(ledger, roster, weld)
+pub fn is_demanded_by_lot(ledger: Ledger, roster: Roster, weld: Str) -> Bool {
+  claim result == lot_demands(ledger, roster, weld)
 
   roster.welds.has(weld) and roster.groups.any(group => {
     group.welds.has(weld)
-      and group.welds.any(each => calls_for_all(ledger, roster, each, group.scope))
+      and group.welds.any(each => step_asks_for_all(ledger, roster, each, group.scope))
   })
 }
 
 // Says whether the weld stands rejected, and the lot's step for it asks for all of this scope.
-fn calls_for_all(ledger: Ledger, roster: Roster, weld: Str, scope: Scope) -> Bool {
+fn step_asks_for_all(ledger: Ledger, roster: Roster, weld: Str, scope: Scope) -> Bool {
   if not ledger.was_rejected(weld) { return false }
 
   step = roster.rules.steps[step_after(ledger, roster, weld)]
@@ -154,16 +158,16 @@ fn calls_for_all(ledger: Ledger, roster: Roster, weld: Str, scope: Scope) -> Boo
 }
 
 // A step of the lot has asked for all of a group that has the weld.
-pub spec fn demands(ledger: Ledger, roster: Roster, weld: Str) -> Bool {
+pub spec fn lot_demands(ledger: Ledger, roster: Roster, weld: Str) -> Bool {
   opaque
 
   roster.welds.has(weld) and any group in roster.groups {
-    group.welds.has(weld) and asks_for_all(ledger, roster, group)
+    group.welds.has(weld) and is_group_demanded(ledger, roster, group)
   }
 }
 
 // One of the group's welds stands rejected, and the lot's step for it asks for the whole group.
-pub spec fn asks_for_all(ledger: Ledger, roster: Roster, group: Group) -> Bool {
+pub spec fn is_group_demanded(ledger: Ledger, roster: Roster, group: Group) -> Bool {
   steps = roster.rules.steps
   any rejected in group.welds {
     ledger.was_rejected(rejected)

@@ -29,7 +29,7 @@ pub type Plan { seed: u64, rosters: Map<Text, Roster>, ledger: Ledger, open_debt
 
   // No call leaves a lot short of its sample.
   claim every method {
-    if (old self).is_sampled() { @is_sampled() }
+    if (old self).meets_quotas() { @meets_quotas() }
   }
 
   // No call leaves a rejection without the welds that its step asks for.
@@ -65,7 +65,10 @@ pub data Examination { weld: Text, attempt: Size }
 
 // Anyone who knows the seed can tell which welds will be drawn, so keep it from the welders.
 export fn Plan.new(seed: u64) -> Plan {
-  claim result.seed == seed and result.is_sampled() and result.is_widened() and result.is_in_turn()
+  claim result.seed == seed
+    and result.meets_quotas()
+    and result.is_widened()
+    and result.is_in_turn()
   claim result.is_settled()
 
   Plan { seed, rosters: Map(), ledger: Ledger.new() }
@@ -90,7 +93,7 @@ export fn Plan.add_lot(edit self, lot: Lot) fails BadLot {
 
   // This and the next three are Plan's `every method` claims.
   claim ledger.keeps(old @ledger, @ledger)
-  claim if (old self).is_sampled() { @is_sampled() }
+  claim if (old self).meets_quotas() { @meets_quotas() }
   claim if (old self).is_widened() { @is_widened() }
   claim if (old self).is_settled() { @is_settled() }
 
@@ -132,9 +135,9 @@ export fn Plan.add_lot(edit self, lot: Lot) fails BadLot {
   }
 
   proof quotas.whole_lot_is_enough(@ledger, roster)
-  if not quotas.can_meet_quotas(@ledger, roster) { fail :out_of_reach }
+  if quotas.is_lot_out_of_reach(@ledger, roster) { fail :out_of_reach }
 
-  quotas.meet_quotas(edit @ledger, roster)
+  quotas.sample_lot(edit @ledger, roster)
   spec sampled = @ledger
   for weld in roster.welds {
     invariant ledger.only_chooses(old @ledger, @ledger) and ledger.only_chooses(sampled, @ledger)
@@ -154,8 +157,8 @@ export fn Plan.add_lot(edit self, lot: Lot) fails BadLot {
   }
 
   proof steps.all_stay_widened(old @ledger, @ledger)
-  proof quotas.all_stay_sampled(old @ledger, @ledger)
-  proof quotas.all_stay_sampled(sampled, @ledger)
+  proof quotas.all_lots_keep_quotas(old @ledger, @ledger)
+  proof quotas.all_lots_keep_quotas(sampled, @ledger)
   proof draws.all_stay_in_turn(old @ledger, @ledger)
 
   // These keep the proof about steps quick: no weld is newly rejected, so the other lots owe no
@@ -184,7 +187,7 @@ export fn Plan.add_lot(edit self, lot: Lot) fails BadLot {
   // The rules hold before any debt is paid, and paying keeps them.
   spec unpaid = self
   prove ledger.only_chooses(old @ledger, @ledger)
-  prove if (old self).is_sampled() { @is_sampled() }
+  prove if (old self).meets_quotas() { @meets_quotas() }
   prove if (old self).is_widened() { @is_widened() }
   prove if (old self).is_in_turn() { @is_in_turn() }
   proof debts.lot_is_added(old @ledger, old @rosters, @ledger, @rosters, @open_debts)
@@ -227,7 +230,7 @@ export fn Plan.record(edit self, weld: Str, attempt: u32, verdict: Verdict) fail
 
   // This and the next three are Plan's `every method` claims.
   claim ledger.keeps(old @ledger, @ledger)
-  claim if (old self).is_sampled() { @is_sampled() }
+  claim if (old self).meets_quotas() { @meets_quotas() }
   claim if (old self).is_widened() { @is_widened() }
   claim if (old self).is_settled() { @is_settled() }
 
@@ -238,7 +241,7 @@ export fn Plan.record(edit self, weld: Str, attempt: u32, verdict: Verdict) fail
   proof debts.verdict_is_recorded(old @ledger, @ledger, @rosters, @open_debts, weld)
   proof draws.all_stay_in_turn(old @ledger, @ledger)
   proof steps.all_stay_widened(old @ledger, @ledger)
-  proof quotas.all_stay_sampled(old @ledger, @ledger)
+  proof quotas.all_lots_keep_quotas(old @ledger, @ledger)
   if is_new and attempt == 0 and verdict is :rejected { @widen_lots(weld) }
 }
 
@@ -278,7 +281,7 @@ export fn Plan.record_finding(edit self, weld: Str, attempt: u32) fails BadFindi
 
   // This and the next three are Plan's `every method` claims.
   claim ledger.keeps(old @ledger, @ledger)
-  claim if (old self).is_sampled() { @is_sampled() }
+  claim if (old self).meets_quotas() { @meets_quotas() }
   claim if (old self).is_widened() { @is_widened() }
   claim if (old self).is_settled() { @is_settled() }
 
@@ -291,7 +294,7 @@ export fn Plan.record_finding(edit self, weld: Str, attempt: u32) fails BadFindi
   proof debts.verdict_is_recorded(old @ledger, @ledger, @rosters, @open_debts, weld)
   proof draws.all_stay_in_turn(old @ledger, @ledger)
   proof steps.all_stay_widened(old @ledger, @ledger)
-  proof quotas.all_stay_sampled(old @ledger, @ledger)
+  proof quotas.all_lots_keep_quotas(old @ledger, @ledger)
   if is_new and attempt == 0 { @widen_lots(weld) }
 }
 
@@ -346,7 +349,7 @@ fn Plan.widen_lots(edit self, weld: Str) {
   proof draws.choices_join(old @ledger, unpaid.ledger, @ledger)
   proof steps.all_stay_widened(unpaid.ledger, @ledger)
   proof steps.all_stay_widened(old @ledger, @ledger)
-  proof quotas.all_stay_sampled(old @ledger, @ledger)
+  proof quotas.all_lots_keep_quotas(old @ledger, @ledger)
   prove every other: Text {
     @ledger.was_rejected(other) == (old @ledger).was_rejected(other)
   }
@@ -364,7 +367,7 @@ export fn Plan.look_back(edit self, weld: Str) fails BadLookBack {
 
   // This and the next three are Plan's `every method` claims.
   claim ledger.keeps(old @ledger, @ledger)
-  claim if (old self).is_sampled() { @is_sampled() }
+  claim if (old self).meets_quotas() { @meets_quotas() }
   claim if (old self).is_widened() { @is_widened() }
   claim if (old self).is_settled() { @is_settled() }
 
@@ -391,8 +394,8 @@ export fn Plan.look_back(edit self, weld: Str) fails BadLookBack {
 // Marks a chosen weld that has no verdict as unreachable, so that its examination is no longer
 // owed. Its stand-in is the first unchosen weld of the lot and group that its reason names. Any
 // other quota, step or debt that it counted toward draws what it then lacks. It's refused if a
-// group that has the weld would have too few left for its quotas, or a step has asked for all of
-// that group. Replacing the same weld again changes nothing.
+// group that has the weld would have too few eligible welds for its quotas, or a step has asked for
+// all of that group. Replacing the same weld again changes nothing.
 export fn Plan.replace(edit self, weld: Str) fails BadReplacement {
   claim @seed == old @seed and identical(@rosters, old @rosters)
   claim if fails { identical(self, old self) }
@@ -415,7 +418,7 @@ export fn Plan.replace(edit self, weld: Str) fails BadReplacement {
 
   // This and the next three are Plan's `every method` claims.
   claim ledger.keeps(old @ledger, @ledger)
-  claim if (old self).is_sampled() { @is_sampled() }
+  claim if (old self).meets_quotas() { @meets_quotas() }
   claim if (old self).is_widened() { @is_widened() }
   claim if (old self).is_settled() { @is_settled() }
 
@@ -429,13 +432,15 @@ export fn Plan.replace(edit self, weld: Str) fails BadReplacement {
   // A weld with no reason was found outside the sample, and so was rejected.
   reason = history.reason else fail :has_verdict
   stand_in = replacements.next_for(@ledger, @rosters, reason) else fail :no_stand_in
-  if replacements.first_in_need(@ledger, @rosters, weld) is some(lot) { fail :needed_by(lot) }
-  if replacements.first_to_demand(@ledger, @rosters, weld) is some(lot) { fail :all_asked_by(lot) }
+  if replacements.first_lot_to_need(@ledger, @rosters, weld) is some(lot) { fail :needed_by(lot) }
+  if replacements.first_lot_to_demand(@ledger, @rosters, weld) is some(lot) {
+    fail :all_asked_by(lot)
+  }
 
   @ledger.replace(weld, stand_in)
   spec marked = self
   proof stand_in_is_in_turn(old self, self, stand_in)
-  proof replacements.enough_is_left(old @ledger, @ledger, weld)
+  proof replacements.lots_can_meet_quotas_without(old @ledger, @ledger, weld)
   replacements.make_up_quotas(edit @ledger, @rosters, weld)
 
   spec sampled = self
@@ -448,7 +453,7 @@ export fn Plan.replace(edit self, weld: Str) fails BadReplacement {
   if reason.escalation?.rejected is some(rejected) and @ledger.was_rejected(rejected) {
     @widen_lots(rejected)
     proof replacements.replacement_joins(old @ledger, sampled.ledger, @ledger, weld)
-    proof quotas.all_stay_sampled(sampled.ledger, @ledger)
+    proof quotas.all_lots_keep_quotas(sampled.ledger, @ledger)
   }
 }
 
@@ -586,7 +591,7 @@ spec fn Plan.has_taken(self, lot: Lot) -> Bool {
 }
 
 spec fn Plan.is_out_of_reach(self, lot: Lot) -> Bool {
-  Roster.new(lot, @seed) returns roster and not quotas.is_within_reach(@ledger, roster)
+  Roster.new(lot, @seed) returns roster and not quotas.lot_can_meet_quotas(@ledger, roster)
 }
 
 // The weld awaits its original examination, its group has a stand-in, and no quota or step needs
@@ -594,14 +599,14 @@ spec fn Plan.is_out_of_reach(self, lot: Lot) -> Bool {
 spec fn Plan.can_replace(self, weld: Str) -> Bool {
   @is_owed(weld, 0)
     and @has_stand_in(weld)
-    and replacements.can_spare(@ledger, @rosters, weld)
+    and replacements.every_lot_can_spare(@ledger, @rosters, weld)
     and not @is_demanded(weld)
 }
 
 spec fn Plan.is_demanded(self, weld: Str) -> Bool {
   opaque
 
-  any _, roster in @rosters { steps.demands(@ledger, roster, weld) }
+  any _, roster in @rosters { steps.lot_demands(@ledger, roster, weld) }
 }
 
 spec fn Plan.has_stand_in(self, weld: Str) -> Bool {
@@ -617,8 +622,9 @@ spec fn Plan.bears_out(self, problem: BadReplacement, weld: Str) -> Bool {
     :has_verdict => @verdicts(weld).size > 0
     :no_stand_in => not @has_stand_in(weld)
     :needed_by(lot) =>
-      @rosters.get(lot) is some(roster) and not replacements.can_do_without(@ledger, roster, weld)
-    :all_asked_by(lot) => @rosters.get(lot) is some(roster) and steps.demands(@ledger, roster, weld)
+      @rosters.get(lot) is some(roster) and not replacements.lot_can_spare(@ledger, roster, weld)
+    :all_asked_by(lot) =>
+      @rosters.get(lot) is some(roster) and steps.lot_demands(@ledger, roster, weld)
   }
 }
 
@@ -631,8 +637,10 @@ spec fn Plan.has_cleared(self, roster: Roster) -> Bool {
   }
 }
 
-spec fn Plan.is_sampled(self) -> Bool {
-  every _, roster in @rosters { roster.is_covered() and quotas.is_sampled(@ledger, roster) }
+spec fn Plan.meets_quotas(self) -> Bool {
+  every _, roster in @rosters {
+    roster.is_covered() and quotas.lot_meets_quotas(@ledger, roster)
+  }
 }
 
 spec fn Plan.is_widened(self) -> Bool {

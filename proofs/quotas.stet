@@ -6,7 +6,7 @@ part of quotas
 
 pub proof fn whole_lot_is_enough(ledger: Ledger, roster: Roster) {
   require roster.is_covered()
-  claim is_within_reach(ledger, roster) or any weld in roster.welds { ledger.is_waived(weld) }
+  claim lot_can_meet_quotas(ledger, roster) or any weld in roster.welds { ledger.is_waived(weld) }
 }
 
 proof fn sample_grows_alike(before: Ledger, after: Ledger, roster: Roster, welds: [Text]) {
@@ -17,8 +17,8 @@ proof fn sample_grows_alike(before: Ledger, after: Ledger, roster: Roster, welds
     }
   }
 
-  claim welds.count(weld => is_sample(after, roster, weld))
-      - welds.count(weld => is_in_sample(before, roster, weld))
+  claim welds.count(weld => is_in_lot_sample(after, roster, weld))
+      - welds.count(weld => counts_toward_quotas(before, roster, weld))
     == welds.count(weld => after.is_chosen(weld)) - welds.count(weld => before.is_chosen(weld))
 
   if welds.size > 0 {
@@ -26,45 +26,48 @@ proof fn sample_grows_alike(before: Ledger, after: Ledger, roster: Roster, welds
   }
 }
 
-proof fn same_are_left(before: Ledger, after: Ledger, group: Group) {
+proof fn same_are_eligible(before: Ledger, after: Ledger, group: Group) {
   require only_chooses(before, after), draws.draws_samples(before, after)
-  claim left_in(after, group, none) == left_in(before, group, none)
-  claim has_waived(after, group) == has_waived(before, group)
+  claim eligible_in(after, group, none) == eligible_in(before, group, none)
+  claim group_has_waived_weld(after, group) == group_has_waived_weld(before, group)
 
-  prove every weld: Text { after.is_left(weld) == before.is_left(weld) }
+  prove every weld: Text { after.is_eligible(weld) == before.is_eligible(weld) }
 }
 
-pub proof fn enough_stays(before: Ledger, after: Ledger, roster: Roster) {
+pub proof fn lot_can_still_meet_quotas(before: Ledger, after: Ledger, roster: Roster) {
   require only_chooses(before, after), draws.draws_samples(before, after)
-  claim if is_within_reach(before, roster) { is_within_reach(after, roster) }
+  claim if lot_can_meet_quotas(before, roster) { lot_can_meet_quotas(after, roster) }
 
   prove every group in roster.groups {
-    can_be_sampled(after, roster, group) == can_be_sampled(before, roster, group)
+    group_can_meet_quotas(after, roster, group) == group_can_meet_quotas(before, roster, group)
   } by {
-    same_are_left(before, after, group)
+    same_are_eligible(before, after, group)
   }
 }
 
 proof fn drawing_meets_quotas(ledger: Ledger, roster: Roster, group: Group) {
   require draws.chosen_in(ledger, group) == group.welds.size
-    or meets_all(roster.rules.quotas, group, sampled_in(ledger, roster, group))
-  claim if can_be_sampled(ledger, roster, group) { meets_quotas(ledger, roster, group) }
+    or count_meets_quotas(roster.rules.quotas, group, lot_sample_in(ledger, roster, group))
+  claim if group_can_meet_quotas(ledger, roster, group) {
+    group_meets_quotas(ledger, roster, group)
+  }
 
-  prove meets_all(roster.rules.quotas, group, group.welds.size)
-  prove sampled_in(ledger, roster, group) <= countable_in(ledger, group)
-  prove countable_in(ledger, group) <= examined_in(ledger, group)
-  prove has_waived(ledger, group) or examined_in(ledger, group) == draws.chosen_in(ledger, group)
+  prove count_meets_quotas(roster.rules.quotas, group, group.welds.size)
+  prove lot_sample_in(ledger, roster, group) <= chosen_eligible_in(ledger, group)
+  prove chosen_eligible_in(ledger, group) <= examined_in(ledger, group)
+  prove group_has_waived_weld(ledger, group)
+    or examined_in(ledger, group) == draws.chosen_in(ledger, group)
   prove if draws.chosen_in(ledger, group) == group.welds.size {
-    countable_in(ledger, group) == left_in(ledger, group, none)
+    chosen_eligible_in(ledger, group) == eligible_in(ledger, group, none)
   }
 }
 
 // What stays true as the ledger grows.
 
-proof fn sample_stays(before: Ledger, after: Ledger, roster: Roster, group: Group) {
-  require keeps(before, after), meets_quotas(before, roster, group)
+proof fn group_keeps_quotas(before: Ledger, after: Ledger, roster: Roster, group: Group) {
+  require keeps(before, after), group_meets_quotas(before, roster, group)
   require every weld in group.welds { after.is_unreachable(weld) == before.is_unreachable(weld) }
-  claim meets_quotas(after, roster, group)
+  claim group_meets_quotas(after, roster, group)
 
   prove draws.chosen_in(before, group) <= draws.chosen_in(after, group)
   prove examined_in(before, group) <= examined_in(after, group)
@@ -75,38 +78,38 @@ proof fn sample_stays(before: Ledger, after: Ledger, roster: Roster, group: Grou
 proof fn sample_grows(before: Ledger, after: Ledger, roster: Roster, welds: [Text]) {
   require keeps(before, after)
   require every weld in welds { after.is_unreachable(weld) == before.is_unreachable(weld) }
-  claim welds.count(weld => is_sample(before, roster, weld))
-    <= welds.count(weld => is_sample(after, roster, weld))
+  claim welds.count(weld => is_in_lot_sample(before, roster, weld))
+    <= welds.count(weld => is_in_lot_sample(after, roster, weld))
 
   if welds.size > 0 { sample_grows(before, after, roster, welds[..welds.size - 1]) }
 }
 
-pub proof fn stays_sampled(before: Ledger, after: Ledger, roster: Roster) {
-  require keeps(before, after), is_sampled(before, roster)
+pub proof fn lot_keeps_quotas(before: Ledger, after: Ledger, roster: Roster) {
+  require keeps(before, after), lot_meets_quotas(before, roster)
   require every group in roster.groups {
     every weld in group.welds { after.is_unreachable(weld) == before.is_unreachable(weld) }
   }
 
-  claim is_sampled(after, roster)
+  claim lot_meets_quotas(after, roster)
 
-  prove every group in roster.groups { meets_quotas(after, roster, group) } by {
-    sample_stays(before, after, roster, group)
+  prove every group in roster.groups { group_meets_quotas(after, roster, group) } by {
+    group_keeps_quotas(before, after, roster, group)
   }
 }
 
-pub proof fn all_stay_sampled(before: Ledger, after: Ledger) {
+pub proof fn all_lots_keep_quotas(before: Ledger, after: Ledger) {
   require replaces_nothing(before, after)
   claim every roster: Roster {
-    if is_sampled(before, roster) { is_sampled(after, roster) }
+    if lot_meets_quotas(before, roster) { lot_meets_quotas(after, roster) }
   } by {
-    if is_sampled(before, roster) { stays_sampled(before, after, roster) }
+    if lot_meets_quotas(before, roster) { lot_keeps_quotas(before, after, roster) }
   }
 }
 
 // What's true of a lot that's accepted.
 
 pub proof fn something_is_chosen(ledger: Ledger, roster: Roster) {
-  require is_sampled(ledger, roster), roster.is_covered()
+  require lot_meets_quotas(ledger, roster), roster.is_covered()
   claim any weld in roster.welds { ledger.is_chosen(weld) and not ledger.is_waived(weld) }
 
   quota = roster.rules.quotas[0]
@@ -115,7 +118,7 @@ pub proof fn something_is_chosen(ledger: Ledger, roster: Roster) {
 }
 
 pub proof fn sample_has_passed(ledger: Ledger, roster: Roster) {
-  require is_sampled(ledger, roster), roster.is_covered()
+  require lot_meets_quotas(ledger, roster), roster.is_covered()
   require every weld in roster.welds {
     if ledger.is_chosen(weld) and not ledger.is_waived(weld) {
       ledger.verdicts(weld).last() == :passed
@@ -125,11 +128,11 @@ pub proof fn sample_has_passed(ledger: Ledger, roster: Roster) {
   claim has_passed_quotas(ledger, roster) and has_passed_own_quotas(ledger, roster)
 
   prove every group in roster.groups {
-    sampled_in(ledger, roster, group) <= countable_in(ledger, group)
+    lot_sample_in(ledger, roster, group) <= chosen_eligible_in(ledger, group)
   }
 
   prove every group in roster.groups {
-    countable_in(ledger, group) <= countable_passes_in(ledger, group)
+    chosen_eligible_in(ledger, group) <= eligible_passes_in(ledger, group)
   }
 
   prove every group in roster.groups {

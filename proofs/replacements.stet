@@ -8,59 +8,66 @@ pub proof fn replacement_joins(first: Ledger, before: Ledger, after: Ledger, wel
 }
 
 // The groups that have the weld were checked, and the others have lost nothing.
-proof fn group_has_enough_left(
+proof fn group_can_meet_quotas_without(
   before: Ledger,
   after: Ledger,
   roster: Roster,
   group: Group,
   weld: Str,
 ) {
-  require replaces(before, after, weld), quotas.meets_quotas(before, roster, group)
-  require if group.welds.has(weld) { quotas.has_enough(before, roster, group, weld) }
+  require replaces(before, after, weld), quotas.group_meets_quotas(before, roster, group)
+  require if group.welds.has(weld) {
+    quotas.group_has_enough_eligible(before, roster, group, weld)
+  }
+
   require before.carried_at(weld) is not none
-    or every each: Text { before.is_chosen(each) or after.is_left(each) }
-  claim quotas.can_be_sampled(after, roster, group)
+    or every each: Text { before.is_chosen(each) or after.is_eligible(each) }
+  claim quotas.group_can_meet_quotas(after, roster, group)
 
   prove every each: Text {
-    if each != weld and quotas.is_countable(before, each) { after.is_left(each) }
+    if each != weld and quotas.is_chosen_and_eligible(before, each) { after.is_eligible(each) }
   }
 
   if not group.welds.has(weld) {
-    prove quotas.countable_in(before, group) <= quotas.left_in(after, group, none)
+    prove quotas.chosen_eligible_in(before, group) <= quotas.eligible_in(after, group, none)
   } else if before.carried_at(weld) is none or draws.chosen_in(before, group) == group.welds.size {
-    prove quotas.left_in(before, group, weld) <= quotas.left_in(after, group, none)
+    prove quotas.eligible_in(before, group, weld) <= quotas.eligible_in(after, group, none)
   } else {
-    // The stand-in is carried too, so it's no longer left. But the sample is whole without either.
-    prove quotas.sampled_in(before, roster, group) <= quotas.left_in(after, group, none)
+    // The stand-in is carried too, so it isn't eligible. But the sample is whole without either.
+    prove quotas.lot_sample_in(before, roster, group) <= quotas.eligible_in(after, group, none)
   }
 }
 
-pub proof fn enough_is_left(before: Ledger, after: Ledger, weld: Str) {
+pub proof fn lots_can_meet_quotas_without(before: Ledger, after: Ledger, weld: Str) {
   require replaces(before, after, weld)
   require before.carried_at(weld) is not none
-    or every each: Text { before.is_chosen(each) or after.is_left(each) }
+    or every each: Text { before.is_chosen(each) or after.is_eligible(each) }
   claim every roster: Roster {
-    if quotas.is_sampled(before, roster) and can_do_without(before, roster, weld) {
-      quotas.is_within_reach(after, roster)
+    if quotas.lot_meets_quotas(before, roster) and lot_can_spare(before, roster, weld) {
+      quotas.lot_can_meet_quotas(after, roster)
     }
   } by {
-    if quotas.is_sampled(before, roster) and can_do_without(before, roster, weld) {
-      prove every group in roster.groups { quotas.can_be_sampled(after, roster, group) } by {
-        group_has_enough_left(before, after, roster, group, weld)
+    if quotas.lot_meets_quotas(before, roster) and lot_can_spare(before, roster, weld) {
+      prove every group in roster.groups { quotas.group_can_meet_quotas(after, roster, group) } by {
+        group_can_meet_quotas_without(before, after, roster, group, weld)
       }
     }
   }
 }
 
-pub proof fn others_stay_sampled(before: Ledger, after: Ledger, weld: Str) {
+pub proof fn other_lots_keep_quotas(before: Ledger, after: Ledger, weld: Str) {
   require replaces(before, after, weld)
   claim every roster: Roster {
-    if roster.is_covered() and not roster.welds.has(weld) and quotas.is_sampled(before, roster) {
-      quotas.is_sampled(after, roster)
+    if roster.is_covered()
+        and not roster.welds.has(weld)
+        and quotas.lot_meets_quotas(before, roster) {
+      quotas.lot_meets_quotas(after, roster)
     }
   } by {
-    if roster.is_covered() and not roster.welds.has(weld) and quotas.is_sampled(before, roster) {
-      quotas.stays_sampled(before, after, roster)
+    if roster.is_covered()
+        and not roster.welds.has(weld)
+        and quotas.lot_meets_quotas(before, roster) {
+      quotas.lot_keeps_quotas(before, after, roster)
     }
   }
 }

@@ -20,13 +20,13 @@ proof fn counts_grow_alike(before: Ledger, after: Ledger, welds: [Text], rejecte
 }
 
 pub proof fn extras_add_to_quotas(ledger: Ledger, roster: Roster, rejected: Str) {
-  require quotas.is_sampled(ledger, roster), is_widened(ledger, roster, rejected)
+  require quotas.lot_meets_quotas(ledger, roster), is_widened(ledger, roster, rejected)
   require roster.welds.has(rejected)
   claim is_widened_past_quotas(ledger, roster, rejected)
 
   // No weld is both in a lot's sample and drawn after one of its rejections.
   prove every group in roster.groups {
-    quotas.sampled_in(ledger, roster, group)
+    quotas.lot_sample_in(ledger, roster, group)
         + group.welds.count(weld => ledger.counts_toward(weld, rejected))
       <= drawn_in(ledger, group)
   }
@@ -34,12 +34,12 @@ pub proof fn extras_add_to_quotas(ledger: Ledger, roster: Roster, rejected: Str)
 
 pub proof fn all_are_chosen(ledger: Ledger, roster: Roster, at: Size, weld: Str) {
   require roster.is_covered(), at < roster.groups.size, roster.groups[at].welds.has(weld)
-  require asks_for_all(ledger, roster, roster.groups[at])
+  require is_group_demanded(ledger, roster, roster.groups[at])
   require every rejected in roster.welds {
     if ledger.was_rejected(rejected) { is_widened(ledger, roster, rejected) }
   }
 
-  claim ledger.is_chosen(weld) and demands(ledger, roster, weld)
+  claim ledger.is_chosen(weld) and lot_demands(ledger, roster, weld)
 }
 
 // What stays true as the ledger grows.
@@ -99,7 +99,7 @@ pub proof fn all_stay_widened(before: Ledger, after: Ledger) {
 pub proof fn demands_stay(before: Ledger, after: Ledger) {
   require keeps(before, after)
   claim every roster: Roster, weld: Text {
-    if demands(before, roster, weld) { demands(after, roster, weld) }
+    if lot_demands(before, roster, weld) { lot_demands(after, roster, weld) }
   }
 
   prove every roster: Roster, rejected: Text, most: Int {

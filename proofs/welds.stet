@@ -37,11 +37,11 @@ proof fn roster_copy_is_identical(got: Roster, roster: Roster) {
 proof fn paying_keeps_rules(before: Plan, after: Plan) {
   require identical(after.rosters, before.rosters)
   require debts.only_draws(before.ledger, after.ledger, after.rosters)
-  claim if before.is_sampled() { after.is_sampled() }
+  claim if before.meets_quotas() { after.meets_quotas() }
   claim if before.is_widened() { after.is_widened() }
   claim if before.is_in_turn() { after.is_in_turn() }
 
-  quotas.all_stay_sampled(before.ledger, after.ledger)
+  quotas.all_lots_keep_quotas(before.ledger, after.ledger)
   steps.all_stay_widened(before.ledger, after.ledger)
   draws.all_stay_in_turn(before.ledger, after.ledger)
 }
@@ -66,8 +66,8 @@ proof fn quotas_are_made_up(first: Plan, marked: Plan, after: Plan, weld: Str) {
   require ledger.replaces(first.ledger, marked.ledger, weld)
   require ledger.only_chooses(marked.ledger, after.ledger)
   require every _, roster in after.rosters {
-    if roster.welds.has(weld) and quotas.is_sampled(first.ledger, roster) {
-      quotas.is_sampled(after.ledger, roster)
+    if roster.welds.has(weld) and quotas.lot_meets_quotas(first.ledger, roster) {
+      quotas.lot_meets_quotas(after.ledger, roster)
     }
   }
 
@@ -76,11 +76,11 @@ proof fn quotas_are_made_up(first: Plan, marked: Plan, after: Plan, weld: Str) {
       or any _, roster in after.rosters { draws.is_in_turn(after.ledger, roster, each) }
   }
 
-  claim if first.is_sampled() { after.is_sampled() }
+  claim if first.meets_quotas() { after.meets_quotas() }
   claim if marked.is_in_turn() { after.is_in_turn() }
 
-  replacements.others_stay_sampled(first.ledger, marked.ledger, weld)
-  quotas.all_stay_sampled(marked.ledger, after.ledger)
+  replacements.other_lots_keep_quotas(first.ledger, marked.ledger, weld)
+  quotas.all_lots_keep_quotas(marked.ledger, after.ledger)
   draws.all_stay_in_turn(marked.ledger, after.ledger)
 }
 

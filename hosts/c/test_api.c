@@ -146,8 +146,8 @@ static void test_the_choices_show_an_unreachable_weld_and_its_stand_in(void) {
 
   welds_ChoiceList choices = welds_Plan_choices(&plan);
   EXPECT(choices.size == 2);
-  welds_Choice buried = choices.data[0], stand_in = choices.data[1];
-  EXPECT(buried.is_unreachable && !buried.in_place_of.is_some && buried.verdicts.size == 0);
+  welds_Choice replaced = choices.data[0], stand_in = choices.data[1];
+  EXPECT(replaced.is_unreachable && !replaced.in_place_of.is_some && replaced.verdicts.size == 0);
   EXPECT(!stand_in.is_unreachable && stand_in.in_place_of.is_some && is(stand_in.in_place_of.value, "W6"));
   welds_drop_ChoiceList(&choices);
   welds_drop_Plan(&plan);

@@ -58,7 +58,7 @@ for verdict in passed rejected; do refuses "W4: that weld is unreachable" result
 refuses "UTF-8" replace plan "$(printf 'W\351')"
 refuses "lot X: too many of the lot's welds are unreachable" lots plan X
 
-# The weld is uncovered later.
+# A defect comes to light in the replaced weld.
 test "$("$records" finding plan W4 0)" = "chosen W4: lot D1, welder Ann, quota; unreachable; rejected
 chosen W2: lot D1, welder Ann, quota, in place of W4; passed
 chosen W3: lot D1, welder Ann, step 1 after W4

@@ -1,6 +1,6 @@
 // Takes a long pipeline from its first sample to acceptance, with one weld in twenty rejected.
 // An audit then finds a defect in one weld in a thousand, and the pipeline is accepted again.
-// Some of the welds that the audit calls for are buried by then, and are replaced.
+// Some of the welds that the audit calls for can't be reached by then, and are replaced.
 // The arguments are the number of welds and the size of a lot. With a third, `carry`, it runs a
 // season of tie-ins instead.
 #include <stdio.h>
