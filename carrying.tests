@@ -1,28 +1,10 @@
 // The extra welds that a lot can't supply.
 
+import ./helpers { chosen, owing, reasons }
 import ./lots { Lot, Work }
 import ./rules { Step }
 import ./samples { anns, days, lot_by, marked, more, numbered, plan_of, shared }
 import ./welds { Plan }
-
-fn Plan.chosen(self) -> List<Text> { @choices().map(choice => choice.weld) }
-
-// Says why each weld after the first `known` was chosen. Steps are counted from 1, as in the
-// report.
-fn Plan.reasons(self, known: Size) -> List<Text> {
-  @choices()[known..].map(choice => {
-    drawn = "{choice.weld}: {choice.reason.lot}, {choice.reason.group}"
-    escalation = choice.reason.escalation else return "{drawn}, quota"
-    from = escalation.carried_from.map(lot => ", from {lot}") else ""
-    "{drawn}, step {escalation.step + 1} after {escalation.rejected}{from}"
-  })
-}
-
-fn Plan.owing(self) -> List<Text> {
-  @debts().map(debt => {
-    "{debt.size}: {debt.lot}, {debt.group}, step {debt.step + 1} after {debt.rejected}"
-  })
-}
 
 fn Plan.repair_day_two(edit self) {
   @record("W4", 0, :passed)
@@ -38,8 +20,8 @@ fn plan_in_debt() -> Plan {
 
 test "a marked step that runs out leaves a debt, which holds no lot" {
   plan = Plan.resume(plan_in_debt().save())
-  expect plan.chosen() == ["W4", "W5"] and plan.outstanding().is_empty()
-  expect plan.owing() == ["2: D2, Ann, step 1 after W5"]
+  expect chosen(plan) == ["W4", "W5"] and plan.outstanding().is_empty()
+  expect owing(plan) == ["2: D2, Ann, step 1 after W5"]
   expect plan.accepted_lots() == ["D1", "D2"]
 }
 
@@ -59,14 +41,14 @@ fn plan_with_two_debtors() -> Plan {
 }
 
 test "a shared weld's rejection leaves a debt for each welder" {
-  expect plan_with_two_debtors().owing()
+  expect owing(plan_with_two_debtors())
     == ["2: T1, Ann, step 1 after W1", "2: T1, Bo, step 1 after W1"]
 }
 
 test "a weld that other lots drew for the rejection counts once toward its debt" {
   var plan = plan_of([anns("early", 4, 5), marked(anns("D2", 5, 5)), anns("late", 4, 5)])
   plan.record("W5", 0, :rejected)
-  expect plan.owing() == ["1: D2, Ann, step 1 after W5"]
+  expect owing(plan) == ["1: D2, Ann, step 1 after W5"]
 
   plan.add_lot(anns("week", 1, 5))
   expect plan.debts().is_empty()
@@ -75,7 +57,7 @@ test "a weld that other lots drew for the rejection counts once toward its debt"
 test "a lot that's added after a rejection runs up its own debt" {
   var plan = plan_in_debt()
   plan.add_lot(marked(anns("again", 5, 5)))
-  expect plan.owing() == ["2: D2, Ann, step 1 after W5", "2: again, Ann, step 1 after W5"]
+  expect owing(plan) == ["2: D2, Ann, step 1 after W5", "2: again, Ann, step 1 after W5"]
 }
 
 fn plan_paid_up() -> Plan {
@@ -87,11 +69,11 @@ fn plan_paid_up() -> Plan {
 test "each later lot draws its own sample, and then pays what it can" {
   var plan = plan_in_debt()
   plan.add_lot(marked(days()[2]))
-  expect plan.reasons(2) == ["W6: D3, Ann, quota", "W7: D3, Ann, step 1 after W5, from D2"]
-  expect plan.owing() == ["1: D2, Ann, step 1 after W5"]
+  expect reasons(plan, 2) == ["W6: D3, Ann, quota", "W7: D3, Ann, step 1 after W5, from D2"]
+  expect owing(plan) == ["1: D2, Ann, step 1 after W5"]
 
   plan.add_lot(marked(days()[3]))
-  expect plan.reasons(4) == ["W9: D4, Ann, quota", "W13: D4, Ann, step 1 after W5, from D2"]
+  expect reasons(plan, 4) == ["W9: D4, Ann, quota", "W13: D4, Ann, step 1 after W5, from D2"]
   expect plan.debts().is_empty() and plan.accepted_lots() == ["D1", "D2"]
 
   for lot in days() { plan.add_lot(marked(lot)) }
@@ -102,23 +84,23 @@ test "each later lot draws its own sample, and then pays what it can" {
 test "a lot that's added after a finding owes what other lots didn't draw for it" {
   var plan = plan_of(days()[..1])
   plan.record_finding("W1", 0)
-  expect plan.chosen() == ["W4", "W1", "W2", "W3"]
+  expect chosen(plan) == ["W4", "W1", "W2", "W3"]
 
   plan.add_lot(with_step(anns("T", 1, 1), more(:welder, 3)))
-  expect plan.choices().size == 4 and plan.owing() == ["1: T, Ann, step 1 after W1"]
+  expect plan.choices().size == 4 and owing(plan) == ["1: T, Ann, step 1 after W1"]
 
   plan.add_lot(days()[3])
-  expect plan.reasons(4) == ["W9: D4, Ann, quota", "W13: D4, Ann, step 1 after W1, from T"]
+  expect reasons(plan, 4) == ["W9: D4, Ann, quota", "W13: D4, Ann, step 1 after W1, from T"]
   expect plan.debts().is_empty()
 }
 
 test "a carried weld's rejection takes the next step, and further ones count on from there" {
   var plan = plan_paid_up()
   plan.record("W13", 0, :rejected)
-  expect plan.reasons(6) == ["W12: D4, Ann, step 2 after W13", "W10: D4, Ann, step 2 after W13"]
+  expect reasons(plan, 6) == ["W12: D4, Ann, step 2 after W13", "W10: D4, Ann, step 2 after W13"]
 
   plan.record("W7", 0, :rejected)
-  expect plan.reasons(8)
+  expect reasons(plan, 8)
     == ["W11: D4, Ann, step 2 after W7, from D3", "W8: D4, Ann, step 2 after W7, from D3"]
 
   plan.record("W12", 0, :rejected)
@@ -131,7 +113,7 @@ test "a lot with no step after the one that drew a carried weld takes its last" 
   var plan = plan_in_debt()
   plan.add_lot(lot)
   plan.record_finding("W13", 0)
-  expect plan.reasons(5) == ["W10: D4, Ann, step 1 after W13"]
+  expect reasons(plan, 5) == ["W10: D4, Ann, step 1 after W13"]
 }
 
 test "lots that are already there pay at once, and a carried weld meets no later quota" {
@@ -140,12 +122,12 @@ test "lots that are already there pay at once, and a carried weld meets no later
   expect plan.accepted_lots() == ["D1", "D2", "D3", "D4"]
 
   plan.record_finding("W5", 0)
-  expect plan.reasons(4)
+  expect reasons(plan, 4)
     == ["W7: D3, Ann, step 1 after W5, from D2", "W13: D4, Ann, step 1 after W5, from D2"]
   expect plan.debts().is_empty() and plan.accepted_lots() == ["D1"]
 
   plan.add_lot(marked(lot_by("Ann", "X", ["W13", "W17", "W18"])))
-  expect plan.reasons(6) == ["W17: X, Ann, quota"]
+  expect reasons(plan, 6) == ["W17: X, Ann, quota"]
 }
 
 test "a shared weld pays each of its welders' debts for one rejection" {
@@ -157,8 +139,8 @@ test "a shared weld pays each of its welders' debts for one rejection" {
 
   var plan = plan_with_two_debtors()
   plan.add_lot(marked(shared("T2", numbered(2, 4) + numbered(16, 18), welders)))
-  expect plan.chosen()[1..3] == ["W17", "W4"]
-  expect plan.reasons(3)
+  expect chosen(plan)[1..3] == ["W17", "W4"]
+  expect reasons(plan, 3)
     == ["W2: T2, Ann, step 1 after W1, from T1", "W3: T2, Ann, step 1 after W1, from T1"]
   expect plan.debts().is_empty()
 }
@@ -167,14 +149,14 @@ test "the oldest debt is paid first, even by a lot whose own steps don't carry" 
   var plan = plan_of([marked(anns("T1", 1, 1)), marked(anns("T2", 2, 2))])
   for weld in ["W2", "W1"] { plan.record(weld, 0, :rejected) }
   plan.add_lot(anns("T3", 3, 6))
-  expect plan.reasons(2) == [
+  expect reasons(plan, 2) == [
     "W6: T3, Ann, quota",
     "W5: T3, Ann, step 1 after W2, from T2",
     "W4: T3, Ann, step 1 after W2, from T2",
     "W3: T3, Ann, step 1 after W1, from T1",
   ]
 
-  expect plan.owing() == ["1: T1, Ann, step 1 after W1"]
+  expect owing(plan) == ["1: T1, Ann, step 1 after W1"]
 }
 
 fn with_step(take lot: Lot, step: Step) -> Lot {
@@ -186,7 +168,7 @@ test "a procedure's debt is paid by another welder's work" {
   lots = [anns("T1", 1, 1), lot_by("Bo", "T2", numbered(2, 4))]
   var plan = plan_of(lots.map(lot => with_step(lot, more(:procedure, 2))))
   plan.record("W1", 0, :rejected)
-  expect plan.reasons(1) == [
+  expect reasons(plan, 1) == [
     "W4: T2, Bo, quota",
     "W2: T2, WPS-1, step 1 after W1, from T1",
     "W3: T2, WPS-1, step 1 after W1, from T1",
@@ -206,13 +188,13 @@ test "the largest step takes all of the welder's later work, and stays a debt" {
   plan.record("W5", 0, :rejected)
   plan.add_lot(days()[3])
   expect plan.choices().size == 9
-  expect plan.owing() == ["{u32.max_value() - 6}: D2, Ann, step 1 after W5"]
+  expect owing(plan) == ["{u32.max_value() - 6}: D2, Ann, step 1 after W5"]
 }
 
 test "a look back pays from earlier lots, and holds them" {
   var plan = plan_in_debt()
   plan.look_back("W5")
-  expect plan.reasons(2)
+  expect reasons(plan, 2)
     == ["W2: D1, Ann, step 1 after W5, from D2", "W3: D1, Ann, step 1 after W5, from D2"]
   expect plan.debts().is_empty() and plan.accepted_lots() == ["D2"]
 
@@ -226,11 +208,11 @@ test "a look back takes the newest lot first, and leaves what's lacking and othe
   tie_in = with_step(anns("T", 20, 21), more(:welder, 9))
   var plan = plan_of([anns("D1", 1, 4), anns("D3", 6, 7), tie_in])
   for weld in ["W20", "W21"] { plan.record_finding(weld, 0) }
-  expect plan.owing() == ["8: T, Ann, step 1 after W20", "9: T, Ann, step 1 after W21"]
+  expect owing(plan) == ["8: T, Ann, step 1 after W20", "9: T, Ann, step 1 after W21"]
 
   plan.look_back("W21")
-  expect plan.chosen()[4..] == ["W7", "W2", "W3", "W1"]
-  expect plan.owing() == ["8: T, Ann, step 1 after W20", "5: T, Ann, step 1 after W21"]
+  expect chosen(plan)[4..] == ["W7", "W2", "W3", "W1"]
+  expect owing(plan) == ["8: T, Ann, step 1 after W20", "5: T, Ann, step 1 after W21"]
 
   saved = plan.save()
   plan.look_back(each("W20", "W21"))
@@ -241,13 +223,13 @@ test "a second look back pays a debt that arose after the first" {
   var plan = plan_of([days()[3], marked(days()[1])])
   plan.record("W5", 0, :rejected)
   plan.look_back("W5")
-  expect plan.chosen() == ["W9", "W5", "W13", "W12"] and plan.debts().is_empty()
+  expect chosen(plan) == ["W9", "W5", "W13", "W12"] and plan.debts().is_empty()
 
   plan.add_lot(with_step(anns("T", 5, 5), more(:welder, 3)))
-  expect plan.choices().size == 4 and plan.owing() == ["1: T, Ann, step 1 after W5"]
+  expect plan.choices().size == 4 and owing(plan) == ["1: T, Ann, step 1 after W5"]
 
   plan.look_back("W5")
-  expect plan.reasons(4) == ["W10: D4, Ann, step 1 after W5, from T"] and plan.debts().is_empty()
+  expect reasons(plan, 4) == ["W10: D4, Ann, step 1 after W5, from T"] and plan.debts().is_empty()
 }
 
 // The example's register, with W12, W6 and W15 passed. The last build before debts saves the same.
@@ -257,10 +239,10 @@ test "a plan that was saved before there were debts can pay a look back" {
   var plan = Plan.resume(earlier_plan)
   plan.add_lot(marked(lot_by("Cy", "KP-03", ["W17"])))
   plan.record("W17", 0, :rejected)
-  expect plan.owing() == ["2: KP-03, Cy, step 1 after W17"]
+  expect owing(plan) == ["2: KP-03, Cy, step 1 after W17"]
 
   plan.look_back("W17")
-  expect plan.reasons(4) == [
+  expect reasons(plan, 4) == [
     "W14: KP-02, Cy, step 1 after W17, from KP-03",
     "W13: KP-02, Cy, step 1 after W17, from KP-03",
   ]
@@ -273,7 +255,7 @@ const half_paid_plan: [u8] = embed "golden/carried.plan"
 
 test "a saved debt and a saved carried weld go on as they would have" {
   var plan = Plan.resume(half_paid_plan)
-  expect plan.owing() == ["1: D2, Ann, step 1 after W5"]
+  expect owing(plan) == ["1: D2, Ann, step 1 after W5"]
 
   for lot in days() { plan.add_lot(marked(lot)) }
   expect plan.save() == plan_paid_up().save()

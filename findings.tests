@@ -1,9 +1,10 @@
 // Defects that come to light after a pass, or outside the sample.
 
+import ./helpers { owed, pass_all }
 import ./ledger { Escalation, Reason }
 import ./lots { Work }
 import ./samples { lot_by, lot_of, numbered }
-import ./welds { Choice, Examination, Plan }
+import ./welds { Choice, Plan }
 
 // The lots of hosts/c/register.txt, for which seed 7 chooses W12, W6 and W15.
 fn sampled_plan() -> Plan {
@@ -23,17 +24,11 @@ fn sampled_plan() -> Plan {
   plan
 }
 
-fn Plan.pass_all(edit self) {
-  for owed in @outstanding() { @record(owed.weld, u32(owed.attempt), :passed) }
-}
-
 fn accepted_plan() -> Plan {
   var plan = sampled_plan()
-  plan.pass_all()
+  pass_all(edit plan)
   plan
 }
-
-fn Plan.owed(self) -> List<Text> { @outstanding().map(each => "{each.weld} {each.attempt}") }
 
 // A choice that awaits its examination. Steps are counted from 1, as in the report.
 fn extra(weld: Str, lot: Str, welder: Str, step: u8, rejected: Str) -> Choice {
@@ -53,14 +48,14 @@ test "a finding overrules a pass, holds its lot and widens the sample" {
     extra("W13", "KP-02", "Cy", 1, "W15"),
   ]
 
-  expect plan.owed() == ["W15 1", "W14 0", "W13 0"]
+  expect owed(plan) == ["W15 1", "W14 0", "W13 0"]
   expect plan.accepted_lots() == ["KP-01"]
 }
 
 fn repaired_plan() -> Plan {
   var plan = accepted_plan()
   plan.record_finding("W15", 0)
-  plan.pass_all()
+  pass_all(edit plan)
   plan
 }
 
@@ -80,7 +75,7 @@ test "an overruled repair holds its lot, and widens nothing" {
   plan.record_finding("W15", 1)
   expect plan.choices()[2].verdicts == [:overruled, :overruled]
   expect plan.choices().size == repaired_plan().choices().size
-  expect plan.owed() == ["W15 2"]
+  expect owed(plan) == ["W15 2"]
   expect plan.accepted_lots() == ["KP-01"]
 }
 
@@ -114,7 +109,7 @@ test "a weld that's found outside the sample holds its lot, and takes the first 
   expect plan.choices().filter(choice => choice.is_found) == [found]
   expect plan.choices()[4..]
     == [extra("W5", "KP-01", "Ann", 1, "W1"), extra("W4", "KP-01", "Ann", 1, "W1")]
-  expect plan.owed() == ["W1 1", "W5 0", "W4 0"]
+  expect owed(plan) == ["W1 1", "W5 0", "W4 0"]
   expect plan.accepted_lots() == ["KP-02"]
 }
 
@@ -134,8 +129,8 @@ test "a finding holds every lot that has the weld until its repair passes" {
   plan.add_lot(lot_by("Ann", "earlier", ["W1", "W6"]))
   plan.record_finding(weld, 0)
   plan.add_lot(lot_by("Ann", "later", [weld]))
-  for owed in plan.outstanding() {
-    if owed.weld != weld { plan.record(owed.weld, 0, :passed) }
+  for other in plan.outstanding() {
+    if other.weld != weld { plan.record(other.weld, 0, :passed) }
   }
 
   expect plan.accepted_lots() == ["KP-02"]

@@ -1,5 +1,6 @@
 // A name that the caller left blank.
 
+import ./helpers { chosen }
 import ./lots { Lot, NameKind, Work }
 import ./rules { Rules }
 import ./samples { anns, lot_by, more, percent }
@@ -34,7 +35,7 @@ test "a new lot with an empty name is refused, and the refusal says which kind" 
   }
 
   plan.add_lot(anns("D1", 1, 4))
-  expect plan.choices().map(choice => choice.weld) == ["W4"]
+  expect chosen(plan) == ["W4"]
 }
 
 test "an empty name is refused as such if it's there twice, or has no welds" {

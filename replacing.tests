@@ -1,29 +1,10 @@
 // A chosen weld that can't be reached.
 
+import ./helpers { owed, owing, pass_all, reasons }
 import ./lots { Lot, Work }
 import ./rules { Scope, Step }
 import ./samples { anns, days, lot_by, lot_of, marked, more, numbered, plan_of, shared }
 import ./welds { Plan }
-
-// Says why each weld after the first `known` was chosen. Steps are counted from 1, as in the
-// report.
-fn Plan.reasons(self, known: Size = 0) -> List<Text> {
-  @choices()[known..].map(choice => {
-    var line = "{choice.weld}: {choice.reason.lot}, {choice.reason.group}"
-    if choice.reason.escalation is some(escalation) {
-      line.add(", step {escalation.step + 1} after {escalation.rejected}")
-      if escalation.carried_from is some(lot) { line.add(", from {lot}") }
-    } else {
-      line.add(", quota")
-    }
-
-    if choice.in_place_of is some(weld) { line.add(", for {weld}") }
-    if choice.is_unreachable { line.add("; unreachable") }
-    line
-  })
-}
-
-fn Plan.owed(self) -> List<Text> { @outstanding().map(owed => "{owed.weld} {owed.attempt}") }
 
 fn plan_with_w4_replaced() -> Plan {
   var plan = plan_of(days()[..1])
@@ -33,18 +14,18 @@ fn plan_with_w4_replaced() -> Plan {
 
 test "a stand-in is examined in place of an unreachable weld" {
   var plan = Plan.resume(plan_with_w4_replaced().save())
-  expect plan.reasons() == ["W4: D1, Ann, quota; unreachable", "W2: D1, Ann, quota, for W4"]
-  expect plan.owed() == ["W2 0"] and plan.accepted_lots().is_empty()
+  expect reasons(plan) == ["W4: D1, Ann, quota; unreachable", "W2: D1, Ann, quota, for W4"]
+  expect owed(plan) == ["W2 0"] and plan.accepted_lots().is_empty()
 
   plan.record("W2", 0, :passed)
-  expect plan.owed().is_empty() and plan.accepted_lots() == ["D1"]
+  expect owed(plan).is_empty() and plan.accepted_lots() == ["D1"]
   expect plan.choices()[0].verdicts.is_empty()
 }
 
 test "a stand-in may be replaced in its turn, until the group runs out" {
   var plan = plan_with_w4_replaced()
   for weld in ["W2", "W3"] { plan.replace(weld) }
-  expect plan.reasons(1) == [
+  expect reasons(plan, 1) == [
     "W2: D1, Ann, quota, for W4; unreachable",
     "W3: D1, Ann, quota, for W2; unreachable",
     "W1: D1, Ann, quota, for W3",
@@ -53,7 +34,7 @@ test "a stand-in may be replaced in its turn, until the group runs out" {
   saved = plan.save()
   expect plan.replace("W1") fails :no_stand_in
   plan.replace("W4")
-  expect plan.owed() == ["W1 0"] and plan.save() == saved
+  expect owed(plan) == ["W1 0"] and plan.save() == saved
 }
 
 test "only a chosen weld with no verdict is replaced, and then it takes no result" {
@@ -83,36 +64,36 @@ test "a result that was refused is taken once its weld is a stand-in" {
 test "an extra weld's stand-in takes the step that the weld would have" {
   var plan = plan_of(days()[3..])
   plan.record("W9", 0, :rejected)
-  expect plan.owed() == ["W9 1", "W13 0", "W12 0"]
+  expect owed(plan) == ["W9 1", "W13 0", "W12 0"]
   expect plan.replace("W9") fails :has_verdict
 
   plan.replace("W13")
-  expect plan.reasons(3) == ["W10: D4, Ann, step 1 after W9, for W13"]
+  expect reasons(plan, 3) == ["W10: D4, Ann, step 1 after W9, for W13"]
 
   plan.record("W10", 0, :rejected)
-  expect plan.reasons(4) == ["W11: D4, Ann, step 2 after W10", "W8: D4, Ann, step 2 after W10"]
+  expect reasons(plan, 4) == ["W11: D4, Ann, step 2 after W10", "W8: D4, Ann, step 2 after W10"]
 }
 
 test "a carried weld's stand-in is carried too" {
   var plan = plan_of([days()[1], days()[3]].map(marked))
   plan.record("W5", 0, :rejected)
   plan.replace("W13")
-  expect plan.reasons(4) == ["W10: D4, Ann, step 1 after W5, from D2, for W13"]
-  expect plan.debts().is_empty() and plan.owed() == ["W5 1", "W9 0", "W12 0", "W10 0"]
+  expect reasons(plan, 4) == ["W10: D4, Ann, step 1 after W5, from D2, for W13"]
+  expect plan.debts().is_empty() and owed(plan) == ["W5 1", "W9 0", "W12 0", "W10 0"]
 }
 
 test "a finding for an unreachable weld is followed up as usual, and it keeps its mark" {
   var plan = plan_with_w4_replaced()
   plan.record("W2", 0, :passed)
   plan.record_finding("W4", 0)
-  expect plan.reasons() == [
+  expect reasons(plan) == [
     "W4: D1, Ann, quota; unreachable",
     "W2: D1, Ann, quota, for W4",
     "W3: D1, Ann, step 1 after W4",
     "W1: D1, Ann, step 1 after W4",
   ]
 
-  expect plan.choices()[0].verdicts == [:rejected] and plan.owed() == ["W4 1", "W3 0", "W1 0"]
+  expect plan.choices()[0].verdicts == [:rejected] and owed(plan) == ["W4 1", "W3 0", "W1 0"]
 
   saved = plan.save()
   plan.replace("W4")
@@ -136,7 +117,7 @@ test "another welder's quota that the weld counted toward is made up" {
 
   var plan = plan_of([shared("T", numbered(1, 4), welders)])
   plan.replace("W4")
-  expect plan.reasons(1) == ["W2: T, Ann, quota, for W4", "W3: T, Bo, quota"]
+  expect reasons(plan, 1) == ["W2: T, Ann, quota, for W4", "W3: T, Bo, quota"]
 }
 
 test "an unreachable weld meets no other lot's quota, whenever that lot is added" {
@@ -145,7 +126,7 @@ test "an unreachable weld meets no other lot's quota, whenever that lot is added
   if each(false, true) { plan.add_lot(other) }
   plan.replace("W4")
   plan.add_lot(other)
-  expect plan.reasons(1) == ["W2: D1, Ann, quota, for W4", "W1: X, Ann, quota"]
+  expect reasons(plan, 1) == ["W2: D1, Ann, quota, for W4", "W1: X, Ann, quota"]
 
   plan.record("W2", 0, :passed)
   expect plan.accepted_lots().is_empty()
@@ -154,7 +135,7 @@ test "an unreachable weld meets no other lot's quota, whenever that lot is added
 test "a stand-in meets another lot's quota" {
   var plan = plan_of([days()[0], anns("X", 2, 4)])
   plan.replace("W4")
-  expect plan.owed() == ["W2 0"]
+  expect owed(plan) == ["W2 0"]
 }
 
 test "a weld that another lot's quota can't do without isn't replaced" {
@@ -200,14 +181,14 @@ test "a found weld doesn't let a lot's only sample be replaced" {
 test "an unchosen weld does let a lot's only sample be replaced" {
   var plan = plan_of([days()[0], anns("T", 4, 5)])
   plan.replace("W4")
-  expect plan.reasons(1) == ["W2: D1, Ann, quota, for W4", "W5: T, Ann, quota"]
+  expect reasons(plan, 1) == ["W2: D1, Ann, quota, for W4", "W5: T, Ann, quota"]
 }
 
 test "a new lot can't do without an unreachable weld by counting a found one" {
   var plan = plan_of(days()[3..])
   plan.replace("W9")
   plan.record_finding("W8", 0)
-  expect plan.owed() == ["W13 0", "W8 1", "W12 0", "W10 0"]
+  expect owed(plan) == ["W13 0", "W8 1", "W12 0", "W10 0"]
 
   saved = plan.save()
   expect plan.add_lot(anns("X", 8, 9)) fails :out_of_reach
@@ -228,7 +209,7 @@ test "a carried weld doesn't let a lot's only sample be replaced" {
   expect plan.save() == saved
 
   plan.replace("W13")
-  expect plan.reasons(4) == ["W10: D4, Ann, step 1 after W5, from D2, for W13"]
+  expect reasons(plan, 4) == ["W10: D4, Ann, step 1 after W5, from D2, for W13"]
 }
 
 test "an unreachable weld isn't eligible, even once it has a finding" {
@@ -247,14 +228,10 @@ test "another welder's step that the weld counted toward is made up" {
   var plan =
     plan_of([by_ann_and_bo("T", ["W6", "W5", "W4", "W2"], ["W6", "W5", "W3", "W13", "W1"])])
   plan.record("W6", 0, :rejected)
-  expect plan.owed() == ["W6 1", "W5 0", "W4 0", "W3 0"]
+  expect owed(plan) == ["W6 1", "W5 0", "W4 0", "W3 0"]
 
   plan.replace("W5")
-  expect plan.reasons(4) == ["W2: T, Ann, step 1 after W6, for W5", "W13: T, Bo, step 1 after W6"]
-}
-
-fn Plan.owing(self) -> List<Text> {
-  @debts().map(debt => "{debt.size}: {debt.lot}, {debt.group}, after {debt.rejected}")
+  expect reasons(plan, 4) == ["W2: T, Ann, step 1 after W6, for W5", "W13: T, Bo, step 1 after W6"]
 }
 
 test "an unreachable weld counts toward no step or debt of a lot that's added later" {
@@ -265,10 +242,10 @@ test "an unreachable weld counts toward no step or debt of a lot that's added la
   var tie_in = anns("T", 9, 9)
   tie_in.rules.steps = [Step { ..more(:welder, 3), carries: true }]
   plan.add_lot(tie_in)
-  expect plan.owing() == ["1: T, Ann, after W9"]
+  expect owing(plan) == ["1: T, Ann, step 1 after W9"]
 
   plan.add_lot(lot_by("Ann", "X", ["W9", "W13", "W12", "W8"]))
-  expect plan.reasons(4) == ["W8: X, Ann, step 1 after W9"] and plan.debts().is_empty()
+  expect reasons(plan, 4) == ["W8: X, Ann, step 1 after W9"] and plan.debts().is_empty()
 }
 
 // Ann and Bo each owe two welds after W1, and then Cy owes two after W7. W5 and W4 pay Ann's.
@@ -281,22 +258,22 @@ fn plan_paid_by(by_bo: [Text]) -> Plan {
 
 test "an open debt that the weld helped to pay grows, and keeps its place" {
   var plan = plan_paid_by(["W6", "W5"])
-  expect plan.owing() == ["1: T1, Bo, after W1", "2: C, Cy, after W7"]
+  expect owing(plan) == ["1: T1, Bo, step 1 after W1", "2: C, Cy, step 1 after W7"]
   plan.replace("W5")
-  expect plan.owing() == ["2: T1, Bo, after W1", "2: C, Cy, after W7"]
+  expect owing(plan) == ["2: T1, Bo, step 1 after W1", "2: C, Cy, step 1 after W7"]
 }
 
 test "a paid debt that loses a weld opens again as the newest, unless a later lot can pay it" {
   later = lot_by("Bo", "T3", ["W13", "W12"])
   var plan = plan_paid_by(["W6", "W5", "W4"]), with_later = copy plan
   plan.replace("W5")
-  expect plan.owing() == ["2: C, Cy, after W7", "1: T1, Bo, after W1"]
+  expect owing(plan) == ["2: C, Cy, step 1 after W7", "1: T1, Bo, step 1 after W1"]
 
   with_later.add_lot(later)
   with_later.replace("W5")
-  expect with_later.reasons(6)
+  expect reasons(with_later, 6)
     == ["W2: T2, Ann, step 1 after W1, from T1, for W5", "W12: T3, Bo, step 1 after W1, from T1"]
-  expect with_later.owing() == ["2: C, Cy, after W7"]
+  expect owing(with_later) == ["2: C, Cy, step 1 after W7"]
 }
 
 // Ann's W4 is drawn for WPS-2, whose other welds are Bo's.
@@ -319,11 +296,11 @@ test "none of a welder's welds is replaced once a step has asked for them all" {
   expect plan.replace("W4") fails :all_asked_by("K")
   expect plan.replace("W12") fails :no_stand_in
   expect plan.replace("W17") fails :has_verdict
-  expect plan.save() == saved and plan.owed().has("W4 0")
+  expect plan.save() == saved and owed(plan).has("W4 0")
 
   known = plan.choices().size
   plan.replace("W22")
-  expect plan.reasons(known) == ["W23: K, Bo, quota, for W22"]
+  expect reasons(plan, known) == ["W23: K, Bo, quota, for W22"]
 }
 
 test "a step for all of a group holds in any lot, even one that's added later and draws nothing" {
@@ -336,7 +313,7 @@ test "a step for all of a group holds in any lot, even one that's added later an
     plan.add_lot(lot)
   }
 
-  expect plan.owed() == ["W9 1", "W13 0", "W12 0"]
+  expect owed(plan) == ["W9 1", "W13 0", "W12 0"]
   expect plan.replace("W13") fails :all_asked_by("Y")
 
   // Any other refusal comes first.
@@ -349,14 +326,14 @@ test "a weld that was replaced before a step asked for them all stays replaced, 
   for weld in ["W17", "W15"] { plan.record(weld, 0, :rejected) }
   known = plan.choices().size
   plan.replace("W4")
-  expect plan.reasons(known) == ["W2: K, WPS-2, quota, for W4", "W12: K, Ann, quota"]
+  expect reasons(plan, known) == ["W2: K, WPS-2, quota, for W4", "W12: K, Ann, quota"]
 
   plan.record("W14", 0, :rejected)
   saved = plan.save()
   plan.replace("W4")
   expect plan.save() == saved
 
-  for owed in plan.outstanding() { plan.record(owed.weld, u32(owed.attempt), :passed) }
+  pass_all(edit plan)
   expect plan.accepted_lots() == ["K"]
 }
 
@@ -367,7 +344,7 @@ const earlier_plan: [u8] = embed "golden/sampled.plan"
 test "a weld can be replaced in a plan that was saved before there were stand-ins" {
   var plan = Plan.resume(earlier_plan)
   plan.replace("W15")
-  expect plan.reasons(3) == ["W14: KP-02, Cy, quota, for W15"]
+  expect reasons(plan, 3) == ["W14: KP-02, Cy, quota, for W15"]
 
   plan.record("W14", 0, :passed)
   expect plan.accepted_lots() == ["KP-02"]
@@ -393,7 +370,7 @@ test "a saved plan that counted a found weld takes its calls again, and goes on"
 
   // Ann has too few eligible welds in T, but this weld isn't hers.
   plan.replace("W22")
-  expect plan.owed() == ["W5 1", "W2 0", "W23 0"]
+  expect owed(plan) == ["W5 1", "W2 0", "W23 0"]
 }
 
 // The last build that let a weld escape a step for all of its group saved these: lot K after its

@@ -32,6 +32,12 @@ pub fn forty_welds(quotas: [Quota], steps: [Step]) -> Lot {
   }
 }
 
+// A lot with no lists of work, in which each rejection calls for `extra` more welds.
+pub fn section(name: Str, welds: [Text], sample_percent: u32, extra: u32 = 2) -> Lot {
+  rules = Rules { quotas: [percent(:lot, sample_percent)], steps: [more(:lot, extra)] }
+  Lot { name, welds, rules }
+}
+
 // These are the rules of hosts/c/records.c.
 pub fn lot_of(name: Str, welds: [Text], welders: [Work], procedures: [Work]) -> Lot {
   rules = Rules {

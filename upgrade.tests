@@ -3,10 +3,11 @@
 // Commit 945913d saved golden/library.plan, and the answers here are the ones that it gave. Never
 // save that file again. If the layout changes, add another beside it.
 
+import ./helpers { chosen, pass_all }
 import ./ledger { Escalation, Reason }
 import ./lots { Lot, Work }
 import ./rules { Quota, Rules, Scope, Step }
-import ./samples { more, numbered, percent }
+import ./samples { more, numbered, percent, section }
 import ./welds { Choice, Examination, Plan }
 
 // Its seed is 2^64 - 59. It was given the main line, the crossing and the spur, and then the
@@ -33,13 +34,9 @@ fn main_line() -> Lot {
   }
 }
 
-fn section(name: Str, welds: [Text]) -> Lot {
-  Lot { name, welds, rules: Rules { quotas: [percent(:lot, 20)], steps: [more(:lot, 1)] } }
-}
+fn crossing() -> Lot { section("crossing", numbered(21, 30), 20, extra: 1) }
 
-fn crossing() -> Lot { section("crossing", numbered(21, 30)) }
-
-fn spur() -> Lot { section("spur", numbered(31, 33)) }
+fn spur() -> Lot { section("spur", numbered(31, 33), 20, extra: 1) }
 
 fn for_quota(lot: Str, scope: Scope, group: Str) -> Reason { Reason { lot, scope, group } }
 
@@ -78,24 +75,20 @@ test "an earlier build's plan takes its register and its results again, unchange
   expect plan.save() == Plan.resume(saved).save()
 }
 
-fn Plan.chosen_since(self, known: Size) -> List<Text> {
-  @choices()[known..].map(choice => choice.weld)
-}
-
 test "an earlier build's plan goes on to acceptance as that build would have" {
   var plan = Plan.resume(saved)
 
   // W13 was drawn by the first step, so these take the second and the third.
   plan.record("W13", 0, :rejected)
-  expect plan.chosen_since(9) == ["W15", "W22"]
+  expect chosen(plan)[9..] == ["W15", "W22"]
   plan.record("W15", 0, :rejected)
-  expect plan.chosen_since(11) == ["W14", "W21", "W19", "W12", "W24", "W16", "W17"]
+  expect chosen(plan)[11..] == ["W14", "W21", "W19", "W12", "W24", "W16", "W17"]
 
   // A new lot is drawn from the saved seed.
-  plan.add_lot(section("tie-in", numbered(34, 43)))
-  expect plan.chosen_since(18) == ["W43", "W36"]
+  plan.add_lot(section("tie-in", numbered(34, 43), 20, extra: 1))
+  expect chosen(plan)[18..] == ["W43", "W36"]
 
   plan = Plan.resume(plan.save())
-  for owed in plan.outstanding() { plan.record(owed.weld, u32(owed.attempt), :passed) }
+  pass_all(edit plan)
   expect plan.accepted_lots() == ["main line", "crossing", "spur", "tie-in"]
 }

@@ -1,35 +1,22 @@
+import ./helpers { chosen }
 import ./ledger { Escalation }
 import ./lots { Work }
 import ./rules { Quota, Step }
-import ./samples { anns, forty_welds, more, numbered, percent }
+import ./samples { anns, forty_welds, more, numbered, percent, plan_of, section }
 
 // Seed 7 draws Ann's welds in the order 17 15 6 5 9 14 4 20, and Bo's in the order 26 33 34 22 23.
-fn plan_with(lot: Lot) -> Plan {
-  var plan = Plan.new(7)
-  plan.add_lot(lot)
-  plan
-}
-
-fn Plan.chosen(self) -> List<Text> { @choices().map(choice => choice.weld) }
-
 fn tenth_of_each_welder() -> Lot { forty_welds([percent(:welder, 10)], [more(:welder, 2)]) }
 
-// A lot of any of the forty welds, with no lists of work.
-fn section(name: Str, welds: [Text], sample_percent: u32) -> Lot {
-  rules = forty_welds([percent(:lot, sample_percent)], [more(:lot, 2)]).rules
-  Lot { name, welds, rules }
-}
-
 test "each welder's work is sampled, and each choice says why" {
-  plan = plan_with(tenth_of_each_welder())
-  expect plan.chosen() == ["W17", "W15", "W26", "W33"]
+  plan = plan_of([tenth_of_each_welder()])
+  expect chosen(plan) == ["W17", "W15", "W26", "W33"]
   expect plan.choices()[2].reason == Reason { lot: "L", scope: :welder, group: "Bo" }
-  expect plan.outstanding() == plan.chosen().map(weld => Examination { weld, attempt: 0 })
+  expect plan.outstanding() == chosen(plan).map(weld => Examination { weld, attempt: 0 })
 }
 
 test "the welders' samples count toward the lot's" {
-  plan = plan_with(forty_welds([percent(:lot, 10), percent(:welder, 5)], [more(:lot, 2)]))
-  expect plan.chosen() == ["W17", "W26", "W33", "W34"]
+  plan = plan_of([forty_welds([percent(:lot, 10), percent(:welder, 5)], [more(:lot, 2)])])
+  expect chosen(plan) == ["W17", "W26", "W33", "W34"]
   expect plan.choices().map(choice => choice.reason.group) == ["Ann", "Bo", "L", "L"]
 }
 
@@ -39,32 +26,32 @@ test "of two quotas for one group, the one that asks for more is met, whichever 
 
   var lot = anns("D4", 8, 13)
   lot.rules.quotas = [half, Quota { ..tenth, minimum: 2 }]
-  expect plan_with(lot).chosen() == ["W9", "W13", "W12"]
+  expect chosen(plan_of([lot])) == ["W9", "W13", "W12"]
 
   lot.rules.quotas = [Quota { ..tenth, minimum: 4 }, half]
-  expect plan_with(lot).chosen() == ["W9", "W13", "W12", "W10"]
+  expect chosen(plan_of([lot])) == ["W9", "W13", "W12", "W10"]
 }
 
 test "a weld that two welders share counts for both" {
   var lot = tenth_of_each_welder()
   lot.welders.push(Work { name: "Cy", welds: ["W5", "W6", "W22"] })
-  expect plan_with(lot).chosen() == ["W22", "W17", "W15", "W26"]
+  expect chosen(plan_of([lot])) == ["W22", "W17", "W15", "W26"]
 }
 
 test "a weld that two lots share counts for both" {
-  var plan = plan_with(tenth_of_each_welder())
+  var plan = plan_of([tenth_of_each_welder()])
   plan.add_lot(section("crossing", numbered(15, 24), 30))
-  expect plan.chosen() == ["W17", "W15", "W26", "W33", "W22"]
+  expect chosen(plan) == ["W17", "W15", "W26", "W33", "W22"]
 }
 
 test "a lot can be added again, but can't be changed" {
-  var plan = plan_with(tenth_of_each_welder())
+  var plan = plan_of([tenth_of_each_welder()])
   var lot = tenth_of_each_welder()
   lot.welds.reverse()
   plan.add_lot(lot)
 
   expect plan.add_lot(section("L", numbered(1, 40), 50)) fails :changed
-  expect plan == plan_with(tenth_of_each_welder())
+  expect plan == plan_of([tenth_of_each_welder()])
 }
 
 test "over many seeds, every weld is drawn about as often" {
@@ -72,7 +59,7 @@ test "over many seeds, every weld is drawn about as often" {
   for seed in 0..1000 {
     var plan = Plan.new(u64(seed))
     plan.add_lot(section("L", numbered(1, 10), 20))
-    for weld in plan.chosen() { times.increment(weld) }
+    for weld in chosen(plan) { times.increment(weld) }
   }
 
   // 200 is expected, with a standard deviation of 13.
@@ -81,15 +68,15 @@ test "over many seeds, every weld is drawn about as often" {
 
 // Rejects a weld, and returns those that were chosen as a result.
 fn Plan.reject(edit self, weld: Str) -> List<Text> {
-  known = @chosen().size
+  known = chosen(self).size
   @record(weld, 0, :rejected)
-  copy @chosen()[known..]
+  copy chosen(self)[known..]
 }
 
 fn Plan.last_reason(self) -> Reason? { @choices().last()?.reason }
 
 test "a rejection draws more of that welder's work, and says why" {
-  var plan = plan_with(tenth_of_each_welder())
+  var plan = plan_of([tenth_of_each_welder()])
   expect plan.reject("W26") == ["W34", "W22"]
 
   escalation = Escalation { rejected: "W26", step: 0 }
@@ -98,14 +85,14 @@ test "a rejection draws more of that welder's work, and says why" {
 }
 
 test "two rejections don't share their extra welds" {
-  var plan = plan_with(tenth_of_each_welder())
+  var plan = plan_of([tenth_of_each_welder()])
   expect plan.reject("W17") == ["W6", "W5"]
   expect plan.reject("W15") == ["W9", "W14"]
 }
 
 test "each rejection among the extra welds takes the next step" {
   steps = [more(:welder, 1), more(:procedure, 2), Step { scope: :welder, extent: :all }]
-  var plan = plan_with(forty_welds([percent(:welder, 10)], steps))
+  var plan = plan_of([forty_welds([percent(:welder, 10)], steps)])
   expect plan.reject("W17") == ["W6"]
   expect plan.reject("W6") == ["W22", "W5"]
 
@@ -113,19 +100,19 @@ test "each rejection among the extra welds takes the next step" {
   expect plan.reject("W15") == ["W9"]
 
   expect plan.reject("W22").size == 17
-  expect numbered(21, 40).all(weld => plan.chosen().has(weld))
+  expect numbered(21, 40).all(weld => chosen(plan).has(weld))
   expect plan.last_reason()?.escalation == Escalation { rejected: "W22", step: 2 }
 }
 
 test "the last step repeats until the related work runs out" {
-  var plan = plan_with(forty_welds([percent(:welder, 5)], [more(:welder, 8)]))
+  var plan = plan_of([forty_welds([percent(:welder, 5)], [more(:welder, 8)])])
   expect ["W17", "W15", "W6", "W5"].map(weld => plan.reject(weld).size) == [8, 8, 3, 0]
 }
 
 test "a shared weld's rejection widens both welders' samples" {
   var lot = forty_welds([percent(:lot, 1)], [more(:welder, 2)])
   lot.welders.push(Work { name: "Cy", welds: ["W17", "W1", "W40"] })
-  var plan = plan_with(lot)
+  var plan = plan_of([lot])
 
   // W1 is Ann's too, so she needs only one more.
   expect plan.reject("W17") == ["W40", "W1", "W15"]
@@ -134,35 +121,35 @@ test "a shared weld's rejection widens both welders' samples" {
 test "a rejection widens every lot that has the weld, even one that's added later" {
   crossing = section("crossing", numbered(17, 26), 10)
 
-  var early = plan_with(tenth_of_each_welder())
+  var early = plan_of([tenth_of_each_welder()])
   early.add_lot(crossing)
   expect early.reject("W17") == ["W6", "W5", "W22", "W23"]
 
-  var late = plan_with(tenth_of_each_welder())
+  var late = plan_of([tenth_of_each_welder()])
   _ = late.reject("W17")
   late.add_lot(crossing)
   expect late.choices() == early.choices()
 }
 
 test "a lot that's added after a rejection owes both its sample and the extra welds" {
-  var plan = plan_with(section("Monday", numbered(1, 10), 10))
+  var plan = plan_of([section("Monday", numbered(1, 10), 10)])
   expect plan.reject("W6") == ["W5", "W9"]
 
   // A tenth of thirty is three, of which W6 is one, and its rejection calls for two more.
   plan.add_lot(section("week", numbered(1, 30), 10))
-  expect plan.chosen() == ["W6", "W5", "W9", "W17", "W26"]
+  expect chosen(plan) == ["W6", "W5", "W9", "W17", "W26"]
 }
 
 test "the extra welds of a rejection outside a later lot count toward its quota" {
-  var plan = plan_with(section("Monday", numbered(1, 10), 10))
+  var plan = plan_of([section("Monday", numbered(1, 10), 10)])
   expect plan.reject("W6") == ["W5", "W9"]
 
   plan.add_lot(section("crossing", numbered(7, 16), 10))
-  expect plan.chosen() == ["W6", "W5", "W9"]
+  expect chosen(plan) == ["W6", "W5", "W9"]
 }
 
 test "a rejection in another lot doesn't move this lot on a step" {
-  var plan = plan_with(tenth_of_each_welder())
+  var plan = plan_of([tenth_of_each_welder()])
   expect plan.reject("W17") == ["W6", "W5"]
 
   var lot = section("crossing", ["W6"] + numbered(35, 40), 10)
@@ -172,14 +159,14 @@ test "a rejection in another lot doesn't move this lot on a step" {
 }
 
 test "repairs and repeated results draw nothing" {
-  var plan = plan_with(tenth_of_each_welder())
+  var plan = plan_of([tenth_of_each_welder()])
   _ = plan.reject("W17")
-  chosen = plan.chosen()
+  before = chosen(plan)
 
   plan.record("W17", 0, :rejected)
   plan.record("W17", 1, :rejected)
   plan.record("W17", 2, :passed)
-  expect plan.chosen() == chosen
+  expect chosen(plan) == before
   expect plan.choices()[0].verdicts == [:rejected, :rejected, :passed]
 }
 
@@ -188,7 +175,7 @@ fn Plan.pass(edit self, welds: [Text]) {
 }
 
 test "a lot is accepted when the last of its sample passes" {
-  var plan = plan_with(tenth_of_each_welder())
+  var plan = plan_of([tenth_of_each_welder()])
   plan.pass(["W17", "W15", "W26"])
   expect plan.accepted_lots().is_empty()
 
@@ -197,7 +184,7 @@ test "a lot is accepted when the last of its sample passes" {
 }
 
 test "a rejection holds a lot until both the repair and the extra welds pass" {
-  var plan = plan_with(tenth_of_each_welder())
+  var plan = plan_of([tenth_of_each_welder()])
   plan.pass(["W15", "W26", "W33"])
   extra = plan.reject("W17")
   plan.record("W17", 1, :rejected)
@@ -211,7 +198,7 @@ test "a rejection holds a lot until both the repair and the extra welds pass" {
 }
 
 test "a lot is held only by its own welds, whichever lot chose them" {
-  var plan = plan_with(section("north", numbered(1, 20), 5))
+  var plan = plan_of([section("north", numbered(1, 20), 5)])
   plan.add_lot(section("south", numbered(21, 40), 5))
   plan.pass(["W17"])
   expect plan.accepted_lots() == ["north"]
@@ -224,7 +211,7 @@ test "a lot is held only by its own welds, whichever lot chose them" {
 }
 
 fn plan_in_repair() -> Plan {
-  var plan = plan_with(tenth_of_each_welder())
+  var plan = plan_of([tenth_of_each_welder()])
   plan.pass(["W15"])
   _ = plan.reject("W17")
   plan.record("W17", 1, :rejected)
