@@ -3,7 +3,7 @@
 # folder.
 set -eu
 
-records=$1
+. "$(dirname "$0")/helpers.sh"
 
 # Runs a command that has to exit with this status and just this message, and report nothing.
 exits_with() {

@@ -3,29 +3,7 @@
 # is driven in the current folder.
 set -eu
 
-records=$1
-register=$(dirname "$0")/register.txt
-golden=$(dirname "$0")/../../golden
-
-# Runs a command that has to be taken, and leave the plan as it was.
-changes_nothing() {
-  cp plan before
-  "$records" "$@" > report
-  cmp plan before
-}
-
-# Runs a command that has to fail with this message, report nothing, and leave the plan as it was.
-refuses() {
-  message=$1
-  shift
-  cp plan before
-  status=0
-  "$records" "$@" > report 2> error || status=$?
-  test "$status" = 1
-  grep -qF "$message" error
-  test ! -s report
-  cmp plan before
-}
+. "$(dirname "$0")/helpers.sh"
 
 "$records" start sampled 7
 "$records" lots sampled "$register" > report

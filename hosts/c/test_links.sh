@@ -3,8 +3,7 @@
 # which is driven in the current folder.
 set -eu
 
-records=$1
-register=$(dirname "$0")/register.txt
+. "$(dirname "$0")/helpers.sh"
 
 mkdir store
 "$records" start store/plan 7

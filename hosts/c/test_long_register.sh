@@ -3,7 +3,7 @@
 # is driven in the current folder.
 set -eu
 
-records=$1
+. "$(dirname "$0")/helpers.sh"
 
 # Starts a plan of this name with the register on the standard input. That takes about a second.
 # The limit is on the processor's time, so that a busy machine doesn't fail it.

@@ -3,7 +3,7 @@
 # the records program, which is driven in the current folder.
 set -eu
 
-records=$1
+. "$(dirname "$0")/helpers.sh"
 
 # Each of these 10,000 welds has a welder of its own in its lot, so all of them are chosen, and the
 # report is far more than a pipe holds.

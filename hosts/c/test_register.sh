@@ -3,10 +3,10 @@
 # The argument is the path of the records program, which is driven in the current folder.
 set -eu
 
-records=$1
+. "$(dirname "$0")/helpers.sh"
 mark=$(printf '\357\273\277')
 
-grep -v '^#' "$(dirname "$0")/register.txt" > plain
+grep -v '^#' "$register" > plain
 "$records" start empty 7
 cp empty expected
 "$records" lots expected plain > report
@@ -49,12 +49,7 @@ done
 is_refused_at() {
   cat > register
   cp empty plan
-  status=0
-  "$records" lots plan register > report 2> error || status=$?
-  test "$status" = 1
-  grep -qF "register:$1: " error
-  test ! -s report
-  cmp empty plan
+  refuses "register:$1: " lots plan register
 }
 
 # What can't be seen mustn't hide a weld, or make a second lot or welder of the same name. A crash
@@ -95,10 +90,7 @@ done
 # A line that can't be read is refused before such a welder, and before the plan is looked for.
 printf 'D1 W1 WPS-1 WPS-1\nD1 W2 WPS-1\n' | is_refused_at 2
 grep -qF "expected a lot, a weld, a procedure and a welder" error
-status=0
-"$records" lots missing register 2> without_plan || status=$?
-test "$status" = 1
-cmp error without_plan
+refuses "register:2: expected a lot, a weld, a procedure and a welder" lots missing register
 
 # A welder may have the name of a lot or a weld, or of another register's procedure.
 cp expected plan

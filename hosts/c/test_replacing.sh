@@ -3,35 +3,7 @@
 # which is driven in the current folder.
 set -eu
 
-records=$1
-golden=$(dirname "$0")/../../golden
-
-# Runs a command that has to be taken, and leave the plan as it was.
-changes_nothing() {
-  cp plan before
-  "$records" "$@" > report
-  cmp plan before
-}
-
-# Runs a command that has to fail with this message, report nothing, and leave the plan as it was.
-refuses() {
-  message=$1
-  shift
-  cp plan before
-  status=0
-  "$records" "$@" > report 2> error || status=$?
-  test "$status" = 1
-  grep -qF "$message" error
-  test ! -s report
-  cmp plan before
-}
-
-# Writes the register of one lot of Ann's welds, to a file of the same name.
-anns() {
-  lot=$1
-  shift
-  for number; do echo "$lot W$number WPS-1 Ann"; done > "$lot"
-}
+. "$(dirname "$0")/helpers.sh"
 
 anns D1 1 2 3 4
 anns D2 5

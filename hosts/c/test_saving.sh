@@ -3,8 +3,7 @@
 # is driven in the current folder.
 set -eu
 
-records=$1
-register=$(dirname "$0")/register.txt
+. "$(dirname "$0")/helpers.sh"
 
 # Runs a command that has to fail with this message, report nothing, and leave no draft.
 is_silent() {

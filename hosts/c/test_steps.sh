@@ -3,7 +3,7 @@
 # path, and it's driven in the current folder.
 set -eu
 
-records=$1
+. "$(dirname "$0")/helpers.sh"
 
 # A tenth of Bo's ten welds is one, and of Ann's eleven it's two. A line of another lot splits them.
 {
