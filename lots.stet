@@ -61,9 +61,11 @@ pub data Group { scope: Scope, name: Text, welds: Set<Text> }
 pub data Roster { name: Text, welds: Set<Text>, groups: List<Group>, rules: Rules }
   where rules.fault() is none
 
-// The result doesn't depend on the order in which the lot lists its welds or its work.
-pub fn Roster.new(lot: Lot, seed: u64) -> Roster fails BadLot {
-  claim succeeds == lot.is_sound()
+// Checks a lot, in the order in which its faults are named. One that `is_resent` may have an empty
+// name, since an earlier build may have taken it. The result doesn't depend on the order in which
+// the lot lists its welds or its work.
+pub fn Roster.new(lot: Lot, seed: u64, is_resent: Bool = false) -> Roster fails BadLot {
+  claim succeeds == (lot.is_sound() and (is_resent or lot.is_named()))
   claim if fails problem { problem.is_true_of(lot) }
   claim if succeeds { result.stands_for(lot) }
   claim if succeeds { result.is_covered() }
@@ -71,6 +73,7 @@ pub fn Roster.new(lot: Lot, seed: u64) -> Roster fails BadLot {
   claim if succeeds { result.follows_seed(seed) }
 
   if lot.rules.fault() is some(fault) { fail :bad_rules(fault) }
+  if not is_resent and lot.empty_name() is some(kind) { fail :empty_name(kind) }
   if lot.welds.is_empty() { fail :no_welds }
 
   // Two welds with one name would share one examination.
@@ -95,7 +98,7 @@ pub fn Roster.new(lot: Lot, seed: u64) -> Roster fails BadLot {
 }
 
 // Returns the first kind of name that the lot has left empty.
-pub fn Lot.empty_name(self) -> NameKind? {
+fn Lot.empty_name(self) -> NameKind? {
   claim (result is none) == @is_named()
   claim if result is some(kind) { @has_empty_name(kind) }
 

@@ -8,6 +8,29 @@ import ./lots { Group, Roster }
 import ./quotas
 import ./rules { Extent, Scope, Step }
 
+// Widens a new lot for each of its welds that has been rejected already.
+pub fn widen_new_lot(edit ledger: Ledger, roster: Roster) {
+  claim only_chooses(old ledger, ledger)
+  claim draws.draws_in_turn(old ledger, ledger, roster)
+  claim every weld in roster.welds {
+    if ledger.was_rejected(weld) { is_widened(ledger, roster, weld) }
+  }
+
+  for weld in roster.welds {
+    invariant only_chooses(old ledger, ledger)
+    invariant draws.draws_in_turn(old ledger, ledger, roster)
+    invariant every done in roster.welds {
+      if not _rest.has(done) and ledger.was_rejected(done) { is_widened(ledger, roster, done) }
+    }
+
+    spec before = ledger
+    if ledger.was_rejected(weld) { widen(edit ledger, roster, weld) }
+    proof draws.choices_join(old ledger, before, ledger)
+    proof draws.turns_join(old ledger, before, ledger, roster)
+    proof all_stay_widened(before, ledger)
+  }
+}
+
 // Applies the lot's next step to each group that has the rejected weld. Only welds that were drawn
 // for this very rejection count toward it, which another group or lot may have done already.
 pub fn widen(edit ledger: Ledger, roster: Roster, rejected: Str) {

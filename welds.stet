@@ -122,15 +122,10 @@ export fn Plan.add_lot(edit self, lot: Lot) fails BadLot {
   claim if succeeds { @has_taken(lot) }
   claim if (old self).has_taken(lot) { succeeds }
 
-  // An earlier build may have taken a lot with an empty name, so only a new lot is refused for one.
-  // That comes after a fault in the rules, but before the faults that would quote the name.
-  if not @rosters.has(lot.name) and lot.rules.fault() is none and lot.empty_name() is some(kind) {
-    fail :empty_name(kind)
-  }
-
-  roster = Roster.new(lot, @seed)
+  roster = Roster.new(lot, @seed, is_resent: @rosters.has(lot.name))
   if @rosters.get(lot.name) is some(known) {
     if known != roster { fail :changed }
+    proof lots.equal_roster_is_alike(known, roster, lot)
     return
   }
 
@@ -139,58 +134,11 @@ export fn Plan.add_lot(edit self, lot: Lot) fails BadLot {
 
   quotas.sample_lot(edit @ledger, roster)
   spec sampled = @ledger
-  for weld in roster.welds {
-    invariant ledger.only_chooses(old @ledger, @ledger) and ledger.only_chooses(sampled, @ledger)
-    invariant draws.draws_in_turn(old @ledger, @ledger, roster)
-    invariant every done in roster.welds {
-      if not _rest.has(done) and @ledger.was_rejected(done) {
-        steps.is_widened(@ledger, roster, done)
-      }
-    }
-
-    spec before = @ledger
-    if @ledger.was_rejected(weld) { steps.widen(edit @ledger, roster, weld) }
-    proof draws.choices_join(old @ledger, before, @ledger)
-    proof draws.choices_join(sampled, before, @ledger)
-    proof draws.turns_join(old @ledger, before, @ledger, roster)
-    proof steps.all_stay_widened(before, @ledger)
-  }
-
-  proof steps.all_stay_widened(old @ledger, @ledger)
-  proof quotas.all_lots_keep_quotas(old @ledger, @ledger)
-  proof quotas.all_lots_keep_quotas(sampled, @ledger)
-  proof draws.all_stay_in_turn(old @ledger, @ledger)
-
-  // These keep the proof about steps quick: no weld is newly rejected, so the other lots owe no
-  // more.
-  prove every weld: Text {
-    @ledger.was_rejected(weld) == (old @ledger).was_rejected(weld)
-  }
-
-  prove if (old self).is_widened() { @is_widened() }
-
+  steps.widen_new_lot(edit @ledger, roster)
   @rosters[lot.name] = roster
-
-  // These keep the proof about turns quick: the lot has only drawn, and drew in turn.
-  prove every weld, _ in @ledger.histories {
-    if (old @ledger).is_chosen(weld) {
-      @ledger.was_drawn(weld) == (old @ledger).was_drawn(weld)
-    } else {
-      @ledger.was_drawn(weld) and draws.is_in_turn(@ledger, @rosters[lot.name], weld)
-    }
-  }
-
-  prove every weld: Text {
-    if (old self).has_weld(weld) { @has_weld(weld) }
-  }
-
-  // The rules hold before any debt is paid, and paying keeps them.
   spec unpaid = self
-  prove ledger.only_chooses(old @ledger, @ledger)
-  prove if (old self).meets_quotas() { @meets_quotas() }
-  prove if (old self).is_widened() { @is_widened() }
-  prove if (old self).is_in_turn() { @is_in_turn() }
-  proof debts.lot_is_added(old @ledger, old @rosters, @ledger, @rosters, @open_debts)
+  proof new_lot_keeps_rules(old self, sampled, unpaid, lot.name)
+
   debts.settle_lot(edit @open_debts, edit @ledger, @rosters)
   proof paying_keeps_rules(unpaid, self)
   proof draws.choices_join(old @ledger, unpaid.ledger, @ledger)
@@ -587,7 +535,7 @@ spec fn Plan.has_weld(self, weld: Str) -> Bool {
 
 // The plan holds the very roster that this lot makes.
 spec fn Plan.has_taken(self, lot: Lot) -> Bool {
-  Roster.new(lot, @seed) returns roster and @rosters.get(lot.name) == roster
+  Roster.new(lot, @seed, is_resent: true) returns roster and @rosters.get(lot.name) == roster
 }
 
 spec fn Plan.is_out_of_reach(self, lot: Lot) -> Bool {

@@ -73,6 +73,12 @@ proof fn group_keeps_quotas(before: Ledger, after: Ledger, roster: Roster, group
   prove examined_in(before, group) <= examined_in(after, group)
 
   sample_grows(before, after, roster, group.welds.keys())
+
+  // Taking the three conditions one at a time keeps the proof quick.
+  prove group_examines_enough(after, roster, group)
+  prove group_has_own_sample(after, roster, group)
+  prove group_has_waived_weld(before, group) or not group_has_waived_weld(after, group)
+  prove chosen_eligible_in(before, group) <= chosen_eligible_in(after, group)
 }
 
 proof fn sample_grows(before: Ledger, after: Ledger, roster: Roster, welds: [Text]) {

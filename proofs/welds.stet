@@ -33,6 +33,60 @@ proof fn roster_copy_is_identical(got: Roster, roster: Roster) {
   prove every at in 0..roster.groups.size { identical(got.groups[at], roster.groups[at]) }
 }
 
+// The rules hold once a new lot is sampled and widened, before it pays any debt.
+proof fn new_lot_keeps_rules(before: Plan, sampled: Ledger, after: Plan, name: Str) {
+  require not before.rosters.has(name), after.rosters.has(name)
+  require debts.adds_lot(before.rosters, after.rosters)
+  require after.rosters.key_at(before.rosters.size) == name
+  require every each, was in before.rosters { identical(after.rosters.get(each), some(was)) }
+  require every each, _ in after.rosters { each == name or before.rosters.has(each) }
+
+  spec roster = after.rosters[name]
+
+  require roster.is_covered(), quotas.lot_meets_quotas(sampled, roster)
+  require ledger.only_chooses(before.ledger, sampled), ledger.only_chooses(sampled, after.ledger)
+  require draws.draws_in_turn(before.ledger, sampled, roster)
+  require draws.draws_in_turn(sampled, after.ledger, roster)
+  require every weld in roster.welds {
+    if after.ledger.was_rejected(weld) { steps.is_widened(after.ledger, roster, weld) }
+  }
+
+  claim ledger.only_chooses(before.ledger, after.ledger)
+  claim if before.meets_quotas() { after.meets_quotas() }
+  claim if before.is_widened() { after.is_widened() }
+  claim if before.is_in_turn() { after.is_in_turn() }
+  claim if before.is_settled() {
+    debts.await_lot(after.ledger, after.rosters, before.open_debts)
+  }
+
+  draws.choices_join(before.ledger, sampled, after.ledger)
+  draws.turns_join(before.ledger, sampled, after.ledger, roster)
+  steps.all_stay_widened(before.ledger, after.ledger)
+  quotas.all_lots_keep_quotas(before.ledger, after.ledger)
+  quotas.all_lots_keep_quotas(sampled, after.ledger)
+  draws.all_stay_in_turn(before.ledger, after.ledger)
+  debts.lot_is_added(before.ledger, before.rosters, after.ledger, after.rosters, before.open_debts)
+
+  // This keeps the proof about steps quick: no weld is newly rejected, so the other lots owe no
+  // more.
+  prove every weld: Text {
+    after.ledger.was_rejected(weld) == before.ledger.was_rejected(weld)
+  }
+
+  // These keep the proof about turns quick: the lot has only drawn, and drew in turn.
+  prove every weld, _ in after.ledger.histories {
+    if before.ledger.is_chosen(weld) {
+      after.ledger.was_drawn(weld) == before.ledger.was_drawn(weld)
+    } else {
+      after.ledger.was_drawn(weld) and draws.is_in_turn(after.ledger, roster, weld)
+    }
+  }
+
+  prove every weld: Text {
+    if before.has_weld(weld) { after.has_weld(weld) }
+  }
+}
+
 // Paying debts undoes nothing that the other draws achieved.
 proof fn paying_keeps_rules(before: Plan, after: Plan) {
   require identical(after.rosters, before.rosters)
