@@ -1,6 +1,8 @@
 // A small records program. It owns the weld register and the plan's file, and asks the library
 // what to examine. Each command resumes the plan, saves what it changed, and prints a report.
 //
+// The project's quotas and steps are in project_rules, and the commands are at the end.
+//
 // It makes one change and exits, so it leaves its memory to the system. test_api.c shows how to
 // free what the library returns.
 #include <ctype.h>
@@ -16,31 +18,9 @@
 #include <unistd.h>
 #include "welds.h"
 
-// This project examines a tenth of each welder's work, and one weld of each procedure. A rejection
-// calls for two more by that welder, then two more again, and then all of that welder's work. The
-// first two steps carry in the lots that are added with `carry`.
-static welds_Quota quotas[] = {
-  {.scope = welds_Scope_welder, .examine = 1, .out_of = 10},
-  {.scope = welds_Scope_procedure, .examine = 0, .out_of = 1, .minimum = 1},
-};
-static welds_Step steps[] = {
-  {.scope = welds_Scope_welder, .extent = {.kind = welds_Extent_more, .more = 2}},
-  {.scope = welds_Scope_welder, .extent = {.kind = welds_Extent_more, .more = 2}},
-  {.scope = welds_Scope_welder, .extent = {.kind = welds_Extent_all}},
-};
-
-static const char usage[] =
-  "usage: records start PLAN SEED\n"
-  "       records lots PLAN REGISTER [carry]\n"
-  "       records result PLAN WELD ATTEMPT passed|rejected\n"
-  "       records finding PLAN WELD ATTEMPT\n"
-  "       records lookback PLAN WELD\n"
-  "       records replace PLAN WELD\n"
-  "       records report PLAN\n";
-
 // The library's texts have no zero byte after them, so print them with "%.*s".
 #define SHOW(text) (int)(text).size, (text).data
-#define LIST(array) {array, sizeof array / sizeof *array, 0}
+#define COUNT(array) (sizeof array / sizeof *array)
 #define FAIL(...) (fprintf(stderr, "records: " __VA_ARGS__), fputc('\n', stderr), exit(1))
 
 // A name that isn't UTF-8 stops a call, which outside welds_TRY would abort the process.
@@ -56,6 +36,8 @@ static void *resize(void *block, size_t size) {
   if (!block) FAIL("out of memory");
   return block;
 }
+
+static void *copy_of(const void *block, size_t size) { return memcpy(resize(NULL, size), block, size); }
 
 static void check(bool succeeded, const char *path) {
   if (!succeeded) FAIL("%s: %s", path, strerror(errno));
@@ -177,49 +159,75 @@ static char *word_of(char *line) {
   return NULL;
 }
 
-// An index is a tree of these, by name, which tsearch keeps. An empty one is NULL.
-typedef struct { const char *name; size_t number; } Entry;
-typedef struct { Entry *data; size_t size; } EntryList;
+// An index is a tree that tsearch keeps, and an empty one is NULL. Its entries are all Places or all
+// Mentions, and each begins with the name that it's found by.
+typedef struct { const char *name; size_t at; } Place;
+typedef struct { const char *name; size_t line; } Mention;
+typedef struct { Mention *data; size_t size; } MentionList;
 
 static int by_name(const void *first, const void *second) {
-  return strcmp(((const Entry *)first)->name, ((const Entry *)second)->name);
+  return strcmp(*(const char *const *)first, *(const char *const *)second);
 }
 
-// Returns the name's number in the index. A new name is entered with this number, and isn't copied.
-static size_t enter(void **index, const char *name, size_t number) {
-  Entry wanted = {name, number};
-  Entry **found = tfind(&wanted, index, by_name);
-  if (!found) found = tsearch(memcpy(resize(NULL, sizeof wanted), &wanted, sizeof wanted), index, by_name);
+// Returns the index's entry of the same name, which is a copy of this one if the name is new. The
+// name itself isn't copied.
+static const void *enter(void **index, const void *entry, size_t size) {
+  void **found = tfind(entry, index, by_name);
+  if (!found) found = tsearch(copy_of(entry, size), index, by_name);
   if (!found) FAIL("out of memory");
-  return (*found)->number;
+  return *found;
 }
 
-// If two lines run together, the second's procedure is read as a welder of the first. Each name
-// here has the number of its line.
-static void check_welders(const char *path, EntryList welders, void *procedures) {
+// Returns the name's place in a list. A new name gets the place at its `end`.
+static size_t place_of(void **places, const char *name, size_t end) {
+  const Place *place = enter(places, &(Place){name, end}, sizeof(Place));
+  return place->at;
+}
+
+// If two lines run together, the second's procedure is read as a welder of the first.
+static void check_welders(const char *path, MentionList welders, void *procedures) {
   for (size_t at = 0; at < welders.size; at++) {
-    Entry welder = welders.data[at];
-    Entry **procedure = tfind(&welder, &procedures, by_name);
+    Mention welder = welders.data[at];
+    Mention **procedure = tfind(&welder, &procedures, by_name);
     if (!procedure) continue;
     FAIL("%s:%zu: welder %s has the name of a procedure, on line %zu. Is a line end or a procedure missing?",
-      path, welder.number, welder.name, (*procedure)->number);
+      path, welder.line, welder.name, (*procedure)->line);
   }
 }
 
 static void list_work(welds_WorkList *lists, void **places, const char *name, welds_Text weld) {
-  size_t at = enter(places, name, lists->size);
+  size_t at = place_of(places, name, lists->size);
   if (at == lists->size) PUSH(*lists, (welds_Work){.name = text_of(name)});
   PUSH(lists->data[at].welds, weld);
+}
+
+// This project examines a tenth of each welder's work, and one weld of each procedure. A rejection
+// calls for two more by that welder, then two more again, and then all of that welder's work. The
+// first two steps carry in the lots that are added with `carry`.
+static welds_Rules project_rules(bool carries) {
+  welds_Quota quotas[] = {
+    {.scope = welds_Scope_welder, .examine = 1, .out_of = 10},
+    {.scope = welds_Scope_procedure, .examine = 0, .out_of = 1, .minimum = 1},
+  };
+  welds_Step steps[] = {
+    {.scope = welds_Scope_welder, .extent = {.kind = welds_Extent_more, .more = 2}, .carries = carries},
+    {.scope = welds_Scope_welder, .extent = {.kind = welds_Extent_more, .more = 2}, .carries = carries},
+    {.scope = welds_Scope_welder, .extent = {.kind = welds_Extent_all}},
+  };
+  return (welds_Rules){
+    .quotas = {copy_of(quotas, sizeof quotas), COUNT(quotas), 0},
+    .steps = {copy_of(steps, sizeof steps), COUNT(steps), 0},
+  };
 }
 
 // A lot, with an index of the places in each of its lists of work.
 typedef struct { welds_Lot lot; void *welder_places, *procedure_places; } IndexedLot;
 typedef struct { IndexedLot *data; size_t size; } LotList;
 
-// Each line of the register has a lot, a weld, its procedure and its welders.
-static LotList read_register(const char *path) {
+// Each line of the register has a lot, a weld, its procedure and its welders. Each lot gets these rules.
+static LotList read_register(const char *path, welds_Rules rules) {
   LotList lots = {0};
-  EntryList welders = {0};
+  MentionList welders = {0};
   void *lot_places = NULL, *procedures = NULL;
   Lines lines = lines_of(path);
   for (char *line; (line = next_line(&lines));) {
@@ -228,9 +236,9 @@ static LotList read_register(const char *path) {
     char *weld = word_of(NULL), *procedure = word_of(NULL), *welder = word_of(NULL);
     if (!welder) FAIL("%s:%zu: expected a lot, a weld, a procedure and a welder", path, lines.number);
 
-    size_t at = enter(&lot_places, name, lots.size);
+    size_t at = place_of(&lot_places, name, lots.size);
     if (at == lots.size) {
-      welds_Lot lot = {.name = text_of(name), .rules = {.quotas = LIST(quotas), .steps = LIST(steps)}};
+      welds_Lot lot = {.name = text_of(name), .rules = rules};
       PUSH(lots, (IndexedLot){.lot = lot});
     }
 
@@ -238,10 +246,10 @@ static LotList read_register(const char *path) {
     welds_Text id = text_of(weld);
     PUSH(indexed->lot.welds, id);
     list_work(&indexed->lot.procedures, &indexed->procedure_places, procedure, id);
-    enter(&procedures, procedure, lines.number);
+    enter(&procedures, &(Mention){procedure, lines.number}, sizeof(Mention));
     for (; welder; welder = word_of(NULL)) {
       list_work(&indexed->lot.welders, &indexed->welder_places, welder, id);
-      PUSH(welders, ((Entry){welder, lines.number}));
+      PUSH(welders, ((Mention){welder, lines.number}));
     }
   }
 
@@ -360,51 +368,114 @@ static void report(const welds_Plan *plan) {
   check(fflush(stdout) == 0 && !ferror(stdout), "the report");
 }
 
-int main(int count, char **args) {
-  bool is_start = count == 4 && strcmp(args[1], "start") == 0;
-  bool has_carry = count == 5 && strcmp(args[4], "carry") == 0;
-  bool is_lots = (count == 4 || has_carry) && strcmp(args[1], "lots") == 0;
-  bool is_result = count == 6 && strcmp(args[1], "result") == 0;
-  bool is_finding = count == 5 && strcmp(args[1], "finding") == 0;
-  bool is_look_back = count == 4 && strcmp(args[1], "lookback") == 0;
-  bool is_replace = count == 4 && strcmp(args[1], "replace") == 0;
-  bool is_report = count == 3 && strcmp(args[1], "report") == 0;
-  if (!is_start && !is_lots && !is_result && !is_finding && !is_look_back && !is_replace && !is_report) {
-    fputs(usage, stderr);
-    return 2;
-  }
+// A plan that's being changed, with its real path and the lock on it.
+typedef struct { welds_Plan plan; const char *path; int lock; } Change;
 
-  steps[0].carries = steps[1].carries = has_carry;
+static Change begin_change(const char *given_path) {
+  Change change = {.path = real_path_of(given_path, false)};
+  change.lock = lock(change.path);
+  change.plan = resume(change.path);
+  return change;
+}
 
-  // The register and the report may be pipes that wait for another run, so neither is under the lock.
-  LotList lots = is_lots ? read_register(args[3]) : (LotList){0};
-  const char *path = real_path_of(args[2], is_start);
-  int held = is_report ? -1 : lock(path);
+// Nobody hears of a choice until it's safely stored. The report may go to a pipe that waits for
+// another run, so it isn't under the lock.
+static void finish_change(const Change *change) {
+  save(&change->plan, change->path);
+  close(change->lock);
+  report(&change->plan);
+}
 
-  welds_Plan plan;
-  if (is_start) {
-    struct stat facts;
-    if (lstat(path, &facts) == 0) FAIL("%s already exists, and starting again would redraw it", path);
-    check(errno == ENOENT, path);
-    welds_Plan_new(number_of(args[3], UINT64_MAX), &plan);
-  } else {
-    plan = resume(path);
-  }
+// Each command is given the words that follow its name, and a NULL after them.
 
-  for (size_t at = 0; at < lots.size; at++) add_lot(&plan, &lots.data[at].lot);
-  if (is_result) record(&plan, args[3], args[4], args[5]);
-  if (is_finding) record_finding(&plan, args[3], args[4]);
-  if (is_look_back) look_back(&plan, args[3]);
-  if (is_replace) replace(&plan, args[3]);
+static void run_start(char **words) {
+  Change change = {.path = real_path_of(words[0], true)};
+  change.lock = lock(change.path);
 
-  // Nobody hears of a choice until it's safely stored. A report may have read a plan that another
-  // run renamed and didn't sync. A read-only medium, which has no sync, answers EINVAL.
-  if (is_report) {
-    check(sync_folder_of(path) || errno == EINVAL, path);
-  } else {
-    save(&plan, path);
-    close(held);
-  }
+  struct stat facts;
+  if (lstat(change.path, &facts) == 0) FAIL("%s already exists, and starting again would redraw it", change.path);
+  check(errno == ENOENT, change.path);
+  welds_Plan_new(number_of(words[1], UINT64_MAX), &change.plan);
+  finish_change(&change);
+}
 
+static void run_lots(char **words) {
+  // The register may be a pipe that waits for another run, so it's read before the lock is taken.
+  bool carries = words[2] != NULL;
+  LotList lots = read_register(words[1], project_rules(carries));
+
+  Change change = begin_change(words[0]);
+  for (size_t at = 0; at < lots.size; at++) add_lot(&change.plan, &lots.data[at].lot);
+  finish_change(&change);
+}
+
+static void run_result(char **words) {
+  Change change = begin_change(words[0]);
+  record(&change.plan, words[1], words[2], words[3]);
+  finish_change(&change);
+}
+
+static void run_finding(char **words) {
+  Change change = begin_change(words[0]);
+  record_finding(&change.plan, words[1], words[2]);
+  finish_change(&change);
+}
+
+static void run_look_back(char **words) {
+  Change change = begin_change(words[0]);
+  look_back(&change.plan, words[1]);
+  finish_change(&change);
+}
+
+static void run_replace(char **words) {
+  Change change = begin_change(words[0]);
+  replace(&change.plan, words[1]);
+  finish_change(&change);
+}
+
+static void run_report(char **words) {
+  const char *path = real_path_of(words[0], false);
+  welds_Plan plan = resume(path);
+
+  // Another run may have renamed this plan and not synced it. A read-only medium, which has no
+  // sync, answers EINVAL.
+  check(sync_folder_of(path) || errno == EINVAL, path);
   report(&plan);
+}
+
+// A command takes `word_count` words, which its `option` may follow if it has one.
+typedef struct {
+  const char *name, *usage;
+  int word_count;
+  const char *option;
+  void (*run)(char **words);
+} Command;
+
+static const Command commands[] = {
+  {"start", "PLAN SEED", 2, NULL, run_start},
+  {"lots", "PLAN REGISTER [carry]", 2, "carry", run_lots},
+  {"result", "PLAN WELD ATTEMPT passed|rejected", 4, NULL, run_result},
+  {"finding", "PLAN WELD ATTEMPT", 3, NULL, run_finding},
+  {"lookback", "PLAN WELD", 2, NULL, run_look_back},
+  {"replace", "PLAN WELD", 2, NULL, run_replace},
+  {"report", "PLAN", 1, NULL, run_report},
+};
+
+static bool takes(const Command *command, int count, char **words) {
+  if (count == command->word_count) return true;
+  return command->option && count == command->word_count + 1 && strcmp(words[count - 1], command->option) == 0;
+}
+
+int main(int count, char **args) {
+  for (size_t at = 0; count > 1 && at < COUNT(commands); at++) {
+    const Command *command = &commands[at];
+    if (strcmp(args[1], command->name) != 0 || !takes(command, count - 2, args + 2)) continue;
+    command->run(args + 2);
+    return 0;
+  }
+
+  for (size_t at = 0; at < COUNT(commands); at++) {
+    fprintf(stderr, "%s records %s %s\n", at == 0 ? "usage:" : "      ", commands[at].name, commands[at].usage);
+  }
+  return 2;
 }
