@@ -3,20 +3,11 @@
 import ./helpers { chosen, owing, reasons }
 import ./lots { Lot, Work }
 import ./rules { Step }
-import ./samples { anns, days, lot_by, marked, more, numbered, plan_of, shared }
+import ./samples {
+  anns, days, lot_by, marked, more, numbered, plan_in_debt, plan_of, plan_paid_up, repair_day_two,
+  shared,
+}
 import ./welds { Plan }
-
-fn Plan.repair_day_two(edit self) {
-  @record("W4", 0, :passed)
-  @record("W5", 0, :rejected)
-  @record("W5", 1, :passed)
-}
-
-fn plan_in_debt() -> Plan {
-  var plan = plan_of(days()[..2].map(marked))
-  plan.repair_day_two()
-  plan
-}
 
 test "a marked step that runs out leaves a debt, which holds no lot" {
   plan = Plan.resume(plan_in_debt().save())
@@ -27,7 +18,7 @@ test "a marked step that runs out leaves a debt, which holds no lot" {
 
 test "an unmarked step leaves no debt, and can't be marked later" {
   var plan = plan_of(days()[..2])
-  plan.repair_day_two()
+  repair_day_two(edit plan)
   expect plan.choices() == plan_in_debt().choices() and plan.accepted_lots() == ["D1", "D2"]
   expect plan.debts().is_empty()
   expect plan.add_lot(marked(days()[1])) fails :changed
@@ -60,12 +51,6 @@ test "a lot that's added after a rejection runs up its own debt" {
   expect owing(plan) == ["2: D2, Ann, step 1 after W5", "2: again, Ann, step 1 after W5"]
 }
 
-fn plan_paid_up() -> Plan {
-  var plan = plan_in_debt()
-  for lot in days()[2..] { plan.add_lot(marked(lot)) }
-  plan
-}
-
 test "each later lot draws its own sample, and then pays what it can" {
   var plan = plan_in_debt()
   plan.add_lot(marked(days()[2]))
@@ -77,7 +62,7 @@ test "each later lot draws its own sample, and then pays what it can" {
   expect plan.debts().is_empty() and plan.accepted_lots() == ["D1", "D2"]
 
   for lot in days() { plan.add_lot(marked(lot)) }
-  plan.repair_day_two()
+  repair_day_two(edit plan)
   expect plan.save() == plan_paid_up().save()
 }
 
@@ -230,33 +215,4 @@ test "a second look back pays a debt that arose after the first" {
 
   plan.look_back("W5")
   expect reasons(plan, 4) == ["W10: D4, Ann, step 1 after W5, from T"] and plan.debts().is_empty()
-}
-
-// The example's register, with W12, W6 and W15 passed. The last build before debts saves the same.
-const earlier_plan: [u8] = embed "golden/accepted.plan"
-
-test "a plan that was saved before there were debts can pay a look back" {
-  var plan = Plan.resume(earlier_plan)
-  plan.add_lot(marked(lot_by("Cy", "KP-03", ["W17"])))
-  plan.record("W17", 0, :rejected)
-  expect owing(plan) == ["2: KP-03, Cy, step 1 after W17"]
-
-  plan.look_back("W17")
-  expect reasons(plan, 4) == [
-    "W14: KP-02, Cy, step 1 after W17, from KP-03",
-    "W13: KP-02, Cy, step 1 after W17, from KP-03",
-  ]
-
-  expect plan.debts().is_empty() and plan.accepted_lots() == ["KP-01"]
-}
-
-// The first build with debts saved this, when D3 had paid half of D2's. Never save it again.
-const half_paid_plan: [u8] = embed "golden/carried.plan"
-
-test "a saved debt and a saved carried weld go on as they would have" {
-  var plan = Plan.resume(half_paid_plan)
-  expect owing(plan) == ["1: D2, Ann, step 1 after W5"]
-
-  for lot in days() { plan.add_lot(marked(lot)) }
-  expect plan.save() == plan_paid_up().save()
 }

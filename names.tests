@@ -3,7 +3,7 @@
 import ./helpers { chosen }
 import ./lots { Lot, NameKind, Work }
 import ./rules { Rules }
-import ./samples { anns, lot_by, more, percent }
+import ./samples { anns, d1_with_empty, lot_by, more, percent }
 import ./welds { Plan }
 
 test "two lots can't share a pass through welds that have no name" {
@@ -13,18 +13,6 @@ test "two lots can't share a pass through welds that have no name" {
   expect plan.record("", 0, :passed) fails :not_chosen
   expect plan.add_lot(Lot { name: "B", welds: ["", "W3"], rules }) fails :empty_name(:weld)
   expect plan.accepted_lots().is_empty()
-}
-
-fn d1_with_empty(kind: NameKind) -> Lot {
-  var lot = anns("D1", 1, 4)
-  match kind {
-    :lot => lot.name = ""
-    :weld => lot = lot_by("Ann", "D1", ["W1", "", "W3", "W4"])
-    :welder => lot.welders[0].name = ""
-    :procedure => lot.procedures[0].name = ""
-  }
-
-  lot
 }
 
 test "a new lot with an empty name is refused, and the refusal says which kind" {
@@ -66,21 +54,4 @@ test "an empty welder is named before an empty procedure, and neither once the l
   saved = plan.save()
   expect plan.add_lot(lot) fails :changed
   expect plan.save() == saved
-}
-
-// The last build that took empty names saved this, with the lot below. Never save it again.
-const blank_plan: [u8] = embed "golden/blank.plan"
-
-test "a saved lot with empty names is taken again, and goes on" {
-  var lot = lot_by("", "", ["", "W1"])
-  lot.procedures[0].name = ""
-
-  var plan = Plan.resume(blank_plan)
-  plan.add_lot(lot)
-  expect plan.add_lot(d1_with_empty(:lot)) fails :changed
-  expect plan.add_lot(d1_with_empty(:weld)) fails :empty_name(:weld)
-  expect plan.save() == Plan.resume(blank_plan).save()
-
-  plan.record("", 0, :passed)
-  expect plan.accepted_lots() == [""]
 }

@@ -3,14 +3,11 @@
 import ./helpers { owed, owing, pass_all, reasons }
 import ./lots { Lot, Work }
 import ./rules { Scope, Step }
-import ./samples { anns, days, lot_by, lot_of, marked, more, numbered, plan_of, shared }
-import ./welds { Plan }
-
-fn plan_with_w4_replaced() -> Plan {
-  var plan = plan_of(days()[..1])
-  plan.replace("W4")
-  plan
+import ./samples {
+  anns, by_ann_and_bo, days, lot_by, lot_of, marked, more, numbered, plan_of, plan_with_w4_replaced,
+  shared,
 }
+import ./welds { Plan }
 
 test "a stand-in is examined in place of an unreachable weld" {
   var plan = Plan.resume(plan_with_w4_replaced().save())
@@ -219,11 +216,6 @@ test "an unreachable weld isn't eligible, even once it has a finding" {
   expect plan.replace("W5") fails :needed_by("T")
 }
 
-fn by_ann_and_bo(name: Str, by_ann: [Text], by_bo: [Text]) -> Lot {
-  welders = [Work { name: "Ann", welds: by_ann }, Work { name: "Bo", welds: by_bo }]
-  shared(name, Set.of(by_ann + by_bo).keys(), welders)
-}
-
 test "another welder's step that the weld counted toward is made up" {
   var plan =
     plan_of([by_ann_and_bo("T", ["W6", "W5", "W4", "W2"], ["W6", "W5", "W3", "W13", "W1"])])
@@ -335,53 +327,4 @@ test "a weld that was replaced before a step asked for them all stays replaced, 
 
   pass_all(edit plan)
   expect plan.accepted_lots() == ["K"]
-}
-
-// The last build before replacements saved this, with the example's register and no results. Never
-// save it again.
-const earlier_plan: [u8] = embed "golden/sampled.plan"
-
-test "a weld can be replaced in a plan that was saved before there were stand-ins" {
-  var plan = Plan.resume(earlier_plan)
-  plan.replace("W15")
-  expect reasons(plan, 3) == ["W14: KP-02, Cy, quota, for W15"]
-
-  plan.record("W14", 0, :passed)
-  expect plan.accepted_lots() == ["KP-02"]
-}
-
-// The first build with replacements saved this, when W2 had taken W4's place. Never save it again.
-const replaced_plan: [u8] = embed "golden/replaced.plan"
-
-test "a saved unreachable weld and its stand-in go on as they would have" {
-  expect Plan.resume(replaced_plan).save() == plan_with_w4_replaced().save()
-}
-
-// The last build that counted a found weld as left saved this. It took D1 and T, the finding W5 0,
-// the replacement of W4, and then X. Never save it again.
-const unsampled_plan: [u8] = embed "golden/unsampled.plan"
-
-test "a saved plan that counted a found weld takes its calls again, and goes on" {
-  var plan = Plan.resume(unsampled_plan)
-  plan.add_lot(by_ann_and_bo("T", numbered(4, 5), numbered(20, 23)))
-  plan.replace("W4")
-  plan.add_lot(anns("X", 4, 5))
-  expect plan.save() == Plan.resume(unsampled_plan).save()
-
-  // Ann has too few eligible welds in T, but this weld isn't hers.
-  plan.replace("W22")
-  expect owed(plan) == ["W5 1", "W2 0", "W23 0"]
-}
-
-// The last build that let a weld escape a step for all of its group saved these: lot K after its
-// three rejections, and then with W4 replaced. Never save them again.
-const escalated_plan: [u8] = embed "golden/escalated.plan"
-const escaped_plan: [u8] = embed "golden/escaped.plan"
-
-test "a saved step for all of a group holds, but a replacement that was taken is taken again" {
-  var escalated = Plan.resume(escalated_plan), escaped = Plan.resume(escaped_plan)
-  expect escalated.replace("W4") fails :all_asked_by("K")
-
-  escaped.replace("W4")
-  expect escaped.save() == Plan.resume(escaped_plan).save()
 }

@@ -1,6 +1,6 @@
-// Lots for the other tests to start from.
+// Lots and plans for the other tests to start from.
 
-import ./lots { Lot, Work }
+import ./lots { Lot, NameKind, Work }
 import ./rules { Quota, Rules, Scope, Step }
 import ./welds { Plan }
 
@@ -67,6 +67,23 @@ pub fn shared(name: Str, welds: [Text], welders: [Work]) -> Lot {
   lot_of(name, welds, welders, [Work { name: "WPS-1", welds }])
 }
 
+pub fn by_ann_and_bo(name: Str, by_ann: [Text], by_bo: [Text]) -> Lot {
+  welders = [Work { name: "Ann", welds: by_ann }, Work { name: "Bo", welds: by_bo }]
+  shared(name, Set.of(by_ann + by_bo).keys(), welders)
+}
+
+pub fn d1_with_empty(kind: NameKind) -> Lot {
+  var lot = anns("D1", 1, 4)
+  match kind {
+    :lot => lot.name = ""
+    :weld => lot = lot_by("Ann", "D1", ["W1", "", "W3", "W4"])
+    :welder => lot.welders[0].name = ""
+    :procedure => lot.procedures[0].name = ""
+  }
+
+  lot
+}
+
 pub fn days() -> List<Lot> {
   [anns("D1", 1, 4), anns("D2", 5, 5), anns("D3", 6, 7), anns("D4", 8, 13)]
 }
@@ -74,5 +91,29 @@ pub fn days() -> List<Lot> {
 pub fn plan_of(lots: [Lot]) -> Plan {
   var plan = Plan.new(7)
   for lot in lots { plan.add_lot(lot) }
+  plan
+}
+
+pub fn repair_day_two(edit plan: Plan) {
+  plan.record("W4", 0, :passed)
+  plan.record("W5", 0, :rejected)
+  plan.record("W5", 1, :passed)
+}
+
+pub fn plan_in_debt() -> Plan {
+  var plan = plan_of(days()[..2].map(marked))
+  repair_day_two(edit plan)
+  plan
+}
+
+pub fn plan_paid_up() -> Plan {
+  var plan = plan_in_debt()
+  for lot in days()[2..] { plan.add_lot(marked(lot)) }
+  plan
+}
+
+pub fn plan_with_w4_replaced() -> Plan {
+  var plan = plan_of(days()[..1])
+  plan.replace("W4")
   plan
 }

@@ -28,6 +28,7 @@ drive test_arguments records
 drive test_findings records
 drive test_carrying records
 drive test_replacing records
+drive test_upgrade records
 drive test_steps records
 drive test_register records
 drive test_long_register records

@@ -3,7 +3,6 @@
 
 records=$1
 register=$(dirname "$0")/register.txt
-golden=$(dirname "$0")/../../golden
 
 # Runs a command that has to be taken, and leave the plan as it was.
 changes_nothing() {

@@ -74,17 +74,6 @@ changes_nothing lookback plan W5
 for weld in W4 W99; do refuses "$weld: that weld's attempt 0 doesn't stand rejected" lookback plan $weld; done
 refuses "UTF-8" lookback plan "$(printf 'W\351')"
 
-# A plan that was saved before there were debts pays a look back.
-cp "$golden/accepted.plan" plan
-echo "KP-03 W17 WPS-1 Cy" > KP-03
-"$records" lots plan KP-03 carry > report
-"$records" result plan W17 0 rejected > report
-grep -qx "debt 2: lot KP-03, welder Cy, step 1 after W17" report
-"$records" lookback plan W17 > report
-test "$(sed 1,4d report | grep -v examine)" = "chosen W14: lot KP-02, welder Cy, step 1 after W17, carried from KP-03
-chosen W13: lot KP-02, welder Cy, step 1 after W17, carried from KP-03
-accepted KP-01"
-
 # Look backs and lots that arrive at the same time pay a debt once between them.
 cp in_debt plan
 for copy in 1 2; do

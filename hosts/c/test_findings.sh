@@ -15,7 +15,7 @@ cp sampled plan
 "$records" result sampled W6 0 rejected > expected
 "$records" finding plan W6 0 | diff expected -
 
-# A pass is overruled, even in a plan that commit 03f06d1 saved, before there were findings.
+# A pass is overruled.
 cat > expected <<END
 chosen W12: lot KP-01, procedure WPS-2, quota; passed
 chosen W6: lot KP-01, welder Ann, quota; passed
@@ -27,15 +27,10 @@ examine W14, attempt 0
 examine W13, attempt 0
 accepted KP-01
 END
-for start in accepted "$golden/accepted.plan"; do
-  cp "$start" plan
-
-  # Sending a result again changes nothing but the layout, which becomes this build's.
-  "$records" result plan W15 0 passed > report
-  cmp plan accepted
-  refuses "different verdict" result plan W15 0 rejected
-  "$records" finding plan W15 0 | diff expected -
-done
+cp accepted plan
+changes_nothing result plan W15 0 passed
+refuses "different verdict" result plan W15 0 rejected
+"$records" finding plan W15 0 | diff expected -
 
 for weld in W14 W13; do "$records" result plan $weld 0 passed > report; done
 "$records" result plan W15 1 passed > report

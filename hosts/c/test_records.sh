@@ -30,12 +30,6 @@ diff expected report
 "$records" lots plan "$register" | diff expected -
 "$records" result plan W6 0 rejected | diff expected -
 
-# Commit 945913d saved this plan after the same commands. It goes on as that build did.
-cp "$golden/records.plan" earlier
-"$records" lots earlier "$register" | diff expected -
-test "$("$records" result earlier W9 0 rejected | grep "after W9")" = "chosen W11: lot KP-01, welder Bo, step 2 after W9
-chosen W7: lot KP-01, welder Bo, step 2 after W9"
-
 refuses "different verdict" result plan W6 0 passed
 refuses "wasn't chosen" result plan W1 0 passed
 refuses "attempt 1 has to come first" result plan W6 2 passed

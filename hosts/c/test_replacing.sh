@@ -92,12 +92,6 @@ examine W9, attempt 0
 examine W12, attempt 0
 examine W10, attempt 0"
 
-# A plan that was saved before there were stand-ins.
-cp "$golden/sampled.plan" plan
-"$records" replace plan W15 > report
-grep -qx "chosen W14: lot KP-02, welder Cy, quota, in place of W15" report
-test "$("$records" result plan W14 0 passed | grep accepted)" = "accepted KP-02"
-
 # If replacements and a result arrive at the same time, a weld gets one stand-in or else its pass.
 cp carried plan
 for copy in 1 2; do
