@@ -245,21 +245,23 @@ test "bytes that aren't a plan are refused, even with the right checksum" {
 }
 
 test lot_problem {
-  :no_welds                  => "the lot has no welds"
-  :bad_rules(:no_quotas)     => "there are no quotas"
-  :bad_rules(:no_steps)      => "there are no escalation steps"
-  :bad_rules(:bad_quota(1))  => "quotas[1] has to ask for some welds, as a fraction from 0 to 1"
-  :bad_rules(:empty_step(2)) => "steps[2] has to ask for at least one more weld"
-  :repeated_weld("W3")       => "weld W3 is in the lot twice"
-  :repeated_work("Åsa")      => "the work of Åsa is listed twice"
-  :weld_outside_lot("W3")    => "weld W3 is listed as related work, but isn't in the lot"
-  :no_welder("W3")           => "weld W3 isn't listed under any welder"
-  :no_procedure("W3")        => "weld W3 isn't listed under any procedure"
-  :changed                   => "a lot of that name was already added, with other welds or rules"
-  :empty_name(:lot)          => "the name of the lot is empty"
-  :empty_name(:weld)         => "the name of a weld is empty"
-  :empty_name(:welder)       => "the name of a welder is empty"
-  :empty_name(:procedure)    => "the name of a procedure is empty"
+  :no_welds                    => "the lot has no welds"
+  :bad_rules(:no_quotas)       => "there are no quotas"
+  :bad_rules(:no_steps)        => "there are no escalation steps"
+  :bad_rules(:bad_quota(1))    => "quotas[1] has to ask for some welds, as a fraction from 0 to 1"
+  :bad_rules(:empty_step(2))   => "steps[2] has to ask for at least one more weld"
+  :bad_rules(:cannot_carry(2)) => "steps[2] can't carry unless it asks for so many more by welder or by procedure"
+  :repeated_weld("W3")         => "weld W3 is in the lot twice"
+  :repeated_work("Åsa")        => "the work of Åsa is listed twice"
+  :weld_outside_lot("W3")      => "weld W3 is listed as related work, but isn't in the lot"
+  :no_welder("W3")             => "weld W3 isn't listed under any welder"
+  :no_procedure("W3")          => "weld W3 isn't listed under any procedure"
+  :changed                     => "a lot of that name was already added, with other welds or rules"
+  :out_of_reach                => "too many of the lot's welds are unreachable for it to meet its quotas"
+  :empty_name(:lot)            => "the name of the lot is empty"
+  :empty_name(:weld)           => "the name of a weld is empty"
+  :empty_name(:welder)         => "the name of a welder is empty"
+  :empty_name(:procedure)      => "the name of a procedure is empty"
 }
 
 test result_problem {
@@ -267,6 +269,7 @@ test result_problem {
   :contradicts_record => "that attempt already has a different verdict"
   :already_passed     => "that weld has already passed"
   :out_of_turn(2)     => "attempt 2 has to come first"
+  :unreachable        => "that weld is unreachable, and has been replaced"
 }
 
 test finding_problem {
@@ -278,12 +281,15 @@ test look_back_problem {
   :not_rejected => "that weld's attempt 0 doesn't stand rejected"
 }
 
+test replacement_problem {
+  :not_chosen        => "that weld wasn't chosen"
+  :has_verdict       => "that weld already has a verdict"
+  :no_stand_in       => "the group that it was drawn from has no unchosen weld"
+  :needed_by("X")    => "lot X can't meet its quotas without that weld"
+  :all_asked_by("K") => "a step in lot K has asked for all of a group that has that weld"
+}
+
 test save_problem {
   :damaged    => "the saved plan is damaged"
   :unreadable => "the saved plan isn't one that this version can read"
-}
-
-test "a step that can't carry is refused in words" {
-  expect lot_problem(:bad_rules(:cannot_carry(2)))
-    == "steps[2] can't carry unless it asks for so many more by welder or by procedure"
 }
