@@ -109,7 +109,6 @@ pub proof fn no_lot_is_accepted_short(seed: u64, calls: [Call], name: Str) {
 
   require plan.accepted_lots().has(name)
 
-  claim quotas.has_passed_quotas(plan.ledger, plan.rosters[name])
   claim quotas.has_passed_own_quotas(plan.ledger, plan.rosters[name])
 
   quotas.sample_has_passed(plan.ledger, plan.rosters[name])

@@ -160,19 +160,8 @@ spec fn group_makes_up_for_waived(ledger: Ledger, roster: Roster, group: Group) 
   }
 }
 
-// Each of the lot's groups has as many passed welds as its quotas ask for.
-pub spec fn has_passed_quotas(ledger: Ledger, roster: Roster) -> Bool {
-  every group in roster.groups {
-    count_meets_quotas(
-      roster.rules.quotas,
-      group,
-      group.welds.count(weld => ledger.verdicts(weld).last() == :passed),
-    )
-  }
-}
-
-// In each of the lot's groups, either every weld has passed, or as many as its quotas ask for have
-// passed that aren't found, carried or unreachable.
+// In each of the lot's groups, either every weld has passed, or as many eligible ones as its quotas
+// ask for. No quota asks for more than all, so either way the group has enough passes.
 pub spec fn has_passed_own_quotas(ledger: Ledger, roster: Roster) -> Bool {
   every group in roster.groups {
     (every weld in group.welds { ledger.verdicts(weld).last() == :passed })

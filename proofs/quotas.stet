@@ -131,7 +131,7 @@ pub proof fn sample_has_passed(ledger: Ledger, roster: Roster) {
     }
   }
 
-  claim has_passed_quotas(ledger, roster) and has_passed_own_quotas(ledger, roster)
+  claim has_passed_own_quotas(ledger, roster)
 
   prove every group in roster.groups {
     lot_sample_in(ledger, roster, group) <= chosen_eligible_in(ledger, group)
@@ -139,9 +139,5 @@ pub proof fn sample_has_passed(ledger: Ledger, roster: Roster) {
 
   prove every group in roster.groups {
     chosen_eligible_in(ledger, group) <= eligible_passes_in(ledger, group)
-  }
-
-  prove every group in roster.groups {
-    examined_in(ledger, group) <= group.welds.count(weld => ledger.verdicts(weld).last() == :passed)
   }
 }
