@@ -221,8 +221,10 @@ pub spec fn BadResult.is_true_of(self, ledger: Ledger, weld: Str, attempt: Int) 
 
 pub fn Ledger.new() -> Ledger { Ledger { histories: Map() } }
 
+// What the rules about quotas and steps ask of a weld. They're stated with the functions in this
+// section, so each of those has a claim of its own.
+
 pub fn Ledger.is_chosen(self, weld: Str) -> Bool {
-  // The rules about quotas and steps are stated with this and the next eight, so each has a claim.
   claim result == any chosen, _ in @histories { chosen == weld }
 
   @histories.has(weld)
@@ -295,6 +297,8 @@ pub fn Ledger.is_eligible(self, weld: Str) -> Bool {
   reason.escalation?.carried_from is none and history.stand_in is none
 }
 
+// Which examinations are outstanding.
+
 // Says whether the weld is waiting for its original examination, or for that of a repair.
 pub fn Ledger.is_outstanding(self, weld: Str) -> Bool {
   @histories.get(weld) is some(history) and history.is_outstanding()
@@ -305,6 +309,8 @@ pub fn History.is_outstanding(self) -> Bool { not @is_cleared() and not @is_waiv
 fn History.is_cleared(self) -> Bool { @verdicts.last() == :passed }
 
 fn History.is_waived(self) -> Bool { @stand_in is not none and @verdicts.is_empty() }
+
+// Changes to the ledger.
 
 pub fn Ledger.choose(edit self, weld: Str, reason: Reason) {
   proved require not @is_chosen(weld)

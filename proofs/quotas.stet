@@ -4,7 +4,7 @@ part of quotas
 
 // From a new lot to its sample.
 
-pub proof fn whole_lot_is_enough(ledger: Ledger, roster: Roster) {
+pub proof fn only_waived_welds_put_lot_out_of_reach(ledger: Ledger, roster: Roster) {
   require roster.is_covered()
   claim lot_can_meet_quotas(ledger, roster) or any weld in roster.welds { ledger.is_waived(weld) }
 }

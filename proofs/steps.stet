@@ -2,7 +2,7 @@
 
 part of steps
 
-// What a step draws.
+// What a step has drawn, once it's taken.
 
 proof fn counts_grow_alike(before: Ledger, after: Ledger, welds: [Text], rejected: Str) {
   require replaces_nothing(before, after)

@@ -1,7 +1,8 @@
-// Lemmas that say that a plan that's read back can stand in for the one that was saved, and that
-// paying debts keeps a plan's other rules.
+// Lemmas about a whole plan.
 
 part of welds
+
+// A plan that's read back can stand in for the one that was saved.
 
 // A resumed Map has the same entries in the same order, but may lay out its hash table otherwise.
 proof fn copy_is_identical(got: Plan, plan: Plan) {
@@ -32,6 +33,8 @@ proof fn roster_copy_is_identical(got: Roster, roster: Roster) {
 
   prove every at in 0..roster.groups.size { identical(got.groups[at], roster.groups[at]) }
 }
+
+// What adding a lot and paying debts leave true.
 
 // The rules hold once a new lot is sampled and widened, before it pays any debt.
 proof fn new_lot_keeps_rules(before: Plan, sampled: Ledger, after: Plan, name: Str) {
@@ -99,6 +102,8 @@ proof fn paying_keeps_rules(before: Plan, after: Plan) {
   steps.all_stay_widened(before.ledger, after.ledger)
   draws.all_stay_in_turn(before.ledger, after.ledger)
 }
+
+// What a replacement leaves true, and what rules one out for good.
 
 // A stand-in that was next in its group was drawn in turn.
 proof fn stand_in_is_in_turn(before: Plan, after: Plan, stand_in: Str) {
