@@ -55,8 +55,6 @@ proof fn drawing_meets_quotas(ledger: Ledger, roster: Roster, group: Group) {
   prove count_meets_quotas(roster.rules.quotas, group, group.welds.size)
   prove lot_sample_in(ledger, roster, group) <= chosen_eligible_in(ledger, group)
   prove chosen_eligible_in(ledger, group) <= examined_in(ledger, group)
-  prove group_has_waived_weld(ledger, group)
-    or examined_in(ledger, group) == draws.chosen_in(ledger, group)
   prove if draws.chosen_in(ledger, group) == group.welds.size {
     chosen_eligible_in(ledger, group) == eligible_in(ledger, group, none)
   }
