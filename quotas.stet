@@ -12,7 +12,7 @@ part proofs/quotas
 
 import ./draws
 import ./ledger { Ledger, Reason, keeps, only_chooses, replaces_nothing }
-import ./lots { Group, Roster }
+import ./lots { Group, Lot, Roster }
 import ./rules { Quota }
 
 // Chooses what the lot's quotas still lack. A weld in its sample counts toward every quota that

@@ -129,7 +129,7 @@ export fn Plan.add_lot(edit self, lot: Lot) fails BadLot {
     return
   }
 
-  proof quotas.only_waived_welds_put_lot_out_of_reach(@ledger, roster)
+  proof quotas.only_waived_welds_put_lot_out_of_reach(@ledger, roster, lot)
   if quotas.is_lot_out_of_reach(@ledger, roster) { fail :out_of_reach }
 
   quotas.sample_lot(edit @ledger, roster)

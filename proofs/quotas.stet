@@ -4,9 +4,9 @@ part of quotas
 
 // From a new lot to its sample.
 
-pub proof fn only_waived_welds_put_lot_out_of_reach(ledger: Ledger, roster: Roster) {
-  require roster.is_covered()
-  claim lot_can_meet_quotas(ledger, roster) or any weld in roster.welds { ledger.is_waived(weld) }
+pub proof fn only_waived_welds_put_lot_out_of_reach(ledger: Ledger, roster: Roster, lot: Lot) {
+  require roster.stands_for(lot), roster.is_covered()
+  claim lot_can_meet_quotas(ledger, roster) or any weld in lot.welds { ledger.is_waived(weld) }
 }
 
 proof fn sample_grows_alike(before: Ledger, after: Ledger, roster: Roster, welds: [Text]) {
