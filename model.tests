@@ -1,5 +1,6 @@
-// Compares the library with a slow, plain model of README.md's rules, on small projects in which
-// lots, welders and procedures overlap. The model uses the library's types, but none of its code.
+// Compares the library with a slow, plain model of the rules in README.md and NOTES.md, on small
+// projects in which lots, welders and procedures overlap. The model uses the library's types, but
+// none of its code.
 
 import sha256
 import sim
